@@ -1,0 +1,16 @@
+# Notes
+
+## Open questions about the spec
+- **Is a pure eddy a swirl, or a borderline case?** Both. Its slopes clearly turn, so it's a swirl, and they don't say whether it winds in or out, so its drift is undetermined. Labeling the whole point undetermined would hide nearly every eddy in a wind or a current.
+- **Is the border between a sink and an inward swirl a borderline case?** Not here. The plainest sink, with arrows straight at a point, lies exactly on it, and a sink that barely turns is still a sink. The same goes for sources.
+- **What if the flow stops along a whole curve or area,** as at a wall or in still water? There is no single point to report, so those cells are listed as calm.
+- **Does the mask cover cells or samples?** The spec says "masked cell". Either may be given, and a masked sample masks every cell that it's a corner of.
+
+## Rules that must always hold
+1. Each place where the flow stops is reported once, even on a cell's border or corner, and no other place is reported.
+2. No line enters a masked cell or leaves the grid.
+3. Every line says why it ended, at both ends, and the reason is true.
+4. A point that's too close to a borderline case is labeled undetermined, and never guessed.
+5. Lines go where a drifting speck would go, and a connection is a line that really joins its two points.
+6. Streamlines are evenly spaced: they neither bunch up nor leave moving water bare.
+7. A bad grid or setting is refused with its reason, and a good one always gets an answer.
