@@ -1,0 +1,174 @@
+// A grid of arrows and its mask, checked once so that the rest of the package can rely on them.
+
+import vectors { vec2 }
+import ./patch { Patch, Vec, rounding }
+
+// The rectangle from xs[column] to xs[column + 1], and from ys[row] to ys[row + 1].
+pub data Cell { column: Int, row: Int }
+
+// Where the obstacles are. A list goes row by row, and true means blocked. It has an item for each
+// cell, or one for each sample, which then blocks every cell that the sample is a corner of.
+pub type Mask = clear | cells(List<Bool>) | samples(List<Bool>)
+
+pub type Axis = x | y
+
+pub type FieldError =
+  | too_few_samples(Axis)
+  | bad_coordinate(Axis, Int)
+  | wrong_arrow_count(Int)
+  | wrong_mask_size(Int)
+  | arrow_not_finite(Int)
+
+FieldError is Shown {
+  fn text(self) -> Text {
+    match self {
+      :too_few_samples(axis) => "the grid needs at least two {axis.name} coordinates"
+      :bad_coordinate(axis, at) =>
+        "{axis.name} coordinate {at} isn't a finite distance above those before it"
+      :wrong_arrow_count(needed) => "the grid needs {needed} arrows, one for each sample"
+      :wrong_mask_size(needed) => "the mask needs {needed} items"
+      :arrow_not_finite(at) => "arrow {at} isn't finite, and is a corner of an unmasked cell"
+    }
+  }
+}
+
+pub type Field {
+  pub readonly xs: List<F64>,
+  pub readonly ys: List<F64>,
+  arrows: List<Vec>,
+  masked: List<Bool>,
+}
+
+// Makes a field from the flow at each crossing of xs and ys, which both have to rise. The arrow at
+// (xs[i], ys[j]) is arrows[j * xs.size + i]. One that only masked cells touch is never read, so it
+// may be NaN or a fill value.
+pub fn Field.new(xs: [F64], ys: [F64], arrows: [Vec], mask: Mask = :clear) -> Field
+    fails FieldError {
+  check_axis(:x, xs)
+  check_axis(:y, ys)
+  if arrows.size != xs.size * ys.size { fail :wrong_arrow_count(xs.size * ys.size) }
+
+  masked = masked_cells(mask, xs.size, ys.size)
+  used = used_arrows(arrows, masked, xs.size)
+  Field { xs, ys, arrows: without_rounding_error(used, xs.size, ys.size), masked }
+}
+
+fn check_axis(axis: Axis, coordinates: [F64]) fails FieldError {
+  if coordinates.size < 2 { fail :too_few_samples(axis) }
+  for at, coordinate in coordinates {
+    rises = at == 0 or coordinates[at - 1] < coordinate
+    if not rises or not (coordinate - coordinates[0]).is_finite() { fail :bad_coordinate(axis, at) }
+  }
+}
+
+// Returns the positions of the four arrows around the cell that has this position in the mask.
+fn corner_indexes(cell_index: Int, width: Int) -> [Int; 4] {
+  first = cell_index + cell_index / (width - 1)
+  [first, first + 1, first + width, first + width + 1]
+}
+
+fn masked_cells(mask: Mask, width: Int, height: Int) -> List<Bool> fails FieldError {
+  count = (width - 1) * (height - 1)
+  match mask {
+    :clear => List.filled(count, false)
+    :cells(blocked) => {
+      if blocked.size != count { fail :wrong_mask_size(count) }
+      blocked
+    }
+    :samples(blocked) => {
+      if blocked.size != width * height { fail :wrong_mask_size(width * height) }
+      List.filled_by(count, cell => corner_indexes(cell, width).any(at => blocked[at]))
+    }
+  }
+}
+
+// Copies the arrows that open cells need, and leaves the others at zero.
+fn used_arrows(arrows: [Vec], masked: [Bool], width: Int) -> List<Vec> fails FieldError {
+  var used = List.filled(arrows.size, vec2(0.0, 0.0))
+  for cell, is_masked in masked {
+    if is_masked { continue }
+    for at in corner_indexes(cell, width) {
+      if not arrows[at].is_finite() { fail :arrow_not_finite(at) }
+      used[at] = arrows[at]
+    }
+  }
+
+  used
+}
+
+// Sets each component to zero if it's only rounding error beside its neighbors, as sin(pi) is.
+// Otherwise that error would decide whether a stop on the grid's edge is inside the grid.
+fn without_rounding_error(arrows: [Vec], width: Int, height: Int) -> List<Vec> {
+  var cleaned = copy arrows
+  for at, edit arrow in cleaned {
+    column = at % width
+    row = at / width
+    var largest = vec2(0.0, 0.0)
+    for j in max(row - 1, 0)..min(row + 2, height) {
+      for i in max(column - 1, 0)..min(column + 2, width) {
+        largest = largest.max(arrows[j * width + i].abs())
+      }
+    }
+
+    if arrow.x.abs() <= rounding * largest.x { arrow.x = 0.0 }
+    if arrow.y.abs() <= rounding * largest.y { arrow.y = 0.0 }
+  }
+
+  cleaned
+}
+
+pub fn Field.has_cell(self, cell: Cell) -> Bool {
+  0 <= cell.column < @xs.size - 1 and 0 <= cell.row < @ys.size - 1
+}
+
+// Says whether the cell is in the grid and isn't masked.
+pub fn Field.is_open(self, cell: Cell) -> Bool {
+  @has_cell(cell) and not @masked[cell.row * (@xs.size - 1) + cell.column]
+}
+
+// Returns the flow at a point, or none if the point isn't in an open cell or on its border.
+pub fn Field.velocity_at(self, point: Vec) -> Vec? {
+  cell = try @open_cells_at(point).first()
+  @patch(cell).at(@place_in(cell, point))
+}
+
+// Returns the open cells that hold a point: up to two on a side, and up to four at a corner.
+internal fn Field.open_cells_at(self, point: Vec) -> List<Cell> {
+  column = @xs.partition_point(x => x < point.x)
+  row = @ys.partition_point(y => y < point.y)
+  around = [
+    Cell { column: column - 1, row: row - 1 },
+    Cell { column, row: row - 1 },
+    Cell { column: column - 1, row },
+    Cell { column, row },
+  ]
+
+  around.filter(cell => @is_open(cell) and @holds(cell, point))
+}
+
+// Says whether a point is in the cell or on its border.
+internal fn Field.holds(self, cell: Cell, point: Vec) -> Bool {
+  @has_cell(cell)
+    and @xs[cell.column] <= point.x <= @xs[cell.column + 1]
+    and @ys[cell.row] <= point.y <= @ys[cell.row + 1]
+}
+
+internal fn Field.cell_size(self, cell: Cell) -> Vec {
+  vec2(@xs[cell.column + 1] - @xs[cell.column], @ys[cell.row + 1] - @ys[cell.row])
+}
+
+// Returns a point as shares of the cell's width and height.
+internal fn Field.place_in(self, cell: Cell, point: Vec) -> Vec {
+  (point - vec2(@xs[cell.column], @ys[cell.row])) / @cell_size(cell)
+}
+
+internal fn Field.patch(self, cell: Cell) -> Patch {
+  south = cell.row * @xs.size + cell.column
+  north = south + @xs.size
+  Patch {
+    south_west: @arrows[south],
+    south_east: @arrows[south + 1],
+    north_west: @arrows[north],
+    north_east: @arrows[north + 1],
+  }
+}

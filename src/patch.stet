@@ -1,0 +1,21 @@
+// The flow inside one cell, blended from the arrows at its four corners. A place in the cell is
+// given as a share of its width and of its height, each from 0 to 1.
+
+import vectors { Vec2 }
+
+pub type Vec = Vec2<F64>
+
+// A number this much smaller than those it was worked out from is taken to be rounding error. It's
+// well above one rounding, since the caller's samples have been through arithmetic of their own.
+pub const rounding = 1e-10
+
+pub data Patch { south_west: Vec, south_east: Vec, north_west: Vec, north_east: Vec }
+
+// This form is exact at both ends, so a flow that runs along a cell's side stays on it.
+fn blend(a: Vec, b: Vec, share: F64) -> Vec { a * (1.0 - share) + b * share }
+
+pub fn Patch.at(self, place: Vec) -> Vec {
+  south = blend(@south_west, @south_east, place.x)
+  north = blend(@north_west, @north_east, place.x)
+  blend(south, north, place.y)
+}
