@@ -5,6 +5,7 @@ pub module
 
 import ./src/field as fields
 import ./src/patch
+import ./src/stops
 
 pub type Vec = patch.Vec
 pub type Axis = fields.Axis
@@ -12,6 +13,20 @@ pub type Cell = fields.Cell
 pub type Field = fields.Field
 pub type FieldError = fields.FieldError
 pub type Mask = fields.Mask
+
+pub data Skeleton {
+  // The points where the flow stops.
+  stops: List<Vec>,
+
+  // The cells where it stops along a whole curve, or everywhere. No stop is in one or on its
+  // border.
+  calm_cells: List<Cell>,
+}
+
+pub fn analyze(field: Field) -> Skeleton {
+  found = stops.locate(field)
+  Skeleton { stops: found.points, calm_cells: found.calm_cells }
+}
 
 // Returns evenly spaced coordinates for a grid, which begin and end exactly as given.
 pub fn evenly(first: F64, last: F64, count: Size) -> List<F64> {

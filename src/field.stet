@@ -162,6 +162,20 @@ internal fn Field.place_in(self, cell: Cell, point: Vec) -> Vec {
   (point - vec2(@xs[cell.column], @ys[cell.row])) / @cell_size(cell)
 }
 
+// The reverse of place_in. A share of 0 or 1 gives exactly the side, and rounding can't carry the
+// point out of the cell.
+internal fn Field.point_in(self, cell: Cell, place: Vec) -> Vec {
+  vec2(
+    between(@xs[cell.column], @xs[cell.column + 1], place.x),
+    between(@ys[cell.row], @ys[cell.row + 1], place.y),
+  )
+}
+
+fn between(low: F64, high: F64, share: F64) -> F64 {
+  coordinate = low + (high - low) * share
+  if share >= 1.0 or coordinate > high { high } else if coordinate > low { coordinate } else { low }
+}
+
 internal fn Field.patch(self, cell: Cell) -> Patch {
   south = cell.row * @xs.size + cell.column
   north = south + @xs.size

@@ -19,3 +19,23 @@ pub fn Patch.at(self, place: Vec) -> Vec {
   north = blend(@north_west, @north_east, place.x)
   blend(south, north, place.y)
 }
+
+pub fn Patch.map(self, change: fn(Vec) -> Vec) -> Patch {
+  Patch {
+    south_west: change(@south_west),
+    south_east: change(@south_east),
+    north_west: change(@north_west),
+    north_east: change(@north_east),
+  }
+}
+
+// These three go by each component separately, and `largest` ignores signs.
+pub fn Patch.lowest(self) -> Vec {
+  @south_west.min(@south_east).min(@north_west).min(@north_east)
+}
+
+pub fn Patch.highest(self) -> Vec {
+  @south_west.max(@south_east).max(@north_west).max(@north_east)
+}
+
+pub fn Patch.largest(self) -> Vec { @highest().max(-@lowest()) }

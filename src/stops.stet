@@ -1,0 +1,38 @@
+// Collects the places where the flow stops, from all of the open cells.
+
+import ./field { Cell, Field }
+import ./patch { Vec }
+import ./zeros
+
+pub data Located { points: List<Vec>, calm_cells: List<Cell> }
+
+pub fn locate(field: Field) -> Located {
+  var points = List<Vec>(), calm = Set<Cell>()
+  for row in 0..field.ys.size - 1 {
+    for column in 0..field.xs.size - 1 {
+      cell = Cell { column, row }
+      if not field.is_open(cell) { continue }
+      match zeros.find(field.patch(cell)) {
+        :calm => calm.add(cell)
+        :isolated(places) => for place in places { points.push(field.point_in(cell, place)) }
+      }
+    }
+  }
+
+  points.retain(point => not field.open_cells_at(point).any(cell => calm.has(cell)))
+  Located { points: each_once(points), calm_cells: calm.keys() }
+}
+
+// Sorts the points by y and then by x, and drops the repeats. Every cell that touches a zero on a
+// border finds it, at exactly the same coordinates.
+fn each_once(points: [Vec]) -> List<Vec> {
+  var kept = List<Vec>()
+  for point in points.sorted_by(point => (point.y, point.x)) {
+    if kept.last() is some(last) and not comes_before(last, point) { continue }
+    kept.push(point)
+  }
+
+  kept
+}
+
+fn comes_before(a: Vec, b: Vec) -> Bool { a.y < b.y or (a.y == b.y and a.x < b.x) }

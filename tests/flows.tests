@@ -1,0 +1,40 @@
+// Fields for the other tests to use.
+
+import flowskeleton { Field, Mask, Vec, evenly }
+import random
+import vectors { vec2 }
+
+pub fn sampled(xs: [F64], ys: [F64], flow: fn(Vec) -> Vec, mask: Mask = :clear) -> Field {
+  var arrows = List<Vec>()
+  for y in ys {
+    for x in xs { arrows.push(flow(vec2(x, y))) }
+  }
+
+  Field.new(xs, ys, arrows, mask)
+}
+
+// Samples a flow from -half to half each way, with `count` samples on a side.
+pub fn square(half: F64, count: Size, flow: fn(Vec) -> Vec) -> Field {
+  axis = evenly(-half, half, count)
+  sampled(axis, axis, flow)
+}
+
+// Smooth noise has no coincidences. Whole arrows from -2 to 2 have every kind: stops on sides and
+// corners, double roots, calm cells, and flow exactly along a border.
+pub type Noise = smooth | whole
+
+// A field of 5 by 4 uneven cells with random arrows, and about this share of its cells masked.
+pub fn noise(seed: u32, kind: Noise, masked_share: F64) -> Field {
+  var rng = random.new(seed)
+  xs = [-1.0, 0.1, 0.7, 2.0, 3.0, 3.9]
+  ys = [10.0, 11.0, 11.7, 13.0, 14.1]
+  mask = List.filled_by(20, _ => rng.chance(masked_share))
+  arrows = List.filled_by(30, _ => match kind {
+    :smooth => vec2(rng.normal(), rng.normal())
+    :whole => vec2(F64(rng.below(5) - 2), F64(rng.below(5) - 2))
+  })
+
+  Field.new(xs, ys, arrows, :cells(mask))
+}
+
+pub fn distance(a: Vec, b: Vec) -> F64 { (a.x - b.x).hypot(a.y - b.y) }

@@ -1,0 +1,110 @@
+import flowskeleton { Cell, Field, Vec, analyze, evenly }
+import math { pi }
+import vectors { vec2 }
+import ./flows { Noise, distance, noise, sampled, square }
+
+fn stops_of(field: Field) -> List<Vec> { analyze(field).stops }
+
+test "a stop is reported once, in a cell, on a side, at a corner or a hair from any of them" {
+  offsets = [0.0, 1e-17, -1e-16, 1e-13, -1e-11, 1e-10, -3e-10, 1e-8, 0.037]
+  for dx in offsets {
+    for dy in offsets {
+      for turn in [0.0, 0.3, 2.0] {
+        center = vec2(0.2 + dx, -0.4 + dy)
+        stops = stops_of(square(1.0, 11, point => {
+          d = point - center
+          vec2(d.x + 0.1 * d.y * d.y, 0.1 * d.x * d.y - d.y).rotate(vec2(turn.cos(), turn.sin()))
+        }))
+
+        expect stops.size == 1 and distance(stops[0], center) < 1e-3
+      }
+    }
+  }
+}
+
+test "stops on the grid's own edges and corners are found" {
+  axis = evenly(0.0, 2.0 * pi, each(9, 13, 41))
+  stops = stops_of(sampled(axis, axis, p => vec2(p.x.sin() * p.y.cos(), -p.x.cos() * p.y.sin())))
+  expect stops.size == 13
+}
+
+test "one cell can hold two stops, whatever the size of its arrows" {
+  scale = each(1.0, 1e300, 1e-300)
+  field = square(1.0, 2, p => vec2((p.x * p.y - 0.25) * scale, (p.x - p.y) / scale))
+  stops = stops_of(field)
+  expect stops.size == 2
+  expect distance(stops[0], vec2(-0.5, -0.5)) < 1e-12 and distance(stops[1], vec2(0.5, 0.5)) < 1e-12
+}
+
+test "two stops that have merged are one, despite rounding" {
+  center = vec2(each(0.0, 0.1, 0.3, 1.0), each(0.0, 0.7, 1.0))
+  stops = stops_of(square(1.0, 2, p => {
+    d = p - center
+    vec2(d.x * d.y + 0.3 * (d.x - d.y), 0.7 * (d.x - d.y))
+  }))
+
+  expect stops.size == 1 and distance(stops[0], center) < 1e-9
+}
+
+test "a stop is hidden by the mask only if every cell that touches it is masked" {
+  axis = [-1.0, 0.0, 1.0]
+  mask = [each(false, true), each(false, true), each(false, true), each(false, true)]
+  stops = stops_of(sampled(axis, axis, p => p, :cells(mask)))
+  expect stops.size == if mask.has(false) { 1 } else { 0 }
+}
+
+test "a curve or an area of still water is calm cells, and not points" {
+  still = analyze(square(1.0, 4, _ => vec2(0.0, 0.0)))
+  expect still.stops.is_empty() and still.calm_cells.size == 9
+
+  wall = analyze(square(1.0, 4, p => vec2(p.y + 1.0, 0.0)))
+  expect wall.stops.is_empty() and wall.calm_cells.map(cell => cell.row) == [0, 0, 0]
+
+  slanted = analyze(square(1.0, 4, p => vec2(0.3, 0.7) * (p.y - 0.1 * p.x)))
+  expect slanted.stops.is_empty() and slanted.calm_cells.map(cell => cell.row) == [1, 1, 1]
+
+  diagonal = analyze(square(1.0, 4, p => vec2(0.3, 0.7) * (p.y - p.x)))
+  expect diagonal.stops.is_empty() and diagonal.calm_cells.size == 3
+}
+
+// Looks for a zero by Newton's method, from a start that's given as shares of the cell. It knows
+// the field only by velocity_at.
+fn newton(field: Field, cell: Cell, start: Vec) -> Vec? {
+  low = vec2(field.xs[cell.column], field.ys[cell.row])
+  high = vec2(field.xs[cell.column + 1], field.ys[cell.row + 1])
+  var point = low + (high - low) * start
+  for _ in 0..12 {
+    flow = try field.velocity_at(point)
+    if flow.length() < 1e-14 { return point }
+    west = try field.velocity_at(vec2(low.x, point.y))
+    east = try field.velocity_at(vec2(high.x, point.y))
+    south = try field.velocity_at(vec2(point.x, low.y))
+    north = try field.velocity_at(vec2(point.x, high.y))
+    step = vec2(flow.cross(north - south), (east - west).cross(flow))
+    point = (point - (high - low) * step / (east - west).cross(north - south)).max(low).min(high)
+  }
+
+  none
+}
+
+test "the stops are the zeros that a plain search finds, each once" (seed: u32) {
+  field = noise(seed, each(Noise.all), 0.15)
+  skeleton = analyze(field)
+  stops = stops_of(field)
+  for at, stop in stops {
+    expect field.velocity_at(stop) is some(flow) and flow.length() < 1e-9
+    expect stops[..at].all(other => distance(other, stop) > 1e-6)
+  }
+
+  for index in 0..20 {
+    cell = Cell { column: index % 5, row: index / 5 }
+    if not field.is_open(cell) { continue }
+    for start in [vec2(0.1, 0.1), vec2(0.9, 0.1), vec2(0.1, 0.9), vec2(0.9, 0.9)] {
+      zero = newton(field, cell, start) else continue
+      expect stops.any(stop => distance(stop, zero) < 1e-6) or skeleton.calm_cells.any(calm => {
+        field.xs[calm.column] - 1e-6 <= zero.x <= field.xs[calm.column + 1] + 1e-6
+          and field.ys[calm.row] - 1e-6 <= zero.y <= field.ys[calm.row + 1] + 1e-6
+      })
+    }
+  }
+}
