@@ -4,6 +4,8 @@
 pub module
 
 import ./src/field as fields
+import ./src/kinds
+import ./src/options as settings
 import ./src/patch
 import ./src/stops
 
@@ -13,19 +15,26 @@ pub type Cell = fields.Cell
 pub type Field = fields.Field
 pub type FieldError = fields.FieldError
 pub type Mask = fields.Mask
+pub type Options = settings.Options
+pub type SettingError = settings.SettingError
+pub type Stop = stops.Stop
+pub type Kind = kinds.Kind
+pub type Turn = kinds.Turn
+pub type Drift = kinds.Drift
 
 pub data Skeleton {
-  // The points where the flow stops.
-  stops: List<Vec>,
+  // The points where the flow stops, in order of y and then of x.
+  stops: List<Stop>,
 
   // The cells where it stops along a whole curve, or everywhere. No stop is in one or on its
   // border.
   calm_cells: List<Cell>,
 }
 
-pub fn analyze(field: Field) -> Skeleton {
-  found = stops.locate(field)
-  Skeleton { stops: found.points, calm_cells: found.calm_cells }
+pub fn analyze(field: Field, options: Options = Options {}) -> Skeleton fails SettingError {
+  options.check()
+  found = stops.locate(field, options.tolerance)
+  Skeleton { stops: found.stops, calm_cells: found.calm_cells }
 }
 
 // Returns evenly spaced coordinates for a grid, which begin and end exactly as given.

@@ -39,3 +39,20 @@ pub fn Patch.highest(self) -> Vec {
 }
 
 pub fn Patch.largest(self) -> Vec { @highest().max(-@lowest()) }
+
+// How the flow changes with x, and with y.
+pub data Slopes { per_x: Vec, per_y: Vec }
+
+pub fn Patch.slopes_at(self, place: Vec) -> Slopes {
+  Slopes {
+    per_x: blend(@south_east - @south_west, @north_east - @north_west, place.y),
+    per_y: blend(@north_west - @south_west, @north_east - @south_east, place.x),
+  }
+}
+
+// Returns the same flow at a speed of about 1, where arithmetic can't overflow. Kinds and paths
+// don't depend on speed.
+pub fn Patch.at_unit_speed(self) -> Patch {
+  fastest = @largest().max_abs_component()
+  if fastest == 0.0 { self } else { @map(arrow => arrow / fastest) }
+}

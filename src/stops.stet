@@ -1,12 +1,14 @@
 // Collects the places where the flow stops, from all of the open cells.
 
 import ./field { Cell, Field }
+import ./kinds { Kind }
 import ./patch { Vec }
 import ./zeros
 
-pub data Located { points: List<Vec>, calm_cells: List<Cell> }
+pub data Stop { at: Vec, kind: Kind }
+pub data Located { stops: List<Stop>, calm_cells: List<Cell> }
 
-pub fn locate(field: Field) -> Located {
+pub fn locate(field: Field, tolerance: F64) -> Located {
   var points = List<Vec>(), calm = Set<Cell>()
   for row in 0..field.ys.size - 1 {
     for column in 0..field.xs.size - 1 {
@@ -20,7 +22,8 @@ pub fn locate(field: Field) -> Located {
   }
 
   points.retain(point => not field.open_cells_at(point).any(cell => calm.has(cell)))
-  Located { points: each_once(points), calm_cells: calm.keys() }
+  stops = each_once(points).map(at => Stop { at, kind: kinds.kind_at(field, at, tolerance) })
+  Located { stops, calm_cells: calm.keys() }
 }
 
 // Sorts the points by y and then by x, and drops the repeats. Every cell that touches a zero on a

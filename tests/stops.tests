@@ -3,7 +3,7 @@ import math { pi }
 import vectors { vec2 }
 import ./flows { Noise, distance, noise, sampled, square }
 
-fn stops_of(field: Field) -> List<Vec> { analyze(field).stops }
+fn stops_of(field: Field) -> List<Vec> { analyze(field).stops.map(stop => stop.at) }
 
 test "a stop is reported once, in a cell, on a side, at a corner or a hair from any of them" {
   offsets = [0.0, 1e-17, -1e-16, 1e-13, -1e-11, 1e-10, -3e-10, 1e-8, 0.037]

@@ -1,0 +1,98 @@
+// Names a stop from the slopes of the flow around it.
+
+import vectors { vec2 }
+import ./field { Cell, Field }
+import ./patch { Slopes, Vec }
+
+// As seen with x to the right and y upward.
+pub type Turn = clockwise | counterclockwise
+
+// A swirl whose drift is undetermined is an eddy: it's too near to closed circles to say.
+pub type Drift = inward | outward | undetermined
+
+pub type Kind = source | sink | saddle | swirl(Turn, Drift) | undetermined
+
+// Slopes are the sum of an even spreading, a rigid spin and a pure strain. Their eigenvalues are
+// spread ± sqrt(strain^2 - spin^2).
+type Parts { spread: F64, spin: F64, strain: F64 }
+
+fn Parts.of(slopes: Slopes) -> Parts {
+  Slopes { per_x, per_y } = slopes
+  Parts {
+    spread: (per_x.x + per_y.y) / 2.0,
+    spin: (per_x.y - per_y.x) / 2.0,
+    strain: (per_x.x - per_y.y).hypot(per_x.y + per_y.x) / 2.0,
+  }
+}
+
+// The steepest slope in any direction.
+fn Parts.steepest(self) -> F64 { @spread.hypot(@spin) + @strain }
+
+// The gentlest slope in any direction, which is also the least change to the slopes that would put
+// them on the border between a saddle and the other kinds. It's negative for a saddle.
+fn Parts.gentlest(self) -> F64 { @spread.hypot(@spin) - @strain }
+
+fn Parts.drift(self, margin: F64) -> Drift {
+  if @spread > margin { :outward } else if @spread < -margin { :inward } else { :undetermined }
+}
+
+fn Parts.kind(self, margin: F64) -> Kind {
+  if @gentlest() < -margin { return :saddle }
+  if not (@gentlest() > margin) { return :undetermined }
+  if @spin.abs() - @strain > margin {
+    return :swirl(if @spin > 0.0 { :counterclockwise } else { :clockwise }, @drift(margin))
+  }
+
+  match @drift(margin) {
+    :outward => :source
+    :inward => :sink
+    :undetermined => :undetermined
+  }
+}
+
+// Returns what can still be said when two cells that share a stop each give it a kind.
+table agreed(a: Kind, b: Kind) -> Kind {
+  :saddle                        | :saddle                        => :saddle
+  :source or :swirl(_, :outward) | :source or :swirl(_, :outward) => :source
+  :sink or :swirl(_, :inward)    | :sink or :swirl(_, :inward)    => :sink
+  _                              | _                              => :undetermined
+}
+
+fn merged(a: Kind, b: Kind) -> Kind {
+  if a is :swirl(turn, drift) and b is :swirl(other_turn, other_drift) and turn == other_turn {
+    return :swirl(turn, if drift == other_drift { drift } else { :undetermined })
+  }
+
+  agreed(a, b)
+}
+
+// Returns the slopes at a place in a cell, per unit of x and y, times some positive number.
+pub fn slopes_in(field: Field, cell: Cell, place: Vec) -> Slopes {
+  size = field.cell_size(cell)
+  shorter = min(size.x, size.y)
+  Slopes { per_x, per_y } = field.patch(cell).at_unit_speed().slopes_at(place)
+  Slopes { per_x: per_x * (shorter / size.x), per_y: per_y * (shorter / size.y) }
+}
+
+fn kind_in(field: Field, cell: Cell, point: Vec, tolerance: F64) -> Kind {
+  parts = Parts.of(slopes_in(field, cell, field.place_in(cell, point)))
+  margin = tolerance * parts.steepest()
+  kind = parts.kind(margin)
+
+  // Blending makes up some spreading away from a cell's middle, even where the real flow has none,
+  // so an eddy would seem to wind in or out. The middle has to show the same drift.
+  middle = Parts.of(slopes_in(field, cell, vec2(0.5, 0.5)))
+  if kind is :swirl(turn, drift) and middle.drift(margin) != drift {
+    return :swirl(turn, :undetermined)
+  }
+
+  kind
+}
+
+// On a border the slopes differ from one cell to the next, so every open cell there has its say.
+pub fn kind_at(field: Field, point: Vec, tolerance: F64) -> Kind {
+  opinions = field.open_cells_at(point).map(cell => kind_in(field, cell, point, tolerance))
+  var kind = opinions.first() else panic("a stop is in an open cell")
+  for opinion in opinions[1..] { kind = merged(kind, opinion) }
+  kind
+}
