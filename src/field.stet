@@ -6,6 +6,10 @@ import ./patch { Patch, Vec, rounding }
 // The rectangle from xs[column] to xs[column + 1], and from ys[row] to ys[row + 1].
 pub data Cell { column: Int, row: Int }
 
+internal fn Cell.with_neighbors(self) -> List<Cell> {
+  List.filled_by(9, at => Cell { column: @column + at % 3 - 1, row: @row + at / 3 - 1 })
+}
+
 // Where the obstacles are. A list goes row by row, and true means blocked. It has an item for each
 // cell, or one for each sample, which then blocks every cell that the sample is a corner of.
 pub type Mask = clear | cells(List<Bool>) | samples(List<Bool>)
@@ -155,6 +159,24 @@ internal fn Field.holds(self, cell: Cell, point: Vec) -> Bool {
 
 internal fn Field.cell_size(self, cell: Cell) -> Vec {
   vec2(@xs[cell.column + 1] - @xs[cell.column], @ys[cell.row + 1] - @ys[cell.row])
+}
+
+// Returns the least width and the least height among a cell and its neighbors.
+internal fn Field.finest_size_around(self, cell: Cell) -> Vec {
+  var finest = @cell_size(cell)
+  for other in cell.with_neighbors() {
+    if @has_cell(other) { finest = finest.min(@cell_size(other)) }
+  }
+
+  finest
+}
+
+// Returns the point of a cell that's nearest to the given one.
+internal fn Field.nearest_in(self, cell: Cell, point: Vec) -> Vec {
+  vec2(
+    point.x.clamp(@xs[cell.column], @xs[cell.column + 1]),
+    point.y.clamp(@ys[cell.row], @ys[cell.row + 1]),
+  )
 }
 
 // Returns a point as shares of the cell's width and height.

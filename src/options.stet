@@ -4,18 +4,29 @@ pub data Options {
   // A stop is undetermined if a change to its slopes of this share of the steepest one could make
   // it borderline. It has to be above 0 and below 1.
   tolerance: F64 = 0.01,
+
+  // A separatrix has arrived at a stop when it comes this close, measured in cells. It has to be
+  // above 0 and at most 0.5.
+  reach: F64 = 0.1,
+
+  // A line is given up after this many steps in one direction. It has to be at least 1.
+  max_steps: Int = 100_000,
 }
 
-pub type SettingError = bad_tolerance
+pub type SettingError = bad_tolerance | bad_reach | bad_max_steps
 
 SettingError is Shown {
   fn text(self) -> Text {
     match self {
       :bad_tolerance => "tolerance has to be above 0 and below 1"
+      :bad_reach => "reach has to be above 0 and at most 0.5"
+      :bad_max_steps => "max_steps has to be at least 1"
     }
   }
 }
 
 pub fn Options.check(self) fails SettingError {
   if not (0.0 < @tolerance < 1.0) { fail :bad_tolerance }
+  if not (0.0 < @reach <= 0.5) { fail :bad_reach }
+  if @max_steps < 1 { fail :bad_max_steps }
 }

@@ -1,0 +1,103 @@
+// Follows a speck until there's a reason to end its line, and records that reason.
+
+import ./field { Field }
+import ./patch { Vec }
+import ./speck { Speck, Way }
+import ./targets { Targets }
+
+pub type Ending =
+  // At the stop that has this position in the skeleton's list.
+  | stop(Int)
+
+  // On the outer edge of the grid.
+  | edge
+
+  // On the border of a masked cell.
+  | obstacle
+
+  // Where the flow has all but died out, as it does in a calm cell.
+  | stalled
+
+  // It had settled into a loop, and would only have gone around again.
+  | cycle
+
+  // It was given up after max_steps.
+  | step_limit
+
+// The points are in the order that a speck would pass them. A line ends twice: `upstream` says why
+// at its first point, and `downstream` at its last.
+pub data Line { points: List<Vec>, upstream: Ending, downstream: Ending }
+
+// A line as it was followed, which is against the flow if it was followed upstream.
+pub data Trail { points: List<Vec>, ending: Ending }
+
+pub data Plan {
+  way: Way,
+  longest_step: F64,
+  max_steps: Int,
+
+  // How much of each stop's disc counts as arriving.
+  disc_share: F64,
+}
+
+// What the caller of `follow` makes of a step. Only a step that gets `go_on` is added to the line.
+pub type Verdict = go_on | cycle
+
+// Extends a line, whose last point is where the speck is, until it ends.
+pub fn follow(
+  field: Field,
+  targets: Targets,
+  take points: List<Vec>,
+  start: Speck,
+  plan: Plan,
+  judge: fn(Speck, Speck) -> Verdict,
+) -> Trail {
+  var speck = start
+  for _ in 0..plan.max_steps {
+    next = match speck.step(field, plan.way, plan.longest_step) {
+      :moved(moved) => moved
+      :at_edge => return Trail { points, ending: :edge }
+      :at_obstacle => return Trail { points, ending: :obstacle }
+      :stalled => return Trail { points, ending: :stalled }
+    }
+
+    match judge(speck, next) {
+      :go_on => points.push(next.point)
+      :cycle => return Trail { points, ending: :cycle }
+    }
+
+    if targets.arrival(speck.point, next, plan.way, plan.disc_share) is some(index) {
+      if join(field, edit points, targets.stops[index].at) {
+        return Trail { points, ending: :stop(index) }
+      }
+    }
+
+    speck = next
+  }
+
+  Trail { points, ending: :step_limit }
+}
+
+// Extends a line to a point in the same cell or a neighboring one, by way of the border if need be.
+// Returns false, and changes nothing, if that can't be done within open cells.
+pub fn join(field: Field, edit points: List<Vec>, target: Vec) -> Bool {
+  last = points[points.size - 1]
+  if last == target { return true }
+
+  here = field.open_cells_at(last)
+  if here.any(cell => field.holds(cell, target)) {
+    points.push(target)
+    return true
+  }
+
+  for cell in here {
+    border = field.nearest_in(cell, target)
+    if field.open_cells_at(target).any(other => field.holds(other, border)) {
+      points.push(border)
+      points.push(target)
+      return true
+    }
+  }
+
+  false
+}

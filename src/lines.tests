@@ -1,0 +1,43 @@
+import vectors { vec2 }
+import ./speck { Speck }
+import ./stops
+import ../tests/flows { distance, sampled, square }
+
+fn trail_from(field: Field, from: Vec, way: Way = :downstream, max_steps: Int = 10_000) -> Trail {
+  targets = Targets(field, stops.locate(field, 0.01).stops, 0.1)
+  start = Speck.at(field, from) else panic("the start is in an open cell")
+  plan = Plan { way, longest_step: F64.infinity(), max_steps, disc_share: 1.0 }
+  follow(field, targets, [from], start, plan, (_, _) => :go_on)
+}
+
+test "a line ends exactly at a sink, even one that's just over a border" {
+  sink = vec2(each(0.0, -1e-9, -0.2), each(0.0, -1e-9, -0.2))
+  trail = trail_from(square(1.0, 5, p => sink - p), vec2(0.9, 0.7))
+  expect trail.ending == :stop(0) and distance(trail.points[trail.points.size - 1], sink) < 1e-12
+}
+
+test "a line that only passes a source doesn't end there" {
+  field = square(1.0, 4, p => vec2(0.1 * p.x - 9.0 * p.y, p.x + 0.1 * p.y))
+  expect trail_from(field, vec2(0.03, 0.0)).ending == :edge
+  expect trail_from(field, vec2(0.5, 0.0), :upstream).ending == :stop(0)
+}
+
+test "of two stops close together, a line ends at the one that it's really going to" {
+  // There's a sink at (-0.02, -0.02), and a saddle at (0.02, 0.02).
+  field = square(1.0, 2, p => vec2(p.x * p.y - 0.0004, 0.5 * (p.x - p.y)))
+  expect trail_from(field, vec2(-0.5, 0.5)).ending == :stop(0)
+}
+
+test "a line is given up after max_steps" {
+  trail = trail_from(square(1.0, 4, p => vec2(-p.y, p.x)), vec2(0.5, 0.0), max_steps: 20)
+  expect trail.ending == :step_limit and trail.points.size == 21
+}
+
+test "a line is joined to a point around a masked cell, and not through it" {
+  axis = [0.0, 1.0, 2.0, 3.0]
+  field = sampled(axis, axis, p => p, :cells(List.filled_by(9, at => at == 1)))
+  var points: List<Vec> = [vec2(0.99, 0.9)]
+  expect not join(field, edit points, vec2(2.5, 0.9)) and points.size == 1
+  expect join(field, edit points, vec2(1.1, 1.01))
+  expect points == [vec2(0.99, 0.9), vec2(1.0, 1.0), vec2(1.1, 1.01)]
+}

@@ -1,0 +1,71 @@
+// Decides when a line has arrived at a stop. A speck would take forever to get there, so each stop
+// has a small disc around it, and a line that comes into the disc ends at the stop.
+
+import ./field { Cell, Field }
+import ./kinds { Kind }
+import ./patch { Vec }
+import ./speck { Speck, Way }
+import ./stops { Stop }
+
+// The radius is in units of the size of the cells there.
+type Disc { center: Vec, unit: Vec, radius: F64 }
+
+fn Disc.distance_to(self, point: Vec) -> F64 { ((point - @center) / @unit).length() }
+
+// There's a disc for each stop, and `nearby` lists the stops that are in or close to each cell.
+pub type Targets { pub readonly stops: List<Stop>, discs: List<Disc>, nearby: Map<Cell, List<Int>> }
+
+pub fn Targets.new(field: Field, stops: [Stop], reach: F64) -> Targets {
+  homes = stops.map(stop => {
+    field.open_cells_at(stop.at).first() else panic("a stop is in an open cell")
+  })
+
+  var discs = List<Disc>(), nearby = Map<Cell, List<Int>>()
+  for index, home in homes {
+    disc = Disc { center: stops[index].at, unit: field.finest_size_around(home), radius: reach }
+    for cell in home.with_neighbors() {
+      if field.is_open(cell)
+          and disc.distance_to(field.nearest_in(cell, disc.center)) <= 2.0 * reach {
+        nearby.get_or_insert(cell, []).push(index)
+      }
+    }
+
+    discs.push(disc)
+  }
+
+  // A disc goes at most halfway to another stop, so that it doesn't take that one's lines.
+  for index, home in homes {
+    for other in nearby.get(home) else [] {
+      if other == index { continue }
+      edit disc = discs[other]
+      disc.radius = min(disc.radius, disc.distance_to(stops[index].at) / 2.0)
+    }
+  }
+
+  Targets { stops, discs, nearby }
+}
+
+// Returns the point that's this share of the way from a stop to the rim of its disc.
+pub fn Targets.toward_rim(self, index: Int, direction: Vec, share: F64) -> Vec {
+  disc = @discs[index]
+  disc.center + direction * (share * disc.radius / (direction / disc.unit).max_abs_component())
+}
+
+table can_arrive(kind: Kind, way: Way) -> Bool {
+  :source or :swirl(_, :outward) | :downstream => false
+  :sink or :swirl(_, :inward)    | :upstream   => false
+  _                              | _           => true
+}
+
+// Returns the stop that a speck has arrived at, by a step from the given point. Each disc is cut
+// down to this share of its radius.
+pub fn Targets.arrival(self, from: Vec, speck: Speck, way: Way, share: F64) -> Int? {
+  for index in try @nearby.get(speck.cell) {
+    disc = @discs[index]
+    distance = disc.distance_to(speck.point)
+    is_closing_in = distance <= share * disc.radius and distance < disc.distance_to(from)
+    if is_closing_in and can_arrive(@stops[index].kind, way) { return index }
+  }
+
+  none
+}
