@@ -5,9 +5,12 @@ pub module
 
 import ./src/field as fields
 import ./src/kinds
+import ./src/lines
 import ./src/options as settings
 import ./src/patch
+import ./src/separatrices
 import ./src/stops
+import ./src/targets { Targets }
 
 pub type Vec = patch.Vec
 pub type Axis = fields.Axis
@@ -21,6 +24,8 @@ pub type Stop = stops.Stop
 pub type Kind = kinds.Kind
 pub type Turn = kinds.Turn
 pub type Drift = kinds.Drift
+pub type Line = lines.Line
+pub type Ending = lines.Ending
 
 pub data Skeleton {
   // The points where the flow stops, in order of y and then of x.
@@ -29,12 +34,20 @@ pub data Skeleton {
   // The cells where it stops along a whole curve, or everywhere. No stop is in one or on its
   // border.
   calm_cells: List<Cell>,
+
+  // The dividing curves, which leave a saddle or arrive at one.
+  separatrices: List<Line>,
 }
 
 pub fn analyze(field: Field, options: Options = Options {}) -> Skeleton fails SettingError {
   options.check()
   found = stops.locate(field, options.tolerance)
-  Skeleton { stops: found.stops, calm_cells: found.calm_cells }
+  targets = Targets(field, found.stops, options.reach)
+  Skeleton {
+    stops: found.stops,
+    calm_cells: found.calm_cells,
+    separatrices: separatrices.trace_all(field, targets, options),
+  }
 }
 
 // Returns evenly spaced coordinates for a grid, which begin and end exactly as given.

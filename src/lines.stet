@@ -67,7 +67,7 @@ pub fn follow(
     }
 
     if targets.arrival(speck.point, next, plan.way, plan.disc_share) is some(index) {
-      if join(field, edit points, targets.stops[index].at) {
+      if join(field, edit points, next, targets.stops[index].at) is not none {
         return Trail { points, ending: :stop(index) }
       }
     }
@@ -78,26 +78,18 @@ pub fn follow(
   Trail { points, ending: :step_limit }
 }
 
-// Extends a line to a point in the same cell or a neighboring one, by way of the border if need be.
-// Returns false, and changes nothing, if that can't be done within open cells.
-pub fn join(field: Field, edit points: List<Vec>, target: Vec) -> Bool {
-  last = points[points.size - 1]
-  if last == target { return true }
-
-  here = field.open_cells_at(last)
-  if here.any(cell => field.holds(cell, target)) {
-    points.push(target)
-    return true
+// Extends a line straight to a point in the speck's cell or a neighboring one, and returns a speck
+// that's there. If a masked cell or the grid's edge is in the way, this changes nothing.
+pub fn join(field: Field, edit points: List<Vec>, from: Speck, target: Vec) -> Speck? {
+  var speck = from, added = List<Vec>()
+  for _ in 0..3 {
+    if speck.point == target { break }
+    :moved(next) = speck.step_toward(field, target) else return none
+    added.push(next.point)
+    speck = next
   }
 
-  for cell in here {
-    border = field.nearest_in(cell, target)
-    if field.open_cells_at(target).any(other => field.holds(other, border)) {
-      points.push(border)
-      points.push(target)
-      return true
-    }
-  }
-
-  false
+  if speck.point != target { return none }
+  points.extend(added)
+  speck
 }

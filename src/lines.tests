@@ -33,11 +33,12 @@ test "a line is given up after max_steps" {
   expect trail.ending == :step_limit and trail.points.size == 21
 }
 
-test "a line is joined to a point around a masked cell, and not through it" {
+test "a line is joined straight to a point, but not through a masked cell" {
   axis = [0.0, 1.0, 2.0, 3.0]
   field = sampled(axis, axis, p => p, :cells(List.filled_by(9, at => at == 1)))
-  var points: List<Vec> = [vec2(0.99, 0.9)]
-  expect not join(field, edit points, vec2(2.5, 0.9)) and points.size == 1
-  expect join(field, edit points, vec2(1.1, 1.01))
-  expect points == [vec2(0.99, 0.9), vec2(1.0, 1.0), vec2(1.1, 1.01)]
+  start = Speck.at(field, vec2(0.75, 0.875)) else panic("the start is in an open cell")
+  var points: List<Vec> = [start.point]
+  expect join(field, edit points, start, vec2(1.5, 1.125)) is none and points.size == 1
+  expect join(field, edit points, start, vec2(1.25, 1.375)) is not none
+  expect points == [start.point, vec2(0.875, 1.0), vec2(1.0, 1.125), vec2(1.25, 1.375)]
 }

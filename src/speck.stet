@@ -31,35 +31,73 @@ fn rates_in(field: Field, cell: Cell, way: Way) -> Patch {
 }
 
 // Along one axis, returns 1 or -1 if the speck is on a side of its cell and heading out.
-fn crossing(share: F64, rate: F64) -> Int {
+pub fn crossing(share: F64, rate: F64) -> Int {
   if share >= 1.0 and rate > 0.0 { 1 } else if share <= 0.0 and rate < 0.0 { -1 } else { 0 }
 }
 
-// Moves a speck about `longest` at most, along each axis.
+// Passes a speck on to the next cell if it's on a border and heading out. Its point doesn't change.
+fn Speck.cross_border(self, field: Field, heading: Vec) -> Step {
+  right = crossing(@place.x, heading.x)
+  up = crossing(@place.y, heading.y)
+  cell = Cell { column: @cell.column + right, row: @cell.row + up }
+  if not field.has_cell(cell) { return :at_edge }
+  if not field.is_open(cell) { return :at_obstacle }
+
+  // Two masked cells that meet at a corner leave no gap between them.
+  beside = Cell { column: cell.column, row: @cell.row }
+  above = Cell { column: @cell.column, row: cell.row }
+  if not field.is_open(beside) and not field.is_open(above) { return :at_obstacle }
+
+  :moved(Speck { cell, place: @place - vec2(F64(right), F64(up)), point: @point })
+}
+
+fn Speck.moved_to(self, field: Field, place: Vec) -> Speck {
+  Speck { cell: @cell, place, point: field.point_in(@cell, place) }
+}
+
+// Moves a speck with the flow or against it, by about `longest` at most along each axis.
 pub fn Speck.step(self, field: Field, way: Way, longest: F64) -> Step {
   var rates = rates_in(field, @cell, way)
   heading = rates.at(@place)
   if heading.max_abs_component() <= rounding { return :stalled }
 
-  right = crossing(@place.x, heading.x)
-  up = crossing(@place.y, heading.y)
-  cell = Cell { column: @cell.column + right, row: @cell.row + up }
-  if cell != @cell {
-    if not field.has_cell(cell) { return :at_edge }
-    if not field.is_open(cell) { return :at_obstacle }
-
-    // Two masked cells that meet at a corner leave no gap between them.
-    beside = Cell { column: cell.column, row: @cell.row }
-    above = Cell { column: @cell.column, row: cell.row }
-    if not field.is_open(beside) and not field.is_open(above) { return :at_obstacle }
-    rates = rates_in(field, cell, way)
-  }
-
-  start = @place - vec2(F64(right), F64(up))
-  rate = rates.at(start)
+  crossed = @cross_border(field, heading)
+  :moved(start) = crossed else return crossed
+  if start.cell != @cell { rates = rates_in(field, start.cell, way) }
+  rate = rates.at(start.place)
   if rate.max_abs_component() <= rounding { return :stalled }
 
-  place = Arc(rates, start).end(longest / (rate * field.cell_size(cell)).max_abs_component())
-  if cell == @cell and place == @place { return :stalled }
-  :moved(Speck { cell, place, point: field.point_in(cell, place) })
+  time_limit = longest / (rate * field.cell_size(start.cell)).max_abs_component()
+  place = Arc(rates, start.place).end(time_limit)
+  if start.cell == @cell and place == @place { return :stalled }
+  :moved(start.moved_to(field, place))
+}
+
+// Moves a speck straight toward a point, until it gets there or comes to a border.
+pub fn Speck.step_toward(self, field: Field, target: Vec) -> Step {
+  crossed = @cross_border(field, target - @point)
+  :moved(start) = crossed else return crossed
+  goal = field.place_in(start.cell, target)
+  if field.holds(start.cell, target) {
+    return :moved(Speck { cell: start.cell, place: goal, point: target })
+  }
+
+  // Along each axis, this is as far as the cell allows, and the share of the way that that is.
+  limit = goal.map(share => share.clamp(0.0, 1.0))
+  x_share = if limit.x == goal.x {
+    1.0
+  } else {
+    (limit.x - start.place.x) / (goal.x - start.place.x)
+  }
+
+  y_share = if limit.y == goal.y {
+    1.0
+  } else {
+    (limit.y - start.place.y) / (goal.y - start.place.y)
+  }
+
+  var place = start.place.mix(goal, min(x_share, y_share))
+  if x_share <= y_share { place.x = limit.x }
+  if y_share <= x_share { place.y = limit.y }
+  :moved(start.moved_to(field, place))
 }
