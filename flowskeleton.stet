@@ -3,6 +3,7 @@
 
 pub module
 
+import ./src/connections
 import ./src/field as fields
 import ./src/kinds
 import ./src/lines
@@ -26,6 +27,7 @@ pub type Turn = kinds.Turn
 pub type Drift = kinds.Drift
 pub type Line = lines.Line
 pub type Ending = lines.Ending
+pub type Connection = connections.Connection
 
 pub data Skeleton {
   // The points where the flow stops, in order of y and then of x.
@@ -37,16 +39,21 @@ pub data Skeleton {
 
   // The dividing curves, which leave a saddle or arrive at one.
   separatrices: List<Line>,
+
+  // One for each separatrix that has a stop at both ends.
+  connections: List<Connection>,
 }
 
 pub fn analyze(field: Field, options: Options = Options {}) -> Skeleton fails SettingError {
   options.check()
   found = stops.locate(field, options.tolerance)
   targets = Targets(field, found.stops, options.reach)
+  dividing = separatrices.trace_all(field, targets, options)
   Skeleton {
     stops: found.stops,
     calm_cells: found.calm_cells,
-    separatrices: separatrices.trace_all(field, targets, options),
+    separatrices: dividing,
+    connections: connections.among(dividing),
   }
 }
 

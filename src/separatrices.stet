@@ -4,7 +4,7 @@ import vectors { vec2 }
 import ./field { Field }
 import ./gate { Gate, closing_share }
 import ./kinds
-import ./lines { Line, Plan, Verdict }
+import ./lines { Ending, Line, Plan, Verdict }
 import ./options { Options }
 import ./patch { Slopes, Vec }
 import ./speck { Speck, Way, crossing }
@@ -18,11 +18,25 @@ type Arm { speck: Speck, direction: Vec, way: Way }
 
 pub fn trace_all(field: Field, targets: Targets, options: Options) -> List<Line> {
   var traced = List<Line>()
-  for saddle, stop in targets.stops {
-    if stop.kind is not :saddle { continue }
-    for way in Way.all {
+
+  // A curve between two saddles is found from both of its ends, and should only be listed once. For
+  // each pair of stops, this has the side from which each downstream curve arrived.
+  var arrivals = Map<(Ending, Ending), List<Vec>>()
+  for way in [Way.downstream, :upstream] {
+    for saddle, stop in targets.stops {
+      if stop.kind is not :saddle { continue }
       for arm in arms_of(field, stop.at, way) {
         line = trace_arm(field, targets, saddle, arm, options) else continue
+        if line.downstream is :stop(end) and line.upstream is :stop(_) {
+          side = targets.side_of(end, line.points)
+          edit sides = arrivals.get_or_insert((line.upstream, line.downstream), [])
+          if way is :downstream {
+            sides.push(side)
+          } else if sides.any(other => other.dot(side) > 0.0) {
+            continue
+          }
+        }
+
         traced.push(line)
       }
     }

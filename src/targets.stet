@@ -51,6 +51,13 @@ pub fn Targets.toward_rim(self, index: Int, direction: Vec, share: F64) -> Vec {
   disc.center + direction * (share * disc.radius / (direction / disc.unit).max_abs_component())
 }
 
+// Returns the direction from a stop back along a line that ends at it, measured in cells.
+pub fn Targets.side_of(self, index: Int, points: [Vec]) -> Vec {
+  disc = @discs[index]
+  before = points.last_where(point => point != disc.center) else disc.center
+  (before - disc.center) / disc.unit
+}
+
 table can_arrive(kind: Kind, way: Way) -> Bool {
   :source or :swirl(_, :outward) | :downstream => false
   :sink or :swirl(_, :inward)    | :upstream   => false

@@ -1,0 +1,18 @@
+// Reads the graph of the flow off its separatrices.
+
+import ./lines { Line }
+
+// The flow goes from one stop to another along a separatrix. Each is a position in the skeleton's
+// list. Two stops may be joined more than once, and a saddle may be joined to itself.
+pub data Connection { from: Int, to: Int, separatrix: Int }
+
+pub fn among(separatrices: [Line]) -> List<Connection> {
+  var connections = List<Connection>()
+  for separatrix, line in separatrices {
+    if line.upstream is :stop(from) and line.downstream is :stop(to) {
+      connections.push(Connection { from, to, separatrix })
+    }
+  }
+
+  connections
+}
