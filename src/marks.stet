@@ -1,0 +1,74 @@
+// Remembers where lines have been drawn, as marks along them, so that new lines can keep their
+// distance. Every position and length here is in spacings, from the grid's first corner.
+
+import ./gate { Gate }
+import ./patch { Vec }
+
+// The distance from one mark to the next along a line.
+const interval = 0.125
+
+// `along` is the distance from the line's start, which is negative on its upstream half.
+pub data Mark { gate: Gate, line: Int, along: F64 }
+
+// The marks are in the order they were made. A tile is one spacing square, and lists those in it.
+pub type Marks { pub readonly all: List<Mark>, tiles: List<List<Int>>, columns: Int, rows: Int }
+
+pub fn Marks.new(extent: Vec) -> Marks {
+  columns = (extent.x.floor().to_int() else panic("the spacing was checked")) + 1
+  rows = (extent.y.floor().to_int() else panic("the spacing was checked")) + 1
+  Marks { all: [], tiles: List.filled(columns * rows, []), columns, rows }
+}
+
+// A search may reach past the grid, where the nearest tile stands in.
+fn Marks.column_of(self, x: F64) -> Int { x.to_int_clamped(0, @columns - 1) }
+fn Marks.row_of(self, y: F64) -> Int { y.to_int_clamped(0, @rows - 1) }
+
+fn Marks.add(edit self, mark: Mark) {
+  at = mark.gate.at
+  @tiles[@row_of(at.y) * @columns + @column_of(at.x)].push(@all.size)
+  @all.push(mark)
+}
+
+// Says whether any mark within the radius passes the test.
+pub fn Marks.any_within(self, center: Vec, radius: F64, test: fn(Mark) -> Bool) -> Bool {
+  for row in @row_of(center.y - radius)..=@row_of(center.y + radius) {
+    for column in @column_of(center.x - radius)..=@column_of(center.x + radius) {
+      for index in @tiles[row * @columns + column] {
+        mark = @all[index]
+        if (mark.gate.at - center).length_squared() < radius * radius and test(mark) { return true }
+      }
+    }
+  }
+
+  false
+}
+
+// Leaves marks along one line, or one half of it. The sign is -1 if it moves against the flow, and
+// then the marks still face downstream.
+pub type Pen { line: Int, sign: F64, pub readonly tip: Mark, until_mark: F64 = 0.0 }
+
+pub fn Pen.new(line: Int, at: Vec, sign: F64) -> Pen {
+  Pen { line, sign, tip: Mark { gate: Gate { at, heading: at * 0.0 }, line, along: 0.0 } }
+}
+
+pub fn Pen.draw_to(edit self, edit marks: Marks, to: Vec) {
+  from = @tip.gate.at
+  length = (to - from).length()
+  if length == 0.0 { return }
+
+  direction = (to - from) / length
+  heading = direction * @sign
+  while @until_mark < length {
+    gate = Gate { at: from + direction * @until_mark, heading }
+    marks.add(Mark { gate, line: @line, along: @tip.along + @until_mark * @sign })
+    @until_mark += interval
+  }
+
+  @until_mark -= length
+  @tip = Mark { gate: Gate { at: to, heading }, line: @line, along: @tip.along + length * @sign }
+}
+
+// Marks the very end of the line, if the pen has moved.
+pub fn Pen.lift(self, edit marks: Marks) {
+  if @tip.along != 0.0 { marks.add(@tip) }
+}

@@ -1,0 +1,28 @@
+import vectors { vec2 }
+
+test "a pen leaves evenly spaced marks around corners, and one at its end" {
+  var marks = Marks(vec2(2.0, 2.0)), pen = Pen(7, vec2(0.0, 0.0), -1.0)
+  for to in [vec2(0.1875, 0.0), vec2(0.1875, 0.0), vec2(0.1875, 0.25)] {
+    pen.draw_to(edit marks, to)
+  }
+
+  pen.lift(edit marks)
+  expect marks.all.map(mark => mark.along) == [0.0, -0.125, -0.25, -0.375, -0.4375]
+  expect marks.all[2].gate == Gate { at: vec2(0.1875, 0.0625), heading: vec2(0.0, -1.0) }
+}
+
+test "a search finds the same marks as a look at every one" (path: List<(u8, u8)>, x: u8, y: u8) {
+  var marks = Marks(vec2(5.1, 2.55)), pen = Pen(0, vec2(0.0, 0.0), 1.0)
+  for (i, j) in path { pen.draw_to(edit marks, vec2(F64(i) / 50.0, F64(j) / 100.0)) }
+
+  center = vec2(F64(x) / 40.0 - 0.5, F64(y) / 70.0 - 0.5)
+  radius = each(0.5, 0.99)
+  var found = 0
+  _ = marks.any_within(center, radius, _ => {
+    found += 1
+    false
+  })
+
+  expect found
+    == marks.all.count(mark => (mark.gate.at - center).length_squared() < radius * radius)
+}
