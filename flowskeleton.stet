@@ -11,6 +11,7 @@ import ./src/options as settings
 import ./src/patch
 import ./src/separatrices
 import ./src/stops
+import ./src/streamlines
 import ./src/targets { Targets }
 
 pub type Vec = patch.Vec
@@ -42,10 +43,16 @@ pub data Skeleton {
 
   // One for each separatrix that has a stop at both ends.
   connections: List<Connection>,
+
+  // The lines that fill the space between the separatrices.
+  streamlines: List<Line>,
 }
 
-pub fn analyze(field: Field, options: Options = Options {}) -> Skeleton fails SettingError {
-  options.check()
+// Finds a field's structure. The spacing is the distance between streamlines, in the units of the
+// grid's coordinates.
+pub fn analyze(field: Field, spacing: F64, options: Options = Options {}) -> Skeleton
+    fails SettingError {
+  options.check(spacing, field.extent())
   found = stops.locate(field, options.tolerance)
   targets = Targets(field, found.stops, options.reach)
   dividing = separatrices.trace_all(field, targets, options)
@@ -54,6 +61,7 @@ pub fn analyze(field: Field, options: Options = Options {}) -> Skeleton fails Se
     calm_cells: found.calm_cells,
     separatrices: dividing,
     connections: connections.among(dividing),
+    streamlines: streamlines.fill(field, targets, dividing, spacing, options.max_steps),
   }
 }
 

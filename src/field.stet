@@ -157,6 +157,11 @@ internal fn Field.holds(self, cell: Cell, point: Vec) -> Bool {
     and @ys[cell.row] <= point.y <= @ys[cell.row + 1]
 }
 
+internal fn Field.origin(self) -> Vec { vec2(@xs[0], @ys[0]) }
+
+// Returns the width and height of the whole grid.
+pub fn Field.extent(self) -> Vec { vec2(@xs[@xs.size - 1], @ys[@ys.size - 1]) - @origin() }
+
 internal fn Field.cell_size(self, cell: Cell) -> Vec {
   vec2(@xs[cell.column + 1] - @xs[cell.column], @ys[cell.row + 1] - @ys[cell.row])
 }

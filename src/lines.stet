@@ -18,6 +18,12 @@ pub type Ending =
   // Where the flow has all but died out, as it does in a calm cell.
   | stalled
 
+  // A streamline came too near to another line, or to an earlier lap of its own.
+  | crowded
+
+  // A streamline came back to its start, so its first and last points are the same.
+  | closed
+
   // It had settled into a loop, and would only have gone around again.
   | cycle
 
@@ -31,6 +37,13 @@ pub data Line { points: List<Vec>, upstream: Ending, downstream: Ending }
 // A line as it was followed, which is against the flow if it was followed upstream.
 pub data Trail { points: List<Vec>, ending: Ending }
 
+// Makes one line of two trails that were followed each way from the same point.
+pub fn of_halves(behind: Trail, ahead: Trail) -> Line {
+  var points = behind.points.reversed()
+  points.extend(ahead.points[1..])
+  Line { points, upstream: behind.ending, downstream: ahead.ending }
+}
+
 pub data Plan {
   way: Way,
   longest_step: F64,
@@ -41,7 +54,7 @@ pub data Plan {
 }
 
 // What the caller of `follow` makes of a step. Only a step that gets `go_on` is added to the line.
-pub type Verdict = go_on | cycle
+pub type Verdict = go_on | crowded | closed | cycle
 
 // Extends a line, whose last point is where the speck is, until it ends.
 pub fn follow(
@@ -63,6 +76,11 @@ pub fn follow(
 
     match judge(speck, next) {
       :go_on => points.push(next.point)
+      :crowded => return Trail { points, ending: :crowded }
+      :closed => {
+        is_joined = join(field, edit points, speck, points[0]) is not none
+        return Trail { points, ending: if is_joined { :closed } else { :cycle } }
+      }
       :cycle => return Trail { points, ending: :cycle }
     }
 

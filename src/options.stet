@@ -1,5 +1,7 @@
 // The settings of an analysis, and what can be wrong with them.
 
+import ./patch { Vec }
+
 pub data Options {
   // A stop is undetermined if a change to its slopes of this share of the steepest one could make
   // it borderline. It has to be above 0 and below 1.
@@ -11,13 +13,19 @@ pub data Options {
 
   // A line is given up after this many steps in one direction. It has to be at least 1.
   max_steps: Int = 100_000,
+
+  // The largest area that the grid may have, in square spacings. It keeps a mistaken spacing from
+  // filling the memory, as each square takes about a kilobyte.
+  max_area: Size = 2_000_000,
 }
 
-pub type SettingError = bad_tolerance | bad_reach | bad_max_steps
+pub type SettingError = bad_spacing | spacing_too_fine | bad_tolerance | bad_reach | bad_max_steps
 
 SettingError is Shown {
   fn text(self) -> Text {
     match self {
+      :bad_spacing => "the spacing has to be finite and above 0"
+      :spacing_too_fine => "the grid covers more than max_area square spacings"
       :bad_tolerance => "tolerance has to be above 0 and below 1"
       :bad_reach => "reach has to be above 0 and at most 0.5"
       :bad_max_steps => "max_steps has to be at least 1"
@@ -25,7 +33,11 @@ SettingError is Shown {
   }
 }
 
-pub fn Options.check(self) fails SettingError {
+// The extent is the grid's width and height.
+pub fn Options.check(self, spacing: F64, extent: Vec) fails SettingError {
+  if not spacing.is_finite() or spacing <= 0.0 { fail :bad_spacing }
+  squares = (extent / spacing).map(side => max(side, 1.0))
+  if squares.x * squares.y > F64(@max_area) { fail :spacing_too_fine }
   if not (0.0 < @tolerance < 1.0) { fail :bad_tolerance }
   if not (0.0 < @reach <= 0.5) { fail :bad_reach }
   if @max_steps < 1 { fail :bad_max_steps }

@@ -58,6 +58,12 @@ pub fn Targets.side_of(self, index: Int, points: [Vec]) -> Vec {
   (before - disc.center) / disc.unit
 }
 
+// Says whether a speck is in some stop's disc, when that's cut down to this share of its radius.
+pub fn Targets.is_at_a_stop(self, speck: Speck, share: F64) -> Bool {
+  indexes = @nearby.get(speck.cell) else return false
+  indexes.any(index => @discs[index].distance_to(speck.point) <= share * @discs[index].radius)
+}
+
 table can_arrive(kind: Kind, way: Way) -> Bool {
   :source or :swirl(_, :outward) | :downstream => false
   :sink or :swirl(_, :inward)    | :upstream   => false

@@ -3,7 +3,7 @@ import random
 import vectors { vec2 }
 import ./flows { sampled, square }
 
-fn kinds_of(field: Field) -> List<Kind> { analyze(field).stops.map(stop => stop.kind) }
+fn kinds_of(field: Field) -> List<Kind> { analyze(field, 1.0).stops.map(stop => stop.kind) }
 
 // The kind of the flow (a x + b y, c x + d y). It has to be the same whether the stop is in a cell,
 // on a side or at a corner, and the cells are far from square.
@@ -38,9 +38,9 @@ test linear {
 
 test "the tolerance sets how close is too close" {
   field = square(1.0, 4, p => vec2(p.x, -0.1 * p.y))
-  expect analyze(field, Options { tolerance: 0.09 }).stops[0].kind == :saddle
-  expect analyze(field, Options { tolerance: 0.11 }).stops[0].kind == :undetermined
-  expect analyze(field, Options { tolerance: each(0.0, 1.0, F64.nan()) }) fails :bad_tolerance
+  expect analyze(field, 1.0, Options { tolerance: 0.09 }).stops[0].kind == :saddle
+  expect analyze(field, 1.0, Options { tolerance: 0.11 }).stops[0].kind == :undetermined
+  expect analyze(field, 1.0, Options { tolerance: each(0.0, 1.0, F64.nan()) }) fails :bad_tolerance
 }
 
 test "a stop that's a sink on one side of a border and a saddle on the other is undetermined" {

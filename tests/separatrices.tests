@@ -7,9 +7,12 @@ test "a saddle has two curves out and two in, wherever it lies and however it's 
   for angle in [0.0, 0.4, 45.0.to_radians(), 90.0.to_radians()] {
     out = vec2(angle.cos(), angle.sin())
     back = vec2(-out.y, out.x)
-    lines = analyze(square(1.0, 5, p => {
-      out * (2.0 * out.dot(p - saddle)) - back * back.dot(p - saddle)
-    })).separatrices
+    lines = analyze(
+      square(1.0, 5, p => {
+        out * (2.0 * out.dot(p - saddle)) - back * back.dot(p - saddle)
+      }),
+      1.0,
+    ).separatrices
 
     expect lines.size == 4
     (there, edge) = (Ending.stop(0), Ending.edge)
@@ -29,7 +32,7 @@ test "a saddle has two curves out and two in, wherever it lies and however it's 
 
 test "a saddle on the edge has only the curves that are in the grid" {
   field = sampled(evenly(-1.0, 1.0, 4), evenly(0.0, 1.0, 4), p => vec2(p.x, -p.y))
-  lines = analyze(field).separatrices
+  lines = analyze(field, 1.0).separatrices
   expect lines.count(line => line.upstream == :stop(0)) == 2
   expect lines.count(line => line.downstream == :stop(0)) == 1
 }
@@ -37,7 +40,7 @@ test "a saddle on the edge has only the curves that are in the grid" {
 test "a curve ends at an obstacle in its way" {
   axis = evenly(-2.5, 2.5, 6)
   field = sampled(axis, axis, p => vec2(p.x, -p.y), :cells(List.filled_by(25, at => at == 14)))
-  [blocked] = analyze(field).separatrices.filter(line => line.downstream == :obstacle) else {
+  [blocked] = analyze(field, 1.0).separatrices.filter(line => line.downstream == :obstacle) else {
     panic("just one curve is blocked")
   }
 
@@ -52,7 +55,7 @@ test "a curve that winds onto a loop ends as a cycle" {
       + vec2(-p.y, p.x) * (if r > 0.0 { 2.0 - r - 0.5 * p.y * (r - 1.0) } else { 0.0 })
   })
 
-  cycles = analyze(field).separatrices.filter(line => line.downstream == :cycle)
+  cycles = analyze(field, 1.0).separatrices.filter(line => line.downstream == :cycle)
   expect not cycles.is_empty()
   for line in cycles {
     expect (line.points[line.points.size - 1].length() - 1.0).abs() < 0.01
@@ -62,13 +65,13 @@ test "a curve that winds onto a loop ends as a cycle" {
 
 test "the settings for tracing are checked" {
   field = square(1.0, 4, p => p)
-  expect analyze(field, Options { reach: each(0.0, 0.51, F64.nan()) }) fails :bad_reach
-  expect analyze(field, Options { max_steps: 0 }) fails :bad_max_steps
+  expect analyze(field, 1.0, Options { reach: each(0.0, 0.51, F64.nan()) }) fails :bad_reach
+  expect analyze(field, 1.0, Options { max_steps: 0 }) fails :bad_max_steps
 }
 
 test "every saddle in the open has four curves" (seed: u32) {
   field = noise(seed, each(:smooth, :whole), 0.0)
-  skeleton = analyze(field)
+  skeleton = analyze(field, 1.0)
   for index, stop in skeleton.stops {
     is_inside = -0.99 < stop.at.x < 3.89 and 10.01 < stop.at.y < 14.09
     if stop.kind is not :saddle or not is_inside { continue }

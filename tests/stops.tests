@@ -3,7 +3,7 @@ import math { pi }
 import vectors { vec2 }
 import ./flows { Noise, distance, noise, sampled, square }
 
-fn stops_of(field: Field) -> List<Vec> { analyze(field).stops.map(stop => stop.at) }
+fn stops_of(field: Field) -> List<Vec> { analyze(field, 1.0).stops.map(stop => stop.at) }
 
 test "a stop is reported once, in a cell, on a side, at a corner or a hair from any of them" {
   offsets = [0.0, 1e-17, -1e-16, 1e-13, -1e-11, 1e-10, -3e-10, 1e-8, 0.037]
@@ -54,16 +54,16 @@ test "a stop is hidden by the mask only if every cell that touches it is masked"
 }
 
 test "a curve or an area of still water is calm cells, and not points" {
-  still = analyze(square(1.0, 4, _ => vec2(0.0, 0.0)))
+  still = analyze(square(1.0, 4, _ => vec2(0.0, 0.0)), 1.0)
   expect still.stops.is_empty() and still.calm_cells.size == 9
 
-  wall = analyze(square(1.0, 4, p => vec2(p.y + 1.0, 0.0)))
+  wall = analyze(square(1.0, 4, p => vec2(p.y + 1.0, 0.0)), 1.0)
   expect wall.stops.is_empty() and wall.calm_cells.map(cell => cell.row) == [0, 0, 0]
 
-  slanted = analyze(square(1.0, 4, p => vec2(0.3, 0.7) * (p.y - 0.1 * p.x)))
+  slanted = analyze(square(1.0, 4, p => vec2(0.3, 0.7) * (p.y - 0.1 * p.x)), 1.0)
   expect slanted.stops.is_empty() and slanted.calm_cells.map(cell => cell.row) == [1, 1, 1]
 
-  diagonal = analyze(square(1.0, 4, p => vec2(0.3, 0.7) * (p.y - p.x)))
+  diagonal = analyze(square(1.0, 4, p => vec2(0.3, 0.7) * (p.y - p.x)), 1.0)
   expect diagonal.stops.is_empty() and diagonal.calm_cells.size == 3
 }
 
@@ -89,7 +89,7 @@ fn newton(field: Field, cell: Cell, start: Vec) -> Vec? {
 
 test "the stops are the zeros that a plain search finds, each once" (seed: u32) {
   field = noise(seed, each(Noise.all), 0.15)
-  skeleton = analyze(field)
+  skeleton = analyze(field, 1.0)
   stops = stops_of(field)
   for at, stop in stops {
     expect field.velocity_at(stop) is some(flow) and flow.length() < 1e-9

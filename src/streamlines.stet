@@ -1,0 +1,157 @@
+// Fills the field with evenly spaced streamlines, after Jobard and Lefer: each new line starts one
+// spacing to the side of a line that's there already, and ends when it comes within half of one.
+
+import vectors { vec2 }
+import ./field { Cell, Field }
+import ./gate { Gate, closing_share }
+import ./lines { Line, Plan, Trail, Verdict }
+import ./marks { Mark, Marks, Pen }
+import ./patch { Vec }
+import ./speck { Speck, Way }
+import ./targets { Targets }
+
+// These are in spacings. A seed is set one spacing from a line, so its clearance is a little less.
+const seed_clearance = 0.99
+const line_clearance = 0.5
+const longest_step = 0.2
+const widest_closing_gap = 0.05
+
+// A mark that's closer than this along a line is where the line is now, and not an earlier lap.
+const shortest_lap = 1e-3
+
+// Streamlines go much closer to a stop than separatrices need to, as they show the flow around it.
+const disc_share = 0.01
+
+// Converts between the field's coordinates and those of the marks.
+type Scale { origin: Vec, spacing: F64 }
+
+fn Scale.to_marks(self, point: Vec) -> Vec { (point - @origin) / @spacing }
+fn Scale.to_field(self, at: Vec) -> Vec { @origin + at * @spacing }
+
+type Layout {
+  scale: Scale,
+  max_steps: Int,
+  marks: Marks,
+  streamlines: List<Line> = [],
+
+  // The marks before this position have been tried for seeds on both sides.
+  seeded: Int = 0,
+}
+
+// The marks of the separatrices have this for their line, and a streamline's have its position.
+const separatrix = -1
+
+pub fn fill(
+  field: Field,
+  targets: Targets,
+  separatrices: [Line],
+  spacing: F64,
+  max_steps: Int,
+) -> List<Line> {
+  // Any spacing from this size up leaves room for just one line.
+  extent = field.extent()
+  scale = Scale { origin: field.origin(), spacing: min(spacing, 2.0 * extent.max_abs_component()) }
+  var layout = Layout { scale, max_steps, marks: Marks(extent / scale.spacing) }
+  for line in separatrices { layout.mark_separatrix(line) }
+
+  layout.spread(field, targets)
+  layout.grow_from(field, targets, field.origin() + extent / 2.0)
+
+  // Spreading sideways doesn't get past a wide obstacle, or into every pocket.
+  for row in 0..field.ys.size - 1 {
+    for column in 0..field.xs.size - 1 { layout.fill_cell(field, targets, Cell { column, row }) }
+  }
+
+  take layout.streamlines
+}
+
+fn Layout.mark_separatrix(edit self, line: Line) {
+  var pen = Pen(separatrix, @scale.to_marks(line.points[0]), 1.0)
+  for point in line.points { pen.draw_to(edit @marks, @scale.to_marks(point)) }
+  pen.lift(edit @marks)
+}
+
+// Tries seeds all over a cell, at most half a spacing apart.
+fn Layout.fill_cell(edit self, field: Field, targets: Targets, cell: Cell) {
+  if not field.is_open(cell) { return }
+
+  counts = (field.cell_size(cell) / @scale.spacing).map(size => (2.0 * size).floor() + 1.0)
+  for j in 0..(counts.y.to_int() else panic("the spacing was checked")) {
+    for i in 0..(counts.x.to_int() else panic("the spacing was checked")) {
+      @grow_from(field, targets, field.point_in(cell, (vec2(F64(i), F64(j)) + 0.5) / counts))
+    }
+  }
+}
+
+fn Layout.grow_from(edit self, field: Field, targets: Targets, seed: Vec) {
+  @try_seed(field, targets, seed)
+  @spread(field, targets)
+}
+
+// Tries a seed on each side of every mark, including those of the lines that this adds.
+fn Layout.spread(edit self, field: Field, targets: Targets) {
+  while @seeded < @marks.all.size {
+    Gate { at, heading } = @marks.all[@seeded].gate
+    @seeded += 1
+    side = vec2(-heading.y, heading.x)
+    @try_seed(field, targets, @scale.to_field(at + side))
+    @try_seed(field, targets, @scale.to_field(at - side))
+  }
+}
+
+// Adds the streamline through a point, if there's room for it and the water there moves.
+fn Layout.try_seed(edit self, field: Field, targets: Targets, seed: Vec) {
+  if @marks.any_within(@scale.to_marks(seed), seed_clearance, _ => true) { return }
+  start = Speck.at(field, seed) else return
+  if targets.is_at_a_stop(start, disc_share) { return }
+
+  ahead = @trace_half(field, targets, start, :downstream)
+  line = if ahead.ending is :closed {
+    Line { points: ahead.points, upstream: :closed, downstream: :closed }
+  } else {
+    lines.of_halves(@trace_half(field, targets, start, :upstream), ahead)
+  }
+
+  if line.points.any(point => point != seed) { @streamlines.push(line) }
+}
+
+fn Layout.trace_half(edit self, field: Field, targets: Targets, start: Speck, way: Way) -> Trail {
+  scale = @scale
+  plan = Plan { way, longest_step: longest_step * scale.spacing, max_steps: @max_steps, disc_share }
+  var pen = Pen(@streamlines.size, scale.to_marks(start.point), way.sign)
+  trail = lines.follow(field, targets, [start.point], start, plan, (_, next) => {
+    to = scale.to_marks(next.point)
+    verdict = judge(@marks, pen.tip, to, way)
+    if verdict is :go_on { pen.draw_to(edit @marks, to) }
+    verdict
+  })
+
+  // The line may have been joined to a stop or to its own start.
+  pen.draw_to(edit @marks, scale.to_marks(trail.points[trail.points.size - 1]))
+  pen.lift(edit @marks)
+  trail
+}
+
+// Decides whether a line may take a step from its tip. Any other line that's near crowds it. Its
+// own marks only do when it passes them going the same way, which takes a whole lap.
+fn judge(marks: Marks, tip: Mark, to: Vec, way: Way) -> Verdict {
+  is_crowded = marks.any_within(to, line_clearance, mark => {
+    mark.line != tip.line or gap_after_lap(mark, tip, to, way) is not none
+  })
+
+  if not is_crowded { return :go_on }
+  closes = way is :downstream and marks.any_within(to, line_clearance, mark => {
+    mark.line == tip.line
+      and mark.along == 0.0
+      and gap_after_lap(mark, tip, to, way) is some(gap)
+      and gap <= min(widest_closing_gap, closing_share * tip.along)
+  })
+
+  if closes { :closed } else { :crowded }
+}
+
+fn gap_after_lap(mark: Mark, tip: Mark, to: Vec, way: Way) -> F64? {
+  if (tip.along - mark.along).abs() < shortest_lap { return none }
+  gate = Gate { at: mark.gate.at, heading: mark.gate.heading * way.sign }
+  gate.gap(tip.gate.at, to, vec2(1.0, 1.0))
+}
