@@ -15,7 +15,7 @@ pub data Options {
   max_steps: Int = 100_000,
 
   // The largest area that the grid may have, in square spacings. It keeps a mistaken spacing from
-  // filling the memory, as each square takes about a kilobyte.
+  // filling the memory, as each square takes about half a kilobyte.
   max_area: Size = 2_000_000,
 }
 
