@@ -36,17 +36,17 @@ fn Arc.at(self, time: F64) -> Vec {
   place
 }
 
-// Returns how long the series stays accurate and the path stays nearly straight. Each limit keeps
-// one term a small share of the first, and is infinite if that term is zero.
+// Returns how long the series stays accurate and the path stays nearly straight. Each limit after
+// the first keeps one term small beside the speed, and is infinite if that term is zero.
 fn Arc.trusted_time(self) -> F64 {
   speed = @terms[1].max_abs_component()
-  half_a_cell = 0.5 / speed
+  across_the_cell = 1.25 / speed  // With room to spare, so as not to stop just short of a border.
   steady = 0.25 * speed / @terms[2].max_abs_component()
   straight = 0.05 * @terms[1].length_squared() / @terms[1].cross(@terms[2]).abs()
   third = (0.04 * speed / @terms[3].max_abs_component()).sqrt()
   fifth = (1e-3 * speed / @terms[5].max_abs_component()).sqrt().sqrt()
   ninth = (1e-8 * speed / @terms[9].max_abs_component()).sqrt().sqrt().sqrt()
-  min(min(min(half_a_cell, steady), min(straight, third)), min(fifth, ninth))
+  min(min(min(across_the_cell, steady), min(straight, third)), min(fifth, ninth))
 }
 
 fn is_in_cell(place: Vec) -> Bool { 0.0 <= place.x <= 1.0 and 0.0 <= place.y <= 1.0 }
