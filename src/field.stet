@@ -42,6 +42,13 @@ pub type Field {
   arrows: List<Vec>,
   masked: List<Bool>,
 }
+  claim @xs.size >= 2 and @ys.size >= 2
+  claim @arrows.size == @xs.size * @ys.size and @masked.size == (@xs.size - 1) * (@ys.size - 1)
+  claim rises(@xs) and rises(@ys)
+
+spec fn rises(axis: [F64]) -> Bool {
+  every at in 1..axis.size { axis[at - 1] < axis[at] }
+}
 
 // Makes a field from the flow at each crossing of xs and ys, which both have to rise. The arrow at
 // (xs[i], ys[j]) is arrows[j * xs.size + i]. One that only masked cells touch is never read, so it
@@ -58,10 +65,14 @@ pub fn Field.new(xs: [F64], ys: [F64], arrows: [Vec], mask: Mask = :clear) -> Fi
 }
 
 fn check_axis(axis: Axis, coordinates: [F64]) fails FieldError {
+  claim if succeeds { coordinates.size >= 2 and rises(coordinates) }
+
   if coordinates.size < 2 { fail :too_few_samples(axis) }
   for at, coordinate in coordinates {
-    rises = at == 0 or coordinates[at - 1] < coordinate
-    if not rises or not (coordinate - coordinates[0]).is_finite() { fail :bad_coordinate(axis, at) }
+    is_rising = at == 0 or coordinates[at - 1] < coordinate
+    if not is_rising or not (coordinate - coordinates[0]).is_finite() {
+      fail :bad_coordinate(axis, at)
+    }
   }
 }
 
@@ -72,6 +83,8 @@ fn corner_indexes(cell_index: Int, width: Int) -> [Int; 4] {
 }
 
 fn masked_cells(mask: Mask, width: Int, height: Int) -> List<Bool> fails FieldError {
+  claim if succeeds { result.size == (width - 1) * (height - 1) }
+
   count = (width - 1) * (height - 1)
   match mask {
     :clear => List.filled(count, false)
@@ -192,6 +205,9 @@ internal fn Field.place_in(self, cell: Cell, point: Vec) -> Vec {
 // The reverse of place_in. A share of 0 or 1 gives exactly the side, and rounding can't carry the
 // point out of the cell.
 internal fn Field.point_in(self, cell: Cell, place: Vec) -> Vec {
+  require @has_cell(cell)
+  claim @holds(cell, result)
+
   vec2(
     between(@xs[cell.column], @xs[cell.column + 1], place.x),
     between(@ys[cell.row], @ys[cell.row + 1], place.y),
