@@ -7,7 +7,7 @@ import ./kinds
 import ./lines { Ending, Line, Plan, Verdict }
 import ./options { Options }
 import ./patch { Slopes, Vec }
-import ./speck { Speck, Way, crossing }
+import ./speck { Speck, Way }
 import ./targets { Targets }
 
 // A curve starts as a straight line, for this share of the radius of its saddle's disc.
@@ -60,12 +60,12 @@ fn axis_of(slopes: Slopes, way: Way) -> Vec {
 fn arms_of(field: Field, saddle: Vec, way: Way) -> List<Arm> {
   var arms = List<Arm>()
   for cell in field.open_cells_at(saddle) {
-    place = field.place_in(cell, saddle)
-    axis = axis_of(kinds.slopes_in(field, cell, place), way)
+    speck = Speck { cell, place: field.place_in(cell, saddle), point: saddle }
+    axis = axis_of(kinds.slopes_in(field, cell, speck.place), way)
     for direction in [axis, -axis] {
-      points_inward = crossing(place.x, direction.x) == 0 and crossing(place.y, direction.y) == 0
+      points_inward = speck.cell_ahead(field, direction) == cell
       if points_inward and arms.all(arm => arm.direction != direction) {
-        arms.push(Arm { speck: Speck { cell, place, point: saddle }, direction, way })
+        arms.push(Arm { speck, direction, way })
       }
     }
   }

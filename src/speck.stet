@@ -30,16 +30,30 @@ fn rates_in(field: Field, cell: Cell, way: Way) -> Patch {
   field.patch(cell).at_unit_speed().map(arrow => arrow * scale).at_unit_speed()
 }
 
-// Along one axis, returns 1 or -1 if the speck is on a side of its cell and heading out.
-pub fn crossing(share: F64, rate: F64) -> Int {
-  if share >= 1.0 and rate > 0.0 { 1 } else if share <= 0.0 and rate < 0.0 { -1 } else { 0 }
+// Along one axis, returns 1 or -1 if a coordinate is at an end of its range and heading out.
+fn crossing(low: F64, coordinate: F64, high: F64, rate: F64) -> Int {
+  if coordinate == high and rate > 0.0 {
+    1
+  } else if coordinate == low and rate < 0.0 {
+    -1
+  } else {
+    0
+  }
 }
 
-// Passes a speck on to the next cell if it's on a border and heading out. Its point doesn't change.
+// Returns the speck's own cell, or the next one if it's on a border and heading out. This goes by
+// the point, since the place can round to 1 when the point isn't quite on the border.
+pub fn Speck.cell_ahead(self, field: Field, heading: Vec) -> Cell {
+  Cell { column, row } = @cell
+  Cell {
+    column: column + crossing(field.xs[column], @point.x, field.xs[column + 1], heading.x),
+    row: row + crossing(field.ys[row], @point.y, field.ys[row + 1], heading.y),
+  }
+}
+
+// Passes a speck on to the cell that's ahead of it. Its point doesn't change.
 fn Speck.cross_border(self, field: Field, heading: Vec) -> Step {
-  right = crossing(@place.x, heading.x)
-  up = crossing(@place.y, heading.y)
-  cell = Cell { column: @cell.column + right, row: @cell.row + up }
+  cell = @cell_ahead(field, heading)
   if not field.has_cell(cell) { return :at_edge }
   if not field.is_open(cell) { return :at_obstacle }
 
@@ -48,7 +62,16 @@ fn Speck.cross_border(self, field: Field, heading: Vec) -> Step {
   above = Cell { column: @cell.column, row: cell.row }
   if not field.is_open(beside) and not field.is_open(above) { return :at_obstacle }
 
-  :moved(Speck { cell, place: @place - vec2(F64(right), F64(up)), point: @point })
+  var place = @place
+  if cell.column != @cell.column {
+    place.x = if cell.column > @cell.column { 0.0 } else { 1.0 }
+  }
+
+  if cell.row != @cell.row {
+    place.y = if cell.row > @cell.row { 0.0 } else { 1.0 }
+  }
+
+  :moved(Speck { cell, place, point: @point })
 }
 
 fn Speck.moved_to(self, field: Field, place: Vec) -> Speck {
@@ -68,9 +91,8 @@ pub fn Speck.step(self, field: Field, way: Way, longest: F64) -> Step {
   if rate.max_abs_component() <= rounding { return :stalled }
 
   time_limit = longest / (rate * field.cell_size(start.cell)).max_abs_component()
-  place = Arc(rates, start.place).end(time_limit)
-  if start.cell == @cell and place == @place { return :stalled }
-  :moved(start.moved_to(field, place))
+  end = start.moved_to(field, Arc(rates, start.place).end(time_limit))
+  if end == self { :stalled } else { :moved(end) }
 }
 
 // Moves a speck straight toward a point, until it gets there or comes to a border.

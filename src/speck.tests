@@ -69,3 +69,9 @@ test "a speck stalls where the flow dies out" {
   (points, ending) = drift(square(1.0, 4, p => vec2(-p.x, 0.0)), vec2(0.9, 0.1))
   expect ending == :stalled and distance(points[points.size - 1], vec2(0.0, 0.1)) < 1e-9
 }
+
+test "a speck that's within rounding of a border goes to the border before it goes on" {
+  field = sampled([-1.0, 1e-20], [0.0, 1.0], _ => vec2(1.0, 0.0))
+  (points, ending) = drift(field, vec2(0.0, 0.5))
+  expect ending == :at_edge and points.last() == vec2(1e-20, 0.5)
+}
