@@ -9,6 +9,7 @@ import ./src/kinds
 import ./src/lines
 import ./src/options as settings
 import ./src/patch
+import ./src/rules
 import ./src/separatrices
 import ./src/stops
 import ./src/streamlines
@@ -52,6 +53,26 @@ pub data Skeleton {
 // grid's coordinates.
 pub fn analyze(field: Field, spacing: F64, options: Options = Options {}) -> Skeleton
     fails SettingError {
+  // No two stops are at the same point.
+  claim if succeeds {
+    every i in 0..result.stops.size {
+      every j in 0..i { result.stops[j].at != result.stops[i].at }
+    }
+  }
+
+  // Each line stays in open cells, and ends where it says that it does.
+  claim if succeeds {
+    every line in result.separatrices { rules.is_sound(field, result.stops, line) }
+  }
+
+  claim if succeeds {
+    every line in result.streamlines { rules.is_sound(field, result.stops, line) }
+  }
+
+  claim if succeeds {
+    every connection in result.connections { connections.is_along(result.separatrices, connection) }
+  }
+
   options.check(spacing, field.extent())
   found = stops.locate(field, options.tolerance)
   targets = Targets(field, found.stops, options.reach)

@@ -151,6 +151,8 @@ pub fn Field.velocity_at(self, point: Vec) -> Vec? {
 
 // Returns the open cells that hold a point: up to two on a side, and up to four at a corner.
 internal fn Field.open_cells_at(self, point: Vec) -> List<Cell> {
+  claim every cell in result { @is_open(cell) and @holds(cell, point) }
+
   column = @xs.partition_point(x => x < point.x)
   row = @ys.partition_point(y => y < point.y)
   around = [

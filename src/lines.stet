@@ -2,7 +2,9 @@
 
 import ./field { Field }
 import ./patch { Vec }
+import ./rules { ends_where_it_says, is_sound, share_an_open_cell, stays_in_open_cells }
 import ./speck { Speck, Way }
+import ./stops { Stop }
 import ./targets { Targets }
 
 pub type Ending =
@@ -37,10 +39,47 @@ pub data Line { points: List<Vec>, upstream: Ending, downstream: Ending }
 // A line as it was followed, which is against the flow if it was followed upstream.
 pub data Trail { points: List<Vec>, ending: Ending }
 
+pub spec fn Trail.is_sound(self, field: Field, stops: [Stop], start: Vec) -> Bool {
+  @points.size >= 1
+    and @points[0] == start
+    and stays_in_open_cells(field, @points)
+    and ends_where_it_says(field, stops, @ending, @points[@points.size - 1])
+    and (@ending is not :closed or @points[@points.size - 1] == start)
+}
+
+// The points are a line so far, and the speck is at the end of it.
+pub spec fn leads_to(field: Field, points: [Vec], speck: Speck) -> Bool {
+  points.size >= 1
+    and stays_in_open_cells(field, points)
+    and points[points.size - 1] == speck.point
+    and speck.is_afloat(field)
+}
+
 // Makes one line of two trails that were followed each way from the same point.
-pub fn of_halves(behind: Trail, ahead: Trail) -> Line {
+pub fn of_halves(
+  behind: Trail,
+  ahead: Trail,
+  field: ProofOnly<Field>,
+  stops: ProofOnly<[Stop]>,
+) -> Line {
+  proved require ahead.points.size >= 1
+    and ahead.ending is not :closed
+    and behind.ending is not :closed
+  proved require ahead.is_sound(field, stops, ahead.points[0])
+    and behind.is_sound(field, stops, ahead.points[0])
+  claim if result.points.size >= 2 { is_sound(field, stops, result) }
+
   var points = behind.points.reversed()
   points.extend(ahead.points[1..])
+  spec middle = behind.points.size - 1
+  prove every at in 1..points.size { share_an_open_cell(field, points[at - 1], points[at]) } by {
+    if at <= middle {
+      prove share_an_open_cell(field, behind.points[middle - at], behind.points[middle - at + 1])
+    } else {
+      prove share_an_open_cell(field, ahead.points[at - middle - 1], ahead.points[at - middle])
+    }
+  }
+
   Line { points, upstream: behind.ending, downstream: ahead.ending }
 }
 
@@ -65,8 +104,14 @@ pub fn follow(
   plan: Plan,
   judge: fn(Speck, Speck) -> Verdict,
 ) -> Trail {
+  proved require leads_to(field, points, start) and points[0] == points[0]
+  claim result.is_sound(field, targets.stops, (old points)[0])
+  claim plan.way is :downstream or result.ending is not :closed
+
   var speck = start
   for _ in 0..plan.max_steps {
+    invariant leads_to(field, points, speck) and points[0] == (old points)[0]
+
     next = match speck.step(field, plan.way, plan.longest_step) {
       :moved(moved) => moved
       :at_edge => return Trail { points, ending: :edge }
@@ -76,11 +121,13 @@ pub fn follow(
 
     match judge(speck, next) {
       :go_on => points.push(next.point)
-      :crowded => return Trail { points, ending: :crowded }
-      :closed => {
+      :closed if plan.way is :downstream => {
         is_joined = join(field, edit points, speck, points[0]) is not none
         return Trail { points, ending: if is_joined { :closed } else { :cycle } }
       }
+
+      // Going upstream, the start already has the other half of the line running from it.
+      :crowded | :closed => return Trail { points, ending: :crowded }
       :cycle => return Trail { points, ending: :cycle }
     }
 
@@ -99,8 +146,18 @@ pub fn follow(
 // Extends a line straight to a point in the speck's cell or a neighboring one, and returns a speck
 // that's there. If a masked cell or the grid's edge is in the way, this changes nothing.
 pub fn join(field: Field, edit points: List<Vec>, from: Speck, target: Vec) -> Speck? {
+  proved require leads_to(field, points, from)
+  claim points.size >= 1 and identical(points[0], (old points)[0])
+  claim if result is some(arrived) {
+    leads_to(field, points, arrived) and arrived.point == target
+  } else {
+    identical(points, old points)
+  }
+
   var speck = from, added = List<Vec>()
   for _ in 0..3 {
+    invariant leads_to(field, points + added, speck)
+
     if speck.point == target { break }
     :moved(next) = speck.step_toward(field, target) else return none
     added.push(next.point)

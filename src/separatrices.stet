@@ -7,6 +7,7 @@ import ./kinds
 import ./lines { Ending, Line, Plan, Verdict }
 import ./options { Options }
 import ./patch { Slopes, Vec }
+import ./rules { is_sound }
 import ./speck { Speck, Way }
 import ./targets { Targets }
 
@@ -17,6 +18,8 @@ const first_stride = 0.01
 type Arm { speck: Speck, direction: Vec, way: Way }
 
 pub fn trace_all(field: Field, targets: Targets, options: Options) -> List<Line> {
+  claim every line in result { is_sound(field, targets.stops, line) }
+
   var traced = List<Line>()
 
   // A curve between two saddles is found from both of its ends, and should only be listed once. For
@@ -58,6 +61,8 @@ fn axis_of(slopes: Slopes, way: Way) -> Vec {
 // A saddle on a border has different slopes in each cell, and a cell only speaks for the directions
 // that point into it. Two cells both give one that runs along their border.
 fn arms_of(field: Field, saddle: Vec, way: Way) -> List<Arm> {
+  claim every arm in result { arm.speck.is_afloat(field) and arm.speck.point == saddle }
+
   var arms = List<Arm>()
   for cell in field.open_cells_at(saddle) {
     speck = Speck { cell, place: field.place_in(cell, saddle), point: saddle }
@@ -73,8 +78,13 @@ fn arms_of(field: Field, saddle: Vec, way: Way) -> List<Arm> {
   arms
 }
 
-// Returns none if the arm goes straight off the grid or into a masked cell.
+// Returns none if the arm goes straight off the grid or into a masked cell, or can't leave the
+// saddle.
 fn trace_arm(field: Field, targets: Targets, saddle: Int, arm: Arm, options: Options) -> Line? {
+  proved require 0 <= saddle < targets.stops.size
+  proved require arm.speck.is_afloat(field) and arm.speck.point == targets.stops[saddle].at
+  claim if result is some(line) { is_sound(field, targets.stops, line) }
+
   Arm { speck, direction, way } = arm
   var points: List<Vec> = [speck.point]
   start =
@@ -90,6 +100,7 @@ fn trace_arm(field: Field, targets: Targets, saddle: Int, arm: Arm, options: Opt
     watch.judge(field, from, to, options.reach)
   })
 
+  if trail.points.size < 2 { return none }
   match way {
     :downstream => Line { points: trail.points, upstream: :stop(saddle), downstream: trail.ending }
     :upstream => Line {

@@ -5,6 +5,7 @@ import vectors { vec2 }
 import ./arc { Arc }
 import ./field { Cell, Field }
 import ./patch { Patch, Vec, rounding }
+import ./rules { is_on_edge, touches, touches_obstacle }
 
 pub table Way | sign: F64 {
   downstream  | 1.0
@@ -15,12 +16,28 @@ pub table Way | sign: F64 {
 // depend on how far the grid is from the origin.
 pub data Speck { cell: Cell, place: Vec, point: Vec }
 
+pub spec fn Speck.is_afloat(self, field: Field) -> Bool {
+  field.is_open(@cell) and touches(field, @cell, @point)
+}
+
 pub fn Speck.at(field: Field, point: Vec) -> Speck? {
+  claim if result is some(speck) { speck.is_afloat(field) and speck.point == point }
+
   cell = try field.open_cells_at(point).first()
   Speck { cell, place: field.place_in(cell, point), point }
 }
 
 pub type Step = moved(Speck) | at_edge | at_obstacle | stalled
+
+// A move stays within one open cell, and a speck that's stopped is where the step says.
+pub spec fn is_fair(field: Field, from: Speck, step: Step) -> Bool {
+  match step {
+    :moved(to) => to.is_afloat(field) and touches(field, to.cell, from.point)
+    :at_edge => is_on_edge(field, from.point)
+    :at_obstacle => touches_obstacle(field, from.point)
+    :stalled => true
+  }
+}
 
 // Returns the flow in shares of the cell per unit of time, at a speed of about 1.
 fn rates_in(field: Field, cell: Cell, way: Way) -> Patch {
@@ -53,6 +70,9 @@ pub fn Speck.cell_ahead(self, field: Field, heading: Vec) -> Cell {
 
 // Passes a speck on to the cell that's ahead of it. Its point doesn't change.
 fn Speck.cross_border(self, field: Field, heading: Vec) -> Step {
+  proved require @is_afloat(field)
+  claim is_fair(field, self, result)
+
   cell = @cell_ahead(field, heading)
   if not field.has_cell(cell) { return :at_edge }
   if not field.is_open(cell) { return :at_obstacle }
@@ -80,6 +100,9 @@ fn Speck.moved_to(self, field: Field, place: Vec) -> Speck {
 
 // Moves a speck with the flow or against it, by about `longest` at most along each axis.
 pub fn Speck.step(self, field: Field, way: Way, longest: F64) -> Step {
+  proved require @is_afloat(field)
+  claim is_fair(field, self, result)
+
   var rates = rates_in(field, @cell, way)
   heading = rates.at(@place)
   if heading.max_abs_component() <= rounding { return :stalled }
@@ -97,6 +120,9 @@ pub fn Speck.step(self, field: Field, way: Way, longest: F64) -> Step {
 
 // Moves a speck straight toward a point, until it gets there or comes to a border.
 pub fn Speck.step_toward(self, field: Field, target: Vec) -> Step {
+  proved require @is_afloat(field)
+  claim is_fair(field, self, result)
+
   crossed = @cross_border(field, target - @point)
   :moved(start) = crossed else return crossed
   goal = field.place_in(start.cell, target)

@@ -9,6 +9,10 @@ pub data Stop { at: Vec, kind: Kind }
 pub data Located { stops: List<Stop>, calm_cells: List<Cell> }
 
 pub fn locate(field: Field, tolerance: F64) -> Located {
+  claim every i in 0..result.stops.size {
+    every j in 0..i { comes_before(result.stops[j].at, result.stops[i].at) }
+  }
+
   var points = List<Vec>(), calm = Set<Cell>()
   for row in 0..field.ys.size - 1 {
     for column in 0..field.xs.size - 1 {
@@ -29,6 +33,10 @@ pub fn locate(field: Field, tolerance: F64) -> Located {
 // Sorts the points by y and then by x, and drops the repeats. Every cell that touches a zero on a
 // border finds it, at exactly the same coordinates.
 fn each_once(points: [Vec]) -> List<Vec> {
+  claim every i in 0..result.size {
+    every j in 0..i { comes_before(result[j], result[i]) }
+  }
+
   var kept = List<Vec>()
   for point in points.sorted_by(point => (point.y, point.x)) {
     if kept.last() is some(last) and not comes_before(last, point) { continue }

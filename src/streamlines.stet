@@ -7,6 +7,7 @@ import ./gate { Gate, closing_share }
 import ./lines { Line, Plan, Trail, Verdict }
 import ./marks { Mark, Marks, Pen }
 import ./patch { Vec }
+import ./rules { is_sound }
 import ./speck { Speck, Way }
 import ./targets { Targets }
 
@@ -38,6 +39,10 @@ type Layout {
   seeded: Int = 0,
 }
 
+spec fn Layout.is_sound(self, field: Field, targets: Targets) -> Bool {
+  every line in @streamlines { is_sound(field, targets.stops, line) }
+}
+
 // The marks of the separatrices have this for their line, and a streamline's have its position.
 const separatrix = -1
 
@@ -48,6 +53,8 @@ pub fn fill(
   spacing: F64,
   max_steps: Int,
 ) -> List<Line> {
+  claim every line in result { is_sound(field, targets.stops, line) }
+
   // Any spacing from this size up leaves room for just one line.
   extent = field.extent()
   scale = Scale { origin: field.origin(), spacing: min(spacing, 2.0 * extent.max_abs_component()) }
@@ -73,6 +80,8 @@ fn Layout.mark_separatrix(edit self, line: Line) {
 
 // Tries seeds all over a cell, at most half a spacing apart.
 fn Layout.fill_cell(edit self, field: Field, targets: Targets, cell: Cell) {
+  claim if (old self).is_sound(field, targets) { @is_sound(field, targets) }
+
   if not field.is_open(cell) { return }
 
   counts = (field.cell_size(cell) / @scale.spacing).map(size => (2.0 * size).floor() + 1.0)
@@ -84,12 +93,16 @@ fn Layout.fill_cell(edit self, field: Field, targets: Targets, cell: Cell) {
 }
 
 fn Layout.grow_from(edit self, field: Field, targets: Targets, seed: Vec) {
+  claim if (old self).is_sound(field, targets) { @is_sound(field, targets) }
+
   @try_seed(field, targets, seed)
   @spread(field, targets)
 }
 
 // Tries a seed on each side of every mark, including those of the lines that this adds.
 fn Layout.spread(edit self, field: Field, targets: Targets) {
+  claim if (old self).is_sound(field, targets) { @is_sound(field, targets) }
+
   while @seeded < @marks.all.size {
     Gate { at, heading } = @marks.all[@seeded].gate
     @seeded += 1
@@ -101,6 +114,8 @@ fn Layout.spread(edit self, field: Field, targets: Targets) {
 
 // Adds the streamline through a point, if there's room for it and the water there moves.
 fn Layout.try_seed(edit self, field: Field, targets: Targets, seed: Vec) {
+  claim if (old self).is_sound(field, targets) { @is_sound(field, targets) }
+
   if @marks.any_within(@scale.to_marks(seed), seed_clearance, _ => true) { return }
   start = Speck.at(field, seed) else return
   if targets.is_at_a_stop(start, disc_share) { return }
@@ -109,13 +124,22 @@ fn Layout.try_seed(edit self, field: Field, targets: Targets, seed: Vec) {
   line = if ahead.ending is :closed {
     Line { points: ahead.points, upstream: :closed, downstream: :closed }
   } else {
-    lines.of_halves(@trace_half(field, targets, start, :upstream), ahead)
+    behind = @trace_half(field, targets, start, :upstream)
+    lines.of_halves(behind, ahead, proof_only(field), proof_only(targets.stops))
   }
 
-  if line.points.any(point => point != seed) { @streamlines.push(line) }
+  if line.points.size >= 2 {
+    prove is_sound(field, targets.stops, line)
+    @streamlines.push(line)
+  }
 }
 
 fn Layout.trace_half(edit self, field: Field, targets: Targets, start: Speck, way: Way) -> Trail {
+  proved require start.is_afloat(field)
+  claim result.is_sound(field, targets.stops, start.point)
+  claim way is :downstream or result.ending is not :closed
+  claim identical(@streamlines, old @streamlines)
+
   scale = @scale
   plan = Plan { way, longest_step: longest_step * scale.spacing, max_steps: @max_steps, disc_share }
   var pen = Pen(@streamlines.size, scale.to_marks(start.point), way.sign)
@@ -140,7 +164,7 @@ fn judge(marks: Marks, tip: Mark, to: Vec, way: Way) -> Verdict {
   })
 
   if not is_crowded { return :go_on }
-  closes = way is :downstream and marks.any_within(to, line_clearance, mark => {
+  closes = marks.any_within(to, line_clearance, mark => {
     mark.line == tip.line
       and mark.along == 0.0
       and gap_after_lap(mark, tip, to, way) is some(gap)

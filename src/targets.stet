@@ -16,6 +16,8 @@ fn Disc.distance_to(self, point: Vec) -> F64 { ((point - @center) / @unit).lengt
 pub type Targets { pub readonly stops: List<Stop>, discs: List<Disc>, nearby: Map<Cell, List<Int>> }
 
 pub fn Targets.new(field: Field, stops: [Stop], reach: F64) -> Targets {
+  claim identical(result.stops, stops)
+
   homes = stops.map(stop => {
     field.open_cells_at(stop.at).first() else panic("a stop is in an open cell")
   })
