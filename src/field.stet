@@ -50,11 +50,31 @@ spec fn rises(axis: [F64]) -> Bool {
   every at in 1..axis.size { axis[at - 1] < axis[at] }
 }
 
+// What a mask says about a cell, in a grid that's this many samples wide.
+spec fn is_blocked(mask: Mask, width: Int, cell: Cell) -> Bool {
+  match mask {
+    :clear => false
+    :cells(blocked) => blocked.get(cell.row * (width - 1) + cell.column) == true
+    :samples(blocked) => blocked.get(cell.row * width + cell.column) == true
+      or blocked.get(cell.row * width + cell.column + 1) == true
+      or blocked.get((cell.row + 1) * width + cell.column) == true
+      or blocked.get((cell.row + 1) * width + cell.column + 1) == true
+  }
+}
+
 // Makes a field from the flow at each crossing of xs and ys, which both have to rise. The arrow at
 // (xs[i], ys[j]) is arrows[j * xs.size + i]. One that only masked cells touch is never read, so it
 // may be NaN or a fill value.
 pub fn Field.new(xs: [F64], ys: [F64], arrows: [Vec], mask: Mask = :clear) -> Field
     fails FieldError {
+  // The field has the caller's grid, and its open cells are just those that the mask leaves.
+  claim if succeeds { identical(result.xs, xs) and identical(result.ys, ys) }
+  claim if succeeds {
+    every cell: Cell {
+      if result.has_cell(cell) { result.is_open(cell) == not is_blocked(mask, xs.size, cell) }
+    }
+  }
+
   check_axis(:x, xs)
   check_axis(:y, ys)
   if arrows.size != xs.size * ys.size { fail :wrong_arrow_count(xs.size * ys.size) }
@@ -84,6 +104,13 @@ fn corner_indexes(cell_index: Int, width: Int) -> [Int; 4] {
 
 fn masked_cells(mask: Mask, width: Int, height: Int) -> List<Bool> fails FieldError {
   claim if succeeds { result.size == (width - 1) * (height - 1) }
+  claim if succeeds {
+    every row in 0..height - 1 {
+      every column in 0..width - 1 {
+        result[row * (width - 1) + column] == is_blocked(mask, width, Cell { column, row })
+      }
+    }
+  }
 
   count = (width - 1) * (height - 1)
   match mask {

@@ -12,6 +12,16 @@ pub type Drift = inward | outward | undetermined
 
 pub type Kind = source | sink | saddle | swirl(Turn, Drift) | undetermined
 
+// Which way a kind says that the flow goes, near its stop.
+spec fn drift_of(kind: Kind) -> Drift {
+  match kind {
+    :source => :outward
+    :sink => :inward
+    :swirl(_, drift) => drift
+    :saddle | :undetermined => :undetermined
+  }
+}
+
 // Slopes are the sum of an even spreading, a rigid spin and a pure strain. Their eigenvalues are
 // spread ± sqrt(strain^2 - spin^2).
 type Parts { spread: F64, spin: F64, strain: F64 }
@@ -37,6 +47,10 @@ fn Parts.drift(self, margin: F64) -> Drift {
 }
 
 fn Parts.kind(self, margin: F64) -> Kind {
+  // No kind is given within the margin of a saddle's border, and no drift within that of an eddy.
+  claim if margin >= 0.0 and @gentlest().abs() <= margin { result is :undetermined }
+  claim if @spread.abs() <= margin { drift_of(result) is :undetermined }
+
   if @gentlest() < -margin { return :saddle }
   if not (@gentlest() > margin) { return :undetermined }
   if @spin.abs() - @strain > margin {
@@ -59,6 +73,12 @@ table agreed(a: Kind, b: Kind) -> Kind {
 }
 
 fn merged(a: Kind, b: Kind) -> Kind {
+  // It says nothing that either cell doesn't, and loses nothing when they agree.
+  claim (result is :saddle) == (a is :saddle and b is :saddle)
+  claim drift_of(result) == if drift_of(a) == drift_of(b) { drift_of(a) } else { :undetermined }
+  claim if a is :undetermined or b is :undetermined { result is :undetermined }
+  claim if a == b { result == a }
+
   if a is :swirl(turn, drift) and b is :swirl(other_turn, other_drift) and turn == other_turn {
     return :swirl(turn, if drift == other_drift { drift } else { :undetermined })
   }

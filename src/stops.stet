@@ -37,8 +37,25 @@ fn each_once(points: [Vec]) -> List<Vec> {
     every j in 0..i { comes_before(result[j], result[i]) }
   }
 
-  var kept = List<Vec>()
-  for point in points.sorted_by(point => (point.y, point.x)) {
+  claim if points.all(point => point == point) {
+    every point in points { result.has(point) }
+  }
+
+  var sorted = copy points, kept = List<Vec>()
+  sorted.sort_with(comes_before)
+  for at, point in sorted {
+    invariant every i in 0..kept.size {
+      every j in 0..i { comes_before(kept[j], kept[i]) }
+    }
+
+    invariant if points.all(p => p == p) {
+      every i in 0..at { kept.has(sorted[i]) }
+    }
+
+    invariant if kept.size > 0 {
+      any i in 0..at { identical(sorted[i], kept[kept.size - 1]) }
+    }
+
     if kept.last() is some(last) and not comes_before(last, point) { continue }
     kept.push(point)
   }

@@ -1,0 +1,20 @@
+// What follows from the claims of `analyze`, put in terms of the harm that a caller fears.
+
+import ./src/field { Cell, Field }
+import ./src/patch { Vec }
+import ./src/rules { share_an_open_cell, touches }
+
+// No part of a line's segment is inside a masked cell: both of its ends are on or beyond the same
+// side of that cell.
+pub proof fn a_segment_misses_every_masked_cell(field: Field, a: Vec, b: Vec, masked: Cell) {
+  require share_an_open_cell(field, a, b), field.has_cell(masked), not field.is_open(masked)
+
+  spec west = field.xs[masked.column]
+  spec east = field.xs[masked.column + 1]
+  spec south = field.ys[masked.row]
+  spec north = field.ys[masked.row + 1]
+  claim (a.x <= west and b.x <= west)
+    or (a.x >= east and b.x >= east)
+    or (a.y <= south and b.y <= south)
+    or (a.y >= north and b.y >= north)
+}
