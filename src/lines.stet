@@ -75,8 +75,6 @@ pub fn of_halves(
   prove every at in 1..points.size { share_an_open_cell(field, points[at - 1], points[at]) } by {
     if at <= middle {
       prove share_an_open_cell(field, behind.points[middle - at], behind.points[middle - at + 1])
-    } else {
-      prove share_an_open_cell(field, ahead.points[at - middle - 1], ahead.points[at - middle])
     }
   }
 

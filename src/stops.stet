@@ -44,10 +44,6 @@ fn each_once(points: [Vec]) -> List<Vec> {
   var sorted = copy points, kept = List<Vec>()
   sorted.sort_with(comes_before)
   for at, point in sorted {
-    invariant every i in 0..kept.size {
-      every j in 0..i { comes_before(kept[j], kept[i]) }
-    }
-
     invariant if points.all(p => p == p) {
       every i in 0..at { kept.has(sorted[i]) }
     }

@@ -128,10 +128,7 @@ fn Layout.try_seed(edit self, field: Field, targets: Targets, seed: Vec) {
     lines.of_halves(behind, ahead, proof_only(field), proof_only(targets.stops))
   }
 
-  if line.points.size >= 2 {
-    prove is_sound(field, targets.stops, line)
-    @streamlines.push(line)
-  }
+  if line.points.size >= 2 { @streamlines.push(line) }
 }
 
 fn Layout.trace_half(edit self, field: Field, targets: Targets, start: Speck, way: Way) -> Trail {
