@@ -1,0 +1,47 @@
+// Flows that are slow, degenerate or awkwardly placed.
+
+import flowskeleton { analyze, evenly }
+import vectors { vec2 }
+import ./flows { sampled, square }
+
+test "a stop where all of the slopes vanish is undetermined, and has no curves" {
+  skeleton = analyze(square(1.0, 11, p => vec2(p.x * p.x - p.y * p.y, -2.0 * p.x * p.y)), 0.2)
+  expect skeleton.stops.map(stop => stop.kind) == [:undetermined]
+  expect skeleton.separatrices.is_empty() and skeleton.streamlines.size > 5
+}
+
+test "a vortex between walls that hold the water still has one stop" {
+  skeleton = analyze(
+    square(1.0, 21, p => {
+      (across, up) = (1.0 - p.x * p.x, 1.0 - p.y * p.y)
+      vec2(-p.y * across, p.x * up) * (across * up)
+    }),
+    0.15,
+  )
+
+  expect skeleton.stops.map(stop => stop.kind) == [:swirl(:counterclockwise, :undetermined)]
+  expect skeleton.calm_cells.size == 76
+  expect skeleton.streamlines.count(line => line.downstream == :closed) >= 5
+  expect skeleton.streamlines.all(line => line.downstream != :step_limit)
+}
+
+test "a grid that's far from the origin, with long thin cells, has the same structure" {
+  xs = evenly(5e8 - 2000.0, 5e8 + 2000.0, 30)
+  ys = evenly(-7e6 - 2.0, -7e6 + 2.0, 30)
+  skeleton = analyze(
+    sampled(xs, ys, point => {
+      p = vec2((point.x - 5e8) / 1000.0, point.y + 7e6)
+      vec2(1000.0 * (1.0 - p.x * p.x), p.x * p.y)
+    }),
+    100.0,
+  )
+
+  expect skeleton.stops.map(stop => stop.kind) == [:saddle, :saddle]
+  expect skeleton.connections.size == 1
+}
+
+test "a line that creeps along a channel is given up, and says so" {
+  field = square(1.0, 4, p => vec2(1e-8, 0.3 * p.x - p.y) + vec2(0.3 * p.x - p.y, 0.0) * 0.5)
+  lines = analyze(field, 0.5, flowskeleton.Options { max_steps: 1_000 }).streamlines
+  expect lines.any(line => line.downstream == :step_limit)
+}
