@@ -69,8 +69,17 @@ pub fn analyze(field: Field, spacing: F64, options: Options = Options {}) -> Ske
     every line in result.streamlines { rules.is_sound(field, result.stops, line) }
   }
 
+  // The connections are just the separatrices that have a stop at both ends.
   claim if succeeds {
     every connection in result.connections { connections.is_along(result.separatrices, connection) }
+  }
+
+  claim if succeeds {
+    every at, line in result.separatrices {
+      if line.upstream is :stop(_) and line.downstream is :stop(_) {
+        result.connections.any(connection => connection.separatrix == at)
+      }
+    }
   }
 
   options.check(spacing, field.extent())
