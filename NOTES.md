@@ -14,3 +14,16 @@
 5. Lines go where a drifting speck would go, and a connection is a line that really joins its two points.
 6. Streamlines are evenly spaced: they neither bunch up nor leave moving water bare.
 7. A bad grid or setting is refused with its reason, and a good one always gets an answer.
+
+## Other rules
+- A component of an arrow that's under 1e-10 of the same component in a neighboring sample is read as zero, so that sin(pi) doesn't move a stop off the grid's edge.
+- A stop on a border is judged from every open cell that touches it, and keeps only what they agree on. It's hidden only if all of those cells are masked.
+- A swirl has a drift only if the middle of its cell shows the same one.
+- Clockwise is as seen with y upward.
+- Only saddles get dividing curves. An undetermined stop gets none, though curves may end at it.
+- A line never ends downstream at a source or an outward swirl, nor upstream at a sink or an inward one. Its last stretch to a stop is straight.
+- A stop's reach goes at most halfway to the next stop. A streamline has to come a hundred times closer than a dividing curve does.
+- A line has closed or settled into a loop when a lap misses its start by under 0.2% of its length. It also has to be within the reach for a dividing curve, or 5% of a spacing for a streamline.
+- No line passes between two masked cells that meet at a corner.
+- A streamline may turn back close beside itself. Only a lap that goes the same way crowds it.
+- The dividing curves don't depend on the spacing, and may run close together.
