@@ -25,5 +25,5 @@
 - A stop's reach goes at most halfway to the next stop. A streamline has to come a hundred times closer than a dividing curve does.
 - A line has closed or settled into a loop when a lap misses its start by under 0.2% of its length. It also has to be within the reach for a dividing curve, or 5% of a spacing for a streamline.
 - No line passes between two masked cells that meet at a corner.
-- A streamline may turn back close beside itself. Only a lap that goes the same way crowds it.
+- A streamline may turn back close beside itself. It only crowds itself after three quarters of a turn.
 - The dividing curves don't depend on the spacing, and may run close together.

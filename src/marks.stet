@@ -7,8 +7,12 @@ import ./patch { Vec }
 // The distance from one mark to the next along a line.
 const interval = 0.125
 
-// `along` is the distance from the line's start, which is negative on its upstream half.
-pub data Mark { gate: Gate, line: Int, along: F64 }
+// A move that's shorter than this has no heading to speak of, and waits to be part of the next.
+const shortest_move = 1e-9
+
+// `along` is the distance from the line's start, which is negative on its upstream half. `turned`
+// is the angle from the line's heading at its start, counting whole turns.
+pub data Mark { gate: Gate, line: Int, along: F64, turned: F64 }
 
 // The marks are in the order they were made. A tile is one spacing square, and lists those in it.
 pub type Marks { pub readonly all: List<Mark>, tiles: List<List<Int>>, columns: Int, rows: Int }
@@ -48,24 +52,40 @@ pub fn Marks.any_within(self, center: Vec, radius: F64, test: fn(Mark) -> Bool) 
 pub type Pen { line: Int, sign: F64, pub readonly tip: Mark, until_mark: F64 = 0.0 }
 
 pub fn Pen.new(line: Int, at: Vec, sign: F64) -> Pen {
-  Pen { line, sign, tip: Mark { gate: Gate { at, heading: at * 0.0 }, line, along: 0.0 } }
+  Pen {
+    line,
+    sign,
+    tip: Mark { gate: Gate { at, heading: at * 0.0 }, line, along: 0.0, turned: 0.0 },
+  }
 }
 
 pub fn Pen.draw_to(edit self, edit marks: Marks, to: Vec) {
   from = @tip.gate.at
   length = (to - from).length()
-  if length == 0.0 { return }
+  if length < shortest_move { return }
 
   direction = (to - from) / length
   heading = direction * @sign
+  before = @tip.gate.heading
+  turned = if @tip.along == 0.0 {
+    0.0
+  } else {
+    @tip.turned + before.cross(heading).atan2(before.dot(heading))
+  }
+
   while @until_mark < length {
     gate = Gate { at: from + direction * @until_mark, heading }
-    marks.add(Mark { gate, line: @line, along: @tip.along + @until_mark * @sign })
+    marks.add(Mark { gate, line: @line, along: @tip.along + @until_mark * @sign, turned })
     @until_mark += interval
   }
 
   @until_mark -= length
-  @tip = Mark { gate: Gate { at: to, heading }, line: @line, along: @tip.along + length * @sign }
+  @tip = Mark {
+    gate: Gate { at: to, heading },
+    line: @line,
+    along: @tip.along + length * @sign,
+    turned,
+  }
 }
 
 // Marks the very end of the line, if the pen has moved.

@@ -8,6 +8,7 @@ test "a pen leaves evenly spaced marks around corners, and one at its end" {
 
   pen.lift(edit marks)
   expect marks.all.map(mark => mark.along) == [0.0, -0.125, -0.25, -0.375, -0.4375]
+  expect marks.all.map(mark => mark.turned.to_degrees().round()) == [0.0, 0.0, 90.0, 90.0, 90.0]
   expect marks.all[2].gate == Gate { at: vec2(0.1875, 0.0625), heading: vec2(0.0, -1.0) }
 }
 

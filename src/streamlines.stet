@@ -1,6 +1,7 @@
 // Fills the field with evenly spaced streamlines, after Jobard and Lefer: each new line starts one
 // spacing to the side of a line that's there already, and ends when it comes within half of one.
 
+import math { pi }
 import vectors { vec2 }
 import ./field { Cell, Field }
 import ./gate { Gate, closing_share }
@@ -17,8 +18,8 @@ const line_clearance = 0.5
 const longest_step = 0.2
 const widest_closing_gap = 0.05
 
-// A mark that's closer than this along a line is where the line is now, and not an earlier lap.
-const shortest_lap = 1e-3
+// A line has made a lap since a mark if it has turned this far. A mere bend can pass a gate too.
+const lap_angle = 1.5 * pi
 
 // Streamlines go much closer to a stop than separatrices need to, as they show the flow around it.
 const disc_share = 0.01
@@ -120,6 +121,7 @@ fn Layout.try_seed(edit self, field: Field, targets: Targets, seed: Vec) {
   start = Speck.at(field, seed) else return
   if targets.is_at_a_stop(start, disc_share) { return }
 
+  earlier_marks = @marks.all.size
   ahead = @trace_half(field, targets, start, :downstream)
   line = if ahead.ending is :closed {
     Line { points: ahead.points, upstream: :closed, downstream: :closed }
@@ -128,7 +130,9 @@ fn Layout.try_seed(edit self, field: Field, targets: Targets, seed: Vec) {
     lines.of_halves(behind, ahead, proof_only(field), proof_only(targets.stops))
   }
 
-  if line.points.size >= 2 { @streamlines.push(line) }
+  // A line that's too short to leave a mark is only a dot, which later lines wouldn't keep clear
+  // of.
+  if line.points.size >= 2 and @marks.all.size > earlier_marks { @streamlines.push(line) }
 }
 
 fn Layout.trace_half(edit self, field: Field, targets: Targets, start: Speck, way: Way) -> Trail {
@@ -154,7 +158,7 @@ fn Layout.trace_half(edit self, field: Field, targets: Targets, start: Speck, wa
 }
 
 // Decides whether a line may take a step from its tip. Any other line that's near crowds it. Its
-// own marks only do when it passes them going the same way, which takes a whole lap.
+// own marks only do when it passes them again after a lap.
 fn judge(marks: Marks, tip: Mark, to: Vec, way: Way) -> Verdict {
   is_crowded = marks.any_within(to, line_clearance, mark => {
     mark.line != tip.line or gap_after_lap(mark, tip, to, way) is not none
@@ -172,7 +176,7 @@ fn judge(marks: Marks, tip: Mark, to: Vec, way: Way) -> Verdict {
 }
 
 fn gap_after_lap(mark: Mark, tip: Mark, to: Vec, way: Way) -> F64? {
-  if (tip.along - mark.along).abs() < shortest_lap { return none }
+  if (tip.turned - mark.turned).abs() < lap_angle { return none }
   gate = Gate { at: mark.gate.at, heading: mark.gate.heading * way.sign }
   gate.gap(tip.gate.at, to, vec2(1.0, 1.0))
 }

@@ -81,7 +81,14 @@ fn turning(line: Line) -> F64 {
 }
 
 test "the reason that each line gives for ending is true" (seed: u32) {
-  field = noise(seed, each(Noise.all), 0.15)
+  expect_true_endings(noise(seed, each(Noise.all), 0.15))
+}
+
+test "a hairpin bend doesn't crowd its own line" {
+  expect_true_endings(noise(1817472292, :whole, 0.15))
+}
+
+fn expect_true_endings(field: Field) {
   skeleton = analyze(field, spacing, Options { max_steps: 2_000 })
   for line in all_lines(skeleton) {
     expect is_true(field, skeleton, line, line.upstream, line.points[0])
@@ -137,7 +144,15 @@ fn expect_lines_follow_the_flow(field: Field) {
 }
 
 test "no streamline comes within a third of a spacing of another line" (seed: u32) {
-  skeleton = analyze(noise(seed, each(Noise.all), 0.15), spacing)
+  expect_lines_keep_apart(noise(seed, each(Noise.all), 0.15))
+}
+
+test "a seed that's wedged in a corner leaves no dot of a line" {
+  expect_lines_keep_apart(noise(65280, :whole, 0.15))
+}
+
+fn expect_lines_keep_apart(field: Field) {
+  skeleton = analyze(field, spacing)
   for at, line in skeleton.streamlines {
     for other in skeleton.separatrices + skeleton.streamlines[..at] {
       expect line.points.all(point => distance_to_line(point, other) > spacing / 3.0)
