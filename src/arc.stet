@@ -6,7 +6,7 @@
 import vectors { vec2 }
 import ./patch { Patch, Vec }
 
-const degree = 9
+const degree = 10
 
 // Each halving of the time makes the place where an arc leaves its cell twice as exact.
 const halvings = 26
@@ -37,16 +37,21 @@ fn Arc.at(self, time: F64) -> Vec {
 }
 
 // Returns how long the series stays accurate and the path stays nearly straight. Each limit after
-// the first keeps one term small beside the speed, and is infinite if that term is zero.
+// the first keeps some terms small beside the speed, and is infinite if they are zero.
 fn Arc.trusted_time(self) -> F64 {
   speed = @terms[1].max_abs_component()
   across_the_cell = 1.25 / speed  // With room to spare, so as not to stop just short of a border.
   steady = 0.25 * speed / @terms[2].max_abs_component()
   straight = 0.05 * @terms[1].length_squared() / @terms[1].cross(@terms[2]).abs()
-  third = (0.04 * speed / @terms[3].max_abs_component()).sqrt()
-  fifth = (1e-3 * speed / @terms[5].max_abs_component()).sqrt().sqrt()
-  ninth = (1e-8 * speed / @terms[9].max_abs_component()).sqrt().sqrt().sqrt()
-  min(min(min(across_the_cell, steady), min(straight, third)), min(fifth, ninth))
+  rough = min(across_the_cell, min(steady, straight))
+  smooth = min(rough, (0.04 * speed / @size_from(3, rough)).sqrt())
+  min(smooth, (1e-8 * speed / @size_from(9, smooth)).sqrt().sqrt().sqrt())
+}
+
+// Returns the size of a term, or of the next one if that counts for more within this time. One term
+// alone can be zero by symmetry, and would then say nothing about those that follow.
+fn Arc.size_from(self, k: Int, time: F64) -> F64 {
+  max(@terms[k].max_abs_component(), @terms[k + 1].max_abs_component() * time)
 }
 
 fn is_in_cell(place: Vec) -> Bool { 0.0 <= place.x <= 1.0 and 0.0 <= place.y <= 1.0 }

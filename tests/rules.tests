@@ -128,6 +128,10 @@ test "lines follow slow, narrow channels" {
   expect_lines_follow_the_flow(noise(each(1192390827, 39284952), :smooth, 0.15))
 }
 
+test "lines follow a flow whose series has no odd terms" {
+  expect_lines_follow_the_flow(noise(1043563998, :whole, 0.15))
+}
+
 fn expect_lines_follow_the_flow(field: Field) {
   skeleton = analyze(field, spacing)
   for line in all_lines(skeleton) {
