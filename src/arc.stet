@@ -59,6 +59,13 @@ fn is_in_cell(place: Vec) -> Bool { 0.0 <= place.x <= 1.0 and 0.0 <= place.y <= 
 // Follows the arc for at most this long. If it leaves the cell, the place is exactly on the border.
 pub fn Arc.end(self, time_limit: F64) -> Vec {
   var inside = 0.0, outside = min(@trusted_time(), time_limit)
+
+  // An arc can dip over a border and come back. It's farthest over about where it turns.
+  turns = -@terms[1] / (@terms[2] * 2.0)
+  for turn in [turns.x, turns.y] {
+    if 0.0 < turn < outside and not is_in_cell(@at(turn)) { outside = turn }
+  }
+
   whole_way = @at(outside)
   if is_in_cell(whole_way) { return whole_way }
 

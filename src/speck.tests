@@ -75,3 +75,9 @@ test "a speck that's within rounding of a border goes to the border before it go
   (points, ending) = drift(field, vec2(0.0, 0.5))
   expect ending == :at_edge and points.last() == vec2(1e-20, 0.5)
 }
+
+test "a speck that would only dip into a masked cell stops at it" {
+  field = sampled([-1.0, 1.0], [-1.0, 0.0, 1.0], p => vec2(1.0, 0.05 * p.x), :cells([true, false]))
+  (_, ending) = drift(field, vec2(-1.0, 0.025 - 1e-5))
+  expect ending == :at_obstacle
+}

@@ -124,8 +124,8 @@ test "away from the stops, each point of a line is where a speck drifts to from 
   expect_lines_follow_the_flow(noise(seed, each(Noise.all), 0.15))
 }
 
-test "lines follow slow, narrow channels" {
-  expect_lines_follow_the_flow(noise(each(1192390827, 39284952), :smooth, 0.15))
+test "lines follow slow, narrow channels, and dip over borders" {
+  expect_lines_follow_the_flow(noise(each(1192390827, 39284952, 3303751637), :smooth, 0.15))
 }
 
 test "lines follow a flow whose series has no odd terms" {
