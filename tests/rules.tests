@@ -114,7 +114,6 @@ fn drift_toward(field: Field, from: Vec, to: Vec) -> Vec? {
 // Returns the move with the flow that covers a 64th of the chord.
 fn stride(field: Field, point: Vec, chord: Vec) -> Vec? {
   flow = try field.velocity_at(point)
-  expect flow.dot(chord) > 0.95 * flow.length() * chord.length()
   flow * (chord.length_squared() / 64.0 / flow.dot(chord))
 }
 
@@ -140,6 +139,11 @@ fn expect_lines_follow_the_flow(field: Field) {
       (from, to) = (line.points[at - 1], line.points[at])
       if distance(from, to) < 1e-6 or skeleton.stops.any(stop => distance(stop.at, to) < 0.14) {
         continue
+      }
+
+      for point in [from, to] {
+        flow = field.velocity_at(point) else panic("the point is in an open cell")
+        expect flow.dot(to - from) > 0.95 * flow.length() * distance(from, to)
       }
 
       if drift_toward(field, from, to) is some(end) { expect distance(end, to) < 1e-5 }
