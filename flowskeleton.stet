@@ -69,6 +69,13 @@ pub fn analyze(field: Field, spacing: F64, options: Options = Options {}) -> Ske
     every line in result.streamlines { rules.is_sound(field, result.stops, line) }
   }
 
+  // No saddle has more than two curves that leave it, or more than two that arrive.
+  claim if succeeds {
+    every at, stop in result.stops {
+      if stop.kind is :saddle { rules.has_no_extra_curves(result.separatrices, at) }
+    }
+  }
+
   // The connections are just the separatrices that have a stop at both ends.
   claim if succeeds {
     every connection in result.connections { connections.is_along(result.separatrices, connection) }

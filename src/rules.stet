@@ -56,3 +56,9 @@ pub spec fn is_sound(field: Field, stops: [Stop], line: Line) -> Bool {
       true
     }
 }
+
+// At most two of the curves leave a saddle, and at most two arrive.
+pub spec fn has_no_extra_curves(separatrices: [Line], saddle: Int) -> Bool {
+  separatrices.count(line => line.upstream == :stop(saddle)) <= 2
+    and separatrices.count(line => line.downstream == :stop(saddle)) <= 2
+}
