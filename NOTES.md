@@ -21,6 +21,7 @@
 - A swirl has a drift only if the middle of its cell shows the same one.
 - Clockwise is as seen with y upward.
 - Only saddles get dividing curves. An undetermined stop gets none, though curves may end at it.
+- At an obstacle's corner, the three open cells can each give a saddle an arm that runs the same way. The last in order of y and then of x gets no curve.
 - A line never ends downstream at a source or an outward swirl, nor upstream at a sink or an inward one. Its last stretch to a stop is straight.
 - A stop's reach goes at most halfway to the next stop. A streamline has to come a hundred times closer than a dividing curve does.
 - A line has closed or settled into a loop when a lap misses its start by under 0.2% of its length. It also has to be within the reach for a dividing curve, or 5% of a spacing for a streamline.

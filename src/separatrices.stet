@@ -62,6 +62,7 @@ fn axis_of(slopes: Slopes, way: Way) -> Vec {
 // that point into it. Two cells both give one that runs along their border.
 fn arms_of(field: Field, saddle: Vec, way: Way) -> List<Arm> {
   claim every arm in result { arm.speck.is_afloat(field) and arm.speck.point == saddle }
+  claim result.size <= 2
 
   var arms = List<Arm>()
   for cell in field.open_cells_at(saddle) {
@@ -75,6 +76,8 @@ fn arms_of(field: Field, saddle: Vec, way: Way) -> List<Arm> {
     }
   }
 
+  // With a masked cell at its corner, a saddle's three open cells can each give one.
+  arms.truncate(2)
   arms
 }
 
