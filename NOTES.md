@@ -1,10 +1,7 @@
 # Notes
 
 ## Open questions about the spec
-- **Is a pure eddy a swirl, or a borderline case?** Both. Its slopes clearly turn, so it's a swirl, and they don't say whether it winds in or out, so its drift is undetermined. Labeling the whole point undetermined would hide nearly every eddy in a wind or a current.
-- **Is the border between a sink and an inward swirl a borderline case?** Not here. The plainest sink, with arrows straight at a point, lies exactly on it, and a sink that barely turns is still a sink. The same goes for sources.
-- **What if the flow stops along a whole curve or area,** as at a wall or in still water? There is no single point to report, so those cells are listed as calm.
-- **Does the mask cover cells or samples?** The spec says "masked cell". Either may be given, and a masked sample masks every cell that it's a corner of.
+None.
 
 ## Rules that must always hold
 1. Each place where the flow stops is reported once, even on a cell's border or corner, and no other place is reported.
@@ -14,14 +11,23 @@
 5. Lines go where a drifting speck would go, and a connection is a line that really joins its two points.
 6. Streamlines are evenly spaced: they neither bunch up nor leave moving water bare.
 7. A bad grid or setting is refused with its reason, and a good one always gets an answer.
+8. Exactly two dividing curves leave each saddle and two arrive, or fewer beside a mask or the edge, and never more, at any reach.
+9. A connection between saddles is one that both of its ends agree on.
 
 ## Other rules
+- A pure eddy is a swirl whose drift is undetermined, and isn't an undetermined stop.
+- The border between a sink and an inward swirl isn't a borderline case: a sink that barely turns is still a sink. The same goes for sources.
+- Where the flow stops along a whole curve or area, as at a wall or in still water, those cells are listed as calm, and no stop is reported.
+- A mask may be given for cells or for samples. A masked sample masks every cell that it's a corner of.
 - A component of an arrow that's under 1e-10 of the same component in a neighboring sample is read as zero, so that sin(pi) doesn't move a stop off the grid's edge.
 - A stop on a border is judged from every open cell that touches it, and keeps only what they agree on. It's hidden only if all of those cells are masked.
 - A swirl has a drift only if the middle of its cell shows the same one.
 - Clockwise is as seen with y upward.
 - Only saddles get dividing curves. An undetermined stop gets none, though curves may end at it.
 - At an obstacle's corner, the three open cells can each give a saddle an arm that runs the same way. The last in order of y and then of x gets no curve.
+- An arm has no curve if it leaves the open cells within about a hundredth of its saddle's reach.
+- An arm that agrees with several others is joined to the first that it comes to, unless that one's own curve is joined before it gets back this far.
+- A curve that runs all but exactly into a saddle that doesn't agree can't get past it, and ends there as stalled.
 - A line never ends downstream at a source or an outward swirl, nor upstream at a sink or an inward one. Its last stretch to a stop is straight.
 - A stop's reach goes at most halfway to the next stop. A streamline has to come a hundred times closer than a dividing curve does.
 - A line has closed or settled into a loop when a lap misses its start by under 0.2% of its length. It also has to be within the reach for a dividing curve, or 5% of a spacing for a streamline.

@@ -40,7 +40,7 @@ demo/main.stet draws a current around an island, and prints it as an SVG picture
 | Option | Default | Meaning |
 |-|-|-|
 | `tolerance` | 0.01 | How close to borderline is too close, as a share of a stop's steepest slope. Raise it for noisy data. |
-| `reach` | 0.1 | How near, in cells, a dividing curve has to come to a stop to end there. Sampling breaks a connection between saddles slightly, so a small reach finds fewer. |
+| `reach` | 0.1 | How near, in cells, a dividing curve has to come to a stop to end there. Between saddles, both ends have to come this near (see below). |
 | `max_steps` | 100,000 | The steps after which a line is given up, in each direction. A step is at most one cell. |
 | `max_area` | 2,000,000 | The largest grid, in square spacings. Each takes about half a kilobyte. |
 
@@ -66,6 +66,14 @@ A `Line` has its `points` in the order of the flow, and says why it ended `upstr
 | `cycle` | had settled into a loop |
 | `step_limit` | was given up after `max_steps` |
 
+### When two saddles are joined
+- A saddle has four arms, two leaving and two arriving. Each arm belongs to one listed curve at most.
+- A curve joins two saddles, or a saddle to itself, only if both ends agree. The leaving arm, followed downstream, comes within reach of the second saddle, and the arm that it arrives along, followed upstream, comes within reach of the first, along that leaving arm. It's listed once.
+- A curve that passes within reach of a saddle without that agreement goes on, and ends for its own reason.
+
+This rule has a limit: samples can't always settle whether a near miss is a connection. Two arms that miss each other by less than the reach are joined even if the real flow doesn't join them, and a real connection is left out if sampling breaks it by more than that at either end. If a connection matters to you, see whether it's still there at a smaller reach.
+
+### Speed
 A smooth grid of 2,000 by 2,000 with 500 lines across it takes about three seconds.
 
 ## What's proved
@@ -78,7 +86,8 @@ For every call that returns:
 ## What's only tested
 - That every stop is found, and that rounding doesn't split one into two near points. Random fields are compared with a plain search, and stops are planted on and around borders.
 - The kinds, against the textbook's test. Two rules in this are proved: slopes within the margin of a borderline give no kind or no drift, and merging two cells' answers keeps a saddle or a drift only if both give it. Working out the slopes and the margin, and asking every cell, are only tested.
-- That lines follow the flow (against Runge-Kutta), that each saddle gets its curves, and that a curve between saddles is listed once.
+- That lines follow the flow (against Runge-Kutta), that each saddle gets its curves, and that each arm belongs to one.
+- That both ends agree on a connection between saddles, and that no clear one is missing, against a Runge-Kutta model of the arms.
 - The endings `stalled`, `crowded`, `cycle` and `step_limit`.
 - The spacing: no streamline comes within a third of a spacing of another line, and moving water is within one and a half of some line.
 - That every call ends without a panic. Indexes and sums are checked at run time.

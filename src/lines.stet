@@ -93,7 +93,8 @@ pub data Plan {
 // What the caller of `follow` makes of a step. Only a step that gets `go_on` is added to the line.
 pub type Verdict = go_on | crowded | closed | cycle
 
-// Extends a line, whose last point is where the speck is, until it ends.
+// Extends a line, whose last point is where the speck is, until it ends. Each time that it comes to
+// a stop, `ends_at` is given that stop and the point that it came from, and may let it pass.
 pub fn follow(
   field: Field,
   targets: Targets,
@@ -101,12 +102,13 @@ pub fn follow(
   start: Speck,
   plan: Plan,
   judge: fn(Speck, Speck) -> Verdict,
+  ends_at: fn(Int, Vec) -> Bool,
 ) -> Trail {
   proved require leads_to(field, points, start) and points[0] == points[0]
   claim result.is_sound(field, targets.stops, (old points)[0])
   claim plan.way is :downstream or result.ending is not :closed
 
-  var speck = start
+  var speck = start, passing: Int? = none
   for _ in 0..plan.max_steps {
     invariant leads_to(field, points, speck) and points[0] == (old points)[0]
 
@@ -129,9 +131,14 @@ pub fn follow(
       :cycle => return Trail { points, ending: :cycle }
     }
 
-    if targets.arrival(speck.point, next, plan.way, plan.disc_share) is some(index) {
+    arrival = targets.arrival(speck.point, next, plan.way, plan.disc_share)
+    if arrival != passing { passing = none }
+    if passing is none and arrival is some(index) {
+      drifted = points.size
       if join(field, edit points, next, targets.stops[index].at) is not none {
-        return Trail { points, ending: :stop(index) }
+        if ends_at(index, speck.point) { return Trail { points, ending: :stop(index) } }
+        points.truncate(drifted)
+        passing = index
       }
     }
 

@@ -1,11 +1,13 @@
 // Traces the curves that divide the flow: two that leave each saddle, and two that arrive at it.
+// A curve only ends at a saddle if the arm that it arrives along comes back to it.
 
 import vectors { vec2 }
 import ./field { Field }
 import ./gate { Gate, closing_share }
 import ./kinds
-import ./lines { Ending, Line, Plan, Verdict }
+import ./lines { Line, Plan, Verdict }
 import ./options { Options }
+import ./pairing
 import ./patch { Slopes, Vec }
 import ./rules { is_sound }
 import ./speck { Speck, Way }
@@ -15,37 +17,61 @@ import ./targets { Targets }
 const first_stride = 0.01
 
 // How a curve sets out from its saddle. The speck is at the saddle.
-type Arm { speck: Speck, direction: Vec, way: Way }
+type Arm { speck: Speck, direction: Vec }
+
+// What came of following an arm. `met` has the arms along which it came within reach of a saddle,
+// in that order, and `partner` is the one that it ended along. An arm is known by its number among
+// those that run the same way: the stop at position i has 2i and 2i + 1, which may be missing.
+type Curve { line: Line? = none, met: List<Int> = [], partner: Int? = none }
+
+// Follows the arms that run one way.
+type Tracer { field: read Field, targets: read Targets, options: Options, way: Way }
 
 pub fn trace_all(field: Field, targets: Targets, options: Options) -> List<Line> {
   claim every line in result { is_sound(field, targets.stops, line) }
 
+  // Most arms meet no saddle, or agree with the first arm that they meet. Only the rest have to be
+  // followed any farther.
+  down = Tracer { field, targets, options, way: :downstream }
+  up = Tracer { field, targets, options, way: :upstream }
+  var leaving = down.to_first_saddles(), arriving = up.to_first_saddles()
+  down.follow_on(edit leaving, arriving)
+  up.follow_on(edit arriving, leaving)
+  pairs = pairing.pair_up(leaving.map(curve => curve.met), arriving.map(curve => curve.met))
+
   var traced = List<Line>()
+  for arm, curve in take leaving {
+    line = down.line_to(arm, curve, pairs.of_leaving[arm]) else continue
+    traced.push(line)
+  }
 
-  // A curve between two saddles is found from both of its ends, and should only be listed once. For
-  // each pair of stops, this has the side from which each downstream curve arrived.
-  var arrivals = Map<(Ending, Ending), List<Vec>>()
-  for way in [Way.downstream, :upstream] {
-    for saddle, stop in targets.stops {
-      if stop.kind is not :saddle { continue }
-      for arm in arms_of(field, stop.at, way) {
-        line = trace_arm(field, targets, saddle, arm, options) else continue
-        if line.downstream is :stop(end) and line.upstream is :stop(_) {
-          side = targets.side_of(end, line.points)
-          edit sides = arrivals.get_or_insert((line.upstream, line.downstream), [])
-          if way is :downstream {
-            sides.push(side)
-          } else if sides.any(other => other.dot(side) > 0.0) {
-            continue
-          }
-        }
-
-        traced.push(line)
-      }
-    }
+  // An arriving arm that has a partner is already listed, as the end of its partner's curve.
+  for arm, curve in take arriving {
+    if pairs.of_arriving[arm] is not none { continue }
+    line = up.line_to(arm, curve, none) else continue
+    traced.push(line)
   }
 
   traced
+}
+
+fn Tracer.to_first_saddles(self) -> List<Curve> {
+  List.filled_by(2 * @targets.stops.size, arm => @follow(arm, _ => true))
+}
+
+// Follows a curve to its own end, unless the first arm that it met also met it first.
+fn Tracer.follow_on(self, edit curves: [Curve], opposite: [Curve]) {
+  for arm, edit curve in curves {
+    if curve.met.first() is some(other) and opposite[other].met.first() != arm {
+      curve = @follow(arm, _ => false)
+    }
+  }
+}
+
+// Returns an arm's line as far as its partner, or to its own end if it has none.
+fn Tracer.line_to(self, arm: Int, take curve: Curve, partner: Int?) -> Line? {
+  if curve.partner == partner { return take curve.line }
+  @follow(arm, other => other == partner).line
 }
 
 // Returns a direction along which a saddle's flow goes straight out (downstream) or straight in.
@@ -71,7 +97,7 @@ fn arms_of(field: Field, saddle: Vec, way: Way) -> List<Arm> {
     for direction in [axis, -axis] {
       points_inward = speck.cell_ahead(field, direction) == cell
       if points_inward and arms.all(arm => arm.direction != direction) {
-        arms.push(Arm { speck, direction, way })
+        arms.push(Arm { speck, direction })
       }
     }
   }
@@ -81,30 +107,53 @@ fn arms_of(field: Field, saddle: Vec, way: Way) -> List<Arm> {
   arms
 }
 
-// Returns none if the arm goes straight off the grid or into a masked cell, or can't leave the
-// saddle.
-fn trace_arm(field: Field, targets: Targets, saddle: Int, arm: Arm, options: Options) -> Line? {
-  proved require 0 <= saddle < targets.stops.size
-  proved require arm.speck.is_afloat(field) and arm.speck.point == targets.stops[saddle].at
-  claim if result is some(line) { is_sound(field, targets.stops, line) }
+// Returns the arm along which a curve comes to a saddle, from a point where it's closing in.
+// However skewed the saddle is, that's the arm that points toward the point.
+fn Tracer.arm_met(self, saddle: Int, from: Vec) -> Int? {
+  leads = arms_of(@field, @targets.stops[saddle].at, @way.opposite())
+    .map(arm => @targets.distance_along(saddle, arm.direction, from))
+  side = try leads.find_max_by(lead => lead)
+  if leads[side] > 0.0 { 2 * saddle + side } else { none }
+}
 
-  Arm { speck, direction, way } = arm
+// Follows an arm, and passes each saddle unless it meets an arm there that `ends_along` accepts.
+// There's no line if the arm is missing, goes straight off the grid or into a masked cell, or can't
+// leave the saddle.
+fn Tracer.follow(self, arm: Int, ends_along: fn(Int) -> Bool) -> Curve {
+  Tracer { field, targets, options, way } = self
+  saddle = arm / 2
+  stop = targets.stops[saddle]
+  if stop.kind is not :saddle { return Curve {} }
+  Arm { speck, direction } = arms_of(field, stop.at, way).get(arm % 2) else return Curve {}
   var points: List<Vec> = [speck.point]
-  start =
-    try lines.join(field, edit points, speck, targets.toward_rim(saddle, direction, first_stride))
+  start = lines.join(field, edit points, speck, targets.toward_rim(saddle, direction, first_stride))
+    else return Curve {}
 
   var watch = CycleWatch {
     gate: Gate { at: start.point, heading: direction },
     unit: field.cell_size(start.cell),
   }
 
+  var curve = Curve {}
   plan = Plan { way, longest_step: F64.infinity(), max_steps: options.max_steps, disc_share: 1.0 }
-  trail = lines.follow(field, targets, points, start, plan, (from, to) => {
-    watch.judge(field, from, to, options.reach)
-  })
+  trail = lines.follow(
+    field,
+    targets,
+    points,
+    start,
+    plan,
+    (from, to) => watch.judge(field, from, to, options.reach),
+    (index, from) => {
+      if targets.stops[index].kind is not :saddle { return true }
+      other = @arm_met(index, from) else return false
+      curve.met.push_unique(other)
+      if ends_along(other) { curve.partner = other }
+      curve.partner is not none
+    },
+  )
 
-  if trail.points.size < 2 { return none }
-  match way {
+  if trail.points.size < 2 { return Curve {} }
+  curve.line = match way {
     :downstream => Line { points: trail.points, upstream: :stop(saddle), downstream: trail.ending }
     :upstream => Line {
       points: trail.points.reversed(),
@@ -112,6 +161,8 @@ fn trace_arm(field: Field, targets: Targets, saddle: Int, arm: Arm, options: Opt
       downstream: :stop(saddle),
     }
   }
+
+  curve
 }
 
 // Looks for a line that has settled into a loop. The gate moves up to the speck each time that the

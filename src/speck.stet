@@ -12,6 +12,11 @@ pub table Way | sign: F64 {
   upstream    | -1.0
 }
 
+pub table Way.opposite(self) -> Way {
+  :downstream => :upstream
+  :upstream   => :downstream
+}
+
 // The place is the point as shares of the cell. Steps go by the place, so their accuracy doesn't
 // depend on how far the grid is from the origin.
 pub data Speck { cell: Cell, place: Vec, point: Vec }

@@ -144,12 +144,20 @@ fn Layout.trace_half(edit self, field: Field, targets: Targets, start: Speck, wa
   scale = @scale
   plan = Plan { way, longest_step: longest_step * scale.spacing, max_steps: @max_steps, disc_share }
   var pen = Pen(@streamlines.size, scale.to_marks(start.point), way.sign)
-  trail = lines.follow(field, targets, [start.point], start, plan, (_, next) => {
-    to = scale.to_marks(next.point)
-    verdict = judge(@marks, pen.tip, to, way)
-    if verdict is :go_on { pen.draw_to(edit @marks, to) }
-    verdict
-  })
+  trail = lines.follow(
+    field,
+    targets,
+    [start.point],
+    start,
+    plan,
+    (_, next) => {
+      to = scale.to_marks(next.point)
+      verdict = judge(@marks, pen.tip, to, way)
+      if verdict is :go_on { pen.draw_to(edit @marks, to) }
+      verdict
+    },
+    (_, _) => true,
+  )
 
   // The line may have been joined to a stop or to its own start.
   pen.draw_to(edit @marks, scale.to_marks(trail.points[trail.points.size - 1]))

@@ -1,5 +1,5 @@
 // Decides when a line has arrived at a stop. A speck would take forever to get there, so each stop
-// has a small disc around it, and a line that comes into the disc ends at the stop.
+// has a small disc around it, and a line that comes into the disc can end at the stop.
 
 import ./field { Cell, Field }
 import ./kinds { Kind }
@@ -53,11 +53,12 @@ pub fn Targets.toward_rim(self, index: Int, direction: Vec, share: F64) -> Vec {
   disc.center + direction * (share * disc.radius / (direction / disc.unit).max_abs_component())
 }
 
-// Returns the direction from a stop back along a line that ends at it, measured in cells.
-pub fn Targets.side_of(self, index: Int, points: [Vec]) -> Vec {
+// Returns how far a point is from a stop in the given direction, measured in cells.
+pub fn Targets.distance_along(self, index: Int, direction: Vec, point: Vec) -> F64 {
   disc = @discs[index]
-  before = points.last_where(point => point != disc.center) else disc.center
-  (before - disc.center) / disc.unit
+  in_cells = direction / disc.unit
+  heading = in_cells / in_cells.max_abs_component()  // So that its length can't overflow.
+  ((point - disc.center) / disc.unit).dot(heading) / heading.length()
 }
 
 // Says whether a speck is in some stop's disc, when that's cut down to this share of its radius.

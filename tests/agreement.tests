@@ -17,9 +17,9 @@ fn rounded(point: Vec) -> (Int, Int) {
 
 // The curves from the saddles at (-2, -1) and (-2, 1) are squeezed toward the one at (0, 0), whose
 // own arm comes from the source between them.
-fn funnel(sign: F64) -> Field {
+fn funnel(sign: F64, squeeze: F64 = 5.0) -> Field {
   sampled(evenly(-3.0, 1.0, 41), evenly(-2.0, 2.0, 41), p => {
-    vec2(-p.x * (p.x + 2.0), p.y * (1.0 - p.y * p.y + 5.0 * p.x * (p.x + 2.0))) * sign
+    vec2(-p.x * (p.x + 2.0), p.y * (1.0 - p.y * p.y + squeeze * p.x * (p.x + 2.0))) * sign
   })
 }
 
@@ -43,6 +43,13 @@ test "a curve that only passes a saddle goes back to its source" {
   skeleton = analyze(funnel(-1.0), 0.5)
   expect links_of(skeleton) == funnel_links.map(((from, to)) => (to, from)).sorted()
   expect skeleton.separatrices.size == 12
+}
+
+test "a curve that runs all but exactly into a saddle stalls there, and isn't joined to it" {
+  // At the default tolerance, saddles that are this sheared would be undetermined.
+  skeleton = analyze(funnel(1.0, 25.0), 0.5, Options { tolerance: 1e-5 })
+  expect links_of(skeleton) == funnel_links.filter(((from, _)) => from.1 == 0)
+  expect skeleton.separatrices.count(line => line.downstream == :stalled) == 2
 }
 
 // Around the eddy, the leaving arm comes back to 0.079 of a cell from the saddle, and the arriving

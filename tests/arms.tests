@@ -1,7 +1,7 @@
 // Checks the dividing curves of random currents against a plain model, which finds each saddle's
 // arms from the flow around it and follows them by Runge-Kutta.
 
-import flowskeleton { Field, Options, Stop, Vec, analyze }
+import flowskeleton { Field, Kind, Options, Stop, Vec, analyze }
 import math { tau }
 import random
 import vectors { vec2 }
@@ -59,7 +59,7 @@ fn drifted(field: Field, point: Vec, stride: F64) -> Vec? {
 }
 
 // Follows an arm until it comes within this distance of a saddle along an arm that's wanted, and
-// returns that arm.
+// returns that arm. It ends sooner if it comes within `caught` of a stop that takes it in.
 fn first_met(
   field: Field,
   stops: [Stop],
@@ -68,6 +68,7 @@ fn first_met(
   within: F64,
   steps: Int,
   is_wanted: fn(Arm) -> Bool,
+  caught: F64 = 0.0,
 ) -> Arm? {
   var point = stops[arm.saddle].at + arm.direction * 1e-4
   for _ in 0..steps {
@@ -78,12 +79,23 @@ fn first_met(
         met = arm_along(arms, saddle, -arm.sign, point - stop.at)
         if is_wanted(met) { return met }
       }
+
+      if distance(next, stop.at) <= caught and takes_in(stop.kind, arm.sign) { return none }
     }
 
     point = next
   }
 
   none
+}
+
+fn takes_in(kind: Kind, sign: F64) -> Bool {
+  match kind {
+    :saddle => false
+    :sink | :swirl(_, :inward) => sign > 0.0
+    :source | :swirl(_, :outward) => sign < 0.0
+    :undetermined | :swirl(_, :undetermined) => true
+  }
 }
 
 // Returns the arm that each listed curve is on at its two ends, where those are at saddles.
@@ -121,9 +133,12 @@ fn room_around(stops: [Stop], at: Int) -> F64 {
 }
 
 test "each arm of each saddle belongs to just one curve" (seed: u32) {
-  (_, arms, ends) = ends_of(current(seed), each(0.1, 0.5))
+  field = current(seed)
+  (stops, arms, ends) = ends_of(field, each(0.1, 0.5))
   for arm in arms {
-    expect ends.count(((from, to)) => from == arm or to == arm) == 1
+    curves = ends.count(((from, to)) => from == arm or to == arm)
+    goes_straight_off = field.velocity_at(stops[arm.saddle].at + arm.direction * 0.01) is none
+    expect curves == 1 or (curves == 0 and goes_straight_off)
   }
 }
 
@@ -148,7 +163,7 @@ test "two arms that each come first to the other are joined" (seed: u32) {
     is_clear = [(from, to), (to, from)].all(((arm, other)) => {
       near = 0.9 * min(reach, room_around(stops, other.saddle))
       [near, 1.1 * reach].all(within => {
-        first_met(field, stops, arms, arm, within, 400, _ => true) == other
+        first_met(field, stops, arms, arm, within, 400, _ => true, caught: within) == other
       })
     })
 
