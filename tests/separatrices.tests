@@ -100,3 +100,10 @@ test "a saddle at an obstacle's corner has only two curves each way" {
   expect skeleton.separatrices.count(line => line.upstream == :stop(0)) == 2
   expect skeleton.separatrices.count(line => line.downstream == :stop(0)) == 2
 }
+
+test "a saddle keeps its curves when the reach is tiny" {
+  field = square(1.0, 4, p => vec2(p.x - 0.1, 0.2 - p.y))
+  lines = analyze(field, 1.0, Options { reach: each(1e-300, 1e-9) }).separatrices
+  expect lines.count(line => line.upstream == :stop(0) and line.downstream == :edge) == 2
+  expect lines.count(line => line.upstream == :edge and line.downstream == :stop(0)) == 2
+}
