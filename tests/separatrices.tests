@@ -72,12 +72,16 @@ test "the settings for tracing are checked" {
 
 test "every saddle in the open has four curves" (seed: u32) {
   field = noise(seed, each(:smooth, :whole), 0.0)
-  skeleton = analyze(field, 1.0, Options { reach: each(0.01, 0.1, 0.5) })
+  skeleton = analyze(field, 1.0, Options { reach: each(1e-300, 1e-9, 0.01, 0.1, 0.5) })
   for index, stop in skeleton.stops {
     is_inside = -0.99 < stop.at.x < 3.89 and 10.01 < stop.at.y < 14.09
     if stop.kind is not :saddle or not is_inside { continue }
     expect skeleton.separatrices.count(line => line.upstream == :stop(index)) == 2
     expect skeleton.separatrices.count(line => line.downstream == :stop(index)) == 2
+    for line in skeleton.separatrices {
+      if line.upstream != :stop(index) and line.downstream != :stop(index) { continue }
+      expect line.points.any(point => distance(point, stop.at) > 1e-8)
+    }
   }
 }
 
