@@ -25,7 +25,7 @@ None.
 - Clockwise is as seen with y upward.
 - Only saddles get dividing curves. An undetermined stop gets none, though curves may end at it.
 - At an obstacle's corner, the three open cells can each give a saddle an arm that runs the same way. The last in order of y and then of x gets no curve.
-- An arm has no curve if it leaves the open cells within about a hundredth of its saddle's reach.
+- An arm has no curve if it leaves the open cells within its first stride. That's a hundredth of its saddle's reach, and at least a millionth of a cell.
 - An arm that agrees with several others is joined to the first that it comes to, unless that one's own curve is joined before it gets back this far.
 - A curve that runs all but exactly into a saddle that doesn't agree can't get past it, and ends there as stalled.
 - A line never ends downstream at a source or an outward swirl, nor upstream at a sink or an inward one. Its last stretch to a stop is straight.

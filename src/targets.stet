@@ -7,6 +7,9 @@ import ./patch { Vec }
 import ./speck { Speck, Way }
 import ./stops { Stop }
 
+// This far from a stop, in cells, the flow is well above rounding error.
+const clear_of_a_stop = 1e-6
+
 // The radius is in units of the size of the cells there.
 type Disc { center: Vec, unit: Vec, radius: F64 }
 
@@ -47,10 +50,12 @@ pub fn Targets.new(field: Field, stops: [Stop], reach: F64) -> Targets {
   Targets { stops, discs, nearby }
 }
 
-// Returns the point that's this share of the way from a stop to the rim of its disc.
+// Returns the point that's this share of the way from a stop to the rim of its disc, or farther if
+// a speck would stall there.
 pub fn Targets.toward_rim(self, index: Int, direction: Vec, share: F64) -> Vec {
   disc = @discs[index]
-  disc.center + direction * (share * disc.radius / (direction / disc.unit).max_abs_component())
+  stride = max(share * disc.radius, clear_of_a_stop)
+  disc.center + direction * (stride / (direction / disc.unit).max_abs_component())
 }
 
 // Returns how far a point is from a stop in the given direction, measured in cells.
