@@ -81,13 +81,14 @@ For every call that returns:
 - No line enters a masked cell or leaves the grid. Each segment lies within one cell that the caller's mask leaves open, though it may touch that cell's border.
 - A line that says it ended at a stop, the edge or an obstacle ends exactly there, and a closed one ends at its first point.
 - No two stops are at the same point, and dropping the repeats loses none.
+- At most two dividing curves leave a saddle, and at most two arrive, at any reach and beside any mask.
 - Each connection's curve runs from its first stop to its second, and each curve between two stops has a connection.
 
 ## What's only tested
 - That every stop is found, and that rounding doesn't split one into two near points. Random fields are compared with a plain search, and stops are planted on and around borders.
 - The kinds, against the textbook's test. Two rules in this are proved: slopes within the margin of a borderline give no kind or no drift, and merging two cells' answers keeps a saddle or a drift only if both give it. Working out the slopes and the margin, and asking every cell, are only tested.
-- That lines follow the flow (against Runge-Kutta), that each saddle gets its curves, and that each arm belongs to one.
-- That both ends agree on a connection between saddles, and that no clear one is missing, against a Runge-Kutta model of the arms.
+- That lines follow the flow (against Runge-Kutta), that each saddle gets all of its curves, and that each arm belongs to just one.
+- That both ends agree on a connection between saddles, and that no clear one is missing, against a Runge-Kutta model of the arms. One rule in this is proved: two arms are paired only if each was found to meet the other, and no arm is paired twice. Finding which arms meet is only tested.
 - The endings `stalled`, `crowded`, `cycle` and `step_limit`.
 - The spacing: no streamline comes within a third of a spacing of another line, and moving water is within one and a half of some line.
 - That every call ends without a panic. Indexes and sums are checked at run time.

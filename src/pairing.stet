@@ -3,15 +3,50 @@
 // The partner of each leaving arm, and of each arriving arm, as its position in the other list.
 pub data Pairs { of_leaving: List<Int?>, of_arriving: List<Int?> }
 
+// Each arm is its partner's partner, so none is joined twice.
+pub spec fn Pairs.is_mutual(self) -> Bool {
+  (every arm, partner in @of_leaving {
+    if partner is some(other) {
+      0 <= other < @of_arriving.size and @of_arriving[other] == arm
+    }
+  })
+    and (every arm, partner in @of_arriving {
+      if partner is some(other) { 0 <= other < @of_leaving.size and @of_leaving[other] == arm }
+    })
+}
+
+// Two arms are only joined if each meets the other.
+spec fn agree(leaving: [List<Int>], arriving: [List<Int>], of_leaving: [Int?]) -> Bool {
+  every arm, partner in of_leaving {
+    if partner is some(other) {
+      arm < leaving.size
+        and 0 <= other < arriving.size
+        and leaving[arm].has(other)
+        and arriving[other].has(arm)
+    }
+  }
+}
+
 // Each arm lists the opposite arms that it meets, in that order, and two agree if each meets the
 // other. An arm is joined to the first that it agrees with, unless that one is joined before it
 // gets back this far. This is Gale and Shapley's stable matching.
 pub fn pair_up(leaving: [List<Int>], arriving: [List<Int>]) -> Pairs {
+  claim result.of_leaving.size == leaving.size and result.of_arriving.size == arriving.size
+  claim result.is_mutual() and agree(leaving, arriving, result.of_leaving)
+
   var of_leaving = List<Int?>.filled(leaving.size, none)
   var of_arriving = List<Int?>.filled(arriving.size, none)
   for first in 0..leaving.size {
+    invariant Pairs { of_leaving, of_arriving }.is_mutual() and agree(leaving, arriving, of_leaving)
+    invariant every at in first..leaving.size { of_leaving[at] is none }
+
     var unpaired: Int? = first
     while unpaired is some(arm) {
+      invariant Pairs { of_leaving, of_arriving }.is_mutual()
+        and agree(leaving, arriving, of_leaving)
+      invariant every at in first + 1..leaving.size { of_leaving[at] is none }
+      invariant if unpaired is some(at) { 0 <= at <= first and of_leaving[at] is none }
+
       other =
         leaving[arm].first_where(at => meets_sooner(arriving[at], arm, of_arriving[at])) else break
 

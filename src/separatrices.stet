@@ -7,9 +7,9 @@ import ./gate { Gate, closing_share }
 import ./kinds
 import ./lines { Line, Plan, Verdict }
 import ./options { Options }
-import ./pairing
+import ./pairing { Pairs }
 import ./patch { Slopes, Vec }
-import ./rules { is_sound }
+import ./rules { has_no_extra_curves, is_sound }
 import ./speck { Speck, Way }
 import ./targets { Targets }
 
@@ -27,8 +27,45 @@ type Curve { line: Line? = none, met: List<Int> = [], partner: Int? = none }
 // Follows the arms that run one way.
 type Tracer { field: read Field, targets: read Targets, options: Options, way: Way }
 
+// A line sets out from its arm's saddle, and ends at no saddle but its partner's.
+spec fn Tracer.is_line_of(self, arm: Int, partner: Int?, found: Line?) -> Bool {
+  line = found else return true
+  (near, far) = if @way is :downstream {
+    (line.upstream, line.downstream)
+  } else {
+    (line.downstream, line.upstream)
+  }
+
+  is_sound(@field, @targets.stops, line)
+    and (near is :stop(saddle) and saddle == arm / 2)
+    and if far is :stop(end) and @targets.stops[end].kind is :saddle {
+      partner is some(other) and other / 2 == end
+    } else {
+      true
+    }
+}
+
+spec fn Tracer.are_curves(self, curves: [Curve]) -> Bool {
+  curves.size == 2 * @targets.stops.size
+    and every arm, curve in curves { @is_line_of(arm, curve.partner, curve.line) }
+}
+
+// How many of a stop's arriving arms have a curve, once this many arms of each way have been
+// listed.
+spec fn listed(pairs: Pairs, stop: Int, leaving: Int, arriving: Int) -> Int {
+  Int(is_listed(pairs, 2 * stop, leaving, arriving))
+    + Int(is_listed(pairs, 2 * stop + 1, leaving, arriving))
+}
+
+spec fn is_listed(pairs: Pairs, arm: Int, leaving: Int, arriving: Int) -> Bool {
+  if pairs.of_arriving.get(arm) is some(some(partner)) { partner < leaving } else { arm < arriving }
+}
+
 pub fn trace_all(field: Field, targets: Targets, options: Options) -> List<Line> {
   claim every line in result { is_sound(field, targets.stops, line) }
+  claim every at, stop in targets.stops {
+    if stop.kind is :saddle { has_no_extra_curves(result, at) }
+  }
 
   // Most arms meet no saddle, or agree with the first arm that they meet. Only the rest have to be
   // followed any farther.
@@ -41,12 +78,30 @@ pub fn trace_all(field: Field, targets: Targets, options: Options) -> List<Line>
 
   var traced = List<Line>()
   for arm, curve in take leaving {
+    invariant every line in traced { is_sound(field, targets.stops, line) }
+    invariant every at, stop in targets.stops {
+      if stop.kind is :saddle {
+        traced.count(line => line.upstream == :stop(at))
+            <= Int(2 * at < arm) + Int(2 * at + 1 < arm)
+          and traced.count(line => line.downstream == :stop(at)) <= listed(pairs, at, arm, 0)
+      }
+    }
+
     line = down.line_to(arm, curve, pairs.of_leaving[arm]) else continue
     traced.push(line)
   }
 
   // An arriving arm that has a partner is already listed, as the end of its partner's curve.
   for arm, curve in take arriving {
+    invariant every line in traced { is_sound(field, targets.stops, line) }
+    invariant every at, stop in targets.stops {
+      if stop.kind is :saddle {
+        traced.count(line => line.upstream == :stop(at)) <= 2
+          and traced.count(line => line.downstream == :stop(at))
+            <= listed(pairs, at, pairs.of_leaving.size, arm)
+      }
+    }
+
     if pairs.of_arriving[arm] is not none { continue }
     line = up.line_to(arm, curve, none) else continue
     traced.push(line)
@@ -56,11 +111,15 @@ pub fn trace_all(field: Field, targets: Targets, options: Options) -> List<Line>
 }
 
 fn Tracer.to_first_saddles(self) -> List<Curve> {
+  claim @are_curves(result)
+
   List.filled_by(2 * @targets.stops.size, arm => @follow(arm, _ => true))
 }
 
 // Follows a curve to its own end, unless the first arm that it met also met it first.
 fn Tracer.follow_on(self, edit curves: [Curve], opposite: [Curve]) {
+  claim if @are_curves(old curves) { @are_curves(curves) }
+
   for arm, edit curve in curves {
     if curve.met.first() is some(other) and opposite[other].met.first() != arm {
       curve = @follow(arm, _ => false)
@@ -70,6 +129,10 @@ fn Tracer.follow_on(self, edit curves: [Curve], opposite: [Curve]) {
 
 // Returns an arm's line as far as its partner, or to its own end if it has none.
 fn Tracer.line_to(self, arm: Int, take curve: Curve, partner: Int?) -> Line? {
+  claim if @is_line_of(arm, (old curve).partner, (old curve).line) {
+    @is_line_of(arm, partner, result)
+  }
+
   if curve.partner == partner { return take curve.line }
   @follow(arm, other => other == partner).line
 }
@@ -110,6 +173,8 @@ fn arms_of(field: Field, saddle: Vec, way: Way) -> List<Arm> {
 // Returns the arm along which a curve comes to a saddle, from a point where it's closing in.
 // However skewed the saddle is, that's the arm that points toward the point.
 fn Tracer.arm_met(self, saddle: Int, from: Vec) -> Int? {
+  claim if result is some(arm) and saddle >= 0 { arm / 2 == saddle }
+
   leads = arms_of(@field, @targets.stops[saddle].at, @way.opposite())
     .map(arm => @targets.distance_along(saddle, arm.direction, from))
   side = try leads.find_max_by(lead => lead)
@@ -120,6 +185,9 @@ fn Tracer.arm_met(self, saddle: Int, from: Vec) -> Int? {
 // There's no line if the arm is missing, goes straight off the grid or into a masked cell, or can't
 // leave the saddle.
 fn Tracer.follow(self, arm: Int, ends_along: fn(Int) -> Bool) -> Curve {
+  claim @is_line_of(arm, result.partner, result.line)
+  claim if result.partner is some(other) { ends_along(other) }
+
   Tracer { field, targets, options, way } = self
   saddle = arm / 2
   stop = targets.stops[saddle]
@@ -144,11 +212,14 @@ fn Tracer.follow(self, arm: Int, ends_along: fn(Int) -> Bool) -> Curve {
     plan,
     (from, to) => watch.judge(field, from, to, options.reach),
     (index, from) => {
+      invariant if curve.partner is some(other) { ends_along(other) }
+
       if targets.stops[index].kind is not :saddle { return true }
       other = @arm_met(index, from) else return false
       curve.met.push_unique(other)
-      if ends_along(other) { curve.partner = other }
-      curve.partner is not none
+      if not ends_along(other) { return false }
+      curve.partner = other
+      true
     },
   )
 
