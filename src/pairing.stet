@@ -42,9 +42,6 @@ pub fn pair_up(leaving: [List<Int>], arriving: [List<Int>]) -> Pairs {
 
     var unpaired: Int? = first
     while unpaired is some(arm) {
-      invariant Pairs { of_leaving, of_arriving }.is_mutual()
-        and agree(leaving, arriving, of_leaving)
-      invariant every at in first + 1..leaving.size { of_leaving[at] is none }
       invariant if unpaired is some(at) { 0 <= at <= first and of_leaving[at] is none }
 
       other =

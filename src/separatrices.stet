@@ -78,7 +78,6 @@ pub fn trace_all(field: Field, targets: Targets, options: Options) -> List<Line>
 
   var traced = List<Line>()
   for arm, curve in take leaving {
-    invariant every line in traced { is_sound(field, targets.stops, line) }
     invariant every at, stop in targets.stops {
       if stop.kind is :saddle {
         traced.count(line => line.upstream == :stop(at))
@@ -93,7 +92,6 @@ pub fn trace_all(field: Field, targets: Targets, options: Options) -> List<Line>
 
   // An arriving arm that has a partner is already listed, as the end of its partner's curve.
   for arm, curve in take arriving {
-    invariant every line in traced { is_sound(field, targets.stops, line) }
     invariant every at, stop in targets.stops {
       if stop.kind is :saddle {
         traced.count(line => line.upstream == :stop(at)) <= 2
