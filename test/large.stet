@@ -26,6 +26,19 @@ fn check(holds: Bool, what: Str) {
   if not holds { panic("expected {what}") }
 }
 
+fn check_four_curves(skeleton: Skeleton) {
+  var leaving = List.filled(skeleton.stops.size, 0), arriving = List.filled(skeleton.stops.size, 0)
+  for line in skeleton.separatrices {
+    if line.upstream is :stop(at) { leaving[at] += 1 }
+    if line.downstream is :stop(at) { arriving[at] += 1 }
+  }
+
+  for at, stop in skeleton.stops {
+    if stop.kind is not :saddle or (stop.at - 0.5).max_abs_component() > 0.4999 { continue }
+    check(leaving[at] == 2 and arriving[at] == 2, "two curves each way at saddle {at}")
+  }
+}
+
 fn main() {
   // 40 by 40 square eddies, with every stop on a sample.
   eddies = run("eddies", 2_001, 0.002, point => {
@@ -51,9 +64,11 @@ fn main() {
   check(ocean.stops.all(stop => stop.kind is not (:source | :sink)), "no source or sink")
   drifting = ocean.stops.count(stop => stop.kind is :swirl(_, :inward | :outward))
   check(drifting == 0, "no eddy to wind in or out, but {drifting} do")
+  check_four_curves(ocean)
 
   noise = run("noise", 500, 0.01, _ => vec2(rng.normal(), rng.normal()))
   check(noise.stops.size > 50_000, "a stop in many of the cells")
+  check_four_curves(noise)
 
   // The finest spacing that the default max_area allows.
   fine = run("fine", 3, 1.0 / 1_414.0, _ => vec2(1.0, 0.0))
