@@ -1,4 +1,3 @@
-import arrays
 import flowskeleton { Ending, Field, Line, Options, Vec, analyze, evenly }
 import vectors { vec2 }
 import ./flows { distance, noise, sampled, square }
@@ -86,8 +85,8 @@ test "every saddle in the open has four curves" (seed: u32) {
 }
 
 // Four cells around a stop at (0, 0), given the arrows to its east, north, west and south.
-fn around_a_corner(arrows: [Vec; 4], masked: [Bool]) -> Field {
-  [east, north, west, south] = arrows
+fn around_a_corner(arrows: [Vec], masked: [Bool]) -> Field {
+  [east, north, west, south] = arrows else panic("there are four arrows")
   axis = [-1.0, 0.0, 1.0]
   sampled(axis, axis, p => {
     east * max(p.x, 0.0) + north * max(p.y, 0.0) + west * max(-p.x, 0.0) + south * max(-p.y, 0.0)
@@ -98,7 +97,7 @@ test "a saddle at an obstacle's corner has only two curves each way" {
   // The arrows turn so fast that each of the three open cells has a way straight out, or in.
   sign = each(1.0, -1.0)
   turning = [vec2(2.0, 1.0), vec2(-1.0, -1.0), vec2(1.0, 2.0), vec2(-1.0, -3.0)]
-  field = around_a_corner(arrays.map(turning, arrow => arrow * sign), [false, true, false, false])
+  field = around_a_corner(turning.map(arrow => arrow * sign), [false, true, false, false])
   skeleton = analyze(field, 1.0)
   expect skeleton.stops.map(stop => stop.kind) == [:saddle]
   expect skeleton.separatrices.count(line => line.upstream == :stop(0)) == 2
