@@ -2,25 +2,9 @@
 // arms from the flow around it and follows them by Runge-Kutta.
 
 import flowskeleton { Field, Kind, Options, Stop, Vec, analyze }
-import math { tau }
-import random
 import vectors { vec2 }
-import ./flows { distance, square }
-
-// A few waves, on cells of size 1. They hardly spread, so many curves narrowly miss a saddle.
-fn current(seed: u32) -> Field {
-  var rng = random.new(seed)
-  waves = List.filled_by(5, _ => (vec2(rng.normal(), rng.normal()) * 0.6, rng.float() * tau))
-  spread = 0.02 * rng.float()
-  square(6.0, 13, point => {
-    var flow = vec2(0.0, 0.0)
-    for (wave, phase) in waves {
-      flow += (vec2(-wave.y, wave.x) + wave * spread) * (wave.dot(point) + phase).cos()
-    }
-
-    flow
-  })
-}
+import ./flows { current, distance }
+import ./measures { drifted }
 
 // The sign is 1 for an arm that leaves, and -1 for one that arrives.
 data Arm { saddle: Int, direction: Vec, sign: F64 }
@@ -48,14 +32,6 @@ fn arms_of(field: Field, stops: [Stop]) -> List<Arm> {
 fn arm_along(arms: [Arm], saddle: Int, sign: F64, offset: Vec) -> Arm {
   own = arms.filter(arm => arm.saddle == saddle and arm.sign == sign)
   own.max_by(arm => arm.direction.dot(offset)) else panic("a saddle has arms")
-}
-
-fn drifted(field: Field, point: Vec, stride: F64) -> Vec? {
-  a = (try field.velocity_at(point)).normalize_or_zero() * stride
-  b = (try field.velocity_at(point + a / 2.0)).normalize_or_zero() * stride
-  c = (try field.velocity_at(point + b / 2.0)).normalize_or_zero() * stride
-  d = (try field.velocity_at(point + c)).normalize_or_zero() * stride
-  point + (a + b * 2.0 + c * 2.0 + d) / 6.0
 }
 
 // Follows an arm until it comes within this distance of a saddle along an arm that's wanted, and

@@ -1,6 +1,7 @@
 // Fields for the other tests to use.
 
 import flowskeleton { Field, Mask, Vec, evenly }
+import math { tau }
 import random
 import vectors { vec2 }
 
@@ -35,6 +36,21 @@ pub fn noise(seed: u32, kind: Noise, masked_share: F64) -> Field {
   })
 
   Field.new(xs, ys, arrows, :cells(mask))
+}
+
+// A few waves, on cells of size 1. They hardly spread, so many curves narrowly miss a saddle.
+pub fn current(seed: u32) -> Field {
+  var rng = random.new(seed)
+  waves = List.filled_by(5, _ => (vec2(rng.normal(), rng.normal()) * 0.6, rng.float() * tau))
+  spread = 0.02 * rng.float()
+  square(6.0, 13, point => {
+    var flow = vec2(0.0, 0.0)
+    for (wave, phase) in waves {
+      flow += (vec2(-wave.y, wave.x) + wave * spread) * (wave.dot(point) + phase).cos()
+    }
+
+    flow
+  })
 }
 
 pub fn distance(a: Vec, b: Vec) -> F64 { (a.x - b.x).hypot(a.y - b.y) }

@@ -1,41 +1,12 @@
 // Checks the rules of NOTES.md on random fields, by plain searches that use only what a caller
 // sees.
 
-import flowskeleton { Cell, Ending, Field, Line, Options, Skeleton, Vec, analyze, evenly }
+import flowskeleton { Field, Options, Vec, analyze, evenly }
 import vectors { vec2 }
 import ./flows { Noise, distance, noise, sampled }
+import ./measures { all_lines, cells_of, distance_to_line, touches }
 
 const spacing = 0.4
-
-fn all_lines(skeleton: Skeleton) -> List<Line> { skeleton.separatrices + skeleton.streamlines }
-
-fn cells_of(field: Field) -> List<Cell> {
-  columns = field.xs.size - 1
-  List.filled_by(columns * (field.ys.size - 1), at => Cell {
-    column: at % columns,
-    row: at / columns,
-  })
-}
-
-fn touches(field: Field, cell: Cell, point: Vec) -> Bool {
-  field.xs[cell.column] <= point.x <= field.xs[cell.column + 1]
-    and field.ys[cell.row] <= point.y <= field.ys[cell.row + 1]
-}
-
-fn distance_to_line(point: Vec, line: Line) -> F64 {
-  var nearest = F64.infinity()
-  for at in 1..line.points.size {
-    (from, along) = (line.points[at - 1], line.points[at] - line.points[at - 1])
-    share = ((point - from).dot(along) / max(along.length_squared(), 1e-300)).clamp(0.0, 1.0)
-    nearest = min(nearest, (from + along * share - point).length())
-  }
-
-  nearest
-}
-
-fn speed_at(field: Field, point: Vec) -> F64 {
-  (field.velocity_at(point) else panic("the point is in an open cell")).length()
-}
 
 test "each segment of each line lies in one open cell" (seed: u32) {
   field = noise(seed, each(Noise.all), 0.25)
@@ -46,53 +17,6 @@ test "each segment of each line lies in one open cell" (seed: u32) {
       (from, to) = (line.points[at - 1], line.points[at])
       expect open.any(cell => touches(field, cell, from) and touches(field, cell, to))
     }
-  }
-}
-
-fn is_true(field: Field, skeleton: Skeleton, line: Line, ending: Ending, end: Vec) -> Bool {
-  match ending {
-    :stop(index) => end == skeleton.stops[index].at
-    :edge => end.x == -1.0 or end.x == 3.9 or end.y == 10.0 or end.y == 14.1
-    :obstacle => cells_of(field).any(cell => not field.is_open(cell) and touches(field, cell, end))
-    :stalled => speed_at(field, end) < 1e-8
-    :closed => line.points.first() == line.points.last()
-    :step_limit => line.points.size > 2_000
-    :cycle => line.points.count(point => distance(point, end) < 0.6) >= 3
-    :crowded => {
-      is_near_another = all_lines(skeleton)
-        .any(other => { other != line and distance_to_line(end, other) < spacing })
-
-      is_near_another or turning(line).abs() > 180.0.to_radians()
-    }
-  }
-}
-
-// Returns the most that a line's heading turns one way, in any part of it.
-fn turning(line: Line) -> F64 {
-  var heading = 0.0, least = 0.0, most = 0.0
-  for at in 2..line.points.size {
-    (a, b) = (line.points[at - 1] - line.points[at - 2], line.points[at] - line.points[at - 1])
-    heading += a.cross(b).atan2(a.dot(b))
-    least = min(least, heading)
-    most = max(most, heading)
-  }
-
-  most - least
-}
-
-test "the reason that each line gives for ending is true" (seed: u32) {
-  expect_true_endings(noise(seed, each(Noise.all), 0.15))
-}
-
-test "a hairpin bend doesn't crowd its own line" {
-  expect_true_endings(noise(1817472292, :whole, 0.15))
-}
-
-fn expect_true_endings(field: Field) {
-  skeleton = analyze(field, spacing, Options { max_steps: 2_000 })
-  for line in all_lines(skeleton) {
-    expect is_true(field, skeleton, line, line.upstream, line.points[0])
-    expect is_true(field, skeleton, line, line.downstream, line.points[line.points.size - 1])
   }
 }
 
@@ -151,7 +75,7 @@ fn expect_lines_follow_the_flow(field: Field) {
   }
 }
 
-test "no streamline comes within a third of a spacing of another line" (seed: u32) {
+test "a streamline keeps about half a spacing from the lines that were there first" (seed: u32) {
   expect_lines_keep_apart(noise(seed, each(Noise.all), 0.15))
 }
 
@@ -162,8 +86,14 @@ test "a seed that's wedged in a corner leaves no dot of a line" {
 fn expect_lines_keep_apart(field: Field) {
   skeleton = analyze(field, spacing)
   for at, line in skeleton.streamlines {
+    // Half a spacing is kept from marks that are an eighth apart, so a tight bend between two may
+    // be a 16th nearer. The last segments of a closed line are drawn straight to its start.
+    drifted = line.points.size - if line.downstream == :closed { 3 } else { 0 }
     for other in skeleton.separatrices + skeleton.streamlines[..at] {
-      expect line.points.all(point => distance_to_line(point, other) > spacing / 3.0)
+      for index, point in line.points {
+        expect distance_to_line(point, other)
+          > spacing * if index < drifted { 0.43 } else { 1.0 / 3.0 }
+      }
     }
   }
 }

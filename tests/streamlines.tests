@@ -1,6 +1,7 @@
 import flowskeleton { Options, analyze, evenly }
 import vectors { vec2 }
 import ./flows { sampled, square }
+import ./measures { distance_to_line }
 
 test "a steady wind gets parallel lines, one spacing apart, from edge to edge" {
   lines = analyze(square(1.0, each(2, 7, 80), _ => vec2(3.0, 0.0)), 0.3).streamlines
@@ -41,6 +42,17 @@ test "lines that run into a sink thin out, and one arrives" {
   lines = analyze(square(1.0, 10, p => -p), 0.2).streamlines
   expect lines.count(line => line.downstream == :stop(0)) == 1
   expect lines.count(line => line.downstream == :crowded) == lines.size - 1
+}
+
+test "lines that slowly converge end half a spacing apart" {
+  lines = analyze(square(1.0, 4, p => vec2(1.0, -0.8 * p.y)), 0.1).streamlines
+  expect lines.count(line => line.downstream == :crowded) >= 10
+  for at, line in lines {
+    if line.downstream != :crowded { continue }
+    end = line.points[line.points.size - 1]
+    expect lines[..at].map(other => distance_to_line(end, other)).min() is some(gap)
+      and 0.049 < gap < 0.052
+  }
 }
 
 test "water on both sides of a wide wall gets lines" {
