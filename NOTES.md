@@ -18,6 +18,7 @@ None.
 - A pure eddy is a swirl whose drift is undetermined, and isn't an undetermined stop.
 - The border between a sink and an inward swirl isn't a borderline case: a sink that barely turns is still a sink. The same goes for sources.
 - Where the flow stops along a whole curve or area, as at a wall or in still water, those cells are listed as calm, and no stop is reported.
+- At a stop, each component of the flow is at most 1e-8 of its largest size in that cell. A cell that's so nearly calm that its stop can't be placed that well is listed as calm.
 - A mask may be given for cells or for samples. A masked sample masks every cell that it's a corner of.
 - A component of an arrow that's under 1e-10 of the same component in a neighboring sample is read as zero, so that sin(pi) doesn't move a stop off the grid's edge.
 - A stop on a border is judged from every open cell that touches it, and keeps only what they agree on. It's hidden only if all of those cells are masked.

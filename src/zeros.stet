@@ -7,6 +7,9 @@
 import vectors { vec2 }
 import ./patch { Patch, Vec, rounding }
 
+// At a zero, each component of the flow is at most this share of its largest size in the cell.
+const stillness = 100.0 * rounding
+
 // A calm cell's flow stops along a whole curve, or everywhere.
 pub type Zeros = calm | isolated(List<Vec>)
 
@@ -29,7 +32,34 @@ pub fn find(unscaled: Patch) -> Zeros {
   if zero_between(north_west, north_east) is some(x) { places.push(vec2(x, 1.0)) }
   if zero_between(south_west, north_west) is some(y) { places.push(vec2(0.0, y)) }
   if zero_between(south_east, north_east) is some(y) { places.push(vec2(1.0, y)) }
-  :isolated(places + inner_zeros(across, up))
+  places.extend(inner_zeros(across, up).map(guess => corrected(patch, guess)))
+
+  // If even that isn't a zero, the components share a factor too nearly for the sums to part them.
+  if places.all(place => stops_at(unscaled, place)) { :isolated(places) } else { :calm }
+}
+
+// Says whether the flow at a place is next to nothing, beside the flow at the cell's corners.
+fn stops_at(patch: Patch, place: Vec) -> Bool {
+  largest = patch.largest()
+  flow = patch.map(arrow => arrow / largest).at(place)
+  (largest.x == 0.0 or flow.x.abs() <= stillness)
+    and (largest.y == 0.0 or flow.y.abs() <= stillness)
+}
+
+// A guess's two shares come from separate polynomials. In a cell that's nearly calm, rounding moves
+// each of them a long way, and by different amounts. So this keeps one, and finds the other from
+// it.
+fn corrected(patch: Patch, guess: Vec) -> Vec {
+  if stops_at(patch, guess) { return guess }
+
+  y = slowest_between(patch.at(vec2(guess.x, 0.0)), patch.at(vec2(guess.x, 1.0)))
+  if stops_at(patch, vec2(guess.x, y)) { return vec2(guess.x, y) }
+  vec2(slowest_between(patch.at(vec2(0.0, guess.y)), patch.at(vec2(1.0, guess.y))), guess.y)
+}
+
+// Returns how far from a to b their blend is shortest.
+fn slowest_between(a: Vec, b: Vec) -> F64 {
+  (a.dot(a - b) / (a - b).length_squared()).clamp(0.0, 1.0)
 }
 
 // Rules out most cells cheaply: one component is positive at every corner, or negative.

@@ -1,7 +1,9 @@
-import flowskeleton { Cell, Field, Vec, analyze, evenly }
+import flowskeleton { Cell, Field, Options, Vec, analyze, evenly }
 import math { pi }
+import random
 import vectors { vec2 }
 import ./flows { Noise, distance, noise, sampled, square }
+import ./measures { cells_of, distance_to_segment }
 
 fn stops_of(field: Field) -> List<Vec> { analyze(field, 1.0).stops.map(stop => stop.at) }
 
@@ -106,5 +108,73 @@ test "the stops are the zeros that a plain search finds, each once" (seed: u32) 
           and field.ys[calm.row] - 1e-6 <= zero.y <= field.ys[calm.row + 1] + 1e-6
       })
     }
+  }
+}
+
+// A flow that turns back along a curve, as at a shear line, saved with this many decimal places.
+fn rounded_shear(seed: u32, places: Int) -> Field {
+  var rng = random.new(seed)
+  direction = vec2(rng.normal(), rng.normal())
+  center = vec2(rng.float(), rng.float()) - 0.5
+  (slope, twist) = (vec2(rng.normal(), rng.normal()), rng.normal())
+  scale = 10.0.powi(places)
+  square(1.0, 6, point => {
+    d = point - center
+    (direction * (slope.dot(d) + twist * d.x * d.y)).map(part => (part * scale).round() / scale)
+  })
+}
+
+// Lines would creep along a shear line for a long time, and these tests don't look at them.
+const no_long_lines = Options { max_steps: 1 }
+
+fn expect_no_flow_at_stops(field: Field) {
+  for stop in analyze(field, 1.0, no_long_lines).stops {
+    expect field.velocity_at(stop.at) is some(flow) and flow.length() < 1e-7
+  }
+}
+
+test "the flow stops at each stop, even in cells that are all but calm" (seed: u32) {
+  expect_no_flow_at_stops(rounded_shear(seed, each(6..13)))
+}
+
+test "a shear line that's saved with ten decimal places has no stop in the open stream" {
+  expect_no_flow_at_stops(rounded_shear(u32(each(0..40)), 10))
+}
+
+test "a stop that rounding moves off a shear line is put back, and its cell isn't called calm" {
+  expect analyze(rounded_shear(u32(each(0..40)), 8), 1.0, no_long_lines).calm_cells.is_empty()
+}
+
+test "a cell that's too nearly calm for its stop to be placed is calm" {
+  arrows = [
+    vec2(7.0, 14.0),
+    vec2(-9.0, -17.999999997),
+    vec2(-7.0, -13.999999995),
+    vec2(3.0, 5.999999996),
+  ]
+  skeleton = analyze(Field.new([0.0, 1.0], [0.0, 1.0], arrows), 1.0, no_long_lines)
+  expect skeleton.stops.is_empty() and skeleton.calm_cells == [Cell { column: 0, row: 0 }]
+}
+
+// Says whether the flow stops somewhere between two points of a cell that are level or upright.
+fn stops_between(field: Field, from: Vec, to: Vec) -> Bool {
+  a = field.velocity_at(from) else panic("the cell is open")
+  b = field.velocity_at(to) else panic("the cell is open")
+  distance_to_segment(vec2(0.0, 0.0), a, b) < 1e-9
+}
+
+test "a cell is calm just when the flow stops along a whole curve of it" (seed: u32) {
+  field = noise(seed, each(Noise.all), 0.15)
+  calm_cells = analyze(field, 1.0).calm_cells
+  for cell in cells_of(field) {
+    (west, east) = (field.xs[cell.column], field.xs[cell.column + 1])
+    (south, north) = (field.ys[cell.row], field.ys[cell.row + 1])
+
+    // A cell has two lone zeros at most, and each is on two of these lines at most.
+    is_calm = field.is_open(cell)
+      and evenly(west, east, 33).count(x => stops_between(field, vec2(x, south), vec2(x, north)))
+          + evenly(south, north, 33).count(y => stops_between(field, vec2(west, y), vec2(east, y)))
+        > 4
+    expect calm_cells.has(cell) == is_calm
   }
 }
