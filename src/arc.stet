@@ -3,6 +3,8 @@
 // A cell's flow is a polynomial, so each term follows from those before it. The series says how far
 // it can be trusted, slows down near a stop as the speck does, and gives every place along the way.
 
+must not panic
+
 import vectors { vec2 }
 import ./patch { Patch, Vec }
 
@@ -51,6 +53,8 @@ fn Arc.trusted_time(self) -> F64 {
 // Returns the size of a term, or of the next one if that counts for more within this time. One term
 // alone can be zero by symmetry, and would then say nothing about those that follow.
 fn Arc.size_from(self, k: Int, time: F64) -> F64 {
+  require 0 <= k < degree
+
   max(@terms[k].max_abs_component(), @terms[k + 1].max_abs_component() * time)
 }
 

@@ -1,5 +1,7 @@
 // A grid of arrows and its mask, checked once so that the rest of the package can rely on them.
 
+must not panic
+
 import vectors { vec2 }
 import ./patch { Patch, Vec, rounding }
 
@@ -7,7 +9,9 @@ import ./patch { Patch, Vec, rounding }
 pub data Cell { column: Int, row: Int }
 
 internal fn Cell.with_neighbors(self) -> List<Cell> {
-  List.filled_by(9, at => Cell { column: @column + at % 3 - 1, row: @row + at / 3 - 1 })
+  require 0 <= @column < Int.max_value(), 0 <= @row < Int.max_value()
+
+  List.filled_by(9, at => Cell { column: @column - 1 + at % 3, row: @row - 1 + at / 3 })
 }
 
 // Where the obstacles are. A list goes row by row, and true means blocked. It has an item for each
@@ -42,8 +46,8 @@ pub type Field {
   arrows: List<Vec>,
   masked: List<Bool>,
 }
-  claim @xs.size >= 2 and @ys.size >= 2
-  claim @arrows.size == @xs.size * @ys.size and @masked.size == (@xs.size - 1) * (@ys.size - 1)
+  where xs.size >= 2 and ys.size >= 2,
+    arrows.size == xs.size * ys.size and masked.size == (xs.size - 1) * (ys.size - 1)
   claim rises(@xs) and rises(@ys)
 
 spec fn rises(axis: [F64]) -> Bool {
@@ -77,10 +81,13 @@ pub fn Field.new(xs: [F64], ys: [F64], arrows: [Vec], mask: Mask = :clear) -> Fi
 
   check_axis(:x, xs)
   check_axis(:y, ys)
-  if arrows.size != xs.size * ys.size { fail :wrong_arrow_count(xs.size * ys.size) }
+
+  // No list is as long as the largest Int, so a grid whose count won't fit in one is refused too.
+  needed = xs.size.saturating_mul(ys.size)
+  if arrows.size != needed { fail :wrong_arrow_count(needed) }
 
   masked = masked_cells(mask, xs.size, ys.size)
-  used = used_arrows(arrows, masked, xs.size)
+  used = used_arrows(arrows, masked, xs.size, ys.size)
   Field { xs, ys, arrows: without_rounding_error(used, xs.size, ys.size), masked }
 }
 
@@ -97,12 +104,15 @@ fn check_axis(axis: Axis, coordinates: [F64]) fails FieldError {
 }
 
 // Returns the positions of the four arrows around the cell that has this position in the mask.
-fn corner_indexes(cell_index: Int, width: Int) -> [Int; 4] {
+fn corner_indexes(cell_index: Size, width: Size) -> [Int; 4] {
+  require width >= 2
+
   first = cell_index + cell_index / (width - 1)
   [first, first + 1, first + width, first + width + 1]
 }
 
-fn masked_cells(mask: Mask, width: Int, height: Int) -> List<Bool> fails FieldError {
+fn masked_cells(mask: Mask, width: Size, height: Size) -> List<Bool> fails FieldError {
+  require width >= 2, height >= 2, width * height <= Size.largest()
   claim if succeeds { result.size == (width - 1) * (height - 1) }
   claim if succeeds {
     every row in 0..height - 1 {
@@ -127,7 +137,12 @@ fn masked_cells(mask: Mask, width: Int, height: Int) -> List<Bool> fails FieldEr
 }
 
 // Copies the arrows that open cells need, and leaves the others at zero.
-fn used_arrows(arrows: [Vec], masked: [Bool], width: Int) -> List<Vec> fails FieldError {
+fn used_arrows(arrows: [Vec], masked: [Bool], width: Size, height: Size) -> List<Vec>
+    fails FieldError {
+  require width >= 2, height >= 2
+  require arrows.size == width * height, masked.size == (width - 1) * (height - 1)
+  claim if succeeds { result.size == arrows.size }
+
   var used = List.filled(arrows.size, vec2(0.0, 0.0))
   for cell, is_masked in masked {
     if is_masked { continue }
@@ -142,7 +157,10 @@ fn used_arrows(arrows: [Vec], masked: [Bool], width: Int) -> List<Vec> fails Fie
 
 // Sets each component to zero if it's only rounding error beside its neighbors, as sin(pi) is.
 // Otherwise that error would decide whether a stop on the grid's edge is inside the grid.
-fn without_rounding_error(arrows: [Vec], width: Int, height: Int) -> List<Vec> {
+fn without_rounding_error(arrows: [Vec], width: Size, height: Size) -> List<Vec> {
+  require arrows.size == width * height
+  claim result.size == arrows.size
+
   var cleaned = copy arrows
   for at, edit arrow in cleaned {
     column = at % width
@@ -205,11 +223,15 @@ internal fn Field.origin(self) -> Vec { vec2(@xs[0], @ys[0]) }
 pub fn Field.extent(self) -> Vec { vec2(@xs[@xs.size - 1], @ys[@ys.size - 1]) - @origin() }
 
 internal fn Field.cell_size(self, cell: Cell) -> Vec {
+  require @has_cell(cell)
+
   vec2(@xs[cell.column + 1] - @xs[cell.column], @ys[cell.row + 1] - @ys[cell.row])
 }
 
 // Returns the least width and the least height among a cell and its neighbors.
 internal fn Field.finest_size_around(self, cell: Cell) -> Vec {
+  require @has_cell(cell)
+
   var finest = @cell_size(cell)
   for other in cell.with_neighbors() {
     if @has_cell(other) { finest = finest.min(@cell_size(other)) }
@@ -220,6 +242,8 @@ internal fn Field.finest_size_around(self, cell: Cell) -> Vec {
 
 // Returns the point of a cell that's nearest to the given one.
 internal fn Field.nearest_in(self, cell: Cell, point: Vec) -> Vec {
+  require @has_cell(cell)
+
   vec2(
     point.x.clamp(@xs[cell.column], @xs[cell.column + 1]),
     point.y.clamp(@ys[cell.row], @ys[cell.row + 1]),
@@ -228,6 +252,8 @@ internal fn Field.nearest_in(self, cell: Cell, point: Vec) -> Vec {
 
 // Returns a point as shares of the cell's width and height.
 internal fn Field.place_in(self, cell: Cell, point: Vec) -> Vec {
+  require @has_cell(cell)
+
   (point - vec2(@xs[cell.column], @ys[cell.row])) / @cell_size(cell)
 }
 
@@ -249,6 +275,8 @@ fn between(low: F64, high: F64, share: F64) -> F64 {
 }
 
 internal fn Field.patch(self, cell: Cell) -> Patch {
+  require @has_cell(cell)
+
   south = cell.row * @xs.size + cell.column
   north = south + @xs.size
   Patch {

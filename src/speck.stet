@@ -46,6 +46,8 @@ pub spec fn is_fair(field: Field, from: Speck, step: Step) -> Bool {
 
 // Returns the flow in shares of the cell per unit of time, at a speed of about 1.
 fn rates_in(field: Field, cell: Cell, way: Way) -> Patch {
+  require field.has_cell(cell)
+
   size = field.cell_size(cell)
   shorter = min(size.x, size.y)
   scale = vec2(shorter / size.x, shorter / size.y) * way.sign
@@ -66,6 +68,8 @@ fn crossing(low: F64, coordinate: F64, high: F64, rate: F64) -> Int {
 // Returns the speck's own cell, or the next one if it's on a border and heading out. This goes by
 // the point, since the place can round to 1 when the point isn't quite on the border.
 pub fn Speck.cell_ahead(self, field: Field, heading: Vec) -> Cell {
+  require field.has_cell(@cell)
+
   Cell { column, row } = @cell
   Cell {
     column: column + crossing(field.xs[column], @point.x, field.xs[column + 1], heading.x),
@@ -100,6 +104,8 @@ fn Speck.cross_border(self, field: Field, heading: Vec) -> Step {
 }
 
 fn Speck.moved_to(self, field: Field, place: Vec) -> Speck {
+  require field.has_cell(@cell)
+
   Speck { cell: @cell, place, point: field.point_in(@cell, place) }
 }
 

@@ -4,6 +4,8 @@
 // product of that side's two arrows, and never by where a rounded solution lands. The two cells
 // that share a side get the same sign, so they can't both keep a zero or both pass it over.
 
+must not panic
+
 import vectors { vec2 }
 import ./patch { Patch, Vec, rounding }
 
