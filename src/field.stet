@@ -66,6 +66,56 @@ spec fn is_blocked(mask: Mask, width: Int, cell: Cell) -> Bool {
   }
 }
 
+spec fn is_bad_coordinate(axis: [F64], at: Int) -> Bool {
+  0 <= at < axis.size
+    and ((at > 0 and not (axis[at - 1] < axis[at])) or not (axis[at] - axis[0]).is_finite())
+}
+
+spec fn is_good_axis(axis: [F64]) -> Bool {
+  axis.size >= 2 and every at in 0..axis.size { not is_bad_coordinate(axis, at) }
+}
+
+spec fn fits(mask: Mask, width: Int, height: Int, size: Int) -> Bool {
+  match mask {
+    :clear => true
+    :cells(_) => size == (width - 1) * (height - 1)
+    :samples(_) => size == width * height
+  }
+}
+
+spec fn has_right_size(mask: Mask, width: Int, height: Int) -> Bool {
+  match mask {
+    :clear => true
+    :cells(blocked) | :samples(blocked) => fits(mask, width, height, blocked.size)
+  }
+}
+
+// The arrow at this position is a corner of a cell that the mask leaves open.
+spec fn is_needed(mask: Mask, width: Int, height: Int, at: Int) -> Bool {
+  any row in 0..height - 1 {
+    any column in 0..width - 1 {
+      not is_blocked(mask, width, Cell { column, row }) and is_corner(width, column, row, at)
+    }
+  }
+}
+
+spec fn is_corner(width: Int, column: Int, row: Int, at: Int) -> Bool {
+  at - (row * width + column) is 0 | 1 or at - ((row + 1) * width + column) is 0 | 1
+}
+
+spec fn FieldError.is_true_of(self, xs: [F64], ys: [F64], arrows: [Vec], mask: Mask) -> Bool {
+  match self {
+    :too_few_samples(axis) => (if axis is :x { xs.size } else { ys.size }) < 2
+    :bad_coordinate(axis, at) => is_bad_coordinate(if axis is :x { xs } else { ys }, at)
+    :wrong_arrow_count(needed) =>
+      arrows.size != xs.size * ys.size and needed == min(xs.size * ys.size, Int.max_value())
+    :wrong_mask_size(needed) =>
+      not has_right_size(mask, xs.size, ys.size) and fits(mask, xs.size, ys.size, needed)
+    :arrow_not_finite(at) =>
+      0 <= at < arrows.size and not arrows[at].is_finite() and is_needed(mask, xs.size, ys.size, at)
+  }
+}
+
 // Makes a field from the flow at each crossing of xs and ys, which both have to rise. The arrow at
 // (xs[i], ys[j]) is arrows[j * xs.size + i]. One that only masked cells touch is never read, so it
 // may be NaN or a fill value.
@@ -77,6 +127,12 @@ pub fn Field.new(xs: [F64], ys: [F64], arrows: [Vec], mask: Mask = :clear) -> Fi
     every cell: Cell {
       if result.has_cell(cell) { result.is_open(cell) == not is_blocked(mask, xs.size, cell) }
     }
+  }
+
+  // A grid is refused only for a reason that's true, and is accepted only if there's none.
+  claim if fails FieldError(reason) { reason.is_true_of(xs, ys, arrows, mask) }
+  claim if succeeds {
+    every reason: FieldError { not reason.is_true_of(xs, ys, arrows, mask) }
   }
 
   check_axis(:x, xs)
@@ -92,7 +148,14 @@ pub fn Field.new(xs: [F64], ys: [F64], arrows: [Vec], mask: Mask = :clear) -> Fi
 }
 
 fn check_axis(axis: Axis, coordinates: [F64]) fails FieldError {
-  claim if succeeds { coordinates.size >= 2 and rises(coordinates) }
+  claim succeeds == is_good_axis(coordinates)
+  claim if succeeds { rises(coordinates) }
+  claim if fails FieldError(reason) {
+    (reason == :too_few_samples(axis) and coordinates.size < 2)
+      or (reason is :bad_coordinate(named, at)
+        and named == axis
+        and is_bad_coordinate(coordinates, at))
+  }
 
   if coordinates.size < 2 { fail :too_few_samples(axis) }
   for at, coordinate in coordinates {
@@ -113,6 +176,11 @@ fn corner_indexes(cell_index: Size, width: Size) -> [Int; 4] {
 
 fn masked_cells(mask: Mask, width: Size, height: Size) -> List<Bool> fails FieldError {
   require width >= 2, height >= 2, width * height <= Size.largest()
+  claim succeeds == has_right_size(mask, width, height)
+  claim if fails FieldError(reason) {
+    reason is :wrong_mask_size(needed) and fits(mask, width, height, needed)
+  }
+
   claim if succeeds { result.size == (width - 1) * (height - 1) }
   claim if succeeds {
     every row in 0..height - 1 {
@@ -142,17 +210,42 @@ fn used_arrows(arrows: [Vec], masked: [Bool], width: Size, height: Size) -> List
   require width >= 2, height >= 2
   require arrows.size == width * height, masked.size == (width - 1) * (height - 1)
   claim if succeeds { result.size == arrows.size }
+  claim if succeeds {
+    every row in 0..height - 1 {
+      every column in 0..width - 1 {
+        masked[row * (width - 1) + column] or has_finite_corners(arrows, width, column, row)
+      }
+    }
+  }
+
+  claim if fails FieldError(reason) {
+    reason is :arrow_not_finite(at)
+      and 0 <= at < arrows.size
+      and not arrows[at].is_finite()
+      and any row in 0..height - 1 {
+        any column in 0..width - 1 {
+          not masked[row * (width - 1) + column] and is_corner(width, column, row, at)
+        }
+      }
+  }
 
   var used = List.filled(arrows.size, vec2(0.0, 0.0))
-  for cell, is_masked in masked {
-    if is_masked { continue }
-    for at in corner_indexes(cell, width) {
-      if not arrows[at].is_finite() { fail :arrow_not_finite(at) }
-      used[at] = arrows[at]
+  for row in 0..height - 1 {
+    for column in 0..width - 1 {
+      if masked[row * (width - 1) + column] { continue }
+      first = row * width + column
+      for at in [first, first + 1, first + width, first + width + 1] {
+        if not arrows[at].is_finite() { fail :arrow_not_finite(at) }
+        used[at] = arrows[at]
+      }
     }
   }
 
   used
+}
+
+spec fn has_finite_corners(arrows: [Vec], width: Int, column: Int, row: Int) -> Bool {
+  every at, arrow in arrows { not is_corner(width, column, row, at) or arrow.is_finite() }
 }
 
 // Sets each component to zero if it's only rounding error beside its neighbors, as sin(pi) is.
