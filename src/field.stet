@@ -103,6 +103,23 @@ spec fn is_corner(width: Int, column: Int, row: Int, at: Int) -> Bool {
   at - (row * width + column) is 0 | 1 or at - ((row + 1) * width + column) is 0 | 1
 }
 
+// Each component of an arrow is read as it is, or as zero if it's tiny beside a neighbor's.
+spec fn is_read_as(arrows: [Vec], width: Int, at: Int, reading: Vec) -> Bool {
+  arrow = arrows.get(at) else return false
+  (identical(reading.x, arrow.x)
+      or (reading.x == 0.0 and any near, other in arrows {
+        is_beside(width, at, near) and arrow.x.abs() <= 1e-10 * other.x.abs()
+      }))
+    and (identical(reading.y, arrow.y)
+      or (reading.y == 0.0 and any near, other in arrows {
+        is_beside(width, at, near) and arrow.y.abs() <= 1e-10 * other.y.abs()
+      }))
+}
+
+spec fn is_beside(width: Int, a: Int, b: Int) -> Bool {
+  width > 0 and -1 <= a % width - b % width <= 1 and -1 <= a / width - b / width <= 1
+}
+
 spec fn FieldError.is_true_of(self, xs: [F64], ys: [F64], arrows: [Vec], mask: Mask) -> Bool {
   match self {
     :too_few_samples(axis) => (if axis is :x { xs.size } else { ys.size }) < 2
@@ -126,6 +143,15 @@ pub fn Field.new(xs: [F64], ys: [F64], arrows: [Vec], mask: Mask = :clear) -> Fi
   claim if succeeds {
     every cell: Cell {
       if result.has_cell(cell) { result.is_open(cell) == not is_blocked(mask, xs.size, cell) }
+    }
+  }
+
+  // It keeps each arrow that an open cell needs, apart from rounding error.
+  claim if succeeds {
+    every at in 0..arrows.size {
+      if is_needed(mask, xs.size, ys.size, at) {
+        is_read_as(arrows, xs.size, at, result.arrows[at])
+      }
     }
   }
 
@@ -211,6 +237,24 @@ fn used_arrows(arrows: [Vec], masked: [Bool], width: Size, height: Size) -> List
   require arrows.size == width * height, masked.size == (width - 1) * (height - 1)
   claim if succeeds { result.size == arrows.size }
   claim if succeeds {
+    every at, arrow in result {
+      identical(arrow, arrows[at]) or identical(arrow, vec2(0.0, 0.0))
+    }
+  }
+
+  claim if succeeds {
+    every row in 0..height - 1 {
+      every column in 0..width - 1 {
+        every at, arrow in result {
+          if not masked[row * (width - 1) + column] and is_corner(width, column, row, at) {
+            identical(arrow, arrows[at])
+          }
+        }
+      }
+    }
+  }
+
+  claim if succeeds {
     every row in 0..height - 1 {
       every column in 0..width - 1 {
         masked[row * (width - 1) + column] or has_finite_corners(arrows, width, column, row)
@@ -253,6 +297,7 @@ spec fn has_finite_corners(arrows: [Vec], width: Int, column: Int, row: Int) -> 
 fn without_rounding_error(arrows: [Vec], width: Size, height: Size) -> List<Vec> {
   require arrows.size == width * height
   claim result.size == arrows.size
+  claim every at, arrow in result { is_read_as(arrows, width, at, arrow) }
 
   var cleaned = copy arrows
   for at, edit arrow in cleaned {
@@ -260,7 +305,12 @@ fn without_rounding_error(arrows: [Vec], width: Size, height: Size) -> List<Vec>
     row = at / width
     var largest = vec2(0.0, 0.0)
     for j in max(row - 1, 0)..min(row + 2, height) {
+      invariant are_sizes_beside(arrows, width, at, largest)
+
       for i in max(column - 1, 0)..min(column + 2, width) {
+        invariant are_sizes_beside(arrows, width, at, largest)
+
+        prove is_beside(width, at, j * width + i)
         largest = largest.max(arrows[j * width + i].abs())
       }
     }
@@ -270,6 +320,17 @@ fn without_rounding_error(arrows: [Vec], width: Size, height: Size) -> List<Vec>
   }
 
   cleaned
+}
+
+// Each size that's a number above zero is that of the same component of an arrow beside this
+// position.
+spec fn are_sizes_beside(arrows: [Vec], width: Int, at: Int, sizes: Vec) -> Bool {
+  (sizes.x == 0.0 or sizes.x.is_nan() or any near, other in arrows {
+    is_beside(width, at, near) and identical(sizes.x, other.x.abs())
+  })
+    and (sizes.y == 0.0 or sizes.y.is_nan() or any near, other in arrows {
+      is_beside(width, at, near) and identical(sizes.y, other.y.abs())
+    })
 }
 
 pub fn Field.has_cell(self, cell: Cell) -> Bool {
