@@ -60,6 +60,25 @@ pub fn analyze(field: Field, spacing: F64, options: Options = Options {}) -> Ske
     }
   }
 
+  // Each stop is in an open cell whose flow stops there, and none is in a calm cell or on its
+  // border.
+  claim if succeeds {
+    every stop in result.stops { rules.flow_stops_at(field, stop.at) }
+  }
+
+  claim if succeeds {
+    every cell in result.calm_cells {
+      field.is_open(cell) and every stop in result.stops { not rules.touches(field, cell, stop.at) }
+    }
+  }
+
+  // Nothing that's found in any cell goes missing.
+  claim if succeeds {
+    every cell: Cell {
+      rules.is_reported(field, cell, result.stops, result.calm_cells)
+    }
+  }
+
   // Each line stays in open cells, and ends where it says that it does.
   claim if succeeds {
     every line in result.separatrices { rules.is_sound(field, result.stops, line) }

@@ -49,6 +49,7 @@ pub type Field {
   where xs.size >= 2 and ys.size >= 2,
     arrows.size == xs.size * ys.size and masked.size == (xs.size - 1) * (ys.size - 1)
   claim rises(@xs) and rises(@ys)
+  claim every arrow in @arrows { arrow.is_finite() }
 
 spec fn rises(axis: [F64]) -> Bool {
   every at in 1..axis.size { axis[at - 1] < axis[at] }
@@ -235,7 +236,10 @@ fn used_arrows(arrows: [Vec], masked: [Bool], width: Size, height: Size) -> List
     fails FieldError {
   require width >= 2, height >= 2
   require arrows.size == width * height, masked.size == (width - 1) * (height - 1)
-  claim if succeeds { result.size == arrows.size }
+  claim if succeeds {
+    result.size == arrows.size and every arrow in result { arrow.is_finite() }
+  }
+
   claim if succeeds {
     every at, arrow in result {
       identical(arrow, arrows[at]) or identical(arrow, vec2(0.0, 0.0))
@@ -351,6 +355,9 @@ pub fn Field.velocity_at(self, point: Vec) -> Vec? {
 // Returns the open cells that hold a point: up to two on a side, and up to four at a corner.
 internal fn Field.open_cells_at(self, point: Vec) -> List<Cell> {
   claim every cell in result { @is_open(cell) and @holds(cell, point) }
+  claim every cell: Cell {
+    if @is_open(cell) and @holds(cell, point) { result.has(cell) }
+  }
 
   column = @xs.partition_point(x => x < point.x)
   row = @ys.partition_point(y => y < point.y)
@@ -426,6 +433,11 @@ internal fn Field.point_in(self, cell: Cell, place: Vec) -> Vec {
 fn between(low: F64, high: F64, share: F64) -> F64 {
   coordinate = low + (high - low) * share
   if share >= 1.0 or coordinate > high { high } else if coordinate > low { coordinate } else { low }
+}
+
+// The arrow at a crossing of the grid, as the field reads it.
+internal spec fn Field.sample(self, column: Int, row: Int) -> Vec {
+  @arrows.get(row * @xs.size + column) else vec2(0.0, 0.0)
 }
 
 internal fn Field.patch(self, cell: Cell) -> Patch {

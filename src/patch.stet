@@ -11,6 +11,13 @@ pub const rounding = 1e-10
 
 pub data Patch { south_west: Vec, south_east: Vec, north_west: Vec, north_east: Vec }
 
+pub spec fn Patch.is_finite(self) -> Bool {
+  @south_west.is_finite()
+    and @south_east.is_finite()
+    and @north_west.is_finite()
+    and @north_east.is_finite()
+}
+
 // This form is exact at both ends, so a flow that runs along a cell's side stays on it.
 fn blend(a: Vec, b: Vec, share: F64) -> Vec { a * (1.0 - share) + b * share }
 

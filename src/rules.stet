@@ -1,9 +1,11 @@
-// What it means for a line to keep the rules. These are only for claims, and are never run.
+// What it means for a line or a stop to keep the rules. These are only for claims, and are never
+// run.
 
 import ./field { Cell, Field }
 import ./lines { Ending, Line }
-import ./patch { Vec }
+import ./patch { Patch, Vec }
 import ./stops { Stop }
+import ./zeros
 
 // The point is in the cell or on its border.
 pub spec fn touches(field: Field, cell: Cell, point: Vec) -> Bool {
@@ -11,6 +13,60 @@ pub spec fn touches(field: Field, cell: Cell, point: Vec) -> Bool {
     and 0 <= cell.row < field.ys.size - 1
     and field.xs[cell.column] <= point.x <= field.xs[cell.column + 1]
     and field.ys[cell.row] <= point.y <= field.ys[cell.row + 1]
+}
+
+spec fn corners_of(field: Field, cell: Cell) -> Patch {
+  Patch {
+    south_west: field.sample(cell.column, cell.row),
+    south_east: field.sample(cell.column + 1, cell.row),
+    north_west: field.sample(cell.column, cell.row + 1),
+    north_east: field.sample(cell.column + 1, cell.row + 1),
+  }
+}
+
+// A coordinate is this share of the way from low to high, as nearly as a float can be.
+spec fn is_share(low: F64, high: F64, share: F64, coordinate: F64) -> Bool {
+  if share == 1.0 {
+    coordinate == high
+  } else {
+    coordinate == (low + (high - low) * share).max_ignoring_nan(low).min_ignoring_nan(high)
+  }
+}
+
+pub spec fn is_place(field: Field, cell: Cell, place: Vec, point: Vec) -> Bool {
+  touches(field, cell, point)
+    and is_share(field.xs[cell.column], field.xs[cell.column + 1], place.x, point.x)
+    and is_share(field.ys[cell.row], field.ys[cell.row + 1], place.y, point.y)
+}
+
+// The point is in an open cell, and that cell's flow stops there.
+pub spec fn flow_stops_at(field: Field, point: Vec) -> Bool {
+  any cell: Cell {
+    any place: Vec {
+      field.is_open(cell)
+        and is_place(field, cell, place, point)
+        and zeros.is_zero_of(corners_of(field, cell), place)
+    }
+  }
+}
+
+pub proof fn a_zero_is_a_stop(field: Field, cell: Cell, place: Vec) {
+  require field.is_open(cell), zeros.is_zero_of(field.patch(cell), place)
+  claim flow_stops_at(field, field.point_in(cell, place))
+
+  prove identical(field.patch(cell), corners_of(field, cell))
+  prove is_place(field, cell, place, field.point_in(cell, place))
+}
+
+// A cell is listed as calm just if the solver finds it so. Each zero that it finds there is a stop,
+// unless that's on the border of a calm cell.
+pub spec fn is_reported(field: Field, cell: Cell, stops: [Stop], calm_cells: [Cell]) -> Bool {
+  if not field.is_open(cell) { return not calm_cells.has(cell) }
+  :isolated(places) = zeros.find(field.patch(cell)) else return calm_cells.has(cell)
+  not calm_cells.has(cell) and every place in places {
+    point = field.point_in(cell, place)
+    stops.any(stop => stop.at == point) or calm_cells.any(calm => touches(field, calm, point))
+  }
 }
 
 // A cell is convex, so the whole segment between two such points is in it.

@@ -3,6 +3,7 @@
 import ./field { Cell, Field }
 import ./kinds { Kind }
 import ./patch { Vec }
+import ./rules { flow_stops_at, is_reported, touches }
 import ./zeros
 
 pub data Stop { at: Vec, kind: Kind }
@@ -13,21 +14,97 @@ pub fn locate(field: Field, tolerance: F64) -> Located {
     every j in 0..i { comes_before(result.stops[j].at, result.stops[i].at) }
   }
 
-  var points = List<Vec>(), calm = Set<Cell>()
+  claim every stop in result.stops { flow_stops_at(field, stop.at) }
+  claim every cell in result.calm_cells { field.is_open(cell) }
+  claim every stop in result.stops {
+    every cell in result.calm_cells { not touches(field, cell, stop.at) }
+  }
+
+  claim every cell: Cell { is_reported(field, cell, result.stops, result.calm_cells) }
+
+  found = search(field)
+  lone = found.points.filter(point => not found.is_becalmed(field, point))
+  kept = each_once(lone)
+  stops = kept.map(at => Stop { at, kind: kinds.kind_at(field, at, tolerance) })
+  calm_cells = found.calm.keys()
+  prove every cell: Cell { calm_cells.has(cell) == found.calm.has(cell) }
+  prove every point in lone { point == point }
+  prove every point in kept {
+    every cell in calm_cells { not touches(field, cell, point) }
+  }
+
+  prove every point in kept { stops.any(stop => stop.at == point) }
+  prove every point in lone { stops.any(stop => stop.at == point) }
+  prove every point in found.points {
+    stops.any(stop => stop.at == point) or calm_cells.any(calm => touches(field, calm, point))
+  }
+
+  prove every cell: Cell { found.covers(field, cell) }
+  Located { stops, calm_cells }
+}
+
+// What the cells have to say for themselves. A point on a border is listed by each cell there.
+type Found { points: List<Vec> = [], calm: Set<Cell> = Set() }
+
+spec fn Found.is_sound(self, field: Field) -> Bool {
+  (every point in @points { flow_stops_at(field, point) }) and every cell in @calm {
+    field.is_open(cell) and zeros.find(field.patch(cell)) is :calm
+  }
+}
+
+spec fn Found.covers(self, field: Field, cell: Cell) -> Bool {
+  if not field.is_open(cell) { return true }
+  match zeros.find(field.patch(cell)) {
+    :calm => @calm.has(cell)
+    :isolated(places) => every place in places { @points.has(field.point_in(cell, place)) }
+  }
+}
+
+fn Found.is_becalmed(self, field: Field, point: Vec) -> Bool {
+  claim result == any cell in @calm { field.is_open(cell) and touches(field, cell, point) }
+
+  field.open_cells_at(point).any(cell => @calm.has(cell))
+}
+
+fn search(field: Field) -> Found {
+  claim result.is_sound(field) and every cell: Cell { result.covers(field, cell) }
+
+  var found = Found {}
   for row in 0..field.ys.size - 1 {
+    invariant found.is_sound(field)
+    invariant every cell: Cell { cell.row >= row or found.covers(field, cell) }
+
     for column in 0..field.xs.size - 1 {
-      cell = Cell { column, row }
-      if not field.is_open(cell) { continue }
-      match zeros.find(field.patch(cell)) {
-        :calm => calm.add(cell)
-        :isolated(places) => for place in places { points.push(field.point_in(cell, place)) }
+      invariant found.is_sound(field)
+      invariant every cell: Cell {
+        cell.row > row or (cell.row == row and cell.column >= column) or found.covers(field, cell)
       }
+
+      found.add(field, Cell { column, row })
     }
   }
 
-  points.retain(point => not field.open_cells_at(point).any(cell => calm.has(cell)))
-  stops = each_once(points).map(at => Stop { at, kind: kinds.kind_at(field, at, tolerance) })
-  Located { stops, calm_cells: calm.keys() }
+  found
+}
+
+fn Found.add(edit self, field: Field, cell: Cell) {
+  claim if (old self).is_sound(field) { @is_sound(field) }
+  claim @covers(field, cell)
+  claim every other: Cell {
+    if (old self).covers(field, other) { @covers(field, other) }
+  }
+
+  if not field.is_open(cell) { return }
+  match zeros.find(field.patch(cell)) {
+    :calm => @calm.add(cell)
+    :isolated(places) => {
+      prove every place in places { flow_stops_at(field, field.point_in(cell, place)) } by {
+        rules.a_zero_is_a_stop(field, cell, place)
+      }
+
+      @points.extend(places.map(place => field.point_in(cell, place)))
+    }
+  }
 }
 
 // Sorts the points by y and then by x, and drops the repeats. Every cell that touches a zero on a
@@ -35,6 +112,10 @@ pub fn locate(field: Field, tolerance: F64) -> Located {
 fn each_once(points: [Vec]) -> List<Vec> {
   claim every i in 0..result.size {
     every j in 0..i { comes_before(result[j], result[i]) }
+  }
+
+  claim every point in result {
+    any given in points { identical(point, given) }
   }
 
   claim if points.all(point => point == point) {

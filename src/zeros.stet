@@ -10,13 +10,35 @@ import vectors { vec2 }
 import ./patch { Patch, Vec, rounding }
 
 // At a zero, each component of the flow is at most this share of its largest size in the cell.
-const stillness = 100.0 * rounding
+const stillness = 1e-8
 
 // A calm cell's flow stops along a whole curve, or everywhere.
 pub type Zeros = calm | isolated(List<Vec>)
 
+// The place is in the cell, and neither component of the blend amounts to anything there.
+pub spec fn is_zero_of(patch: Patch, place: Vec) -> Bool {
+  Patch { south_west: a, south_east: b, north_west: c, north_east: d } = patch
+  0.0 <= place.x <= 1.0
+    and 0.0 <= place.y <= 1.0
+    and vanishes_at(place, a.x, b.x, c.x, d.x)
+    and vanishes_at(place, a.y, b.y, c.y, d.y)
+}
+
+spec fn vanishes_at(place: Vec, a: F64, b: F64, c: F64, d: F64) -> Bool {
+  largest = max(max(a.abs(), b.abs()), max(c.abs(), d.abs()))
+  south = a / largest * (1.0 - place.x) + b / largest * place.x
+  north = c / largest * (1.0 - place.x) + d / largest * place.x
+  largest == 0.0 or (south * (1.0 - place.y) + north * place.y).abs() <= 1e-8
+}
+
 // Returns the zeros in a cell and on its border, as shares of its width and height.
 pub fn find(unscaled: Patch) -> Zeros {
+  claim never panics
+  claim terminates
+  claim if unscaled.is_finite() and result is :isolated(places) {
+    every place in places { is_zero_of(unscaled, place) }
+  }
+
   if keeps_a_sign(unscaled) { return :isolated([]) }
 
   patch = near_unit_size(unscaled)
@@ -42,6 +64,9 @@ pub fn find(unscaled: Patch) -> Zeros {
 
 // Says whether the flow at a place is next to nothing, beside the flow at the cell's corners.
 fn stops_at(patch: Patch, place: Vec) -> Bool {
+  claim if patch.is_finite() { result == is_zero_of(patch, place) }
+
+  if not (0.0 <= place.x <= 1.0 and 0.0 <= place.y <= 1.0) { return false }
   largest = patch.largest()
   flow = patch.map(arrow => arrow / largest).at(place)
   (largest.x == 0.0 or flow.x.abs() <= stillness)
