@@ -3,6 +3,7 @@
 
 pub module
 
+import ./src/borderline
 import ./src/connections
 import ./src/field as fields
 import ./src/kinds
@@ -76,6 +77,15 @@ pub fn analyze(field: Field, spacing: F64, options: Options = Options {}) -> Ske
   claim if succeeds {
     every cell: Cell {
       rules.is_reported(field, cell, result.stops, result.calm_cells)
+    }
+  }
+
+  // A stop's kind is clear of every borderline in each open cell that touches it. And where those
+  // cells plainly show one kind, the stop has it.
+  claim if succeeds {
+    every stop in result.stops {
+      borderline.is_no_guess(field, stop.at, options.tolerance, stop.kind)
+        and borderline.is_no_evasion(field, stop.at, options.tolerance, stop.kind)
     }
   }
 

@@ -1,8 +1,10 @@
 // Names a stop from the slopes of the flow around it.
 
 import vectors { vec2 }
+import ./borderline { is_no_evasion, is_no_guess, leeway_at, slopes_of }
 import ./field { Cell, Field }
 import ./patch { Slopes, Vec }
+import ./rules { is_in_open_cell }
 
 // As seen with x to the right and y upward.
 pub type Turn = clockwise | counterclockwise
@@ -88,6 +90,9 @@ fn merged(a: Kind, b: Kind) -> Kind {
 
 // Returns the slopes at a place in a cell, per unit of x and y, times some positive number.
 pub fn slopes_in(field: Field, cell: Cell, place: Vec) -> Slopes {
+  require field.has_cell(cell)
+  claim identical(result, slopes_of(field, cell, place))
+
   size = field.cell_size(cell)
   shorter = min(size.x, size.y)
   Slopes { per_x, per_y } = field.patch(cell).at_unit_speed().slopes_at(place)
@@ -95,6 +100,13 @@ pub fn slopes_in(field: Field, cell: Cell, place: Vec) -> Slopes {
 }
 
 fn kind_in(field: Field, cell: Cell, point: Vec, tolerance: F64) -> Kind {
+  require field.has_cell(cell)
+  spec leeway = leeway_at(field, cell, point, tolerance)
+  claim leeway.bears_out(result)
+  claim every other: Kind {
+    if leeway.is_plainly(other) { result == other }
+  }
+
   parts = Parts.of(slopes_in(field, cell, field.place_in(cell, point)))
   margin = tolerance * parts.steepest()
   kind = parts.kind(margin)
@@ -111,8 +123,22 @@ fn kind_in(field: Field, cell: Cell, point: Vec, tolerance: F64) -> Kind {
 
 // On a border the slopes differ from one cell to the next, so every open cell there has its say.
 pub fn kind_at(field: Field, point: Vec, tolerance: F64) -> Kind {
-  opinions = field.open_cells_at(point).map(cell => kind_in(field, cell, point, tolerance))
-  var kind = opinions.first() else panic("a stop is in an open cell")
-  for opinion in opinions[1..] { kind = merged(kind, opinion) }
+  proved require is_in_open_cell(field, point)
+  claim is_no_guess(field, point, tolerance, result)
+  claim is_no_evasion(field, point, tolerance, result)
+
+  cells = field.open_cells_at(point)
+  var kind = kind_in(field, cells[0], point, tolerance)
+  for at in 1..cells.size {
+    invariant every cell in cells[..at] { leeway_at(field, cell, point, tolerance).bears_out(kind) }
+    invariant every other: Kind {
+      other == kind or any cell in cells[..at] {
+        not leeway_at(field, cell, point, tolerance).is_plainly(other)
+      }
+    }
+
+    kind = merged(kind, kind_in(field, cells[at], point, tolerance))
+  }
+
   kind
 }

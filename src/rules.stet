@@ -15,6 +15,10 @@ pub spec fn touches(field: Field, cell: Cell, point: Vec) -> Bool {
     and field.ys[cell.row] <= point.y <= field.ys[cell.row + 1]
 }
 
+pub spec fn is_in_open_cell(field: Field, point: Vec) -> Bool {
+  any cell: Cell { field.is_open(cell) and touches(field, cell, point) }
+}
+
 spec fn corners_of(field: Field, cell: Cell) -> Patch {
   Patch {
     south_west: field.sample(cell.column, cell.row),

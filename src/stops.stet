@@ -1,5 +1,6 @@
 // Collects the places where the flow stops, from all of the open cells.
 
+import ./borderline { is_no_evasion, is_no_guess }
 import ./field { Cell, Field }
 import ./kinds { Kind }
 import ./patch { Vec }
@@ -15,6 +16,11 @@ pub fn locate(field: Field, tolerance: F64) -> Located {
   }
 
   claim every stop in result.stops { flow_stops_at(field, stop.at) }
+  claim every stop in result.stops {
+    is_no_guess(field, stop.at, tolerance, stop.kind)
+      and is_no_evasion(field, stop.at, tolerance, stop.kind)
+  }
+
   claim every cell in result.calm_cells { field.is_open(cell) }
   claim every stop in result.stops {
     every cell in result.calm_cells { not touches(field, cell, stop.at) }
