@@ -93,15 +93,16 @@ pub data Plan {
 // What the caller of `follow` makes of a step. Only a step that gets `go_on` is added to the line.
 pub type Verdict = go_on | crowded | closed | cycle
 
-// Extends a line, whose last point is where the speck is, until it ends. Each time that it comes to
-// a stop, `ends_at` is given that stop and the point that it came from, and may let it pass.
+// Extends a line, whose last point is where the speck is, until it ends. `judge` is given the count
+// of steps with each one. Each time that the line comes to a stop, `ends_at` is given that stop and
+// the point that it came from, and may let it pass.
 pub fn follow(
   field: Field,
   targets: Targets,
   take points: List<Vec>,
   start: Speck,
   plan: Plan,
-  judge: fn(Speck, Speck) -> Verdict,
+  judge: fn(Int, Speck, Speck) -> Verdict,
   ends_at: fn(Int, Vec) -> Bool,
 ) -> Trail {
   proved require leads_to(field, points, start) and points[0] == points[0]
@@ -109,7 +110,7 @@ pub fn follow(
   claim plan.way is :downstream or result.ending is not :closed
 
   var speck = start, passing: Int? = none
-  for _ in 0..plan.max_steps {
+  for taken in 0..plan.max_steps {
     invariant leads_to(field, points, speck) and points[0] == (old points)[0]
 
     next = match speck.step(field, plan.way, plan.longest_step) {
@@ -119,7 +120,8 @@ pub fn follow(
       :stalled => return Trail { points, ending: :stalled }
     }
 
-    match judge(speck, next) {
+    prove field.has_cell(next.cell)
+    match judge(taken + 1, speck, next) {
       :go_on => points.push(next.point)
       :closed if plan.way is :downstream => {
         is_joined = join(field, edit points, speck, points[0]) is not none

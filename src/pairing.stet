@@ -15,6 +15,11 @@ pub spec fn Pairs.is_mutual(self) -> Bool {
     })
 }
 
+// Each item is the position of an arm, in a list of this many.
+pub spec fn are_arms(met: [Int], count: Int) -> Bool {
+  every arm in met { 0 <= arm < count }
+}
+
 // Two arms are only joined if each meets the other.
 spec fn agree(leaving: [List<Int>], arriving: [List<Int>], of_leaving: [Int?]) -> Bool {
   every arm, partner in of_leaving {
@@ -31,6 +36,8 @@ spec fn agree(leaving: [List<Int>], arriving: [List<Int>], of_leaving: [Int?]) -
 // other. An arm is joined to the first that it agrees with, unless that one is joined before it
 // gets back this far. This is Gale and Shapley's stable matching.
 pub fn pair_up(leaving: [List<Int>], arriving: [List<Int>]) -> Pairs {
+  proved require every met in leaving { are_arms(met, arriving.size) }
+  claim terminates
   claim result.of_leaving.size == leaving.size and result.of_arriving.size == arriving.size
   claim result.is_mutual() and agree(leaving, arriving, result.of_leaving)
 
@@ -40,12 +47,19 @@ pub fn pair_up(leaving: [List<Int>], arriving: [List<Int>]) -> Pairs {
     invariant Pairs { of_leaving, of_arriving }.is_mutual() and agree(leaving, arriving, of_leaving)
     invariant every at in first..leaving.size { of_leaving[at] is none }
 
+    spec var ranks = range_list(0, arriving.size).map(at => rank(arriving[at], of_arriving[at]))
     var unpaired: Int? = first
     while unpaired is some(arm) {
+      decreases ranks.sum()
+      invariant ranks.size == arriving.size
+        and every at, known in ranks { known == rank(arriving[at], of_arriving[at]) and known >= 0 }
       invariant if unpaired is some(at) { 0 <= at <= first and of_leaving[at] is none }
 
       other =
         leaving[arm].first_where(at => meets_sooner(arriving[at], arm, of_arriving[at])) else break
+
+      prove of_arriving[other] != arm
+      spec ranks = ranks.with_item_at(other, rank(arriving[other], arm))
 
       // The arm that this displaces has to look farther on.
       unpaired = replace(edit of_arriving[other], arm)
@@ -57,7 +71,16 @@ pub fn pair_up(leaving: [List<Int>], arriving: [List<Int>]) -> Pairs {
   Pairs { of_leaving, of_arriving }
 }
 
+// How many arms this one passes before it meets its partner. Each new pairing makes that fewer.
+spec fn rank(met: [Int], partner: Int?) -> Int {
+  claim result >= 0
+
+  met.find_where(other => other == partner) else met.size
+}
+
 // Says whether the arms that were met include this one, ahead of any rival.
 fn meets_sooner(met: [Int], arm: Int, rival: Int?) -> Bool {
+  claim if result and rival != arm { rank(met, arm) < rank(met, rival) }
+
   met.first_where(other => other == arm or other == rival) == arm
 }

@@ -7,7 +7,7 @@ import ./gate { Gate, closing_share }
 import ./kinds
 import ./lines { Line, Plan, Verdict }
 import ./options { Options }
-import ./pairing { Pairs }
+import ./pairing { Pairs, are_arms }
 import ./patch { Slopes, Vec }
 import ./rules { has_no_extra_curves, is_sound }
 import ./speck { Speck, Way }
@@ -46,8 +46,9 @@ spec fn Tracer.is_line_of(self, arm: Int, partner: Int?, found: Line?) -> Bool {
 }
 
 spec fn Tracer.are_curves(self, curves: [Curve]) -> Bool {
-  curves.size == 2 * @targets.stops.size
-    and every arm, curve in curves { @is_line_of(arm, curve.partner, curve.line) }
+  curves.size == 2 * @targets.stops.size and every arm, curve in curves {
+    @is_line_of(arm, curve.partner, curve.line) and are_arms(curve.met, curves.size)
+  }
 }
 
 // How many of a stop's arriving arms have a curve, once this many arms of each way have been
@@ -62,6 +63,7 @@ spec fn is_listed(pairs: Pairs, arm: Int, leaving: Int, arriving: Int) -> Bool {
 }
 
 pub fn trace_all(field: Field, targets: Targets, options: Options) -> List<Line> {
+  claim never panics
   claim every line in result { is_sound(field, targets.stops, line) }
   claim every at, stop in targets.stops {
     if stop.kind is :saddle { has_no_extra_curves(result, at) }
@@ -116,7 +118,8 @@ fn Tracer.to_first_saddles(self) -> List<Curve> {
 
 // Follows a curve to its own end, unless the first arm that it met also met it first.
 fn Tracer.follow_on(self, edit curves: [Curve], opposite: [Curve]) {
-  claim if @are_curves(old curves) { @are_curves(curves) }
+  proved require @are_curves(curves) and opposite.size == curves.size
+  claim @are_curves(curves)
 
   for arm, edit curve in curves {
     if curve.met.first() is some(other) and opposite[other].met.first() != arm {
@@ -127,6 +130,7 @@ fn Tracer.follow_on(self, edit curves: [Curve], opposite: [Curve]) {
 
 // Returns an arm's line as far as its partner, or to its own end if it has none.
 fn Tracer.line_to(self, arm: Int, take curve: Curve, partner: Int?) -> Line? {
+  require 0 <= arm < 2 * @targets.stops.size
   claim if @is_line_of(arm, (old curve).partner, (old curve).line) {
     @is_line_of(arm, partner, result)
   }
@@ -171,7 +175,8 @@ fn arms_of(field: Field, saddle: Vec, way: Way) -> List<Arm> {
 // Returns the arm along which a curve comes to a saddle, from a point where it's closing in.
 // However skewed the saddle is, that's the arm that points toward the point.
 fn Tracer.arm_met(self, saddle: Int, from: Vec) -> Int? {
-  claim if result is some(arm) and saddle >= 0 { arm / 2 == saddle }
+  require 0 <= saddle < @targets.stops.size
+  claim if result is some(arm) { arm >= 0 and arm / 2 == saddle }
 
   leads = arms_of(@field, @targets.stops[saddle].at, @way.opposite())
     .map(arm => @targets.distance_along(saddle, arm.direction, from))
@@ -183,6 +188,9 @@ fn Tracer.arm_met(self, saddle: Int, from: Vec) -> Int? {
 // There's no line if the arm is missing, goes straight off the grid or into a masked cell, or can't
 // leave the saddle.
 fn Tracer.follow(self, arm: Int, ends_along: fn(Int) -> Bool) -> Curve {
+  require 0 <= arm < 2 * @targets.stops.size
+  claim never panics
+  claim are_arms(result.met, 2 * @targets.stops.size)
   claim @is_line_of(arm, result.partner, result.line)
   claim if result.partner is some(other) { ends_along(other) }
 
@@ -208,8 +216,9 @@ fn Tracer.follow(self, arm: Int, ends_along: fn(Int) -> Bool) -> Curve {
     points,
     start,
     plan,
-    (from, to) => watch.judge(field, from, to, options.reach),
+    (steps, from, to) => watch.judge(field, steps, from, to, options.reach),
     (index, from) => {
+      invariant are_arms(curve.met, 2 * targets.stops.size)
       invariant if curve.partner is some(other) { ends_along(other) }
 
       if targets.stops[index].kind is not :saddle { return true }
@@ -236,20 +245,27 @@ fn Tracer.follow(self, arm: Int, ends_along: fn(Int) -> Bool) -> Curve {
 
 // Looks for a line that has settled into a loop. The gate moves up to the speck each time that the
 // count of steps doubles, so sooner or later it stands on the loop for a whole lap.
-type CycleWatch { gate: Gate, unit: Vec, lap: F64 = 0.0, steps: Int = 0, moves_at: Int = 16 }
+type CycleWatch { gate: Gate, unit: Vec, lap: F64 = 0.0 }
 
-fn CycleWatch.judge(edit self, field: Field, from: Speck, to: Speck, reach: F64) -> Verdict {
+fn CycleWatch.judge(
+  edit self,
+  field: Field,
+  steps: Int,
+  from: Speck,
+  to: Speck,
+  reach: F64,
+) -> Verdict {
+  require field.has_cell(to.cell)
+
   if @gate.gap(from.point, to.point, @unit) is some(gap) {
     if gap <= min(reach, closing_share * @lap) { return :cycle }
   }
 
   @lap += ((to.point - from.point) / @unit).length()
-  @steps += 1
-  if @steps == @moves_at {
+  if steps >= 16 and (steps & (steps - 1)) == 0 {
     @gate = Gate { at: to.point, heading: to.point - from.point }
     @unit = field.cell_size(to.cell)
     @lap = 0.0
-    @moves_at *= 2
   }
 
   :go_on

@@ -150,7 +150,7 @@ fn Layout.trace_half(edit self, field: Field, targets: Targets, start: Speck, wa
     [start.point],
     start,
     plan,
-    (_, next) => {
+    (_, _, next) => {
       to = scale.to_marks(next.point)
       verdict = judge(@marks, pen.tip, to, way)
       if verdict is :go_on { pen.draw_to(edit @marks, to) }

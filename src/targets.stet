@@ -4,6 +4,7 @@
 import ./field { Cell, Field }
 import ./kinds { Kind }
 import ./patch { Vec }
+import ./rules { is_in_open_cell }
 import ./speck { Speck, Way }
 import ./stops { Stop }
 
@@ -17,18 +18,29 @@ fn Disc.distance_to(self, point: Vec) -> F64 { ((point - @center) / @unit).lengt
 
 // There's a disc for each stop, and `nearby` lists the stops that are in or close to each cell.
 pub type Targets { pub readonly stops: List<Stop>, discs: List<Disc>, nearby: Map<Cell, List<Int>> }
+  where discs.size == stops.size
+  claim are_below(@nearby, @stops.size)
+
+spec fn are_below(nearby: Map<Cell, List<Int>>, count: Int) -> Bool {
+  every _, indexes in nearby {
+    every index in indexes { 0 <= index < count }
+  }
+}
 
 pub fn Targets.new(field: Field, stops: [Stop], reach: F64) -> Targets {
+  proved require every stop in stops { is_in_open_cell(field, stop.at) }
   claim identical(result.stops, stops)
 
-  homes = stops.map(stop => {
-    field.open_cells_at(stop.at).first() else panic("a stop is in an open cell")
-  })
+  homes = stops.map(stop => field.open_cells_at(stop.at)[0])
 
   var discs = List<Disc>(), nearby = Map<Cell, List<Int>>()
   for index, home in homes {
+    invariant discs.size == index and are_below(nearby, stops.size)
+
     disc = Disc { center: stops[index].at, unit: field.finest_size_around(home), radius: reach }
     for cell in home.with_neighbors() {
+      invariant are_below(nearby, stops.size)
+
       if field.is_open(cell)
           and disc.distance_to(field.nearest_in(cell, disc.center)) <= 2.0 * reach {
         nearby.get_or_insert(cell, []).push(index)
@@ -53,6 +65,8 @@ pub fn Targets.new(field: Field, stops: [Stop], reach: F64) -> Targets {
 // Returns the point that's this share of the way from a stop to the rim of its disc, or farther if
 // a speck would stall there.
 pub fn Targets.toward_rim(self, index: Int, direction: Vec, share: F64) -> Vec {
+  require 0 <= index < @stops.size
+
   disc = @discs[index]
   stride = max(share * disc.radius, clear_of_a_stop)
   disc.center + direction * (stride / (direction / disc.unit).max_abs_component())
@@ -60,6 +74,8 @@ pub fn Targets.toward_rim(self, index: Int, direction: Vec, share: F64) -> Vec {
 
 // Returns how far a point is from a stop in the given direction, measured in cells.
 pub fn Targets.distance_along(self, index: Int, direction: Vec, point: Vec) -> F64 {
+  require 0 <= index < @stops.size
+
   disc = @discs[index]
   in_cells = direction / disc.unit
   heading = in_cells / in_cells.max_abs_component()  // So that its length can't overflow.
@@ -81,6 +97,8 @@ table can_arrive(kind: Kind, way: Way) -> Bool {
 // Returns the stop that a speck has arrived at, by a step from the given point. Each disc is cut
 // down to this share of its radius.
 pub fn Targets.arrival(self, from: Vec, speck: Speck, way: Way, share: F64) -> Int? {
+  claim if result is some(index) { 0 <= index < @stops.size }
+
   for index in try @nearby.get(speck.cell) {
     disc = @discs[index]
     distance = disc.distance_to(speck.point)
