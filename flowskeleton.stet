@@ -54,6 +54,13 @@ pub data Skeleton {
 // grid's coordinates.
 pub fn analyze(field: Field, spacing: F64, options: Options = Options {}) -> Skeleton
     fails SettingError {
+  // A setting is refused only for a reason that's true, and is accepted only if there's none.
+  spec extent = field.extent()
+  claim if fails SettingError(reason) { reason.is_true_of(options, spacing, extent) }
+  claim if succeeds {
+    every reason: SettingError { not reason.is_true_of(options, spacing, extent) }
+  }
+
   // No two stops are at the same point.
   claim if succeeds {
     every i in 0..result.stops.size {

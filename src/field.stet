@@ -49,6 +49,7 @@ pub type Field {
   where xs.size >= 2 and ys.size >= 2,
     arrows.size == xs.size * ys.size and masked.size == (xs.size - 1) * (ys.size - 1)
   claim rises(@xs) and rises(@ys)
+  claim (@xs[@xs.size - 1] - @xs[0]).is_finite() and (@ys[@ys.size - 1] - @ys[0]).is_finite()
   claim every arrow in @arrows { arrow.is_finite() }
 
 spec fn rises(axis: [F64]) -> Bool {
@@ -381,7 +382,12 @@ internal fn Field.holds(self, cell: Cell, point: Vec) -> Bool {
 internal fn Field.origin(self) -> Vec { vec2(@xs[0], @ys[0]) }
 
 // Returns the width and height of the whole grid.
-pub fn Field.extent(self) -> Vec { vec2(@xs[@xs.size - 1], @ys[@ys.size - 1]) - @origin() }
+pub fn Field.extent(self) -> Vec {
+  claim identical(result, vec2(@xs[@xs.size - 1] - @xs[0], @ys[@ys.size - 1] - @ys[0]))
+  claim result.is_finite() and result.x > 0.0 and result.y > 0.0
+
+  vec2(@xs[@xs.size - 1], @ys[@ys.size - 1]) - @origin()
+}
 
 internal fn Field.cell_size(self, cell: Cell) -> Vec {
   require @has_cell(cell)

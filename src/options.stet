@@ -34,7 +34,23 @@ SettingError is Shown {
 }
 
 // The extent is the grid's width and height.
+pub spec fn SettingError.is_true_of(self, options: Options, spacing: F64, extent: Vec) -> Bool {
+  match self {
+    :bad_spacing => not (0.0 < spacing < F64.infinity())
+    :spacing_too_fine =>
+      max(extent.x / spacing, 1.0) * max(extent.y / spacing, 1.0) > F64(options.max_area)
+    :bad_tolerance => not (0.0 < options.tolerance < 1.0)
+    :bad_reach => not (0.0 < options.reach <= 0.5)
+    :bad_max_steps => options.max_steps < 1
+  }
+}
+
 pub fn Options.check(self, spacing: F64, extent: Vec) fails SettingError {
+  claim if fails SettingError(reason) { reason.is_true_of(self, spacing, extent) }
+  claim if succeeds {
+    every reason: SettingError { not reason.is_true_of(self, spacing, extent) }
+  }
+
   if not spacing.is_finite() or spacing <= 0.0 { fail :bad_spacing }
   squares = (extent / spacing).map(side => max(side, 1.0))
   if squares.x * squares.y > F64(@max_area) { fail :spacing_too_fine }
