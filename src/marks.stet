@@ -16,16 +16,35 @@ pub data Mark { gate: Gate, line: Int, along: F64, turned: F64 }
 
 // The marks are in the order they were made. A tile is one spacing square, and lists those in it.
 pub type Marks { pub readonly all: List<Mark>, tiles: List<List<Int>>, columns: Int, rows: Int }
+  where columns >= 1 and rows >= 1 and tiles.size == columns * rows
+  claim every tile in @tiles {
+    every index in tile { 0 <= index < @all.size }
+  }
+
+// No max_area lets a grid cover more square spacings than this, or be more spacings across.
+pub const most_spacings = 1e17
+
+pub fn is_in_range(at: Vec) -> Bool {
+  0.0 <= at.x <= most_spacings and 0.0 <= at.y <= most_spacings
+}
+
+pub spec fn can_be_tiled(extent: Vec) -> Bool {
+  is_in_range(extent) and max(extent.x, 1.0) * max(extent.y, 1.0) <= most_spacings
+}
 
 pub fn Marks.new(extent: Vec) -> Marks {
-  columns = (extent.x.floor().to_int() else panic("the spacing was checked")) + 1
-  rows = (extent.y.floor().to_int() else panic("the spacing was checked")) + 1
+  proved require can_be_tiled(extent)
+
+  columns = Int(extent.x) + 1
+  rows = Int(extent.y) + 1
   Marks { all: [], tiles: List.filled(columns * rows, []), columns, rows }
 }
 
 // A search may reach past the grid, where the nearest tile stands in.
 fn Marks.column_of(self, x: F64) -> Int { x.to_int_clamped(0, @columns - 1) }
 fn Marks.row_of(self, y: F64) -> Int { y.to_int_clamped(0, @rows - 1) }
+
+pub fn Marks.tile_count(self) -> Size { @tiles.size }
 
 fn Marks.add(edit self, mark: Mark) {
   at = mark.gate.at
@@ -50,8 +69,11 @@ pub fn Marks.any_within(self, center: Vec, radius: F64, test: fn(Mark) -> Bool) 
 // Leaves marks along one line, or one half of it. The sign is -1 if it moves against the flow, and
 // then the marks still face downstream.
 pub type Pen { line: Int, sign: F64, pub readonly tip: Mark, until_mark: F64 = 0.0 }
+  claim is_in_range(@tip.gate.at) and 0.0 <= @until_mark <= interval
 
 pub fn Pen.new(line: Int, at: Vec, sign: F64) -> Pen {
+  proved require is_in_range(at)
+
   Pen {
     line,
     sign,
@@ -60,6 +82,8 @@ pub fn Pen.new(line: Int, at: Vec, sign: F64) -> Pen {
 }
 
 pub fn Pen.draw_to(edit self, edit marks: Marks, to: Vec) {
+  require is_in_range(to)
+
   from = @tip.gate.at
   length = (to - from).length()
   if length < shortest_move { return }
@@ -73,13 +97,15 @@ pub fn Pen.draw_to(edit self, edit marks: Marks, to: Vec) {
     @tip.turned + before.cross(heading).atan2(before.dot(heading))
   }
 
-  while @until_mark < length {
-    gate = Gate { at: from + direction * @until_mark, heading }
-    marks.add(Mark { gate, line: @line, along: @tip.along + @until_mark * @sign, turned })
-    @until_mark += interval
+  count = ((length - @until_mark) / interval).ceil()
+  for index in 0..Int(count) {
+    distance = @until_mark + F64(index) * interval
+    gate = Gate { at: from + direction * distance, heading }
+    marks.add(Mark { gate, line: @line, along: @tip.along + distance * @sign, turned })
   }
 
-  @until_mark -= length
+  // Only rounding could take it out of this range.
+  @until_mark = (@until_mark + count * interval - length).clamp(0.0, interval)
   @tip = Mark {
     gate: Gate { at: to, heading },
     line: @line,

@@ -1,5 +1,6 @@
 // The settings of an analysis, and what can be wrong with them.
 
+import ./marks { can_be_tiled }
 import ./patch { Vec }
 
 pub data Options {
@@ -51,8 +52,16 @@ pub fn Options.check(self, spacing: F64, extent: Vec) fails SettingError {
     every reason: SettingError { not reason.is_true_of(self, spacing, extent) }
   }
 
+  claim if succeeds and extent.is_finite() and extent.x > 0.0 and extent.y > 0.0 {
+    can_be_tiled(extent / spacing)
+  }
+
   if not spacing.is_finite() or spacing <= 0.0 { fail :bad_spacing }
   squares = (extent / spacing).map(side => max(side, 1.0))
+  prove if squares.x >= 1.0 and squares.y >= 1.0 {
+    squares.x * 1.0 <= squares.x * squares.y and 1.0 * squares.y <= squares.x * squares.y
+  }
+
   if squares.x * squares.y > F64(@max_area) { fail :spacing_too_fine }
   if not (0.0 < @tolerance < 1.0) { fail :bad_tolerance }
   if not (0.0 < @reach <= 0.5) { fail :bad_reach }

@@ -6,9 +6,10 @@ import vectors { vec2 }
 import ./field { Cell, Field }
 import ./gate { Gate, closing_share }
 import ./lines { Line, Plan, Trail, Verdict }
-import ./marks { Mark, Marks, Pen }
+import ./marks { Mark, Marks, Pen, can_be_tiled }
 import ./patch { Vec }
-import ./rules { is_sound }
+import ./rules { is_in_open_cell, is_sound }
+import ./scale { Scale, cell_is_in_range, points_are_in_range }
 import ./speck { Speck, Way }
 import ./targets { Targets }
 
@@ -24,12 +25,6 @@ const lap_angle = 1.5 * pi
 // Streamlines go much closer to a stop than separatrices need to, as they show the flow around it.
 const disc_share = 0.01
 
-// Converts between the field's coordinates and those of the marks.
-type Scale { origin: Vec, spacing: F64 }
-
-fn Scale.to_marks(self, point: Vec) -> Vec { (point - @origin) / @spacing }
-fn Scale.to_field(self, at: Vec) -> Vec { @origin + at * @spacing }
-
 type Layout {
   scale: Scale,
   max_steps: Int,
@@ -37,7 +32,12 @@ type Layout {
   streamlines: List<Line> = [],
 
   // The marks before this position have been tried for seeds on both sides.
-  seeded: Int = 0,
+  seeded: Size = 0,
+
+  // How many more lines there could be room for. Each leaves a mark at its seed, and a square
+  // spacing holds at most four seeds that are clear of each other. So this never turns a line away,
+  // and shows that spreading comes to an end.
+  room: Size,
 }
 
 spec fn Layout.is_sound(self, field: Field, targets: Targets) -> Bool {
@@ -54,13 +54,17 @@ pub fn fill(
   spacing: F64,
   max_steps: Int,
 ) -> List<Line> {
+  proved require spacing > 0.0 and can_be_tiled(field.extent() / spacing)
+  proved require every line in separatrices { is_sound(field, targets.stops, line) }
+  claim never panics
+  claim terminates
   claim every line in result { is_sound(field, targets.stops, line) }
 
-  // Any spacing from this size up leaves room for just one line.
   extent = field.extent()
-  scale = Scale { origin: field.origin(), spacing: min(spacing, 2.0 * extent.max_abs_component()) }
-  var layout = Layout { scale, max_steps, marks: Marks(extent / scale.spacing) }
-  for line in separatrices { layout.mark_separatrix(line) }
+  scale = Scale(field, spacing)
+  marks = Marks(extent / scale.spacing)
+  var layout = Layout { scale, max_steps, room: 4 * marks.tile_count(), marks }
+  for line in separatrices { layout.mark_separatrix(proof_only(field), line) }
 
   layout.spread(field, targets)
   layout.grow_from(field, targets, field.origin() + extent / 2.0)
@@ -73,7 +77,12 @@ pub fn fill(
   take layout.streamlines
 }
 
-fn Layout.mark_separatrix(edit self, line: Line) {
+fn Layout.mark_separatrix(edit self, field: ProofOnly<Field>, line: Line) {
+  proved require @scale.suits(field) and line.points.size >= 1
+  proved require every point in line.points { is_in_open_cell(field, point) }
+  claim never panics
+
+  proof points_are_in_range(@scale, field)
   var pen = Pen(separatrix, @scale.to_marks(line.points[0]), 1.0)
   for point in line.points { pen.draw_to(edit @marks, @scale.to_marks(point)) }
   pen.lift(edit @marks)
@@ -81,19 +90,23 @@ fn Layout.mark_separatrix(edit self, line: Line) {
 
 // Tries seeds all over a cell, at most half a spacing apart.
 fn Layout.fill_cell(edit self, field: Field, targets: Targets, cell: Cell) {
+  proved require @scale.suits(field)
+  claim never panics
   claim if (old self).is_sound(field, targets) { @is_sound(field, targets) }
 
   if not field.is_open(cell) { return }
 
+  proof cell_is_in_range(@scale, field, cell)
   counts = (field.cell_size(cell) / @scale.spacing).map(size => (2.0 * size).floor() + 1.0)
-  for j in 0..(counts.y.to_int() else panic("the spacing was checked")) {
-    for i in 0..(counts.x.to_int() else panic("the spacing was checked")) {
+  for j in 0..Int(counts.y) {
+    for i in 0..Int(counts.x) {
       @grow_from(field, targets, field.point_in(cell, (vec2(F64(i), F64(j)) + 0.5) / counts))
     }
   }
 }
 
 fn Layout.grow_from(edit self, field: Field, targets: Targets, seed: Vec) {
+  proved require @scale.suits(field)
   claim if (old self).is_sound(field, targets) { @is_sound(field, targets) }
 
   @try_seed(field, targets, seed)
@@ -102,9 +115,13 @@ fn Layout.grow_from(edit self, field: Field, targets: Targets, seed: Vec) {
 
 // Tries a seed on each side of every mark, including those of the lines that this adds.
 fn Layout.spread(edit self, field: Field, targets: Targets) {
+  proved require @scale.suits(field)
+  claim terminates
   claim if (old self).is_sound(field, targets) { @is_sound(field, targets) }
 
   while @seeded < @marks.all.size {
+    decreases (@room, max(@marks.all.size - @seeded, 0))
+
     Gate { at, heading } = @marks.all[@seeded].gate
     @seeded += 1
     side = vec2(-heading.y, heading.x)
@@ -115,8 +132,11 @@ fn Layout.spread(edit self, field: Field, targets: Targets) {
 
 // Adds the streamline through a point, if there's room for it and the water there moves.
 fn Layout.try_seed(edit self, field: Field, targets: Targets, seed: Vec) {
+  proved require @scale.suits(field)
+  claim @room < old @room or (@room == old @room and @marks.all.size <= (old @marks).all.size)
   claim if (old self).is_sound(field, targets) { @is_sound(field, targets) }
 
+  if @room == 0 { return }
   if @marks.any_within(@scale.to_marks(seed), seed_clearance, _ => true) { return }
   start = Speck.at(field, seed) else return
   if targets.is_at_a_stop(start, disc_share) { return }
@@ -132,17 +152,21 @@ fn Layout.try_seed(edit self, field: Field, targets: Targets, seed: Vec) {
 
   // A line that's too short to leave a mark is only a dot, which later lines wouldn't keep clear
   // of.
-  if line.points.size >= 2 and @marks.all.size > earlier_marks { @streamlines.push(line) }
+  if @marks.all.size <= earlier_marks { return }
+  @room -= 1
+  if line.points.size >= 2 { @streamlines.push(line) }
 }
 
 fn Layout.trace_half(edit self, field: Field, targets: Targets, start: Speck, way: Way) -> Trail {
-  proved require start.is_afloat(field)
+  proved require start.is_afloat(field) and @scale.suits(field)
+  claim never panics
   claim result.is_sound(field, targets.stops, start.point)
   claim way is :downstream or result.ending is not :closed
   claim identical(@streamlines, old @streamlines)
 
   scale = @scale
   plan = Plan { way, longest_step: longest_step * scale.spacing, max_steps: @max_steps, disc_share }
+  proof points_are_in_range(scale, field)
   var pen = Pen(@streamlines.size, scale.to_marks(start.point), way.sign)
   trail = lines.follow(
     field,
@@ -151,6 +175,7 @@ fn Layout.trace_half(edit self, field: Field, targets: Targets, start: Speck, wa
     start,
     plan,
     (_, _, next) => {
+      prove is_in_open_cell(field, next.point)
       to = scale.to_marks(next.point)
       verdict = judge(@marks, pen.tip, to, way)
       if verdict is :go_on { pen.draw_to(edit @marks, to) }
@@ -158,6 +183,8 @@ fn Layout.trace_half(edit self, field: Field, targets: Targets, start: Speck, wa
     },
     (_, _) => true,
   )
+
+  prove is_in_open_cell(field, trail.points[trail.points.size - 1])
 
   // The line may have been joined to a stop or to its own start.
   pen.draw_to(edit @marks, scale.to_marks(trail.points[trail.points.size - 1]))
