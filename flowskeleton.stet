@@ -3,6 +3,10 @@
 
 pub module
 
+// A good grid always gets an answer, unless memory runs out.
+must not panic
+must terminate
+
 import ./src/borderline
 import ./src/connections
 import ./src/field as fields
@@ -54,6 +58,9 @@ pub data Skeleton {
 // grid's coordinates.
 pub fn analyze(field: Field, spacing: F64, options: Options = Options {}) -> Skeleton
     fails SettingError {
+  claim never panics
+  claim terminates
+
   // A setting is refused only for a reason that's true, and is accepted only if there's none.
   spec extent = field.extent()
   claim if fails SettingError(reason) { reason.is_true_of(options, spacing, extent) }

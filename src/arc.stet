@@ -3,8 +3,6 @@
 // A cell's flow is a polynomial, so each term follows from those before it. The series says how far
 // it can be trusted, slows down near a stop as the speck does, and gives every place along the way.
 
-must not panic
-
 import vectors { vec2 }
 import ./patch { Patch, Vec }
 

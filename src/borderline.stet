@@ -4,8 +4,21 @@
 import vectors { vec2 }
 import ./field { Cell, Field }
 import ./kinds { Kind }
-import ./patch { Slopes, Vec }
-import ./rules { touches }
+import ./patch { Patch, Slopes, Vec, largest_of }
+import ./rules { corners_of, touches }
+
+// The same arrows, with 1 for the largest of their components.
+pub spec fn slowed(patch: Patch) -> Patch {
+  Patch { south_west: a, south_east: b, north_west: c, north_east: d } = patch
+  fastest = max(largest_of(a.x, b.x, c.x, d.x), largest_of(a.y, b.y, c.y, d.y))
+  if fastest == 0.0 { return patch }
+  Patch {
+    south_west: a / fastest,
+    south_east: b / fastest,
+    north_west: c / fastest,
+    north_east: d / fastest,
+  }
+}
 
 // The slopes of a cell's blend, scaled by its fastest sample and its shorter side.
 pub spec fn slopes_of(field: Field, cell: Cell, place: Vec) -> Slopes {
@@ -14,21 +27,8 @@ pub spec fn slopes_of(field: Field, cell: Cell, place: Vec) -> Slopes {
   }
 
   Cell { column, row } = cell
-  south_west = field.sample(column, row)
-  south_east = field.sample(column + 1, row)
-  north_west = field.sample(column, row + 1)
-  north_east = field.sample(column + 1, row + 1)
-  fastest = max(
-    max(max(south_west.x.abs(), south_east.x.abs()), max(north_west.x.abs(), north_east.x.abs())),
-    max(max(south_west.y.abs(), south_east.y.abs()), max(north_west.y.abs(), north_east.y.abs())),
-  )
-
-  (a, b, c, d) = if fastest == 0.0 {
-    (south_west, south_east, north_west, north_east)
-  } else {
-    (south_west / fastest, south_east / fastest, north_west / fastest, north_east / fastest)
-  }
-
+  Patch { south_west: a, south_east: b, north_west: c, north_east: d } =
+    slowed(corners_of(field, cell))
   width = field.xs[column + 1] - field.xs[column]
   height = field.ys[row + 1] - field.ys[row]
   Slopes {

@@ -1,7 +1,5 @@
 // A grid of arrows and its mask, checked once so that the rest of the package can rely on them.
 
-must not panic
-
 import vectors { vec2 }
 import ./patch { Patch, Vec, rounding }
 
@@ -53,7 +51,9 @@ pub type Field {
   claim every arrow in @arrows { arrow.is_finite() }
 
 spec fn rises(axis: [F64]) -> Bool {
-  every at in 1..axis.size { axis[at - 1] < axis[at] }
+  every later in 0..axis.size {
+    every at in 0..later { axis[at] < axis[later] }
+  }
 }
 
 // What a mask says about a cell, in a grid that's this many samples wide.
@@ -140,6 +140,8 @@ spec fn FieldError.is_true_of(self, xs: [F64], ys: [F64], arrows: [Vec], mask: M
 // may be NaN or a fill value.
 pub fn Field.new(xs: [F64], ys: [F64], arrows: [Vec], mask: Mask = :clear) -> Field
     fails FieldError {
+  claim never panics
+
   // The field has the caller's grid, and its open cells are just those that the mask leaves.
   claim if succeeds { identical(result.xs, xs) and identical(result.ys, ys) }
   claim if succeeds {
@@ -165,19 +167,29 @@ pub fn Field.new(xs: [F64], ys: [F64], arrows: [Vec], mask: Mask = :clear) -> Fi
 
   check_axis(:x, xs)
   check_axis(:y, ys)
-
-  // No list is as long as the largest Int, so a grid whose count won't fit in one is refused too.
-  needed = xs.size.saturating_mul(ys.size)
+  needed = xs.size.checked_mul(ys.size) else fail :wrong_arrow_count(Int.max_value())
   if arrows.size != needed { fail :wrong_arrow_count(needed) }
 
   masked = masked_cells(mask, xs.size, ys.size)
   used = used_arrows(arrows, masked, xs.size, ys.size)
+  prove every at in 0..arrows.size {
+    if is_needed(mask, xs.size, ys.size, at) { identical(used[at], arrows[at]) }
+  }
+
+  prove every at in 0..arrows.size {
+    every reading: Vec {
+      if identical(used[at], arrows[at]) and is_read_as(used, xs.size, at, reading) {
+        is_read_as(arrows, xs.size, at, reading)
+      }
+    }
+  }
+
   Field { xs, ys, arrows: without_rounding_error(used, xs.size, ys.size), masked }
 }
 
 fn check_axis(axis: Axis, coordinates: [F64]) fails FieldError {
   claim succeeds == is_good_axis(coordinates)
-  claim if succeeds { rises(coordinates) }
+  claim if succeeds { coordinates.size >= 2 and rises(coordinates) }
   claim if fails FieldError(reason) {
     (reason == :too_few_samples(axis) and coordinates.size < 2)
       or (reason is :bad_coordinate(named, at)
@@ -187,6 +199,8 @@ fn check_axis(axis: Axis, coordinates: [F64]) fails FieldError {
 
   if coordinates.size < 2 { fail :too_few_samples(axis) }
   for at, coordinate in coordinates {
+    invariant rises(coordinates[..at])
+
     is_rising = at == 0 or coordinates[at - 1] < coordinate
     if not is_rising or not (coordinate - coordinates[0]).is_finite() {
       fail :bad_coordinate(axis, at)
@@ -203,7 +217,7 @@ fn corner_indexes(cell_index: Size, width: Size) -> [Int; 4] {
 }
 
 fn masked_cells(mask: Mask, width: Size, height: Size) -> List<Bool> fails FieldError {
-  require width >= 2, height >= 2, width * height <= Size.largest()
+  require width >= 2, height >= 2, width * height <= Int.max_value()
   claim succeeds == has_right_size(mask, width, height)
   claim if fails FieldError(reason) {
     reason is :wrong_mask_size(needed) and fits(mask, width, height, needed)
@@ -237,32 +251,13 @@ fn used_arrows(arrows: [Vec], masked: [Bool], width: Size, height: Size) -> List
     fails FieldError {
   require width >= 2, height >= 2
   require arrows.size == width * height, masked.size == (width - 1) * (height - 1)
-  claim if succeeds {
-    result.size == arrows.size and every arrow in result { arrow.is_finite() }
-  }
-
-  claim if succeeds {
-    every at, arrow in result {
-      identical(arrow, arrows[at]) or identical(arrow, vec2(0.0, 0.0))
-    }
-  }
-
+  claim if succeeds { result.size == arrows.size }
+  claim if succeeds { is_partial_copy(arrows, result) }
   claim if succeeds {
     every row in 0..height - 1 {
       every column in 0..width - 1 {
-        every at, arrow in result {
-          if not masked[row * (width - 1) + column] and is_corner(width, column, row, at) {
-            identical(arrow, arrows[at])
-          }
-        }
-      }
-    }
-  }
-
-  claim if succeeds {
-    every row in 0..height - 1 {
-      every column in 0..width - 1 {
-        masked[row * (width - 1) + column] or has_finite_corners(arrows, width, column, row)
+        masked[row * (width - 1) + column]
+          or has_corners(arrows, result, row * width + column, width)
       }
     }
   }
@@ -280,7 +275,25 @@ fn used_arrows(arrows: [Vec], masked: [Bool], width: Size, height: Size) -> List
 
   var used = List.filled(arrows.size, vec2(0.0, 0.0))
   for row in 0..height - 1 {
+    invariant is_partial_copy(arrows, used)
+    invariant every j in 0..row {
+      every i in 0..width - 1 {
+        masked[j * (width - 1) + i] or has_corners(arrows, used, j * width + i, width)
+      }
+    }
+
     for column in 0..width - 1 {
+      invariant is_partial_copy(arrows, used)
+      invariant every j in 0..row {
+        every i in 0..width - 1 {
+          masked[j * (width - 1) + i] or has_corners(arrows, used, j * width + i, width)
+        }
+      }
+
+      invariant every i in 0..column {
+        masked[row * (width - 1) + i] or has_corners(arrows, used, row * width + i, width)
+      }
+
       if masked[row * (width - 1) + column] { continue }
       first = row * width + column
       for at in [first, first + 1, first + width, first + width + 1] {
@@ -293,8 +306,19 @@ fn used_arrows(arrows: [Vec], masked: [Bool], width: Size, height: Size) -> List
   used
 }
 
-spec fn has_finite_corners(arrows: [Vec], width: Int, column: Int, row: Int) -> Bool {
-  every at, arrow in arrows { not is_corner(width, column, row, at) or arrow.is_finite() }
+// Each arrow is finite, and is either the one that was given or zero.
+spec fn is_partial_copy(arrows: [Vec], used: [Vec]) -> Bool {
+  used.size == arrows.size and every at, arrow in used {
+    arrow.is_finite() and (identical(arrow, arrows[at]) or identical(arrow, vec2(0.0, 0.0)))
+  }
+}
+
+// The four arrows of the cell that starts at this position have been copied.
+spec fn has_corners(arrows: [Vec], used: [Vec], first: Int, width: Int) -> Bool {
+  identical(used.get(first), arrows.get(first))
+    and identical(used.get(first + 1), arrows.get(first + 1))
+    and identical(used.get(first + width), arrows.get(first + width))
+    and identical(used.get(first + width + 1), arrows.get(first + width + 1))
 }
 
 // Sets each component to zero if it's only rounding error beside its neighbors, as sin(pi) is.
@@ -349,12 +373,15 @@ pub fn Field.is_open(self, cell: Cell) -> Bool {
 
 // Returns the flow at a point, or none if the point isn't in an open cell or on its border.
 pub fn Field.velocity_at(self, point: Vec) -> Vec? {
+  claim never panics
+
   cell = try @open_cells_at(point).first()
   @patch(cell).at(@place_in(cell, point))
 }
 
 // Returns the open cells that hold a point: up to two on a side, and up to four at a corner.
 internal fn Field.open_cells_at(self, point: Vec) -> List<Cell> {
+  claim every cell in result { @has_cell(cell) }  // This one is short enough to remove guards.
   claim every cell in result { @is_open(cell) and @holds(cell, point) }
   claim every cell: Cell {
     if @is_open(cell) and @holds(cell, point) { result.has(cell) }
@@ -362,12 +389,24 @@ internal fn Field.open_cells_at(self, point: Vec) -> List<Cell> {
 
   column = @xs.partition_point(x => x < point.x)
   row = @ys.partition_point(y => y < point.y)
+  prove every cell: Cell {
+    if @holds(cell, point) { cell.column == column - 1 or cell.column == column }
+  }
+
+  prove every cell: Cell {
+    if @holds(cell, point) { cell.row == row - 1 or cell.row == row }
+  }
+
   around = [
     Cell { column: column - 1, row: row - 1 },
     Cell { column, row: row - 1 },
     Cell { column: column - 1, row },
     Cell { column, row },
   ]
+
+  prove every cell: Cell {
+    if @holds(cell, point) { around.has(cell) }
+  }
 
   around.filter(cell => @is_open(cell) and @holds(cell, point))
 }
@@ -448,6 +487,7 @@ internal spec fn Field.sample(self, column: Int, row: Int) -> Vec {
 
 internal fn Field.patch(self, cell: Cell) -> Patch {
   require @has_cell(cell)
+  claim result.is_finite()
 
   south = cell.row * @xs.size + cell.column
   north = south + @xs.size

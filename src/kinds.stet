@@ -4,7 +4,7 @@ import vectors { vec2 }
 import ./borderline { is_no_evasion, is_no_guess, leeway_at, slopes_of }
 import ./field { Cell, Field }
 import ./patch { Slopes, Vec }
-import ./rules { is_in_open_cell }
+import ./rules { corners_of, is_in_open_cell }
 
 // As seen with x to the right and y upward.
 pub type Turn = clockwise | counterclockwise
@@ -93,6 +93,7 @@ pub fn slopes_in(field: Field, cell: Cell, place: Vec) -> Slopes {
   require field.has_cell(cell)
   claim identical(result, slopes_of(field, cell, place))
 
+  prove identical(field.patch(cell), corners_of(field, cell))
   size = field.cell_size(cell)
   shorter = min(size.x, size.y)
   Slopes { per_x, per_y } = field.patch(cell).at_unit_speed().slopes_at(place)

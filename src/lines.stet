@@ -90,19 +90,21 @@ pub data Plan {
   disc_share: F64,
 }
 
+// One step of a line. The count includes it, and the size is that of the cell that it's in.
+pub data Move { count: Int, from: Vec, to: Vec, cell_size: Vec }
+
 // What the caller of `follow` makes of a step. Only a step that gets `go_on` is added to the line.
 pub type Verdict = go_on | crowded | closed | cycle
 
-// Extends a line, whose last point is where the speck is, until it ends. `judge` is given the count
-// of steps with each one. Each time that the line comes to a stop, `ends_at` is given that stop and
-// the point that it came from, and may let it pass.
-pub fn follow(
+// Extends a line, whose last point is where the speck is, until it ends. Each time that it comes to
+// a stop, `ends_at` is given that stop and the point that it came from, and may let it pass.
+pub inline fn follow(
   field: Field,
   targets: Targets,
   take points: List<Vec>,
   start: Speck,
   plan: Plan,
-  judge: fn(Int, Speck, Speck) -> Verdict,
+  judge: fn(Move) -> Verdict,
   ends_at: fn(Int, Vec) -> Bool,
 ) -> Trail {
   proved require leads_to(field, points, start) and points[0] == points[0]
@@ -120,8 +122,8 @@ pub fn follow(
       :stalled => return Trail { points, ending: :stalled }
     }
 
-    prove field.has_cell(next.cell)
-    match judge(taken + 1, speck, next) {
+    cell_size = field.cell_size(next.cell)
+    match judge(Move { count: taken + 1, from: speck.point, to: next.point, cell_size }) {
       :go_on => points.push(next.point)
       :closed if plan.way is :downstream => {
         is_joined = join(field, edit points, speck, points[0]) is not none

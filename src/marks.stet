@@ -24,7 +24,7 @@ pub type Marks { pub readonly all: List<Mark>, tiles: List<List<Int>>, columns: 
 // No max_area lets a grid cover more square spacings than this, or be more spacings across.
 pub const most_spacings = 1e17
 
-pub fn is_in_range(at: Vec) -> Bool {
+pub spec fn is_in_range(at: Vec) -> Bool {
   0.0 <= at.x <= most_spacings and 0.0 <= at.y <= most_spacings
 }
 
@@ -69,11 +69,8 @@ pub fn Marks.any_within(self, center: Vec, radius: F64, test: fn(Mark) -> Bool) 
 // Leaves marks along one line, or one half of it. The sign is -1 if it moves against the flow, and
 // then the marks still face downstream.
 pub type Pen { line: Int, sign: F64, pub readonly tip: Mark, until_mark: F64 = 0.0 }
-  claim is_in_range(@tip.gate.at) and 0.0 <= @until_mark <= interval
 
 pub fn Pen.new(line: Int, at: Vec, sign: F64) -> Pen {
-  proved require is_in_range(at)
-
   Pen {
     line,
     sign,
@@ -82,8 +79,6 @@ pub fn Pen.new(line: Int, at: Vec, sign: F64) -> Pen {
 }
 
 pub fn Pen.draw_to(edit self, edit marks: Marks, to: Vec) {
-  require is_in_range(to)
-
   from = @tip.gate.at
   length = (to - from).length()
   if length < shortest_move { return }
@@ -97,15 +92,14 @@ pub fn Pen.draw_to(edit self, edit marks: Marks, to: Vec) {
     @tip.turned + before.cross(heading).atan2(before.dot(heading))
   }
 
-  count = ((length - @until_mark) / interval).ceil()
-  for index in 0..Int(count) {
+  count = ((length - @until_mark) / interval).ceil().to_int_clamped(0)
+  for index in 0..count {
     distance = @until_mark + F64(index) * interval
     gate = Gate { at: from + direction * distance, heading }
     marks.add(Mark { gate, line: @line, along: @tip.along + distance * @sign, turned })
   }
 
-  // Only rounding could take it out of this range.
-  @until_mark = (@until_mark + count * interval - length).clamp(0.0, interval)
+  @until_mark += F64(count) * interval - length
   @tip = Mark {
     gate: Gate { at: to, heading },
     line: @line,

@@ -37,9 +37,13 @@ spec fn agree(leaving: [List<Int>], arriving: [List<Int>], of_leaving: [Int?]) -
 // gets back this far. This is Gale and Shapley's stable matching.
 pub fn pair_up(leaving: [List<Int>], arriving: [List<Int>]) -> Pairs {
   proved require every met in leaving { are_arms(met, arriving.size) }
-  claim terminates
   claim result.of_leaving.size == leaving.size and result.of_arriving.size == arriving.size
   claim result.is_mutual() and agree(leaving, arriving, result.of_leaving)
+
+  var unasked = Set<(Int, Int)>()
+  for arm, met in leaving {
+    for other in met { unasked.add((arm, other)) }
+  }
 
   var of_leaving = List<Int?>.filled(leaving.size, none)
   var of_arriving = List<Int?>.filled(arriving.size, none)
@@ -47,19 +51,12 @@ pub fn pair_up(leaving: [List<Int>], arriving: [List<Int>]) -> Pairs {
     invariant Pairs { of_leaving, of_arriving }.is_mutual() and agree(leaving, arriving, of_leaving)
     invariant every at in first..leaving.size { of_leaving[at] is none }
 
-    spec var ranks = range_list(0, arriving.size).map(at => rank(arriving[at], of_arriving[at]))
     var unpaired: Int? = first
     while unpaired is some(arm) {
-      decreases ranks.sum()
-      invariant ranks.size == arriving.size
-        and every at, known in ranks { known == rank(arriving[at], of_arriving[at]) and known >= 0 }
+      decreases unasked.size
       invariant if unpaired is some(at) { 0 <= at <= first and of_leaving[at] is none }
 
-      other =
-        leaving[arm].first_where(at => meets_sooner(arriving[at], arm, of_arriving[at])) else break
-
-      prove of_arriving[other] != arm
-      spec ranks = ranks.with_item_at(other, rank(arriving[other], arm))
+      other = ask_around(edit unasked, arm, leaving[arm], arriving, of_arriving) else break
 
       // The arm that this displaces has to look farther on.
       unpaired = replace(edit of_arriving[other], arm)
@@ -71,16 +68,32 @@ pub fn pair_up(leaving: [List<Int>], arriving: [List<Int>]) -> Pairs {
   Pairs { of_leaving, of_arriving }
 }
 
-// How many arms this one passes before it meets its partner. Each new pairing makes that fewer.
-spec fn rank(met: [Int], partner: Int?) -> Int {
-  claim result >= 0
+// Returns the first arm that this one meets and that would sooner have it than its present partner.
+// Partners only get nearer, so an arm that has been asked once needn't be asked again.
+fn ask_around(
+  edit unasked: Set<(Int, Int)>,
+  arm: Int,
+  met: [Int],
+  arriving: [List<Int>],
+  of_arriving: [Int?],
+) -> Int? {
+  proved require are_arms(met, arriving.size) and of_arriving.size == arriving.size
+  claim if result is not none { unasked.size < (old unasked).size }
+  claim if result is some(other) { met.has(other) and arriving[other].has(arm) }
 
-  met.find_where(other => other == partner) else met.size
+  for other in met {
+    invariant unasked.size <= (old unasked).size
+
+    if unasked.swap_remove((arm, other))
+        and meets_sooner(arriving[other], arm, of_arriving[other]) {
+      return other
+    }
+  }
+
+  none
 }
 
 // Says whether the arms that were met include this one, ahead of any rival.
 fn meets_sooner(met: [Int], arm: Int, rival: Int?) -> Bool {
-  claim if result and rival != arm { rank(met, arm) < rank(met, rival) }
-
   met.first_where(other => other == arm or other == rival) == arm
 }

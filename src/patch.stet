@@ -2,6 +2,7 @@
 // given as a share of its width and of its height, each from 0 to 1.
 
 import vectors { Vec2 }
+import ./borderline { slowed }
 
 pub type Vec = Vec2<F64>
 
@@ -45,7 +46,18 @@ pub fn Patch.highest(self) -> Vec {
   @south_west.max(@south_east).max(@north_west).max(@north_east)
 }
 
-pub fn Patch.largest(self) -> Vec { @highest().max(-@lowest()) }
+pub fn Patch.largest(self) -> Vec {
+  claim if @is_finite() {
+    result.x == largest_of(@south_west.x, @south_east.x, @north_west.x, @north_east.x)
+      and result.y == largest_of(@south_west.y, @south_east.y, @north_west.y, @north_east.y)
+  }
+
+  @highest().max(-@lowest())
+}
+
+pub spec fn largest_of(a: F64, b: F64, c: F64, d: F64) -> F64 {
+  max(max(a.abs(), b.abs()), max(c.abs(), d.abs()))
+}
 
 // How the flow changes with x, and with y.
 pub data Slopes { per_x: Vec, per_y: Vec }
@@ -60,6 +72,8 @@ pub fn Patch.slopes_at(self, place: Vec) -> Slopes {
 // Returns the same flow at a speed of about 1, where arithmetic can't overflow. Kinds and paths
 // don't depend on speed.
 pub fn Patch.at_unit_speed(self) -> Patch {
+  claim if @is_finite() { identical(result, slowed(self)) }
+
   fastest = @largest().max_abs_component()
   if fastest == 0.0 { self } else { @map(arrow => arrow / fastest) }
 }

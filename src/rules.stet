@@ -19,7 +19,7 @@ pub spec fn is_in_open_cell(field: Field, point: Vec) -> Bool {
   any cell: Cell { field.is_open(cell) and touches(field, cell, point) }
 }
 
-spec fn corners_of(field: Field, cell: Cell) -> Patch {
+pub spec fn corners_of(field: Field, cell: Cell) -> Patch {
   Patch {
     south_west: field.sample(cell.column, cell.row),
     south_east: field.sample(cell.column + 1, cell.row),

@@ -5,7 +5,7 @@ import vectors { vec2 }
 import ./field { Field }
 import ./gate { Gate, closing_share }
 import ./kinds
-import ./lines { Line, Plan, Verdict }
+import ./lines { Line, Move, Plan, Verdict }
 import ./options { Options }
 import ./pairing { Pairs, are_arms }
 import ./patch { Slopes, Vec }
@@ -63,7 +63,6 @@ spec fn is_listed(pairs: Pairs, arm: Int, leaving: Int, arriving: Int) -> Bool {
 }
 
 pub fn trace_all(field: Field, targets: Targets, options: Options) -> List<Line> {
-  claim never panics
   claim every line in result { is_sound(field, targets.stops, line) }
   claim every at, stop in targets.stops {
     if stop.kind is :saddle { has_no_extra_curves(result, at) }
@@ -152,14 +151,19 @@ fn axis_of(slopes: Slopes, way: Way) -> Vec {
 // A saddle on a border has different slopes in each cell, and a cell only speaks for the directions
 // that point into it. Two cells both give one that runs along their border.
 fn arms_of(field: Field, saddle: Vec, way: Way) -> List<Arm> {
-  claim every arm in result { arm.speck.is_afloat(field) and arm.speck.point == saddle }
+  claim every arm in result { arm.speck.is_at(field, saddle) }
   claim result.size <= 2
 
   var arms = List<Arm>()
   for cell in field.open_cells_at(saddle) {
+    invariant every arm in arms { arm.speck.is_at(field, saddle) }
+
     speck = Speck { cell, place: field.place_in(cell, saddle), point: saddle }
+    prove speck.is_at(field, saddle)
     axis = axis_of(kinds.slopes_in(field, cell, speck.place), way)
     for direction in [axis, -axis] {
+      invariant every arm in arms { arm.speck.is_at(field, saddle) }
+
       points_inward = speck.cell_ahead(field, direction) == cell
       if points_inward and arms.all(arm => arm.direction != direction) {
         arms.push(Arm { speck, direction })
@@ -189,7 +193,6 @@ fn Tracer.arm_met(self, saddle: Int, from: Vec) -> Int? {
 // leave the saddle.
 fn Tracer.follow(self, arm: Int, ends_along: fn(Int) -> Bool) -> Curve {
   require 0 <= arm < 2 * @targets.stops.size
-  claim never panics
   claim are_arms(result.met, 2 * @targets.stops.size)
   claim @is_line_of(arm, result.partner, result.line)
   claim if result.partner is some(other) { ends_along(other) }
@@ -216,7 +219,7 @@ fn Tracer.follow(self, arm: Int, ends_along: fn(Int) -> Bool) -> Curve {
     points,
     start,
     plan,
-    (steps, from, to) => watch.judge(field, steps, from, to, options.reach),
+    move => watch.judge(move, options.reach),
     (index, from) => {
       invariant are_arms(curve.met, 2 * targets.stops.size)
       invariant if curve.partner is some(other) { ends_along(other) }
@@ -247,24 +250,16 @@ fn Tracer.follow(self, arm: Int, ends_along: fn(Int) -> Bool) -> Curve {
 // count of steps doubles, so sooner or later it stands on the loop for a whole lap.
 type CycleWatch { gate: Gate, unit: Vec, lap: F64 = 0.0 }
 
-fn CycleWatch.judge(
-  edit self,
-  field: Field,
-  steps: Int,
-  from: Speck,
-  to: Speck,
-  reach: F64,
-) -> Verdict {
-  require field.has_cell(to.cell)
-
-  if @gate.gap(from.point, to.point, @unit) is some(gap) {
+fn CycleWatch.judge(edit self, move: Move, reach: F64) -> Verdict {
+  Move { count, from, to, cell_size } = move
+  if @gate.gap(from, to, @unit) is some(gap) {
     if gap <= min(reach, closing_share * @lap) { return :cycle }
   }
 
-  @lap += ((to.point - from.point) / @unit).length()
-  if steps >= 16 and (steps & (steps - 1)) == 0 {
-    @gate = Gate { at: to.point, heading: to.point - from.point }
-    @unit = field.cell_size(to.cell)
+  @lap += ((to - from) / @unit).length()
+  if count >= 16 and (count & (count - 1)) == 0 {
+    @gate = Gate { at: to, heading: to - from }
+    @unit = cell_size
     @lap = 0.0
   }
 

@@ -25,6 +25,10 @@ pub spec fn Speck.is_afloat(self, field: Field) -> Bool {
   field.is_open(@cell) and touches(field, @cell, @point)
 }
 
+pub spec fn Speck.is_at(self, field: Field, point: Vec) -> Bool {
+  @is_afloat(field) and @point == point
+}
+
 pub fn Speck.at(field: Field, point: Vec) -> Speck? {
   claim if result is some(speck) { speck.is_afloat(field) and speck.point == point }
 

@@ -6,7 +6,7 @@ import vectors { vec2 }
 import ./field { Cell, Field }
 import ./gate { Gate, closing_share }
 import ./lines { Line, Plan, Trail, Verdict }
-import ./marks { Mark, Marks, Pen, can_be_tiled }
+import ./marks { Mark, Marks, Pen, can_be_tiled, is_in_range }
 import ./patch { Vec }
 import ./rules { is_in_open_cell, is_sound }
 import ./scale { Scale, cell_is_in_range, points_are_in_range }
@@ -56,8 +56,6 @@ pub fn fill(
 ) -> List<Line> {
   proved require spacing > 0.0 and can_be_tiled(field.extent() / spacing)
   proved require every line in separatrices { is_sound(field, targets.stops, line) }
-  claim never panics
-  claim terminates
   claim every line in result { is_sound(field, targets.stops, line) }
 
   extent = field.extent()
@@ -80,7 +78,7 @@ pub fn fill(
 fn Layout.mark_separatrix(edit self, field: ProofOnly<Field>, line: Line) {
   proved require @scale.suits(field) and line.points.size >= 1
   proved require every point in line.points { is_in_open_cell(field, point) }
-  claim never panics
+  claim before Pen.draw_to(_, _, to) { is_in_range(to) }
 
   proof points_are_in_range(@scale, field)
   var pen = Pen(separatrix, @scale.to_marks(line.points[0]), 1.0)
@@ -91,7 +89,6 @@ fn Layout.mark_separatrix(edit self, field: ProofOnly<Field>, line: Line) {
 // Tries seeds all over a cell, at most half a spacing apart.
 fn Layout.fill_cell(edit self, field: Field, targets: Targets, cell: Cell) {
   proved require @scale.suits(field)
-  claim never panics
   claim if (old self).is_sound(field, targets) { @is_sound(field, targets) }
 
   if not field.is_open(cell) { return }
@@ -159,7 +156,9 @@ fn Layout.try_seed(edit self, field: Field, targets: Targets, seed: Vec) {
 
 fn Layout.trace_half(edit self, field: Field, targets: Targets, start: Speck, way: Way) -> Trail {
   proved require start.is_afloat(field) and @scale.suits(field)
-  claim never panics
+
+  // The pen is never sent off to infinity, so the count of marks for a move always fits an Int.
+  claim before Pen.draw_to(_, _, to) { is_in_range(to) }
   claim result.is_sound(field, targets.stops, start.point)
   claim way is :downstream or result.ending is not :closed
   claim identical(@streamlines, old @streamlines)
@@ -174,9 +173,9 @@ fn Layout.trace_half(edit self, field: Field, targets: Targets, start: Speck, wa
     [start.point],
     start,
     plan,
-    (_, _, next) => {
-      prove is_in_open_cell(field, next.point)
-      to = scale.to_marks(next.point)
+    move => {
+      prove is_in_open_cell(field, move.to)
+      to = scale.to_marks(move.to)
       verdict = judge(@marks, pen.tip, to, way)
       if verdict is :go_on { pen.draw_to(edit @marks, to) }
       verdict

@@ -4,10 +4,8 @@
 // product of that side's two arrows, and never by where a rounded solution lands. The two cells
 // that share a side get the same sign, so they can't both keep a zero or both pass it over.
 
-must not panic
-
 import vectors { vec2 }
-import ./patch { Patch, Vec, rounding }
+import ./patch { Patch, Vec, largest_of, rounding }
 
 // At a zero, each component of the flow is at most this share of its largest size in the cell.
 const stillness = 1e-8
@@ -25,7 +23,7 @@ pub spec fn is_zero_of(patch: Patch, place: Vec) -> Bool {
 }
 
 spec fn vanishes_at(place: Vec, a: F64, b: F64, c: F64, d: F64) -> Bool {
-  largest = max(max(a.abs(), b.abs()), max(c.abs(), d.abs()))
+  largest = largest_of(a, b, c, d)
   south = a / largest * (1.0 - place.x) + b / largest * place.x
   north = c / largest * (1.0 - place.x) + d / largest * place.x
   largest == 0.0 or (south * (1.0 - place.y) + north * place.y).abs() <= 1e-8
@@ -69,6 +67,12 @@ fn stops_at(patch: Patch, place: Vec) -> Bool {
   if not (0.0 <= place.x <= 1.0 and 0.0 <= place.y <= 1.0) { return false }
   largest = patch.largest()
   flow = patch.map(arrow => arrow / largest).at(place)
+  prove if patch.is_finite() {
+    Patch { south_west: a, south_east: b, north_west: c, north_east: d } = patch
+    (largest.x == 0.0 or identical(largest.x, largest_of(a.x, b.x, c.x, d.x)))
+      and (largest.y == 0.0 or identical(largest.y, largest_of(a.y, b.y, c.y, d.y)))
+  }
+
   (largest.x == 0.0 or flow.x.abs() <= stillness)
     and (largest.y == 0.0 or flow.y.abs() <= stillness)
 }
@@ -102,7 +106,10 @@ fn near_unit_size(patch: Patch) -> Patch {
   largest = patch.largest()
   (_, x_exponent) = largest.x.frexp()
   (_, y_exponent) = largest.y.frexp()
-  patch.map(arrow => vec2(arrow.x.ldexp(-x_exponent), arrow.y.ldexp(-y_exponent)))
+
+  // These are negated out here, where it's known that they're small.
+  (x_shift, y_shift) = (-x_exponent, -y_exponent)
+  patch.map(arrow => vec2(arrow.x.ldexp(x_shift), arrow.y.ldexp(y_shift)))
 }
 
 fn is_still(arrow: Vec) -> Bool { arrow.x == 0.0 and arrow.y == 0.0 }
