@@ -55,6 +55,10 @@ pub spec fn leads_to(field: Field, points: [Vec], speck: Speck) -> Bool {
     and speck.is_afloat(field)
 }
 
+pub spec fn begins_with(points: [Vec], first: [Vec]) -> Bool {
+  first.size <= points.size and every at in 0..first.size { identical(points[at], first[at]) }
+}
+
 // Makes one line of two trails that were followed each way from the same point.
 pub fn of_halves(
   behind: Trail,
@@ -93,11 +97,21 @@ pub data Plan {
 // One step of a line. The count includes it, and the size is that of the cell that it's in.
 pub data Move { count: Int, from: Vec, to: Vec, cell_size: Vec }
 
+// Where a speck is after this many steps, if it gets so far.
+pub spec fn drifted(field: Field, start: Speck, plan: Plan, steps: Int) -> Speck? {
+  decreases max(steps, 0)
+
+  if steps <= 0 { return start }
+  speck = try drifted(field, start, plan, steps - 1)
+  if not speck.is_afloat(field) { return none }
+  if speck.step(field, plan.way, plan.longest_step) is :moved(next) { next } else { none }
+}
+
 // What the caller of `follow` makes of a step. Only a step that gets `go_on` is added to the line.
 pub type Verdict = go_on | crowded | closed | cycle
 
 // Extends a line, whose last point is where the speck is, until it ends. Each time that it comes to
-// a stop, `ends_at` is given that stop and the point that it came from, and may let it pass.
+// a stop, `ends_at` is given that stop and the move that came there, and may let it pass.
 pub inline fn follow(
   field: Field,
   targets: Targets,
@@ -105,15 +119,18 @@ pub inline fn follow(
   start: Speck,
   plan: Plan,
   judge: fn(Move) -> Verdict,
-  ends_at: fn(Int, Vec) -> Bool,
+  ends_at: fn(Int, Move) -> Bool,
 ) -> Trail {
   proved require leads_to(field, points, start) and points[0] == points[0]
   claim result.is_sound(field, targets.stops, (old points)[0])
+  claim begins_with(result.points, old points)
   claim plan.way is :downstream or result.ending is not :closed
 
   var speck = start, passing: Int? = none
   for taken in 0..plan.max_steps {
     invariant leads_to(field, points, speck) and points[0] == (old points)[0]
+    invariant begins_with(points, old points)
+      and identical(drifted(field, start, plan, taken), speck)
 
     next = match speck.step(field, plan.way, plan.longest_step) {
       :moved(moved) => moved
@@ -123,7 +140,9 @@ pub inline fn follow(
     }
 
     cell_size = field.cell_size(next.cell)
-    match judge(Move { count: taken + 1, from: speck.point, to: next.point, cell_size }) {
+    move = Move { count: taken + 1, from: speck.point, to: next.point, cell_size }
+    prove identical(drifted(field, start, plan, taken + 1), next)
+    match judge(move) {
       :go_on => points.push(next.point)
       :closed if plan.way is :downstream => {
         is_joined = join(field, edit points, speck, points[0]) is not none
@@ -138,10 +157,10 @@ pub inline fn follow(
     arrival = targets.arrival(speck.point, next, plan.way, plan.disc_share)
     if arrival != passing { passing = none }
     if passing is none and arrival is some(index) {
-      drifted = points.size
+      unjoined = points.size
       if join(field, edit points, next, targets.stops[index].at) is not none {
-        if ends_at(index, speck.point) { return Trail { points, ending: :stop(index) } }
-        points.truncate(drifted)
+        if ends_at(index, move) { return Trail { points, ending: :stop(index) } }
+        points.truncate(unjoined)
         passing = index
       }
     }
@@ -156,7 +175,7 @@ pub inline fn follow(
 // that's there. If a masked cell or the grid's edge is in the way, this changes nothing.
 pub fn join(field: Field, edit points: List<Vec>, from: Speck, target: Vec) -> Speck? {
   proved require leads_to(field, points, from)
-  claim points.size >= 1 and identical(points[0], (old points)[0])
+  claim begins_with(points, old points)
   claim if result is some(arrived) {
     leads_to(field, points, arrived) and arrived.point == target
   } else {

@@ -73,6 +73,14 @@ pub spec fn is_reported(field: Field, cell: Cell, stops: [Stop], calm_cells: [Ce
   }
 }
 
+// The point is this near to the stop, measured in the smallest cells around there.
+pub spec fn is_within_reach(field: Field, stop: Vec, point: Vec, reach: F64) -> Bool {
+  any home: Cell {
+    touches(field, home, stop)
+      and ((point - stop) / field.finest_size_around(home)).length() <= reach
+  }
+}
+
 // A cell is convex, so the whole segment between two such points is in it.
 pub spec fn share_an_open_cell(field: Field, a: Vec, b: Vec) -> Bool {
   any cell: Cell {

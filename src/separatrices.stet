@@ -2,16 +2,17 @@
 // A curve only ends at a saddle if the arm that it arrives along comes back to it.
 
 import vectors { vec2 }
+import ./agreement { meets, sets_out_along }
 import ./field { Field }
 import ./gate { Gate, closing_share }
 import ./kinds
-import ./lines { Line, Move, Plan, Verdict }
+import ./lines { Line, Move, Plan, Verdict, drifted, leads_to }
 import ./options { Options }
 import ./pairing { Pairs, are_arms }
 import ./patch { Slopes, Vec }
 import ./rules { has_no_extra_curves, is_sound }
 import ./speck { Speck, Way }
-import ./targets { Targets }
+import ./targets { Targets, a_disc_is_within_reach }
 
 // A curve starts as a straight line, for this share of the radius of its saddle's disc.
 const first_stride = 0.01
@@ -25,7 +26,19 @@ type Arm { speck: Speck, direction: Vec }
 type Curve { line: Line? = none, met: List<Int> = [], partner: Int? = none }
 
 // Follows the arms that run one way.
-type Tracer { field: read Field, targets: read Targets, options: Options, way: Way }
+pub data Tracer { field: read Field, targets: read Targets, options: Options, way: Way }
+
+pub spec fn Tracer.has_arm(self, arm: Int) -> Bool { 0 <= arm < 2 * @targets.stops.size }
+
+spec fn Tracer.is_set_up(self) -> Bool { @targets.suits(@field, @options.reach) }
+
+spec fn Tracer.meets_all(self, arm: Int, met: [Int]) -> Bool {
+  every other in met { meets(self, arm, other) }
+}
+
+pub fn Tracer.plan(self) -> Plan {
+  Plan { way: @way, longest_step: F64.infinity(), max_steps: @options.max_steps, disc_share: 1.0 }
+}
 
 // A line sets out from its arm's saddle, and ends at no saddle but its partner's.
 spec fn Tracer.is_line_of(self, arm: Int, partner: Int?, found: Line?) -> Bool {
@@ -37,7 +50,12 @@ spec fn Tracer.is_line_of(self, arm: Int, partner: Int?, found: Line?) -> Bool {
   }
 
   is_sound(@field, @targets.stops, line)
-    and (near is :stop(saddle) and saddle == arm / 2)
+    and (near is :stop(saddle) and saddle == arm / 2 and @targets.stops[saddle].kind is :saddle)
+    and sets_out_along(
+      self,
+      arm,
+      if @way is :downstream { line.points } else { line.points.reversed() },
+    )
     and if far is :stop(end) and @targets.stops[end].kind is :saddle {
       partner is some(other) and other / 2 == end
     } else {
@@ -178,8 +196,10 @@ fn arms_of(field: Field, saddle: Vec, way: Way) -> List<Arm> {
 
 // Returns the arm along which a curve comes to a saddle, from a point where it's closing in.
 // However skewed the saddle is, that's the arm that points toward the point.
-fn Tracer.arm_met(self, saddle: Int, from: Vec) -> Int? {
+pub fn Tracer.arm_met(self, saddle: Int, from: Vec) -> Int? {
   require 0 <= saddle < @targets.stops.size
+  claim never panics
+  claim terminates
   claim if result is some(arm) { arm >= 0 and arm / 2 == saddle }
 
   leads = arms_of(@field, @targets.stops[saddle].at, @way.opposite())
@@ -188,44 +208,73 @@ fn Tracer.arm_met(self, saddle: Int, from: Vec) -> Int? {
   if leads[side] > 0.0 { 2 * saddle + side } else { none }
 }
 
+// The first stride of an arm, and the speck at the end of it.
+pub data Start { points: List<Vec>, speck: Speck, direction: Vec }
+
+// There's no start if the arm is missing, or goes straight off the grid or into a masked cell.
+pub fn Tracer.set_out(self, arm: Int) -> Start? {
+  require 0 <= arm < 2 * @targets.stops.size
+  claim never panics
+  claim terminates
+  claim if result is some(start) {
+    @targets.stops[arm / 2].kind is :saddle
+      and leads_to(@field, start.points, start.speck)
+      and start.points[0] == @targets.stops[arm / 2].at
+  }
+
+  stop = @targets.stops[arm / 2]
+  if stop.kind is not :saddle { return none }
+  Arm { speck, direction } = try arms_of(@field, stop.at, @way).get(arm % 2)
+  var points: List<Vec> = [speck.point]
+  end = try lines.join(
+    @field,
+    edit points,
+    speck,
+    @targets.toward_rim(arm / 2, direction, first_stride),
+  )
+  Start { points, speck: end, direction }
+}
+
 // Follows an arm, and passes each saddle unless it meets an arm there that `ends_along` accepts.
-// There's no line if the arm is missing, goes straight off the grid or into a masked cell, or can't
-// leave the saddle.
+// There's no line if the arm has no start, or can't leave the saddle.
 fn Tracer.follow(self, arm: Int, ends_along: fn(Int) -> Bool) -> Curve {
   require 0 <= arm < 2 * @targets.stops.size
+  claim if @is_set_up() { @meets_all(arm, result.met) }
   claim are_arms(result.met, 2 * @targets.stops.size)
   claim @is_line_of(arm, result.partner, result.line)
   claim if result.partner is some(other) { ends_along(other) }
 
   Tracer { field, targets, options, way } = self
   saddle = arm / 2
-  stop = targets.stops[saddle]
-  if stop.kind is not :saddle { return Curve {} }
-  Arm { speck, direction } = arms_of(field, stop.at, way).get(arm % 2) else return Curve {}
-  var points: List<Vec> = [speck.point]
-  start = lines.join(field, edit points, speck, targets.toward_rim(saddle, direction, first_stride))
-    else return Curve {}
-
+  Start { points, speck: start, direction } = @set_out(arm) else return Curve {}
   var watch = CycleWatch {
     gate: Gate { at: start.point, heading: direction },
     unit: field.cell_size(start.cell),
   }
 
   var curve = Curve {}
-  plan = Plan { way, longest_step: F64.infinity(), max_steps: options.max_steps, disc_share: 1.0 }
   trail = lines.follow(
     field,
     targets,
     points,
     start,
-    plan,
+    @plan(),
     move => watch.judge(move, options.reach),
-    (index, from) => {
+    (index, move) => {
+      invariant if @is_set_up() { @meets_all(arm, curve.met) }
       invariant are_arms(curve.met, 2 * targets.stops.size)
       invariant if curve.partner is some(other) { ends_along(other) }
 
       if targets.stops[index].kind is not :saddle { return true }
-      other = @arm_met(index, from) else return false
+      other = @arm_met(index, move.from) else return false
+      prove if @is_set_up() { meets(self, arm, other) } by {
+        prove drifted(field, start, @plan(), move.count - 1) is some(from)
+          and identical(from.point, move.from)
+        prove drifted(field, start, @plan(), move.count) is some(to)
+          and identical(to.point, move.to)
+        a_disc_is_within_reach(targets, field, options.reach, index, move.to)
+      }
+
       curve.met.push_unique(other)
       if not ends_along(other) { return false }
       curve.partner = other

@@ -116,6 +116,8 @@ fn Speck.moved_to(self, field: Field, place: Vec) -> Speck {
 // Moves a speck with the flow or against it, by about `longest` at most along each axis.
 pub fn Speck.step(self, field: Field, way: Way, longest: F64) -> Step {
   proved require @is_afloat(field)
+  claim never panics
+  claim terminates
   claim is_fair(field, self, result)
 
   var rates = rates_in(field, @cell, way)

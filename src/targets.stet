@@ -4,7 +4,7 @@
 import ./field { Cell, Field }
 import ./kinds { Kind }
 import ./patch { Vec }
-import ./rules { is_in_open_cell }
+import ./rules { is_in_open_cell, is_within_reach, touches }
 import ./speck { Speck, Way }
 import ./stops { Stop }
 
@@ -27,15 +27,45 @@ spec fn are_below(nearby: Map<Cell, List<Int>>, count: Int) -> Bool {
   }
 }
 
+spec fn Disc.suits(self, field: Field, stop: Stop, reach: F64) -> Bool {
+  identical(@center, stop.at) and not (@radius > reach) and any home: Cell {
+    touches(field, home, stop.at) and identical(@unit, field.finest_size_around(home))
+  }
+}
+
+// Each disc is around its own stop, and is no wider than the reach.
+pub spec fn Targets.suits(self, field: Field, reach: F64) -> Bool {
+  reach == reach and every index, disc in @discs { disc.suits(field, @stops[index], reach) }
+}
+
+pub spec fn Targets.has_in_disc(self, index: Int, point: Vec) -> Bool {
+  @discs.get(index) is some(disc) and disc.distance_to(point) <= disc.radius
+}
+
+pub proof fn a_disc_is_within_reach(
+  targets: Targets,
+  field: Field,
+  reach: F64,
+  index: Int,
+  point: Vec,
+) {
+  require targets.suits(field, reach), targets.has_in_disc(index, point)
+  claim is_within_reach(field, targets.stops[index].at, point, reach)
+
+  prove targets.discs[index].suits(field, targets.stops[index], reach)
+}
+
 pub fn Targets.new(field: Field, stops: [Stop], reach: F64) -> Targets {
   proved require every stop in stops { is_in_open_cell(field, stop.at) }
   claim identical(result.stops, stops)
+  claim if reach == reach { result.suits(field, reach) }
 
   homes = stops.map(stop => field.open_cells_at(stop.at)[0])
 
   var discs = List<Disc>(), nearby = Map<Cell, List<Int>>()
   for index, home in homes {
     invariant discs.size == index and are_below(nearby, stops.size)
+    invariant every at, disc in discs { disc.suits(field, stops[at], reach) }
 
     disc = Disc { center: stops[index].at, unit: field.finest_size_around(home), radius: reach }
     for cell in home.with_neighbors() {
@@ -52,7 +82,13 @@ pub fn Targets.new(field: Field, stops: [Stop], reach: F64) -> Targets {
 
   // A disc goes at most halfway to another stop, so that it doesn't take that one's lines.
   for index, home in homes {
+    invariant discs.size == stops.size
+      and every at, disc in discs { disc.suits(field, stops[at], reach) }
+
     for other in nearby.get(home) else [] {
+      invariant discs.size == stops.size
+        and every at, disc in discs { disc.suits(field, stops[at], reach) }
+
       if other == index { continue }
       edit disc = discs[other]
       disc.radius = min(disc.radius, disc.distance_to(stops[index].at) / 2.0)
@@ -98,6 +134,7 @@ table can_arrive(kind: Kind, way: Way) -> Bool {
 // down to this share of its radius.
 pub fn Targets.arrival(self, from: Vec, speck: Speck, way: Way, share: F64) -> Int? {
   claim if result is some(index) { 0 <= index < @stops.size }
+  claim if result is some(index) and share == 1.0 { @has_in_disc(index, speck.point) }
 
   for index in try @nearby.get(speck.cell) {
     disc = @discs[index]
