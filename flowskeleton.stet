@@ -7,6 +7,7 @@ pub module
 must not panic
 must terminate
 
+import ./src/agreement
 import ./src/borderline
 import ./src/connections
 import ./src/field as fields
@@ -119,6 +120,13 @@ pub fn analyze(field: Field, spacing: F64, options: Options = Options {}) -> Ske
     }
   }
 
+  // Each separatrix is along an arm of a saddle, no two share an arm, and one that joins two
+  // saddles has arms that each meet the other.
+  claim if succeeds {
+    discs = Targets(field, result.stops, options.reach)
+    agreement.keep_to_their_arms(field, discs, options, result.separatrices)
+  }
+
   // The connections are just the separatrices that have a stop at both ends.
   claim if succeeds {
     every connection in result.connections { connections.is_along(result.separatrices, connection) }
@@ -128,6 +136,16 @@ pub fn analyze(field: Field, spacing: F64, options: Options = Options {}) -> Ske
     every at, line in result.separatrices {
       if line.upstream is :stop(_) and line.downstream is :stop(_) {
         result.connections.any(connection => connection.separatrix == at)
+      }
+    }
+  }
+
+  // Both ends agree on each connection between saddles.
+  claim if succeeds {
+    discs = Targets(field, result.stops, options.reach)
+    every link in result.connections {
+      if result.stops[link.from].kind is :saddle and result.stops[link.to].kind is :saddle {
+        agreement.both_agree(field, discs, options, link.from, link.to)
       }
     }
   }

@@ -1,10 +1,14 @@
 // What it means for the dividing curves to keep to their arms, and for both ends to agree on a
 // connection. This is only for claims.
 
-import ./lines { begins_with, drifted }
+import ./field { Field }
+import ./lines { Ending, Line, begins_with, drifted }
+import ./options { Options }
 import ./patch { Vec }
 import ./rules { is_within_reach }
 import ./separatrices { Tracer }
+import ./stops { Stop }
+import ./targets { Targets }
 
 // A speck that sets out along the arm comes within reach of the other arm's saddle, along that arm.
 pub spec fn meets(tracer: Tracer, arm: Int, other: Int) -> Bool {
@@ -29,4 +33,74 @@ pub spec fn meets(tracer: Tracer, arm: Int, other: Int) -> Bool {
 // The points begin with the arm's first stride.
 pub spec fn sets_out_along(tracer: Tracer, arm: Int, points: [Vec]) -> Bool {
   tracer.has_arm(arm) and tracer.set_out(arm) is some(start) and begins_with(points, start.points)
+}
+
+// The arms that a curve leaves by and arrives by.
+pub data Ends { leaving: Int?, arriving: Int? }
+
+// An end of a curve has an arm just if it's at a saddle, and then it's one of that saddle's.
+spec fn is_arm_at(stops: [Stop], ending: Ending, arm: Int?) -> Bool {
+  if ending is :stop(at) and stops.get(at) is some(stop) and stop.kind is :saddle {
+    arm is some(number) and number >= 0 and number / 2 == at
+  } else {
+    arm is none
+  }
+}
+
+// The curve is along these arms, and if it has two, each of them meets the other.
+pub spec fn is_along(down: Tracer, up: Tracer, line: Line, ends: Ends) -> Bool {
+  is_arm_at(down.targets.stops, line.upstream, ends.leaving)
+    and is_arm_at(down.targets.stops, line.downstream, ends.arriving)
+    and match (ends.leaving, ends.arriving) {
+      (some(from), some(to)) =>
+        sets_out_along(down, from, line.points) and meets(down, from, to) and meets(up, to, from)
+      (some(from), none) => sets_out_along(down, from, line.points)
+      (none, some(to)) => sets_out_along(up, to, line.points.reversed())
+      (none, none) => false
+    }
+}
+
+// No two curves have an arm in common.
+pub spec fn are_apart(all_ends: [Ends]) -> Bool {
+  every at, ends in all_ends {
+    every earlier in 0..at {
+      (ends.leaving is none or ends.leaving != all_ends[earlier].leaving)
+        and (ends.arriving is none or ends.arriving != all_ends[earlier].arriving)
+    }
+  }
+}
+
+pub spec fn are_along(down: Tracer, up: Tracer, curves: [Line], all_ends: [Ends]) -> Bool {
+  all_ends.size == curves.size
+    and every at, line in curves { is_along(down, up, line, all_ends[at]) }
+}
+
+pub spec fn keep_to_their_arms(
+  field: Field,
+  targets: Targets,
+  options: Options,
+  curves: [Line],
+) -> Bool {
+  down = Tracer { field, targets, options, way: :downstream }
+  up = Tracer { field, targets, options, way: :upstream }
+  any all_ends: List<Ends> {
+    are_along(down, up, curves, all_ends) and are_apart(all_ends)
+  }
+}
+
+// Some arm leaves the first saddle and meets an arm of the second, which meets it in turn.
+pub spec fn both_agree(
+  field: Field,
+  targets: Targets,
+  options: Options,
+  from: Int,
+  to: Int,
+) -> Bool {
+  down = Tracer { field, targets, options, way: :downstream }
+  up = Tracer { field, targets, options, way: :upstream }
+  any leaving in 2 * from..2 * from + 2 {
+    any arriving in 2 * to..2 * to + 2 {
+      meets(down, leaving, arriving) and meets(up, arriving, leaving)
+    }
+  }
 }

@@ -2,7 +2,9 @@
 // A curve only ends at a saddle if the arm that it arrives along comes back to it.
 
 import vectors { vec2 }
-import ./agreement { meets, sets_out_along }
+import ./agreement {
+  Ends, are_along, are_apart, is_along, keep_to_their_arms, meets, sets_out_along,
+}
 import ./field { Field }
 import ./gate { Gate, closing_share }
 import ./kinds
@@ -65,7 +67,9 @@ spec fn Tracer.is_line_of(self, arm: Int, partner: Int?, found: Line?) -> Bool {
 
 spec fn Tracer.are_curves(self, curves: [Curve]) -> Bool {
   curves.size == 2 * @targets.stops.size and every arm, curve in curves {
-    @is_line_of(arm, curve.partner, curve.line) and are_arms(curve.met, curves.size)
+    @is_line_of(arm, curve.partner, curve.line)
+      and are_arms(curve.met, curves.size)
+      and (not @is_set_up() or @meets_all(arm, curve.met))
   }
 }
 
@@ -80,8 +84,18 @@ spec fn is_listed(pairs: Pairs, arm: Int, leaving: Int, arriving: Int) -> Bool {
   if pairs.of_arriving.get(arm) is some(some(partner)) { partner < leaving } else { arm < arriving }
 }
 
+// A curve's arms are among those that have been listed by then.
+spec fn were_listed(pairs: Pairs, ends: Ends, leaving: Int, arriving: Int) -> Bool {
+  (ends.leaving is not some(from) or from < leaving)
+    and (ends.arriving is not some(to) or is_listed(pairs, to, leaving, arriving))
+}
+
 pub fn trace_all(field: Field, targets: Targets, options: Options) -> List<Line> {
   claim every line in result { is_sound(field, targets.stops, line) }
+  claim if targets.suits(field, options.reach) {
+    keep_to_their_arms(field, targets, options, result)
+  }
+
   claim every at, stop in targets.stops {
     if stop.kind is :saddle { has_no_extra_curves(result, at) }
   }
@@ -95,8 +109,18 @@ pub fn trace_all(field: Field, targets: Targets, options: Options) -> List<Line>
   up.follow_on(edit arriving, leaving)
   pairs = pairing.pair_up(leaving.map(curve => curve.met), arriving.map(curve => curve.met))
 
+  prove every arm, partner in pairs.of_leaving {
+    if down.is_set_up() and partner is some(other) {
+      meets(down, arm, other) and meets(up, other, arm)
+    }
+  }
+
   var traced = List<Line>()
+  spec var all_ends = List<Ends>()
   for arm, curve in take leaving {
+    invariant if down.is_set_up() { are_along(down, up, traced, all_ends) }
+    invariant are_apart(all_ends) and all_ends.size == traced.size
+    invariant every ends in all_ends { were_listed(pairs, ends, arm, 0) }
     invariant every at, stop in targets.stops {
       if stop.kind is :saddle {
         traced.count(line => line.upstream == :stop(at))
@@ -106,11 +130,18 @@ pub fn trace_all(field: Field, targets: Targets, options: Options) -> List<Line>
     }
 
     line = down.line_to(arm, curve, pairs.of_leaving[arm]) else continue
+    spec joins = line.downstream is :stop(at) and targets.stops[at].kind is :saddle
+    spec ends = Ends { leaving: arm, arriving: if joins { pairs.of_leaving[arm] } else { none } }
+    prove if down.is_set_up() { is_along(down, up, line, ends) }
+    spec all_ends = all_ends + [ends]
     traced.push(line)
   }
 
   // An arriving arm that has a partner is already listed, as the end of its partner's curve.
   for arm, curve in take arriving {
+    invariant if down.is_set_up() { are_along(down, up, traced, all_ends) }
+    invariant are_apart(all_ends) and all_ends.size == traced.size
+    invariant every ends in all_ends { were_listed(pairs, ends, pairs.of_leaving.size, arm) }
     invariant every at, stop in targets.stops {
       if stop.kind is :saddle {
         traced.count(line => line.upstream == :stop(at)) <= 2
@@ -121,6 +152,9 @@ pub fn trace_all(field: Field, targets: Targets, options: Options) -> List<Line>
 
     if pairs.of_arriving[arm] is not none { continue }
     line = up.line_to(arm, curve, none) else continue
+    spec ends = Ends { leaving: none, arriving: arm }
+    prove is_along(down, up, line, ends)
+    spec all_ends = all_ends + [ends]
     traced.push(line)
   }
 
@@ -171,6 +205,7 @@ fn axis_of(slopes: Slopes, way: Way) -> Vec {
 fn arms_of(field: Field, saddle: Vec, way: Way) -> List<Arm> {
   claim every arm in result { arm.speck.is_at(field, saddle) }
   claim result.size <= 2
+  claim if result is [first, second] { first.direction != second.direction }
 
   var arms = List<Arm>()
   for cell in field.open_cells_at(saddle) {
@@ -233,6 +268,15 @@ pub fn Tracer.set_out(self, arm: Int) -> Start? {
     @targets.toward_rim(arm / 2, direction, first_stride),
   )
   Start { points, speck: end, direction }
+}
+
+// So the same curve can't be listed under both of a saddle's numbers.
+pub proof fn arms_of_a_saddle_differ(tracer: Tracer, saddle: Int) {
+  require 0 <= saddle < tracer.targets.stops.size
+  claim if tracer.set_out(2 * saddle) is some(first)
+      and tracer.set_out(2 * saddle + 1) is some(second) {
+    first.direction != second.direction
+  }
 }
 
 // Follows an arm, and passes each saddle unless it meets an arm there that `ends_along` accepts.

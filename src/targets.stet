@@ -57,6 +57,8 @@ pub proof fn a_disc_is_within_reach(
 
 pub fn Targets.new(field: Field, stops: [Stop], reach: F64) -> Targets {
   proved require every stop in stops { is_in_open_cell(field, stop.at) }
+  claim never panics
+  claim terminates
   claim identical(result.stops, stops)
   claim if reach == reach { result.suits(field, reach) }
 
