@@ -113,6 +113,13 @@ pub fn analyze(field: Field, spacing: F64, options: Options = Options {}) -> Ske
     every line in result.streamlines { rules.is_sound(field, result.stops, line) }
   }
 
+  // No line runs into a source or out of a sink, or is given up before max_steps.
+  claim if succeeds {
+    every line in result.separatrices + result.streamlines {
+      rules.has_possible_endings(result.stops, options.max_steps, line)
+    }
+  }
+
   // No saddle has more than two curves that leave it, or more than two that arrive.
   claim if succeeds {
     every at, stop in result.stops {

@@ -2,7 +2,7 @@
 
 import ./field { Field }
 import ./patch { Vec }
-import ./rules { ends_where_it_says, is_sound, share_an_open_cell, stays_in_open_cells }
+import ./rules { could_end, ends_where_it_says, is_sound, share_an_open_cell, stays_in_open_cells }
 import ./speck { Speck, Way }
 import ./stops { Stop }
 import ./targets { Targets }
@@ -124,11 +124,13 @@ pub inline fn follow(
   proved require leads_to(field, points, start) and points[0] == points[0]
   claim result.is_sound(field, targets.stops, (old points)[0])
   claim begins_with(result.points, old points)
+  claim could_end(targets.stops, plan.max_steps, result.points.size, plan.way, result.ending)
   claim plan.way is :downstream or result.ending is not :closed
 
   var speck = start, passing: Int? = none
   for taken in 0..plan.max_steps {
     invariant leads_to(field, points, speck) and points[0] == (old points)[0]
+    invariant points.size > taken
     invariant begins_with(points, old points)
       and identical(drifted(field, start, plan, taken), speck)
 

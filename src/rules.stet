@@ -2,8 +2,10 @@
 // run.
 
 import ./field { Cell, Field }
+import ./kinds { Kind }
 import ./lines { Ending, Line }
 import ./patch { Patch, Vec }
+import ./speck { Way }
 import ./stops { Stop }
 import ./zeros
 
@@ -123,6 +125,28 @@ pub spec fn is_sound(field: Field, stops: [Stop], line: Line) -> Bool {
     } else {
       true
     }
+}
+
+// Nothing drifts into a stop that the flow leaves, or out of one that it enters.
+pub spec fn can_end_at(kind: Kind, way: Way) -> Bool {
+  match way {
+    :downstream => kind is not (:source | :swirl(_, :outward))
+    :upstream => kind is not (:sink | :swirl(_, :inward))
+  }
+}
+
+// A line of this many points could end this way.
+pub spec fn could_end(stops: [Stop], max_steps: Int, size: Int, way: Way, ending: Ending) -> Bool {
+  match ending {
+    :stop(index) => stops.get(index) is some(stop) and can_end_at(stop.kind, way)
+    :step_limit => size > max_steps
+    :edge | :obstacle | :stalled | :crowded | :closed | :cycle => true
+  }
+}
+
+pub spec fn has_possible_endings(stops: [Stop], max_steps: Int, line: Line) -> Bool {
+  could_end(stops, max_steps, line.points.size, :upstream, line.upstream)
+    and could_end(stops, max_steps, line.points.size, :downstream, line.downstream)
 }
 
 // At most two of the curves leave a saddle, and at most two arrive.

@@ -12,7 +12,7 @@ import ./lines { Line, Move, Plan, Verdict, drifted, leads_to }
 import ./options { Options }
 import ./pairing { Pairs, are_arms }
 import ./patch { Slopes, Vec }
-import ./rules { has_no_extra_curves, is_sound }
+import ./rules { has_no_extra_curves, has_possible_endings, is_sound }
 import ./speck { Speck, Way }
 import ./targets { Targets, a_disc_is_within_reach }
 
@@ -52,6 +52,7 @@ spec fn Tracer.is_line_of(self, arm: Int, partner: Int?, found: Line?) -> Bool {
   }
 
   is_sound(@field, @targets.stops, line)
+    and has_possible_endings(@targets.stops, @options.max_steps, line)
     and (near is :stop(saddle) and saddle == arm / 2 and @targets.stops[saddle].kind is :saddle)
     and sets_out_along(
       self,
@@ -92,6 +93,7 @@ spec fn were_listed(pairs: Pairs, ends: Ends, leaving: Int, arriving: Int) -> Bo
 
 pub fn trace_all(field: Field, targets: Targets, options: Options) -> List<Line> {
   claim every line in result { is_sound(field, targets.stops, line) }
+  claim every line in result { has_possible_endings(targets.stops, options.max_steps, line) }
   claim if targets.suits(field, options.reach) {
     keep_to_their_arms(field, targets, options, result)
   }

@@ -8,7 +8,7 @@ import ./gate { Gate, closing_share }
 import ./lines { Line, Plan, Trail, Verdict }
 import ./marks { Mark, Marks, Pen, can_be_tiled, is_in_range }
 import ./patch { Vec }
-import ./rules { is_in_open_cell, is_sound }
+import ./rules { could_end, has_possible_endings, is_in_open_cell, is_sound }
 import ./scale { Scale, cell_is_in_range, points_are_in_range }
 import ./speck { Speck, Way }
 import ./targets { Targets }
@@ -41,7 +41,9 @@ type Layout {
 }
 
 spec fn Layout.is_sound(self, field: Field, targets: Targets) -> Bool {
-  every line in @streamlines { is_sound(field, targets.stops, line) }
+  every line in @streamlines {
+    is_sound(field, targets.stops, line) and has_possible_endings(targets.stops, @max_steps, line)
+  }
 }
 
 // The marks of the separatrices have this for their line, and a streamline's have its position.
@@ -57,6 +59,7 @@ pub fn fill(
   proved require spacing > 0.0 and can_be_tiled(field.extent() / spacing)
   proved require every line in separatrices { is_sound(field, targets.stops, line) }
   claim every line in result { is_sound(field, targets.stops, line) }
+  claim every line in result { has_possible_endings(targets.stops, max_steps, line) }
 
   extent = field.extent()
   scale = Scale(field, spacing)
@@ -160,6 +163,7 @@ fn Layout.trace_half(edit self, field: Field, targets: Targets, start: Speck, wa
   // The pen is never sent off to infinity, so the count of marks for a move always fits an Int.
   claim before Pen.draw_to(_, _, to) { is_in_range(to) }
   claim result.is_sound(field, targets.stops, start.point)
+  claim could_end(targets.stops, @max_steps, result.points.size, way, result.ending)
   claim way is :downstream or result.ending is not :closed
   claim identical(@streamlines, old @streamlines)
 

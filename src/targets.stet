@@ -4,7 +4,7 @@
 import ./field { Cell, Field }
 import ./kinds { Kind }
 import ./patch { Vec }
-import ./rules { is_in_open_cell, is_within_reach, touches }
+import ./rules { can_end_at, is_in_open_cell, is_within_reach, touches }
 import ./speck { Speck, Way }
 import ./stops { Stop }
 
@@ -136,6 +136,7 @@ table can_arrive(kind: Kind, way: Way) -> Bool {
 // down to this share of its radius.
 pub fn Targets.arrival(self, from: Vec, speck: Speck, way: Way, share: F64) -> Int? {
   claim if result is some(index) { 0 <= index < @stops.size }
+  claim if result is some(index) { can_end_at(@stops[index].kind, way) }
   claim if result is some(index) and share == 1.0 { @has_in_disc(index, speck.point) }
 
   for index in try @nearby.get(speck.cell) {
