@@ -7,6 +7,9 @@ import ./field { Cell, Field }
 import ./patch { Patch, Vec, rounding }
 import ./rules { is_on_edge, touches, touches_obstacle }
 
+// An arc's arithmetic would underflow at rates much below this.
+const least_rate = 1e-100
+
 pub table Way | sign: F64 {
   downstream  | 1.0
   upstream    | -1.0
@@ -113,6 +116,14 @@ fn Speck.moved_to(self, field: Field, place: Vec) -> Speck {
   Speck { cell: @cell, place, point: field.point_in(@cell, place) }
 }
 
+// In a sliver of a cell, a flow along it is tiny in shares however fast it is. A speck there gets
+// nowhere and its line is given up, but it hasn't stalled.
+fn Speck.is_in_still_water(self, field: Field) -> Bool {
+  require field.has_cell(@cell)
+
+  field.patch(@cell).at_unit_speed().at(@place).max_abs_component() <= rounding
+}
+
 // Moves a speck with the flow or against it, by about `longest` at most along each axis.
 pub fn Speck.step(self, field: Field, way: Way, longest: F64) -> Step {
   proved require @is_afloat(field)
@@ -122,17 +133,18 @@ pub fn Speck.step(self, field: Field, way: Way, longest: F64) -> Step {
 
   var rates = rates_in(field, @cell, way)
   heading = rates.at(@place)
-  if heading.max_abs_component() <= rounding { return :stalled }
+  if heading.max_abs_component() <= rounding and @is_in_still_water(field) { return :stalled }
 
   crossed = @cross_border(field, heading)
   :moved(start) = crossed else return crossed
   if start.cell != @cell { rates = rates_in(field, start.cell, way) }
   rate = rates.at(start.place)
-  if rate.max_abs_component() <= rounding { return :stalled }
+  if rate.max_abs_component() <= rounding and start.is_in_still_water(field) { return :stalled }
+  if rate.max_abs_component() <= least_rate { return :moved(start) }
 
   time_limit = longest / (rate * field.cell_size(start.cell)).max_abs_component()
   end = start.moved_to(field, Arc(rates, start.place).end(time_limit))
-  if end == self { :stalled } else { :moved(end) }
+  if end == self and @is_in_still_water(field) { :stalled } else { :moved(end) }
 }
 
 // Moves a speck straight toward a point, until it gets there or comes to a border.
