@@ -199,8 +199,6 @@ fn check_axis(axis: Axis, coordinates: [F64]) fails FieldError {
 
   if coordinates.size < 2 { fail :too_few_samples(axis) }
   for at, coordinate in coordinates {
-    invariant rises(coordinates[..at])
-
     is_rising = at == 0 or coordinates[at - 1] < coordinate
     if not is_rising or not (coordinate - coordinates[0]).is_finite() {
       fail :bad_coordinate(axis, at)
@@ -275,23 +273,11 @@ fn used_arrows(arrows: [Vec], masked: [Bool], width: Size, height: Size) -> List
 
   var used = List.filled(arrows.size, vec2(0.0, 0.0))
   for row in 0..height - 1 {
-    invariant is_partial_copy(arrows, used)
-    invariant every j in 0..row {
-      every i in 0..width - 1 {
-        masked[j * (width - 1) + i] or has_corners(arrows, used, j * width + i, width)
-      }
-    }
-
     for column in 0..width - 1 {
-      invariant is_partial_copy(arrows, used)
       invariant every j in 0..row {
         every i in 0..width - 1 {
           masked[j * (width - 1) + i] or has_corners(arrows, used, j * width + i, width)
         }
-      }
-
-      invariant every i in 0..column {
-        masked[row * (width - 1) + i] or has_corners(arrows, used, row * width + i, width)
       }
 
       if masked[row * (width - 1) + column] { continue }
@@ -403,10 +389,6 @@ internal fn Field.open_cells_at(self, point: Vec) -> List<Cell> {
     Cell { column: column - 1, row },
     Cell { column, row },
   ]
-
-  prove every cell: Cell {
-    if @holds(cell, point) { around.has(cell) }
-  }
 
   around.filter(cell => @is_open(cell) and @holds(cell, point))
 }

@@ -75,12 +75,6 @@ pub fn of_halves(
 
   var points = behind.points.reversed()
   points.extend(ahead.points[1..])
-  spec middle = behind.points.size - 1
-  prove every at in 1..points.size { share_an_open_cell(field, points[at - 1], points[at]) } by {
-    if at <= middle {
-      prove share_an_open_cell(field, behind.points[middle - at], behind.points[middle - at + 1])
-    }
-  }
 
   Line { points, upstream: behind.ending, downstream: ahead.ending }
 }
@@ -186,8 +180,6 @@ pub fn join(field: Field, edit points: List<Vec>, from: Speck, target: Vec) -> S
 
   var speck = from, added = List<Vec>()
   for _ in 0..3 {
-    invariant leads_to(field, points + added, speck)
-
     if speck.point == target { break }
     :moved(next) = speck.step_toward(field, target) else return none
     added.push(next.point)

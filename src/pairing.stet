@@ -82,8 +82,6 @@ fn ask_around(
   claim if result is some(other) { met.has(other) and arriving[other].has(arm) }
 
   for other in met {
-    invariant unasked.size <= (old unasked).size
-
     if unasked.swap_remove((arm, other))
         and meets_sooner(arriving[other], arm, of_arriving[other]) {
       return other

@@ -127,6 +127,16 @@ pub spec fn is_sound(field: Field, stops: [Stop], line: Line) -> Bool {
     }
 }
 
+pub proof fn a_line_is_in_open_cells(field: Field, points: [Vec]) {
+  require points.size >= 2, stays_in_open_cells(field, points)
+  claim every point in points { is_in_open_cell(field, point) }
+
+  // Each point is an end of the segment before it, or of the first.
+  prove every at, point in points { is_in_open_cell(field, point) } by {
+    prove share_an_open_cell(field, points[max(at, 1) - 1], points[max(at, 1)])
+  }
+}
+
 // Nothing drifts into a stop that the flow leaves, or out of one that it enters.
 pub spec fn can_end_at(kind: Kind, way: Way) -> Bool {
   match way {

@@ -39,7 +39,6 @@ pub proof fn points_are_in_range(scale: Scale, field: Field) {
     }
   } by {
     if touches(field, cell, point) {
-      is_within_grid(field, cell)
       part_is_shorter(field.xs[0], field.xs[0], point.x, field.xs[field.xs.size - 1], scale.spacing)
       part_is_shorter(field.ys[0], field.ys[0], point.y, field.ys[field.ys.size - 1], scale.spacing)
     }
@@ -51,18 +50,8 @@ pub proof fn cell_is_in_range(scale: Scale, field: Field, cell: Cell) {
   claim is_in_range(field.cell_size(cell) / scale.spacing)
 
   (xs, ys) = (field.xs, field.ys)
-  is_within_grid(field, cell)
   part_is_shorter(xs[0], xs[cell.column], xs[cell.column + 1], xs[xs.size - 1], scale.spacing)
   part_is_shorter(ys[0], ys[cell.row], ys[cell.row + 1], ys[ys.size - 1], scale.spacing)
-}
-
-proof fn is_within_grid(field: Field, cell: Cell) {
-  require field.has_cell(cell)
-  claim field.xs[0]
-    <= field.xs[cell.column]
-    <= field.xs[cell.column + 1]
-    <= field.xs[field.xs.size - 1]
-  claim field.ys[0] <= field.ys[cell.row] <= field.ys[cell.row + 1] <= field.ys[field.ys.size - 1]
 }
 
 // Rounding never makes a part of an axis longer than the whole.
@@ -70,7 +59,6 @@ proof fn part_is_shorter(first: F64, from: F64, to: F64, last: F64, spacing: F64
   require first <= from <= to <= last, (last - first).is_finite(), spacing > 0.0
   claim 0.0 <= (to - from) / spacing <= (last - first) / spacing
 
-  prove first.is_finite() and last.is_finite()
   prove 0.0 <= to - from
   prove to - from <= to - first
   prove to - first <= last - first

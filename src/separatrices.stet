@@ -211,10 +211,7 @@ fn arms_of(field: Field, saddle: Vec, way: Way) -> List<Arm> {
 
   var arms = List<Arm>()
   for cell in field.open_cells_at(saddle) {
-    invariant every arm in arms { arm.speck.is_at(field, saddle) }
-
     speck = Speck { cell, place: field.place_in(cell, saddle), point: saddle }
-    prove speck.is_at(field, saddle)
     axis = axis_of(kinds.slopes_in(field, cell, speck.place), way)
     for direction in [axis, -axis] {
       invariant every arm in arms { arm.speck.is_at(field, saddle) }
@@ -308,16 +305,10 @@ fn Tracer.follow(self, arm: Int, ends_along: fn(Int) -> Bool) -> Curve {
     move => watch.judge(move, options.reach),
     (index, move) => {
       invariant if @is_set_up() { @meets_all(arm, curve.met) }
-      invariant are_arms(curve.met, 2 * targets.stops.size)
-      invariant if curve.partner is some(other) { ends_along(other) }
 
       if targets.stops[index].kind is not :saddle { return true }
       other = @arm_met(index, move.from) else return false
       prove if @is_set_up() { meets(self, arm, other) } by {
-        prove drifted(field, start, @plan(), move.count - 1) is some(from)
-          and identical(from.point, move.from)
-        prove drifted(field, start, @plan(), move.count) is some(to)
-          and identical(to.point, move.to)
         a_disc_is_within_reach(targets, field, options.reach, index, move.to)
       }
 

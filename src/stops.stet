@@ -45,7 +45,6 @@ pub fn locate(field: Field, tolerance: F64) -> Located {
     stops.any(stop => stop.at == point) or calm_cells.any(calm => touches(field, calm, point))
   }
 
-  prove every cell: Cell { found.covers(field, cell) }
   Located { stops, calm_cells }
 }
 
@@ -78,10 +77,8 @@ fn search(field: Field) -> Found {
   var found = Found {}
   for row in 0..field.ys.size - 1 {
     invariant found.is_sound(field)
-    invariant every cell: Cell { cell.row >= row or found.covers(field, cell) }
 
     for column in 0..field.xs.size - 1 {
-      invariant found.is_sound(field)
       invariant every cell: Cell {
         cell.row > row or (cell.row == row and cell.column >= column) or found.covers(field, cell)
       }

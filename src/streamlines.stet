@@ -8,7 +8,9 @@ import ./gate { Gate, closing_share }
 import ./lines { Line, Plan, Trail, Verdict }
 import ./marks { Mark, Marks, Pen, can_be_tiled, is_in_range }
 import ./patch { Vec }
-import ./rules { could_end, has_possible_endings, is_in_open_cell, is_sound }
+import ./rules {
+  a_line_is_in_open_cells, could_end, has_possible_endings, is_in_open_cell, is_sound,
+}
 import ./scale { Scale, cell_is_in_range, points_are_in_range }
 import ./speck { Speck, Way }
 import ./targets { Targets }
@@ -61,18 +63,30 @@ pub fn fill(
   claim every line in result { is_sound(field, targets.stops, line) }
   claim every line in result { has_possible_endings(targets.stops, max_steps, line) }
 
+  // An importer proves this function again, and the invariants save it a long search.
   extent = field.extent()
   scale = Scale(field, spacing)
   marks = Marks(extent / scale.spacing)
   var layout = Layout { scale, max_steps, room: 4 * marks.tile_count(), marks }
-  for line in separatrices { layout.mark_separatrix(proof_only(field), line) }
+  for line in separatrices {
+    invariant layout.scale.suits(field) and layout.streamlines.is_empty()
+
+    proof a_line_is_in_open_cells(field, line.points)
+    layout.mark_separatrix(proof_only(field), line)
+  }
 
   layout.spread(field, targets)
   layout.grow_from(field, targets, field.origin() + extent / 2.0)
 
   // Spreading sideways doesn't get past a wide obstacle, or into every pocket.
   for row in 0..field.ys.size - 1 {
-    for column in 0..field.xs.size - 1 { layout.fill_cell(field, targets, Cell { column, row }) }
+    invariant layout.scale.suits(field) and layout.is_sound(field, targets)
+
+    for column in 0..field.xs.size - 1 {
+      invariant layout.scale.suits(field) and layout.is_sound(field, targets)
+
+      layout.fill_cell(field, targets, Cell { column, row })
+    }
   }
 
   take layout.streamlines

@@ -38,8 +38,8 @@ pub spec fn Targets.suits(self, field: Field, reach: F64) -> Bool {
   reach == reach and every index, disc in @discs { disc.suits(field, @stops[index], reach) }
 }
 
-pub spec fn Targets.has_in_disc(self, index: Int, point: Vec) -> Bool {
-  @discs.get(index) is some(disc) and disc.distance_to(point) <= disc.radius
+pub spec fn Targets.has_in_disc(self, index: Int, point: Vec, share: F64) -> Bool {
+  @discs.get(index) is some(disc) and disc.distance_to(point) <= share * disc.radius
 }
 
 pub proof fn a_disc_is_within_reach(
@@ -49,7 +49,7 @@ pub proof fn a_disc_is_within_reach(
   index: Int,
   point: Vec,
 ) {
-  require targets.suits(field, reach), targets.has_in_disc(index, point)
+  require targets.suits(field, reach), targets.has_in_disc(index, point, 1.0)
   claim is_within_reach(field, targets.stops[index].at, point, reach)
 
   prove targets.discs[index].suits(field, targets.stops[index], reach)
@@ -137,7 +137,7 @@ table can_arrive(kind: Kind, way: Way) -> Bool {
 pub fn Targets.arrival(self, from: Vec, speck: Speck, way: Way, share: F64) -> Int? {
   claim if result is some(index) { 0 <= index < @stops.size }
   claim if result is some(index) { can_end_at(@stops[index].kind, way) }
-  claim if result is some(index) and share == 1.0 { @has_in_disc(index, speck.point) }
+  claim if result is some(index) { @has_in_disc(index, speck.point, share) }
 
   for index in try @nearby.get(speck.cell) {
     disc = @discs[index]
