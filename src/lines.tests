@@ -33,6 +33,23 @@ test "a line is given up after max_steps" {
   expect trail.ending == :step_limit and trail.points.size == 21
 }
 
+test "a line that can't be joined back to its start isn't called closed" {
+  field = square(1.0, 21, _ => vec2(1.0, 0.0))
+  start = Speck.at(field, vec2(-0.95, 0.05)) else panic("the start is in an open cell")
+  plan = Plan { way: :downstream, longest_step: 1.0, max_steps: 100, disc_share: 1.0 }
+  trail = follow(
+    field,
+    Targets(field, [], 0.1),
+    [start.point],
+    start,
+    plan,
+    move => if move.count < 10 { :go_on } else { :closed },
+    (_, _) => true,
+  )
+
+  expect trail.ending == :cycle and trail.points.size == 10
+}
+
 test "a line is joined straight to a point, but not through a masked cell" {
   axis = [0.0, 1.0, 2.0, 3.0]
   field = sampled(axis, axis, p => p, :cells(List.filled_by(9, at => at == 1)))

@@ -99,11 +99,12 @@ fn expect_lines_keep_apart(field: Field) {
 }
 
 test "all moving water is within one and a half spacings of a line" (seed: u32) {
-  field = noise(seed, :smooth, 0.3)
+  field = noise(seed, each(Noise.all), 0.3)
   lines = all_lines(analyze(field, spacing))
   for x in evenly(-1.0, 3.9, 12) {
     for y in evenly(10.0, 14.1, 12) {
-      if field.velocity_at(vec2(x, y)) is none { continue }
+      flow = field.velocity_at(vec2(x, y)) else continue
+      if flow.length() < 1e-9 { continue }
       expect lines.any(line => distance_to_line(vec2(x, y), line) < 1.5 * spacing)
     }
   }
