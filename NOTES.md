@@ -29,7 +29,7 @@ None.
 - An arm has no curve if it leaves the open cells within its first stride. That's a hundredth of its saddle's reach, and at least a millionth of a cell.
 - An arm that agrees with several others is joined to the first that it comes to, unless that one's own curve is joined before it gets back this far.
 - A curve that runs all but exactly into a saddle that doesn't agree can't get past it, and ends there as stalled.
-- A line has stalled only where the flow is under 1e-10 of its cell's fastest. One that's caught in a sliver of a cell, where currents meet from both sides, is given up after max_steps, and the sliver beyond it may be left bare.
+- A line has stalled only where the flow is under 1e-10 of its cell's fastest. One that's caught in a sliver of a cell, where currents meet from both sides, is given up after max_steps. A grid that's nothing but such a sliver may be left bare.
 - A line never ends downstream at a source or an outward swirl, nor upstream at a sink or an inward one. Its last stretch to a stop is straight.
 - A stop's reach goes at most halfway to the next stop. A streamline has to come a hundred times closer than a dividing curve does.
 - A line has closed or settled into a loop when a lap misses its start by under 0.2% of its length. It also has to be within the reach for a dividing curve, or 5% of a spacing for a streamline.

@@ -51,7 +51,7 @@ demo/main.stet draws a current around an island, and prints it as an SVG picture
 | `calm_cells` | The cells where the flow stops along a whole curve or everywhere. No stop is reported in one or on its border. |
 | `separatrices` | The dividing curves: two that leave each saddle and two that arrive, or fewer beside a mask or the edge. One that joins two saddles is listed once. |
 | `connections` | `from`, `to` and `separatrix`, as positions in those lists, for each dividing curve that has a stop at both ends. |
-| `streamlines` | Lines that start one spacing from another line, and end within about half of one. They keep clear of the separatrices too, so draw both. |
+| `streamlines` | Lines that start one spacing from another line, and end about half a spacing from one, if nothing else ends them first. They keep clear of the separatrices too, so draw both. |
 
 A `Line` has its `points` in the order of the flow, and says why it ended `upstream` and `downstream`:
 
@@ -77,18 +77,36 @@ This rule has a limit: samples can't always settle whether a near miss is a conn
 A smooth grid of 2,000 by 2,000 with 500 lines across it takes about three seconds.
 
 ## What's proved
-For every call that returns:
+These hold for every grid and every setting. The claims are on `analyze` and `Field.new`.
+
+**Every call gets an answer.** Nothing panics and every loop ends, unless memory runs out. A grid or a setting is refused just when it's bad, and the reason given is true. The proof doesn't say how long a call takes. It bounds the streamlines by allowing four for each square spacing, and that no more could fit is only argued in a comment.
+
+**The field** has the caller's coordinates, mask and arrows, except that a component that's under 1e-10 of a neighbor's may be read as zero.
+
+**Stops**
+- Each is in an open cell or on its border, and none is in a calm cell or on its border. No two are at the same point.
+- Each zero that's found in a cell is reported, unless it touches a calm cell. Finding them, and telling which cells are calm, are only tested.
+- No kind is a guess. All that a kind says is so by more than the tolerance, in every open cell that touches the stop. If all of those cells plainly show the same kind, the stop has it. The claim has its own formulas for the slopes and the borderlines, and that they match the textbook's is only tested.
+
+**Lines**
 - No line enters a masked cell or leaves the grid. Each segment lies within one cell that the caller's mask leaves open, though it may touch that cell's border.
-- A line that says it ended at a stop, the edge or an obstacle ends exactly there, and a closed one ends at its first point.
-- No two stops are at the same point, and dropping the repeats loses none.
-- At most two dividing curves leave a saddle, and at most two arrive, at any reach and beside any mask.
+- A line that says it ended at a stop, the edge or an obstacle ends exactly there, and a closed one ends at its first point. One that was given up has more than `max_steps` points.
+- No line ends downstream at a source or an outward swirl, nor upstream at a sink or an inward one.
+
+**Dividing curves and connections**
+- Each curve sets out along an arm of a saddle, and no arm belongs to two curves. So at most two leave a saddle and at most two arrive, at any reach and beside any mask.
 - Each connection's curve runs from its first stop to its second, and each curve between two stops has a connection.
+- Both ends agree on each connection between saddles: a speck that sets out along either arm comes within reach of the other saddle, along the other arm. That's with the package's own steps, arm directions and test of which arm a speck is on, which are only tested.
+
+No proof says that any line is drawn at all. The tests do.
+
+## What's checked on every call
+- That the flow stops at each stop: each component is at most 1e-8 of its largest size in that cell, at a place that rounds to the stop's coordinates. It's proved that every reported stop has passed this check. A cell with a zero that fails it is listed as calm.
 
 ## What's only tested
-- That every stop is found, and that rounding doesn't split one into two near points. Random fields are compared with a plain search, and stops are planted on and around borders.
-- The kinds, against the textbook's test. Two rules in this are proved: slopes within the margin of a borderline give no kind or no drift, and merging two cells' answers keeps a saddle or a drift only if both give it. Working out the slopes and the margin, and asking every cell, are only tested.
-- That lines follow the flow (against Runge-Kutta), that each saddle gets all of its curves, and that each arm belongs to just one.
-- That both ends agree on a connection between saddles, and that no clear one is missing, against a Runge-Kutta model of the arms. One rule in this is proved: two arms are paired only if each was found to meet the other, and no arm is paired twice. Finding which arms meet is only tested.
-- The endings `stalled`, `crowded`, `cycle` and `step_limit`.
-- The spacing: no streamline comes within a third of a spacing of another line, and moving water is within one and a half of some line.
-- That every call ends without a panic. Indexes and sums are checked at run time.
+- That every stop is found, that rounding doesn't split one into two near points, and that a cell is calm just when the flow stops along a curve of it. Random fields are compared with a plain search, and stops are planted on and around borders.
+- That the kinds match the textbook's test, by trace and determinant.
+- That lines follow the flow (against Runge-Kutta), and that each saddle gets all of its curves.
+- That the arms are the real flow's, that the ends of a connection agree in that flow too, and that no clear connection is missing, against a Runge-Kutta model of the arms.
+- That a line which says `crowded`, `cycle` or `closed` was about to come within half a spacing of a line, or to finish a lap. A Runge-Kutta speck drifts on from its end to see. Also that the water is still where a line says `stalled`, and that a last stretch to a stop is within reach.
+- The spacing: a streamline keeps 0.43 of a spacing from the lines that were there first, or a third where it's joined to its own start. Moving water is within one and a half spacings of some line.
