@@ -81,7 +81,7 @@ These hold for every grid and every setting. The claims are on `analyze` and `Fi
 
 **Every call gets an answer.** Nothing panics and every loop ends, unless memory runs out. A grid or a setting is refused just when it's bad, and the reason given is true. The proof doesn't say how long a call takes. It bounds the streamlines by allowing four for each square spacing, and that no more could fit is only argued in a comment.
 
-**The field** has the caller's coordinates, mask and arrows, except that a component that's under 1e-10 of a neighbor's may be read as zero.
+**The field** has the caller's coordinates and mask, and the arrows that open cells need, except that a component that's under 1e-10 of a neighbor's may be read as zero.
 
 **Stops**
 - Each is in an open cell or on its border, and none is in a calm cell or on its border. No two are at the same point.
@@ -96,7 +96,7 @@ These hold for every grid and every setting. The claims are on `analyze` and `Fi
 **Dividing curves and connections**
 - Each curve sets out along an arm of a saddle, and no arm belongs to two curves. So at most two leave a saddle and at most two arrive, at any reach and beside any mask.
 - Each connection's curve runs from its first stop to its second, and each curve between two stops has a connection.
-- Both ends agree on each connection between saddles: a speck that sets out along either arm comes within reach of the other saddle, along the other arm. That's with the package's own steps, arm directions and test of which arm a speck is on, which are only tested.
+- Both ends agree on each connection between saddles: a speck that sets out along either arm comes within reach of the other saddle, along the other arm. That's with the package's own steps, arm directions and test of which arm a speck is on, which are only tested. That the drawn curve comes in along the agreed arm of its second saddle, and not the other, is only tested too.
 
 No proof says that any line is drawn at all. The tests do.
 
