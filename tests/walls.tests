@@ -1,0 +1,16 @@
+// Flows that run along the grid's edge or a masked cell, without crossing into it.
+
+import flowskeleton { Field, analyze, evenly }
+import vectors { vec2 }
+
+test "a curve that closes in on a shore still gets to the sink there" {
+  // The shore is the edge of the grid, or has a row of land behind it. A saddle lies 1 offshore.
+  (shore, land_rows) = (each(0.0, 5e6), each(0, 1))
+  xs = evenly(-1.5, 1.5, 31)
+  offshore = List.filled_by(16 + land_rows, row => F64(row - land_rows) / 10.0)
+  arrows = offshore.flat_map(d => xs.map(x => vec2(-x - d * d, 6.0 * d * (d - 1.0))))
+  land = List.filled_by(30 * (15 + land_rows), at => at / 30 < land_rows)
+  skeleton = analyze(Field.new(xs, offshore.map(d => shore + d), arrows, :cells(land)), 1.0)
+  expect skeleton.stops.map(stop => stop.kind) == [:sink, :saddle]
+  expect skeleton.connections.map(link => (link.from, link.to)) == [(1, 0)]
+}
