@@ -38,6 +38,26 @@ pub fn noise(seed: u32, kind: Noise, masked_share: F64) -> Field {
   Field.new(xs, ys, arrows, :cells(mask))
 }
 
+// Random arrows on 5 by 4 cells of size 1, a few of them masked. The water runs along the edge
+// without crossing it, and is still where it touches a masked cell.
+pub fn basin(seed: u32, origin: Vec) -> Field {
+  var rng = random.new(seed)
+  mask = List.filled_by(20, _ => rng.chance(0.1))
+  var arrows = List.filled_by(30, _ => vec2(rng.normal(), rng.normal()))
+  for at, edit arrow in arrows {
+    if at % 6 is 0 | 5 { arrow.x = 0.0 }
+    if at / 6 is 0 | 4 { arrow.y = 0.0 }
+  }
+
+  for at, is_masked in mask {
+    if not is_masked { continue }
+    for corner in [0, 1, 6, 7] { arrows[at + at / 5 + corner] = vec2(0.0, 0.0) }
+  }
+
+  xs = List.filled_by(6, at => origin.x + F64(at))
+  Field.new(xs, List.filled_by(5, at => origin.y + F64(at)), arrows, :cells(mask))
+}
+
 // A few waves, on cells of size 1. They hardly spread, so many curves narrowly miss a saddle.
 pub fn current(seed: u32) -> Field {
   var rng = random.new(seed)

@@ -1,7 +1,9 @@
 // Flows that run along the grid's edge or a masked cell, without crossing into it.
 
-import flowskeleton { Field, analyze, evenly }
+import flowskeleton { Field, Options, analyze, evenly }
 import vectors { vec2 }
+import ./flows { basin }
+import ./measures { all_lines }
 
 test "a curve that closes in on a shore still gets to the sink there" {
   // The shore is the edge of the grid, or has a row of land behind it. A saddle lies 1 offshore.
@@ -13,4 +15,11 @@ test "a curve that closes in on a shore still gets to the sink there" {
   skeleton = analyze(Field.new(xs, offshore.map(d => shore + d), arrows, :cells(land)), 1.0)
   expect skeleton.stops.map(stop => stop.kind) == [:sink, :saddle]
   expect skeleton.connections.map(link => (link.from, link.to)) == [(1, 0)]
+}
+
+test "no line runs into a wall that the water doesn't cross, wherever the grid is" (seed: u32) {
+  field = basin(seed, vec2(1.0, -10.0) * each(0.0, 5e5, 1e9))
+  for line in all_lines(analyze(field, 0.4, Options { max_steps: 2_000 })) {
+    expect line.upstream is not (:edge | :obstacle) and line.downstream is not (:edge | :obstacle)
+  }
 }
