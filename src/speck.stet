@@ -84,6 +84,24 @@ pub fn Speck.cell_ahead(self, field: Field, heading: Vec) -> Cell {
   }
 }
 
+// Along one axis, returns a share that's exactly 0 or 1 if its coordinate is at an end of the
+// range.
+fn snapped(low: F64, coordinate: F64, high: F64, share: F64) -> F64 {
+  if coordinate == high { 1.0 } else if coordinate == low { 0.0 } else { share }
+}
+
+// Returns the flow that decides whether a speck crosses a border, which is the flow on the border
+// itself. A speck that closes in on a wall is always heading for it, and its point rounds onto the
+// wall in the end, but nothing crosses there.
+fn Speck.flow_across(self, field: Field, rates: Patch) -> Vec {
+  require field.has_cell(@cell)
+
+  Cell { column, row } = @cell
+  x = snapped(field.xs[column], @point.x, field.xs[column + 1], @place.x)
+  y = snapped(field.ys[row], @point.y, field.ys[row + 1], @place.y)
+  vec2(rates.at(vec2(x, @place.y)).x, rates.at(vec2(@place.x, y)).y)
+}
+
 // Passes a speck on to the cell that's ahead of it. Its point doesn't change.
 fn Speck.cross_border(self, field: Field, heading: Vec) -> Step {
   proved require @is_afloat(field)
@@ -132,10 +150,11 @@ pub fn Speck.step(self, field: Field, way: Way, longest: F64) -> Step {
   claim is_fair(field, self, result)
 
   var rates = rates_in(field, @cell, way)
-  heading = rates.at(@place)
-  if heading.max_abs_component() <= rounding and @is_in_still_water(field) { return :stalled }
+  if rates.at(@place).max_abs_component() <= rounding and @is_in_still_water(field) {
+    return :stalled
+  }
 
-  crossed = @cross_border(field, heading)
+  crossed = @cross_border(field, @flow_across(field, rates))
   :moved(start) = crossed else return crossed
   if start.cell != @cell { rates = rates_in(field, start.cell, way) }
   rate = rates.at(start.place)
