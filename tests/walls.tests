@@ -2,7 +2,7 @@
 
 import flowskeleton { Field, Options, analyze, evenly }
 import vectors { vec2 }
-import ./flows { basin }
+import ./flows { basin, sampled }
 import ./measures { all_lines }
 
 test "a curve that closes in on a shore still gets to the sink there" {
@@ -22,4 +22,14 @@ test "no line runs into a wall that the water doesn't cross, wherever the grid i
   for line in all_lines(analyze(field, 0.4, Options { max_steps: 2_000 })) {
     expect line.upstream is not (:edge | :obstacle) and line.downstream is not (:edge | :obstacle)
   }
+}
+
+test "a curve runs along the side of an obstacle, whichever side that is" {
+  // The saddles at (-1, 0) and (1, 0) are joined along y = 0, which is one side of a block.
+  side = each(1.0, -1.0)
+  axis = evenly(-2.0, 2.0, 21)
+  block =
+    List.filled_by(400, at => at % 20 is 8..=11 and at / 20 == if side > 0.0 { 10 } else { 9 })
+  skeleton = analyze(sampled(axis, axis, p => vec2(1.0 - p.x * p.x, p.x * p.y), :cells(block)), 1.0)
+  expect skeleton.connections.map(link => (link.from, link.to)) == [(0, 1)]
 }
