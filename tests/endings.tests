@@ -3,7 +3,7 @@
 
 import flowskeleton { Ending, Field, Line, Options, Vec, analyze }
 import math { pi }
-import ./flows { Noise, current, distance, noise }
+import ./flows { Noise, current, distance, lanes, noise }
 import ./measures { all_lines, cells_of, distance_to_line, distance_to_segment, drifted, touches }
 
 const max_steps = 2_000
@@ -39,6 +39,21 @@ fn End.beyond(self, field: Field, length: F64) -> Line {
   }
 
   Line { points, upstream: @ending, downstream: @ending }
+}
+
+// The flow at the end leads into no open cell, unless that's between two masked ones that meet
+// there.
+fn End.is_blocked(self, field: Field) -> Bool {
+  tip = @tip()
+  flow = (field.velocity_at(tip) else panic("the end is in an open cell")) * @sign
+  open = cells_of(field).filter(cell => field.is_open(cell) and touches(field, cell, tip))
+  if open is [a, b] and a.column != b.column and a.row != b.row { return true }
+  open.all(cell => {
+    (flow.x < 0.0 and tip.x == field.xs[cell.column])
+      or (flow.x > 0.0 and tip.x == field.xs[cell.column + 1])
+      or (flow.y < 0.0 and tip.y == field.ys[cell.row])
+      or (flow.y > 0.0 and tip.y == field.ys[cell.row + 1])
+  })
 }
 
 // A segment of a line, with the length of the line from there to its end.
@@ -105,6 +120,7 @@ fn expect_true_endings(field: Field, spacing: F64) -> List<Ending> {
     is_streamline = at >= skeleton.separatrices.size
     for end in ends_of(line) {
       tip = end.tip()
+      if end.ending is :edge | :obstacle { expect end.is_blocked(field) }
       match end.ending {
         :stop(index) => {
           last_stretch = distance(end.points[end.points.size - 2], tip)
@@ -139,6 +155,10 @@ test "the reason that each line gives for ending is true" (seed: u32) {
 
 test "the reasons are true in currents, where many lines go around" (seed: u32) {
   _ = expect_true_endings(current(seed), 1.0)
+}
+
+test "the reasons are true where lines run along the grid's own lines" (seed: u32) {
+  _ = expect_true_endings(lanes(seed), 0.4)
 }
 
 test "a hairpin bend doesn't crowd its own line" {

@@ -58,6 +58,15 @@ pub fn basin(seed: u32, origin: Vec) -> Field {
   Field.new(xs, List.filled_by(5, at => origin.y + F64(at)), arrows, :cells(mask))
 }
 
+// Random arrows on 4 by 4 cells of size 1, some of them masked. No water crosses x = 0 or y = 0, so
+// the saddles on those lines have curves that run exactly along them.
+pub fn lanes(seed: u32) -> Field {
+  var rng = random.new(seed)
+  axis = evenly(-2.0, 2.0, 5)
+  mask = List.filled_by(16, _ => rng.chance(0.2))
+  sampled(axis, axis, p => vec2(p.x * rng.normal(), p.y * rng.normal()), :cells(mask))
+}
+
 // A few waves, on cells of size 1. They hardly spread, so many curves narrowly miss a saddle.
 pub fn current(seed: u32) -> Field {
   var rng = random.new(seed)
