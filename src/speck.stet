@@ -102,13 +102,29 @@ fn Speck.flow_across(self, field: Field, rates: Patch) -> Vec {
   vec2(rates.at(vec2(x, @place.y)).x, rates.at(vec2(@place.x, y)).y)
 }
 
+// A speck that runs exactly along a border belongs to the cells on both sides of it. This returns
+// the cell that's ahead on the other side.
+fn Speck.cell_alongside(self, field: Field, heading: Vec) -> Cell {
+  require field.has_cell(@cell)
+
+  outward = @point - field.point_in(@cell, vec2(0.5, 0.5))
+  @cell_ahead(
+    field,
+    vec2(
+      if heading.x == 0.0 { outward.x } else { heading.x },
+      if heading.y == 0.0 { outward.y } else { heading.y },
+    ),
+  )
+}
+
 // Passes a speck on to the cell that's ahead of it. Its point doesn't change.
 fn Speck.cross_border(self, field: Field, heading: Vec) -> Step {
   proved require @is_afloat(field)
   claim is_fair(field, self, result)
 
-  cell = @cell_ahead(field, heading)
+  var cell = @cell_ahead(field, heading)
   if not field.has_cell(cell) { return :at_edge }
+  if not field.is_open(cell) { cell = @cell_alongside(field, heading) }
   if not field.is_open(cell) { return :at_obstacle }
 
   // Two masked cells that meet at a corner leave no gap between them.
