@@ -106,9 +106,11 @@ fn End.has_looped(self, field: Field, widest: F64) -> Bool {
 fn End.has_closed(self, field: Field, spacing: F64) -> Bool {
   [1, 2, 3].any(joined => {
     drift = End { ..self, points: @points[..max(@points.size - joined, 1)] }
-    drift.earlier_laps().last() is some(lap)
-      and distance(lap.from, @tip()) < 1e-6
-      and drift.finishes(lap, drift.beyond(field, spacing / 3.0), 0.05 * spacing)
+    lap = drift.earlier_laps().last() else return false
+
+    // Around a tiny ring, the speck's strides have to be tiny too.
+    ahead = drift.beyond(field, min(spacing / 3.0, lap.length / 2.0))
+    distance(lap.from, @tip()) < 1e-6 and drift.finishes(lap, ahead, 0.05 * spacing)
   })
 }
 
@@ -167,6 +169,10 @@ test "a hairpin bend doesn't crowd its own line" {
 
 test "a ring that's barely a cell across is closed" {
   expect expect_true_endings(current(2208), 1.0).has(:closed)
+}
+
+test "a ring that's far smaller than a spacing is closed" {
+  expect expect_true_endings(lanes(1376284834), 0.4).has(:closed)
 }
 
 test "those checks are tried on every kind of ending" {
