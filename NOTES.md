@@ -32,7 +32,7 @@ None.
 - A line has stalled only where the flow is under 1e-10 of its cell's fastest. One that's caught in a sliver of a cell, where currents meet from both sides, is given up after max_steps. A grid that's nothing but such a sliver may be left bare.
 - A line never ends downstream at a source or an outward swirl, nor upstream at a sink or an inward one. Its last stretch to a stop is straight.
 - A stop's reach goes at most halfway to the next stop. A streamline has to come a hundred times closer than a dividing curve does.
-- A line has closed or settled into a loop when a lap misses its start by under 0.2% of its length. It also has to be within the reach for a dividing curve, or 5% of a spacing for a streamline.
+- A line has closed or settled into a loop when a lap misses its start by under 0.2% of its length. It also has to be within the reach for a dividing curve, or 5% of a spacing for a streamline. A dividing curve's lap and miss are both measured in cells.
 - No line passes between two masked cells that meet at a corner.
 - A streamline may turn back close beside itself. It only crowds itself after three quarters of a turn.
 - The dividing curves don't depend on the spacing, and may run close together.

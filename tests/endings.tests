@@ -3,6 +3,7 @@
 
 import flowskeleton { Ending, Field, Line, Options, Vec, analyze }
 import math { pi }
+import vectors { vec2 }
 import ./flows { Noise, current, distance, lanes, noise }
 import ./measures { all_lines, cells_of, distance_to_line, distance_to_segment, drifted, touches }
 
@@ -102,6 +103,23 @@ fn End.has_looped(self, field: Field, widest: F64) -> Bool {
   @earlier_laps().any(lap => distance(lap.from, @tip()) < 2.0 and @finishes(lap, ahead, widest))
 }
 
+// The same for a dividing curve, whose lap is measured in units of the cell where it starts.
+fn End.has_looped_in_cells(self, field: Field) -> Bool {
+  ahead = @beyond(field, 2.0)
+  cells_of(field).any(cell => {
+    low = vec2(field.xs[cell.column], field.ys[cell.row])
+    high = vec2(field.xs[cell.column + 1], field.ys[cell.row + 1])
+    if distance(@tip().max(low).min(high), @tip()) >= 2.0 { return false }
+
+    size = high - low
+    end = End { ..self, points: @points.map(point => point / size) }
+    onward = Line { ..ahead, points: ahead.points.map(point => point / size) }
+    end.earlier_laps().any(lap => {
+      lap.from.max(low / size).min(high / size) == lap.from and end.finishes(lap, onward, reach)
+    })
+  })
+}
+
 // It was about to finish the lap from its first point, before up to three segments joined it there.
 fn End.has_closed(self, field: Field, spacing: F64) -> Bool {
   [1, 2, 3].any(joined => {
@@ -140,10 +158,8 @@ fn expect_true_endings(field: Field, spacing: F64) -> List<Ending> {
           expect is_streamline and line.upstream == line.downstream and tip == end.points[0]
           expect end.sign < 0.0 or end.has_closed(field, spacing)
         }
-        :cycle => expect end.has_looped(
-          field,
-          if is_streamline { 0.05 * spacing } else { widest_cell * reach },
-        )
+        :cycle if is_streamline => expect end.has_looped(field, 0.05 * spacing)
+        :cycle => expect end.has_looped_in_cells(field)
       }
     }
   }
@@ -173,6 +189,10 @@ test "a ring that's barely a cell across is closed" {
 
 test "a ring that's far smaller than a spacing is closed" {
   expect expect_true_endings(lanes(1376284834), 0.4).has(:closed)
+}
+
+test "a dividing curve settles into a loop in cells that are far from square" {
+  expect expect_true_endings(noise(7216, :smooth, 0.15), 0.4).has(:cycle)
 }
 
 test "those checks are tried on every kind of ending" {
