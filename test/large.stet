@@ -39,7 +39,26 @@ fn check_four_curves(skeleton: Skeleton) {
   }
 }
 
+fn time_for(field: Field, spacing: F64) -> Duration {
+  started = Clock.monotonic()
+  _ = flowskeleton.analyze(field, spacing)
+  Clock.monotonic() - started
+}
+
+// A wide spacing asks for fewer lines, and so shouldn't take longer than a fine one.
+fn check_wide_spacings() {
+  // Sources, sinks and saddles, three cells apart, with tens of thousands of short curves between
+  // them.
+  axis = evenly(0.5, 450.0, 430)
+  field = Field.new(axis, axis, axis.flat_map(y => axis.map(x => vec2(x.sin(), y.sin()))))
+  (fine, wide) = (time_for(field, 5.0), time_for(field, 1_000.0))
+  Log.line("{fine} at a fine spacing, {wide} at a wide one")
+  check(wide < fine * 4, "a wide spacing to be quick")
+}
+
 fn main() {
+  check_wide_spacings()
+
   // 40 by 40 square eddies, with every stop on a sample.
   eddies = run("eddies", 2_001, 0.002, point => {
     p = point * (40.0 * pi)
