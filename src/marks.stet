@@ -1,6 +1,7 @@
 // Remembers where lines have been drawn, as marks along them, so that new lines can keep their
 // distance. Every position and length here is in spacings, from the grid's first corner.
 
+import vectors { vec2 }
 import ./gate { Gate }
 import ./patch { Vec }
 
@@ -14,12 +15,49 @@ const shortest_move = 1e-9
 // is the angle from the line's heading at its start, counting whole turns.
 pub data Mark { gate: Gate, line: Int, along: F64, turned: F64 }
 
-// The marks are in the order they were made. A tile is one spacing square, and lists those in it.
-pub type Marks { pub readonly all: List<Mark>, tiles: List<List<Int>>, columns: Int, rows: Int }
-  where columns >= 1 and rows >= 1 and tiles.size == columns * rows
-  claim every tile in @tiles {
-    every index in tile { 0 <= index < @all.size }
-  }
+// Separatrices may run as close together as they like, so there's no limit to the marks in a square
+// spacing. A tile that has this many passes any more to its quarters, and a search skips those that
+// are too far off.
+const full_tile = 32
+
+// Marks at the very same point can't be parted, so a tile that's this many halvings down keeps all.
+const most_halvings = 24
+
+// A tile lists marks that are in its square. Its four quarters are in a row from that position.
+type Tile { marks: List<Int> = [], quarters: Int? = none }
+
+spec fn Tile.points_below(self, mark_count: Int, tile_count: Int) -> Bool {
+  (every index in @marks { 0 <= index < mark_count })
+    and (@quarters is not some(first) or 0 <= first <= tile_count - 4)
+}
+
+// The marks are in the order they were made. The tiles begin with one for each square spacing.
+pub type Marks { pub readonly all: List<Mark>, tiles: List<Tile>, columns: Int, rows: Int }
+  where columns >= 1 and rows >= 1 and tiles.size >= columns * rows
+  claim every tile in @tiles { tile.points_below(@all.size, @tiles.size) }
+
+type Circle { center: Vec, radius: F64 }
+
+fn Circle.has(self, at: Vec) -> Bool { (at - @center).length_squared() < @radius * @radius }
+
+type Square { low: Vec, side: F64 }
+
+fn Square.of_tile(column: Int, row: Int) -> Square {
+  Square { low: vec2(F64(column), F64(row)), side: 1.0 }
+}
+
+// The quarters are numbered from 0 to 3, row by row.
+fn Square.quarter(self, number: Int) -> Square {
+  side = @side / 2.0
+  Square { low: @low + vec2(F64(number % 2), F64(number / 2)) * side, side }
+}
+
+fn Square.quarter_at(self, at: Vec) -> Int {
+  middle = @low + vec2(@side, @side) / 2.0
+  Int(at.x >= middle.x) + 2 * Int(at.y >= middle.y)
+}
+
+fn Square.nearest_to(self, at: Vec) -> Vec { at.max(@low).min(@low + vec2(@side, @side)) }
 
 // No max_area lets a grid cover more square spacings than this, or be more spacings across.
 pub const most_spacings = 1e17
@@ -37,30 +75,91 @@ pub fn Marks.new(extent: Vec) -> Marks {
 
   columns = Int(extent.x) + 1
   rows = Int(extent.y) + 1
-  Marks { all: [], tiles: List.filled(columns * rows, []), columns, rows }
+  Marks { all: [], tiles: List.filled(columns * rows, Tile {}), columns, rows }
 }
 
 // A search may reach past the grid, where the nearest tile stands in.
 fn Marks.column_of(self, x: F64) -> Int { x.to_int_clamped(0, @columns - 1) }
 fn Marks.row_of(self, y: F64) -> Int { y.to_int_clamped(0, @rows - 1) }
 
-pub fn Marks.tile_count(self) -> Size { @tiles.size }
+pub fn Marks.square_count(self) -> Size { @columns * @rows }
 
 fn Marks.add(edit self, mark: Mark) {
   at = mark.gate.at
-  @tiles[@row_of(at.y) * @columns + @column_of(at.x)].push(@all.size)
+  (column, row) = (@column_of(at.x), @row_of(at.y))
+  var tile = row * @columns + column, square = Square.of_tile(column, row)
+  for _ in 0..most_halvings {
+    if @tiles[tile].marks.size < full_tile { break }
+    number = square.quarter_at(at)
+    tile = @quarters_of(tile) + number
+    square = square.quarter(number)
+  }
+
+  @tiles[tile].marks.push(@all.size)
   @all.push(mark)
+}
+
+// Returns the position of a tile's first quarter, and makes the four if they aren't there yet.
+fn Marks.quarters_of(edit self, tile: Int) -> Int {
+  require 0 <= tile < @tiles.size
+
+  if @tiles[tile].quarters is some(first) { return first }
+  added = @tiles.size
+  @tiles.grow_by(4, Tile {})
+  @tiles[tile].quarters = added
+  added
 }
 
 // Says whether any mark within the radius passes the test.
 pub fn Marks.any_within(self, center: Vec, radius: F64, test: fn(Mark) -> Bool) -> Bool {
+  circle = Circle { center, radius }
+  var waiting = List<(Int, Square)>()
   for row in @row_of(center.y - radius)..=@row_of(center.y + radius) {
+    invariant @has_tiles(waiting)
+
     for column in @column_of(center.x - radius)..=@column_of(center.x + radius) {
-      for index in @tiles[row * @columns + column] {
-        mark = @all[index]
-        if (mark.gate.at - center).length_squared() < radius * radius and test(mark) { return true }
-      }
+      invariant @has_tiles(waiting)
+
+      tile = row * @columns + column
+      if @look_in(tile, Square.of_tile(column, row), circle, test, edit waiting) { return true }
     }
+  }
+
+  // No tile waits twice, so this gets to them all.
+  for _ in 0..@tiles.size {
+    invariant @has_tiles(waiting)
+
+    (tile, square) = waiting.pop() else break
+    if @look_in(tile, square, circle, test, edit waiting) { return true }
+  }
+
+  false
+}
+
+spec fn Marks.has_tiles(self, waiting: [(Int, Square)]) -> Bool {
+  every item in waiting { 0 <= item.0 < @tiles.size }
+}
+
+// Searches a tile's own marks, and leaves its quarters waiting.
+fn Marks.look_in(
+  self,
+  tile: Int,
+  square: Square,
+  circle: Circle,
+  test: fn(Mark) -> Bool,
+  edit waiting: List<(Int, Square)>,
+) -> Bool {
+  require 0 <= tile < @tiles.size
+  claim if @has_tiles(old waiting) { @has_tiles(waiting) }
+
+  if not circle.has(square.nearest_to(circle.center)) { return false }
+  for index in @tiles[tile].marks {
+    mark = @all[index]
+    if circle.has(mark.gate.at) and test(mark) { return true }
+  }
+
+  if @tiles[tile].quarters is some(first) {
+    for number in 0..4 { waiting.push((first + number, square.quarter(number))) }
   }
 
   false

@@ -16,7 +16,10 @@ test "a search finds the same marks as a look at every one" (path: List<(u8, u8)
   var marks = Marks(vec2(5.1, 2.55)), pen = Pen(0, vec2(0.0, 0.0), 1.0)
   for (i, j) in path { pen.draw_to(edit marks, vec2(F64(i) / 50.0, F64(j) / 100.0)) }
 
-  center = vec2(F64(x) / 40.0 - 0.5, F64(y) / 70.0 - 0.5)
+  expect_search_finds_all(marks, vec2(F64(x) / 40.0 - 0.5, F64(y) / 70.0 - 0.5))
+}
+
+fn expect_search_finds_all(marks: Marks, center: Vec) {
   radius = each(0.5, 0.99)
   var found = 0
   _ = marks.any_within(center, radius, _ => {
@@ -26,4 +29,16 @@ test "a search finds the same marks as a look at every one" (path: List<(u8, u8)
 
   expect found
     == marks.all.count(mark => (mark.gate.at - center).length_squared() < radius * radius)
+}
+
+test "a search finds every mark in a crowd, even where thousands are at one point" {
+  var marks = Marks(vec2(2.0, 2.0))
+  for at in 0..3_000 {
+    for from in [vec2(1.25, 0.5), vec2(F64(at % 61) / 32.0, F64(at % 59) / 32.0)] {
+      var pen = Pen(at, from, 1.0)
+      pen.draw_to(edit marks, from + 0.01)
+    }
+  }
+
+  expect_search_finds_all(marks, vec2(each(0.0, 0.75, 0.7501, 2.4), each(-0.4, 0.5, 1.3)))
 }

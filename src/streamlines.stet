@@ -67,7 +67,7 @@ pub fn fill(
   extent = field.extent()
   scale = Scale(field, spacing)
   marks = Marks(extent / scale.spacing)
-  var layout = Layout { scale, max_steps, room: 4 * marks.tile_count(), marks }
+  var layout = Layout { scale, max_steps, room: 4 * marks.square_count(), marks }
   for line in separatrices {
     invariant layout.scale.suits(field) and layout.streamlines.is_empty()
 
