@@ -1,14 +1,15 @@
 # Notes
 
 ## Open questions about the spec
-None.
+1. Should a curve end at a sink, source, swirl or undetermined stop as soon as it's within reach? It does today, so a curve that would only have passed by is listed as a connection. In noise, that's about 1 in 400 of the ends at a sink, a source or a swirl with a drift, and 1 in 11 at an eddy. The alternative is to follow it on until it's plainly caught, which takes many more laps around a slow swirl, and leaves fewer connections to eddies.
+2. Should a grid be refused if one arrow is 1e10 times its neighbors, as a fill value of 9.97e36 is when the mask misses it? Today the neighbors are read as zero, so the twelve cells around are listed as calm and lines stall there, with no error. Refusing it would also refuse real flows that fade very fast.
 
 ## Rules that must always hold
 1. Each place where the flow stops is reported once, even on a cell's border or corner, and no other place is reported.
 2. No line enters a masked cell or leaves the grid.
 3. Every line says why it ended, at both ends, and the reason is true.
 4. A point that's too close to a borderline case is labeled undetermined, and never guessed.
-5. Lines go where a drifting speck would go, and a connection is a line that really joins its two points.
+5. Lines go where a drifting speck would go, and a connection is a line that joins its two points, to within the reach (see question 1).
 6. Streamlines are evenly spaced: they neither bunch up nor leave moving water bare.
 7. A bad grid or setting is refused with its reason, and a good one always gets an answer.
 8. Exactly two dividing curves leave each saddle and two arrive, or fewer beside a mask or the edge, and never more, at any reach.
@@ -33,6 +34,7 @@ None.
 - A line never ends downstream at a source or an outward swirl, nor upstream at a sink or an inward one. Its last stretch to a stop is straight.
 - A stop's reach goes at most halfway to the next stop. A streamline has to come a hundred times closer than a dividing curve does.
 - A line has closed or settled into a loop when a lap misses its start by under 0.2% of its length. It also has to be within the reach for a dividing curve, or 5% of a spacing for a streamline. A dividing curve's lap and miss are both measured in cells.
+- A line that runs exactly along the edge or the side of a masked cell goes on. It only ends there if the flow crosses it.
 - No line passes between two masked cells that meet at a corner.
 - A streamline may turn back close beside itself. It only crowds itself after three quarters of a turn.
 - The dividing curves don't depend on the spacing, and may run close together.

@@ -32,7 +32,7 @@ demo/main.stet draws a current around an island, and prints it as an SVG picture
 ## What goes in
 `Field.new(xs, ys, arrows, mask)` checks a grid, and fails with a `FieldError` that says what's wrong.
 - `xs` and `ys` have to rise, and needn't be even. The arrow at `(xs[i], ys[j])` is `arrows[j * xs.size + i]`. Arrows are in the coordinates' own units, so convert a wind on a grid of degrees to degrees first.
-- The mask is `:clear` (the default), `:cells(flags)` or `:samples(flags)`, row by row, where true means blocked. A blocked sample masks the cells around it. An arrow that only masked cells touch may be NaN.
+- The mask is `:clear` (the default), `:cells(flags)` or `:samples(flags)`, row by row, where true means blocked. A blocked sample masks the cells around it. An arrow that only masked cells touch may be NaN. Mask every fill value, or the water around it is read as calm.
 - Between samples the flow is blended bilinearly, and everything below is about that blend. `field.velocity_at(point)` returns it.
 
 `analyze(field, spacing, options)` fails with a `SettingError` if the spacing or an option is out of range.
@@ -66,6 +66,8 @@ A `Line` has its `points` in the order of the flow, and says why it ended `upstr
 | `cycle` | had settled into a loop |
 | `step_limit` | was given up after `max_steps` |
 
+A dividing curve ends at any stop but a saddle as soon as it comes within reach, even if it would only have passed by. That's most likely at an eddy or an undetermined stop. If such a connection matters to you, see whether it's still there at a smaller reach.
+
 ### When two saddles are joined
 - A saddle has four arms, two leaving and two arriving. Each arm belongs to one listed curve at most.
 - A curve joins two saddles, or a saddle to itself, only if both ends agree. The leaving arm, followed downstream, comes within reach of the second saddle, and the arm that it arrives along, followed upstream, comes within reach of the first, along that leaving arm. It's listed once.
@@ -74,12 +76,12 @@ A `Line` has its `points` in the order of the flow, and says why it ended `upstr
 This rule has a limit: samples can't always settle whether a near miss is a connection. Two arms that miss each other by less than the reach are joined even if the real flow doesn't join them, and a real connection is left out if sampling breaks it by more than that at either end. If a connection matters to you, see whether it's still there at a smaller reach.
 
 ### Speed
-A smooth grid of 2,000 by 2,000 with 500 lines across it takes about three seconds.
+A smooth grid of 2,000 by 2,000 with 500 lines across it takes about three seconds. Each saddle adds to that: pure noise on a grid of 500 by 500 takes about five, however wide the spacing.
 
 ## What's proved
 These hold for every grid and every setting. The claims are on `analyze` and `Field.new`.
 
-**Every call gets an answer.** Nothing panics and every loop ends, unless memory runs out. A grid or a setting is refused just when it's bad, and the reason given is true. The proof doesn't say how long a call takes. It bounds the streamlines by allowing four for each square spacing, and that no more could fit is only argued in a comment.
+**Every call gets an answer.** Nothing panics and every loop ends, unless memory runs out. A grid or a setting is refused just when it's bad, and the reason given is true. The proof doesn't say how long a call takes. It bounds the streamlines by allowing four for each square spacing, and that no more could fit is only argued in a comment. Even so, a program that says `must not panic` can't call `analyze` yet, since the prover doesn't carry this proof over to it. One that says `must only panic explicitly` can.
 
 **The field** has the caller's coordinates and mask, and the arrows that open cells need, except that a component that's under 1e-10 of a neighbor's may be read as zero.
 
@@ -90,12 +92,12 @@ These hold for every grid and every setting. The claims are on `analyze` and `Fi
 
 **Lines**
 - No line enters a masked cell or leaves the grid. Each segment lies within one cell that the caller's mask leaves open, though it may touch that cell's border.
-- A line that says it ended at a stop, the edge or an obstacle ends exactly there, and a closed one ends at its first point. One that was given up has more than `max_steps` points.
+- A line that says it ended at a stop, the edge or an obstacle ends exactly there, and a closed one ends at its first point. One that was given up has more than `max_steps` points. That the flow really crosses the edge or goes into the obstacle there is only tested.
 - No line ends downstream at a source or an outward swirl, nor upstream at a sink or an inward one.
 
 **Dividing curves and connections**
 - Each curve sets out along an arm of a saddle, and no arm belongs to two curves. So at most two leave a saddle and at most two arrive, at any reach and beside any mask.
-- Each connection's curve runs from its first stop to its second, and each curve between two stops has a connection.
+- Each connection's curve runs from its first stop to its second, and each curve between two stops has a connection. The last stretch is drawn straight, and nothing proves that a speck would go all the way.
 - Both ends agree on each connection between saddles: a speck that sets out along either arm comes within reach of the other saddle, along the other arm. That's with the package's own steps, arm directions and test of which arm a speck is on, which are only tested. That the drawn curve comes in along the agreed arm of its second saddle, and not the other, is only tested too.
 
 No proof says that any line is drawn at all. The tests do.
@@ -108,5 +110,6 @@ No proof says that any line is drawn at all. The tests do.
 - That the kinds match the textbook's test, by trace and determinant.
 - That lines follow the flow (against Runge-Kutta), and that each saddle gets all of its curves.
 - That the arms are the real flow's, that the ends of a connection agree in that flow too, and that no clear connection is missing, against a Runge-Kutta model of the arms.
+- That a line ends at the edge or an obstacle only where the flow leads into no open cell, and that none passes between two masked cells that meet at a corner.
 - That a line which says `crowded`, `cycle` or `closed` was about to come within half a spacing of a line, or to finish a lap. A Runge-Kutta speck drifts on from its end to see. Also that the water is still where a line says `stalled`, and that a last stretch to a stop is within reach.
 - The spacing: a streamline keeps 0.43 of a spacing from the lines that were there first, or a third where it's joined to its own start. Moving water is within one and a half spacings of some line.
