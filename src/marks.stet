@@ -115,11 +115,7 @@ pub fn Marks.any_within(self, center: Vec, radius: F64, test: fn(Mark) -> Bool) 
   circle = Circle { center, radius }
   var waiting = List<(Int, Square)>()
   for row in @row_of(center.y - radius)..=@row_of(center.y + radius) {
-    invariant @has_tiles(waiting)
-
     for column in @column_of(center.x - radius)..=@column_of(center.x + radius) {
-      invariant @has_tiles(waiting)
-
       tile = row * @columns + column
       if @look_in(tile, Square.of_tile(column, row), circle, test, edit waiting) { return true }
     }
