@@ -24,6 +24,7 @@ pub type FieldError =
   | wrong_arrow_count(Int)
   | wrong_mask_size(Int)
   | arrow_not_finite(Int)
+  | fill_value(Int)
 
 FieldError is Shown {
   fn text(self) -> Text {
@@ -34,6 +35,7 @@ FieldError is Shown {
       :wrong_arrow_count(needed) => "the grid needs {needed} arrows, one for each sample"
       :wrong_mask_size(needed) => "the mask needs {needed} items"
       :arrow_not_finite(at) => "arrow {at} isn't finite, and is a corner of an unmasked cell"
+      :fill_value(at) => "arrow {at} looks like a fill value, and should be masked"
     }
   }
 }
@@ -122,6 +124,20 @@ spec fn is_beside(width: Int, a: Int, b: Int) -> Bool {
   width > 0 and -1 <= a % width - b % width <= 1 and -1 <= a / width - b / width <= 1
 }
 
+// A huge arrow has one beside it that moves, but would pass for its rounding error. Open cells need
+// them both.
+spec fn is_fill_value(arrows: [Vec], mask: Mask, width: Int, height: Int, at: Int) -> Bool {
+  0 <= at < arrows.size and is_needed(mask, width, height, at) and any near, other in arrows {
+    is_beside(width, at, near) and is_needed(mask, width, height, near) and dwarfs(arrows[at], other)
+  }
+}
+
+spec fn dwarfs(large: Vec, small: Vec) -> Bool {
+  size_of(large) >= 1e9 and 0.0 < size_of(small) <= 1e-10 * size_of(large)
+}
+
+spec fn size_of(arrow: Vec) -> F64 { max(arrow.x.abs(), arrow.y.abs()) }
+
 spec fn FieldError.is_true_of(self, xs: [F64], ys: [F64], arrows: [Vec], mask: Mask) -> Bool {
   match self {
     :too_few_samples(axis) => (if axis is :x { xs.size } else { ys.size }) < 2
@@ -132,6 +148,7 @@ spec fn FieldError.is_true_of(self, xs: [F64], ys: [F64], arrows: [Vec], mask: M
       not has_right_size(mask, xs.size, ys.size) and fits(mask, xs.size, ys.size, needed)
     :arrow_not_finite(at) =>
       0 <= at < arrows.size and not arrows[at].is_finite() and is_needed(mask, xs.size, ys.size, at)
+    :fill_value(at) => is_fill_value(arrows, mask, xs.size, ys.size, at)
   }
 }
 
@@ -163,6 +180,13 @@ pub fn Field.new(xs: [F64], ys: [F64], arrows: [Vec], mask: Mask = :clear) -> Fi
   claim if fails FieldError(reason) { reason.is_true_of(xs, ys, arrows, mask) }
   claim if succeeds {
     every reason: FieldError { not reason.is_true_of(xs, ys, arrows, mask) }
+  }
+
+  // A fill value is only the reason if there's no other kind, and it's the first in the list.
+  claim if fails FieldError(:fill_value(at)) {
+    every reason: FieldError {
+      if reason.is_true_of(xs, ys, arrows, mask) { reason is :fill_value(other) and at <= other }
+    }
   }
 
   check_axis(:x, xs)

@@ -1,8 +1,10 @@
 // A fill value that the mask misses is refused, and a real flow isn't.
 
-import flowskeleton { Field, Mask, Vec, analyze, evenly }
+import flowskeleton { Cell, Field, Mask, Vec, analyze, evenly }
+import random
 import vectors { vec2 }
 import ./flows { square }
+import ./measures { cells_of }
 
 // A steady wind on 5 by 5 samples, with another arrow in the middle.
 fn wind(steady: Vec, middle: Vec, mask: Mask = :clear) -> Field {
@@ -45,4 +47,47 @@ test "a vortex that fades fast is accepted" {
   skeleton = analyze(square(20.0, 40, p => vec2(-p.y, p.x) * (-p.length_squared()).exp()), 0.5)
   expect skeleton.stops.map(stop => stop.kind) == [:swirl(:counterclockwise, :undetermined)]
   expect skeleton.calm_cells.size == 1_224
+}
+
+test "an arrow that isn't finite is the reason, even after a fill value" {
+  axis = evenly(0.0, 4.0, 5)
+  var arrows = List.filled(25, vec2(1.0, 0.2))
+  arrows[0].x = 9.97e36
+  arrows[24].y = F64.nan()
+  expect Field.new(axis, axis, arrows) fails :arrow_not_finite(24)
+}
+
+test "a neighbor counts if it's above zero, and at most 1e-10 of the large arrow" {
+  large = vec2(0.0, -1e10)
+  expect wind(vec2(-1.0, each(0.0, 1.0)), large) fails :fill_value(12)
+  expect wind(vec2(0.0, 1e-320), large) fails :fill_value(12)
+  expect wind(vec2(1.000001, 1e-30), large) succeeds
+  expect wind(vec2(0.0, 0.0), large) succeeds
+}
+
+// This looks at the harm, and not at the rule: a wind that blows everywhere must never seem still.
+test "fill values that are scattered in a wind are refused or masked, and never read as calm" (
+  seed: u32,
+) {
+  var rng = random.new(seed)
+  fill = each(9.97e36, 1e20, 1e30, 3.4e38, F64.max_value())
+  fills = [vec2(fill, fill), vec2(-fill, -fill), vec2(1.0, fill), vec2(-fill, 0.0)]
+  missing = List.filled_by(20, _ => rng.chance(0.15))
+  arrows = missing.map(is_missing => {
+    if is_missing { fills[rng.below(4)] } else { vec2(1.0 + rng.float(), rng.normal()) }
+  })
+
+  masked = missing.map(is_missing => is_missing and rng.chance(0.7))
+  (xs, ys) = (evenly(0.0, 4.0, 5), evenly(0.0, 3.0, 4))
+  field = Field.new(xs, ys, arrows, :samples(masked)) catch reason {
+    expect reason is :fill_value(at) and missing[at] and not masked[at]
+    return
+  }
+
+  for Cell { column, row } in cells_of(field).filter(cell => field.is_open(cell)) {
+    for (i, j) in [(column, row), (column + 1, row), (column, row + 1), (column + 1, row + 1)] {
+      if missing[j * 5 + i] { continue }
+      expect field.velocity_at(vec2(xs[i], ys[j])) == arrows[j * 5 + i]
+    }
+  }
 }
