@@ -2,7 +2,6 @@
 
 ## Open questions about the spec
 1. Should a curve end at a sink, source, swirl or undetermined stop as soon as it's within reach? It does today, so a curve that would only have passed by is listed as a connection. In noise, that's about 1 in 400 of the ends at a sink, a source or a swirl with a drift, and 1 in 11 at an eddy. The alternative is to follow it on until it's plainly caught, which takes many more laps around a slow swirl, and leaves fewer connections to eddies.
-2. Should a grid be refused if one arrow is 1e10 times its neighbors, as a fill value of 9.97e36 is when the mask misses it? Today the neighbors are read as zero, so the twelve cells around are listed as calm and lines stall there, with no error. Refusing it would also refuse real flows that fade very fast.
 
 ## Rules that must always hold
 1. Each place where the flow stops is reported once, even on a cell's border or corner, and no other place is reported.
@@ -11,7 +10,7 @@
 4. A point that's too close to a borderline case is labeled undetermined, and never guessed.
 5. Lines go where a drifting speck would go, and a connection is a line that joins its two points, to within the reach (see question 1).
 6. Streamlines are evenly spaced: they neither bunch up nor leave moving water bare.
-7. A bad grid or setting is refused with its reason, and a good one always gets an answer.
+7. A grid or setting is refused just when it's bad, and the reason given is true. A good one always gets an answer. A grid with a fill value that the mask misses is bad, by the rule in README.md.
 8. Exactly two dividing curves leave each saddle and two arrive, or fewer beside a mask or the edge, and never more, at any reach.
 9. A connection between saddles is one that both of its ends agree on.
 

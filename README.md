@@ -32,7 +32,9 @@ demo/main.stet draws a current around an island, and prints it as an SVG picture
 ## What goes in
 `Field.new(xs, ys, arrows, mask)` checks a grid, and fails with a `FieldError` that says what's wrong.
 - `xs` and `ys` have to rise, and needn't be even. The arrow at `(xs[i], ys[j])` is `arrows[j * xs.size + i]`. Arrows are in the coordinates' own units, so convert a wind on a grid of degrees to degrees first.
-- The mask is `:clear` (the default), `:cells(flags)` or `:samples(flags)`, row by row, where true means blocked. A blocked sample masks the cells around it. An arrow that only masked cells touch may be NaN. Mask every fill value, or the water around it is read as calm.
+- The mask is `:clear` (the default), `:cells(flags)` or `:samples(flags)`, row by row, where true means blocked. A blocked sample masks the cells around it. An arrow that only masked cells touch may be NaN.
+- Mask every fill value. One that's missed is refused as `fill_value(i)` if its size is 1e9 or more, and an arrow beside it, diagonals included, has a size that's above zero and at most 1e-10 of that. A size is that of an arrow's larger component, and only the arrows that open cells need are looked at. `i` is the first such arrow in the list, and any other reason comes before this one.
+- That rule has a limit, since samples can't always settle what's a fill value. A small one such as -9999, or one with only zeros beside it, isn't noticed. A real flow that's refused can be scaled down.
 - Between samples the flow is blended bilinearly, and everything below is about that blend. `field.velocity_at(point)` returns it.
 
 `analyze(field, spacing, options)` fails with a `SettingError` if the spacing or an option is out of range.

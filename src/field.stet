@@ -3,6 +3,9 @@
 import vectors { vec2 }
 import ./patch { Patch, Vec, rounding }
 
+// No smaller arrow is taken for a fill value, so a real flow may fade at any rate.
+const least_fill_value = 1e9
+
 // The rectangle from xs[column] to xs[column + 1], and from ys[row] to ys[row + 1].
 pub data Cell { column: Int, row: Int }
 
@@ -128,7 +131,9 @@ spec fn is_beside(width: Int, a: Int, b: Int) -> Bool {
 // them both.
 spec fn is_fill_value(arrows: [Vec], mask: Mask, width: Int, height: Int, at: Int) -> Bool {
   0 <= at < arrows.size and is_needed(mask, width, height, at) and any near, other in arrows {
-    is_beside(width, at, near) and is_needed(mask, width, height, near) and dwarfs(arrows[at], other)
+    is_beside(width, at, near)
+      and is_needed(mask, width, height, near)
+      and dwarfs(arrows[at], other)
   }
 }
 
@@ -208,6 +213,8 @@ pub fn Field.new(xs: [F64], ys: [F64], arrows: [Vec], mask: Mask = :clear) -> Fi
     }
   }
 
+  if first_fill_value(used, xs.size, ys.size) is some(at) { fail :fill_value(at) }
+
   Field { xs, ys, arrows: without_rounding_error(used, xs.size, ys.size), masked }
 }
 
@@ -276,6 +283,12 @@ fn used_arrows(arrows: [Vec], masked: [Bool], width: Size, height: Size) -> List
   claim if succeeds { result.size == arrows.size }
   claim if succeeds { is_partial_copy(arrows, result) }
   claim if succeeds {
+    every at, arrow in result {
+      identical(arrow, vec2(0.0, 0.0)) or is_open_corner(masked, width, height, at)
+    }
+  }
+
+  claim if succeeds {
     every row in 0..height - 1 {
       every column in 0..width - 1 {
         masked[row * (width - 1) + column]
@@ -288,11 +301,7 @@ fn used_arrows(arrows: [Vec], masked: [Bool], width: Size, height: Size) -> List
     reason is :arrow_not_finite(at)
       and 0 <= at < arrows.size
       and not arrows[at].is_finite()
-      and any row in 0..height - 1 {
-        any column in 0..width - 1 {
-          not masked[row * (width - 1) + column] and is_corner(width, column, row, at)
-        }
-      }
+      and is_open_corner(masked, width, height, at)
   }
 
   var used = List.filled(arrows.size, vec2(0.0, 0.0))
@@ -316,6 +325,14 @@ fn used_arrows(arrows: [Vec], masked: [Bool], width: Size, height: Size) -> List
   used
 }
 
+spec fn is_open_corner(masked: [Bool], width: Int, height: Int, at: Int) -> Bool {
+  any row in 0..height - 1 {
+    any column in 0..width - 1 {
+      masked.get(row * (width - 1) + column) == false and is_corner(width, column, row, at)
+    }
+  }
+}
+
 // Each arrow is finite, and is either the one that was given or zero.
 spec fn is_partial_copy(arrows: [Vec], used: [Vec]) -> Bool {
   used.size == arrows.size and every at, arrow in used {
@@ -329,6 +346,45 @@ spec fn has_corners(arrows: [Vec], used: [Vec], first: Int, width: Int) -> Bool 
     and identical(used.get(first + 1), arrows.get(first + 1))
     and identical(used.get(first + width), arrows.get(first + width))
     and identical(used.get(first + width + 1), arrows.get(first + width + 1))
+}
+
+// Returns the first huge arrow that would have a moving neighbor taken for rounding error, and so
+// for calm water.
+fn first_fill_value(used: [Vec], width: Size, height: Size) -> Int? {
+  require used.size == width * height
+  proved require every arrow in used { arrow.is_finite() }
+  claim if result is some(at) { 0 <= at < used.size and dwarfs_a_neighbor(used, width, at) }
+  claim every at in 0..(result else used.size) { not dwarfs_a_neighbor(used, width, at) }
+
+  for at, arrow in used {
+    size = arrow.max_abs_component()
+    prove size == size_of(arrow)
+    if size < least_fill_value { continue }
+    column = at % width
+    row = at / width
+    for j in max(row - 1, 0)..min(row + 2, height) {
+      invariant every near, other in used {
+        if is_beside(width, at, near) and near / width < j { not dwarfs(arrow, other) }
+      }
+
+      for i in max(column - 1, 0)..min(column + 2, width) {
+        invariant every near, other in used {
+          if is_beside(width, at, near) and near < j * width + i { not dwarfs(arrow, other) }
+        }
+
+        prove is_beside(width, at, j * width + i)
+        beside = used[j * width + i].max_abs_component()
+        prove beside == size_of(used[j * width + i])
+        if 0.0 < beside <= rounding * size { return at }
+      }
+    }
+  }
+
+  none
+}
+
+spec fn dwarfs_a_neighbor(used: [Vec], width: Int, at: Int) -> Bool {
+  any near, other in used { is_beside(width, at, near) and dwarfs(used[at], other) }
 }
 
 // Sets each component to zero if it's only rounding error beside its neighbors, as sin(pi) is.

@@ -65,6 +65,11 @@ test "a neighbor counts if it's above zero, and at most 1e-10 of the large arrow
   expect wind(vec2(0.0, 0.0), large) succeeds
 }
 
+test "a real flow can be refused, and is accepted once it's scaled down" {
+  expect square(1.0, 2, p => vec2(1e-200, (p.x - p.y) * 1e100)) fails :fill_value(1)
+  expect square(1.0, 2, p => vec2(1e-300, p.x - p.y)) succeeds
+}
+
 // This looks at the harm, and not at the rule: a wind that blows everywhere must never seem still.
 test "fill values that are scattered in a wind are refused or masked, and never read as calm" (
   seed: u32,

@@ -31,8 +31,12 @@ test "stops on the grid's own edges and corners are found" {
 }
 
 test "one cell can hold two stops, whatever the size of its arrows" {
-  scale = each(1.0, 1e300, 1e-300)
-  field = square(1.0, 2, p => vec2((p.x * p.y - 0.25) * scale, (p.x - p.y) / scale))
+  // In the last of these, a corner on y = x would be tiny, and make the others seem fill values.
+  (scale, top) = each((1.0, 1.0), (1e300, 1.0), (1e-300, 0.75))
+  field = sampled([-1.0, 1.0], [-top, top], p => {
+    vec2((p.x * p.y - 0.25) * scale, (p.x - p.y) / scale)
+  })
+
   stops = stops_of(field)
   expect stops.size == 2
   expect distance(stops[0], vec2(-0.5, -0.5)) < 1e-12 and distance(stops[1], vec2(0.5, 0.5)) < 1e-12
