@@ -1,10 +1,11 @@
 // Checks the dividing curves of random currents against a plain model, which finds each saddle's
 // arms from the flow around it and follows them by Runge-Kutta.
 
-import flowskeleton { Field, Kind, Options, Stop, Vec, analyze }
+import flowskeleton { Field, Options, Stop, Vec, analyze }
+import math { tau }
 import vectors { vec2 }
 import ./flows { current, distance }
-import ./measures { drifted }
+import ./measures { drifted, takes_in }
 
 // The sign is 1 for an arm that leaves, and -1 for one that arrives.
 data Arm { saddle: Int, direction: Vec, sign: F64 }
@@ -35,7 +36,7 @@ fn arm_along(arms: [Arm], saddle: Int, sign: F64, offset: Vec) -> Arm {
 }
 
 // Follows an arm until it comes within this distance of a saddle along an arm that's wanted, and
-// returns that arm. It ends sooner if it comes within `caught` of a stop that takes it in.
+// returns that arm. It ends sooner if another stop could have caught it, at a reach of `caught`.
 fn first_met(
   field: Field,
   stops: [Stop],
@@ -46,32 +47,27 @@ fn first_met(
   is_wanted: fn(Arm) -> Bool,
   caught: F64 = 0.0,
 ) -> Arm? {
-  var point = stops[arm.saddle].at + arm.direction * 1e-4
+  var point = stops[arm.saddle].at + arm.direction * 1e-4, turned = Map<Int, F64>()
   for _ in 0..steps {
     room = stops.map(stop => distance(stop.at, point)).min() else panic("there's a saddle")
     next = try drifted(field, point, arm.sign * (0.2 * room).clamp(1e-4, 0.05))
-    for saddle, stop in stops {
+    for at, stop in stops {
       if stop.kind is :saddle and distance(next, stop.at) <= within < distance(point, stop.at) {
-        met = arm_along(arms, saddle, -arm.sign, point - stop.at)
+        met = arm_along(arms, at, -arm.sign, point - stop.at)
         if is_wanted(met) { return met }
       }
 
-      if distance(next, stop.at) <= caught and takes_in(stop.kind, arm.sign) { return none }
+      if takes_in(stop.kind, arm.sign) and (turned.has(at) or distance(next, stop.at) <= caught) {
+        (before, after) = (point - stop.at, next - stop.at)
+        turned.get_or_insert(at, 0.0) += before.cross(after).atan2(before.dot(after))
+        if turned[at].abs() > 0.95 * tau or after.length() <= 0.02 * caught { return none }
+      }
     }
 
     point = next
   }
 
   none
-}
-
-fn takes_in(kind: Kind, sign: F64) -> Bool {
-  match kind {
-    :saddle => false
-    :sink | :swirl(_, :inward) => sign > 0.0
-    :source | :swirl(_, :outward) => sign < 0.0
-    :undetermined | :swirl(_, :undetermined) => true
-  }
 }
 
 // Returns the arm that each listed curve is on at its two ends, where those are at saddles.
@@ -139,7 +135,7 @@ test "two arms that each come first to the other are joined" (seed: u32) {
     is_clear = [(from, to), (to, from)].all(((arm, other)) => {
       near = 0.9 * min(reach, room_around(stops, other.saddle))
       [near, 1.1 * reach].all(within => {
-        first_met(field, stops, arms, arm, within, 400, _ => true, caught: within) == other
+        first_met(field, stops, arms, arm, within, 400, _ => true, caught: 1.1 * reach) == other
       })
     })
 

@@ -1,8 +1,10 @@
 // A dividing curve ends at a stop other than a saddle only if that stop catches it.
 
-import flowskeleton { Ending, Field, Options, Skeleton, analyze, evenly }
+import flowskeleton { Cell, Ending, Field, Options, Skeleton, Stop, Vec, analyze, evenly }
+import math { tau }
 import vectors { vec2 }
-import ./flows { distance, square }
+import ./flows { Noise, current, distance, noise, square }
+import ./measures { cells_of, distance_to_segment, drifted, takes_in, touches }
 
 // A square grid with cells of size 1, from its arrows times the sign.
 fn grid(side: Size, arrows: [(F64, F64)], sign: F64 = 1.0) -> Field {
@@ -71,4 +73,181 @@ test "a curve that's caught is drawn only until it first comes within reach" {
     expect points.size == size
     expect points.find_where(point => distance(point, well) <= 0.01) == points.size - 2
   }
+}
+
+// A stop's reach, and the size of the cells that it's measured in.
+data Reach { center: Vec, unit: Vec, radius: F64 }
+
+fn reach_of(field: Field, stops: [Stop], center: Vec, reach: F64) -> Reach {
+  home = cells_of(field).first_where(cell => field.is_open(cell) and touches(field, cell, center))
+    else panic("a stop is in an open cell")
+  unit = vec2(finest_around(field.xs, home.column), finest_around(field.ys, home.row))
+  halfway =
+    stops.filter(stop => stop.at != center).map(stop => ((stop.at - center) / unit).length() / 2.0)
+  Reach { center, unit, radius: min(reach, halfway.min() else reach) }
+}
+
+fn finest_around(axis: [F64], cell: Int) -> F64 {
+  near = axis[max(cell - 1, 0)..min(cell + 3, axis.size)]
+  List.filled_by(near.size - 1, at => near[at + 1] - near[at]).min() else panic("there's a cell")
+}
+
+// Returns how many reaches away a point is.
+fn Reach.to(self, point: Vec) -> F64 { ((point - @center) / @unit).length() / @radius }
+
+// Counts the sides of the ring that are due east of the point.
+fn is_inside(ring: [Vec], point: Vec) -> Bool {
+  crossed = List.filled_by(ring.size, at => {
+    (a, b) = (ring[at] - point, ring[(at + 1) % ring.size] - point)
+    (a.y > 0.0) != (b.y > 0.0) and a.x + (b.x - a.x) * a.y / (a.y - b.y) > 0.0
+  })
+
+  crossed.count(is_crossed => is_crossed) % 2 == 1
+}
+
+// Takes a shorter stride where a whole one would leave the water, or be turned back by the flow.
+// Returns none if the speck is at the water's side, or has stalled.
+fn stride_on(field: Field, point: Vec, longest: F64) -> Vec? {
+  var stride = longest
+  while stride.abs() > 1e-9 {
+    if drifted(field, point, stride) is some(next) and distance(point, next) > 0.99 * stride.abs() {
+      return next
+    }
+
+    stride /= 2.0
+  }
+
+  none
+}
+
+// Returns the corners where two masked cells meet, which no speck gets through.
+fn pinches_of(field: Field) -> List<Vec> {
+  cells_of(field).filter_map(cell => {
+    Cell { column, row } = cell
+    open = [(0, 0), (-1, 0), (-1, -1), (0, -1)].map(((i, j)) => field.is_open(Cell {
+      column: column + i,
+      row: row + j,
+    }))
+
+    is_pinch = open[0] == open[2] and open[1] == open[3] and open[0] != open[1]
+    if is_pinch { vec2(field.xs[column], field.ys[row]) } else { none }
+  })
+}
+
+// The rule, for a Runge-Kutta speck. If it's caught, this returns how many laps it first made
+// around other stops too. To allow for its own error, an `ease` above 1 makes each part easier to
+// meet, and one below 1 makes it harder.
+fn laps_until_caught(
+  field: Field,
+  stops: [Stop],
+  reach: Reach,
+  from: Vec,
+  sign: F64,
+  ease: F64,
+) -> Int? {
+  pinches = pinches_of(field)
+  var point = from, lap: List<Vec> = [from], turned = 0.0, wide_laps = 0
+  for _ in 0..100_000 {
+    if reach.to(point) <= 0.01 * ease { return wide_laps }
+    if reach.to(point) >= 10.0 * ease { return none }
+    room = stops.map(stop => distance(stop.at, point)).min() else panic("there's a stop")
+    var next = stride_on(field, point, sign * min(0.05 * room, 0.02)) else return none
+    if pinches.any(pinch => distance_to_segment(pinch, point, next) < 1e-9) { return none }
+    (before, after) = (point - reach.center, next - reach.center)
+    angle = before.cross(after).atan2(before.dot(after))
+
+    // On a ridge that runs straight into the stop, rounding error would grow until it slid off.
+    if ease > 1.0 and (turned + angle).abs() < 1e-11 {
+      next = reach.center + (from - reach.center).normalize_or_zero() * after.length()
+    }
+
+    turned += angle
+    lap.push(next)
+    point = next
+    if turned.abs() * ease >= tau {
+      if stops.all(stop => stop.at == reach.center or not is_inside(lap, stop.at)) {
+        return wide_laps
+      }
+
+      wide_laps += 1
+      lap = [point]
+      turned = 0.0
+    }
+  }
+
+  none
+}
+
+// Each time that a curve comes within a stop's reach, it ends there if it's caught, and not if it
+// isn't. Returns whether it ended, for each of those times.
+fn expect_true_catches(field: Field, setting: F64) -> List<Bool> {
+  skeleton = analyze(field, 100.0, Options { reach: setting, max_steps: 5_000 })
+  stops = skeleton.stops
+  var seen = List<Bool>()
+  for index, stop in stops {
+    if stop.kind is :saddle { continue }
+    reach = reach_of(field, stops, stop.at, setting)
+    for line in skeleton.separatrices {
+      leaves = line.upstream is :stop(at) and stops[at].kind is :saddle
+      arrives = line.downstream is :stop(at) and stops[at].kind is :saddle
+      sign = if leaves { 1.0 } else { -1.0 }
+      if (leaves and arrives) or not takes_in(stop.kind, sign) { continue }
+
+      points = if leaves { line.points } else { line.points.reversed() }
+      ending = if leaves { line.downstream } else { line.upstream }
+      for at in 1..points.size {
+        if not (reach.to(points[at]) <= 1.0 < reach.to(points[at - 1])) { continue }
+        ends = ending == :stop(index) and points[at..].all(point => reach.to(point) <= 1.0)
+        laps =
+          laps_until_caught(field, stops, reach, points[at], sign, if ends { 1.01 } else { 0.99 })
+
+        // A speck that has settled into a loop around several stops isn't followed any farther.
+        expect if ends {
+          laps is not none
+        } else {
+          laps is none or (laps != 0 and ending is :cycle)
+        }
+
+        seen.push(ends)
+      }
+    }
+  }
+
+  seen
+}
+
+test "a curve ends at a stop just when it's caught there, in noise" (seed: u32) {
+  _ = expect_true_catches(noise(seed, each(Noise.all), 0.1), each(0.1, 0.5))
+}
+
+test "a curve ends at a stop just when it's caught there, among eddies" (seed: u32) {
+  _ = expect_true_catches(current(seed), each(0.1, 0.5))
+}
+
+test "a curve that runs straight along a ridge is caught by the undetermined stop at its end" {
+  expect expect_true_catches(noise(584324460, :whole, 0.1), 0.1).has(true)
+}
+
+test "a curve that creeps toward an undetermined stop is caught" {
+  expect expect_true_catches(noise(2434492648, :whole, 0.1), 0.1).has(true)
+}
+
+test "a curve that passes a swirl and stalls isn't caught" {
+  expect expect_true_catches(noise(337763, :whole, 0.1), 0.5).has(false)
+}
+
+test "a curve isn't caught by a stop that's beyond two masked cells that meet at a corner" {
+  expect expect_true_catches(noise(745971080, :whole, 0.1), 0.5).has(false)
+}
+
+test "a curve that settles into a loop around two eddies isn't caught by either" {
+  expect expect_true_catches(current(750624005), 0.1).has(false)
+}
+
+test "those checks are tried on curves that are caught, and on curves that pass" {
+  seen = List
+    .filled_by(20, at => u32(at))
+    .flat_map(seed => { expect_true_catches(noise(seed, :smooth, 0.1), 0.5) })
+
+  expect seen.count(ends => ends) > 20 and seen.count(ends => not ends) > 2
 }

@@ -1,6 +1,6 @@
 // Plain ways to measure a skeleton, which use only what a caller sees.
 
-import flowskeleton { Cell, Field, Line, Skeleton, Vec }
+import flowskeleton { Cell, Field, Kind, Line, Skeleton, Vec }
 
 pub fn all_lines(skeleton: Skeleton) -> List<Line> { skeleton.separatrices + skeleton.streamlines }
 
@@ -39,4 +39,14 @@ pub fn drifted(field: Field, point: Vec, stride: F64) -> Vec? {
   c = (try field.velocity_at(point + b / 2.0)).normalize_or_zero() * stride
   d = (try field.velocity_at(point + c)).normalize_or_zero() * stride
   point + (a + b * 2.0 + c * 2.0 + d) / 6.0
+}
+
+// Says whether a line could end at this kind of stop. The sign is -1 if it's followed upstream.
+pub fn takes_in(kind: Kind, sign: F64) -> Bool {
+  match kind {
+    :saddle => false
+    :sink | :swirl(_, :inward) => sign > 0.0
+    :source | :swirl(_, :outward) => sign < 0.0
+    :undetermined | :swirl(_, :undetermined) => true
+  }
 }
