@@ -5,10 +5,10 @@ import vectors { vec2 }
 import ./agreement {
   Ends, are_along, are_apart, is_along, keep_to_their_arms, meets, sets_out_along,
 }
+import ./cycles { CycleWatch }
 import ./field { Field }
-import ./gate { Gate, closing_share }
 import ./kinds
-import ./lines { Line, Move, Plan, Verdict, drifted, leads_to }
+import ./lines { Line, Plan, drifted, leads_to }
 import ./options { Options }
 import ./pairing { Pairs, are_arms }
 import ./patch { Slopes, Vec }
@@ -290,11 +290,7 @@ fn Tracer.follow(self, arm: Int, ends_along: fn(Int) -> Bool) -> Curve {
   Tracer { field, targets, options, way } = self
   saddle = arm / 2
   Start { points, speck: start, direction } = @set_out(arm) else return Curve {}
-  var watch = CycleWatch {
-    gate: Gate { at: start.point, heading: direction },
-    unit: field.cell_size(start.cell),
-  }
-
+  var watch = CycleWatch(start.point, direction, field.cell_size(start.cell))
   var curve = Curve {}
   trail = lines.follow(
     field,
@@ -330,24 +326,4 @@ fn Tracer.follow(self, arm: Int, ends_along: fn(Int) -> Bool) -> Curve {
   }
 
   curve
-}
-
-// Looks for a line that has settled into a loop. The gate moves up to the speck each time that the
-// count of steps doubles, so sooner or later it stands on the loop for a whole lap.
-type CycleWatch { gate: Gate, unit: Vec, lap: F64 = 0.0 }
-
-fn CycleWatch.judge(edit self, move: Move, reach: F64) -> Verdict {
-  Move { count, from, to, cell_size } = move
-  if @gate.gap(from, to, @unit) is some(gap) {
-    if gap <= min(reach, closing_share * @lap) { return :cycle }
-  }
-
-  @lap += ((to - from) / @unit).length()
-  if count >= 16 and (count & (count - 1)) == 0 {
-    @gate = Gate { at: to, heading: to - from }
-    @unit = cell_size
-    @lap = 0.0
-  }
-
-  :go_on
 }

@@ -1,0 +1,29 @@
+// Looks for a line that has settled into a loop.
+
+import ./gate { Gate, closing_share }
+import ./lines { Move, Verdict }
+import ./patch { Vec }
+
+// The gate moves up to the speck each time that the count of steps doubles, so sooner or later it
+// stands on the loop for a whole lap.
+pub type CycleWatch { gate: Gate, unit: Vec, lap: F64 = 0.0 }
+
+pub fn CycleWatch.new(at: Vec, heading: Vec, cell_size: Vec) -> CycleWatch {
+  CycleWatch { gate: Gate { at, heading }, unit: cell_size }
+}
+
+pub fn CycleWatch.judge(edit self, move: Move, reach: F64) -> Verdict {
+  Move { count, from, to, cell_size } = move
+  if @gate.gap(from, to, @unit) is some(gap) {
+    if gap <= min(reach, closing_share * @lap) { return :cycle }
+  }
+
+  @lap += ((to - from) / @unit).length()
+  if count >= 16 and (count & (count - 1)) == 0 {
+    @gate = Gate { at: to, heading: to - from }
+    @unit = cell_size
+    @lap = 0.0
+  }
+
+  :go_on
+}
