@@ -1,14 +1,14 @@
 # Notes
 
 ## Open questions about the spec
-1. Should a curve end at a sink, source, swirl or undetermined stop as soon as it's within reach? It does today, so a curve that would only have passed by is listed as a connection. In noise, that's about 1 in 400 of the ends at a sink, a source or a swirl with a drift, and 1 in 11 at an eddy. The alternative is to follow it on until it's plainly caught, which takes many more laps around a slow swirl, and leaves fewer connections to eddies.
+None.
 
 ## Rules that must always hold
 1. Each place where the flow stops is reported once, even on a cell's border or corner, and no other place is reported.
 2. No line enters a masked cell or leaves the grid.
 3. Every line says why it ended, at both ends, and the reason is true.
 4. A point that's too close to a borderline case is labeled undetermined, and never guessed.
-5. Lines go where a drifting speck would go, and a connection is a line that joins its two points, to within the reach (see question 1).
+5. Lines go where a drifting speck would go, and a connection really joins its two points. A dividing curve ends at a stop other than a saddle only if that stop catches it, by the rule in README.md.
 6. Streamlines are evenly spaced: they neither bunch up nor leave moving water bare.
 7. A grid or setting is refused just when it's bad, and the reason given is true. A good one always gets an answer. A grid with a fill value that the mask misses is bad, by the rule in README.md.
 8. Exactly two dividing curves leave each saddle and two arrive, or fewer beside a mask or the edge, and never more, at any reach.
@@ -31,7 +31,9 @@
 - A curve that runs all but exactly into a saddle that doesn't agree can't get past it, and ends there as stalled.
 - A line has stalled only where the flow is under 1e-10 of its cell's fastest. One that's caught in a sliver of a cell, where currents meet from both sides, is given up after max_steps. A grid that's nothing but such a sliver may be left bare.
 - A line never ends downstream at a source or an outward swirl, nor upstream at a sink or an inward one. Its last stretch to a stop is straight.
-- A stop's reach goes at most halfway to the next stop. A streamline has to come a hundred times closer than a dividing curve does.
+- A streamline ends at a stop once it's within a hundredth of that stop's reach.
+- A lap that goes around another stop too, even a saddle, doesn't catch a curve, but a later lap may. If two stops would both catch a curve, it ends at the one whose reach it came within first.
+- The steps that show a curve to be caught don't count toward max_steps. Those that take it on to a saddle do.
 - A line has closed or settled into a loop when a lap misses its start by under 0.2% of its length. It also has to be within the reach for a dividing curve, or 5% of a spacing for a streamline. A dividing curve's lap and miss are both measured in cells.
 - A line that runs exactly along the edge or the side of a masked cell goes on. It only ends there if the flow crosses it.
 - No line passes between two masked cells that meet at a corner.

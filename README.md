@@ -42,7 +42,7 @@ demo/main.stet draws a current around an island, and prints it as an SVG picture
 | Option | Default | Meaning |
 |-|-|-|
 | `tolerance` | 0.01 | How close to borderline is too close, as a share of a stop's steepest slope. Raise it for noisy data. |
-| `reach` | 0.1 | How near, in cells, a dividing curve has to come to a stop to end there. Between saddles, both ends have to come this near (see below). |
+| `reach` | 0.1 | How near, in cells, a dividing curve has to come to a stop to end there. The stop also has to catch it, and between saddles, both ends have to come this near (see below). |
 | `max_steps` | 100,000 | The steps after which a line is given up, in each direction. A step is at most one cell. |
 | `max_area` | 2,000,000 | The largest grid, in square spacings. Each takes about half a kilobyte. |
 
@@ -68,7 +68,14 @@ A `Line` has its `points` in the order of the flow, and says why it ended `upstr
 | `cycle` | had settled into a loop |
 | `step_limit` | was given up after `max_steps` |
 
-A dividing curve ends at any stop but a saddle as soon as it comes within reach, even if it would only have passed by. That's most likely at an eddy or an undetermined stop. If such a connection matters to you, see whether it's still there at a smaller reach.
+### When a curve ends at a stop other than a saddle
+- A dividing curve that comes within reach of such a stop ends there only if the stop catches it. A stop's reach goes at most halfway to the next stop.
+- It's caught if a speck that drifts on from there comes within a hundredth of that stop's reach, or goes right around that stop and no other. It has to do so before it gets ten times that reach away, and before it leaves the open cells or stalls. The same goes upstream.
+- A curve that's caught is drawn straight to the stop from where it came within reach, with no extra laps.
+- A curve that isn't caught goes on, and ends for its own reason. It may be caught later, by that stop or another.
+- If a curve would be joined to a saddle before it's caught, it's joined to that saddle, by the rule below.
+
+This rule has a limit: no speck is followed forever. One that has gone around an eddy, or come very near an undetermined stop, counts as caught even if it would circle for good or leave later. And one that settles into a loop around other stops, or is still drifting after 100,000 steps (or `max_steps`, if that's more), counts as not caught. If a connection matters to you, see whether it's still there at a smaller reach. But below a reach of about 1e-8, a speck stalls before it's near enough to a sink to be caught.
 
 ### When two saddles are joined
 - A saddle has four arms, two leaving and two arriving. Each arm belongs to one listed curve at most.
@@ -111,6 +118,7 @@ No proof says that any line is drawn at all. The tests do.
 - That every stop is found, that rounding doesn't split one into two near points, and that a cell is calm just when the flow stops along a curve of it. Random fields are compared with a plain search, and stops are planted on and around borders.
 - That the kinds match the textbook's test, by trace and determinant.
 - That lines follow the flow (against Runge-Kutta), and that each saddle gets all of its curves.
+- That a curve ends at a stop just when a Runge-Kutta speck is caught there, wherever it comes within reach.
 - That the arms are the real flow's, that the ends of a connection agree in that flow too, and that no clear connection is missing, against a Runge-Kutta model of the arms.
 - That a line ends at the edge or an obstacle only where the flow leads into no open cell, and that none passes between two masked cells that meet at a corner.
 - That a line which says `crowded`, `cycle` or `closed` was about to come within half a spacing of a line, or to finish a lap. A Runge-Kutta speck drifts on from its end to see. Also that the water is still where a line says `stalled`, and that a last stretch to a stop is within reach.

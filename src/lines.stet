@@ -105,7 +105,8 @@ pub spec fn drifted(field: Field, start: Speck, plan: Plan, steps: Int) -> Speck
 pub type Verdict = go_on | crowded | closed | cycle
 
 // Extends a line, whose last point is where the speck is, until it ends. Each time that it comes to
-// a stop, `ends_at` is given that stop and the move that came there, and may let it pass.
+// a stop, `ends_at` is given that stop, the move to it, and the speck with the field that it's
+// afloat in, and may let it pass.
 pub inline fn follow(
   field: Field,
   targets: Targets,
@@ -113,7 +114,7 @@ pub inline fn follow(
   start: Speck,
   plan: Plan,
   judge: fn(Move) -> Verdict,
-  ends_at: fn(Int, Move) -> Bool,
+  ends_at: fn(Int, Move, Speck, Field) -> Bool,
 ) -> Trail {
   proved require leads_to(field, points, start) and points[0] == points[0]
   claim result.is_sound(field, targets.stops, (old points)[0])
@@ -155,7 +156,7 @@ pub inline fn follow(
     if passing is none and arrival is some(index) {
       unjoined = points.size
       if join(field, edit points, next, targets.stops[index].at) is not none {
-        if ends_at(index, move) { return Trail { points, ending: :stop(index) } }
+        if ends_at(index, move, next, field) { return Trail { points, ending: :stop(index) } }
         points.truncate(unjoined)
         passing = index
       }

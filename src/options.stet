@@ -8,7 +8,7 @@ pub data Options {
   // it borderline. It has to be above 0 and below 1.
   tolerance: F64 = 0.01,
 
-  // A separatrix has arrived at a stop when it comes this close, measured in cells. It has to be
+  // A separatrix can end at a stop when it comes this close, measured in cells. It has to be
   // above 0 and at most 0.5.
   reach: F64 = 0.1,
 

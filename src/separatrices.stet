@@ -1,10 +1,12 @@
 // Traces the curves that divide the flow: two that leave each saddle, and two that arrive at it.
-// A curve only ends at a saddle if the arm that it arrives along comes back to it.
+// A curve only ends at a saddle if the arm that it arrives along comes back to it, and only ends
+// at another stop if that stop catches it.
 
 import vectors { vec2 }
 import ./agreement {
   Ends, are_along, are_apart, is_along, keep_to_their_arms, meets, sets_out_along,
 }
+import ./catching
 import ./cycles { CycleWatch }
 import ./field { Field }
 import ./kinds
@@ -287,22 +289,57 @@ fn Tracer.follow(self, arm: Int, ends_along: fn(Int) -> Bool) -> Curve {
   claim @is_line_of(arm, result.partner, result.line)
   claim if result.partner is some(other) { ends_along(other) }
 
+  // A curve that's caught is only drawn as far as the stop's reach. A saddle that it meets after
+  // that, and before it's caught, still comes first.
+  (curve, caught_at) = @trace(arm, ends_along, none)
+  if caught_at is none { return curve }
+  (onward, _) = @trace(arm, ends_along, caught_at)
+  if onward.partner is none { Curve { ..curve, met: onward.met } } else { onward }
+}
+
+// If a curve's speck goes on to pass a saddle before it's caught, this also returns the step at
+// which it's caught. Given that step as `until`, it only looks for saddles, and is cut short there.
+fn Tracer.trace(self, arm: Int, ends_along: fn(Int) -> Bool, until: Int?) -> (Curve, Int?) {
+  require 0 <= arm < 2 * @targets.stops.size
+  claim if @is_set_up() { @meets_all(arm, result.0.met) }
+  claim are_arms(result.0.met, 2 * @targets.stops.size)
+  claim @is_line_of(arm, result.0.partner, result.0.line)
+  claim if result.0.partner is some(other) { ends_along(other) }
+
   Tracer { field, targets, options, way } = self
   saddle = arm / 2
-  Start { points, speck: start, direction } = @set_out(arm) else return Curve {}
+  Start { points, speck: start, direction } = @set_out(arm) else return (Curve {}, none)
   var watch = CycleWatch(start.point, direction, field.cell_size(start.cell))
-  var curve = Curve {}
+  var curve = Curve {}, caught_at: Int? = none
+
+  // The step at which each stop last lost the speck. Its visits until then have been tried already.
+  var lost_at = Map<Int, Int>()
   trail = lines.follow(
     field,
     targets,
     points,
     start,
     @plan(),
-    move => watch.judge(move, options.reach),
-    (index, move) => {
+    move => {
+      if until is some(last) and move.count > last { return :cycle }
+      watch.judge(move, options.reach)
+    },
+    (index, move, speck, water) => {
       invariant if @is_set_up() { @meets_all(arm, curve.met) }
 
-      if targets.stops[index].kind is not :saddle { return true }
+      if targets.stops[index].kind is not :saddle {
+        if until is not none or move.count <= (lost_at.get(index) else 0) { return false }
+        trial = catching.drift_on(water, targets, options, way, index, speck)
+        last = move.count + (trial.path.size - 1)
+        if not trial.is_caught {
+          lost_at[index] = last
+        } else if trial.path.any(later => targets.is_at_a_saddle(later)) {
+          caught_at = last
+        }
+
+        return trial.is_caught
+      }
+
       other = @arm_met(index, move.from) else return false
       prove if @is_set_up() { meets(self, arm, other) } by {
         a_disc_is_within_reach(targets, field, options.reach, index, move.to)
@@ -315,7 +352,7 @@ fn Tracer.follow(self, arm: Int, ends_along: fn(Int) -> Bool) -> Curve {
     },
   )
 
-  if trail.points.size < 2 { return Curve {} }
+  if trail.points.size < 2 { return (Curve {}, none) }
   curve.line = match way {
     :downstream => Line { points: trail.points, upstream: :stop(saddle), downstream: trail.ending }
     :upstream => Line {
@@ -325,5 +362,5 @@ fn Tracer.follow(self, arm: Int, ends_along: fn(Int) -> Bool) -> Curve {
     }
   }
 
-  curve
+  (curve, caught_at)
 }

@@ -120,10 +120,46 @@ pub fn Targets.distance_along(self, index: Int, direction: Vec, point: Vec) -> F
   ((point - disc.center) / disc.unit).dot(heading) / heading.length()
 }
 
+// Returns the angle that a short move makes around a stop, which is negative if it's clockwise.
+pub fn Targets.angle_around(self, index: Int, from: Vec, to: Vec) -> F64 {
+  require 0 <= index < @stops.size
+
+  Disc { center, unit, .. } = @discs[index]
+  (before, after) = ((from - center) / unit, (to - center) / unit)
+  before.cross(after).atan2(before.dot(after))
+}
+
+// Returns the stops that are in or close to a block of cells, given two of its corners.
+pub fn Targets.stops_near(self, low: Cell, high: Cell) -> List<Int> {
+  claim every index in result { 0 <= index < @stops.size }
+
+  var found = List<Int>()
+  for row in low.row..=high.row {
+    for column in low.column..=high.column {
+      for index in @nearby.get(Cell { column, row }) else [] { found.push_unique(index) }
+    }
+  }
+
+  found
+}
+
+// Says whether a point is in a stop's disc, when that's scaled by this share.
+pub fn Targets.is_in_disc(self, index: Int, point: Vec, share: F64) -> Bool {
+  require 0 <= index < @stops.size
+  claim result == @has_in_disc(index, point, share)
+
+  @discs[index].distance_to(point) <= share * @discs[index].radius
+}
+
+pub fn Targets.is_at_a_saddle(self, speck: Speck) -> Bool {
+  indexes = @nearby.get(speck.cell) else return false
+  indexes.any(index => @stops[index].kind is :saddle and @is_in_disc(index, speck.point, 1.0))
+}
+
 // Says whether a speck is in some stop's disc, when that's cut down to this share of its radius.
 pub fn Targets.is_at_a_stop(self, speck: Speck, share: F64) -> Bool {
   indexes = @nearby.get(speck.cell) else return false
-  indexes.any(index => @discs[index].distance_to(speck.point) <= share * @discs[index].radius)
+  indexes.any(index => @is_in_disc(index, speck.point, share))
 }
 
 table can_arrive(kind: Kind, way: Way) -> Bool {

@@ -75,6 +75,12 @@ test "a curve that's caught is drawn only until it first comes within reach" {
   }
 }
 
+test "the steps that show a curve to be caught don't count toward max_steps" {
+  field = two_wells(0.4)
+  expect analyze(field, 0.5, Options { max_steps: 319 }).connections
+    == analyze(field, 0.5).connections
+}
+
 // A stop's reach, and the size of the cells that it's measured in.
 data Reach { center: Vec, unit: Vec, radius: F64 }
 
@@ -245,9 +251,8 @@ test "a curve that settles into a loop around two eddies isn't caught by either"
 }
 
 test "those checks are tried on curves that are caught, and on curves that pass" {
-  seen = List
-    .filled_by(20, at => u32(at))
-    .flat_map(seed => { expect_true_catches(noise(seed, :smooth, 0.1), 0.5) })
+  fields = List.filled_by(20, seed => noise(u32(seed), :smooth, 0.1))
+  seen = fields.flat_map(field => expect_true_catches(field, 0.5))
 
   expect seen.count(ends => ends) > 20 and seen.count(ends => not ends) > 2
 }

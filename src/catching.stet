@@ -1,0 +1,87 @@
+// Decides whether a stop catches a speck that has come within its reach, or only lets it pass.
+
+import math { pi, tau }
+import vectors { vec2 }
+import ./cycles { CycleWatch }
+import ./field { Cell, Field }
+import ./lines { Move }
+import ./options { Options }
+import ./speck { Speck, Way }
+import ./targets { Targets }
+
+// A speck is caught once it's this near, and lost once it's this far, in shares of a stop's reach.
+const caught_share = 0.01
+const lost_share = 10.0
+
+// The path runs from where a speck came within reach to where it was caught or lost.
+pub data Trial { path: List<Speck>, is_caught: Bool }
+
+// Lets a speck drift on until it comes very near to the stop, or goes right around it and no other.
+pub fn drift_on(
+  field: Field,
+  targets: Targets,
+  options: Options,
+  way: Way,
+  stop: Int,
+  start: Speck,
+) -> Trial {
+  require 0 <= stop < targets.stops.size
+  proved require start.is_afloat(field)
+
+  var path: List<Speck> = [start], lap_start = 0, turned = 0.0
+
+  // With no heading, the watch only begins to look once the speck is under way.
+  var watch = CycleWatch(start.point, vec2(0.0, 0.0), field.cell_size(start.cell))
+
+  // These steps aren't drawn, so a caller who wants short lines doesn't lose a catch by it.
+  for _ in 0..max(options.max_steps, Options {}.max_steps) {
+    speck = path[path.size - 1]
+    if targets.is_in_disc(stop, speck.point, caught_share) {
+      return Trial { path, is_caught: true }
+    }
+
+    if turned.abs() >= tau {
+      if not rings_another(targets, stop, path[lap_start..]) {
+        return Trial { path, is_caught: true }
+      }
+
+      lap_start = path.size - 1
+      turned = 0.0
+    }
+
+    :moved(next) = speck.step(field, way, F64.infinity()) else break
+    cell_size = field.cell_size(next.cell)
+    move = Move { count: path.size, from: speck.point, to: next.point, cell_size }
+    if not targets.is_in_disc(stop, move.to, lost_share) { break }
+    if watch.judge(move, options.reach) is :cycle { break }
+    turned += targets.angle_around(stop, move.from, move.to)
+    path.push(next)
+  }
+
+  Trial { path, is_caught: false }
+}
+
+// Says whether a lap goes around any stop but this one.
+fn rings_another(targets: Targets, stop: Int, lap: [Speck]) -> Bool {
+  require lap.size >= 1
+
+  var low = lap[0].cell, high = low
+  for Speck { cell, .. } in lap {
+    low = Cell { column: min(low.column, cell.column), row: min(low.row, cell.row) }
+    high = Cell { column: max(high.column, cell.column), row: max(high.row, cell.row) }
+  }
+
+  targets.stops_near(low, high).any(other => other != stop and rings(targets, other, lap))
+}
+
+// Once its ends are joined, a lap makes a whole number of turns around a stop.
+fn rings(targets: Targets, stop: Int, lap: [Speck]) -> Bool {
+  require 0 <= stop < targets.stops.size
+
+  var turned = 0.0
+  for at, speck in lap {
+    turned += targets.angle_around(stop, speck.point, lap[(at + 1) % lap.size].point)
+  }
+
+  turned.abs() > pi
+}
