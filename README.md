@@ -90,7 +90,7 @@ A smooth grid of 2,000 by 2,000 with 500 lines across it takes about three secon
 ## What's proved
 These hold for every grid and every setting. The claims are on `analyze` and `Field.new`.
 
-**Every call gets an answer.** Nothing panics and every loop ends, unless memory runs out. A grid or a setting is refused just when it's bad, and the reason given is true. The proof doesn't say how long a call takes. It bounds the streamlines by allowing four for each square spacing, and that no more could fit is only argued in a comment. Even so, a program that says `must not panic` can't call `analyze` yet, since the prover doesn't carry this proof over to it. One that says `must only panic explicitly` can.
+**Every call gets an answer.** Nothing panics and every loop ends, unless memory runs out. A grid or a setting is refused just when it's bad, and the reason given is true. That includes the rule for fill values, and that the first one is named. The proof doesn't say how long a call takes. It bounds the streamlines by allowing four for each square spacing, and that no more could fit is only argued in a comment. Even so, a program that says `must not panic` can't call `analyze` yet, since the prover doesn't carry this proof over to it. One that says `must only panic explicitly` can.
 
 **The field** has the caller's coordinates and mask, and the arrows that open cells need, except that a component that's under 1e-10 of a neighbor's may be read as zero.
 
@@ -107,6 +107,7 @@ These hold for every grid and every setting. The claims are on `analyze` and `Fi
 **Dividing curves and connections**
 - Each curve sets out along an arm of a saddle, and no arm belongs to two curves. So at most two leave a saddle and at most two arrive, at any reach and beside any mask.
 - Each connection's curve runs from its first stop to its second, and each curve between two stops has a connection. The last stretch is drawn straight, and nothing proves that a speck would go all the way.
+- A curve ends at a stop other than a saddle only if a speck that sets out along its arm comes within reach of that stop, and is caught from there. That's with the package's own steps, its angles, its test of whether a lap goes around another stop and its narrowing of the reach beside another stop, which are only tested. That a curve does end where it's caught, and that a saddle comes first, are only tested too.
 - Both ends agree on each connection between saddles: a speck that sets out along either arm comes within reach of the other saddle, along the other arm. That's with the package's own steps, arm directions and test of which arm a speck is on, which are only tested. That the drawn curve comes in along the agreed arm of its second saddle, and not the other, is only tested too.
 
 No proof says that any line is drawn at all. The tests do.

@@ -16,7 +16,7 @@ import ./src/lines
 import ./src/options as settings
 import ./src/patch
 import ./src/rules
-import ./src/separatrices
+import ./src/separatrices { Tracer }
 import ./src/stops
 import ./src/streamlines
 import ./src/targets { Targets }
@@ -127,8 +127,8 @@ pub fn analyze(field: Field, spacing: F64, options: Options = Options {}) -> Ske
     }
   }
 
-  // Each separatrix is along an arm of a saddle, no two share an arm, and one that joins two
-  // saddles has arms that each meet the other.
+  // Each separatrix is along an arm of a saddle, and no two share an arm. One that joins two
+  // saddles has arms that each meet the other, and one that ends at another stop is caught there.
   claim if succeeds {
     discs = Targets(field, result.stops, options.reach)
     agreement.keep_to_their_arms(field, discs, options, result.separatrices)
@@ -154,6 +154,18 @@ pub fn analyze(field: Field, spacing: F64, options: Options = Options {}) -> Ske
       if result.stops[link.from].kind is :saddle and result.stops[link.to].kind is :saddle {
         agreement.both_agree(field, discs, options, link.from, link.to)
       }
+    }
+  }
+
+  // A stop other than a saddle only has a connection if it catches a speck from the other end.
+  claim if succeeds {
+    discs = Targets(field, result.stops, options.reach)
+    down = Tracer { field, targets: discs, options, way: :downstream }
+    up = Tracer { field, targets: discs, options, way: :upstream }
+    every link in result.connections {
+      (result.stops[link.to].kind is :saddle or agreement.is_caught_from(down, link.from, link.to))
+        and (result.stops[link.from].kind is :saddle
+          or agreement.is_caught_from(up, link.to, link.from))
     }
   }
 

@@ -1,6 +1,7 @@
-// What it means for the dividing curves to keep to their arms, and for both ends to agree on a
-// connection. This is only for claims.
+// What it means for the dividing curves to keep to their arms, for a stop to catch one, and for
+// both ends to agree on a connection. This is only for claims.
 
+import ./catching { catches }
 import ./field { Field }
 import ./lines { Ending, Line, begins_with, drifted }
 import ./options { Options }
@@ -30,6 +31,25 @@ pub spec fn meets(tracer: Tracer, arm: Int, other: Int) -> Bool {
     }
 }
 
+// A speck that sets out along the arm comes within reach of the stop, and is caught from there.
+pub spec fn is_caught(tracer: Tracer, arm: Int, stop: Int) -> Bool {
+  opaque
+
+  tracer.has_arm(arm)
+    and 0 <= stop < tracer.targets.stops.size
+    and tracer.set_out(arm) is some(start)
+    and any steps in 0..tracer.options.max_steps {
+      drifted(tracer.field, start.speck, tracer.plan(), steps + 1) is some(speck)
+        and is_within_reach(
+          tracer.field,
+          tracer.targets.stops[stop].at,
+          speck.point,
+          tracer.options.reach,
+        )
+        and catches(tracer.field, tracer.targets, tracer.way, stop, speck)
+    }
+}
+
 // The points begin with the arm's first stride.
 pub spec fn sets_out_along(tracer: Tracer, arm: Int, points: [Vec]) -> Bool {
   tracer.has_arm(arm) and tracer.set_out(arm) is some(start) and begins_with(points, start.points)
@@ -47,7 +67,8 @@ spec fn is_arm_at(stops: [Stop], ending: Ending, arm: Int?) -> Bool {
   }
 }
 
-// The curve is along these arms, and if it has two, each of them meets the other.
+// The curve is along these arms. If it has two, each of them meets the other, and if it has one,
+// any stop at its far end catches it.
 pub spec fn is_along(down: Tracer, up: Tracer, line: Line, ends: Ends) -> Bool {
   is_arm_at(down.targets.stops, line.upstream, ends.leaving)
     and is_arm_at(down.targets.stops, line.downstream, ends.arriving)
@@ -55,7 +76,9 @@ pub spec fn is_along(down: Tracer, up: Tracer, line: Line, ends: Ends) -> Bool {
       (some(from), some(to)) =>
         sets_out_along(down, from, line.points) and meets(down, from, to) and meets(up, to, from)
       (some(from), none) => sets_out_along(down, from, line.points)
+        and (line.downstream is not :stop(end) or is_caught(down, from, end))
       (none, some(to)) => sets_out_along(up, to, line.points.reversed())
+        and (line.upstream is not :stop(end) or is_caught(up, to, end))
       (none, none) => false
     }
 }
@@ -103,4 +126,9 @@ pub spec fn both_agree(
       meets(down, leaving, arriving) and meets(up, arriving, leaving)
     }
   }
+}
+
+// One of the saddle's arms that run this way is caught by the stop.
+pub spec fn is_caught_from(tracer: Tracer, saddle: Int, stop: Int) -> Bool {
+  any arm in 2 * saddle..2 * saddle + 2 { is_caught(tracer, arm, stop) }
 }

@@ -16,6 +16,42 @@ const lost_share = 10.0
 // The path runs from where a speck came within reach to where it was caught or lost.
 pub data Trial { path: List<Speck>, is_caught: Bool }
 
+// The speck drifts to within a hundredth of the stop's reach, or right around it and no other,
+// before it's ten times that reach away.
+pub spec fn catches(field: Field, targets: Targets, way: Way, stop: Int, speck: Speck) -> Bool {
+  opaque
+
+  any path: List<Speck> {
+    shows_a_catch(field, targets, way, stop, path) and identical(path[0], speck)
+  }
+}
+
+spec fn shows_a_catch(field: Field, targets: Targets, way: Way, stop: Int, path: [Speck]) -> Bool {
+  0 <= stop < targets.stops.size
+    and path.size >= 1
+    and drifts_nearby(field, targets, way, stop, path)
+    and (targets.has_in_disc(stop, path[path.size - 1].point, 0.01) or any from in 0..path.size {
+      turn_of(targets, stop, path[from..]).abs() >= tau
+        and if rings_another(targets, stop, path[from..]) returns is_wide { not is_wide }
+    })
+}
+
+spec fn drifts_nearby(field: Field, targets: Targets, way: Way, stop: Int, path: [Speck]) -> Bool {
+  every at in 1..path.size {
+    path[at - 1].is_afloat(field)
+      and path[at - 1].step(field, way, F64.infinity()) is :moved(next)
+      and identical(next, path[at])
+      and targets.has_in_disc(stop, next.point, 10.0)
+  }
+}
+
+spec fn turn_of(targets: Targets, stop: Int, path: [Speck]) -> F64 {
+  if path.size < 2 or not (0 <= stop < targets.stops.size) { return 0.0 }
+  (before, last) = (path[..path.size - 1], path[path.size - 1])
+  turn_of(targets, stop, before)
+    + targets.angle_around(stop, before[before.size - 1].point, last.point)
+}
+
 // Lets a speck drift on until it comes very near to the stop, or goes right around it and no other.
 pub fn drift_on(
   field: Field,
@@ -27,6 +63,9 @@ pub fn drift_on(
 ) -> Trial {
   require 0 <= stop < targets.stops.size
   proved require start.is_afloat(field)
+  claim result.path.size >= 1 and identical(result.path[0], start)
+  claim if result.is_caught { shows_a_catch(field, targets, way, stop, result.path) }
+  claim if result.is_caught { catches(field, targets, way, stop, start) }
 
   var path: List<Speck> = [start], lap_start = 0, turned = 0.0
 
@@ -35,6 +74,11 @@ pub fn drift_on(
 
   // These steps aren't drawn, so a caller who wants short lines doesn't lose a catch by it.
   for _ in 0..max(options.max_steps, Options {}.max_steps) {
+    invariant 0 <= lap_start < path.size and identical(path[0], start)
+    invariant path[path.size - 1].is_afloat(field)
+      and drifts_nearby(field, targets, way, stop, path)
+    invariant identical(turned, turn_of(targets, stop, path[lap_start..]))
+
     speck = path[path.size - 1]
     if targets.is_in_disc(stop, speck.point, caught_share) {
       return Trial { path, is_caught: true }
@@ -64,6 +108,8 @@ pub fn drift_on(
 // Says whether a lap goes around any stop but this one.
 fn rings_another(targets: Targets, stop: Int, lap: [Speck]) -> Bool {
   require lap.size >= 1
+  claim never panics
+  claim terminates
 
   var low = lap[0].cell, high = low
   for Speck { cell, .. } in lap {

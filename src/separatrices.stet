@@ -4,7 +4,7 @@
 
 import vectors { vec2 }
 import ./agreement {
-  Ends, are_along, are_apart, is_along, keep_to_their_arms, meets, sets_out_along,
+  Ends, are_along, are_apart, is_along, is_caught, keep_to_their_arms, meets, sets_out_along,
 }
 import ./catching
 import ./cycles { CycleWatch }
@@ -44,7 +44,8 @@ pub fn Tracer.plan(self) -> Plan {
   Plan { way: @way, longest_step: F64.infinity(), max_steps: @options.max_steps, disc_share: 1.0 }
 }
 
-// A line sets out from its arm's saddle, and ends at no saddle but its partner's.
+// A line sets out from its arm's saddle. It ends at no saddle but its partner's, and at no other
+// stop unless it's caught there.
 spec fn Tracer.is_line_of(self, arm: Int, partner: Int?, found: Line?) -> Bool {
   line = found else return true
   (near, far) = if @way is :downstream {
@@ -61,10 +62,11 @@ spec fn Tracer.is_line_of(self, arm: Int, partner: Int?, found: Line?) -> Bool {
       arm,
       if @way is :downstream { line.points } else { line.points.reversed() },
     )
-    and if far is :stop(end) and @targets.stops[end].kind is :saddle {
-      partner is some(other) and other / 2 == end
-    } else {
-      true
+    and match far {
+      :stop(end) if @targets.stops[end].kind is :saddle =>
+        partner is some(other) and other / 2 == end
+      :stop(end) => not @is_set_up() or is_caught(self, arm, end)
+      else => true
     }
 }
 
@@ -157,7 +159,7 @@ pub fn trace_all(field: Field, targets: Targets, options: Options) -> List<Line>
     if pairs.of_arriving[arm] is not none { continue }
     line = up.line_to(arm, curve, none) else continue
     spec ends = Ends { leaving: none, arriving: arm }
-    prove is_along(down, up, line, ends)
+    prove if down.is_set_up() { is_along(down, up, line, ends) }
     spec all_ends = all_ends + [ends]
     traced.push(line)
   }
@@ -330,6 +332,10 @@ fn Tracer.trace(self, arm: Int, ends_along: fn(Int) -> Bool, until: Int?) -> (Cu
       if targets.stops[index].kind is not :saddle {
         if until is not none or move.count <= (lost_at.get(index) else 0) { return false }
         trial = catching.drift_on(water, targets, options, way, index, speck)
+        prove if @is_set_up() and trial.is_caught { is_caught(self, arm, index) } by {
+          a_disc_is_within_reach(targets, field, options.reach, index, move.to)
+        }
+
         last = move.count + (trial.path.size - 1)
         if not trial.is_caught {
           lost_at[index] = last

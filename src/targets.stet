@@ -123,6 +123,8 @@ pub fn Targets.distance_along(self, index: Int, direction: Vec, point: Vec) -> F
 // Returns the angle that a short move makes around a stop, which is negative if it's clockwise.
 pub fn Targets.angle_around(self, index: Int, from: Vec, to: Vec) -> F64 {
   require 0 <= index < @stops.size
+  claim never panics
+  claim terminates
 
   Disc { center, unit, .. } = @discs[index]
   (before, after) = ((from - center) / unit, (to - center) / unit)
