@@ -85,7 +85,7 @@ This rule has a limit: no speck is followed forever. One that has gone around an
 This rule has a limit: samples can't always settle whether a near miss is a connection. Two arms that miss each other by less than the reach are joined even if the real flow doesn't join them, and a real connection is left out if sampling breaks it by more than that at either end. If a connection matters to you, see whether it's still there at a smaller reach.
 
 ### Speed
-A smooth grid of 2,000 by 2,000 with 500 lines across it takes about three seconds. Each saddle adds to that: pure noise on a grid of 500 by 500 takes about five, however wide the spacing.
+A smooth grid of 2,000 by 2,000 with 500 lines across it takes about three seconds. Each saddle adds to that: pure noise on a grid of 500 by 500 takes about seven, however wide the spacing. A speck only creeps toward some undetermined stops, so a field with thousands of those can take a few times as long.
 
 ## What's proved
 These hold for every grid and every setting. The claims are on `analyze` and `Field.new`.
