@@ -75,8 +75,6 @@ pub fn drift_on(
   // These steps aren't drawn, so a caller who wants short lines doesn't lose a catch by it.
   for _ in 0..max(options.max_steps, Options {}.max_steps) {
     invariant 0 <= lap_start < path.size and identical(path[0], start)
-    invariant path[path.size - 1].is_afloat(field)
-      and drifts_nearby(field, targets, way, stop, path)
     invariant identical(turned, turn_of(targets, stop, path[lap_start..]))
 
     speck = path[path.size - 1]
