@@ -50,7 +50,7 @@ fn first_met(
   var point = stops[arm.saddle].at + arm.direction * 1e-4, turned = Map<Int, F64>()
   for _ in 0..steps {
     room = stops.map(stop => distance(stop.at, point)).min() else panic("there's a saddle")
-    next = try drifted(field, point, arm.sign * (0.2 * room).clamp(1e-4, 0.05))
+    next = try drifted(field, point, arm.sign * (0.2 * room).clamp(1e-4, 0.025))
     for at, stop in stops {
       if stop.kind is :saddle and distance(next, stop.at) <= within < distance(point, stop.at) {
         met = arm_along(arms, at, -arm.sign, point - stop.at)
@@ -114,15 +114,22 @@ test "each arm of each saddle belongs to just one curve" (seed: u32) {
   }
 }
 
-// The model's reach is a tenth wider or narrower in these two, to allow for its own error.
 test "both ends agree on each connection between saddles" (seed: u32) {
-  (field, reach) = (current(seed), each(0.1, 0.5))
+  expect_agreement(current(seed), each(0.1, 0.5))
+}
+
+test "both ends agree on a connection that takes many laps" {
+  expect_agreement(current(2026360619), 0.1)
+}
+
+// The model's reach is a tenth wider or narrower in these two, to allow for its own error.
+fn expect_agreement(field: Field, reach: F64) {
   (stops, arms, ends) = ends_of(field, reach)
   for pair in ends {
     (some(from), some(to)) = pair else continue
     for (arm, other) in [(from, to), (to, from)] {
       within = 1.1 * min(reach, room_around(stops, other.saddle))
-      expect first_met(field, stops, arms, arm, within, 20_000, met => met == other) is not none
+      expect first_met(field, stops, arms, arm, within, 40_000, met => met == other) is not none
     }
   }
 }
@@ -131,11 +138,11 @@ test "two arms that each come first to the other are joined" (seed: u32) {
   (field, reach) = (current(seed), each(0.1, 0.5))
   (stops, arms, ends) = ends_of(field, reach)
   for from in arms.filter(arm => arm.sign > 0.0) {
-    to = first_met(field, stops, arms, from, 1.1 * reach, 400, _ => true) else continue
+    to = first_met(field, stops, arms, from, 1.1 * reach, 800, _ => true) else continue
     is_clear = [(from, to), (to, from)].all(((arm, other)) => {
       near = 0.9 * min(reach, room_around(stops, other.saddle))
       [near, 1.1 * reach].all(within => {
-        first_met(field, stops, arms, arm, within, 400, _ => true, caught: 1.1 * reach) == other
+        first_met(field, stops, arms, arm, within, 800, _ => true, caught: 1.1 * reach) == other
       })
     })
 
