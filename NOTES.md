@@ -4,15 +4,16 @@
 None.
 
 ## Rules that must always hold
-1. Each place where the flow stops is reported once, even on a cell's border or corner, and no other place is reported.
-2. No line enters a masked cell or leaves the grid.
-3. Every line says why it ended, at both ends, and the reason is true.
+1. Each place where the flow stops is reported once, even on a cell's border or corner or on a seam, and no other place is reported.
+2. No line enters a masked cell, on either side of a seam, or leaves the grid.
+3. Every line says why it ended, at both ends, and the reason is true. A seam isn't an edge, so no line ends at one for that reason.
 4. A point that's too close to a borderline case is labeled undetermined, and never guessed.
 5. Lines go where a drifting speck would go, and a connection really joins its two points. A dividing curve ends at a stop other than a saddle only if that stop catches it, by the rule in README.md.
-6. Streamlines are evenly spaced: they neither bunch up nor leave moving water bare.
+6. Streamlines are evenly spaced: they neither bunch up nor leave moving water bare, at a seam or anywhere else.
 7. A grid or setting is refused just when it's bad, and the reason given is true. A good one always gets an answer. A grid with a fill value that the mask misses is bad, by the rule in README.md.
 8. Exactly two dividing curves leave each saddle and two arrive, or fewer beside a mask or the edge, and never more, at any reach.
 9. A connection between saddles is one that both of its ends agree on.
+10. It doesn't matter where a seam is. If the same samples and mask start at another column or row, the stops, kinds, calm cells, dividing curves and connections are the same, apart from order, rounding and whole periods.
 
 ## Other rules
 - A pure eddy is a swirl whose drift is undetermined, and isn't an undetermined stop.
@@ -25,7 +26,7 @@ None.
 - A swirl has a drift only if the middle of its cell shows the same one.
 - Clockwise is as seen with y upward.
 - Only saddles get dividing curves. An undetermined stop gets none, though curves may end at it.
-- At an obstacle's corner, the three open cells can each give a saddle an arm that runs the same way. The last in order of y and then of x gets no curve.
+- At an obstacle's corner, the three open cells can each give a saddle an arm that runs the same way. The last in order of y and then of x gets no curve. At a seam, the last column or row counts as the lower one.
 - An arm has no curve if it leaves the open cells within its first stride. That's a hundredth of its saddle's reach, and at least a millionth of a cell.
 - An arm that agrees with several others is joined to the first that it comes to, unless that one's own curve is joined before it gets back this far.
 - A curve that runs all but exactly into a saddle that doesn't agree can't get past it, and ends there as stalled.
@@ -37,5 +38,9 @@ None.
 - A line has closed or settled into a loop when a lap misses its start by under 0.2% of its length. It also has to be within the reach for a dividing curve, or 5% of a spacing for a streamline. A dividing curve's lap and miss are both measured in cells.
 - A line that runs exactly along the edge or the side of a masked cell goes on. It only ends there if the flow crosses it.
 - No line passes between two masked cells that meet at a corner.
-- A streamline may turn back close beside itself. It only crowds itself after three quarters of a turn.
+- A streamline may turn back close beside itself. It only crowds itself after three quarters of a turn, or three quarters of the way around a grid that wraps.
 - The dividing curves don't depend on the spacing, and may run close together.
+- An axis with a period still needs two samples. If both periods are bad, the one for x is named.
+- On a grid that wraps, a distance is measured the shorter way around. So on a grid of very few cells, a speck may go right around it and still be caught.
+- A jump isn't a step, and doesn't count toward max_steps. A line that crosses both seams where they meet has one jump.
+- Streamlines may differ when a seam is moved.
