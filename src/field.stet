@@ -2,6 +2,7 @@
 
 import vectors { vec2 }
 import ./patch { Patch, Vec, rounding }
+import ./shape { Shape }
 
 // No smaller arrow is taken for a fill value, so a real flow may fade at any rate.
 const least_fill_value = 1e9
@@ -24,6 +25,7 @@ pub type Axis = x | y
 pub type FieldError =
   | too_few_samples(Axis)
   | bad_coordinate(Axis, Int)
+  | bad_period(Axis)
   | wrong_arrow_count(Int)
   | wrong_mask_size(Int)
   | arrow_not_finite(Int)
@@ -35,6 +37,9 @@ FieldError is Shown {
       :too_few_samples(axis) => "the grid needs at least two {axis.name} coordinates"
       :bad_coordinate(axis, at) =>
         "{axis.name} coordinate {at} isn't a finite distance above those before it"
+      :bad_period(axis) =>
+        "the first {axis.name} plus the period has to be finite and above the last {axis.name}, "
+          + "so leave out a last sample that repeats the first"
       :wrong_arrow_count(needed) => "the grid needs {needed} arrows, one for each sample"
       :wrong_mask_size(needed) => "the mask needs {needed} items"
       :arrow_not_finite(at) => "arrow {at} isn't finite, and is a corner of an unmasked cell"
@@ -43,14 +48,21 @@ FieldError is Shown {
   }
 }
 
+// The coordinates are those of the cells' sides. On an axis that has a period they end with the
+// seam, which is the first coordinate plus the period, and is the same place as the first.
 pub type Field {
   pub readonly xs: List<F64>,
   pub readonly ys: List<F64>,
+  pub readonly x_period: F64?,
+  pub readonly y_period: F64?,
+  shape: Shape,
   arrows: List<Vec>,
   masked: List<Bool>,
 }
-  where xs.size >= 2 and ys.size >= 2,
-    arrows.size == xs.size * ys.size and masked.size == (xs.size - 1) * (ys.size - 1)
+  where xs.size >= 2 and ys.size >= 2 and shape.width >= 2 and shape.height >= 2,
+    xs.size == shape.columns() + 1 and ys.size == shape.rows() + 1,
+    shape.wraps_x == (x_period is not none) and shape.wraps_y == (y_period is not none),
+    arrows.size == shape.width * shape.height and masked.size == (xs.size - 1) * (ys.size - 1)
   claim rises(@xs) and rises(@ys)
   claim (@xs[@xs.size - 1] - @xs[0]).is_finite() and (@ys[@ys.size - 1] - @ys[0]).is_finite()
   claim every arrow in @arrows { arrow.is_finite() }
@@ -61,15 +73,16 @@ spec fn rises(axis: [F64]) -> Bool {
   }
 }
 
-// What a mask says about a cell, in a grid that's this many samples wide.
-spec fn is_blocked(mask: Mask, width: Int, cell: Cell) -> Bool {
+// What a mask says about a cell.
+spec fn is_blocked(mask: Mask, shape: Shape, cell: Cell) -> Bool {
+  Cell { column, row } = cell
   match mask {
     :clear => false
-    :cells(blocked) => blocked.get(cell.row * (width - 1) + cell.column) == true
-    :samples(blocked) => blocked.get(cell.row * width + cell.column) == true
-      or blocked.get(cell.row * width + cell.column + 1) == true
-      or blocked.get((cell.row + 1) * width + cell.column) == true
-      or blocked.get((cell.row + 1) * width + cell.column + 1) == true
+    :cells(blocked) => blocked.get(row * shape.columns() + column) == true
+    :samples(blocked) => blocked.get(shape.sample_at(column, row)) == true
+      or blocked.get(shape.sample_at(column + 1, row)) == true
+      or blocked.get(shape.sample_at(column, row + 1)) == true
+      or blocked.get(shape.sample_at(column + 1, row + 1)) == true
   }
 }
 
@@ -82,58 +95,61 @@ spec fn is_good_axis(axis: [F64]) -> Bool {
   axis.size >= 2 and every at in 0..axis.size { not is_bad_coordinate(axis, at) }
 }
 
-spec fn fits(mask: Mask, width: Int, height: Int, size: Int) -> Bool {
+// A seam has to be what any other coordinate is: a finite distance above those before it.
+spec fn is_bad_period(axis: [F64], period: F64?) -> Bool {
+  axis.size >= 1
+    and period is some(length)
+    and not (axis[axis.size - 1] < axis[0] + length and (axis[0] + length - axis[0]).is_finite())
+}
+
+// The sides of the cells are the caller's coordinates, and then the seam if there is one.
+spec fn are_sides_of(sides: [F64], axis: [F64], period: F64?) -> Bool {
+  length = period else return identical(sides, axis)
+  axis.size >= 1 and identical(sides, axis + [axis[0] + length])
+}
+
+spec fn fits(mask: Mask, shape: Shape, size: Int) -> Bool {
   match mask {
     :clear => true
-    :cells(_) => size == (width - 1) * (height - 1)
-    :samples(_) => size == width * height
+    :cells(_) => size == shape.columns() * shape.rows()
+    :samples(_) => size == shape.width * shape.height
   }
 }
 
-spec fn has_right_size(mask: Mask, width: Int, height: Int) -> Bool {
+spec fn has_right_size(mask: Mask, shape: Shape) -> Bool {
   match mask {
     :clear => true
-    :cells(blocked) | :samples(blocked) => fits(mask, width, height, blocked.size)
+    :cells(blocked) | :samples(blocked) => fits(mask, shape, blocked.size)
   }
 }
 
 // The arrow at this position is a corner of a cell that the mask leaves open.
-spec fn is_needed(mask: Mask, width: Int, height: Int, at: Int) -> Bool {
-  any row in 0..height - 1 {
-    any column in 0..width - 1 {
-      not is_blocked(mask, width, Cell { column, row }) and is_corner(width, column, row, at)
+spec fn is_needed(mask: Mask, shape: Shape, at: Int) -> Bool {
+  any row in 0..shape.rows() {
+    any column in 0..shape.columns() {
+      not is_blocked(mask, shape, Cell { column, row }) and shape.is_corner(column, row, at)
     }
   }
 }
 
-spec fn is_corner(width: Int, column: Int, row: Int, at: Int) -> Bool {
-  at - (row * width + column) is 0 | 1 or at - ((row + 1) * width + column) is 0 | 1
-}
-
 // Each component of an arrow is read as it is, or as zero if it's tiny beside a neighbor's.
-spec fn is_read_as(arrows: [Vec], width: Int, at: Int, reading: Vec) -> Bool {
+spec fn is_read_as(arrows: [Vec], shape: Shape, at: Int, reading: Vec) -> Bool {
   arrow = arrows.get(at) else return false
   (identical(reading.x, arrow.x)
       or (reading.x == 0.0 and any near, other in arrows {
-        is_beside(width, at, near) and arrow.x.abs() <= 1e-10 * other.x.abs()
+        shape.is_beside(at, near) and arrow.x.abs() <= 1e-10 * other.x.abs()
       }))
     and (identical(reading.y, arrow.y)
       or (reading.y == 0.0 and any near, other in arrows {
-        is_beside(width, at, near) and arrow.y.abs() <= 1e-10 * other.y.abs()
+        shape.is_beside(at, near) and arrow.y.abs() <= 1e-10 * other.y.abs()
       }))
-}
-
-spec fn is_beside(width: Int, a: Int, b: Int) -> Bool {
-  width > 0 and -1 <= a % width - b % width <= 1 and -1 <= a / width - b / width <= 1
 }
 
 // A huge arrow has one beside it that moves, but would pass for its rounding error. Open cells need
 // them both.
-spec fn is_fill_value(arrows: [Vec], mask: Mask, width: Int, height: Int, at: Int) -> Bool {
-  0 <= at < arrows.size and is_needed(mask, width, height, at) and any near, other in arrows {
-    is_beside(width, at, near)
-      and is_needed(mask, width, height, near)
-      and dwarfs(arrows[at], other)
+spec fn is_fill_value(arrows: [Vec], mask: Mask, shape: Shape, at: Int) -> Bool {
+  0 <= at < arrows.size and is_needed(mask, shape, at) and any near, other in arrows {
+    shape.is_beside(at, near) and is_needed(mask, shape, near) and dwarfs(arrows[at], other)
   }
 }
 
@@ -143,79 +159,125 @@ spec fn dwarfs(large: Vec, small: Vec) -> Bool {
 
 spec fn size_of(arrow: Vec) -> F64 { max(arrow.x.abs(), arrow.y.abs()) }
 
-spec fn FieldError.is_true_of(self, xs: [F64], ys: [F64], arrows: [Vec], mask: Mask) -> Bool {
+// What the caller of Field.new gives.
+spec data Given { xs: [F64], ys: [F64], arrows: [Vec], mask: Mask, x_period: F64?, y_period: F64? }
+
+spec fn FieldError.is_true_of(self, given: Given, shape: Shape) -> Bool {
+  Given { xs, ys, arrows, mask, x_period, y_period } = given
   match self {
     :too_few_samples(axis) => (if axis is :x { xs.size } else { ys.size }) < 2
     :bad_coordinate(axis, at) => is_bad_coordinate(if axis is :x { xs } else { ys }, at)
+    :bad_period(:x) => is_bad_period(xs, x_period)
+    :bad_period(:y) => is_bad_period(ys, y_period)
     :wrong_arrow_count(needed) =>
       arrows.size != xs.size * ys.size and needed == min(xs.size * ys.size, Int.max_value())
-    :wrong_mask_size(needed) =>
-      not has_right_size(mask, xs.size, ys.size) and fits(mask, xs.size, ys.size, needed)
+    :wrong_mask_size(needed) => not has_right_size(mask, shape) and fits(mask, shape, needed)
     :arrow_not_finite(at) =>
-      0 <= at < arrows.size and not arrows[at].is_finite() and is_needed(mask, xs.size, ys.size, at)
-    :fill_value(at) => is_fill_value(arrows, mask, xs.size, ys.size, at)
+      0 <= at < arrows.size and not arrows[at].is_finite() and is_needed(mask, shape, at)
+    :fill_value(at) => is_fill_value(arrows, mask, shape, at)
+  }
+}
+
+// Of two reasons that are both true, the one with the lower rank is given.
+spec fn FieldError.rank(self) -> Int {
+  match self {
+    :too_few_samples(_) | :bad_coordinate(_, _) => 0
+    :bad_period(_) => 1
+    :wrong_arrow_count(_) | :wrong_mask_size(_) | :arrow_not_finite(_) => 2
+    :fill_value(at) => 3 + at
   }
 }
 
 // Makes a field from the flow at each crossing of xs and ys, which both have to rise. The arrow at
 // (xs[i], ys[j]) is arrows[j * xs.size + i]. One that only masked cells touch is never read, so it
 // may be NaN or a fill value.
-pub fn Field.new(xs: [F64], ys: [F64], arrows: [Vec], mask: Mask = :clear) -> Field
-    fails FieldError {
+//
+// An axis that has a period wraps around. Its first samples come again at the first coordinate plus
+// the period, so it has one more cell, which is numbered last.
+pub fn Field.new(
+  xs: [F64],
+  ys: [F64],
+  arrows: [Vec],
+  mask: Mask = :clear,
+  x_period: F64? = none,
+  y_period: F64? = none,
+) -> Field fails FieldError {
   claim never panics
 
   // The field has the caller's grid, and its open cells are just those that the mask leaves.
-  claim if succeeds { identical(result.xs, xs) and identical(result.ys, ys) }
+  spec given = Given { xs, ys, arrows, mask, x_period, y_period }
+  spec grid = Shape {
+    width: xs.size,
+    height: ys.size,
+    wraps_x: x_period is not none,
+    wraps_y: y_period is not none,
+  }
+
+  claim if succeeds {
+    are_sides_of(result.xs, xs, x_period)
+      and are_sides_of(result.ys, ys, y_period)
+      and identical((result.x_period, result.y_period), (x_period, y_period))
+  }
+
   claim if succeeds {
     every cell: Cell {
-      if result.has_cell(cell) { result.is_open(cell) == not is_blocked(mask, xs.size, cell) }
+      if result.has_cell(cell) { result.is_open(cell) == not is_blocked(mask, grid, cell) }
     }
   }
 
   // It keeps each arrow that an open cell needs, apart from rounding error.
   claim if succeeds {
     every at in 0..arrows.size {
-      if is_needed(mask, xs.size, ys.size, at) {
-        is_read_as(arrows, xs.size, at, result.arrows[at])
-      }
+      if is_needed(mask, grid, at) { is_read_as(arrows, grid, at, result.arrows[at]) }
     }
   }
 
   // A grid is refused only for a reason that's true, and is accepted only if there's none.
-  claim if fails FieldError(reason) { reason.is_true_of(xs, ys, arrows, mask) }
+  claim if fails FieldError(reason) { reason.is_true_of(given, grid) }
   claim if succeeds {
-    every reason: FieldError { not reason.is_true_of(xs, ys, arrows, mask) }
+    every reason: FieldError { not reason.is_true_of(given, grid) }
   }
 
-  // A fill value is only the reason if there's no other kind, and it's the first in the list.
-  claim if fails FieldError(:fill_value(at)) {
-    every reason: FieldError {
-      if reason.is_true_of(xs, ys, arrows, mask) { reason is :fill_value(other) and at <= other }
+  // Reasons about coordinates come first, and then those about periods. A fill value is only the
+  // reason if there's no other kind, and it's the first in the list.
+  claim if fails FieldError(reason) {
+    every other: FieldError {
+      if other.is_true_of(given, grid) { reason.rank() <= other.rank() }
     }
   }
 
   check_axis(:x, xs)
   check_axis(:y, ys)
+  x_sides = with_seam(:x, xs, x_period)
+  y_sides = with_seam(:y, ys, y_period)
   needed = xs.size.checked_mul(ys.size) else fail :wrong_arrow_count(Int.max_value())
   if arrows.size != needed { fail :wrong_arrow_count(needed) }
 
-  masked = masked_cells(mask, xs.size, ys.size)
-  used = used_arrows(arrows, masked, xs.size, ys.size)
+  shape = Shape {
+    width: xs.size,
+    height: ys.size,
+    wraps_x: x_period is not none,
+    wraps_y: y_period is not none,
+  }
+
+  masked = masked_cells(mask, shape)
+  used = used_arrows(arrows, masked, shape)
   prove every at in 0..arrows.size {
-    if is_needed(mask, xs.size, ys.size, at) { identical(used[at], arrows[at]) }
+    if is_needed(mask, shape, at) { identical(used[at], arrows[at]) }
   }
 
   prove every at in 0..arrows.size {
     every reading: Vec {
-      if identical(used[at], arrows[at]) and is_read_as(used, xs.size, at, reading) {
-        is_read_as(arrows, xs.size, at, reading)
+      if identical(used[at], arrows[at]) and is_read_as(used, shape, at, reading) {
+        is_read_as(arrows, shape, at, reading)
       }
     }
   }
 
-  if first_fill_value(used, xs.size, ys.size) is some(at) { fail :fill_value(at) }
+  if first_fill_value(used, shape) is some(at) { fail :fill_value(at) }
 
-  Field { xs, ys, arrows: without_rounding_error(used, xs.size, ys.size), masked }
+  cleaned = without_rounding_error(used, shape)
+  Field { xs: x_sides, ys: y_sides, x_period, y_period, shape, arrows: cleaned, masked }
 }
 
 fn check_axis(axis: Axis, coordinates: [F64]) fails FieldError {
@@ -237,31 +299,40 @@ fn check_axis(axis: Axis, coordinates: [F64]) fails FieldError {
   }
 }
 
-// Returns the positions of the four arrows around the cell that has this position in the mask.
-fn corner_indexes(cell_index: Size, width: Size) -> [Int; 4] {
-  require width >= 2
+fn with_seam(axis: Axis, coordinates: [F64], period: F64?) -> List<F64> fails FieldError {
+  proved require is_good_axis(coordinates) and rises(coordinates)
+  claim fails == is_bad_period(coordinates, period)
+  claim if fails FieldError(reason) { reason == :bad_period(axis) }
+  claim if succeeds { are_sides_of(result, coordinates, period) and rises(result) }
+  claim if succeeds { (result[result.size - 1] - result[0]).is_finite() }
 
-  first = cell_index + cell_index / (width - 1)
-  [first, first + 1, first + width, first + width + 1]
-}
-
-fn masked_cells(mask: Mask, width: Size, height: Size) -> List<Bool> fails FieldError {
-  require width >= 2, height >= 2, width * height <= Int.max_value()
-  claim succeeds == has_right_size(mask, width, height)
-  claim if fails FieldError(reason) {
-    reason is :wrong_mask_size(needed) and fits(mask, width, height, needed)
+  length = period else return coordinates
+  seam = coordinates[0] + length
+  if not (coordinates[coordinates.size - 1] < seam) or not (seam - coordinates[0]).is_finite() {
+    fail :bad_period(axis)
   }
 
-  claim if succeeds { result.size == (width - 1) * (height - 1) }
+  coordinates + [seam]
+}
+
+fn masked_cells(mask: Mask, shape: Shape) -> List<Bool> fails FieldError {
+  proved require shape.is_usable()
+  claim succeeds == has_right_size(mask, shape)
+  claim if fails FieldError(reason) {
+    reason is :wrong_mask_size(needed) and fits(mask, shape, needed)
+  }
+
+  claim if succeeds { result.size == shape.columns() * shape.rows() }
   claim if succeeds {
-    every row in 0..height - 1 {
-      every column in 0..width - 1 {
-        result[row * (width - 1) + column] == is_blocked(mask, width, Cell { column, row })
+    every row in 0..shape.rows() {
+      every column in 0..shape.columns() {
+        result[row * shape.columns() + column] == is_blocked(mask, shape, Cell { column, row })
       }
     }
   }
 
-  count = (width - 1) * (height - 1)
+  columns = shape.columns()
+  (count, samples) = (columns * shape.rows(), shape.width * shape.height)
   match mask {
     :clear => List.filled(count, false)
     :cells(blocked) => {
@@ -269,30 +340,31 @@ fn masked_cells(mask: Mask, width: Size, height: Size) -> List<Bool> fails Field
       blocked
     }
     :samples(blocked) => {
-      if blocked.size != width * height { fail :wrong_mask_size(width * height) }
-      List.filled_by(count, cell => corner_indexes(cell, width).any(at => blocked[at]))
+      if blocked.size != samples { fail :wrong_mask_size(samples) }
+      List.filled_by(
+        count,
+        cell => shape.corners(cell % columns, cell / columns).any(at => blocked[at]),
+      )
     }
   }
 }
 
 // Copies the arrows that open cells need, and leaves the others at zero.
-fn used_arrows(arrows: [Vec], masked: [Bool], width: Size, height: Size) -> List<Vec>
-    fails FieldError {
-  require width >= 2, height >= 2
-  require arrows.size == width * height, masked.size == (width - 1) * (height - 1)
+fn used_arrows(arrows: [Vec], masked: [Bool], shape: Shape) -> List<Vec> fails FieldError {
+  proved require shape.is_usable()
+  require arrows.size == shape.width * shape.height, masked.size == shape.columns() * shape.rows()
   claim if succeeds { result.size == arrows.size }
   claim if succeeds { is_partial_copy(arrows, result) }
   claim if succeeds {
     every at, arrow in result {
-      identical(arrow, vec2(0.0, 0.0)) or is_open_corner(masked, width, height, at)
+      identical(arrow, vec2(0.0, 0.0)) or is_open_corner(masked, shape, at)
     }
   }
 
   claim if succeeds {
-    every row in 0..height - 1 {
-      every column in 0..width - 1 {
-        masked[row * (width - 1) + column]
-          or has_corners(arrows, result, row * width + column, width)
+    every row in 0..shape.rows() {
+      every column in 0..shape.columns() {
+        masked[row * shape.columns() + column] or has_corners(arrows, result, shape, column, row)
       }
     }
   }
@@ -301,21 +373,21 @@ fn used_arrows(arrows: [Vec], masked: [Bool], width: Size, height: Size) -> List
     reason is :arrow_not_finite(at)
       and 0 <= at < arrows.size
       and not arrows[at].is_finite()
-      and is_open_corner(masked, width, height, at)
+      and is_open_corner(masked, shape, at)
   }
 
+  columns = shape.columns()
   var used = List.filled(arrows.size, vec2(0.0, 0.0))
-  for row in 0..height - 1 {
-    for column in 0..width - 1 {
+  for row in 0..shape.rows() {
+    for column in 0..columns {
       invariant every j in 0..row {
-        every i in 0..width - 1 {
-          masked[j * (width - 1) + i] or has_corners(arrows, used, j * width + i, width)
+        every i in 0..columns {
+          masked[j * columns + i] or has_corners(arrows, used, shape, i, j)
         }
       }
 
-      if masked[row * (width - 1) + column] { continue }
-      first = row * width + column
-      for at in [first, first + 1, first + width, first + width + 1] {
+      if masked[row * columns + column] { continue }
+      for at in shape.corners(column, row) {
         if not arrows[at].is_finite() { fail :arrow_not_finite(at) }
         used[at] = arrows[at]
       }
@@ -325,10 +397,10 @@ fn used_arrows(arrows: [Vec], masked: [Bool], width: Size, height: Size) -> List
   used
 }
 
-spec fn is_open_corner(masked: [Bool], width: Int, height: Int, at: Int) -> Bool {
-  any row in 0..height - 1 {
-    any column in 0..width - 1 {
-      masked.get(row * (width - 1) + column) == false and is_corner(width, column, row, at)
+spec fn is_open_corner(masked: [Bool], shape: Shape, at: Int) -> Bool {
+  any row in 0..shape.rows() {
+    any column in 0..shape.columns() {
+      masked.get(row * shape.columns() + column) == false and shape.is_corner(column, row, at)
     }
   }
 }
@@ -340,74 +412,59 @@ spec fn is_partial_copy(arrows: [Vec], used: [Vec]) -> Bool {
   }
 }
 
-// The four arrows of the cell that starts at this position have been copied.
-spec fn has_corners(arrows: [Vec], used: [Vec], first: Int, width: Int) -> Bool {
-  identical(used.get(first), arrows.get(first))
-    and identical(used.get(first + 1), arrows.get(first + 1))
-    and identical(used.get(first + width), arrows.get(first + width))
-    and identical(used.get(first + width + 1), arrows.get(first + width + 1))
+// The four arrows of a cell have been copied.
+spec fn has_corners(arrows: [Vec], used: [Vec], shape: Shape, column: Int, row: Int) -> Bool {
+  is_copied(arrows, used, shape.sample_at(column, row))
+    and is_copied(arrows, used, shape.sample_at(column + 1, row))
+    and is_copied(arrows, used, shape.sample_at(column, row + 1))
+    and is_copied(arrows, used, shape.sample_at(column + 1, row + 1))
+}
+
+spec fn is_copied(arrows: [Vec], used: [Vec], at: Int) -> Bool {
+  identical(used.get(at), arrows.get(at))
 }
 
 // Returns the first huge arrow that would have a moving neighbor taken for rounding error, and so
 // for calm water.
-fn first_fill_value(used: [Vec], width: Size, height: Size) -> Int? {
-  require used.size == width * height
-  proved require every arrow in used { arrow.is_finite() }
-  claim if result is some(at) { 0 <= at < used.size and dwarfs_a_neighbor(used, width, at) }
-  claim every at in 0..(result else used.size) { not dwarfs_a_neighbor(used, width, at) }
+fn first_fill_value(used: [Vec], shape: Shape) -> Int? {
+  require used.size == shape.width * shape.height
+  proved require shape.is_usable() and every arrow in used { arrow.is_finite() }
+  claim if result is some(at) { 0 <= at < used.size and dwarfs_a_neighbor(used, shape, at) }
+  claim every at in 0..(result else used.size) { not dwarfs_a_neighbor(used, shape, at) }
 
   for at, arrow in used {
     size = arrow.max_abs_component()
     prove size == size_of(arrow)
     if size < least_fill_value { continue }
-    column = at % width
-    row = at / width
-    for j in max(row - 1, 0)..min(row + 2, height) {
-      invariant every near, other in used {
-        if is_beside(width, at, near) and near / width < j { not dwarfs(arrow, other) }
-      }
-
-      for i in max(column - 1, 0)..min(column + 2, width) {
-        invariant every near, other in used {
-          if is_beside(width, at, near) and near < j * width + i { not dwarfs(arrow, other) }
-        }
-
-        prove is_beside(width, at, j * width + i)
-        beside = used[j * width + i].max_abs_component()
-        prove beside == size_of(used[j * width + i])
-        if 0.0 < beside <= rounding * size { return at }
-      }
+    for near in shape.around(at) {
+      beside = used[near].max_abs_component()
+      prove beside == size_of(used[near])
+      if 0.0 < beside <= rounding * size { return at }
     }
   }
 
   none
 }
 
-spec fn dwarfs_a_neighbor(used: [Vec], width: Int, at: Int) -> Bool {
-  any near, other in used { is_beside(width, at, near) and dwarfs(used[at], other) }
+spec fn dwarfs_a_neighbor(used: [Vec], shape: Shape, at: Int) -> Bool {
+  any near, other in used { shape.is_beside(at, near) and dwarfs(used[at], other) }
 }
 
 // Sets each component to zero if it's only rounding error beside its neighbors, as sin(pi) is.
 // Otherwise that error would decide whether a stop on the grid's edge is inside the grid.
-fn without_rounding_error(arrows: [Vec], width: Size, height: Size) -> List<Vec> {
-  require arrows.size == width * height
+fn without_rounding_error(arrows: [Vec], shape: Shape) -> List<Vec> {
+  require arrows.size == shape.width * shape.height
+  proved require shape.is_usable()
   claim result.size == arrows.size
-  claim every at, arrow in result { is_read_as(arrows, width, at, arrow) }
+  claim every at, arrow in result { is_read_as(arrows, shape, at, arrow) }
 
   var cleaned = copy arrows
   for at, edit arrow in cleaned {
-    column = at % width
-    row = at / width
     var largest = vec2(0.0, 0.0)
-    for j in max(row - 1, 0)..min(row + 2, height) {
-      invariant are_sizes_beside(arrows, width, at, largest)
+    for near in shape.around(at) {
+      invariant are_sizes_beside(arrows, shape, at, largest)
 
-      for i in max(column - 1, 0)..min(column + 2, width) {
-        invariant are_sizes_beside(arrows, width, at, largest)
-
-        prove is_beside(width, at, j * width + i)
-        largest = largest.max(arrows[j * width + i].abs())
-      }
+      largest = largest.max(arrows[near].abs())
     }
 
     if arrow.x.abs() <= rounding * largest.x { arrow.x = 0.0 }
@@ -419,12 +476,12 @@ fn without_rounding_error(arrows: [Vec], width: Size, height: Size) -> List<Vec>
 
 // Each size that's a number above zero is that of the same component of an arrow beside this
 // position.
-spec fn are_sizes_beside(arrows: [Vec], width: Int, at: Int, sizes: Vec) -> Bool {
+spec fn are_sizes_beside(arrows: [Vec], shape: Shape, at: Int, sizes: Vec) -> Bool {
   (sizes.x == 0.0 or sizes.x.is_nan() or any near, other in arrows {
-    is_beside(width, at, near) and identical(sizes.x, other.x.abs())
+    shape.is_beside(at, near) and identical(sizes.x, other.x.abs())
   })
     and (sizes.y == 0.0 or sizes.y.is_nan() or any near, other in arrows {
-      is_beside(width, at, near) and identical(sizes.y, other.y.abs())
+      shape.is_beside(at, near) and identical(sizes.y, other.y.abs())
     })
 }
 
@@ -482,7 +539,7 @@ internal fn Field.holds(self, cell: Cell, point: Vec) -> Bool {
 
 internal fn Field.origin(self) -> Vec { vec2(@xs[0], @ys[0]) }
 
-// Returns the width and height of the whole grid.
+// Returns the width and height of the whole grid, which take in any period.
 pub fn Field.extent(self) -> Vec {
   claim identical(result, vec2(@xs[@xs.size - 1] - @xs[0], @ys[@ys.size - 1] - @ys[0]))
   claim result.is_finite() and result.x > 0.0 and result.y > 0.0
@@ -544,19 +601,18 @@ fn between(low: F64, high: F64, share: F64) -> F64 {
 
 // The arrow at a crossing of the grid, as the field reads it.
 internal spec fn Field.sample(self, column: Int, row: Int) -> Vec {
-  @arrows.get(row * @xs.size + column) else vec2(0.0, 0.0)
+  @arrows.get(@shape.sample_at(column, row)) else vec2(0.0, 0.0)
 }
 
 internal fn Field.patch(self, cell: Cell) -> Patch {
   require @has_cell(cell)
   claim result.is_finite()
 
-  south = cell.row * @xs.size + cell.column
-  north = south + @xs.size
+  [a, b, c, d] = @shape.corners(cell.column, cell.row)
   Patch {
-    south_west: @arrows[south],
-    south_east: @arrows[south + 1],
-    north_west: @arrows[north],
-    north_east: @arrows[north + 1],
+    south_west: @arrows[a],
+    south_east: @arrows[b],
+    north_west: @arrows[c],
+    north_east: @arrows[d],
   }
 }

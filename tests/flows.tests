@@ -5,13 +5,20 @@ import math { tau }
 import random
 import vectors { vec2 }
 
-pub fn sampled(xs: [F64], ys: [F64], flow: fn(Vec) -> Vec, mask: Mask = :clear) -> Field {
+pub fn sampled(
+  xs: [F64],
+  ys: [F64],
+  flow: fn(Vec) -> Vec,
+  mask: Mask = :clear,
+  x_period: F64? = none,
+  y_period: F64? = none,
+) -> Field {
   var arrows = List<Vec>()
   for y in ys {
     for x in xs { arrows.push(flow(vec2(x, y))) }
   }
 
-  Field.new(xs, ys, arrows, mask)
+  Field.new(xs, ys, arrows, mask, x_period, y_period)
 }
 
 // Samples a flow from -half to half each way, with `count` samples on a side.

@@ -1,0 +1,103 @@
+// What Field.new makes of a grid that has a period.
+
+import flowskeleton { Cell, Field, Options, Vec, analyze }
+import math { pi }
+import vectors { vec2 }
+import ./flows { sampled }
+
+const four = [0.0, 1.0, 2.0, 3.0]
+const two = [0.0, 1.0]
+
+fn eastward(count: Size) -> List<Vec> { List.filled(count, vec2(1.0, 0.0)) }
+
+test "a period has to put the seam above the last coordinate" {
+  field = Field.new(four, two, eastward(8), x_period: 3.5)
+  expect field.xs == [0.0, 1.0, 2.0, 3.0, 3.5] and field.ys == two
+
+  bad = each(3.0, 0.0, -4.0, F64.infinity(), F64.nan())
+  expect Field.new(four, two, eastward(8), x_period: bad) fails :bad_period(:x)
+  expect Field.new(two, four, eastward(8), y_period: bad) fails :bad_period(:y)
+  expect Field.new(four, four, eastward(16), x_period: bad, y_period: bad) fails :bad_period(:x)
+}
+
+test "it's the sum that has to be finite and above the last coordinate" {
+  expect Field.new([1e308, 1.1e308], two, eastward(4), x_period: 1e308) fails :bad_period(:x)
+  expect Field.new([1e16, 1e16 + 2.0], two, eastward(4), x_period: 2.5) fails :bad_period(:x)
+  expect Field.new([-1e308, 0.0], two, eastward(4), x_period: 1.7e308) succeeds
+}
+
+test "the reason names the axis, and says to leave out a repeated sample" {
+  _ = Field.new(two, four, eastward(8), y_period: 3.0) catch reason {
+    expect "{reason}"
+      == "the first y plus the period has to be finite and above the last y, "
+        + "so leave out a last sample that repeats the first"
+    return
+  }
+
+  expect false
+}
+
+test "a bad period comes after reasons about coordinates, and before the others" {
+  expect Field.new([0.0], two, eastward(2), x_period: -1.0) fails :too_few_samples(:x)
+  expect Field.new(four, [1.0, 0.0], eastward(8), x_period: 3.0) fails :bad_coordinate(:y, 1)
+  expect Field.new(four, two, [], :cells([]), y_period: 1.0) fails :bad_period(:y)
+}
+
+test "a mask of cells has items for the new column and row" {
+  six = List.filled(6, false)
+  three = [-30.0, 0.0, 30.0]
+  expect Field.new(four, three, eastward(12), :cells(six), x_period: 4.0) fails :wrong_mask_size(8)
+  expect Field.new(four, three, eastward(12), :cells(six), y_period: 90.0) fails :wrong_mask_size(9)
+  expect Field.new(four, three, eastward(12), :samples(six), 4.0, 90.0) fails :wrong_mask_size(12)
+}
+
+test "a blocked sample masks its cells on both sides of a seam" {
+  blocked = each(0..12)
+  mask = List.filled_by(12, at => at == blocked)
+  field = Field.new(four, [0.0, 1.0, 2.0], eastward(12), :samples(mask), 4.0, 3.0)
+  for row in 0..3 {
+    for column in 0..4 {
+      is_corner =
+        [column, (column + 1) % 4].has(blocked % 4) and [row, (row + 1) % 3].has(blocked / 4)
+      expect field.is_open(Cell { column, row }) == not is_corner
+    }
+  }
+}
+
+test "an arrow that only the new column needs has to be finite" {
+  var arrows = eastward(8)
+  arrows[4].x = F64.nan()
+  expect Field.new(four, two, arrows, :cells([true, false, false, true]), 4.0) succeeds
+  expect Field.new(
+    four,
+    two,
+    arrows,
+    :cells([true, false, false, false]),
+    4.0,
+  ) fails :arrow_not_finite(4)
+}
+
+test "samples are neighbors across a seam, for fill values" {
+  row = [vec2(1e20, 0.0), vec2(0.0, 0.0), vec2(0.0, 0.0), vec2(1.0, 0.0)]
+  expect Field.new(four, two, row[..] + row) succeeds
+  expect Field.new(four, two, row[..] + row, x_period: 4.0) fails :fill_value(0)
+  expect Field.new(
+    two,
+    four,
+    row.flat_map(arrow => [arrow, arrow]),
+    y_period: 4.0,
+  ) fails :fill_value(0)
+}
+
+test "samples are neighbors across a seam, for rounding error" {
+  period: F64? = each(none, 4.0)
+  field =
+    sampled(four, two, p => vec2(if p.x < 3.0 { pi.sin() } else { 1.0 }, 1.0), x_period: period)
+  expect field.velocity_at(vec2(0.0, 0.0)) == vec2(if period is none { pi.sin() } else { 0.0 }, 1.0)
+}
+
+test "the limit on area counts the whole period" {
+  field = Field.new(four, two, eastward(8), x_period: 4.0)
+  expect analyze(field, 0.5, Options { max_area: 15 }) fails :spacing_too_fine
+  expect analyze(field, 0.5, Options { max_area: 16 }) succeeds
+}
