@@ -69,11 +69,17 @@ pub fn analyze(field: Field, spacing: F64, options: Options = Options {}) -> Ske
     every reason: SettingError { not reason.is_true_of(options, spacing, extent) }
   }
 
-  // No two stops are at the same point.
+  // No two stops are at the same place, and one on a seam is listed on its first side.
   claim if succeeds {
     every i in 0..result.stops.size {
-      every j in 0..i { result.stops[j].at != result.stops[i].at }
+      every j in 0..i {
+        not rules.is_same_place(field, result.stops[j].at, result.stops[i].at)
+      }
     }
+  }
+
+  claim if succeeds {
+    every stop in result.stops { rules.is_short_of_seams(field, stop.at) }
   }
 
   // Each stop is in an open cell whose flow stops there, and none is in a calm cell or on its

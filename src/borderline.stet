@@ -5,7 +5,7 @@ import vectors { vec2 }
 import ./field { Cell, Field }
 import ./kinds { Kind }
 import ./patch { Patch, Slopes, Vec, largest_of }
-import ./rules { corners_of, touches }
+import ./rules { corners_of, seen_from, touches }
 
 // The same arrows, with 1 for the largest of their components.
 pub spec fn slowed(patch: Patch) -> Patch {
@@ -71,10 +71,11 @@ pub spec fn leeway_of(slopes: Slopes, middle: Slopes, tolerance: F64) -> Leeway 
 pub spec fn leeway_at(field: Field, cell: Cell, point: Vec, tolerance: F64) -> Leeway {
   opaque
 
+  seen = seen_from(field, cell, point)
   place = if field.has_cell(cell) {
     vec2(
-      (point.x - field.xs[cell.column]) / (field.xs[cell.column + 1] - field.xs[cell.column]),
-      (point.y - field.ys[cell.row]) / (field.ys[cell.row + 1] - field.ys[cell.row]),
+      (seen.x - field.xs[cell.column]) / (field.xs[cell.column + 1] - field.xs[cell.column]),
+      (seen.y - field.ys[cell.row]) / (field.ys[cell.row + 1] - field.ys[cell.row]),
     )
   } else {
     point

@@ -494,40 +494,98 @@ pub fn Field.is_open(self, cell: Cell) -> Bool {
   @has_cell(cell) and not @masked[cell.row * (@xs.size - 1) + cell.column]
 }
 
-// Returns the flow at a point, or none if the point isn't in an open cell or on its border.
+// Returns the flow at a point, or none if the point isn't in an open cell or on its border. Along
+// an axis that has a period, the flow repeats.
 pub fn Field.velocity_at(self, point: Vec) -> Vec? {
   claim never panics
 
-  cell = try @open_cells_at(point).first()
-  @patch(cell).at(@place_in(cell, point))
+  within = @wrapped(point)
+  cell = try @open_cells_at(within).first()
+  @patch(cell).at(@place_in(cell, @on_side_of(cell, within)))
 }
 
-// Returns the open cells that hold a point: up to two on a side, and up to four at a corner.
+// Moves a point onto the grid by whole periods.
+internal fn Field.wrapped(self, point: Vec) -> Vec {
+  vec2(wrapped_along(@xs, @x_period, point.x), wrapped_along(@ys, @y_period, point.y))
+}
+
+fn wrapped_along(sides: [F64], period: F64?, coordinate: F64) -> F64 {
+  require sides.size >= 2
+
+  length = period else return coordinate
+  if sides[0] <= coordinate <= sides[sides.size - 1] { return coordinate }
+
+  // Subtracting first could overflow, and would lose the first coordinate beside a far one.
+  sides[0] + (coordinate.floor_mod(length) - sides[0].floor_mod(length)).floor_mod(length)
+}
+
+// Returns the cell itself, or if it's one beyond a seam, the cell that's really there.
+internal fn Field.wrapped_cell(self, cell: Cell) -> Cell {
+  Cell {
+    column: wrapped_index(cell.column, @xs.size - 1, @shape.wraps_x),
+    row: wrapped_index(cell.row, @ys.size - 1, @shape.wraps_y),
+  }
+}
+
+fn wrapped_index(at: Int, count: Size, wraps: Bool) -> Int {
+  if not wraps { at } else if at == -1 { count - 1 } else if at == count { 0 } else { at }
+}
+
+// A place on a seam has coordinates on each side of the grid. This returns the lower ones.
+internal fn Field.on_first_side(self, point: Vec) -> Vec {
+  @on_side_of(Cell { column: 0, row: 0 }, point)
+}
+
+// If a point is on a seam that runs along this cell, this returns it on the cell's own side.
+internal fn Field.on_side_of(self, cell: Cell, point: Vec) -> Vec {
+  vec2(
+    if @shape.wraps_x { on_side(@xs, cell.column, point.x) } else { point.x },
+    if @shape.wraps_y { on_side(@ys, cell.row, point.y) } else { point.y },
+  )
+}
+
+fn on_side(sides: [F64], cell: Int, coordinate: F64) -> F64 {
+  require sides.size >= 2
+
+  (first, seam) = (sides[0], sides[sides.size - 1])
+  if cell == 0 and coordinate == seam { return first }
+  if cell == sides.size - 2 and coordinate == first { seam } else { coordinate }
+}
+
+// Returns the open cells that touch a point: up to two on a side, and up to four at a corner. They
+// go from south-west to north-east, even across a seam, so the order doesn't depend on where it is.
 internal fn Field.open_cells_at(self, point: Vec) -> List<Cell> {
   claim every cell in result { @has_cell(cell) }  // This one is short enough to remove guards.
-  claim every cell in result { @is_open(cell) and @holds(cell, point) }
+  claim every cell in result { @is_open(cell) and @touches(cell, point) }
   claim every cell: Cell {
-    if @is_open(cell) and @holds(cell, point) { result.has(cell) }
+    if @is_open(cell) and @touches(cell, point) { result.has(cell) }
   }
 
   column = @xs.partition_point(x => x < point.x)
   row = @ys.partition_point(y => y < point.y)
+  Cell { column: west, row: south } = @wrapped_cell(Cell { column: column - 1, row: row - 1 })
+  Cell { column: east, row: north } = @wrapped_cell(Cell { column, row })
   prove every cell: Cell {
-    if @holds(cell, point) { cell.column == column - 1 or cell.column == column }
+    if @touches(cell, point) { cell.column == west or cell.column == east }
   }
 
   prove every cell: Cell {
-    if @holds(cell, point) { cell.row == row - 1 or cell.row == row }
+    if @touches(cell, point) { cell.row == south or cell.row == north }
   }
 
   around = [
-    Cell { column: column - 1, row: row - 1 },
-    Cell { column, row: row - 1 },
-    Cell { column: column - 1, row },
-    Cell { column, row },
+    Cell { column: west, row: south },
+    Cell { column: east, row: south },
+    Cell { column: west, row: north },
+    Cell { column: east, row: north },
   ]
 
-  around.filter(cell => @is_open(cell) and @holds(cell, point))
+  around.filter(cell => @is_open(cell) and @touches(cell, point))
+}
+
+// Says whether a point is in the cell or on its border, even if it's given on a seam's other side.
+internal fn Field.touches(self, cell: Cell, point: Vec) -> Bool {
+  @holds(cell, @on_side_of(cell, point))
 }
 
 // Says whether a point is in the cell or on its border.

@@ -108,7 +108,7 @@ fn kind_in(field: Field, cell: Cell, point: Vec, tolerance: F64) -> Kind {
     if leeway.is_plainly(other) { result == other }
   }
 
-  parts = Parts.of(slopes_in(field, cell, field.place_in(cell, point)))
+  parts = Parts.of(slopes_in(field, cell, field.place_in(cell, field.on_side_of(cell, point))))
   margin = tolerance * parts.steepest()
   kind = parts.kind(margin)
 

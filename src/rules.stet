@@ -1,6 +1,7 @@
 // What it means for a line or a stop to keep the rules. These are only for claims, and are never
 // run.
 
+import vectors { vec2 }
 import ./field { Cell, Field }
 import ./kinds { Kind }
 import ./lines { Ending, Line }
@@ -9,8 +10,48 @@ import ./speck { Way }
 import ./stops { Stop }
 import ./zeros
 
-// The point is in the cell or on its border.
+// The two points are equal, or are on the two sides of a seam.
+pub spec fn is_same_place(field: Field, a: Vec, b: Vec) -> Bool {
+  is_same_along(field.xs, field.x_period, a.x, b.x)
+    and is_same_along(field.ys, field.y_period, a.y, b.y)
+}
+
+spec fn is_same_along(sides: [F64], period: F64?, a: F64, b: F64) -> Bool {
+  a == b or (period is not none and is_outermost(sides, a) and is_outermost(sides, b))
+}
+
+spec fn is_outermost(sides: [F64], coordinate: F64) -> Bool {
+  sides.size >= 1 and (coordinate == sides[0] or coordinate == sides[sides.size - 1])
+}
+
+// The point is below the first coordinate plus the period, on each axis that has one.
+pub spec fn is_short_of_seams(field: Field, point: Vec) -> Bool {
+  (field.x_period is none or point.x < field.xs[field.xs.size - 1])
+    and (field.y_period is none or point.y < field.ys[field.ys.size - 1])
+}
+
+// The same place as the point, on whichever side of a seam the cell is.
+pub spec fn seen_from(field: Field, cell: Cell, point: Vec) -> Vec {
+  vec2(
+    seen_along(field.xs, field.x_period, cell.column, point.x),
+    seen_along(field.ys, field.y_period, cell.row, point.y),
+  )
+}
+
+spec fn seen_along(sides: [F64], period: F64?, cell: Int, coordinate: F64) -> F64 {
+  if period is none or sides.size < 2 { return coordinate }
+  if cell == 0 and coordinate == sides[sides.size - 1] { return sides[0] }
+  if cell == sides.size - 2 and coordinate == sides[0] { return sides[sides.size - 1] }
+  coordinate
+}
+
+// The point is in the cell or on its border, though it may be given on the other side of a seam.
 pub spec fn touches(field: Field, cell: Cell, point: Vec) -> Bool {
+  lies_in(field, cell, seen_from(field, cell, point))
+}
+
+// The point's own coordinates are in the cell or on its border.
+pub spec fn lies_in(field: Field, cell: Cell, point: Vec) -> Bool {
   0 <= cell.column < field.xs.size - 1
     and 0 <= cell.row < field.ys.size - 1
     and field.xs[cell.column] <= point.x <= field.xs[cell.column + 1]
@@ -40,7 +81,7 @@ spec fn is_share(low: F64, high: F64, share: F64, coordinate: F64) -> Bool {
 }
 
 pub spec fn is_place(field: Field, cell: Cell, place: Vec, point: Vec) -> Bool {
-  touches(field, cell, point)
+  lies_in(field, cell, point)
     and is_share(field.xs[cell.column], field.xs[cell.column + 1], place.x, point.x)
     and is_share(field.ys[cell.row], field.ys[cell.row + 1], place.y, point.y)
 }
@@ -50,7 +91,7 @@ pub spec fn flow_stops_at(field: Field, point: Vec) -> Bool {
   any cell: Cell {
     any place: Vec {
       field.is_open(cell)
-        and is_place(field, cell, place, point)
+        and is_place(field, cell, place, seen_from(field, cell, point))
         and zeros.is_zero_of(corners_of(field, cell), place)
     }
   }
@@ -58,7 +99,7 @@ pub spec fn flow_stops_at(field: Field, point: Vec) -> Bool {
 
 pub proof fn a_zero_is_a_stop(field: Field, cell: Cell, place: Vec) {
   require field.is_open(cell), zeros.is_zero_of(field.patch(cell), place)
-  claim flow_stops_at(field, field.point_in(cell, place))
+  claim flow_stops_at(field, field.on_first_side(field.point_in(cell, place)))
 
   prove identical(field.patch(cell), corners_of(field, cell))
   prove is_place(field, cell, place, field.point_in(cell, place))
@@ -71,7 +112,8 @@ pub spec fn is_reported(field: Field, cell: Cell, stops: [Stop], calm_cells: [Ce
   :isolated(places) = zeros.find(field.patch(cell)) else return calm_cells.has(cell)
   not calm_cells.has(cell) and every place in places {
     point = field.point_in(cell, place)
-    stops.any(stop => stop.at == point) or calm_cells.any(calm => touches(field, calm, point))
+    stops.any(stop => is_same_place(field, stop.at, point))
+      or calm_cells.any(calm => touches(field, calm, point))
   }
 }
 
@@ -86,7 +128,7 @@ pub spec fn is_within_reach(field: Field, stop: Vec, point: Vec, reach: F64) -> 
 // A cell is convex, so the whole segment between two such points is in it.
 pub spec fn share_an_open_cell(field: Field, a: Vec, b: Vec) -> Bool {
   any cell: Cell {
-    field.is_open(cell) and touches(field, cell, a) and touches(field, cell, b)
+    field.is_open(cell) and lies_in(field, cell, a) and lies_in(field, cell, b)
   }
 }
 

@@ -215,7 +215,7 @@ fn arms_of(field: Field, saddle: Vec, way: Way) -> List<Arm> {
 
   var arms = List<Arm>()
   for cell in field.open_cells_at(saddle) {
-    speck = Speck { cell, place: field.place_in(cell, saddle), point: saddle }
+    speck = Speck.of_cell(field, cell, saddle)
     axis = axis_of(kinds.slopes_in(field, cell, speck.place), way)
     for direction in [axis, -axis] {
       invariant every arm in arms { arm.speck.is_at(field, saddle) }

@@ -5,7 +5,7 @@ import vectors { vec2 }
 import ./arc { Arc }
 import ./field { Cell, Field }
 import ./patch { Patch, Vec, rounding }
-import ./rules { is_on_edge, touches, touches_obstacle }
+import ./rules { is_on_edge, is_same_place, lies_in, touches_obstacle }
 
 // An arc's arithmetic would underflow at rates much below this.
 const least_rate = 1e-100
@@ -25,17 +25,23 @@ pub table Way.opposite(self) -> Way {
 pub data Speck { cell: Cell, place: Vec, point: Vec }
 
 pub spec fn Speck.is_afloat(self, field: Field) -> Bool {
-  field.is_open(@cell) and touches(field, @cell, @point)
+  field.is_open(@cell) and lies_in(field, @cell, @point)
 }
 
 pub spec fn Speck.is_at(self, field: Field, point: Vec) -> Bool {
-  @is_afloat(field) and @point == point
+  @is_afloat(field) and is_same_place(field, @point, point)
 }
 
 pub fn Speck.at(field: Field, point: Vec) -> Speck? {
-  claim if result is some(speck) { speck.is_afloat(field) and speck.point == point }
+  claim if result is some(speck) { speck.is_at(field, point) }
 
-  cell = try field.open_cells_at(point).first()
+  Speck.of_cell(field, try field.open_cells_at(point).first(), point)
+}
+
+pub fn Speck.of_cell(field: Field, cell: Cell, at: Vec) -> Speck {
+  require field.has_cell(cell)
+
+  point = field.on_side_of(cell, at)
   Speck { cell, place: field.place_in(cell, point), point }
 }
 
@@ -44,7 +50,7 @@ pub type Step = moved(Speck) | at_edge | at_obstacle | stalled
 // A move stays within one open cell, and a speck that's stopped is where the step says.
 pub spec fn is_fair(field: Field, from: Speck, step: Step) -> Bool {
   match step {
-    :moved(to) => to.is_afloat(field) and touches(field, to.cell, from.point)
+    :moved(to) => to.is_afloat(field) and lies_in(field, to.cell, from.point)
     :at_edge => is_on_edge(field, from.point)
     :at_obstacle => touches_obstacle(field, from.point)
     :stalled => true

@@ -4,7 +4,7 @@ import ./borderline { is_no_evasion, is_no_guess }
 import ./field { Cell, Field }
 import ./kinds { Kind }
 import ./patch { Vec }
-import ./rules { flow_stops_at, is_reported, touches }
+import ./rules { flow_stops_at, is_reported, is_short_of_seams, touches }
 import ./zeros
 
 pub data Stop { at: Vec, kind: Kind }
@@ -16,6 +16,7 @@ pub fn locate(field: Field, tolerance: F64) -> Located {
   }
 
   claim every stop in result.stops { flow_stops_at(field, stop.at) }
+  claim every stop in result.stops { is_short_of_seams(field, stop.at) }
   claim every stop in result.stops {
     is_no_guess(field, stop.at, tolerance, stop.kind)
       and is_no_evasion(field, stop.at, tolerance, stop.kind)
@@ -52,16 +53,19 @@ pub fn locate(field: Field, tolerance: F64) -> Located {
 type Found { points: List<Vec> = [], calm: Set<Cell> = Set() }
 
 spec fn Found.is_sound(self, field: Field) -> Bool {
-  (every point in @points { flow_stops_at(field, point) }) and every cell in @calm {
-    field.is_open(cell) and zeros.find(field.patch(cell)) is :calm
-  }
+  (every point in @points {
+    flow_stops_at(field, point) and is_short_of_seams(field, point)
+  })
+    and every cell in @calm {
+      field.is_open(cell) and zeros.find(field.patch(cell)) is :calm
+    }
 }
 
 spec fn Found.covers(self, field: Field, cell: Cell) -> Bool {
   if not field.is_open(cell) { return true }
   match zeros.find(field.patch(cell)) {
     :calm => @calm.has(cell)
-    :isolated(places) => every place in places { @points.has(field.point_in(cell, place)) }
+    :isolated(places) => every place in places { @points.has(listed_at(field, cell, place)) }
   }
 }
 
@@ -101,13 +105,20 @@ fn Found.add(edit self, field: Field, cell: Cell) {
   match zeros.find(field.patch(cell)) {
     :calm => @calm.add(cell)
     :isolated(places) => {
-      prove every place in places { flow_stops_at(field, field.point_in(cell, place)) } by {
+      prove every place in places { flow_stops_at(field, listed_at(field, cell, place)) } by {
         rules.a_zero_is_a_stop(field, cell, place)
       }
 
-      @points.extend(places.map(place => field.point_in(cell, place)))
+      @points.extend(places.map(place => listed_at(field, cell, place)))
     }
   }
+}
+
+// The cells on both sides of a seam give a zero there the same coordinates.
+fn listed_at(field: Field, cell: Cell, place: Vec) -> Vec {
+  require field.has_cell(cell)
+
+  field.on_first_side(field.point_in(cell, place))
 }
 
 // Sorts the points by y and then by x, and drops the repeats. Every cell that touches a zero on a

@@ -3,9 +3,9 @@
 import flowskeleton { Cell, Field, Options, Vec, analyze }
 import math { pi }
 import vectors { vec2 }
-import ./flows { sampled }
+import ./flows { distance, sampled }
+import ./globes { belt, four }
 
-const four = [0.0, 1.0, 2.0, 3.0]
 const two = [0.0, 1.0]
 
 fn eastward(count: Size) -> List<Vec> { List.filled(count, vec2(1.0, 0.0)) }
@@ -100,4 +100,34 @@ test "the limit on area counts the whole period" {
   field = Field.new(four, two, eastward(8), x_period: 4.0)
   expect analyze(field, 0.5, Options { max_area: 15 }) fails :spacing_too_fine
   expect analyze(field, 0.5, Options { max_area: 16 }) succeeds
+}
+
+test "the flow repeats" {
+  expect belt().velocity_at(vec2(each(315.0, -45.0, 675.0, 3.6e15 + 315.0), 0.0)) == vec2(-1.0, 0.0)
+  expect belt().velocity_at(vec2(each(0.0, 360.0, -360.0), 30.0)) == vec2(-3.0, -1.0)
+}
+
+test "the flow can be asked for at any finite x, but not beyond an edge" (x: F64) {
+  expect (belt().velocity_at(vec2(x, 0.0)) is not none) == x.is_finite()
+  expect belt().velocity_at(vec2(x, 30.1)) is none
+}
+
+test "the flow repeats on both axes, wherever the grid starts" {
+  first = each(0.1, -7.3, 1e6)
+  axis = four.map(at => first + at)
+  field = sampled(axis, axis, p => p - vec2(first, first), x_period: 4.0, y_period: 5.0)
+  laps = vec2(each(-3.0, 0.0, 1.0), each(-1.0, 0.0, 1e3))
+  flow = field.velocity_at(vec2(first + 3.5, first + 4.5) + laps * vec2(4.0, 5.0))
+  expect flow is some(arrow) and distance(arrow, vec2(1.5, 0.75)) < 1e-9
+}
+
+test "the flow is found where its distance from the grid would overflow" {
+  field = Field.new([-1e308, 0.0], two, eastward(4), x_period: 1.7e308)
+  expect field.velocity_at(vec2(F64.max_value(), 0.0)) == vec2(1.0, 0.0)
+}
+
+test "a point on a seam has a flow if the cell on either side is open" {
+  (first, last) = (each(false, true), each(false, true))
+  field = Field.new(four, two, eastward(8), :cells([first, false, false, last]), 4.0)
+  expect (field.velocity_at(vec2(each(0.0, 4.0, 8.0), 0.5)) is none) == (first and last)
 }
