@@ -4,6 +4,7 @@
 import vectors { vec2 }
 import ./gate { Gate }
 import ./patch { Vec }
+import ./wrap { Wrap }
 
 // The distance from one mark to the next along a line.
 const interval = 0.125
@@ -12,8 +13,15 @@ const interval = 0.125
 const shortest_move = 1e-9
 
 // `along` is the distance from the line's start, which is negative on its upstream half. `turned`
-// is the angle from the line's heading at its start, counting whole turns.
-pub data Mark { gate: Gate, line: Int, along: F64, turned: F64 }
+// is the angle from the line's heading at its start, counting whole turns. `laps` counts the seams
+// that it has crossed since then, less those that it has crossed back.
+pub data Mark { gate: Gate, line: Int, along: F64, turned: F64, laps: Vec = vec2(0.0, 0.0) }
+
+// Returns the same mark, moved by whole periods to be as near to a point as it can.
+fn Mark.carried_near(self, at: Vec, wrap: Wrap) -> Mark {
+  laps = wrap.laps_in(@gate.at - at)
+  Mark { ..self, gate: Gate { ..@gate, at: @gate.at - laps * wrap.periods }, laps: @laps + laps }
+}
 
 // Separatrices may run as close together as they like, so there's no limit to the marks in a square
 // spacing. A tile that has this many passes any more to its quarters, and a search skips those that
@@ -32,8 +40,13 @@ spec fn Tile.points_below(self, mark_count: Int, tile_count: Int) -> Bool {
 }
 
 // The marks are in the order they were made. The tiles begin with one for each square spacing.
-pub type Marks { pub readonly all: List<Mark>, tiles: List<Tile>, columns: Int, rows: Int }
-  where columns >= 1 and rows >= 1 and tiles.size >= columns * rows
+pub type Marks {
+  pub readonly all: List<Mark>,
+  pub readonly wrap: Wrap,
+  tiles: List<Tile>,
+  columns: Int,
+  rows: Int,
+} where columns >= 1 and rows >= 1 and tiles.size >= columns * rows
   claim every tile in @tiles { tile.points_below(@all.size, @tiles.size) }
 
 type Circle { center: Vec, radius: F64 }
@@ -70,12 +83,12 @@ pub spec fn can_be_tiled(extent: Vec) -> Bool {
   is_in_range(extent) and max(extent.x, 1.0) * max(extent.y, 1.0) <= most_spacings
 }
 
-pub fn Marks.new(extent: Vec) -> Marks {
+pub fn Marks.new(extent: Vec, wrap: Wrap = Wrap {}) -> Marks {
   proved require can_be_tiled(extent)
 
   columns = Int(extent.x) + 1
   rows = Int(extent.y) + 1
-  Marks { all: [], tiles: List.filled(columns * rows, Tile {}), columns, rows }
+  Marks { all: [], wrap, tiles: List.filled(columns * rows, Tile {}), columns, rows }
 }
 
 // A search may reach past the grid, where the nearest tile stands in.
@@ -84,7 +97,8 @@ fn Marks.row_of(self, y: F64) -> Int { y.to_int_clamped(0, @rows - 1) }
 
 pub fn Marks.square_count(self) -> Size { @columns * @rows }
 
-fn Marks.add(edit self, mark: Mark) {
+fn Marks.add(edit self, drawn: Mark) {
+  mark = drawn.carried_near(@wrap.periods / 2.0, @wrap)
   at = mark.gate.at
   (column, row) = (@column_of(at.x), @row_of(at.y))
   var tile = row * @columns + column, square = Square.of_tile(column, row)
@@ -110,9 +124,35 @@ fn Marks.quarters_of(edit self, tile: Int) -> Int {
   added
 }
 
-// Says whether any mark within the radius passes the test.
+// Says whether any mark within the radius of a point of the grid passes the test.
 pub fn Marks.any_within(self, center: Vec, radius: F64, test: fn(Mark) -> Bool) -> Bool {
-  circle = Circle { center, radius }
+  // A circle that reaches over a seam is also searched from beyond the grid's other side.
+  across =
+    vec2(past_seam(center.x, radius, @wrap.periods.x), past_seam(center.y, radius, @wrap.periods.y))
+  for j in 0..=Int(across.y != 0.0) {
+    for i in 0..=Int(across.x != 0.0) {
+      if @any_in(Circle { center: center + across * vec2(F64(i), F64(j)), radius }, test) {
+        return true
+      }
+    }
+  }
+
+  false
+}
+
+// Along one axis, returns the move that takes a circle to the grid's other side, if it's on a seam.
+fn past_seam(center: F64, radius: F64, period: F64) -> F64 {
+  if min(center, period - center) >= radius {
+    0.0
+  } else if center < period / 2.0 {
+    period
+  } else {
+    -period
+  }
+}
+
+fn Marks.any_in(self, circle: Circle, test: fn(Mark) -> Bool) -> Bool {
+  Circle { center, radius } = circle
   var waiting = List<(Int, Square)>()
   for row in @row_of(center.y - radius)..=@row_of(center.y + radius) {
     for column in @column_of(center.x - radius)..=@column_of(center.x + radius) {
@@ -163,15 +203,14 @@ fn Marks.look_in(
 
 // Leaves marks along one line, or one half of it. The sign is -1 if it moves against the flow, and
 // then the marks still face downstream.
-pub type Pen { line: Int, sign: F64, pub readonly tip: Mark, until_mark: F64 = 0.0 }
+pub type Pen { sign: F64, pub readonly tip: Mark, until_mark: F64 = 0.0 }
 
 pub fn Pen.new(line: Int, at: Vec, sign: F64) -> Pen {
-  Pen {
-    line,
-    sign,
-    tip: Mark { gate: Gate { at, heading: at * 0.0 }, line, along: 0.0, turned: 0.0 },
-  }
+  Pen { sign, tip: Mark { gate: Gate { at, heading: at * 0.0 }, line, along: 0.0, turned: 0.0 } }
 }
+
+// Takes the pen over any seam that's between it and a point, without drawing.
+pub fn Pen.carry_near(edit self, at: Vec, wrap: Wrap) { @tip = @tip.carried_near(at, wrap) }
 
 pub fn Pen.draw_to(edit self, edit marks: Marks, to: Vec) {
   from = @tip.gate.at
@@ -191,16 +230,11 @@ pub fn Pen.draw_to(edit self, edit marks: Marks, to: Vec) {
   for index in 0..count {
     distance = @until_mark + F64(index) * interval
     gate = Gate { at: from + direction * distance, heading }
-    marks.add(Mark { gate, line: @line, along: @tip.along + distance * @sign, turned })
+    marks.add(Mark { ..@tip, gate, along: @tip.along + distance * @sign, turned })
   }
 
   @until_mark += F64(count) * interval - length
-  @tip = Mark {
-    gate: Gate { at: to, heading },
-    line: @line,
-    along: @tip.along + length * @sign,
-    turned,
-  }
+  @tip = Mark { ..@tip, gate: Gate { at: to, heading }, along: @tip.along + length * @sign, turned }
 }
 
 // Marks the very end of the line, if the pen has moved.

@@ -1,3 +1,4 @@
+import arrays
 import vectors { vec2 }
 
 test "a pen leaves evenly spaced marks around corners, and one at its end" {
@@ -41,4 +42,30 @@ test "a search finds every mark in a crowd, even where thousands are at one poin
   }
 
   expect_search_finds_all(marks, vec2(each(0.0, 0.75, 0.7501, 2.4), each(-0.4, 0.5, 1.3)))
+}
+
+test "a pen that's carried over a seam draws on from the other side, and counts the lap" {
+  wrap = Wrap { periods: vec2(2.0, 0.0) }
+  var marks = Marks(vec2(2.0, 2.0), wrap), pen = Pen(0, vec2(1.75, 1.0), 1.0)
+  pen.carry_near(vec2(0.25, 1.0), wrap)
+  pen.draw_to(edit marks, vec2(0.25, 1.0))
+  pen.lift(edit marks)
+  expect marks.all.map(mark => mark.gate.at.x) == [1.75, 1.875, 0.0, 0.125, 0.25]
+  expect marks.all.map(mark => mark.laps.x) == [0.0, 0.0, 1.0, 1.0, 1.0]
+}
+
+test "a search finds marks across the seams, however narrow the grid" (
+  spot: (u8, u8),
+  center: (u8, u8),
+) {
+  extent = vec2(each(0.3, 1.5, 5.1), 2.55)
+  periods = extent * vec2(each(0.0, 1.0), each(0.0, 1.0))
+  [at, from] = arrays.map([spot, center], ((x, y)) => vec2(F64(x), F64(y)) / 255.0 * extent)
+  var marks = Marks(extent, Wrap { periods }), pen = Pen(0, at, 1.0)
+  pen.draw_to(edit marks, at.mix(extent / 2.0, 0.01))
+
+  shifts = List.filled_by(9, index => vec2(F64(index % 3 - 1), F64(index / 3 - 1)) * periods)
+  nearest = shifts.map(shift => (at + shift - from).length()).min() else panic("there are nine")
+  expect marks.any_within(from, nearest + 1e-9, _ => true)
+  expect not marks.any_within(from, max(nearest - 1e-9, 0.0), _ => true)
 }

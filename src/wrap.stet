@@ -1,0 +1,20 @@
+// Measures offsets on a grid that may wrap around.
+
+import vectors { vec2 }
+import ./patch { Vec }
+
+// An axis that doesn't wrap has a period of zero. A lap is a trip right around the grid, and laps
+// are counted along each axis, in floats that are whole numbers.
+pub data Wrap { periods: Vec = vec2(0.0, 0.0) }
+
+// Returns the laps to take off an offset between two points of the grid, to get the shorter way.
+pub fn Wrap.laps_in(self, offset: Vec) -> Vec {
+  vec2(laps_along(offset.x, @periods.x), laps_along(offset.y, @periods.y))
+}
+
+fn laps_along(offset: F64, period: F64) -> F64 {
+  if period > 0.0 and offset.abs() > period / 2.0 { 1.0.copysign(offset) } else { 0.0 }
+}
+
+// Returns the whole periods that laps_in counts.
+pub fn Wrap.excess_in(self, offset: Vec) -> Vec { @laps_in(offset) * @periods }
