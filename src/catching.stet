@@ -70,7 +70,7 @@ pub fn drift_on(
   var path: List<Speck> = [start], lap_start = 0, turned = 0.0
 
   // With no heading, the watch only begins to look once the speck is under way.
-  var watch = CycleWatch(start.point, vec2(0.0, 0.0), field.cell_size(start.cell))
+  var watch = CycleWatch(start.point, vec2(0.0, 0.0), field.cell_size(start.cell), field.wrap())
 
   // These steps aren't drawn, so a caller who wants short lines doesn't lose a catch by it.
   for _ in 0..max(options.max_steps, Options {}.max_steps) {
@@ -92,8 +92,7 @@ pub fn drift_on(
     }
 
     :moved(next) = speck.step(field, way, F64.infinity()) else break
-    cell_size = field.cell_size(next.cell)
-    move = Move { count: path.size, from: speck.point, to: next.point, cell_size }
+    move = Move.of(field, path.size, speck, next)
     if not targets.is_in_disc(stop, move.to, lost_share) { break }
     if watch.judge(move, options.reach) is :cycle { break }
     turned += targets.angle_around(stop, move.from, move.to)

@@ -3,18 +3,19 @@
 import ./gate { Gate, closing_share }
 import ./lines { Move, Verdict }
 import ./patch { Vec }
+import ./wrap { Wrap }
 
 // The gate moves up to the speck each time that the count of steps doubles, so sooner or later it
 // stands on the loop for a whole lap.
-pub type CycleWatch { gate: Gate, unit: Vec, lap: F64 = 0.0 }
+pub type CycleWatch { gate: Gate, unit: Vec, wrap: Wrap, lap: F64 = 0.0 }
 
-pub fn CycleWatch.new(at: Vec, heading: Vec, cell_size: Vec) -> CycleWatch {
-  CycleWatch { gate: Gate { at, heading }, unit: cell_size }
+pub fn CycleWatch.new(at: Vec, heading: Vec, cell_size: Vec, wrap: Wrap) -> CycleWatch {
+  CycleWatch { gate: Gate { at, heading }, unit: cell_size, wrap }
 }
 
 pub fn CycleWatch.judge(edit self, move: Move, reach: F64) -> Verdict {
   Move { count, from, to, cell_size } = move
-  if @gate.gap(from, to, @unit) is some(gap) {
+  if @gate.gap(from, to, @unit, @wrap) is some(gap) {
     if gap <= min(reach, closing_share * @lap) { return :cycle }
   }
 

@@ -3,6 +3,7 @@
 import vectors { vec2 }
 import ./patch { Patch, Vec, rounding }
 import ./shape { Shape }
+import ./wrap { Wrap }
 
 // No smaller arrow is taken for a fill value, so a real flow may fade at any rate.
 const least_fill_value = 1e9
@@ -519,6 +520,23 @@ fn wrapped_along(sides: [F64], period: F64?, coordinate: F64) -> F64 {
   sides[0] + (coordinate.floor_mod(length) - sides[0].floor_mod(length)).floor_mod(length)
 }
 
+// The reverse of that, by one lap at most: returns where a point would be if the grid were laid out
+// again beyond a seam.
+internal fn Field.lapped(self, point: Vec, laps: Vec) -> Vec {
+  vec2(lapped_along(@xs, point.x, laps.x), lapped_along(@ys, point.y, laps.y))
+}
+
+// Only a coordinate that's on the seam ends up exactly on it, despite rounding.
+fn lapped_along(sides: [F64], coordinate: F64, laps: F64) -> F64 {
+  require sides.size >= 2
+
+  if laps == 0.0 { return coordinate }
+  (first, last) = (sides[0], sides[sides.size - 1])
+  (from, to) = if laps > 0.0 { (first, last) } else { (last, first) }
+  moved = to + (coordinate - from)
+  if moved == to and coordinate != from { to.nextafter(laps * F64.infinity()) } else { moved }
+}
+
 // Returns the cell itself, or if it's one beyond a seam, the cell that's really there.
 internal fn Field.wrapped_cell(self, cell: Cell) -> Cell {
   Cell {
@@ -534,6 +552,10 @@ fn wrapped_index(at: Int, count: Size, wraps: Bool) -> Int {
 // A place on a seam has coordinates on each side of the grid. This returns the lower ones.
 internal fn Field.on_first_side(self, point: Vec) -> Vec {
   @on_side_of(Cell { column: 0, row: 0 }, point)
+}
+
+internal fn Field.is_same_place(self, a: Vec, b: Vec) -> Bool {
+  @on_first_side(a) == @on_first_side(b)
 }
 
 // If a point is on a seam that runs along this cell, this returns it on the cell's own side.
@@ -603,6 +625,16 @@ pub fn Field.extent(self) -> Vec {
   claim result.is_finite() and result.x > 0.0 and result.y > 0.0
 
   vec2(@xs[@xs.size - 1], @ys[@ys.size - 1]) - @origin()
+}
+
+internal fn Field.wrap(self) -> Wrap {
+  extent = @extent()
+  Wrap {
+    periods: vec2(
+      if @shape.wraps_x { extent.x } else { 0.0 },
+      if @shape.wraps_y { extent.y } else { 0.0 },
+    ),
+  }
 }
 
 internal fn Field.cell_size(self, cell: Cell) -> Vec {

@@ -1,6 +1,7 @@
 // Notices when a line comes around again, by a gate that's set across it at an earlier point.
 
 import ./patch { Vec }
+import ./wrap { Wrap }
 
 // A lap has closed if it misses its start by less than this share of its length. That's how much a
 // swirl winds in when its spread is this share of its spin.
@@ -11,10 +12,13 @@ pub data Gate { at: Vec, heading: Vec }
 
 // If a step passes through the gate in the direction of its heading, returns how far to the side.
 // Lengths are measured in `unit`, which has a size for each axis.
-pub fn Gate.gap(self, from: Vec, to: Vec, unit: Vec) -> F64? {
+pub fn Gate.gap(self, from: Vec, to: Vec, unit: Vec, wrap: Wrap) -> F64? {
   heading = @heading / unit
-  before = (from - @at) / unit
-  after = (to - @at) / unit
+
+  // Both ends of the step are measured from the same side of any seam.
+  excess = wrap.excess_in(from.mix(to, 0.5) - @at)
+  before = (from - @at - excess) / unit
+  after = (to - @at - excess) / unit
   behind = -before.dot(heading)
   ahead = after.dot(heading)
   if behind > 0.0 and ahead >= 0.0 {

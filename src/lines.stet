@@ -2,7 +2,7 @@
 
 import ./field { Field }
 import ./patch { Vec }
-import ./rules { could_end, ends_where_it_says, is_sound, share_an_open_cell, stays_in_open_cells }
+import ./rules { could_end, ends_where_it_says, is_same_place, is_sound, stays_in_open_cells }
 import ./speck { Speck, Way }
 import ./stops { Stop }
 import ./targets { Targets }
@@ -33,7 +33,8 @@ pub type Ending =
   | step_limit
 
 // The points are in the order that a speck would pass them. A line ends twice: `upstream` says why
-// at its first point, and `downstream` at its last.
+// at its first point, and `downstream` at its last. Where it crosses a seam, it has a point on one
+// side and then the same place on the other, which is a jump.
 pub data Line { points: List<Vec>, upstream: Ending, downstream: Ending }
 
 // A line as it was followed, which is against the flow if it was followed upstream.
@@ -51,8 +52,7 @@ pub spec fn Trail.is_sound(self, field: Field, stops: [Stop], start: Vec) -> Boo
 pub spec fn leads_to(field: Field, points: [Vec], speck: Speck) -> Bool {
   points.size >= 1
     and stays_in_open_cells(field, points)
-    and points[points.size - 1] == speck.point
-    and speck.is_afloat(field)
+    and speck.is_at(field, points[points.size - 1])
 }
 
 pub spec fn begins_with(points: [Vec], first: [Vec]) -> Bool {
@@ -90,6 +90,19 @@ pub data Plan {
 
 // One step of a line. The count includes it, and the size is that of the cell that it's in.
 pub data Move { count: Int, from: Vec, to: Vec, cell_size: Vec }
+
+// A jump isn't a move, or the count would depend on where the seam is. A move starts after it.
+pub fn Move.of(field: Field, count: Int, speck: Speck, next: Speck) -> Move {
+  require field.has_cell(next.cell)
+
+  from = field.on_side_of(next.cell, speck.point)
+  Move { count, from, to: next.point, cell_size: field.cell_size(next.cell) }
+}
+
+// Extends a line to the same place on the other side of a seam, unless it's there already.
+fn jump_to(edit points: List<Vec>, point: Vec) {
+  if points.last() != point { points.push(point) }
+}
 
 // Where a speck is after this many steps, if it gets so far.
 pub spec fn drifted(field: Field, start: Speck, plan: Plan, steps: Int) -> Speck? {
@@ -136,14 +149,22 @@ pub inline fn follow(
       :stalled => return Trail { points, ending: :stalled }
     }
 
-    cell_size = field.cell_size(next.cell)
-    move = Move { count: taken + 1, from: speck.point, to: next.point, cell_size }
+    move = Move.of(field, taken + 1, speck, next)
     prove identical(drifted(field, start, plan, taken + 1), next)
     match judge(move) {
-      :go_on => points.push(next.point)
+      :go_on => {
+        jump_to(edit points, move.from)
+        points.push(move.to)
+      }
       :closed if plan.way is :downstream => {
-        is_joined = join(field, edit points, speck, points[0]) is not none
-        return Trail { points, ending: if is_joined { :closed } else { :cycle } }
+        // One move can go most of the way around a grid, and the start is somewhere along it.
+        (first, middle) = (points[0], speck.point + (move.to - move.from) / 2.0)
+        if join(field, edit points, speck, first, near: middle) is none {
+          return Trail { points, ending: :cycle }
+        }
+
+        jump_to(edit points, first)
+        return Trail { points, ending: :closed }
       }
 
       // Going upstream, the start already has the other half of the line running from it.
@@ -151,11 +172,12 @@ pub inline fn follow(
       :cycle => return Trail { points, ending: :cycle }
     }
 
-    arrival = targets.arrival(speck.point, next, plan.way, plan.disc_share)
+    arrival = targets.arrival(move.from, next, plan.way, plan.disc_share)
     if arrival != passing { passing = none }
     if passing is none and arrival is some(index) {
       unjoined = points.size
       if join(field, edit points, next, targets.stops[index].at) is not none {
+        jump_to(edit points, targets.stops[index].at)
         if ends_at(index, move, next, field) { return Trail { points, ending: :stop(index) } }
         points.truncate(unjoined)
         passing = index
@@ -169,25 +191,35 @@ pub inline fn follow(
 }
 
 // Extends a line straight to a point in the speck's cell or a neighboring one, and returns a speck
-// that's there. If a masked cell or the grid's edge is in the way, this changes nothing.
-pub fn join(field: Field, edit points: List<Vec>, from: Speck, target: Vec) -> Speck? {
+// that's there. If a masked cell or the grid's edge is in the way, this changes nothing. It goes
+// the way around that's shorter from `near`, or else from the speck, and to either side of a seam.
+pub fn join(
+  field: Field,
+  edit points: List<Vec>,
+  from: Speck,
+  target: Vec,
+  near: Vec? = none,
+) -> Speck? {
   proved require leads_to(field, points, from)
   claim begins_with(points, old points)
   claim if result is some(arrived) {
-    leads_to(field, points, arrived) and arrived.point == target
+    leads_to(field, points, arrived) and is_same_place(field, arrived.point, target)
   } else {
     identical(points, old points)
   }
 
-  var speck = from, added = List<Vec>()
+  laps = from.laps - field.wrap().laps_in(target - (near else from.point))
+  unjoined = points.size
+  var speck = from
   for _ in 0..3 {
-    if speck.point == target { break }
-    :moved(next) = speck.step_toward(field, target) else return none
-    added.push(next.point)
+    if field.is_same_place(speck.point, target) { break }
+    :moved(next) = speck.step_toward(field, target, laps) else break
+    jump_to(edit points, field.on_side_of(next.cell, speck.point))
+    points.push(next.point)
     speck = next
   }
 
-  if speck.point != target { return none }
-  points.extend(added)
-  speck
+  if field.is_same_place(speck.point, target) { return speck }
+  points.truncate(unjoined)
+  none
 }

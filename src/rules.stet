@@ -132,15 +132,21 @@ pub spec fn share_an_open_cell(field: Field, a: Vec, b: Vec) -> Bool {
   }
 }
 
-pub spec fn stays_in_open_cells(field: Field, points: [Vec]) -> Bool {
-  every at in 1..points.size { share_an_open_cell(field, points[at - 1], points[at]) }
+// A segment is in one open cell, or is a jump from one side of a seam to the same place on the
+// other.
+pub spec fn is_fair_segment(field: Field, a: Vec, b: Vec) -> Bool {
+  share_an_open_cell(field, a, b)
+    or (is_same_place(field, a, b) and is_in_open_cell(field, a) and is_in_open_cell(field, b))
 }
 
+pub spec fn stays_in_open_cells(field: Field, points: [Vec]) -> Bool {
+  every at in 1..points.size { is_fair_segment(field, points[at - 1], points[at]) }
+}
+
+// An axis that has a period has no edge.
 pub spec fn is_on_edge(field: Field, point: Vec) -> Bool {
-  point.x == field.xs[0]
-    or point.x == field.xs[field.xs.size - 1]
-    or point.y == field.ys[0]
-    or point.y == field.ys[field.ys.size - 1]
+  (field.x_period is none and is_outermost(field.xs, point.x))
+    or (field.y_period is none and is_outermost(field.ys, point.y))
 }
 
 pub spec fn touches_obstacle(field: Field, point: Vec) -> Bool {
@@ -175,7 +181,7 @@ pub proof fn a_line_is_in_open_cells(field: Field, points: [Vec]) {
 
   // Each point is an end of the segment before it, or of the first.
   prove every at, point in points { is_in_open_cell(field, point) } by {
-    prove share_an_open_cell(field, points[max(at, 1) - 1], points[max(at, 1)])
+    prove is_fair_segment(field, points[max(at, 1) - 1], points[max(at, 1)])
   }
 }
 

@@ -263,12 +263,12 @@ pub fn Tracer.set_out(self, arm: Int) -> Start? {
   stop = @targets.stops[arm / 2]
   if stop.kind is not :saddle { return none }
   Arm { speck, direction } = try arms_of(@field, stop.at, @way).get(arm % 2)
-  var points: List<Vec> = [speck.point]
+  var points: List<Vec> = [stop.at]
   end = try lines.join(
     @field,
     edit points,
     speck,
-    @targets.toward_rim(arm / 2, direction, first_stride),
+    @field.wrapped(@targets.toward_rim(arm / 2, direction, first_stride)),
   )
   Start { points, speck: end, direction }
 }
@@ -311,7 +311,7 @@ fn Tracer.trace(self, arm: Int, ends_along: fn(Int) -> Bool, until: Int?) -> (Cu
   Tracer { field, targets, options, way } = self
   saddle = arm / 2
   Start { points, speck: start, direction } = @set_out(arm) else return (Curve {}, none)
-  var watch = CycleWatch(start.point, direction, field.cell_size(start.cell))
+  var watch = CycleWatch(start.point, direction, field.cell_size(start.cell), field.wrap())
   var curve = Curve {}, caught_at: Int? = none
 
   // The step at which each stop last lost the speck. Its visits until then have been tried already.

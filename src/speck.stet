@@ -5,7 +5,7 @@ import vectors { vec2 }
 import ./arc { Arc }
 import ./field { Cell, Field }
 import ./patch { Patch, Vec, rounding }
-import ./rules { is_on_edge, is_same_place, lies_in, touches_obstacle }
+import ./rules { is_on_edge, is_same_place, lies_in, touches, touches_obstacle }
 
 // An arc's arithmetic would underflow at rates much below this.
 const least_rate = 1e-100
@@ -21,8 +21,9 @@ pub table Way.opposite(self) -> Way {
 }
 
 // The place is the point as shares of the cell. Steps go by the place, so their accuracy doesn't
-// depend on how far the grid is from the origin.
-pub data Speck { cell: Cell, place: Vec, point: Vec }
+// depend on how far the grid is from the origin. The laps count the seams that it has crossed along
+// each axis, less those that it has crossed the other way.
+pub data Speck { cell: Cell, place: Vec, point: Vec, laps: Vec = vec2(0.0, 0.0) }
 
 pub spec fn Speck.is_afloat(self, field: Field) -> Bool {
   field.is_open(@cell) and lies_in(field, @cell, @point)
@@ -50,7 +51,7 @@ pub type Step = moved(Speck) | at_edge | at_obstacle | stalled
 // A move stays within one open cell, and a speck that's stopped is where the step says.
 pub spec fn is_fair(field: Field, from: Speck, step: Step) -> Bool {
   match step {
-    :moved(to) => to.is_afloat(field) and lies_in(field, to.cell, from.point)
+    :moved(to) => to.is_afloat(field) and touches(field, to.cell, from.point)
     :at_edge => is_on_edge(field, from.point)
     :at_obstacle => touches_obstacle(field, from.point)
     :stalled => true
@@ -79,7 +80,8 @@ fn crossing(low: F64, coordinate: F64, high: F64, rate: F64) -> Int {
 }
 
 // Returns the speck's own cell, or the next one if it's on a border and heading out. This goes by
-// the point, since the place can round to 1 when the point isn't quite on the border.
+// the point, since the place can round to 1 when the point isn't quite on the border. A cell beyond
+// a seam is numbered as if the grid went on.
 pub fn Speck.cell_ahead(self, field: Field, heading: Vec) -> Cell {
   require field.has_cell(@cell)
 
@@ -123,14 +125,16 @@ fn Speck.cell_alongside(self, field: Field, heading: Vec) -> Cell {
   )
 }
 
-// Passes a speck on to the cell that's ahead of it. Its point doesn't change.
+// Passes a speck on to the cell that's ahead of it. Its point doesn't change, except that it
+// jumps to the other side of a seam.
 fn Speck.cross_border(self, field: Field, heading: Vec) -> Step {
   proved require @is_afloat(field)
   claim is_fair(field, self, result)
 
-  var cell = @cell_ahead(field, heading)
-  if not field.has_cell(cell) { return :at_edge }
-  if not field.is_open(cell) { cell = @cell_alongside(field, heading) }
+  var ahead = @cell_ahead(field, heading)
+  if not field.has_cell(field.wrapped_cell(ahead)) { return :at_edge }
+  if not field.is_open(field.wrapped_cell(ahead)) { ahead = @cell_alongside(field, heading) }
+  cell = field.wrapped_cell(ahead)
   if not field.is_open(cell) { return :at_obstacle }
 
   // Two masked cells that meet at a corner leave no gap between them.
@@ -140,20 +144,21 @@ fn Speck.cross_border(self, field: Field, heading: Vec) -> Step {
 
   var place = @place
   if cell.column != @cell.column {
-    place.x = if cell.column > @cell.column { 0.0 } else { 1.0 }
+    place.x = if ahead.column > @cell.column { 0.0 } else { 1.0 }
   }
 
   if cell.row != @cell.row {
-    place.y = if cell.row > @cell.row { 0.0 } else { 1.0 }
+    place.y = if ahead.row > @cell.row { 0.0 } else { 1.0 }
   }
 
-  :moved(Speck { cell, place, point: @point })
+  crossed = vec2(F64((ahead.column - cell.column).sign()), F64((ahead.row - cell.row).sign()))
+  :moved(Speck { cell, place, point: field.on_side_of(cell, @point), laps: @laps + crossed })
 }
 
 fn Speck.moved_to(self, field: Field, place: Vec) -> Speck {
   require field.has_cell(@cell)
 
-  Speck { cell: @cell, place, point: field.point_in(@cell, place) }
+  Speck { ..self, place, point: field.point_in(@cell, place) }
 }
 
 // In a sliver of a cell, a flow along it is tiny in shares however fast it is. A speck there gets
@@ -188,16 +193,18 @@ pub fn Speck.step(self, field: Field, way: Way, longest: F64) -> Step {
   if end == self and @is_in_still_water(field) { :stalled } else { :moved(end) }
 }
 
-// Moves a speck straight toward a point, until it gets there or comes to a border.
-pub fn Speck.step_toward(self, field: Field, target: Vec) -> Step {
+// Moves a speck straight toward a point, until it gets there or comes to a border. The laps are
+// those that it will have made by then, and so say which way to go around.
+pub fn Speck.step_toward(self, field: Field, point: Vec, laps: Vec) -> Step {
   proved require @is_afloat(field)
   claim is_fair(field, self, result)
 
-  crossed = @cross_border(field, target - @point)
+  crossed = @cross_border(field, field.lapped(point, laps - @laps) - @point)
   :moved(start) = crossed else return crossed
+  target = field.lapped(point, laps - start.laps)
   goal = field.place_in(start.cell, target)
   if field.holds(start.cell, target) {
-    return :moved(Speck { cell: start.cell, place: goal, point: target })
+    return :moved(Speck { ..start, place: goal, point: target })
   }
 
   // Along each axis, this is as far as the cell allows, and the share of the way that that is.

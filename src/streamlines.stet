@@ -14,6 +14,7 @@ import ./rules {
 import ./scale { Scale, cell_is_in_range, points_are_in_range }
 import ./speck { Speck, Way }
 import ./targets { Targets }
+import ./wrap { Wrap }
 
 // These are in spacings. A seed is set one spacing from a line, so its clearance is a little less.
 const seed_clearance = 0.99
@@ -23,6 +24,9 @@ const widest_closing_gap = 0.05
 
 // A line has made a lap since a mark if it has turned this far. A mere bend can pass a gate too.
 const lap_angle = 1.5 * pi
+
+// So has one that has gone this share of the way around a grid that wraps.
+const lap_share = 0.75
 
 // Streamlines go much closer to a stop than separatrices need to, as they show the flow around it.
 const disc_share = 0.01
@@ -66,17 +70,19 @@ pub fn fill(
   // An importer proves this function again, and the invariants save it a long search.
   extent = field.extent()
   scale = Scale(field, spacing)
-  marks = Marks(extent / scale.spacing)
+  marks = Marks(extent / scale.spacing, Wrap { periods: field.wrap().periods / scale.spacing })
   var layout = Layout { scale, max_steps, room: 4 * marks.square_count(), marks }
   for line in separatrices {
     invariant layout.scale.suits(field) and layout.streamlines.is_empty()
 
     proof a_line_is_in_open_cells(field, line.points)
-    layout.mark_separatrix(proof_only(field), line)
+    layout.mark_separatrix(field, line)
   }
 
   layout.spread(field, targets)
-  layout.grow_from(field, targets, field.origin() + extent / 2.0)
+
+  // Lines end beside the first seed, and any odd gap is opposite it. Neither should be at a seam.
+  layout.grow_from(field, targets, field.origin() + extent / 2.0 - field.wrap().periods / 4.0)
 
   // Spreading sideways doesn't get past a wide obstacle, or into every pocket.
   for row in 0..field.ys.size - 1 {
@@ -92,14 +98,22 @@ pub fn fill(
   take layout.streamlines
 }
 
-fn Layout.mark_separatrix(edit self, field: ProofOnly<Field>, line: Line) {
+fn Layout.mark_separatrix(edit self, field: Field, line: Line) {
   proved require @scale.suits(field) and line.points.size >= 1
   proved require every point in line.points { is_in_open_cell(field, point) }
   claim before Pen.draw_to(_, _, to) { is_in_range(to) }
 
   proof points_are_in_range(@scale, field)
   var pen = Pen(separatrix, @scale.to_marks(line.points[0]), 1.0)
-  for point in line.points { pen.draw_to(edit @marks, @scale.to_marks(point)) }
+  for at, point in line.points {
+    to = @scale.to_marks(point)
+    if at > 0 and field.is_same_place(line.points[at - 1], point) {
+      pen.carry_near(to, @marks.wrap)
+    }
+
+    pen.draw_to(edit @marks, to)
+  }
+
   pen.lift(edit @marks)
 }
 
@@ -139,8 +153,8 @@ fn Layout.spread(edit self, field: Field, targets: Targets) {
     Gate { at, heading } = @marks.all[@seeded].gate
     @seeded += 1
     side = vec2(-heading.y, heading.x)
-    @try_seed(field, targets, @scale.to_field(at + side))
-    @try_seed(field, targets, @scale.to_field(at - side))
+    @try_seed(field, targets, field.wrapped(@scale.to_field(at + side)))
+    @try_seed(field, targets, field.wrapped(@scale.to_field(at - side)))
   }
 }
 
@@ -194,6 +208,7 @@ fn Layout.trace_half(edit self, field: Field, targets: Targets, start: Speck, wa
     move => {
       prove is_in_open_cell(field, move.to)
       to = scale.to_marks(move.to)
+      pen.carry_near(scale.to_marks(move.from), @marks.wrap)
       verdict = judge(@marks, pen.tip, to, way)
       if verdict is :go_on { pen.draw_to(edit @marks, to) }
       verdict
@@ -204,7 +219,9 @@ fn Layout.trace_half(edit self, field: Field, targets: Targets, start: Speck, wa
   prove is_in_open_cell(field, trail.points[trail.points.size - 1])
 
   // The line may have been joined to a stop or to its own start.
-  pen.draw_to(edit @marks, scale.to_marks(trail.points[trail.points.size - 1]))
+  end = scale.to_marks(trail.points[trail.points.size - 1])
+  pen.carry_near(end, @marks.wrap)
+  pen.draw_to(edit @marks, end)
   pen.lift(edit @marks)
   trail
 }
@@ -213,22 +230,41 @@ fn Layout.trace_half(edit self, field: Field, targets: Targets, start: Speck, wa
 // own marks only do when it passes them again after a lap.
 fn judge(marks: Marks, tip: Mark, to: Vec, way: Way) -> Verdict {
   is_crowded = marks.any_within(to, line_clearance, mark => {
-    mark.line != tip.line or gap_after_lap(mark, tip, to, way) is not none
+    mark.line != tip.line
+      or gap_after_lap(mark, tip, to, way, marks.wrap) is not none
+      or has_overtaken(mark, tip, to, way, marks.wrap)
   })
 
   if not is_crowded { return :go_on }
   closes = marks.any_within(to, line_clearance, mark => {
     mark.line == tip.line
       and mark.along == 0.0
-      and gap_after_lap(mark, tip, to, way) is some(gap)
+      and gap_after_lap(mark, tip, to, way, marks.wrap) is some(gap)
       and gap <= min(widest_closing_gap, closing_share * tip.along)
   })
 
   if closes { :closed } else { :crowded }
 }
 
-fn gap_after_lap(mark: Mark, tip: Mark, to: Vec, way: Way) -> F64? {
-  if (tip.turned - mark.turned).abs() < lap_angle { return none }
+fn gap_after_lap(mark: Mark, tip: Mark, to: Vec, way: Way, wrap: Wrap) -> F64? {
+  if (tip.turned - mark.turned).abs() < lap_angle and not has_gone_around(mark, tip, to, wrap) {
+    return none
+  }
+
   gate = Gate { at: mark.gate.at, heading: mark.gate.heading * way.sign }
-  gate.gap(tip.gate.at, to, vec2(1.0, 1.0))
+  gate.gap(tip.gate.at, to, vec2(1.0, 1.0), wrap)
+}
+
+fn has_gone_around(mark: Mark, tip: Mark, to: Vec, wrap: Wrap) -> Bool {
+  travel = (to - mark.gate.at + (tip.laps - mark.laps) * wrap.periods).abs()
+  needed = wrap.periods * lap_share
+  0.0 < needed.x <= travel.x or 0.0 < needed.y <= travel.y
+}
+
+// A line that winds steeply around a narrow grid is past each mark's gate before it has made a lap.
+fn has_overtaken(mark: Mark, tip: Mark, to: Vec, way: Way, wrap: Wrap) -> Bool {
+  if not has_gone_around(mark, tip, to, wrap) { return false }
+  heading = mark.gate.heading * way.sign
+  offset = to - mark.gate.at
+  (offset - wrap.excess_in(offset)).dot(heading) >= 0.0 and (to - tip.gate.at).dot(heading) > 0.0
 }

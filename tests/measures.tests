@@ -17,6 +17,29 @@ pub fn touches(field: Field, cell: Cell, point: Vec) -> Bool {
     and field.ys[cell.row] <= point.y <= field.ys[cell.row + 1]
 }
 
+// Two points in a row are a jump if they're a whole period apart, which no cell is wide.
+pub fn is_jump(field: Field, from: Vec, to: Vec) -> Bool {
+  (field.x_period is not none and (to.x - from.x).abs() == field.extent().x)
+    or (field.y_period is not none and (to.y - from.y).abs() == field.extent().y)
+}
+
+pub fn jumps_of(field: Field, line: Line) -> List<(Vec, Vec)> {
+  segments_of(line).filter(((from, to)) => is_jump(field, from, to))
+}
+
+pub fn segments_of(line: Line) -> List<(Vec, Vec)> {
+  List.filled_by(line.points.size - 1, at => (line.points[at], line.points[at + 1]))
+}
+
+pub fn length_of(field: Field, line: Line) -> F64 {
+  var length = 0.0
+  for (from, to) in segments_of(line) {
+    if not is_jump(field, from, to) { length += (to - from).length() }
+  }
+
+  length
+}
+
 pub fn distance_to_segment(point: Vec, from: Vec, to: Vec) -> F64 {
   along = to - from
   share = ((point - from).dot(along) / max(along.length_squared(), 1e-300)).clamp(0.0, 1.0)
