@@ -558,6 +558,10 @@ internal fn Field.is_same_place(self, a: Vec, b: Vec) -> Bool {
   @on_first_side(a) == @on_first_side(b)
 }
 
+internal fn Field.is_jump(self, from: Vec, to: Vec) -> Bool {
+  from != to and @is_same_place(from, to)
+}
+
 // If a point is on a seam that runs along this cell, this returns it on the cell's own side.
 internal fn Field.on_side_of(self, cell: Cell, point: Vec) -> Vec {
   vec2(

@@ -2,7 +2,9 @@
 
 import ./field { Field }
 import ./patch { Vec }
-import ./rules { could_end, ends_where_it_says, is_same_place, is_sound, stays_in_open_cells }
+import ./rules {
+  could_end, ends_where_it_says, is_jump, is_same_place, is_sound, stays_in_open_cells,
+}
 import ./speck { Speck, Way }
 import ./stops { Stop }
 import ./targets { Targets }
@@ -36,6 +38,40 @@ pub type Ending =
 // at its first point, and `downstream` at its last. Where it crosses a seam, it has a point on one
 // side and then the same place on the other, which is a jump.
 pub data Line { points: List<Vec>, upstream: Ending, downstream: Ending }
+
+// Splits a line of this field at its jumps, so that it can be drawn without a stroke across the
+// map. The pieces are in the order of the flow, and a piece of one point is left out.
+pub fn Line.pieces(self, field: Field) -> List<List<Vec>> {
+  claim never panics
+
+  // No piece has a jump, and every other segment is in a piece.
+  claim every piece in result { is_piece_of(field, @points, piece) }
+  claim every at in 1..@points.size {
+    is_jump(field, @points[at - 1], @points[at])
+      or result.any(piece => has_segment(piece, @points[at - 1], @points[at]))
+  }
+
+  var pieces = List<List<Vec>>(), first = 0
+  for end in 1..=@points.size {
+    if end < @points.size and not field.is_jump(@points[end - 1], @points[end]) { continue }
+    if end - first >= 2 { pieces.push(@points[first..end]) }
+    first = end
+  }
+
+  pieces
+}
+
+spec fn is_piece_of(field: Field, points: [Vec], piece: [Vec]) -> Bool {
+  piece.size >= 2 and every at in 1..piece.size {
+    has_segment(points, piece[at - 1], piece[at]) and not is_jump(field, piece[at - 1], piece[at])
+  }
+}
+
+spec fn has_segment(points: [Vec], from: Vec, to: Vec) -> Bool {
+  any at in 1..points.size {
+    identical(points[at - 1], from) and identical(points[at], to)
+  }
+}
 
 // A line as it was followed, which is against the flow if it was followed upstream.
 pub data Trail { points: List<Vec>, ending: Ending }

@@ -16,6 +16,8 @@ pub spec fn is_same_place(field: Field, a: Vec, b: Vec) -> Bool {
     and is_same_along(field.ys, field.y_period, a.y, b.y)
 }
 
+pub spec fn is_jump(field: Field, a: Vec, b: Vec) -> Bool { a != b and is_same_place(field, a, b) }
+
 spec fn is_same_along(sides: [F64], period: F64?, a: F64, b: F64) -> Bool {
   a == b or (period is not none and is_outermost(sides, a) and is_outermost(sides, b))
 }

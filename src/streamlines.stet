@@ -107,9 +107,7 @@ fn Layout.mark_separatrix(edit self, field: Field, line: Line) {
   var pen = Pen(separatrix, @scale.to_marks(line.points[0]), 1.0)
   for at, point in line.points {
     to = @scale.to_marks(point)
-    if at > 0 and field.is_same_place(line.points[at - 1], point) {
-      pen.carry_near(to, @marks.wrap)
-    }
+    if at > 0 and field.is_jump(line.points[at - 1], point) { pen.carry_near(to, @marks.wrap) }
 
     pen.draw_to(edit @marks, to)
   }

@@ -3,7 +3,7 @@
 import flowskeleton { Ending, Field, Line, Mask, Vec, analyze, evenly }
 import vectors { vec2 }
 import ./flows { distance, sampled }
-import ./globes { belt, four, swing, wave }
+import ./globes { belt, four, swing, torus, wave }
 import ./measures { jumps_of, length_of }
 
 fn is_near(points: [Vec], expected: [(F64, F64)]) -> Bool {
@@ -26,6 +26,7 @@ test "a saddle is joined to itself around the grid" {
   [lower, upper] = skeleton.separatrices else panic("there are two curves")
   expect is_near(jump_points(field, upper), [(4.0, 1.414), (0.0, 1.414)])
   expect is_near(jump_points(field, lower), [(0.0, -1.414), (4.0, -1.414)])
+  expect skeleton.separatrices.all(line => line.pieces(field).size == 2)
 
   cut = analyze(swing(-1.0, none), 0.5)
   expect cut.separatrices.size == 4 and cut.connections.is_empty()
@@ -120,4 +121,26 @@ test "lines that run beside the seam are one spacing apart across it" {
   xs = lines.map(line => line.points[0].x).sorted()
   expect F64(xs.size) == (4.0 / spacing).floor()
   expect (xs[0] + 4.0 - xs[xs.size - 1] - spacing).abs() < 1e-9
+}
+
+test "a line's pieces are split at its jumps, and leave out lone points" {
+  points = [
+    (0.0, 0.0),
+    (4.0, 0.0),
+    (3.5, 0.0),
+    (3.5, 0.0),
+    (4.0, 4.0),
+    (0.0, 0.0),
+    (0.5, 1.0),
+    (0.0, 1.0),
+    (4.0, 1.0),
+  ].map(((x, y)) => vec2(x, y))
+  line = Line { points, upstream: :crowded, downstream: :crowded }
+  expect line.pieces(torus()) == [points[1..5], points[5..8]]
+}
+
+test "a line across a grid of one cell is a single piece" {
+  field = sampled([0.0, 1.0], [0.0, 1.0], _ => vec2(1.0, 0.0))
+  line = Line { points: [vec2(0.0, 0.5), vec2(1.0, 0.5)], upstream: :edge, downstream: :edge }
+  expect line.pieces(field) == [line.points]
 }
