@@ -545,6 +545,12 @@ internal fn Field.wrapped_cell(self, cell: Cell) -> Cell {
   }
 }
 
+// Returns the laps that it takes to get to a cell that may be one beyond a seam.
+internal fn Field.laps_to(self, cell: Cell) -> Vec {
+  Cell { column, row } = @wrapped_cell(cell)
+  vec2(F64((cell.column - column).sign()), F64((cell.row - row).sign()))
+}
+
 fn wrapped_index(at: Int, count: Size, wraps: Bool) -> Int {
   if not wraps { at } else if at == -1 { count - 1 } else if at == count { 0 } else { at }
 }
@@ -652,7 +658,8 @@ internal fn Field.finest_size_around(self, cell: Cell) -> Vec {
   require @has_cell(cell)
 
   var finest = @cell_size(cell)
-  for other in cell.with_neighbors() {
+  for beside in cell.with_neighbors() {
+    other = @wrapped_cell(beside)
     if @has_cell(other) { finest = finest.min(@cell_size(other)) }
   }
 

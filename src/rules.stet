@@ -119,11 +119,31 @@ pub spec fn is_reported(field: Field, cell: Cell, stops: [Stop], calm_cells: [Ce
   }
 }
 
+// The offset from one point of the grid to another, by the shorter way around.
+pub spec fn offset_between(field: Field, from: Vec, to: Vec) -> Vec {
+  vec2(
+    shorter_along(field.xs, field.x_period, to.x - from.x),
+    shorter_along(field.ys, field.y_period, to.y - from.y),
+  )
+}
+
+spec fn shorter_along(sides: [F64], period: F64?, offset: F64) -> F64 {
+  if period is none or sides.size < 2 { return offset }
+  around = sides[sides.size - 1] - sides[0]
+  if offset > around / 2.0 {
+    offset - around
+  } else if offset < -(around / 2.0) {
+    offset + around
+  } else {
+    offset
+  }
+}
+
 // The point is this near to the stop, measured in the smallest cells around there.
 pub spec fn is_within_reach(field: Field, stop: Vec, point: Vec, reach: F64) -> Bool {
   any home: Cell {
     touches(field, home, stop)
-      and ((point - stop) / field.finest_size_around(home)).length() <= reach
+      and (offset_between(field, stop, point) / field.finest_size_around(home)).length() <= reach
   }
 }
 

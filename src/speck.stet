@@ -151,8 +151,12 @@ fn Speck.cross_border(self, field: Field, heading: Vec) -> Step {
     place.y = if ahead.row > @cell.row { 0.0 } else { 1.0 }
   }
 
-  crossed = vec2(F64((ahead.column - cell.column).sign()), F64((ahead.row - cell.row).sign()))
-  :moved(Speck { cell, place, point: field.on_side_of(cell, @point), laps: @laps + crossed })
+  :moved(Speck {
+    cell,
+    place,
+    point: field.on_side_of(cell, @point),
+    laps: @laps + field.laps_to(ahead),
+  })
 }
 
 fn Speck.moved_to(self, field: Field, place: Vec) -> Speck {

@@ -263,6 +263,5 @@ fn has_gone_around(mark: Mark, tip: Mark, to: Vec, wrap: Wrap) -> Bool {
 fn has_overtaken(mark: Mark, tip: Mark, to: Vec, way: Way, wrap: Wrap) -> Bool {
   if not has_gone_around(mark, tip, to, wrap) { return false }
   heading = mark.gate.heading * way.sign
-  offset = to - mark.gate.at
-  (offset - wrap.excess_in(offset)).dot(heading) >= 0.0 and (to - tip.gate.at).dot(heading) > 0.0
+  wrap.shortest(to - mark.gate.at).dot(heading) >= 0.0 and (to - tip.gate.at).dot(heading) > 0.0
 }

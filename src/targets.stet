@@ -7,14 +7,16 @@ import ./patch { Vec }
 import ./rules { can_end_at, is_in_open_cell, is_within_reach, touches }
 import ./speck { Speck, Way }
 import ./stops { Stop }
+import ./wrap { Wrap }
 
 // This far from a stop, in cells, the flow is well above rounding error.
 const clear_of_a_stop = 1e-6
 
 // The radius is in units of the size of the cells there.
-type Disc { center: Vec, unit: Vec, radius: F64 }
+type Disc { center: Vec, unit: Vec, radius: F64, wrap: Wrap }
 
-fn Disc.distance_to(self, point: Vec) -> F64 { ((point - @center) / @unit).length() }
+fn Disc.offset_to(self, point: Vec) -> Vec { @wrap.shortest(point - @center) / @unit }
+fn Disc.distance_to(self, point: Vec) -> F64 { @offset_to(point).length() }
 
 // There's a disc for each stop, and `nearby` lists the stops that are in or close to each cell.
 pub type Targets { pub readonly stops: List<Stop>, discs: List<Disc>, nearby: Map<Cell, List<Int>> }
@@ -28,9 +30,11 @@ spec fn are_below(nearby: Map<Cell, List<Int>>, count: Int) -> Bool {
 }
 
 spec fn Disc.suits(self, field: Field, stop: Stop, reach: F64) -> Bool {
-  identical(@center, stop.at) and not (@radius > reach) and any home: Cell {
-    touches(field, home, stop.at) and identical(@unit, field.finest_size_around(home))
-  }
+  identical((@center, @wrap), (stop.at, field.wrap()))
+    and not (@radius > reach)
+    and any home: Cell {
+      touches(field, home, stop.at) and identical(@unit, field.finest_size_around(home))
+    }
 }
 
 // Each disc is around its own stop, and is no wider than the reach.
@@ -69,13 +73,20 @@ pub fn Targets.new(field: Field, stops: [Stop], reach: F64) -> Targets {
     invariant discs.size == index and are_below(nearby, stops.size)
     invariant every at, disc in discs { disc.suits(field, stops[at], reach) }
 
-    disc = Disc { center: stops[index].at, unit: field.finest_size_around(home), radius: reach }
-    for cell in home.with_neighbors() {
+    disc = Disc {
+      center: stops[index].at,
+      unit: field.finest_size_around(home),
+      radius: reach,
+      wrap: field.wrap(),
+    }
+
+    for beside in home.with_neighbors() {
       invariant are_below(nearby, stops.size)
 
-      if field.is_open(cell)
-          and disc.distance_to(field.nearest_in(cell, disc.center)) <= 2.0 * reach {
-        nearby.get_or_insert(cell, []).push(index)
+      cell = field.wrapped_cell(beside)
+      center = field.lapped(field.on_side_of(home, disc.center), -field.laps_to(beside))
+      if field.is_open(cell) and disc.distance_to(field.nearest_in(cell, center)) <= 2.0 * reach {
+        nearby.get_or_insert(cell, []).push_unique(index)
       }
     }
 
@@ -117,7 +128,7 @@ pub fn Targets.distance_along(self, index: Int, direction: Vec, point: Vec) -> F
   disc = @discs[index]
   in_cells = direction / disc.unit
   heading = in_cells / in_cells.max_abs_component()  // So that its length can't overflow.
-  ((point - disc.center) / disc.unit).dot(heading) / heading.length()
+  disc.offset_to(point).dot(heading) / heading.length()
 }
 
 // Returns the angle that a short move makes around a stop, which is negative if it's clockwise.

@@ -18,3 +18,5 @@ fn laps_along(offset: F64, period: F64) -> F64 {
 
 // Returns the whole periods that laps_in counts.
 pub fn Wrap.excess_in(self, offset: Vec) -> Vec { @laps_in(offset) * @periods }
+
+pub fn Wrap.shortest(self, offset: Vec) -> Vec { offset - @excess_in(offset) }

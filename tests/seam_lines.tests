@@ -1,10 +1,11 @@
 // Lines that go through a seam, and right around the grid.
 
 import flowskeleton { Ending, Field, Line, Mask, Vec, analyze, evenly }
+import math { tau }
 import vectors { vec2 }
 import ./flows { distance, sampled }
 import ./globes { belt, four, swing, torus, wave }
-import ./measures { jumps_of, length_of }
+import ./measures { all_lines, jumps_of, length_of }
 
 fn is_near(points: [Vec], expected: [(F64, F64)]) -> Bool {
   if points.size != expected.size { return false }
@@ -30,6 +31,51 @@ test "a saddle is joined to itself around the grid" {
 
   cut = analyze(swing(-1.0, none), 0.5)
   expect cut.separatrices.size == 4 and cut.connections.is_empty()
+}
+
+test "a saddle on the seam has curves that begin and end at its listed coordinates" {
+  field = swing(1.0)
+  skeleton = analyze(field, 0.5)
+  expect skeleton.connections.map(link => (link.from, link.to)) == [(0, 0), (0, 0)]
+  expect skeleton.separatrices.size == 2
+  for at, line in skeleton.separatrices {
+    expect line.points.first() == vec2(0.0, 0.0) and line.points.last() == vec2(0.0, 0.0)
+    [piece] = line.pieces(field) else panic("there's one piece")
+    middle = piece.first_where(point => point.x == 2.0) else panic("it crosses x = 2")
+    expect is_near(
+      [piece[0], middle, piece[piece.size - 1]],
+      if at == 0 {
+        [(4.0, 0.0), (2.0, -1.414), (0.0, 0.0)]
+      } else {
+        [(0.0, 0.0), (2.0, 1.414), (4.0, 0.0)]
+      },
+    )
+  }
+}
+
+test "on a grid that wraps both ways, each saddle is fed twice and feeds the sink twice" {
+  skeleton = analyze(torus(), 0.5)
+  expect skeleton.separatrices.size == 8
+  expect skeleton.connections.map(link => (link.from, link.to)).sorted()
+    == [(0, 1), (0, 1), (0, 2), (0, 2), (1, 3), (1, 3), (2, 3), (2, 3)]
+  expect all_lines(skeleton).all(line => line.upstream != :edge and line.downstream != :edge)
+}
+
+test "a pendulum with friction comes to rest on the seam" {
+  xs = List.filled_by(40, at => tau * F64(at) / 40.0)
+  field = sampled(xs, evenly(-4.0, 4.0, 41), p => vec2(p.y, -p.x.sin() - 0.4 * p.y), x_period: tau)
+  skeleton = analyze(field, 0.5)
+  expect skeleton.stops.map(stop => stop.kind) == [:swirl(:clockwise, :inward), :saddle]
+  expect is_near(skeleton.stops.map(stop => stop.at), [(0.0, 0.0), (3.142, 0.0)])
+  expect skeleton.separatrices.size == 4
+  expect skeleton.connections.map(link => (link.from, link.to)) == [(1, 0), (1, 0)]
+
+  arriving = skeleton.separatrices.filter(line => line.downstream == :stop(1))
+  expect arriving.all(line => line.upstream == :edge and jumps_of(field, line).size == 1)
+  expect is_near(arriving.map(line => line.points[0]).sorted_by(start => start.y), [
+    (4.139, -4.0),
+    (2.144, 4.0),
+  ])
 }
 
 test "a curve goes through the seam to its sink" {
