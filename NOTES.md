@@ -40,7 +40,8 @@ None.
 - No line passes between two masked cells that meet at a corner.
 - A streamline may turn back close beside itself. It only crowds itself after three quarters of a turn, or three quarters of the way around a grid that wraps.
 - The dividing curves don't depend on the spacing, and may run close together.
-- An axis with a period still needs two samples. If both periods are bad, the one for x is named.
+- An axis with a period still needs two samples, and its seam has to be a finite distance from its first coordinate, as any coordinate does. If both periods are bad, the one for x is named.
 - On a grid that wraps, a distance is measured the shorter way around. So on a grid of very few cells, a speck may go right around it and still be caught.
+- A speck that gets a whole period away from a stop has gone around the grid, and its turn around that stop is counted afresh from there.
 - A jump isn't a step, and doesn't count toward max_steps. A line that crosses both seams where they meet has one jump.
 - Streamlines may differ when a seam is moved.

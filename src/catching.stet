@@ -3,11 +3,12 @@
 import math { pi, tau }
 import vectors { vec2 }
 import ./cycles { CycleWatch }
-import ./field { Cell, Field }
+import ./field { Field }
 import ./lines { Move }
 import ./options { Options }
 import ./speck { Speck, Way }
-import ./targets { Targets }
+import ./targets { Pivot, Targets }
+import ./wrap { Wrap }
 
 // A speck is caught once it's this near, and lost once it's this far, in shares of a stop's reach.
 const caught_share = 0.01
@@ -32,7 +33,9 @@ spec fn shows_a_catch(field: Field, targets: Targets, way: Way, stop: Int, path:
     and drifts_nearby(field, targets, way, stop, path)
     and (targets.has_in_disc(stop, path[path.size - 1].point, 0.01) or any from in 0..path.size {
       turn_of(targets, stop, path[from..]).abs() >= tau
-        and if rings_another(targets, stop, path[from..]) returns is_wide { not is_wide }
+        and if rings_another(targets, field.wrap(), stop, path[from..]) returns is_wide {
+          not is_wide
+        }
     })
 }
 
@@ -45,11 +48,12 @@ spec fn drifts_nearby(field: Field, targets: Targets, way: Way, stop: Int, path:
   }
 }
 
+// The angle is all around one copy of the stop, so trips around the grid don't add up to a turn.
 spec fn turn_of(targets: Targets, stop: Int, path: [Speck]) -> F64 {
   if path.size < 2 or not (0 <= stop < targets.stops.size) { return 0.0 }
   (before, last) = (path[..path.size - 1], path[path.size - 1])
   turn_of(targets, stop, before)
-    + targets.angle_around(stop, before[before.size - 1].point, last.point)
+    + targets.angle_around(targets.pivot_near(stop, path[0]), before[before.size - 1], last)
 }
 
 // Lets a speck drift on until it comes very near to the stop, or goes right around it and no other.
@@ -82,11 +86,13 @@ pub fn drift_on(
       return Trial { path, is_caught: true }
     }
 
-    if turned.abs() >= tau {
-      if not rings_another(targets, stop, path[lap_start..]) {
-        return Trial { path, is_caught: true }
-      }
+    if turned.abs() >= tau and not rings_another(targets, field.wrap(), stop, path[lap_start..]) {
+      return Trial { path, is_caught: true }
+    }
 
+    // A lap around another stop doesn't count, and nor does one around the grid.
+    if turned.abs() >= tau
+        or targets.is_a_lap_from(targets.pivot_near(stop, path[lap_start]), speck) {
       lap_start = path.size - 1
       turned = 0.0
     }
@@ -95,7 +101,7 @@ pub fn drift_on(
     move = Move.of(field, path.size, speck, next)
     if not targets.is_in_disc(stop, move.to, lost_share) { break }
     if watch.judge(move, options.reach) is :cycle { break }
-    turned += targets.angle_around(stop, move.from, move.to)
+    turned += targets.angle_around(targets.pivot_near(stop, path[lap_start]), speck, next)
     path.push(next)
   }
 
@@ -103,27 +109,31 @@ pub fn drift_on(
 }
 
 // Says whether a lap goes around any stop but this one.
-fn rings_another(targets: Targets, stop: Int, lap: [Speck]) -> Bool {
+fn rings_another(targets: Targets, wrap: Wrap, stop: Int, lap: [Speck]) -> Bool {
   require lap.size >= 1
   claim never panics
   claim terminates
 
-  var low = lap[0].cell, high = low
-  for Speck { cell, .. } in lap {
-    low = Cell { column: min(low.column, cell.column), row: min(low.row, cell.row) }
-    high = Cell { column: max(high.column, cell.column), row: max(high.row, cell.row) }
-  }
-
-  targets.stops_near(low, high).any(other => other != stop and rings(targets, other, lap))
+  var columns = lap.map(speck => speck.cell.column).sorted()
+  var rows = lap.map(speck => speck.cell.row).sorted()
+  columns.dedup()
+  rows.dedup()
+  targets.stops_near(columns, rows).any(other => {
+    // A wide lap may go around a copy that isn't the nearest to its start.
+    nearest = targets.pivot_near(other, lap[0])
+    other != stop
+      and wrap.laps_nearby()
+        .any(laps => rings(targets, Pivot { ..nearest, laps: nearest.laps + laps }, lap))
+  })
 }
 
-// Once its ends are joined, a lap makes a whole number of turns around a stop.
-fn rings(targets: Targets, stop: Int, lap: [Speck]) -> Bool {
-  require 0 <= stop < targets.stops.size
+// Once its ends are joined, a lap makes a whole number of turns around a pivot.
+fn rings(targets: Targets, pivot: Pivot, lap: [Speck]) -> Bool {
+  require 0 <= pivot.stop < targets.stops.size
 
   var turned = 0.0
   for at, speck in lap {
-    turned += targets.angle_around(stop, speck.point, lap[(at + 1) % lap.size].point)
+    turned += targets.angle_around(pivot, speck, lap[(at + 1) % lap.size])
   }
 
   turned.abs() > pi

@@ -254,9 +254,7 @@ fn gap_after_lap(mark: Mark, tip: Mark, to: Vec, way: Way, wrap: Wrap) -> F64? {
 }
 
 fn has_gone_around(mark: Mark, tip: Mark, to: Vec, wrap: Wrap) -> Bool {
-  travel = (to - mark.gate.at + (tip.laps - mark.laps) * wrap.periods).abs()
-  needed = wrap.periods * lap_share
-  0.0 < needed.x <= travel.x or 0.0 < needed.y <= travel.y
+  wrap.is_around(to - mark.gate.at + (tip.laps - mark.laps) * wrap.periods, lap_share)
 }
 
 // A line that winds steeply around a narrow grid is past each mark's gate before it has made a lap.

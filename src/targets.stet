@@ -131,24 +131,49 @@ pub fn Targets.distance_along(self, index: Int, direction: Vec, point: Vec) -> F
   disc.offset_to(point).dot(heading) / heading.length()
 }
 
-// Returns the angle that a short move makes around a stop, which is negative if it's clockwise.
-pub fn Targets.angle_around(self, index: Int, from: Vec, to: Vec) -> F64 {
-  require 0 <= index < @stops.size
+// If a grid that wraps is laid out again and again, each stop has many copies. This is the one in
+// the grid that a speck is in after these laps.
+pub data Pivot { stop: Int, laps: Vec }
+
+pub fn Targets.pivot_near(self, stop: Int, speck: Speck) -> Pivot {
+  require 0 <= stop < @stops.size
+
+  Disc { center, wrap, .. } = @discs[stop]
+  Pivot { stop, laps: speck.laps + wrap.laps_in(speck.point - center) }
+}
+
+fn Targets.offset_from(self, pivot: Pivot, speck: Speck) -> Vec {
+  require 0 <= pivot.stop < @stops.size
+
+  Disc { center, wrap, .. } = @discs[pivot.stop]
+  speck.point - center - (pivot.laps - speck.laps) * wrap.periods
+}
+
+// Says whether a speck has gone right around the grid from a pivot.
+pub fn Targets.is_a_lap_from(self, pivot: Pivot, speck: Speck) -> Bool {
+  require 0 <= pivot.stop < @stops.size
+
+  @discs[pivot.stop].wrap.is_around(@offset_from(pivot, speck), 1.0)
+}
+
+// Returns the angle that a short move makes around a pivot, which is negative if it's clockwise.
+pub fn Targets.angle_around(self, pivot: Pivot, from: Speck, to: Speck) -> F64 {
+  require 0 <= pivot.stop < @stops.size
   claim never panics
   claim terminates
 
-  Disc { center, unit, .. } = @discs[index]
-  (before, after) = ((from - center) / unit, (to - center) / unit)
+  unit = @discs[pivot.stop].unit
+  (before, after) = (@offset_from(pivot, from) / unit, @offset_from(pivot, to) / unit)
   before.cross(after).atan2(before.dot(after))
 }
 
-// Returns the stops that are in or close to a block of cells, given two of its corners.
-pub fn Targets.stops_near(self, low: Cell, high: Cell) -> List<Int> {
+// Returns the stops that are in or close to a block of cells, given its columns and its rows.
+pub fn Targets.stops_near(self, columns: [Int], rows: [Int]) -> List<Int> {
   claim every index in result { 0 <= index < @stops.size }
 
   var found = List<Int>()
-  for row in low.row..=high.row {
-    for column in low.column..=high.column {
+  for row in rows {
+    for column in columns {
       for index in @nearby.get(Cell { column, row }) else [] { found.push_unique(index) }
     }
   }

@@ -20,3 +20,14 @@ fn laps_along(offset: F64, period: F64) -> F64 {
 pub fn Wrap.excess_in(self, offset: Vec) -> Vec { @laps_in(offset) * @periods }
 
 pub fn Wrap.shortest(self, offset: Vec) -> Vec { offset - @excess_in(offset) }
+
+// Says whether a trip goes at least this share of the way around the grid, along either axis.
+pub fn Wrap.is_around(self, trip: Vec, share: F64) -> Bool {
+  0.0 < share * @periods.x <= trip.x.abs() or 0.0 < share * @periods.y <= trip.y.abs()
+}
+
+// Returns the laps from one copy of the grid to itself and to each copy that touches it.
+pub fn Wrap.laps_nearby(self) -> List<Vec> {
+  all = List.filled_by(9, at => vec2(F64(at % 3 - 1), F64(at / 3 - 1)))
+  all.filter(laps => (laps.x == 0.0 or @periods.x > 0.0) and (laps.y == 0.0 or @periods.y > 0.0))
+}

@@ -1,10 +1,13 @@
 // A dividing curve ends at a stop other than a saddle only if that stop catches it.
 
-import flowskeleton { Cell, Ending, Field, Options, Skeleton, Stop, Vec, analyze, evenly }
+import flowskeleton { Ending, Field, Options, Skeleton, Stop, Vec, analyze, evenly }
 import math { tau }
 import vectors { vec2 }
 import ./flows { Noise, current, distance, noise, square }
-import ./measures { cells_of, distance_to_segment, drifted, takes_in, touches }
+import ./globes { Wraps, wrapped_current, wrapped_noise }
+import ./measures {
+  cells_at, cells_of, copy_near, distance_to_segment, drifted, periods_of, shifts_of, takes_in,
+}
 
 // A square grid with cells of size 1, from its arrows times the sign.
 fn grid(side: Size, arrows: [(F64, F64)], sign: F64 = 1.0) -> Field {
@@ -82,24 +85,36 @@ test "the steps that show a curve to be caught don't count toward max_steps" {
 }
 
 // A stop's reach, and the size of the cells that it's measured in.
-data Reach { center: Vec, unit: Vec, radius: F64 }
+data Reach { center: Vec, unit: Vec, radius: F64, periods: Vec }
 
 fn reach_of(field: Field, stops: [Stop], center: Vec, reach: F64) -> Reach {
-  home = cells_of(field).first_where(cell => field.is_open(cell) and touches(field, cell, center))
+  (home, _) = cells_at(field, center).first_where(((cell, _)) => field.is_open(cell))
     else panic("a stop is in an open cell")
-  unit = vec2(finest_around(field.xs, home.column), finest_around(field.ys, home.row))
-  halfway =
-    stops.filter(stop => stop.at != center).map(stop => ((stop.at - center) / unit).length() / 2.0)
-  Reach { center, unit, radius: min(reach, halfway.min() else reach) }
+  unit = vec2(
+    finest_around(field.xs, field.x_period, home.column),
+    finest_around(field.ys, field.y_period, home.row),
+  )
+  periods = periods_of(field)
+  others = stops.filter(stop => stop.at != center).map(stop => copy_near(periods, stop.at, center))
+  halfway = others.map(other => ((other - center) / unit).length() / 2.0)
+  Reach { center, unit, radius: min(reach, halfway.min() else reach), periods }
 }
 
-fn finest_around(axis: [F64], cell: Int) -> F64 {
-  near = axis[max(cell - 1, 0)..min(cell + 3, axis.size)]
-  List.filled_by(near.size - 1, at => near[at + 1] - near[at]).min() else panic("there's a cell")
+fn finest_around(axis: [F64], period: F64?, cell: Int) -> F64 {
+  count = axis.size - 1
+  near = [cell - 1, cell, cell + 1].map(at => if period is none {
+    at.clamp(0, count - 1)
+  } else {
+    at.floor_mod(count)
+  })
+
+  near.map(at => axis[at + 1] - axis[at]).min() else panic("there's a cell")
 }
 
 // Returns how many reaches away a point is.
-fn Reach.to(self, point: Vec) -> F64 { ((point - @center) / @unit).length() / @radius }
+fn Reach.to(self, point: Vec) -> F64 {
+  ((point - copy_near(@periods, @center, point)) / @unit).length() / @radius
+}
 
 // Counts the sides of the ring that are due east of the point.
 fn is_inside(ring: [Vec], point: Vec) -> Bool {
@@ -129,20 +144,16 @@ fn stride_on(field: Field, point: Vec, longest: F64) -> Vec? {
 // Returns the corners where two masked cells meet, which no speck gets through.
 fn pinches_of(field: Field) -> List<Vec> {
   cells_of(field).filter_map(cell => {
-    Cell { column, row } = cell
-    open = [(0, 0), (-1, 0), (-1, -1), (0, -1)].map(((i, j)) => field.is_open(Cell {
-      column: column + i,
-      row: row + j,
-    }))
-
-    is_pinch = open[0] == open[2] and open[1] == open[3] and open[0] != open[1]
-    if is_pinch { vec2(field.xs[column], field.ys[row]) } else { none }
+    corner = vec2(field.xs[cell.column], field.ys[cell.row])
+    open = cells_at(field, corner).filter(((other, _)) => field.is_open(other))
+    is_pinch = open is [(a, _), (b, _)] and a.column != b.column and a.row != b.row
+    if is_pinch { corner } else { none }
   })
 }
 
 // The rule, for a Runge-Kutta speck. If it's caught, this returns how many laps it first made
 // around other stops too. To allow for its own error, an `ease` above 1 makes each part easier to
-// meet, and one below 1 makes it harder.
+// meet, and one below 1 makes it harder. The speck never jumps, but drifts on beyond a seam.
 fn laps_until_caught(
   field: Field,
   stops: [Stop],
@@ -151,31 +162,46 @@ fn laps_until_caught(
   sign: F64,
   ease: F64,
 ) -> Int? {
-  pinches = pinches_of(field)
+  (pinches, periods) = (pinches_of(field), periods_of(field))
   var point = from, lap: List<Vec> = [from], turned = 0.0, wide_laps = 0
+  var center = copy_near(periods, reach.center, from)
   for _ in 0..100_000 {
     if reach.to(point) <= 0.01 * ease { return wide_laps }
     if reach.to(point) >= 10.0 * ease { return none }
-    room = stops.map(stop => distance(stop.at, point)).min() else panic("there's a stop")
+    room = stops.map(stop => distance(copy_near(periods, stop.at, point), point)).min()
+      else panic("there's a stop")
     var next = stride_on(field, point, sign * min(0.05 * room, 0.02)) else return none
-    if pinches.any(pinch => distance_to_segment(pinch, point, next) < 1e-9) { return none }
-    (before, after) = (point - reach.center, next - reach.center)
+    if pinches.any(
+      pinch => distance_to_segment(copy_near(periods, pinch, point), point, next) < 1e-9
+    ) {
+      return none
+    }
+
+    (before, after) = (point - center, next - center)
     angle = before.cross(after).atan2(before.dot(after))
 
     // On a ridge that runs straight into the stop, rounding error would grow until it slid off.
     if ease > 1.0 and (turned + angle).abs() < 1e-11 {
-      next = reach.center + (from - reach.center).normalize_or_zero() * after.length()
+      next = center + (lap[0] - center).normalize_or_zero() * after.length()
     }
 
     turned += angle
     lap.push(next)
     point = next
-    if turned.abs() * ease >= tau {
-      if stops.all(stop => stop.at == reach.center or not is_inside(lap, stop.at)) {
+    has_turned = turned.abs() * ease >= tau
+    if has_turned {
+      others = stops
+        .filter(stop => stop.at != reach.center)
+        .map(stop => copy_near(periods, stop.at, center))
+      if others.all(other => shifts_of(periods).all(shift => not is_inside(lap, other + shift))) {
         return wide_laps
       }
+    }
 
+    // Going right around the grid is a lap too, but not one around the stop.
+    if has_turned or 0.0 < periods.x <= after.x.abs() or 0.0 < periods.y <= after.y.abs() {
       wide_laps += 1
+      center = copy_near(periods, reach.center, point)
       lap = [point]
       turned = 0.0
     }
@@ -228,6 +254,20 @@ test "a curve ends at a stop just when it's caught there, in noise" (seed: u32) 
 
 test "a curve ends at a stop just when it's caught there, among eddies" (seed: u32) {
   _ = expect_true_catches(current(seed), each(0.1, 0.5))
+}
+
+test "a curve ends at a stop just when it's caught there, in noise that wraps around" (
+  seed: u32,
+  wraps: Wraps,
+) {
+  _ = expect_true_catches(wrapped_noise(seed, each(Noise.all), wraps, 0.1), each(0.1, 0.5))
+}
+
+test "a curve ends at a stop just when it's caught there, among eddies that wrap around" (
+  seed: u32,
+  wraps: Wraps,
+) {
+  _ = expect_true_catches(wrapped_current(seed, wraps), each(0.1, 0.5))
 }
 
 test "a curve that runs straight along a ridge is caught by the undetermined stop at its end" {

@@ -1,6 +1,7 @@
 // Plain ways to measure a skeleton, which use only what a caller sees.
 
 import flowskeleton { Cell, Field, Kind, Line, Skeleton, Vec }
+import vectors { vec2 }
 
 pub fn all_lines(skeleton: Skeleton) -> List<Line> { skeleton.separatrices + skeleton.streamlines }
 
@@ -15,6 +16,43 @@ pub fn cells_of(field: Field) -> List<Cell> {
 pub fn touches(field: Field, cell: Cell, point: Vec) -> Bool {
   field.xs[cell.column] <= point.x <= field.xs[cell.column + 1]
     and field.ys[cell.row] <= point.y <= field.ys[cell.row + 1]
+}
+
+// The periods, with zero for an axis that has none.
+pub fn periods_of(field: Field) -> Vec { vec2(field.x_period else 0.0, field.y_period else 0.0) }
+
+// Moves a point by whole periods, to be as near to another as it can.
+pub fn copy_near(periods: Vec, point: Vec, near: Vec) -> Vec {
+  laps =
+    ((near - point) / periods).map(share => if share.is_finite() { share.round() } else { 0.0 })
+  point + laps * periods
+}
+
+// The moves by whole periods that take the grid to itself, and to each copy that touches it.
+pub fn shifts_of(periods: Vec) -> List<Vec> {
+  var shifts = List<Vec>()
+  for at in 0..9 {
+    shifts.push_unique(vec2(F64(at % 3 - 1), F64(at / 3 - 1)) * periods)
+  }
+
+  shifts
+}
+
+// Returns the cells that touch a point, the south-western one first. Each comes with the point as
+// it is on that cell's side of any seam.
+pub fn cells_at(field: Field, point: Vec) -> List<(Cell, Vec)> {
+  sides_of(field.ys, field.y_period, point.y).flat_map(y => {
+    sides_of(field.xs, field.x_period, point.x).flat_map(x => {
+      cells_of(field)
+        .filter(cell => touches(field, cell, vec2(x, y)))
+        .map(cell => (cell, vec2(x, y)))
+    })
+  })
+}
+
+fn sides_of(axis: [F64], period: F64?, at: F64) -> List<F64> {
+  ends: List<F64> = [axis[axis.size - 1], axis[0]]
+  if period is not none and ends.has(at) { ends } else { [at] }
 }
 
 // Two points in a row are a jump if they're a whole period apart, which no cell is wide.
