@@ -5,6 +5,11 @@ import ./lines { Move, Verdict }
 import ./patch { Vec }
 import ./wrap { Wrap }
 
+// On a grid that wraps, a gate stands this share of a step behind the speck. A loop soon repeats
+// its steps exactly, so rounding would otherwise pick the step that gets to the gate, and moving
+// the seam changes the rounding.
+const setback = 1e-4
+
 // The gate moves up to the speck each time that the count of steps doubles, so sooner or later it
 // stands on the loop for a whole lap.
 pub type CycleWatch { gate: Gate, unit: Vec, wrap: Wrap, lap: F64 = 0.0 }
@@ -21,7 +26,8 @@ pub fn CycleWatch.judge(edit self, move: Move, reach: F64) -> Verdict {
 
   @lap += ((to - from) / @unit).length()
   if count >= 16 and (count & (count - 1)) == 0 {
-    @gate = Gate { at: to, heading: to - from }
+    at = if @wrap == Wrap {} { to } else { to.mix(from, setback) }
+    @gate = Gate { at, heading: to - from }
     @unit = cell_size
     @lap = 0.0
   }

@@ -18,6 +18,13 @@ type Disc { center: Vec, unit: Vec, radius: F64, wrap: Wrap }
 fn Disc.offset_to(self, point: Vec) -> Vec { @wrap.shortest(point - @center) / @unit }
 fn Disc.distance_to(self, point: Vec) -> F64 { @offset_to(point).length() }
 
+// Discs of different shapes can overlap. They're then taken in order of y and then of x, as the
+// stops are listed, except that it mustn't matter where a seam is.
+fn Disc.comes_before(self, other: Disc) -> Bool {
+  offset = @wrap.shortest(other.center - @center)
+  offset.y > 0.0 or (offset.y == 0.0 and offset.x > 0.0)
+}
+
 // There's a disc for each stop, and `nearby` lists the stops that are in or close to each cell.
 pub type Targets { pub readonly stops: List<Stop>, discs: List<Disc>, nearby: Map<Cell, List<Int>> }
   where discs.size == stops.size
@@ -213,12 +220,14 @@ pub fn Targets.arrival(self, from: Vec, speck: Speck, way: Way, share: F64) -> I
   claim if result is some(index) { can_end_at(@stops[index].kind, way) }
   claim if result is some(index) { @has_in_disc(index, speck.point, share) }
 
+  var first: Int? = none
   for index in try @nearby.get(speck.cell) {
     disc = @discs[index]
     distance = disc.distance_to(speck.point)
     is_closing_in = distance <= share * disc.radius and distance < disc.distance_to(from)
-    if is_closing_in and can_arrive(@stops[index].kind, way) { return index }
+    if not is_closing_in or not can_arrive(@stops[index].kind, way) { continue }
+    if first is not some(other) or disc.comes_before(@discs[other]) { first = index }
   }
 
-  none
+  first
 }

@@ -61,6 +61,18 @@ pub fn is_jump(field: Field, from: Vec, to: Vec) -> Bool {
     or (field.y_period is not none and (to.y - from.y).abs() == field.extent().y)
 }
 
+// Returns the points without their jumps, as if the grid were laid out again and again. The first
+// point stays where it is.
+pub fn unrolled(field: Field, points: [Vec]) -> List<Vec> {
+  var path: List<Vec> = [points[0]], shift = vec2(0.0, 0.0)
+  for at in 1..points.size {
+    (from, to) = (points[at - 1], points[at])
+    if is_jump(field, from, to) { shift += from - to } else { path.push(to + shift) }
+  }
+
+  path
+}
+
 pub fn jumps_of(field: Field, line: Line) -> List<(Vec, Vec)> {
   segments_of(line).filter(((from, to)) => is_jump(field, from, to))
 }
