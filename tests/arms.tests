@@ -5,7 +5,8 @@ import flowskeleton { Field, Options, Stop, Vec, analyze }
 import math { tau }
 import vectors { vec2 }
 import ./flows { current, distance }
-import ./measures { drifted, takes_in }
+import ./globes { Wraps, wrapped_current }
+import ./measures { copy_near, drifted, periods_of, takes_in, unrolled }
 
 // The sign is 1 for an arm that leaves, and -1 for one that arrives.
 data Arm { saddle: Int, direction: Vec, sign: F64 }
@@ -37,6 +38,7 @@ fn arm_along(arms: [Arm], saddle: Int, sign: F64, offset: Vec) -> Arm {
 
 // Follows an arm until it comes within this distance of a saddle along an arm that's wanted, and
 // returns that arm. It ends sooner if another stop could have caught it, at a reach of `caught`.
+// The speck never jumps, so each stop is taken to be where its nearest copy is.
 fn first_met(
   field: Field,
   stops: [Stop],
@@ -49,9 +51,10 @@ fn first_met(
 ) -> Arm? {
   var point = stops[arm.saddle].at + arm.direction * 1e-4, turned = Map<Int, F64>()
   for _ in 0..steps {
-    room = stops.map(stop => distance(stop.at, point)).min() else panic("there's a saddle")
+    near = stops.map(stop => Stop { ..stop, at: copy_near(periods_of(field), stop.at, point) })
+    room = near.map(stop => distance(stop.at, point)).min() else panic("there's a saddle")
     next = try drifted(field, point, arm.sign * (0.2 * room).clamp(1e-4, 0.025))
-    for at, stop in stops {
+    for at, stop in near {
       if stop.kind is :saddle and distance(next, stop.at) <= within < distance(point, stop.at) {
         met = arm_along(arms, at, -arm.sign, point - stop.at)
         if is_wanted(met) { return met }
@@ -78,14 +81,19 @@ fn ends_of(field: Field, reach: F64) -> (List<Stop>, List<Arm>, List<(Arm?, Arm?
   ends = skeleton.separatrices.map(line => {
     var leaving: Arm? = none, arriving: Arm? = none
     if line.upstream is :stop(at) and stops[at].kind is :saddle {
-      leaving = arm_along(arms, at, 1.0, heading_from(stops[at].at, line.points, 0.0))
+      leaving =
+        arm_along(arms, at, 1.0, heading_from(stops[at].at, unrolled(field, line.points), 0.0))
     }
 
     if line.downstream is :stop(at) and stops[at].kind is :saddle {
       // A connection's last stretch is a straight jump, so this looks at the point before that.
-      beyond = if leaving is none { 0.0 } else { min(reach, room_around(stops, at)) }
-      arriving =
-        arm_along(arms, at, -1.0, heading_from(stops[at].at, line.points.reversed(), beyond))
+      beyond = if leaving is none { 0.0 } else { min(reach, room_around(field, stops, at)) }
+      arriving = arm_along(
+        arms,
+        at,
+        -1.0,
+        heading_from(stops[at].at, unrolled(field, line.points.reversed()), beyond),
+      )
     }
 
     (leaving, arriving)
@@ -99,14 +107,19 @@ fn heading_from(saddle: Vec, points: [Vec], beyond: F64) -> Vec {
 }
 
 // A stop's reach goes at most halfway to the next stop.
-fn room_around(stops: [Stop], at: Int) -> F64 {
-  others = stops.filter(stop => stop != stops[at])
-  others.map(stop => distance(stop.at, stops[at].at) / 2.0).min() else F64.infinity()
+fn room_around(field: Field, stops: [Stop], at: Int) -> F64 {
+  others = stops
+    .filter(stop => stop != stops[at])
+    .map(stop => copy_near(periods_of(field), stop.at, stops[at].at))
+  others.map(other => distance(other, stops[at].at) / 2.0).min() else F64.infinity()
 }
 
 test "each arm of each saddle belongs to just one curve" (seed: u32) {
-  field = current(seed)
-  (stops, arms, ends) = ends_of(field, each(0.1, 0.5))
+  expect_one_curve_each(current(seed), each(0.1, 0.5))
+}
+
+fn expect_one_curve_each(field: Field, reach: F64) {
+  (stops, arms, ends) = ends_of(field, reach)
   for arm in arms {
     curves = ends.count(((from, to)) => from == arm or to == arm)
     goes_straight_off = field.velocity_at(stops[arm.saddle].at + arm.direction * 0.01) is none
@@ -128,19 +141,29 @@ fn expect_agreement(field: Field, reach: F64) {
   for pair in ends {
     (some(from), some(to)) = pair else continue
     for (arm, other) in [(from, to), (to, from)] {
-      within = 1.1 * min(reach, room_around(stops, other.saddle))
+      within = 1.1 * min(reach, room_around(field, stops, other.saddle))
       expect first_met(field, stops, arms, arm, within, 40_000, met => met == other) is not none
     }
   }
 }
 
 test "two arms that each come first to the other are joined" (seed: u32) {
-  (field, reach) = (current(seed), each(0.1, 0.5))
+  expect_clear_connections(current(seed), each(0.1, 0.5))
+}
+
+test "all of that holds across a seam" (seed: u32, wraps: Wraps) {
+  (field, reach) = (wrapped_current(seed, wraps), each(0.1, 0.5))
+  expect_one_curve_each(field, reach)
+  expect_agreement(field, reach)
+  expect_clear_connections(field, reach)
+}
+
+fn expect_clear_connections(field: Field, reach: F64) {
   (stops, arms, ends) = ends_of(field, reach)
   for from in arms.filter(arm => arm.sign > 0.0) {
     to = first_met(field, stops, arms, from, 1.1 * reach, 800, _ => true) else continue
     is_clear = [(from, to), (to, from)].all(((arm, other)) => {
-      near = 0.9 * min(reach, room_around(stops, other.saddle))
+      near = 0.9 * min(reach, room_around(field, stops, other.saddle))
       [near, 1.1 * reach].all(within => {
         first_met(field, stops, arms, arm, within, 800, _ => true, caught: 1.1 * reach) == other
       })

@@ -5,7 +5,11 @@ import flowskeleton { Ending, Field, Line, Options, Vec, analyze }
 import math { pi }
 import vectors { vec2 }
 import ./flows { Noise, current, distance, lanes, noise }
-import ./measures { all_lines, cells_of, distance_to_line, distance_to_segment, drifted, touches }
+import ./globes { Wraps, wrapped_current, wrapped_noise }
+import ./measures {
+  all_lines, cells_at, cells_of, copy_near, distance_around, distance_to_line, distance_to_segment,
+  drifted, periods_of, unrolled,
+}
 
 const max_steps = 2_000
 const reach = 0.1
@@ -13,13 +17,16 @@ const reach = 0.1
 // No cell of these fields is wider or higher than this.
 const widest_cell = 1.3
 
-// One end of a line. The points run toward that end, and the sign is -1 if that's upstream.
-data End { ending: Ending, points: List<Vec>, sign: F64 }
+// One end of a line. The points run toward that end, and the sign is -1 if that's upstream. They
+// have no jumps, but lie beyond any seam that the line is yet to cross.
+data End { ending: Ending, points: List<Vec>, sign: F64, periods: Vec }
 
-fn ends_of(line: Line) -> List<End> {
+fn ends_of(field: Field, line: Line) -> List<End> {
+  (to_last, to_first) = (unrolled(field, line.points.reversed()), unrolled(field, line.points))
+  periods = periods_of(field)
   [
-    End { ending: line.downstream, points: line.points, sign: 1.0 },
-    End { ending: line.upstream, points: line.points.reversed(), sign: -1.0 },
+    End { ending: line.downstream, points: to_last.reversed(), sign: 1.0, periods },
+    End { ending: line.upstream, points: to_first.reversed(), sign: -1.0, periods },
   ]
 }
 
@@ -45,11 +52,10 @@ fn End.beyond(self, field: Field, length: F64) -> Line {
 // The flow at the end leads into no open cell, unless that's between two masked ones that meet
 // there.
 fn End.is_blocked(self, field: Field) -> Bool {
-  tip = @tip()
-  flow = (field.velocity_at(tip) else panic("the end is in an open cell")) * @sign
-  open = cells_of(field).filter(cell => field.is_open(cell) and touches(field, cell, tip))
-  if open is [a, b] and a.column != b.column and a.row != b.row { return true }
-  open.all(cell => {
+  flow = (field.velocity_at(@tip()) else panic("the end is in an open cell")) * @sign
+  open = cells_at(field, @tip()).filter(((cell, _)) => field.is_open(cell))
+  if open is [(a, _), (b, _)] and a.column != b.column and a.row != b.row { return true }
+  open.all(((cell, tip)) => {
     (flow.x < 0.0 and tip.x == field.xs[cell.column])
       or (flow.x > 0.0 and tip.x == field.xs[cell.column + 1])
       or (flow.y < 0.0 and tip.y == field.ys[cell.row])
@@ -60,7 +66,9 @@ fn End.is_blocked(self, field: Field) -> Bool {
 // A segment of a line, with the length of the line from there to its end.
 data Stretch { from: Vec, to: Vec, length: F64 }
 
-// Returns the segments from which the line makes three quarters of a turn, less a step's bend.
+// Returns the segments from which the line makes three quarters of a turn, less a step's bend,
+// or goes three quarters of the way around the grid. Each is moved by whole periods to be near the
+// end.
 fn End.earlier_laps(self) -> List<Stretch> {
   var laps = List<Stretch>(), length = 0.0, turned = 0.0, later: Vec? = none
   for at in reverse 1..@points.size {
@@ -70,7 +78,12 @@ fn End.earlier_laps(self) -> List<Stretch> {
     if later is some(next) { turned += heading.cross(next).atan2(heading.dot(next)) }
     later = heading
     length += distance(from, to)
-    if turned.abs() > 1.5 * pi - 0.2 { laps.push(Stretch { from, to, length }) }
+    trip = (@tip() - from).abs()
+    is_around = 0.0 < 0.75 * @periods.x <= trip.x or 0.0 < 0.75 * @periods.y <= trip.y
+    if turned.abs() > 1.5 * pi - 0.2 or is_around {
+      shift = copy_near(@periods, from, @tip()) - from
+      laps.push(Stretch { from: from + shift, to: to + shift, length })
+    }
   }
 
   laps
@@ -80,10 +93,10 @@ fn End.earlier_laps(self) -> List<Stretch> {
 // last lap. A step is about a fifth of a spacing along each axis, and so under a third in all.
 fn End.is_crowded(self, field: Field, earlier: [Line], spacing: F64) -> Bool {
   ahead = @beyond(field, spacing / 3.0).points
-  near = earlier.filter(other => distance_to_line(@tip(), other) < spacing)
+  near = earlier.filter(other => distance_around(field, @tip(), other) < spacing)
   laps = @earlier_laps()
   ahead.any(point => {
-    near.any(other => distance_to_line(point, other) < 0.505 * spacing)
+    near.any(other => distance_around(field, point, other) < 0.505 * spacing)
       or laps.any(lap => distance_to_segment(point, lap.from, lap.to) < 0.505 * spacing)
   })
 }
@@ -109,13 +122,15 @@ fn End.has_looped_in_cells(self, field: Field) -> Bool {
   cells_of(field).any(cell => {
     low = vec2(field.xs[cell.column], field.ys[cell.row])
     high = vec2(field.xs[cell.column + 1], field.ys[cell.row + 1])
-    if distance(@tip().max(low).min(high), @tip()) >= 2.0 { return false }
+    tip = copy_near(@periods, @tip(), low.mix(high, 0.5))
+    if distance(tip.max(low).min(high), tip) >= 2.0 { return false }
 
     size = high - low
-    end = End { ..self, points: @points.map(point => point / size) }
+    end = End { ..self, points: @points.map(point => point / size), periods: @periods / size }
     onward = Line { ..ahead, points: ahead.points.map(point => point / size) }
     end.earlier_laps().any(lap => {
-      lap.from.max(low / size).min(high / size) == lap.from and end.finishes(lap, onward, reach)
+      from = copy_near(end.periods, lap.from, low.mix(high, 0.5) / size)
+      from.max(low / size).min(high / size) == from and end.finishes(lap, onward, reach)
     })
   })
 }
@@ -128,7 +143,8 @@ fn End.has_closed(self, field: Field, spacing: F64) -> Bool {
 
     // Around a tiny ring, the speck's strides have to be tiny too.
     ahead = drift.beyond(field, min(spacing / 3.0, lap.length / 2.0))
-    distance(lap.from, @tip()) < 1e-6 and drift.finishes(lap, ahead, 0.05 * spacing)
+    distance(copy_near(@periods, lap.from, @tip()), @tip()) < 1e-6
+      and drift.finishes(lap, ahead, 0.05 * spacing)
   })
 }
 
@@ -138,7 +154,7 @@ fn expect_true_endings(field: Field, spacing: F64) -> List<Ending> {
   lines = all_lines(skeleton)
   for at, line in lines {
     is_streamline = at >= skeleton.separatrices.size
-    for end in ends_of(line) {
+    for end in ends_of(field, line) {
       tip = end.tip()
       if end.ending is :edge | :obstacle { expect end.is_blocked(field) }
       match end.ending {
@@ -147,15 +163,14 @@ fn expect_true_endings(field: Field, spacing: F64) -> List<Ending> {
           expect tip == skeleton.stops[index].at
           expect last_stretch <= widest_cell * reach * if is_streamline { 0.01 } else { 1.0 }
         }
-        :edge => expect [field.xs.first(), field.xs.last()].has(tip.x)
-          or [field.ys.first(), field.ys.last()].has(tip.y)
-        :obstacle =>
-          expect cells_of(field).any(cell => not field.is_open(cell) and touches(field, cell, tip))
+        :edge => expect (field.x_period is none and [field.xs.first(), field.xs.last()].has(tip.x))
+          or (field.y_period is none and [field.ys.first(), field.ys.last()].has(tip.y))
+        :obstacle => expect cells_at(field, tip).any(((cell, _)) => not field.is_open(cell))
         :stalled => expect field.velocity_at(tip) is some(flow) and flow.length() < 1e-8
         :step_limit => expect line.points.size > max_steps
         :crowded => expect is_streamline and end.is_crowded(field, lines[..at], spacing)
         :closed => {
-          expect is_streamline and line.upstream == line.downstream and tip == end.points[0]
+          expect is_streamline and line.upstream == line.downstream and tip == line.points[0]
           expect end.sign < 0.0 or end.has_closed(field, spacing)
         }
         :cycle if is_streamline => expect end.has_looped(field, 0.05 * spacing)
@@ -177,6 +192,14 @@ test "the reasons are true in currents, where many lines go around" (seed: u32) 
 
 test "the reasons are true where lines run along the grid's own lines" (seed: u32) {
   _ = expect_true_endings(lanes(seed), 0.4)
+}
+
+test "the reasons are true on a grid that wraps" (seed: u32, kind: Noise, wraps: Wraps) {
+  _ = expect_true_endings(wrapped_noise(seed, kind, wraps, 0.15), 0.4)
+}
+
+test "the reasons are true in currents that go around the grid" (seed: u32, wraps: Wraps) {
+  _ = expect_true_endings(wrapped_current(seed, wraps), 1.0)
 }
 
 test "a hairpin bend doesn't crowd its own line" {

@@ -105,6 +105,21 @@ pub fn distance_to_line(point: Vec, line: Line) -> F64 {
   nearest
 }
 
+// The same for a line that may jump, by the shortest way around the grid.
+pub fn distance_around(field: Field, point: Vec, line: Line) -> F64 {
+  periods = periods_of(field)
+  if periods == vec2(0.0, 0.0) { return distance_to_line(point, line) }
+
+  var nearest = F64.infinity()
+  for at in 1..line.points.size {
+    (from, to) = (line.points[at - 1], line.points[at])
+    if is_jump(field, from, to) { continue }
+    nearest = min(nearest, distance_to_segment(copy_near(periods, point, from), from, to))
+  }
+
+  nearest
+}
+
 // Moves this far with the flow, or against it if the stride is negative, by Runge-Kutta.
 pub fn drifted(field: Field, point: Vec, stride: F64) -> Vec? {
   a = (try field.velocity_at(point)).normalize_or_zero() * stride

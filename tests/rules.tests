@@ -1,10 +1,14 @@
 // Checks the rules of NOTES.md on random fields, by plain searches that use only what a caller
 // sees.
 
-import flowskeleton { Field, Options, Vec, analyze, evenly }
+import flowskeleton { Field, Line, Options, Vec, analyze, evenly }
 import vectors { vec2 }
 import ./flows { Noise, distance, noise, sampled }
-import ./measures { all_lines, cells_of, distance_to_line, touches }
+import ./globes { Wraps, wrapped_noise }
+import ./measures {
+  all_lines, cells_at, cells_of, copy_near, distance_around, is_jump, jumps_of, periods_of,
+  segments_of, touches,
+}
 
 const spacing = 0.4
 
@@ -16,6 +20,27 @@ test "each segment of each line lies in one open cell" (seed: u32) {
     for at in 1..line.points.size {
       (from, to) = (line.points[at - 1], line.points[at])
       expect open.any(cell => touches(field, cell, from) and touches(field, cell, to))
+    }
+  }
+}
+
+test "on a grid that wraps, each segment is a jump or is in a piece, in one open cell" (
+  seed: u32,
+  kind: Noise,
+  wraps: Wraps,
+) {
+  field = wrapped_noise(seed, kind, wraps, 0.25)
+  open = cells_of(field).filter(cell => field.is_open(cell))
+  for line in all_lines(analyze(field, spacing, Options { max_steps: 2_000 })) {
+    drawn = line.pieces(field).flat_map(points => segments_of(Line { ..line, points }))
+    expect drawn == segments_of(line).filter(((from, to)) => not is_jump(field, from, to))
+    expect not drawn.is_empty()
+    for (from, to) in drawn {
+      expect open.any(cell => touches(field, cell, from) and touches(field, cell, to))
+    }
+
+    for (from, to) in jumps_of(field, line) {
+      expect cells_at(field, from).any(((_, same)) => same == to)
     }
   }
 }
@@ -47,6 +72,10 @@ test "away from the stops, each point of a line is where a speck drifts to from 
   expect_lines_follow_the_flow(noise(seed, each(Noise.all), 0.15))
 }
 
+test "lines follow the flow through a seam" (seed: u32, kind: Noise, wraps: Wraps) {
+  expect_lines_follow_the_flow(wrapped_noise(seed, kind, wraps, 0.15))
+}
+
 test "lines follow slow, narrow channels, and dip over borders" {
   expect_lines_follow_the_flow(noise(each(1192390827, 39284952, 3303751637), :smooth, 0.15))
 }
@@ -59,11 +88,11 @@ fn expect_lines_follow_the_flow(field: Field) {
   skeleton = analyze(field, spacing)
   for line in all_lines(skeleton) {
     // The last segments of a closed line are drawn straight to its start.
-    for at in 1..line.points.size - if line.downstream == :closed { 3 } else { 0 } {
-      (from, to) = (line.points[at - 1], line.points[at])
-      if distance(from, to) < 1e-6 or skeleton.stops.any(stop => distance(stop.at, to) < 0.14) {
-        continue
-      }
+    segments = segments_of(line).filter(((from, to)) => not is_jump(field, from, to))
+    for (from, to) in segments[..segments.size - if line.downstream == :closed { 3 } else { 0 }] {
+      is_at_a_stop =
+        skeleton.stops.any(stop => distance(copy_near(periods_of(field), stop.at, to), to) < 0.14)
+      if distance(from, to) < 1e-6 or is_at_a_stop { continue }
 
       for point in [from, to] {
         flow = field.velocity_at(point) else panic("the point is in an open cell")
@@ -79,6 +108,10 @@ test "a streamline keeps about half a spacing from the lines that were there fir
   expect_lines_keep_apart(noise(seed, each(Noise.all), 0.15))
 }
 
+test "a streamline keeps that far from lines across a seam" (seed: u32, kind: Noise, wraps: Wraps) {
+  expect_lines_keep_apart(wrapped_noise(seed, kind, wraps, 0.15))
+}
+
 test "a seed that's wedged in a corner leaves no dot of a line" {
   expect_lines_keep_apart(noise(65280, :whole, 0.15))
 }
@@ -88,10 +121,12 @@ fn expect_lines_keep_apart(field: Field) {
   for at, line in skeleton.streamlines {
     // Half a spacing is kept from marks that are an eighth apart, so a tight bend between two may
     // be a 16th nearer. The last segments of a closed line are drawn straight to its start.
-    drifted = line.points.size - if line.downstream == :closed { 3 } else { 0 }
+    points = line.points[..1]
+      + segments_of(line).filter(((from, to)) => not is_jump(field, from, to)).map(((_, to)) => to)
+    drifted = points.size - if line.downstream == :closed { 3 } else { 0 }
     for other in skeleton.separatrices + skeleton.streamlines[..at] {
-      for index, point in line.points {
-        expect distance_to_line(point, other)
+      for index, point in points {
+        expect distance_around(field, point, other)
           > spacing * if index < drifted { 0.43 } else { 1.0 / 3.0 }
       }
     }
@@ -99,13 +134,20 @@ fn expect_lines_keep_apart(field: Field) {
 }
 
 test "all moving water is within one and a half spacings of a line" (seed: u32) {
-  field = noise(seed, each(Noise.all), 0.3)
+  expect_no_bare_water(noise(seed, each(Noise.all), 0.3))
+}
+
+test "water on a seam is no barer" (seed: u32, kind: Noise, wraps: Wraps) {
+  expect_no_bare_water(wrapped_noise(seed, kind, wraps, 0.3))
+}
+
+fn expect_no_bare_water(field: Field) {
   lines = all_lines(analyze(field, spacing))
   for x in evenly(-1.0, 3.9, 12) {
     for y in evenly(10.0, 14.1, 12) {
       flow = field.velocity_at(vec2(x, y)) else continue
       if flow.length() < 1e-9 { continue }
-      expect lines.any(line => distance_to_line(vec2(x, y), line) < 1.5 * spacing)
+      expect lines.any(line => distance_around(field, vec2(x, y), line) < 1.5 * spacing)
     }
   }
 }
@@ -131,6 +173,22 @@ test "any numbers at all are either refused or answered" (
   arrows: [Vec; 9],
 ) {
   field = Field.new(xs.sorted_by(x => x), ys.sorted_by(y => y), arrows) catch _ { return }
+  expect_an_answer(field)
+}
+
+test "so are any periods" (
+  xs: [F64; 2],
+  ys: [F64; 2],
+  arrows: [Vec; 4],
+  x_period: F64?,
+  y_period: F64?,
+) {
+  (across, up) = (xs.sorted_by(x => x), ys.sorted_by(y => y))
+  field = Field.new(across, up, arrows, :clear, x_period, y_period) catch _ { return }
+  expect_an_answer(field)
+}
+
+fn expect_an_answer(field: Field) {
   skeleton = analyze(field, field.extent().max_abs_component() / 4.0, Options {
     max_steps: 500,
   }) catch _ {
