@@ -118,7 +118,9 @@ fn End.has_looped(self, field: Field, widest: F64) -> Bool {
 
 // The same for a dividing curve, whose lap is measured in units of the cell where it starts.
 fn End.has_looped_in_cells(self, field: Field) -> Bool {
-  ahead = @beyond(field, 2.0)
+  // Around a tiny loop, the speck's strides have to be tiny too.
+  latest = @earlier_laps().first() else return false
+  ahead = @beyond(field, min(2.0, latest.length))
   cells_of(field).any(cell => {
     low = vec2(field.xs[cell.column], field.ys[cell.row])
     high = vec2(field.xs[cell.column + 1], field.ys[cell.row + 1])
@@ -216,6 +218,10 @@ test "a ring that's far smaller than a spacing is closed" {
 
 test "a dividing curve settles into a loop in cells that are far from square" {
   expect expect_true_endings(noise(7216, :smooth, 0.15), 0.4).has(:cycle)
+}
+
+test "a dividing curve settles into a loop that's a small part of a cell" {
+  expect expect_true_endings(lanes(3584514107), 0.4).has(:cycle)
 }
 
 test "those checks are tried on every kind of ending" {
