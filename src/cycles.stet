@@ -26,7 +26,7 @@ pub fn CycleWatch.judge(edit self, move: Move, reach: F64) -> Verdict {
 
   @lap += ((to - from) / @unit).length()
   if count >= 16 and (count & (count - 1)) == 0 {
-    at = if @wrap == Wrap {} { to } else { to.mix(from, setback) }
+    at = if @wrap.has_seams() { to.mix(from, setback) } else { to }
     @gate = Gate { at, heading: to - from }
     @unit = cell_size
     @lap = 0.0

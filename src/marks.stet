@@ -13,15 +13,9 @@ const interval = 0.125
 const shortest_move = 1e-9
 
 // `along` is the distance from the line's start, which is negative on its upstream half. `turned`
-// is the angle from the line's heading at its start, counting whole turns. `laps` counts the seams
-// that it has crossed since then, less those that it has crossed back.
-pub data Mark { gate: Gate, line: Int, along: F64, turned: F64, laps: Vec = vec2(0.0, 0.0) }
-
-// Returns the same mark, moved by whole periods to be as near to a point as it can.
-fn Mark.carried_near(self, at: Vec, wrap: Wrap) -> Mark {
-  laps = wrap.laps_in(@gate.at - at)
-  Mark { ..self, gate: Gate { ..@gate, at: @gate.at - laps * wrap.periods }, laps: @laps + laps }
-}
+// is the angle from the line's heading at its start, counting whole turns. A line's marks don't
+// jump at a seam, but go on as if the grid were laid out again.
+pub data Mark { gate: Gate, line: Int, along: F64, turned: F64 }
 
 // Separatrices may run as close together as they like, so there's no limit to the marks in a square
 // spacing. A tile that has this many passes any more to its quarters, and a search skips those that
@@ -97,9 +91,8 @@ fn Marks.row_of(self, y: F64) -> Int { y.to_int_clamped(0, @rows - 1) }
 
 pub fn Marks.square_count(self) -> Size { @columns * @rows }
 
-fn Marks.add(edit self, drawn: Mark) {
-  mark = drawn.carried_near(@wrap.periods / 2.0, @wrap)
-  at = mark.gate.at
+fn Marks.add(edit self, mark: Mark) {
+  at = @wrap.onto_grid(mark.gate.at)
   (column, row) = (@column_of(at.x), @row_of(at.y))
   var tile = row * @columns + column, square = Square.of_tile(column, row)
   for _ in 0..most_halvings {
@@ -124,14 +117,20 @@ fn Marks.quarters_of(edit self, tile: Int) -> Int {
   added
 }
 
-// Says whether any mark within the radius of a point of the grid passes the test.
-pub fn Marks.any_within(self, center: Vec, radius: F64, test: fn(Mark) -> Bool) -> Bool {
+// Says whether any mark within the radius passes the test.
+pub fn Marks.any_within(self, near: Vec, radius: F64, test: fn(Mark) -> Bool) -> Bool {
+  if not @wrap.has_seams() {
+    circle = Circle { center: near, radius }
+    return @any_near(circle, mark => circle.has(mark.gate.at) and test(mark))
+  }
+
   // A circle that reaches over a seam is also searched from beyond the grid's other side.
-  across =
-    vec2(past_seam(center.x, radius, @wrap.periods.x), past_seam(center.y, radius, @wrap.periods.y))
+  (center, periods) = (@wrap.onto_grid(near), @wrap.periods)
+  across = vec2(past_seam(center.x, radius, periods.x), past_seam(center.y, radius, periods.y))
   for j in 0..=Int(across.y != 0.0) {
     for i in 0..=Int(across.x != 0.0) {
-      if @any_in(Circle { center: center + across * vec2(F64(i), F64(j)), radius }, test) {
+      circle = Circle { center: center + across * vec2(F64(i), F64(j)), radius }
+      if @any_near(circle, mark => circle.has(@wrap.onto_grid(mark.gate.at)) and test(mark)) {
         return true
       }
     }
@@ -151,7 +150,8 @@ fn past_seam(center: F64, radius: F64, period: F64) -> F64 {
   }
 }
 
-fn Marks.any_in(self, circle: Circle, test: fn(Mark) -> Bool) -> Bool {
+// Says whether any mark passes the test, in the tiles that a circle touches.
+fn Marks.any_near(self, circle: Circle, test: fn(Mark) -> Bool) -> Bool {
   Circle { center, radius } = circle
   var waiting = List<(Int, Square)>()
   for row in @row_of(center.y - radius)..=@row_of(center.y + radius) {
@@ -190,8 +190,7 @@ fn Marks.look_in(
 
   if not circle.has(square.nearest_to(circle.center)) { return false }
   for index in @tiles[tile].marks {
-    mark = @all[index]
-    if circle.has(mark.gate.at) and test(mark) { return true }
+    if test(@all[index]) { return true }
   }
 
   if @tiles[tile].quarters is some(first) {
@@ -202,17 +201,34 @@ fn Marks.look_in(
 }
 
 // Leaves marks along one line, or one half of it. The sign is -1 if it moves against the flow, and
-// then the marks still face downstream.
-pub type Pen { sign: F64, pub readonly tip: Mark, until_mark: F64 = 0.0 }
+// then the marks still face downstream. The shift is the whole periods that its line has jumped
+// back.
+pub type Pen {
+  line: Int,
+  sign: F64,
+  pub readonly tip: Mark,
+  until_mark: F64 = 0.0,
+  shift: Vec = vec2(0.0, 0.0),
+}
 
 pub fn Pen.new(line: Int, at: Vec, sign: F64) -> Pen {
-  Pen { sign, tip: Mark { gate: Gate { at, heading: at * 0.0 }, line, along: 0.0, turned: 0.0 } }
+  Pen {
+    line,
+    sign,
+    tip: Mark { gate: Gate { at, heading: at * 0.0 }, line, along: 0.0, turned: 0.0 },
+  }
 }
 
 // Takes the pen over any seam that's between it and a point, without drawing.
-pub fn Pen.carry_near(edit self, at: Vec, wrap: Wrap) { @tip = @tip.carried_near(at, wrap) }
+pub fn Pen.carry_near(edit self, point: Vec, wrap: Wrap) {
+  @shift += wrap.excess_in(@tip.gate.at - @unrolled(point))
+}
 
-pub fn Pen.draw_to(edit self, edit marks: Marks, to: Vec) {
+// Returns where the pen would put a mark for a point of the grid.
+pub fn Pen.unrolled(self, point: Vec) -> Vec { point + @shift }
+
+pub fn Pen.draw_to(edit self, edit marks: Marks, point: Vec) {
+  to = @unrolled(point)
   from = @tip.gate.at
   length = (to - from).length()
   if length < shortest_move { return }
@@ -230,11 +246,16 @@ pub fn Pen.draw_to(edit self, edit marks: Marks, to: Vec) {
   for index in 0..count {
     distance = @until_mark + F64(index) * interval
     gate = Gate { at: from + direction * distance, heading }
-    marks.add(Mark { ..@tip, gate, along: @tip.along + distance * @sign, turned })
+    marks.add(Mark { gate, line: @line, along: @tip.along + distance * @sign, turned })
   }
 
   @until_mark += F64(count) * interval - length
-  @tip = Mark { ..@tip, gate: Gate { at: to, heading }, along: @tip.along + length * @sign, turned }
+  @tip = Mark {
+    gate: Gate { at: to, heading },
+    line: @line,
+    along: @tip.along + length * @sign,
+    turned,
+  }
 }
 
 // Marks the very end of the line, if the pen has moved.

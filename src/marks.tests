@@ -44,14 +44,14 @@ test "a search finds every mark in a crowd, even where thousands are at one poin
   expect_search_finds_all(marks, vec2(each(0.0, 0.75, 0.7501, 2.4), each(-0.4, 0.5, 1.3)))
 }
 
-test "a pen that's carried over a seam draws on from the other side, and counts the lap" {
+test "a pen that's carried over a seam draws on, and its marks are found on the other side" {
   wrap = Wrap { periods: vec2(2.0, 0.0) }
   var marks = Marks(vec2(2.0, 2.0), wrap), pen = Pen(0, vec2(1.75, 1.0), 1.0)
   pen.carry_near(vec2(0.25, 1.0), wrap)
   pen.draw_to(edit marks, vec2(0.25, 1.0))
   pen.lift(edit marks)
-  expect marks.all.map(mark => mark.gate.at.x) == [1.75, 1.875, 0.0, 0.125, 0.25]
-  expect marks.all.map(mark => mark.laps.x) == [0.0, 0.0, 1.0, 1.0, 1.0]
+  expect marks.all.map(mark => mark.gate.at.x) == [1.75, 1.875, 2.0, 2.125, 2.25]
+  expect marks.any_within(vec2(0.3, 1.0), 0.1, mark => mark.along == 0.5)
 }
 
 test "a search finds marks across the seams, however narrow the grid" (

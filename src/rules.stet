@@ -130,13 +130,7 @@ pub spec fn offset_between(field: Field, from: Vec, to: Vec) -> Vec {
 spec fn shorter_along(sides: [F64], period: F64?, offset: F64) -> F64 {
   if period is none or sides.size < 2 { return offset }
   around = sides[sides.size - 1] - sides[0]
-  if offset > around / 2.0 {
-    offset - around
-  } else if offset < -(around / 2.0) {
-    offset + around
-  } else {
-    offset
-  }
+  offset - (offset / around).round() * around
 }
 
 // The point is this near to the stop, measured in the smallest cells around there.

@@ -132,6 +132,7 @@ fn Speck.cross_border(self, field: Field, heading: Vec) -> Step {
   claim is_fair(field, self, result)
 
   var ahead = @cell_ahead(field, heading)
+  if ahead == @cell { return :moved(self) }
   if not field.has_cell(field.wrapped_cell(ahead)) { return :at_edge }
   if not field.is_open(field.wrapped_cell(ahead)) { ahead = @cell_alongside(field, heading) }
   cell = field.wrapped_cell(ahead)

@@ -207,7 +207,7 @@ fn Layout.trace_half(edit self, field: Field, targets: Targets, start: Speck, wa
       prove is_in_open_cell(field, move.to)
       to = scale.to_marks(move.to)
       pen.carry_near(scale.to_marks(move.from), @marks.wrap)
-      verdict = judge(@marks, pen.tip, to, way)
+      verdict = judge(@marks, pen.tip, pen.unrolled(to), way)
       if verdict is :go_on { pen.draw_to(edit @marks, to) }
       verdict
     },
@@ -227,39 +227,39 @@ fn Layout.trace_half(edit self, field: Field, targets: Targets, start: Speck, wa
 // Decides whether a line may take a step from its tip. Any other line that's near crowds it. Its
 // own marks only do when it passes them again after a lap.
 fn judge(marks: Marks, tip: Mark, to: Vec, way: Way) -> Verdict {
+  wrap = marks.wrap
   is_crowded = marks.any_within(to, line_clearance, mark => {
     mark.line != tip.line
-      or gap_after_lap(mark, tip, to, way, marks.wrap) is not none
-      or has_overtaken(mark, tip, to, way, marks.wrap)
+      or (is_a_lap_behind(mark, tip, to, wrap) and passes(mark, tip, to, way, wrap))
   })
 
   if not is_crowded { return :go_on }
   closes = marks.any_within(to, line_clearance, mark => {
     mark.line == tip.line
       and mark.along == 0.0
-      and gap_after_lap(mark, tip, to, way, marks.wrap) is some(gap)
+      and is_a_lap_behind(mark, tip, to, wrap)
+      and gate_of(mark, way).gap(tip.gate.at, to, vec2(1.0, 1.0), wrap) is some(gap)
       and gap <= min(widest_closing_gap, closing_share * tip.along)
   })
 
   if closes { :closed } else { :crowded }
 }
 
-fn gap_after_lap(mark: Mark, tip: Mark, to: Vec, way: Way, wrap: Wrap) -> F64? {
-  if (tip.turned - mark.turned).abs() < lap_angle and not has_gone_around(mark, tip, to, wrap) {
-    return none
-  }
-
-  gate = Gate { at: mark.gate.at, heading: mark.gate.heading * way.sign }
-  gate.gap(tip.gate.at, to, vec2(1.0, 1.0), wrap)
+fn is_a_lap_behind(mark: Mark, tip: Mark, to: Vec, wrap: Wrap) -> Bool {
+  (tip.turned - mark.turned).abs() >= lap_angle
+    or (wrap.has_seams() and wrap.is_around(to - mark.gate.at, lap_share))
 }
 
-fn has_gone_around(mark: Mark, tip: Mark, to: Vec, wrap: Wrap) -> Bool {
-  wrap.is_around(to - mark.gate.at + (tip.laps - mark.laps) * wrap.periods, lap_share)
+fn passes(mark: Mark, tip: Mark, to: Vec, way: Way, wrap: Wrap) -> Bool {
+  gate = gate_of(mark, way)
+  if gate.gap(tip.gate.at, to, vec2(1.0, 1.0), wrap) is not none { return true }
+
+  // A line that winds steeply around a narrow grid is beyond the gate before it has made its lap.
+  wrap.is_around(to - gate.at, lap_share)
+    and wrap.shortest(to - gate.at).dot(gate.heading) >= 0.0
+    and (to - tip.gate.at).dot(gate.heading) > 0.0
 }
 
-// A line that winds steeply around a narrow grid is past each mark's gate before it has made a lap.
-fn has_overtaken(mark: Mark, tip: Mark, to: Vec, way: Way, wrap: Wrap) -> Bool {
-  if not has_gone_around(mark, tip, to, wrap) { return false }
-  heading = mark.gate.heading * way.sign
-  wrap.shortest(to - mark.gate.at).dot(heading) >= 0.0 and (to - tip.gate.at).dot(heading) > 0.0
+fn gate_of(mark: Mark, way: Way) -> Gate {
+  Gate { at: mark.gate.at, heading: mark.gate.heading * way.sign }
 }
