@@ -1,8 +1,9 @@
 // What follows from the claims of `analyze`, put in terms of the harm that a caller fears.
 
 import ./src/field { Cell, Field }
+import ./src/lines { Line }
 import ./src/patch { Vec }
-import ./src/rules { share_an_open_cell, touches }
+import ./src/rules { share_an_open_cell, stays_in_open_cells }
 
 // No part of a line's segment is inside a masked cell: both of its ends are on or beyond the same
 // side of that cell.
@@ -17,4 +18,12 @@ pub proof fn a_segment_misses_every_masked_cell(field: Field, a: Vec, b: Vec, ma
     or (a.x >= east and b.x >= east)
     or (a.y <= south and b.y <= south)
     or (a.y >= north and b.y >= north)
+}
+
+// So no piece has a stroke across the map, or over a masked cell on either side of a seam.
+pub proof fn each_stroke_of_a_piece_is_in_one_open_cell(field: Field, line: Line) {
+  require stays_in_open_cells(field, line.points)
+  claim every piece in line.pieces(field) {
+    every at in 1..piece.size { share_an_open_cell(field, piece[at - 1], piece[at]) }
+  }
 }

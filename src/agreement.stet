@@ -6,7 +6,7 @@ import ./field { Field }
 import ./lines { Ending, Line, begins_with, drifted }
 import ./options { Options }
 import ./patch { Vec }
-import ./rules { is_within_reach }
+import ./rules { is_within_reach, seen_from }
 import ./separatrices { Tracer }
 import ./stops { Stop }
 import ./targets { Targets }
@@ -27,7 +27,7 @@ pub spec fn meets(tracer: Tracer, arm: Int, other: Int) -> Bool {
           to.point,
           tracer.options.reach,
         )
-        and tracer.arm_met(other / 2, from.point) == other
+        and tracer.arm_met(other / 2, seen_from(tracer.field, to.cell, from.point)) == other
     }
 }
 

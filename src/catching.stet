@@ -79,6 +79,8 @@ pub fn drift_on(
   // These steps aren't drawn, so a caller who wants short lines doesn't lose a catch by it.
   for _ in 0..max(options.max_steps, Options {}.max_steps) {
     invariant 0 <= lap_start < path.size and identical(path[0], start)
+    invariant drifts_nearby(field, targets, way, stop, path)
+      and path[path.size - 1].is_afloat(field)
     invariant identical(turned, turn_of(targets, stop, path[lap_start..]))
 
     speck = path[path.size - 1]
@@ -118,13 +120,17 @@ fn rings_another(targets: Targets, wrap: Wrap, stop: Int, lap: [Speck]) -> Bool 
   var rows = lap.map(speck => speck.cell.row).sorted()
   columns.dedup()
   rows.dedup()
-  targets.stops_near(columns, rows).any(other => {
+  for other in targets.stops_near(columns, rows) {
+    if other == stop { continue }
+
     // A wide lap may go around a copy that isn't the nearest to its start.
     nearest = targets.pivot_near(other, lap[0])
-    other != stop
-      and wrap.laps_nearby()
-        .any(laps => rings(targets, Pivot { ..nearest, laps: nearest.laps + laps }, lap))
-  })
+    for laps in wrap.laps_nearby() {
+      if rings(targets, Pivot { stop: other, laps: nearest.laps + laps }, lap) { return true }
+    }
+  }
+
+  false
 }
 
 // Once its ends are joined, a lap makes a whole number of turns around a pivot.

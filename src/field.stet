@@ -2,6 +2,7 @@
 
 import vectors { vec2 }
 import ./patch { Patch, Vec, rounding }
+import ./rules
 import ./shape { Shape }
 import ./wrap { Wrap }
 
@@ -387,8 +388,13 @@ fn used_arrows(arrows: [Vec], masked: [Bool], shape: Shape) -> List<Vec> fails F
         }
       }
 
+      invariant every i in 0..column {
+        masked[row * columns + i] or has_corners(arrows, used, shape, i, row)
+      }
+
       if masked[row * columns + column] { continue }
-      for at in shape.corners(column, row) {
+      [a, b, c, d] = shape.corners(column, row)
+      for at in [a, b, c, d] {
         if not arrows[at].is_finite() { fail :arrow_not_finite(at) }
         used[at] = arrows[at]
       }
@@ -561,6 +567,8 @@ internal fn Field.on_first_side(self, point: Vec) -> Vec {
 }
 
 internal fn Field.is_same_place(self, a: Vec, b: Vec) -> Bool {
+  claim result == rules.is_same_place(self, a, b)
+
   @on_first_side(a) == @on_first_side(b)
 }
 
@@ -570,6 +578,8 @@ internal fn Field.is_jump(self, from: Vec, to: Vec) -> Bool {
 
 // If a point is on a seam that runs along this cell, this returns it on the cell's own side.
 internal fn Field.on_side_of(self, cell: Cell, point: Vec) -> Vec {
+  claim identical(result, rules.seen_from(self, cell, point))
+
   vec2(
     if @shape.wraps_x { on_side(@xs, cell.column, point.x) } else { point.x },
     if @shape.wraps_y { on_side(@ys, cell.row, point.y) } else { point.y },

@@ -3,9 +3,10 @@
 import ./field { Field }
 import ./patch { Vec }
 import ./rules {
-  could_end, ends_where_it_says, is_jump, is_same_place, is_sound, stays_in_open_cells,
+  a_cell_touches_its_points, could_end, either_side_will_do, ends_where_it_says, share_an_open_cell,
+  is_jump, is_same_place, is_sound, stays_in_open_cells,
 }
-import ./speck { Speck, Way }
+import ./speck { Speck, Way, is_fair }
 import ./stops { Stop }
 import ./targets { Targets }
 
@@ -52,9 +53,28 @@ pub fn Line.pieces(self, field: Field) -> List<List<Vec>> {
   }
 
   var pieces = List<List<Vec>>(), first = 0
-  for end in 1..=@points.size {
-    if end < @points.size and not field.is_jump(@points[end - 1], @points[end]) { continue }
-    if end - first >= 2 { pieces.push(@points[first..end]) }
+  for last in 0..@points.size {
+    invariant 0 <= first <= last and (first == last or last < @points.size)
+    invariant every at in first + 1..=last {
+      at == @points.size or not is_jump(field, @points[at - 1], @points[at])
+    }
+
+    invariant every piece in pieces { is_piece_of(field, @points, piece) }
+    invariant every at in 1..min(first + 1, @points.size) {
+      is_jump(field, @points[at - 1], @points[at])
+        or pieces.any(piece => has_segment(piece, @points[at - 1], @points[at]))
+    }
+
+    end = last + 1
+    if end < @points.size and not field.is_jump(@points[last], @points[end]) { continue }
+    prove every at in first + 1..end {
+      has_segment(@points[first..end], @points[at - 1], @points[at])
+    } by {
+      prove identical(@points[first..end][at - first], @points[at])
+      prove identical(@points[first..end][at - first - 1], @points[at - 1])
+    }
+
+    if first < last { pieces.push(@points[first..end]) }
     first = end
   }
 
@@ -136,8 +156,31 @@ pub fn Move.of(field: Field, count: Int, speck: Speck, next: Speck) -> Move {
 }
 
 // Extends a line to the same place on the other side of a seam, unless it's there already.
-fn jump_to(edit points: List<Vec>, point: Vec) {
+fn jump_to(field: ProofOnly<Field>, edit points: List<Vec>, speck: ProofOnly<Speck>, point: Vec) {
+  proved require leads_to(field, points, speck) and speck.is_at(field, point)
+  claim leads_to(field, points, speck) and points[points.size - 1] == point
+  claim begins_with(points, old points)
+
+  proof a_cell_touches_its_points(field, speck.cell, speck.point)
+  proof either_side_will_do(field, speck.point, point)
+  proof either_side_will_do(field, speck.point, points[points.size - 1])
   if points.last() != point { points.push(point) }
+}
+
+// Extends a line by a speck's step, and by the jump before it if there is one.
+fn add_step(field: Field, edit points: List<Vec>, speck: Speck, next: Speck) {
+  proved require leads_to(field, points, speck) and is_fair(field, speck, :moved(next))
+  claim leads_to(field, points, next)
+  claim begins_with(points, old points) and points.size > (old points).size
+
+  jump_to(
+    proof_only(field),
+    edit points,
+    proof_only(speck),
+    field.on_side_of(next.cell, speck.point),
+  )
+  prove share_an_open_cell(field, points[points.size - 1], next.point)
+  points.push(next.point)
 }
 
 // Where a speck is after this many steps, if it gets so far.
@@ -178,6 +221,7 @@ pub inline fn follow(
     invariant begins_with(points, old points)
       and identical(drifted(field, start, plan, taken), speck)
 
+    proof either_side_will_do(field, speck.point, points[points.size - 1])
     next = match speck.step(field, plan.way, plan.longest_step) {
       :moved(moved) => moved
       :at_edge => return Trail { points, ending: :edge }
@@ -188,18 +232,13 @@ pub inline fn follow(
     move = Move.of(field, taken + 1, speck, next)
     prove identical(drifted(field, start, plan, taken + 1), next)
     match judge(move) {
-      :go_on => {
-        jump_to(edit points, move.from)
-        points.push(move.to)
-      }
+      :go_on => add_step(field, edit points, speck, next)
       :closed if plan.way is :downstream => {
         // One move can go most of the way around a grid, and the start is somewhere along it.
         (first, middle) = (points[0], speck.point + (move.to - move.from) / 2.0)
-        if join(field, edit points, speck, first, near: middle) is none {
-          return Trail { points, ending: :cycle }
-        }
-
-        jump_to(edit points, first)
+        end = join(field, edit points, speck, first, near: middle)
+          else return Trail { points, ending: :cycle }
+        jump_to(proof_only(field), edit points, proof_only(end), first)
         return Trail { points, ending: :closed }
       }
 
@@ -212,8 +251,8 @@ pub inline fn follow(
     if arrival != passing { passing = none }
     if passing is none and arrival is some(index) {
       unjoined = points.size
-      if join(field, edit points, next, targets.stops[index].at) is not none {
-        jump_to(edit points, targets.stops[index].at)
+      if join(field, edit points, next, targets.stops[index].at) is some(end) {
+        jump_to(proof_only(field), edit points, proof_only(end), targets.stops[index].at)
         if ends_at(index, move, next, field) { return Trail { points, ending: :stop(index) } }
         points.truncate(unjoined)
         passing = index
@@ -248,10 +287,11 @@ pub fn join(
   unjoined = points.size
   var speck = from
   for _ in 0..3 {
+    invariant leads_to(field, points, speck) and begins_with(points, old points)
+
     if field.is_same_place(speck.point, target) { break }
     :moved(next) = speck.step_toward(field, target, laps) else break
-    jump_to(edit points, field.on_side_of(next.cell, speck.point))
-    points.push(next.point)
+    add_step(field, edit points, speck, next)
     speck = next
   }
 

@@ -47,6 +47,11 @@ spec fn seen_along(sides: [F64], period: F64?, cell: Int, coordinate: F64) -> F6
   coordinate
 }
 
+pub proof fn a_cell_touches_its_points(field: Field, cell: Cell, point: Vec) {
+  require lies_in(field, cell, point)
+  claim touches(field, cell, point)
+}
+
 // The point is in the cell or on its border, though it may be given on the other side of a seam.
 pub spec fn touches(field: Field, cell: Cell, point: Vec) -> Bool {
   lies_in(field, cell, seen_from(field, cell, point))
@@ -152,7 +157,7 @@ pub spec fn share_an_open_cell(field: Field, a: Vec, b: Vec) -> Bool {
 // other.
 pub spec fn is_fair_segment(field: Field, a: Vec, b: Vec) -> Bool {
   share_an_open_cell(field, a, b)
-    or (is_same_place(field, a, b) and is_in_open_cell(field, a) and is_in_open_cell(field, b))
+    or (is_jump(field, a, b) and is_in_open_cell(field, a) and is_in_open_cell(field, b))
 }
 
 pub spec fn stays_in_open_cells(field: Field, points: [Vec]) -> Bool {
@@ -167,6 +172,15 @@ pub spec fn is_on_edge(field: Field, point: Vec) -> Bool {
 
 pub spec fn touches_obstacle(field: Field, point: Vec) -> Bool {
   any cell: Cell { touches(field, cell, point) and not field.is_open(cell) }
+}
+
+// It makes no difference on which side of a seam a point is given.
+pub proof fn either_side_will_do(field: Field, a: Vec, b: Vec) {
+  require is_same_place(field, a, b)
+  claim every cell: Cell { touches(field, cell, a) == touches(field, cell, b) }
+  claim is_in_open_cell(field, a) == is_in_open_cell(field, b)
+  claim is_on_edge(field, a) == is_on_edge(field, b)
+  claim touches_obstacle(field, a) == touches_obstacle(field, b)
 }
 
 // A line that names a place as its reason for ending really ends there.
@@ -199,6 +213,13 @@ pub proof fn a_line_is_in_open_cells(field: Field, points: [Vec]) {
   prove every at, point in points { is_in_open_cell(field, point) } by {
     prove is_fair_segment(field, points[max(at, 1) - 1], points[max(at, 1)])
   }
+}
+
+pub proof fn a_line_can_be_reversed(field: Field, points: [Vec]) {
+  require stays_in_open_cells(field, points)
+  claim stays_in_open_cells(field, points.reversed())
+
+  prove every at in 1..points.size { is_fair_segment(field, points[at], points[at - 1]) }
 }
 
 // Nothing drifts into a stop that the flow leaves, or out of one that it enters.

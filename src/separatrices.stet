@@ -14,7 +14,7 @@ import ./lines { Line, Plan, drifted, leads_to }
 import ./options { Options }
 import ./pairing { Pairs, are_arms }
 import ./patch { Slopes, Vec }
-import ./rules { has_no_extra_curves, has_possible_endings, is_sound }
+import ./rules { a_line_can_be_reversed, has_no_extra_curves, has_possible_endings, is_sound }
 import ./speck { Speck, Way }
 import ./targets { Targets, a_disc_is_within_reach }
 
@@ -175,8 +175,9 @@ fn Tracer.to_first_saddles(self) -> List<Curve> {
 
 // Follows a curve to its own end, unless the first arm that it met also met it first.
 fn Tracer.follow_on(self, edit curves: [Curve], opposite: [Curve]) {
-  proved require @are_curves(curves) and opposite.size == curves.size
-  claim @are_curves(curves)
+  proved require curves.size == 2 * @targets.stops.size and opposite.size == curves.size
+  proved require every curve in curves { are_arms(curve.met, curves.size) }
+  claim if @are_curves(old curves) { @are_curves(curves) }
 
   for arm, edit curve in curves {
     if curve.met.first() is some(other) and opposite[other].met.first() != arm {
@@ -359,6 +360,7 @@ fn Tracer.trace(self, arm: Int, ends_along: fn(Int) -> Bool, until: Int?) -> (Cu
   )
 
   if trail.points.size < 2 { return (Curve {}, none) }
+  proof a_line_can_be_reversed(field, trail.points)
   curve.line = match way {
     :downstream => Line { points: trail.points, upstream: :stop(saddle), downstream: trail.ending }
     :upstream => Line {

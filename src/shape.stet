@@ -37,6 +37,8 @@ spec fn are_adjacent(a: Int, b: Int, count: Int, wraps: Bool) -> Bool {
 // Returns the positions of a cell's samples: south-west, south-east, north-west and north-east.
 pub fn Shape.corners(self, column: Int, row: Int) -> [Int; 4] {
   proved require @is_usable() and 0 <= column < @columns() and 0 <= row < @rows()
+  claim result[0] == @sample_at(column, row) and result[1] == @sample_at(column + 1, row)
+  claim result[2] == @sample_at(column, row + 1) and result[3] == @sample_at(column + 1, row + 1)
 
   east = if column + 1 == @width { 0 } else { column + 1 }
   north = if row + 1 == @height { 0 } else { row + 1 }

@@ -4,7 +4,7 @@ import ./borderline { is_no_evasion, is_no_guess }
 import ./field { Cell, Field }
 import ./kinds { Kind }
 import ./patch { Vec }
-import ./rules { flow_stops_at, is_reported, is_short_of_seams, touches }
+import ./rules { flow_stops_at, is_reported, is_same_place, is_short_of_seams, touches }
 import ./zeros
 
 pub data Stop { at: Vec, kind: Kind }
@@ -44,6 +44,20 @@ pub fn locate(field: Field, tolerance: F64) -> Located {
   prove every point in lone { stops.any(stop => stop.at == point) }
   prove every point in found.points {
     stops.any(stop => stop.at == point) or calm_cells.any(calm => touches(field, calm, point))
+  }
+
+  prove every cell: Cell {
+    every place: Vec {
+      if field.has_cell(cell) and found.points.has(listed_at(field, cell, place)) {
+        point = field.point_in(cell, place)
+        stops.any(stop => is_same_place(field, stop.at, point))
+          or calm_cells.any(calm => touches(field, calm, point))
+      }
+    }
+  } by {
+    if field.has_cell(cell) {
+      rules.either_side_will_do(field, listed_at(field, cell, place), field.point_in(cell, place))
+    }
   }
 
   Located { stops, calm_cells }
@@ -117,6 +131,7 @@ fn Found.add(edit self, field: Field, cell: Cell) {
 // The cells on both sides of a seam give a zero there the same coordinates.
 fn listed_at(field: Field, cell: Cell, place: Vec) -> Vec {
   require field.has_cell(cell)
+  claim is_same_place(field, result, field.point_in(cell, place))
 
   field.on_first_side(field.point_in(cell, place))
 }

@@ -9,7 +9,8 @@ import ./lines { Line, Plan, Trail, Verdict }
 import ./marks { Mark, Marks, Pen, can_be_tiled, is_in_range }
 import ./patch { Vec }
 import ./rules {
-  a_line_is_in_open_cells, could_end, has_possible_endings, is_in_open_cell, is_sound,
+  a_cell_touches_its_points, a_line_is_in_open_cells, could_end, either_side_will_do,
+  has_possible_endings, is_in_open_cell, is_sound,
 }
 import ./scale { Scale, cell_is_in_range, points_are_in_range }
 import ./speck { Speck, Way }
@@ -214,7 +215,11 @@ fn Layout.trace_half(edit self, field: Field, targets: Targets, start: Speck, wa
     (_, _, _, _) => true,
   )
 
-  prove is_in_open_cell(field, trail.points[trail.points.size - 1])
+  prove is_in_open_cell(field, trail.points[trail.points.size - 1]) by {
+    a_cell_touches_its_points(field, start.cell, start.point)
+    either_side_will_do(field, start.point, trail.points[0])
+    if trail.points.size >= 2 { a_line_is_in_open_cells(field, trail.points) }
+  }
 
   // The line may have been joined to a stop or to its own start.
   end = scale.to_marks(trail.points[trail.points.size - 1])

@@ -4,7 +4,7 @@
 import ./field { Cell, Field }
 import ./kinds { Kind }
 import ./patch { Vec }
-import ./rules { can_end_at, is_in_open_cell, is_within_reach, touches }
+import ./rules { can_end_at, is_in_open_cell, is_within_reach, offset_between, touches }
 import ./speck { Speck, Way }
 import ./stops { Stop }
 import ./wrap { Wrap }
@@ -64,6 +64,9 @@ pub proof fn a_disc_is_within_reach(
   claim is_within_reach(field, targets.stops[index].at, point, reach)
 
   prove targets.discs[index].suits(field, targets.stops[index], reach)
+
+  stop = targets.stops[index].at
+  prove identical(field.wrap().shortest(point - stop), offset_between(field, stop, point))
 }
 
 pub fn Targets.new(field: Field, stops: [Stop], reach: F64) -> Targets {

@@ -23,7 +23,13 @@ pub fn Wrap.excess_in(self, offset: Vec) -> Vec {
   if @has_seams() { @laps_in(offset) * @periods } else { vec2(0.0, 0.0) }
 }
 
-pub fn Wrap.shortest(self, offset: Vec) -> Vec { offset - @excess_in(offset) }
+pub fn Wrap.shortest(self, offset: Vec) -> Vec {
+  vec2(shortest_along(offset.x, @periods.x), shortest_along(offset.y, @periods.y))
+}
+
+fn shortest_along(offset: F64, period: F64) -> F64 {
+  if period > 0.0 { offset - laps_along(offset, period) * period } else { offset }
+}
 
 // Takes whole periods off an offset from the grid's first corner, so that it's on the grid.
 pub fn Wrap.onto_grid(self, offset: Vec) -> Vec { offset - @excess_in(offset - @periods / 2.0) }
