@@ -59,3 +59,11 @@ test "a line is joined straight to a point, but not through a masked cell" {
   expect join(field, edit points, start, vec2(1.25, 1.375)) is not none
   expect points == [start.point, vec2(0.875, 1.0), vec2(1.0, 1.125), vec2(1.25, 1.375)]
 }
+
+test "a line is joined to a point that's only a rounding error beyond the seam" {
+  field = sampled([0.0, 1.0, 2.0, 3.0], [0.0, 1.0], p => p, x_period: 4.0)
+  start = Speck.at(field, vec2(3.75, 0.5)) else panic("the start is in an open cell")
+  var points: List<Vec> = [start.point]
+  expect join(field, edit points, start, vec2(1e-17, 0.5)) is not none
+  expect points.map(point => point.x) == [3.75, 4.0, 0.0, 1e-17]
+}

@@ -125,6 +125,24 @@ test "level streamlines go around once and close" {
   }
 }
 
+test "wavy streamlines close too, wherever they start" {
+  height = each(0.3, 2.0, 6.0)
+  field = sampled(four, four, p => vec2(1.0, height * wave(p.x)), x_period: 4.0, y_period: 4.0)
+  lines = analyze(field, each(0.5, 0.13)).streamlines
+  expect lines.any(line => line.downstream == :closed)
+  for line in lines {
+    // A line that isn't closed has met another, and not its own start.
+    expect line.downstream == :closed or (line.downstream == :crowded and line != lines[0])
+  }
+}
+
+test "a streamline that runs exactly along one seam closes across the other" {
+  field = sampled(four, four, _ => vec2(0.0, 1.0), x_period: 4.0, y_period: 4.0)
+  lines = analyze(field, 0.5).streamlines
+  expect lines.size == 8 and lines.count(line => line.points[0].x.floor_mod(4.0) == 0.0) == 1
+  expect lines.all(line => line.downstream == :closed and line.pieces(field).size == 2)
+}
+
 test "a streamline that rises as it goes around is crowded by its last lap" {
   field = sampled(four, four, _ => vec2(1.0, 0.05), x_period: 4.0)
   lines = analyze(field, 0.5).streamlines
