@@ -30,11 +30,12 @@ stop 1 feeds stop 2
 demo/main.stet draws a current around an island, and prints it as an SVG picture. Build it with `stet build demo/main.stet -o tmp/demo`, and run `tmp/demo > tmp/flow.svg`.
 
 ## What goes in
-`Field.new(xs, ys, arrows, mask)` checks a grid, and fails with a `FieldError` that says what's wrong.
+`Field.new(xs, ys, arrows, mask, x_period, y_period)` checks a grid, and fails with a `FieldError` that says what's wrong.
 - `xs` and `ys` have to rise, and needn't be even. The arrow at `(xs[i], ys[j])` is `arrows[j * xs.size + i]`. Arrows are in the coordinates' own units, so convert a wind on a grid of degrees to degrees first.
 - The mask is `:clear` (the default), `:cells(flags)` or `:samples(flags)`, row by row, where true means blocked. A blocked sample masks the cells around it. An arrow that only masked cells touch may be NaN.
 - Mask every fill value. One that's missed is refused as `fill_value(i)` if its size is 1e9 or more, and an arrow beside it, diagonals included, has a size that's above zero and at most 1e-10 of that. A size is that of an arrow's larger component, and only the arrows that open cells need are looked at. `i` is the first such arrow in the list, and any other reason comes before this one.
 - That rule has a limit, since samples can't always settle what's a fill value. A small one such as -9999, or one with only zeros beside it, isn't noticed. A real flow that's refused can be scaled down.
+- An axis that has a period wraps around (see below). By default neither does.
 - Between samples the flow is blended bilinearly, and everything below is about that blend. `field.velocity_at(point)` returns it.
 
 `analyze(field, spacing, options)` fails with a `SettingError` if the spacing or an option is out of range.
@@ -60,13 +61,60 @@ A `Line` has its `points` in the order of the flow, and says why it ended `upstr
 | Ending | The line |
 |-|-|
 | `stop(i)` | ends exactly at `stops[i]` |
-| `edge` | reached the edge of the grid |
+| `edge` | reached the edge of the grid, which a seam isn't |
 | `obstacle` | reached a masked cell |
 | `stalled` | is where the flow has all but died out |
 | `crowded` | came too near to another line, or to its own last lap |
 | `closed` | came back to its first point |
 | `cycle` | had settled into a loop |
 | `step_limit` | was given up after `max_steps` |
+
+### Grids that wrap around
+Give a global wind an `x_period`, and a periodic simulation a `y_period` too. This draws a wind as an SVG picture:
+
+```stet
+import local/flowskeleton { Field, Line }
+import vectors { vec2 }
+
+fn path_of(field: Field, line: Line) -> Text {
+  // Each piece is a stroke of its own, so none goes across the map.
+  strokes = line.pieces(field).map(piece => piece.map(p => "{p.x},{-p.y}").join(" "))
+  strokes.map(stroke => "M{stroke}").join("")
+}
+
+fn main() {
+  // Longitude 360 is left out, since it's longitude 0 again. So are the poles.
+  longitudes = flowskeleton.evenly(0.0, 359.0, 360)
+  latitudes = flowskeleton.evenly(-80.0, 80.0, 161)
+  arrows = latitudes.flat_map(lat => longitudes.map(lon => {
+    (x, y) = (lon.to_radians(), lat.to_radians())
+    (east, north) = (-10.0 * (4.0 * y).cos(), 6.0 * (3.0 * x + y).sin())
+    vec2(east / y.cos(), north)  // A degree of longitude is shorter toward the poles.
+  }))
+
+  field = Field.new(longitudes, latitudes, arrows, x_period: 360.0)
+  skeleton = flowskeleton.analyze(field, spacing: 4.0)
+  Console.print("<svg xmlns='http://www.w3.org/2000/svg' viewBox='0 -80 360 160' fill='none'>")
+  for (lines, color) in [(skeleton.streamlines, "skyblue"), (skeleton.separatrices, "navy")] {
+    path = lines.map(line => path_of(field, line)).join("")
+    Console.print("<path d='{path}' stroke='{color}' stroke-width='0.3'/>")
+  }
+
+  Console.print("</svg>")
+}
+```
+
+What follows for x holds for y too.
+- The first column of samples comes again at the first x plus the period. That line and the first x are one place, the seam. It has to be finite and above the last x, or the grid is refused as `bad_period(axis)`. Only reasons about coordinates come before that one.
+- So there's one more column of cells, from the last x to the seam. It's numbered last, and a mask of cells has items for it. `field.xs` ends with the seam, so that it gives the sides of every cell.
+- Masks, fill values, rounding error, stops, reach and spacing all work across the seam, and `max_area` counts the whole period. `velocity_at` takes any finite x.
+- A stop's x is at least the first x, and below the seam. A line's points may be on the seam too.
+- Where a line crosses, it has a point on one side and then the same place on the other: a jump. It may also jump to end at its stop's listed coordinates, or at its own first point. One that runs exactly along the seam may be on either side.
+- `line.pieces(field)` splits a line at its jumps, in the order of the flow. A piece of one point is left out.
+- Going right around the grid is a lap, so a line can end that way as `closed`, `crowded` or `cycle`, and a saddle can be joined to itself. That lap doesn't go around any stop.
+- The stops, calm cells, dividing curves and connections don't depend on where the seam is, apart from order, rounding and whole periods. The streamlines may.
+
+This has a limit: the grid is a cylinder or a torus, and not a sphere. Arrows and spacing are still in the coordinates' own units, so lines that are evenly spaced on the map are closer on the ground toward the poles. No line crosses a pole, and one that gets to the first or last latitude ends at the edge.
 
 ### When a curve ends at a stop other than a saddle
 - A dividing curve that comes within reach of such a stop ends there only if the stop catches it. A stop's reach goes at most halfway to the next stop.
@@ -87,27 +135,30 @@ This rule has a limit: samples can't always settle whether a near miss is a conn
 ### Speed
 A smooth grid of 2,000 by 2,000 with 500 lines across it takes about three seconds. Each saddle adds to that: pure noise on a grid of 500 by 500 takes about seven, however wide the spacing. A speck only creeps toward some undetermined stops, so a field with thousands of those can take a few times as long.
 
+A quarter-degree globe takes from one to ten seconds. With no edge to end it, a dividing curve may wind around a grid until it's given up. If both axes wrap, a steady drift with hardly any spreading does that to many curves. A thousand of those take minutes and gigabytes, so lower `max_steps` there.
+
 ## What's proved
 These hold for every grid and every setting. The claims are on `analyze` and `Field.new`.
 
-**Every call gets an answer.** Nothing panics and every loop ends, unless memory runs out. A grid or a setting is refused just when it's bad, and the reason given is true. That includes the rule for fill values, and that the first one is named. The proof doesn't say how long a call takes. It bounds the streamlines by allowing four for each square spacing, and that no more could fit is only argued in a comment. Even so, a program that says `must not panic` can't call `analyze` yet, since the prover doesn't carry this proof over to it. One that says `must only panic explicitly` can.
+**Every call gets an answer.** Nothing panics and every loop ends, unless memory runs out. A grid or a setting is refused just when it's bad, and the reason given is true. That includes the rules for periods and fill values, where they come among the reasons, and that the first fill value is named. The proof doesn't say how long a call takes. It bounds the streamlines by allowing four for each square spacing, and that no more could fit is only argued in a comment. Even so, a program that says `must not panic` can't call `analyze` yet, since the prover doesn't carry this proof over to it. One that says `must only panic explicitly` can.
 
-**The field** has the caller's coordinates and mask, and the arrows that open cells need, except that a component that's under 1e-10 of a neighbor's may be read as zero.
+**The field** has the caller's coordinates, with any seam after them, the caller's mask, and the arrows that open cells need, except that a component that's under 1e-10 of a neighbor's may be read as zero. That `velocity_at` repeats is only tested.
 
 **Stops**
-- Each is in an open cell or on its border, and none is in a calm cell or on its border. No two are at the same point.
+- Each is in an open cell or on its border, and none is in a calm cell or on its border. No two are at the same place, and one on a seam is listed on its first side. Here and below, a cell's border includes the other side of a seam.
 - Each zero that's found in a cell is reported, unless it touches a calm cell. Finding them, and telling which cells are calm, are only tested.
 - No kind is a guess. All that a kind says is so by more than the tolerance, in every open cell that touches the stop. If all of those cells plainly show the same kind, the stop has it. The claim has its own formulas for the slopes and the borderlines, and that they match the textbook's is only tested.
 
 **Lines**
-- No line enters a masked cell or leaves the grid. Each segment lies within one cell that the caller's mask leaves open, though it may touch that cell's border.
-- A line that says it ended at a stop, the edge or an obstacle ends exactly there, and a closed one ends at its first point. One that was given up has more than `max_steps` points. That the flow really crosses the edge or goes into the obstacle there is only tested.
+- No line enters a masked cell or leaves the grid. Each segment lies within one cell that the caller's mask leaves open, though it may touch that cell's border, or else is a jump at the border of such a cell.
+- A line that says it ended at a stop, the edge or an obstacle ends exactly there, and a closed one ends at its first point. An axis that has a period has no edge. One that was given up has more than `max_steps` points. That the flow really crosses the edge or goes into the obstacle there is only tested.
+- A line's pieces have just its segments that aren't jumps, so each of their strokes is within one open cell. That they're in order, and are split nowhere else, is only tested.
 - No line ends downstream at a source or an outward swirl, nor upstream at a sink or an inward one.
 
 **Dividing curves and connections**
 - Each curve sets out along an arm of a saddle, and no arm belongs to two curves. So at most two leave a saddle and at most two arrive, at any reach and beside any mask.
 - Each connection's curve runs from its first stop to its second, and each curve between two stops has a connection. The last stretch is drawn straight, and nothing proves that a speck would go all the way.
-- A curve ends at a stop other than a saddle only if a speck that sets out along its arm comes within reach of that stop, and is caught from there. That's with the package's own steps, its angles, its test of whether a lap goes around another stop and its narrowing of the reach beside another stop, which are only tested. That a curve does end where it's caught, and that a saddle comes first, are only tested too.
+- A curve ends at a stop other than a saddle only if a speck that sets out along its arm comes within reach of that stop, and is caught from there. That's with the package's own steps, its angles, its distances and count of laps across a seam, its test of whether a lap goes around another stop and its narrowing of the reach beside another stop, which are only tested. That a curve does end where it's caught, and that a saddle comes first, are only tested too.
 - Both ends agree on each connection between saddles: a speck that sets out along either arm comes within reach of the other saddle, along the other arm. That's with the package's own steps, arm directions and test of which arm a speck is on, which are only tested. That the drawn curve comes in along the agreed arm of its second saddle, and not the other, is only tested too.
 
 No proof says that any line is drawn at all. The tests do.
@@ -123,4 +174,5 @@ No proof says that any line is drawn at all. The tests do.
 - That the arms are the real flow's, that the ends of a connection agree in that flow too, and that no clear connection is missing, against a Runge-Kutta model of the arms.
 - That a line ends at the edge or an obstacle only where the flow leads into no open cell, and that none passes between two masked cells that meet at a corner.
 - That a line which says `crowded`, `cycle` or `closed` was about to come within half a spacing of a line, or to finish a lap. A Runge-Kutta speck drifts on from its end to see. Also that the water is still where a line says `stalled`, and that a last stretch to a stop is within reach.
+- That it doesn't matter where a seam is. Random grids are analyzed again from another column and row. The checks of lines, arms, catching and spacing are also run on grids that wrap.
 - The spacing: a streamline keeps 0.43 of a spacing from the lines that were there first, or a third where it's joined to its own start. Moving water is within one and a half spacings of some line.
