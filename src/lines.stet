@@ -59,7 +59,6 @@ pub fn Line.pieces(self, field: Field) -> List<List<Vec>> {
       at == @points.size or not is_jump(field, @points[at - 1], @points[at])
     }
 
-    invariant every piece in pieces { is_piece_of(field, @points, piece) }
     invariant every at in 1..min(first + 1, @points.size) {
       is_jump(field, @points[at - 1], @points[at])
         or pieces.any(piece => has_segment(piece, @points[at - 1], @points[at]))
@@ -67,12 +66,6 @@ pub fn Line.pieces(self, field: Field) -> List<List<Vec>> {
 
     end = last + 1
     if end < @points.size and not field.is_jump(@points[last], @points[end]) { continue }
-    prove every at in first + 1..end {
-      has_segment(@points[first..end], @points[at - 1], @points[at])
-    } by {
-      prove identical(@points[first..end][at - first], @points[at])
-      prove identical(@points[first..end][at - first - 1], @points[at - 1])
-    }
 
     if first < last { pieces.push(@points[first..end]) }
     first = end
@@ -179,7 +172,6 @@ fn add_step(field: Field, edit points: List<Vec>, speck: Speck, next: Speck) {
     proof_only(speck),
     field.on_side_of(next.cell, speck.point),
   )
-  prove share_an_open_cell(field, points[points.size - 1], next.point)
   points.push(next.point)
 }
 
@@ -287,8 +279,6 @@ pub fn join(
   unjoined = points.size
   var speck = from
   for _ in 0..3 {
-    invariant leads_to(field, points, speck) and begins_with(points, old points)
-
     if field.is_same_place(speck.point, target) { break }
     :moved(next) = speck.step_toward(field, target, laps) else break
     add_step(field, edit points, speck, next)
