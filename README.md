@@ -145,7 +145,7 @@ These hold for every grid and every setting. The claims are on `analyze` and `Fi
 **The field** has the caller's coordinates, with any seam after them, the caller's mask, and the arrows that open cells need, except that a component that's under 1e-10 of a neighbor's may be read as zero. That `velocity_at` repeats is only tested.
 
 **Stops**
-- Each is in an open cell or on its border, and none is in a calm cell or on its border. No two are at the same place, and one on a seam is listed on its first side. Here and below, a cell's border includes the other side of a seam.
+- Each is in an open cell or on its border, and none is in a calm cell or on its border. No two are at the same place, and one on a seam is listed on its first side. A stop on a seam is on the border of the cells on both sides.
 - Each zero that's found in a cell is reported, unless it touches a calm cell. Finding them, and telling which cells are calm, are only tested.
 - No kind is a guess. All that a kind says is so by more than the tolerance, in every open cell that touches the stop. If all of those cells plainly show the same kind, the stop has it. The claim has its own formulas for the slopes and the borderlines, and that they match the textbook's is only tested.
 

@@ -66,7 +66,6 @@ pub fn Line.pieces(self, field: Field) -> List<List<Vec>> {
 
     end = last + 1
     if end < @points.size and not field.is_jump(@points[last], @points[end]) { continue }
-
     if first < last { pieces.push(@points[first..end]) }
     first = end
   }
