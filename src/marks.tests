@@ -1,4 +1,3 @@
-import arrays
 import vectors { vec2 }
 
 test "a pen leaves evenly spaced marks around corners, and one at its end" {
@@ -60,7 +59,8 @@ test "a search finds marks across the seams, however narrow the grid" (
 ) {
   extent = vec2(each(0.3, 1.5, 5.1), 2.55)
   periods = extent * vec2(each(0.0, 1.0), each(0.0, 1.0))
-  [at, from] = arrays.map([spot, center], ((x, y)) => vec2(F64(x), F64(y)) / 255.0 * extent)
+  at = vec2(F64(spot.0), F64(spot.1)) / 255.0 * extent
+  from = vec2(F64(center.0), F64(center.1)) / 255.0 * extent
   var marks = Marks(extent, Wrap { periods }), pen = Pen(0, at, 1.0)
   pen.draw_to(edit marks, at.mix(extent / 2.0, 0.01))
 
