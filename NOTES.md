@@ -1,19 +1,21 @@
 # Notes
 
 ## Open questions about the spec
-None.
+- Should a thinned line keep out of masked cells? The ticket on thinning doesn't mention masks, and a stroke that's within the distance can still cut an obstacle's corner. Rule 2 is kept, so a line keeps more points there than the distance alone would need.
 
 ## Rules that must always hold
 1. Each place where the flow stops is reported once, even on a cell's border or corner or on a seam, and no other place is reported.
-2. No line enters a masked cell, on either side of a seam, or leaves the grid.
+2. No line enters a masked cell, on either side of a seam, or leaves the grid. Thinning never makes one do so.
 3. Every line says why it ended, at both ends, and the reason is true. A seam isn't an edge, so no line ends at one for that reason.
 4. A point that's too close to a borderline case is labeled undetermined, and never guessed.
-5. Lines go where a drifting speck would go, and a connection really joins its two points. A dividing curve ends at a stop other than a saddle only if that stop catches it, by the rule in README.md.
-6. Streamlines are evenly spaced: they neither bunch up nor leave moving water bare, at a seam or anywhere else.
-7. A grid or setting is refused just when it's bad, and the reason given is true. A good one always gets an answer. A grid with a fill value that the mask misses is bad, by the rule in README.md.
+5. Lines go where a drifting speck would go, and a connection really joins its two points. A dividing curve ends at a stop other than a saddle only if that stop catches it, by the rule in README.md. A thinned line follows the flow only to within its distance.
+6. Streamlines are evenly spaced: they neither bunch up nor leave moving water bare, at a seam or anywhere else. Thinned ones keep their spacing only to within their distance.
+7. A grid, a setting or a distance to thin by is refused just when it's bad, and the reason given is true. A good one always gets an answer. A grid with a fill value that the mask misses is bad, by the rule in README.md.
 8. Exactly two dividing curves leave each saddle and two arrive, or fewer beside a mask or the edge, and never more, at any reach.
 9. A connection between saddles is one that both of its ends agree on.
 10. It doesn't matter where a seam is. If the same samples and mask start at another column or row, the stops, kinds, calm cells, dividing curves and connections are the same, apart from order, rounding and whole periods.
+11. No point of a line is farther than the distance from its thinned copy, apart from rounding.
+12. A thinned copy has as many pieces as the original, each with the same two ends.
 
 ## Other rules
 - A pure eddy is a swirl whose drift is undetermined, and isn't an undetermined stop.
@@ -45,3 +47,7 @@ None.
 - A speck that gets a whole period away from a stop has gone around the grid, and its turn around that stop is counted afresh from there.
 - A jump isn't a step, and doesn't count toward max_steps. A line that crosses both seams where they meet has one jump.
 - Streamlines may differ when a seam is moved.
+- A new stroke of a thinned line may end on a masked cell's border, or run along it if the cells on its other side are all open. It doesn't graze a masked cell's corner at a slant, since rounding can't tell that from cutting it, and doesn't touch a place where two masked cells meet only at a corner.
+- A thinned line may pass on the other side of an obstacle that's within the distance.
+- A line that's made by hand keeps its points where it's in a masked cell, and any point that isn't finite. Off the grid it's thinned as if nothing were masked and nothing wrapped.
+- A piece whose points are all the same keeps them all, since any new stroke would join a place to itself.
