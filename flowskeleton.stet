@@ -20,6 +20,7 @@ import ./src/separatrices { Tracer }
 import ./src/stops
 import ./src/streamlines
 import ./src/targets { Targets }
+import ./src/thinning
 
 pub type Vec = patch.Vec
 pub type Axis = fields.Axis
@@ -35,6 +36,7 @@ pub type Turn = kinds.Turn
 pub type Drift = kinds.Drift
 pub type Line = lines.Line
 pub type Ending = lines.Ending
+pub type ThinningError = thinning.ThinningError
 pub type Connection = connections.Connection
 
 pub data Skeleton {

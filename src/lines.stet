@@ -9,6 +9,7 @@ import ./rules {
 import ./speck { Speck, Way, is_fair }
 import ./stops { Stop }
 import ./targets { Targets }
+import ./thinning { ThinningError }
 
 pub type Ending =
   // At the stop that has this position in the skeleton's list.
@@ -82,6 +83,17 @@ spec fn is_piece_of(field: Field, points: [Vec], piece: [Vec]) -> Bool {
 spec fn has_segment(points: [Vec], from: Vec, to: Vec) -> Bool {
   any at in 1..points.size {
     identical(points[at - 1], from) and identical(points[at], to)
+  }
+}
+
+// Returns a copy of a line of this field with fewer points, for drawing. Each point that's left out
+// is within the distance of the stroke that replaces it, in the units of the grid's coordinates.
+// The copy has the same pieces, and no new stroke enters a masked cell.
+pub fn Line.thinned(self, field: Field, distance: F64) -> Line fails ThinningError {
+  if not distance.is_finite() or distance <= 0.0 { fail :bad_distance }
+  Line {
+    ..self,
+    points: thinning.positions_to_keep(field, @points, distance).map(at => @points[at]),
   }
 }
 

@@ -1,0 +1,95 @@
+// Chooses the points of a line that a picture needs.
+
+import ./clearance
+import ./field { Field }
+import ./patch { Vec }
+import ./stroke { Stroke, gap }
+
+pub type ThinningError = | bad_distance
+
+ThinningError is Shown {
+  fn text(self) -> Text { "the distance has to be finite and above 0" }
+}
+
+pub fn positions_to_keep(field: Field, points: [Vec], distance: F64) -> List<Int> {
+  if points.is_empty() { return [] }
+
+  var kept: List<Int> = [0], from = 0, last = 0
+  while from < points.size - 1 {
+    if from == last {
+      // One stroke may do for a whole piece that wobbles, though none does for a part of it.
+      last = end_of_piece(field, points, from)
+      if can_join(field, points, distance, from, last) {
+        kept.push(last)
+        from = last
+        continue
+      }
+    }
+
+    // A point may be repeated, and no new stroke can end at a repeat of its start.
+    var next = from + 1
+    while next < last and points[next] == points[from] { next += 1 }
+    if can_join(field, points, distance, from, next) {
+      from = end_of_stroke(field, points[..=last], distance, from, next)
+      kept.push(from)
+    } else {
+      kept.extend(List.filled_by(next - from, at => from + 1 + at))
+      from = next
+    }
+  }
+
+  kept
+}
+
+// A jump counts as a piece here, so that both of its points are kept.
+fn end_of_piece(field: Field, points: [Vec], first: Int) -> Int {
+  for at in first..points.size - 1 {
+    if field.is_jump(points[at], points[at + 1]) { return max(at, first + 1) }
+  }
+
+  points.size - 1
+}
+
+// Returns a far point that a stroke can go to, given a near one. It looks farther and farther ahead
+// until a stroke fails, and then bisects. So it only reads a few times as far as the stroke goes,
+// and n points take about n log n steps, whatever their shape.
+fn end_of_stroke(field: Field, points: [Vec], distance: F64, from: Int, near: Int) -> Int {
+  var end = near, passed = near, failed = points.size
+  while passed + 1 < failed {
+    ahead = if failed == points.size {
+      min(from + 4 * (passed - from), points.size - 1)
+    } else {
+      (passed + failed) / 2
+    }
+
+    if end_among(field, points[..=ahead], distance, from, passed + 1) is some(found) {
+      (end, passed) = (found, ahead)
+    } else {
+      failed = ahead
+    }
+  }
+
+  end
+}
+
+// Tries a stroke to the last point, and then to the most distant one from `first` on. That one
+// serves a line that goes back and forth, or around and around, close to a single stroke.
+fn end_among(field: Field, points: [Vec], distance: F64, from: Int, first: Int) -> Int? {
+  last = points.size - 1
+  if can_join(field, points, distance, from, last) { return last }
+  farthest = first + try points[first..].find_max_by(point => gap(points[from], point))
+  if farthest < last and can_join(field, points, distance, from, farthest) {
+    farthest
+  } else {
+    none
+  }
+}
+
+// Says whether one stroke can stand in for all those between two points of a piece.
+fn can_join(field: Field, points: [Vec], distance: F64, from: Int, to: Int) -> Bool {
+  if to == from + 1 { return true }
+  if field.is_same_place(points[from], points[to]) { return false }
+  stroke = Stroke.between(points[from], points[to]) else return false
+  points[from + 1..to].all(point => stroke.is_near(point, distance))
+    and clearance.is_clear(field, points[from], points[to])
+}
