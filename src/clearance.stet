@@ -6,6 +6,7 @@ import ./patch { Vec }
 
 // Says whether a stroke stays out of the obstacles. It may touch their borders, as any line may.
 pub fn is_clear(field: Field, from: Vec, to: Vec) -> Bool {
+  if field.is_all_open() { return true }
   not enters_a_masked_cell(field, from, to)
     and has_an_open_side(field, from, to)
     and not is_pinched(field, from)
@@ -15,11 +16,16 @@ pub fn is_clear(field: Field, from: Vec, to: Vec) -> Bool {
 fn enters_a_masked_cell(field: Field, from: Vec, to: Vec) -> Bool {
   (west, east) = if from.x <= to.x { (from, to) } else { (to, from) }
   (first_column, end_column) = overlapped(field.xs, west.x, east.x)
+  rows = field.ys.size - 1
+  var row = min(overlapped(field.ys, west.y, west.y).0, rows)
   for column in first_column..end_column {
     (low, high) = heights(west, east, field.xs[column], field.xs[column + 1])
-    (first_row, end_row) = overlapped(field.ys, low, high)
-    for row in first_row..end_row {
-      if not field.is_open(Cell { column, row }) { return true }
+
+    // Its rows are beside those of the last column, so this is quicker than a search.
+    while row > 0 and field.ys[row] > low { row -= 1 }
+    while row < rows and field.ys[row] < high {
+      if field.ys[row + 1] > low and not field.is_open(Cell { column, row }) { return true }
+      row += 1
     }
   }
 

@@ -60,6 +60,7 @@ pub type Field {
   shape: Shape,
   arrows: List<Vec>,
   masked: List<Bool>,
+  has_masked_cells: Bool,
 }
   where xs.size >= 2 and ys.size >= 2 and shape.width >= 2 and shape.height >= 2,
     xs.size == shape.columns() + 1 and ys.size == shape.rows() + 1,
@@ -68,6 +69,7 @@ pub type Field {
   claim rises(@xs) and rises(@ys)
   claim (@xs[@xs.size - 1] - @xs[0]).is_finite() and (@ys[@ys.size - 1] - @ys[0]).is_finite()
   claim every arrow in @arrows { arrow.is_finite() }
+  claim @has_masked_cells == @masked.has(true)
 
 spec fn rises(axis: [F64]) -> Bool {
   every later in 0..axis.size {
@@ -279,7 +281,16 @@ pub fn Field.new(
   if first_fill_value(used, shape) is some(at) { fail :fill_value(at) }
 
   cleaned = without_rounding_error(used, shape)
-  Field { xs: x_sides, ys: y_sides, x_period, y_period, shape, arrows: cleaned, masked }
+  Field {
+    xs: x_sides,
+    ys: y_sides,
+    x_period,
+    y_period,
+    shape,
+    arrows: cleaned,
+    masked,
+    has_masked_cells: masked.has(true),
+  }
 }
 
 fn check_axis(axis: Axis, coordinates: [F64]) fails FieldError {
@@ -500,6 +511,8 @@ pub fn Field.has_cell(self, cell: Cell) -> Bool {
 pub fn Field.is_open(self, cell: Cell) -> Bool {
   @has_cell(cell) and not @masked[cell.row * (@xs.size - 1) + cell.column]
 }
+
+internal fn Field.is_all_open(self) -> Bool { not @has_masked_cells }
 
 // Returns the flow at a point, or none if the point isn't in an open cell or on its border. Along
 // an axis that has a period, the flow repeats.
