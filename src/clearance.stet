@@ -4,8 +4,25 @@
 import ./field { Cell, Field }
 import ./patch { Vec }
 
+// Each masked cell is beside the stroke, or is above or below the part that's in its column.
+pub spec fn misses_the_mask(field: Field, from: Vec, to: Vec) -> Bool {
+  (west, east) = if from.x <= to.x { (from, to) } else { (to, from) }
+  every cell: Cell {
+    if field.has_cell(cell) and overlaps(field, cell, west, east) { field.is_open(cell) }
+  }
+}
+
+spec fn overlaps(field: Field, cell: Cell, west: Vec, east: Vec) -> Bool {
+  if not field.has_cell(cell) { return false }
+  (left, right) = (field.xs[cell.column], field.xs[cell.column + 1])
+  (low, high) = heights(west, east, left, right)
+  west.x < right and left < east.x and low < field.ys[cell.row + 1] and field.ys[cell.row] < high
+}
+
 // Says whether a stroke stays out of the obstacles. It may touch their borders, as any line may.
 pub fn is_clear(field: Field, from: Vec, to: Vec) -> Bool {
+  claim if result { misses_the_mask(field, from, to) }
+
   if field.is_all_open() { return true }
   not enters_a_masked_cell(field, from, to)
     and has_an_open_side(field, from, to)
@@ -14,16 +31,26 @@ pub fn is_clear(field: Field, from: Vec, to: Vec) -> Bool {
 }
 
 fn enters_a_masked_cell(field: Field, from: Vec, to: Vec) -> Bool {
+  claim result or misses_the_mask(field, from, to)
+
   (west, east) = if from.x <= to.x { (from, to) } else { (to, from) }
   (first_column, end_column) = overlapped(field.xs, west.x, east.x)
   rows = field.ys.size - 1
   var row = min(overlapped(field.ys, west.y, west.y).0, rows)
   for column in first_column..end_column {
+    invariant every cell: Cell {
+      if cell.column < column and overlaps(field, cell, west, east) { field.is_open(cell) }
+    }
+
     (low, high) = heights(west, east, field.xs[column], field.xs[column + 1])
 
     // Its rows are beside those of the last column, so this is quicker than a search.
     while row > 0 and field.ys[row] > low { row -= 1 }
     while row < rows and field.ys[row] < high {
+      invariant every below in 0..row {
+        if low < field.ys[below + 1] { field.is_open(Cell { column, row: below }) }
+      }
+
       if field.ys[row + 1] > low and not field.is_open(Cell { column, row }) { return true }
       row += 1
     }

@@ -512,7 +512,13 @@ pub fn Field.is_open(self, cell: Cell) -> Bool {
   @has_cell(cell) and not @masked[cell.row * (@xs.size - 1) + cell.column]
 }
 
-internal fn Field.is_all_open(self) -> Bool { not @has_masked_cells }
+internal fn Field.is_all_open(self) -> Bool {
+  claim if result {
+    every cell: Cell { @is_open(cell) == @has_cell(cell) }
+  }
+
+  not @has_masked_cells
+}
 
 // Returns the flow at a point, or none if the point isn't in an open cell or on its border. Along
 // an axis that has a period, the flow repeats.

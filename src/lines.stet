@@ -90,10 +90,29 @@ spec fn has_segment(points: [Vec], from: Vec, to: Vec) -> Bool {
 // is within the distance of the stroke that replaces it, in the units of the grid's coordinates.
 // The copy has the same pieces, and no new stroke enters a masked cell.
 pub fn Line.thinned(self, field: Field, distance: F64) -> Line fails ThinningError {
+  claim never panics
+  claim terminates
+  claim fails == not (0.0 < distance < F64.infinity())
+  claim if succeeds {
+    result.upstream == @upstream and result.downstream == @downstream
+  }
+
+  claim if succeeds and @points.size <= 2 { identical(result, self) }
+  claim if succeeds {
+    any kept: List<Int> {
+      thinning.is_fair_choice(field, @points, distance, kept)
+        and are_picked_from(@points, kept, result.points)
+    }
+  }
+
   if not distance.is_finite() or distance <= 0.0 { fail :bad_distance }
-  Line {
-    ..self,
-    points: thinning.positions_to_keep(field, @points, distance).map(at => @points[at]),
+  positions = thinning.positions_to_keep(field, @points, distance)
+  Line { ..self, points: positions.map(at => @points[at]) }
+}
+
+spec fn are_picked_from(points: [Vec], positions: [Int], picked: [Vec]) -> Bool {
+  picked.size == positions.size and every at, position in positions {
+    0 <= position < points.size and identical(picked[at], points[position])
   }
 }
 

@@ -3,6 +3,7 @@
 import ./clearance
 import ./field { Field }
 import ./patch { Vec }
+import ./rules { is_jump, is_same_place }
 import ./stroke { Stroke, gap }
 
 pub type ThinningError = | bad_distance
@@ -11,11 +12,54 @@ ThinningError is Shown {
   fn text(self) -> Text { "the distance has to be finite and above 0" }
 }
 
+// The positions rise from a line's first point to its last, and each stroke between them is fair.
+pub spec fn is_fair_choice(field: Field, points: [Vec], distance: F64, kept: [Int]) -> Bool {
+  if points.size == 0 { return kept.size == 0 }
+  leads_to(field, points, distance, kept, points.size - 1)
+}
+
+spec fn leads_to(field: Field, points: [Vec], distance: F64, kept: [Int], last: Int) -> Bool {
+  kept.size >= 1
+    and kept[0] == 0
+    and kept[kept.size - 1] == last
+    and (every at in kept { 0 <= at < points.size })
+    and every at in 1..kept.size {
+      is_fair_stroke(field, points, distance, kept[at - 1], kept[at])
+    }
+}
+
+// A stroke is one of the line's own, or else is a shortcut for a stretch that has no jump.
+spec fn is_fair_stroke(field: Field, points: [Vec], distance: F64, from: Int, to: Int) -> Bool {
+  is_stretch(field, points, from, to)
+    and (to == from + 1 or is_shortcut(field, points, distance, from, to))
+}
+
+// It's one segment, or has no jump.
+spec fn is_stretch(field: Field, points: [Vec], from: Int, to: Int) -> Bool {
+  0 <= from < to < points.size
+    and (to == from + 1 or every at in from..to { not is_jump(field, points[at], points[at + 1]) })
+}
+
+spec fn is_shortcut(field: Field, points: [Vec], distance: F64, from: Int, to: Int) -> Bool {
+  0 <= from < to < points.size
+    and not is_same_place(field, points[from], points[to])
+    and clearance.misses_the_mask(field, points[from], points[to])
+    and Stroke.between(points[from], points[to]) is some(stroke)
+    and every at in from + 1..to { stroke.is_near(points[at], distance) }
+}
+
 pub fn positions_to_keep(field: Field, points: [Vec], distance: F64) -> List<Int> {
+  claim is_fair_choice(field, points, distance, result)
+
   if points.is_empty() { return [] }
 
   var kept: List<Int> = [0], from = 0, last = 0
   while from < points.size - 1 {
+    invariant leads_to(field, points, distance, kept, from)
+    invariant from == last or is_stretch(field, points, from, last)
+    invariant kept.size <= from + 1
+    decreases points.size - from
+
     if from == last {
       // One stroke may do for a whole piece that wobbles, though none does for a part of it.
       last = end_of_piece(field, points, from)
@@ -43,6 +87,9 @@ pub fn positions_to_keep(field: Field, points: [Vec], distance: F64) -> List<Int
 
 // A jump counts as a piece here, so that both of its points are kept.
 fn end_of_piece(field: Field, points: [Vec], first: Int) -> Int {
+  require 0 <= first < points.size - 1
+  claim is_stretch(field, points, first, result)
+
   for at in first..points.size - 1 {
     if field.is_jump(points[at], points[at + 1]) { return max(at, first + 1) }
   }
@@ -54,6 +101,10 @@ fn end_of_piece(field: Field, points: [Vec], first: Int) -> Int {
 // until a stroke fails, and then bisects. So it only reads a few times as far as the stroke goes,
 // and n points take about n log n steps, whatever their shape.
 fn end_of_stroke(field: Field, points: [Vec], distance: F64, from: Int, near: Int) -> Int {
+  require 0 <= from < near < points.size
+  claim near <= result < points.size
+  claim result == near or is_shortcut(field, points, distance, from, result)
+
   var end = near, passed = near, failed = points.size
   while passed + 1 < failed {
     ahead = if failed == points.size {
@@ -75,6 +126,11 @@ fn end_of_stroke(field: Field, points: [Vec], distance: F64, from: Int, near: In
 // Tries a stroke to the last point, and then to the most distant one from `first` on. That one
 // serves a line that goes back and forth, or around and around, close to a single stroke.
 fn end_among(field: Field, points: [Vec], distance: F64, from: Int, first: Int) -> Int? {
+  require 0 <= from < first - 1 and first < points.size
+  claim if result is some(end) {
+    first <= end and is_shortcut(field, points, distance, from, end)
+  }
+
   last = points.size - 1
   if can_join(field, points, distance, from, last) { return last }
   farthest = first + try points[first..].find_max_by(point => gap(points[from], point))
@@ -87,6 +143,11 @@ fn end_among(field: Field, points: [Vec], distance: F64, from: Int, first: Int) 
 
 // Says whether one stroke can stand in for all those between two points of a piece.
 fn can_join(field: Field, points: [Vec], distance: F64, from: Int, to: Int) -> Bool {
+  require 0 <= from < to < points.size
+  claim if result {
+    to == from + 1 or is_shortcut(field, points, distance, from, to)
+  }
+
   if to == from + 1 { return true }
   if field.is_same_place(points[from], points[to]) { return false }
   stroke = Stroke.between(points[from], points[to]) else return false
