@@ -27,3 +27,13 @@ pub proof fn each_stroke_of_a_piece_is_in_one_open_cell(field: Field, line: Line
     every at in 1..piece.size { share_an_open_cell(field, piece[at - 1], piece[at]) }
   }
 }
+
+// A thinned line is drawn in as many pieces as the original, each with the same two ends.
+pub proof fn thinning_keeps_the_pieces(field: Field, line: Line, distance: F64) {
+  claim if line.thinned(field, distance) returns thin {
+    (before, after) = (line.pieces(field), thin.pieces(field))
+    after.size == before.size and every at, piece in before {
+      identical(after[at].first(), piece.first()) and identical(after[at].last(), piece.last())
+    }
+  }
+}

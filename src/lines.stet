@@ -4,7 +4,7 @@ import ./field { Field }
 import ./patch { Vec }
 import ./rules {
   a_cell_touches_its_points, could_end, either_side_will_do, ends_where_it_says, share_an_open_cell,
-  is_jump, is_same_place, is_sound, stays_in_open_cells,
+  is_drawn, is_jump, is_same_place, is_sound, stays_in_open_cells, tips,
 }
 import ./speck { Speck, Way, is_fair }
 import ./stops { Stop }
@@ -53,6 +53,9 @@ pub fn Line.pieces(self, field: Field) -> List<List<Vec>> {
       or result.any(piece => has_segment(piece, @points[at - 1], @points[at]))
   }
 
+  // They begin and end just where the line or a jump does, in order.
+  claim are_ends_of(result, tips(field, @points, @points.size))
+
   var pieces = List<List<Vec>>(), first = 0
   for last in 0..@points.size {
     invariant 0 <= first <= last and (first == last or last < @points.size)
@@ -64,6 +67,11 @@ pub fn Line.pieces(self, field: Field) -> List<List<Vec>> {
       is_jump(field, @points[at - 1], @points[at])
         or pieces.any(piece => has_segment(piece, @points[at - 1], @points[at]))
     }
+
+    invariant not is_drawn(field, @points, first - 1)
+    invariant are_ends_of(pieces, tips(field, @points, first))
+    invariant first == last
+      or identical(tips(field, @points, last), tips(field, @points, first) + [@points[first]])
 
     end = last + 1
     if end < @points.size and not field.is_jump(@points[last], @points[end]) { continue }
@@ -77,6 +85,14 @@ pub fn Line.pieces(self, field: Field) -> List<List<Vec>> {
 spec fn is_piece_of(field: Field, points: [Vec], piece: [Vec]) -> Bool {
   piece.size >= 2 and every at in 1..piece.size {
     has_segment(points, piece[at - 1], piece[at]) and not is_jump(field, piece[at - 1], piece[at])
+  }
+}
+
+pub spec fn are_ends_of(pieces: [List<Vec>], ends: [Vec]) -> Bool {
+  ends.size == 2 * pieces.size and every at, piece in pieces {
+    piece.size >= 2
+      and identical(piece[0], ends[2 * at])
+      and identical(piece[piece.size - 1], ends[2 * at + 1])
   }
 }
 
@@ -101,19 +117,19 @@ pub fn Line.thinned(self, field: Field, distance: F64) -> Line fails ThinningErr
   claim if succeeds {
     any kept: List<Int> {
       thinning.is_fair_choice(field, @points, distance, kept)
-        and are_picked_from(@points, kept, result.points)
+        and thinning.are_picked_from(@points, kept, result.points)
     }
+  }
+
+  claim if succeeds {
+    identical(tips(field, result.points, result.points.size), tips(field, @points, @points.size))
   }
 
   if not distance.is_finite() or distance <= 0.0 { fail :bad_distance }
   positions = thinning.positions_to_keep(field, @points, distance)
-  Line { ..self, points: positions.map(at => @points[at]) }
-}
-
-spec fn are_picked_from(points: [Vec], positions: [Int], picked: [Vec]) -> Bool {
-  picked.size == positions.size and every at, position in positions {
-    0 <= position < points.size and identical(picked[at], points[position])
-  }
+  points = positions.map(at => @points[at])
+  proof thinning.tips_are_kept(field, @points, distance, positions, points, points.size)
+  Line { ..self, points }
 }
 
 // A line as it was followed, which is against the flow if it was followed upstream.

@@ -164,6 +164,21 @@ pub spec fn stays_in_open_cells(field: Field, points: [Vec]) -> Bool {
   every at in 1..points.size { is_fair_segment(field, points[at - 1], points[at]) }
 }
 
+// The line has a segment from this point to the next, which isn't a jump.
+pub spec fn is_drawn(field: Field, points: [Vec], at: Int) -> Bool {
+  0 <= at < points.size - 1 and not is_jump(field, points[at], points[at + 1])
+}
+
+// Where the pen goes down or comes up, among this many of a line's points.
+pub spec fn tips(field: Field, points: [Vec], count: Int) -> [Vec] {
+  decreases max(count, 0)
+
+  if count <= 0 or count > points.size { return [] }
+  before = tips(field, points, count - 1)
+  is_tip = is_drawn(field, points, count - 2) != is_drawn(field, points, count - 1)
+  if is_tip { before + [points[count - 1]] } else { before }
+}
+
 // An axis that has a period has no edge.
 pub spec fn is_on_edge(field: Field, point: Vec) -> Bool {
   (field.x_period is none and is_outermost(field.xs, point.x))

@@ -3,7 +3,7 @@
 import ./clearance
 import ./field { Field }
 import ./patch { Vec }
-import ./rules { is_jump, is_same_place }
+import ./rules { is_drawn, is_jump, is_same_place, tips }
 import ./stroke { Stroke, gap }
 
 pub type ThinningError = | bad_distance
@@ -46,6 +46,12 @@ spec fn is_shortcut(field: Field, points: [Vec], distance: F64, from: Int, to: I
     and clearance.misses_the_mask(field, points[from], points[to])
     and Stroke.between(points[from], points[to]) is some(stroke)
     and every at in from + 1..to { stroke.is_near(points[at], distance) }
+}
+
+pub spec fn are_picked_from(points: [Vec], positions: [Int], picked: [Vec]) -> Bool {
+  picked.size == positions.size and every at, position in positions {
+    0 <= position < points.size and identical(picked[at], points[position])
+  }
 }
 
 pub fn positions_to_keep(field: Field, points: [Vec], distance: F64) -> List<Int> {
@@ -153,4 +159,45 @@ fn can_join(field: Field, points: [Vec], distance: F64, from: Int, to: Int) -> B
   stroke = Stroke.between(points[from], points[to]) else return false
   points[from + 1..to].all(point => stroke.is_near(point, distance))
     and clearance.is_clear(field, points[from], points[to])
+}
+
+// The first `count` points of a thinned line have the tips of the part that they stand in for.
+pub proof fn tips_are_kept(
+  field: Field,
+  points: [Vec],
+  distance: F64,
+  kept: [Int],
+  thin: [Vec],
+  count: Int,
+) {
+  require is_fair_choice(field, points, distance, kept), are_picked_from(points, kept, thin)
+  require 0 <= count <= kept.size
+  decreases count
+  claim identical(
+    tips(field, thin, count),
+    tips(field, points, if count == 0 { 0 } else { kept[count - 1] + 1 }),
+  )
+
+  if count >= 1 {
+    tips_are_kept(field, points, distance, kept, thin, count - 1)
+    if count >= 2 {
+      prove is_fair_stroke(field, points, distance, kept[count - 2], kept[count - 1])
+      a_stretch_has_no_tips(field, points, kept[count - 2], kept[count - 1])
+    }
+
+    if count < kept.size {
+      prove is_fair_stroke(field, points, distance, kept[count - 1], kept[count])
+    }
+
+    prove is_drawn(field, thin, count - 2) == is_drawn(field, points, kept[count - 1] - 1)
+    prove is_drawn(field, thin, count - 1) == is_drawn(field, points, kept[count - 1])
+  }
+}
+
+proof fn a_stretch_has_no_tips(field: Field, points: [Vec], from: Int, to: Int) {
+  require is_stretch(field, points, from, to)
+  decreases to - from
+  claim identical(tips(field, points, to), tips(field, points, from + 1))
+
+  if to > from + 1 { a_stretch_has_no_tips(field, points, from, to - 1) }
 }
