@@ -63,7 +63,6 @@ pub fn positions_to_keep(field: Field, points: [Vec], distance: F64) -> List<Int
   while from < points.size - 1 {
     invariant leads_to(field, points, distance, kept, from)
     invariant from == last or is_stretch(field, points, from, last)
-    invariant kept.size <= from + 1
     decreases points.size - from
 
     if from == last {
@@ -181,16 +180,8 @@ pub proof fn tips_are_kept(
   if count >= 1 {
     tips_are_kept(field, points, distance, kept, thin, count - 1)
     if count >= 2 {
-      prove is_fair_stroke(field, points, distance, kept[count - 2], kept[count - 1])
       a_stretch_has_no_tips(field, points, kept[count - 2], kept[count - 1])
     }
-
-    if count < kept.size {
-      prove is_fair_stroke(field, points, distance, kept[count - 1], kept[count])
-    }
-
-    prove is_drawn(field, thin, count - 2) == is_drawn(field, points, kept[count - 1] - 1)
-    prove is_drawn(field, thin, count - 1) == is_drawn(field, points, kept[count - 1])
   }
 }
 
