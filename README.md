@@ -96,7 +96,8 @@ fn main() {
   skeleton = flowskeleton.analyze(field, spacing: 4.0)
   Console.print("<svg xmlns='http://www.w3.org/2000/svg' viewBox='0 -80 360 160' fill='none'>")
   for (lines, color) in [(skeleton.streamlines, "skyblue"), (skeleton.separatrices, "navy")] {
-    path = lines.map(line => path_of(field, line)).join("")
+    // A thinned line looks the same, with a fraction of the points.
+    path = lines.map(line => path_of(field, line.thinned(field, 0.05))).join("")
     Console.print("<path d='{path}' stroke='{color}' stroke-width='0.3'/>")
   }
 
@@ -115,6 +116,16 @@ What follows for x holds for y too.
 - The stops, calm cells, dividing curves and connections don't depend on where the seam is, apart from order, rounding and whole periods. The streamlines may.
 
 This has a limit: the grid is a cylinder or a torus, and not a sphere. Arrows and spacing are still in the coordinates' own units, so lines that are evenly spaced on the map are closer on the ground toward the poles. No line crosses a pole, and one that gets to the first or last latitude ends at the edge.
+
+### Thinning a line for drawing
+A line has far more points than a picture needs. `line.thinned(field, distance)` returns a copy with fewer, as for the wind above. The distance is in the coordinates' own units. It has to be finite and above 0, or the call fails with `ThinningError.bad_distance`.
+- The copy has the same endings. Its points are some of the original's, unmoved and in order, with the first and the last. A line of two points or fewer comes back as it is.
+- Each point that's left out is within the distance of the stroke that replaces it, and not just of its extension. Exactly the distance counts as within.
+- Both points of each jump stay, and no new stroke joins a place to itself, even across a seam. So the copy has as many pieces, each with the same two ends.
+- No new stroke enters a masked cell, or passes between two that meet. So a line may keep more points beside an obstacle.
+- It has nearly the fewest points possible, though a line that wobbles by almost the distance may keep many more.
+
+This has a limit: a thinned line follows the flow and keeps its spacing only to within the distance, so choose one that's well under the spacing.
 
 ### When a curve ends at a stop other than a saddle
 - A dividing curve that comes within reach of such a stop ends there only if the stop catches it. A stop's reach goes at most halfway to the next stop.
@@ -137,8 +148,10 @@ A smooth grid of 2,000 by 2,000 with 500 lines across it takes about three secon
 
 A quarter-degree globe takes from one to ten seconds. With no edge to end it, a dividing curve may wind around a grid until it's given up. If both axes wrap, a steady drift with hardly any spreading does that to many curves. A thousand of those take minutes and gigabytes, so lower `max_steps` there.
 
+Thinning a line of 100,000 points takes a few hundredths of a second. If the field has a mask, each new stroke also takes time for the cells that it crosses, so 50,000 strokes of 500 cells each take a quarter of a second.
+
 ## What's proved
-These hold for every grid and every setting. The claims are on `analyze` and `Field.new`.
+These hold for every grid and every setting. The claims are on `analyze`, `Field.new` and a line's methods, and in proved.stet.
 
 **Every call gets an answer.** Nothing panics and every loop ends, unless memory runs out. A grid or a setting is refused just when it's bad, and the reason given is true. That includes the rules for periods and fill values, where they come among the reasons, and that the first fill value is named. The proof doesn't say how long a call takes. It bounds the streamlines by allowing four for each square spacing, and that no more could fit is only argued in a comment. Even so, a program that says `must not panic` can't call `analyze` yet, since the prover doesn't carry this proof over to it. One that says `must only panic explicitly` can.
 
@@ -149,10 +162,10 @@ These hold for every grid and every setting. The claims are on `analyze` and `Fi
 - Each zero that's found in a cell is reported, unless it touches a calm cell. Finding them, and telling which cells are calm, are only tested.
 - No kind is a guess. All that a kind says is so by more than the tolerance, in every open cell that touches the stop. If all of those cells plainly show the same kind, the stop has it. The claim has its own formulas for the slopes and the borderlines, and that they match the textbook's is only tested.
 
-**Lines**
+**Lines,** as `analyze` returns them
 - No line enters a masked cell or leaves the grid. Each segment lies within one cell that the caller's mask leaves open, though it may touch that cell's border, or else is a jump at the border of such a cell.
 - A line that says it ended at a stop, the edge or an obstacle ends exactly there, and a closed one ends at its first point. An axis that has a period has no edge. One that was given up has more than `max_steps` points. That the flow really crosses the edge or goes into the obstacle there is only tested.
-- A line's pieces have just its segments that aren't jumps, so each of their strokes is within one open cell. That they're in order, and are split nowhere else, is only tested.
+- A line's pieces have just its segments that aren't jumps, so each of their strokes is within one open cell. They're in order, and each begins and ends at a jump or an end of the line. That the points within a piece are in order is only tested.
 - No line ends downstream at a source or an outward swirl, nor upstream at a sink or an inward one.
 
 **Dividing curves and connections**
@@ -161,7 +174,14 @@ These hold for every grid and every setting. The claims are on `analyze` and `Fi
 - A curve ends at a stop other than a saddle only if a speck that sets out along its arm comes within reach of that stop, and is caught from there. That's with the package's own steps, its angles, its distances and count of laps across a seam, its test of whether a lap goes around another stop and its narrowing of the reach beside another stop, which are only tested. That a curve does end where it's caught, and that a saddle comes first, are only tested too.
 - Both ends agree on each connection between saddles: a speck that sets out along either arm comes within reach of the other saddle, along the other arm. That's with the package's own steps, arm directions and test of which arm a speck is on, which are only tested. That the drawn curve comes in along the agreed arm of its second saddle, and not the other, is only tested too.
 
-No proof says that any line is drawn at all. The tests do.
+**Thinned lines,** for any line and distance
+- Thinning never panics and always ends, unless memory runs out. It's refused just when the distance is bad.
+- The copy has the same endings, and some of the original's points, in order, with the first and the last. A line of two points or fewer is unchanged.
+- Each point that's left out is within the distance of the stroke that replaces it. That's by the package's own measure of distance, which is only tested.
+- Both points of each jump stay, and no new stroke joins a place to itself. The copy has as many pieces as the original, each with the same two ends.
+- No new stroke enters a masked cell. That's with the package's own bounds on where a stroke is within a column of cells, which are only tested. That none slips between two masked cells, or between one and the edge, is only tested too.
+
+No proof says that any point is left out, or that any line is drawn at all. The tests do.
 
 ## What's checked on every call
 - That the flow stops at each stop: each component is at most 1e-8 of its largest size in that cell, at a place that rounds to the stop's coordinates. It's proved that every reported stop has passed this check. A cell with a zero that fails it is listed as calm.
@@ -175,4 +195,5 @@ No proof says that any line is drawn at all. The tests do.
 - That a line ends at the edge or an obstacle only where the flow leads into no open cell, and that none passes between two masked cells that meet at a corner.
 - That a line which says `crowded`, `cycle` or `closed` was about to come within half a spacing of a line, or to finish a lap. A Runge-Kutta speck drifts on from its end to see. Also that the water is still where a line says `stalled`, and that a last stretch to a stop is within reach.
 - That it doesn't matter where a seam is. Random grids are analyzed again from another column and row. The checks of lines, arms, catching and spacing are also run on grids that wrap.
+- That a thinned line has few points, and comes quickly. On random fields, the lines have at most about a quarter more in all than the fewest that a plain search finds.
 - The spacing: a streamline keeps 0.43 of a spacing from the lines that were there first, or a third where it's joined to its own start. Moving water is within one and a half spacings of some line.
