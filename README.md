@@ -148,7 +148,7 @@ A smooth grid of 2,000 by 2,000 with 500 lines across it takes about three secon
 
 A quarter-degree globe takes from one to ten seconds. With no edge to end it, a dividing curve may wind around a grid until it's given up. If both axes wrap, a steady drift with hardly any spreading does that to many curves. A thousand of those take minutes and gigabytes, so lower `max_steps` there.
 
-Thinning a line of 100,000 points takes a few hundredths of a second. If the field has a mask, each new stroke also takes time for the cells that it crosses, so 50,000 strokes of 500 cells each take a quarter of a second.
+Thinning a line of 100,000 points takes a few hundredths of a second. If the field has a mask, each new stroke also takes time for the cells that it crosses, so 50,000 strokes of 500 cells each take one or two tenths of a second.
 
 ## What's proved
 These hold for every grid and every setting. The claims are on `analyze`, `Field.new` and a line's methods, and in proved.stet.

@@ -70,7 +70,7 @@ fn overlapped(sides: [F64], low: F64, high: F64) -> (Int, Int) {
 // grazes a corner is in all four cells there. But they never go beyond its ends, which are exact.
 fn heights(west: Vec, east: Vec, left: F64, right: F64) -> (F64, F64) {
   (a, b) = (height_at(west, east, left), height_at(west, east, right))
-  error = 8.0 * F64.epsilon() * max(max(west.y.abs(), east.y.abs()), F64.smallest_normal())
+  error = 8.0 * F64.epsilon() * max(west.y.abs(), east.y.abs()) + F64.smallest_normal()
   (max(min(a, b) - error, min(west.y, east.y)), min(max(a, b) + error, max(west.y, east.y)))
 }
 
