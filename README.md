@@ -153,35 +153,45 @@ Thinning a line of 100,000 points takes a few hundredths of a second. If the fie
 ## What's proved
 These hold for every grid and every setting. The claims are on `analyze`, `Field.new` and a line's methods, and in proved.stet.
 
-**Every call gets an answer.** Nothing panics and every loop ends, unless memory runs out. A grid or a setting is refused just when it's bad, and the reason given is true. That includes the rules for periods and fill values, where they come among the reasons, and that the first fill value is named. The proof doesn't say how long a call takes. It bounds the streamlines by allowing four for each square spacing, and that no more could fit is only argued in a comment. Even so, a program that says `must not panic` can't call `analyze` yet, since the prover doesn't carry this proof over to it. One that says `must only panic explicitly` can.
+No proof says that any stop is found, that any line is drawn, or that thinning leaves any point out. Those are only tested.
 
-**The field** has the caller's coordinates, with any seam after them, the caller's mask, and the arrows that open cells need, except that a component that's under 1e-10 of a neighbor's may be read as zero. That `velocity_at` repeats is only tested.
+**Every call gets an answer**
+- Nothing panics and every loop ends, unless memory runs out. How much time and memory a call takes isn't proved.
+- A grid or a setting is refused just when it's bad, and the reason given is true. Periods and fill values come in their stated order among the reasons, and the first fill value is the one named.
+- The streamlines come to an end because at most four are allowed for each square spacing. That no more could fit is only argued in a comment.
+- A program that says `must not panic` can't call `analyze` yet, since the prover doesn't carry this proof over to it. One that says `must only panic explicitly` can.
+
+**The field**
+- It has the caller's coordinates, with any seam after them, and the caller's mask.
+- It keeps the arrows that open cells need, except that a component that's under 1e-10 of a neighbor's may be read as zero. That a fill value under the mask never counts as such a neighbor is only tested.
+- What `velocity_at` returns is only tested, both the blend and that it repeats.
 
 **Stops**
-- Each is in an open cell or on its border, and none is in a calm cell or on its border. No two are at the same place, and one on a seam is listed on its first side. A stop on a seam is on the border of the cells on both sides.
-- Each zero that's found in a cell is reported, unless it touches a calm cell. Finding them, and telling which cells are calm, are only tested.
-- No kind is a guess. All that a kind says is so by more than the tolerance, in every open cell that touches the stop. If all of those cells plainly show the same kind, the stop has it. The claim has its own formulas for the slopes and the borderlines, and that they match the textbook's is only tested.
+- Each is in an open cell or on its border, and none is in a calm cell or on its border. A seam is a border of the cells on both sides.
+- No two are at the same place, and one on a seam is listed on its first side.
+- Each stop that's found in a cell is reported, unless it touches a calm cell. Finding them, and telling which cells are calm, are only tested.
+- No kind is a guess: it's clear of the borderlines by more than the tolerance, in every open cell that touches the stop. If all of those cells plainly show the same kind, the stop has it. That the formulas for slopes and borderlines match the textbook's is only tested.
 
 **Lines,** as `analyze` returns them
-- No line enters a masked cell or leaves the grid. Each segment lies within one cell that the caller's mask leaves open, though it may touch that cell's border, or else is a jump at the border of such a cell.
-- A line that says it ended at a stop, the edge or an obstacle ends exactly there, and a closed one ends at its first point. An axis that has a period has no edge. One that was given up has more than `max_steps` points. That the flow really crosses the edge or goes into the obstacle there is only tested.
+- No line enters a masked cell or leaves the grid. Each segment lies within one open cell, borders included, or else is a jump at the border of one.
+- A line that says it ended at a stop, the edge or an obstacle ends exactly there, and a seam is never an edge. A closed line ends at its first point, and one that was given up has more than `max_steps` points. The rest of each reason, such as that the flow really crosses the edge or that a `cycle` is a loop, is only tested.
 - A line's pieces have just its segments that aren't jumps, so each of their strokes is within one open cell. They're in order, and each begins and ends at a jump or an end of the line. That the points within a piece are in order is only tested.
 - No line ends downstream at a source or an outward swirl, nor upstream at a sink or an inward one.
 
 **Dividing curves and connections**
+
+These are about a speck as the package moves and measures it. Its steps, the directions of the arms, which arm it's on, the size of a stop's reach and what a lap goes around are only tested.
 - Each curve sets out along an arm of a saddle, and no arm belongs to two curves. So at most two leave a saddle and at most two arrive, at any reach and beside any mask.
 - Each connection's curve runs from its first stop to its second, and each curve between two stops has a connection. The last stretch is drawn straight, and nothing proves that a speck would go all the way.
-- A curve ends at a stop other than a saddle only if a speck that sets out along its arm comes within reach of that stop, and is caught from there. That's with the package's own steps, its angles, its distances and count of laps across a seam, its test of whether a lap goes around another stop and its narrowing of the reach beside another stop, which are only tested. That a curve does end where it's caught, and that a saddle comes first, are only tested too.
-- Both ends agree on each connection between saddles: a speck that sets out along either arm comes within reach of the other saddle, along the other arm. That's with the package's own steps, arm directions and test of which arm a speck is on, which are only tested. That the drawn curve comes in along the agreed arm of its second saddle, and not the other, is only tested too.
+- A curve ends at a stop other than a saddle only if a speck that sets out along its arm comes within reach of that stop, and is caught from there. That a curve does end where it's caught, and that a saddle comes first, are only tested.
+- Both ends agree on each connection between saddles: a speck that sets out along either arm comes within reach of the other saddle, along the other arm. That the drawn curve comes in along the agreed arm of its second saddle is only tested.
 
 **Thinned lines,** for any line and distance
-- Thinning never panics and always ends, unless memory runs out. It's refused just when the distance is bad.
+- Thinning is refused just when the distance is bad.
 - The copy has the same endings, and some of the original's points, in order, with the first and the last. A line of two points or fewer is unchanged.
-- Each point that's left out is within the distance of the stroke that replaces it. That's by the package's own measure of distance, which is only tested.
-- Both points of each jump stay, and no new stroke joins a place to itself. The copy has as many pieces as the original, each with the same two ends.
-- No new stroke enters a masked cell. That's with the package's own bounds on where a stroke is within a column of cells, which are only tested. That none slips between two masked cells, or between one and the edge, is only tested too.
-
-No proof says that any point is left out, or that any line is drawn at all. The tests do.
+- Each point that's left out is within the distance of the stroke that replaces it. The formula for that distance is only tested.
+- Both points of each jump stay, and no new stroke joins a place to itself, though its ends may be very close. The copy has as many pieces as the original, each with the same two ends.
+- No new stroke enters a masked cell. The formula for which cells a stroke crosses is only tested. So is the rule that none slips between two masked cells, or between one and the edge.
 
 ## What's checked on every call
 - That the flow stops at each stop: each component is at most 1e-8 of its largest size in that cell, at a place that rounds to the stop's coordinates. It's proved that every reported stop has passed this check. A cell with a zero that fails it is listed as calm.
