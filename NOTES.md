@@ -1,7 +1,7 @@
 # Notes
 
 ## Open questions about the spec
-- Should a thinned line keep out of masked cells? The ticket on thinning doesn't mention masks, and a stroke that's within the distance can still cut an obstacle's corner. Rule 2 is kept, so a line keeps more points there than the distance alone would need.
+None.
 
 ## Rules that must always hold
 1. Each place where the flow stops is reported once, even on a cell's border or corner or on a seam, and no other place is reported.
