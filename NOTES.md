@@ -16,6 +16,7 @@ None.
 10. It doesn't matter where a seam is. If the same samples and mask start at another column or row, the stops, kinds, calm cells, dividing curves and connections are the same, apart from order, rounding and whole periods.
 11. No point of a line is farther than the distance from its thinned copy, apart from rounding.
 12. A thinned copy has as many pieces as the original, each with the same two ends.
+13. A program that uses the package as README.md shows can be released.
 
 ## Other rules
 - A pure eddy is a swirl whose drift is undetermined, and isn't an undetermined stop.

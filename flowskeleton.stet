@@ -7,7 +7,6 @@ pub module
 must not panic
 must terminate
 
-import ./src/agreement
 import ./src/borderline
 import ./src/connections
 import ./src/field as fields
@@ -16,7 +15,7 @@ import ./src/lines
 import ./src/options as settings
 import ./src/patch
 import ./src/rules
-import ./src/separatrices { Tracer }
+import ./src/separatrices
 import ./src/stops
 import ./src/streamlines
 import ./src/targets { Targets }
@@ -135,13 +134,6 @@ pub fn analyze(field: Field, spacing: F64, options: Options = Options {}) -> Ske
     }
   }
 
-  // Each separatrix is along an arm of a saddle, and no two share an arm. One that joins two
-  // saddles has arms that each meet the other, and one that ends at another stop is caught there.
-  claim if succeeds {
-    discs = Targets(field, result.stops, options.reach)
-    agreement.keep_to_their_arms(field, discs, options, result.separatrices)
-  }
-
   // The connections are just the separatrices that have a stop at both ends.
   claim if succeeds {
     every connection in result.connections { connections.is_along(result.separatrices, connection) }
@@ -152,28 +144,6 @@ pub fn analyze(field: Field, spacing: F64, options: Options = Options {}) -> Ske
       if line.upstream is :stop(_) and line.downstream is :stop(_) {
         result.connections.any(connection => connection.separatrix == at)
       }
-    }
-  }
-
-  // Both ends agree on each connection between saddles.
-  claim if succeeds {
-    discs = Targets(field, result.stops, options.reach)
-    every link in result.connections {
-      if result.stops[link.from].kind is :saddle and result.stops[link.to].kind is :saddle {
-        agreement.both_agree(field, discs, options, link.from, link.to)
-      }
-    }
-  }
-
-  // A stop other than a saddle only has a connection if it catches a speck from the other end.
-  claim if succeeds {
-    discs = Targets(field, result.stops, options.reach)
-    down = Tracer { field, targets: discs, options, way: :downstream }
-    up = Tracer { field, targets: discs, options, way: :upstream }
-    every link in result.connections {
-      (result.stops[link.to].kind is :saddle or agreement.is_caught_from(down, link.from, link.to))
-        and (result.stops[link.from].kind is :saddle
-          or agreement.is_caught_from(up, link.to, link.from))
     }
   }
 

@@ -1,9 +1,14 @@
-// What follows from the claims of `analyze`, put in terms of the harm that a caller fears.
+// More that's true of `analyze` and its lines, put in terms of the harm that a caller fears.
 
+import ./flowskeleton { analyze }
+import ./src/agreement
 import ./src/field { Cell, Field }
 import ./src/lines { Line }
+import ./src/options { Options }
 import ./src/patch { Vec }
 import ./src/rules { share_an_open_cell, stays_in_open_cells }
+import ./src/separatrices { Tracer }
+import ./src/targets { Targets }
 
 // No part of a line's segment is inside a masked cell: both of its ends are on or beyond the same
 // side of that cell.
@@ -34,6 +39,40 @@ pub proof fn thinning_keeps_the_pieces(field: Field, line: Line, distance: F64) 
     (before, after) = (line.pieces(field), thin.pieces(field))
     after.size == before.size and every at, piece in before {
       identical(after[at].first(), piece.first()) and identical(after[at].last(), piece.last())
+    }
+  }
+}
+
+// These claims run the tracer. If they stood on `analyze`, a program that calls it would have to
+// show that all of that code returns, and couldn't be released.
+pub proof fn curves_keep_to_their_arms(field: Field, spacing: F64, options: Options) {
+  // Each separatrix is along an arm of a saddle, and no two share an arm. One that joins two
+  // saddles has arms that each meet the other, and one that ends at another stop is caught there.
+  claim if analyze(field, spacing, options) returns skeleton {
+    discs = Targets(field, skeleton.stops, options.reach)
+    agreement.keep_to_their_arms(field, discs, options, skeleton.separatrices)
+  }
+
+  // Both ends agree on each connection between saddles.
+  claim if analyze(field, spacing, options) returns skeleton {
+    discs = Targets(field, skeleton.stops, options.reach)
+    every link in skeleton.connections {
+      if skeleton.stops[link.from].kind is :saddle and skeleton.stops[link.to].kind is :saddle {
+        agreement.both_agree(field, discs, options, link.from, link.to)
+      }
+    }
+  }
+
+  // A stop other than a saddle only has a connection if it catches a speck from the other end.
+  claim if analyze(field, spacing, options) returns skeleton {
+    discs = Targets(field, skeleton.stops, options.reach)
+    down = Tracer { field, targets: discs, options, way: :downstream }
+    up = Tracer { field, targets: discs, options, way: :upstream }
+    every link in skeleton.connections {
+      (skeleton.stops[link.to].kind is :saddle
+          or agreement.is_caught_from(down, link.from, link.to))
+        and (skeleton.stops[link.from].kind is :saddle
+          or agreement.is_caught_from(up, link.to, link.from))
     }
   }
 }
