@@ -1,3 +1,4 @@
+import random
 import ../tests/flows { distance, sampled, square }
 
 // Returns a speck's points, and the step that ended them, if one did.
@@ -20,6 +21,19 @@ test "a speck stays on its circle, lap after lap" {
   expect ending is none
   expect points.all(point => (point.length() - 0.8).abs() < 1e-6)
   expect points[1].y > 0.0
+}
+
+test "crossing borders doesn't move a speck off its path" (seed: u32) {
+  // Any grid blends a linear flow exactly, and this one keeps x * x + 2 * y * y the same.
+  var rng = random.new(seed)
+  [xs, ys] = List.filled_by(2, _ => {
+    List.filled_by(rng.below(100), _ => 4.0 * rng.float() - 2.0).sorted_by(at => at)
+  }) else panic("there are two")
+
+  field = sampled([-2.0] + xs + [2.0], [-2.0] + ys + [2.0], p => vec2(-2.0 * p.y, p.x))
+  (points, ending) = drift(field, vec2(1.0, 0.0), each(Way.all))
+  expect ending is none
+  expect points.all(p => (p.x * p.x + 2.0 * p.y * p.y - 1.0).abs() < 1e-13)
 }
 
 test "a speck follows a flow that isn't linear" {

@@ -1,7 +1,8 @@
 // A connection that the blended flow really has is found, within the limit in README.md.
 
 import flowskeleton { Field, Options, Skeleton, analyze, evenly }
-import math { tau }
+import math { pi, tau }
+import random
 import vectors { vec2 }
 import ./flows { sampled, square }
 
@@ -51,4 +52,29 @@ test "arms that really miss each other are only joined within the reach" {
   field = square(2.0, 41, p => vec2(1.0 - p.x * p.x, p.x * p.y + 0.0001))
   expect analyze(field, 0.5).connections.size == 1
   expect analyze(field, 0.5, Options { reach: 0.01 }).connections.is_empty()
+}
+
+// Two saddles are mirror images, and so is the flow between them, but reversed. So a curve that
+// leaves one and gets to the mirror runs exactly into the other, which pushes away `ratio` times as
+// fast as it draws in. The mirror may be a diagonal of the grid.
+fn mirrored_pair(n: Size, ratio: F64, size: F64, is_turned: Bool) -> Field {
+  sampled(axis_of(n), axis_of(n), point => {
+    p = if is_turned { vec2(point.x - point.y, point.x + point.y) * 0.7 } else { point }
+    flow = vec2(p.x * p.x + (1.0 + 1.0 / ratio) * p.y * p.y - size * size, -2.0 / ratio * p.x * p.y)
+    if is_turned { vec2(flow.x + flow.y, flow.y - flow.x) } else { flow }
+  })
+}
+
+test "saddles that are exactly joined are joined at any reach that's within the limit" (
+  seed: u32,
+  is_turned: Bool,
+) {
+  var rng = random.new(seed)
+  (n, ratio, size) = (5 + rng.below(60), 0.5 + 2.5 * rng.float(), 0.8 + 0.4 * rng.float())
+
+  // The longest connection is about half of a circle.
+  length = pi * size * F64(n)
+  reach = length * 1e-14.pow(1.0 / (1.0 + max(ratio, 1.0)))
+  skeleton = analyze(mirrored_pair(n, ratio, size, is_turned), 100.0, Options { reach })
+  expect skeleton.separatrices.size == 5 and skeleton.connections.size == 3
 }
