@@ -12,7 +12,7 @@ None.
 6. Streamlines are evenly spaced: they neither bunch up nor leave moving water bare, at a seam or anywhere else. Thinned ones keep their spacing only to within their distance.
 7. A grid, a setting or a distance to thin by is refused just when it's bad, and the reason given is true. A good one always gets an answer. A grid with a fill value that the mask misses is bad, by the rule in README.md.
 8. Exactly two dividing curves leave each saddle and two arrive, or fewer beside a mask or the edge, and never more, at any reach.
-9. A connection between saddles is one that both of its ends agree on.
+9. A connection between saddles is one that both of its ends agree on. Within the limits in README.md, two saddles are joined just when both ends agree in the blended flow, however fine the grid.
 10. It doesn't matter where a seam is. If the same samples and mask start at another column or row, the stops, kinds, calm cells, dividing curves and connections are the same, apart from order, rounding and whole periods.
 11. No point of a line is farther than the distance from its thinned copy, apart from rounding.
 12. A thinned copy has as many pieces as the original, each with the same two ends.
@@ -32,7 +32,6 @@ None.
 - At an obstacle's corner, the three open cells can each give a saddle an arm that runs the same way. The last in order of y and then of x gets no curve. At a seam, the last column or row counts as the lower one.
 - An arm has no curve if it leaves the open cells within its first stride. That's a hundredth of its saddle's reach, and at least a millionth of a cell.
 - An arm that agrees with several others is joined to the first that it comes to, unless that one's own curve is joined before it gets back this far.
-- A curve that runs all but exactly into a saddle that doesn't agree can't get past it, and ends there as stalled.
 - A line has stalled only where the flow is under 1e-10 of its cell's fastest. One that's caught in a sliver of a cell, where currents meet from both sides, is given up after max_steps. A grid that's nothing but such a sliver may be left bare.
 - A line never ends downstream at a source or an outward swirl, nor upstream at a sink or an inward one. Its last stretch to a stop is straight.
 - A streamline ends at a stop once it's within a hundredth of that stop's reach.
@@ -40,7 +39,7 @@ None.
 - The steps that show a curve to be caught don't count toward max_steps. Those that take it on to a saddle do.
 - A line has closed or settled into a loop when a lap misses its start by under 0.2% of its length. It also has to be within the reach for a dividing curve, or 5% of a spacing for a streamline. A dividing curve's lap and miss are both measured in cells.
 - A line that runs exactly along the edge or the side of a masked cell goes on. It only ends there if the flow crosses it.
-- No line passes between two masked cells that meet at a corner.
+- No line passes between two masked cells that meet at a corner. One that comes within about 1e-8 of a cell of a corner goes through it, and so past a single masked cell there.
 - A streamline may turn back close beside itself. It only crowds itself after three quarters of a turn, or three quarters of the way around a grid that wraps.
 - The dividing curves don't depend on the spacing, and may run close together.
 - An axis with a period still needs two samples, and its seam has to be a finite distance from its first coordinate, as any coordinate does. If both periods are bad, the one for x is named.

@@ -141,7 +141,17 @@ This rule has a limit: no speck is followed forever. One that has gone around an
 - A curve joins two saddles, or a saddle to itself, only if both ends agree. The leaving arm, followed downstream, comes within reach of the second saddle, and the arm that it arrives along, followed upstream, comes within reach of the first, along that leaving arm. It's listed once.
 - A curve that passes within reach of a saddle without that agreement goes on, and ends for its own reason.
 
-This rule has a limit: samples can't always settle whether a near miss is a connection. Two arms that miss each other by less than the reach are joined even if the real flow doesn't join them, and a real connection is left out if sampling breaks it by more than that at either end. If a connection matters to you, see whether it's still there at a smaller reach.
+This rule has three limits.
+- **Samples can't always settle whether a near miss is a connection.** Two arms that miss each other by less than the reach are joined even if the real flow doesn't join them, and a real connection is left out if sampling breaks it by more than that at either end. If a connection matters to you, see whether it's still there at a smaller reach, but keep that above the miss below.
+- **A saddle magnifies rounding.** An exact connection that's L cells long can seem to miss by up to `L * 1e-14^(1 / (1 + r))` cells, and may be lost if that's more than the reach. Here r is how many times as fast the second saddle pushes water out as it draws it in, or the first draws it in as it pushes it out, whichever is more, and at least 1. That's for a smooth flow that's much the same at both ends. The miss is wider if neighboring samples differ greatly, if the flow spreads out along the way, or if one saddle is far more lopsided than the other.
+
+  | The widest miss, in cells | L = 100 | L = 1,000 | L = 10,000 |
+  |-|-|-|-|
+  | r = 1, as in a flow that doesn't spread | 0.00001 | 0.0001 | 0.001 |
+  | r = 2, as in Hill's vortex | 0.002 | 0.02 | 0.2 |
+  | r = 3 | 0.03 | 0.3 | 3 |
+
+- **A curve can't get past a saddle that it runs all but exactly into.** If that saddle doesn't agree, the curve ends there as `stalled`, and has no connection to it or to any stop beyond. Rounding can't settle which side it would pass on.
 
 ### Speed
 A smooth grid of 2,000 by 2,000 with 500 lines across it takes about three seconds. Each saddle adds to that: pure noise on a grid of 500 by 500 takes about seven, however wide the spacing. A speck only creeps toward some undetermined stops, so a field with thousands of those can take a few times as long.
@@ -203,6 +213,7 @@ These are about a speck as the package moves and measures it. Its steps, the dir
 - That lines follow the flow (against Runge-Kutta), and that each saddle gets all of its curves.
 - That a curve ends at a stop just when a Runge-Kutta speck is caught there, wherever it comes within reach.
 - That the arms are the real flow's, that the ends of a connection agree in that flow too, and that no clear connection is missing, against a Runge-Kutta model of the arms.
+- That an exact connection is found at any reach that's above the miss given for rounding. That's tried on mirror-image saddles, with r up to 3.
 - That a line ends at the edge or an obstacle only where the flow leads into no open cell, and that none passes between two masked cells that meet at a corner.
 - That a line which says `crowded`, `cycle` or `closed` was about to come within half a spacing of a line, or to finish a lap. A Runge-Kutta speck drifts on from its end to see. Also that the water is still where a line says `stalled`, and that a last stretch to a stop is within reach.
 - That it doesn't matter where a seam is. Random grids are analyzed again from another column and row. The checks of lines, arms, catching and spacing are also run on grids that wrap.

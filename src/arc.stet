@@ -4,12 +4,16 @@
 // it can be trusted, slows down near a stop as the speck does, and gives every place along the way.
 
 import vectors { vec2 }
-import ./patch { Patch, Vec }
+import ./patch { Patch, Vec, rounding }
 
-const degree = 10
+const degree = 14
 
-// Each halving of the time makes the place where an arc leaves its cell twice as exact.
-const halvings = 26
+// A few guesses find when an arc gets to a border, as exactly as floats can. Where it only grazes
+// the border, each just halves the error.
+const most_guesses = 60
+
+// This share of an arc's time is too short to matter, but well above rounding error.
+const instant = 1e-8
 
 pub type Arc { terms: [Vec; degree + 1] }
 
@@ -45,7 +49,15 @@ fn Arc.trusted_time(self) -> F64 {
   straight = 0.05 * @terms[1].length_squared() / @terms[1].cross(@terms[2]).abs()
   rough = min(across_the_cell, min(steady, straight))
   smooth = min(rough, (0.04 * speed / @size_from(3, rough)).sqrt())
-  min(smooth, (1e-8 * speed / @size_from(9, smooth)).sqrt().sqrt().sqrt())
+  close = min(smooth, (1e-8 * speed / @size_from(9, smooth)).sqrt().sqrt().sqrt())
+
+  // In a narrow channel the terms fall off slowly, and so the last ones set the limit.
+  leeway = rounding * speed / @size_from(degree - 1, close)
+  if close.powi(degree - 2) <= leeway {
+    close
+  } else {
+    min(close, leeway.pow(1.0 / F64(degree - 2)))
+  }
 }
 
 // Returns the size of a term, or of the next one if that counts for more within this time. One term
@@ -56,26 +68,64 @@ fn Arc.size_from(self, k: Int, time: F64) -> F64 {
   max(@terms[k].max_abs_component(), @terms[k + 1].max_abs_component() * time)
 }
 
-fn is_in_cell(place: Vec) -> Bool { 0.0 <= place.x <= 1.0 and 0.0 <= place.y <= 1.0 }
+fn is_share(share: F64) -> Bool { 0.0 <= share <= 1.0 }
+fn is_in_cell(place: Vec) -> Bool { is_share(place.x) and is_share(place.y) }
 
 // Follows the arc for at most this long. If it leaves the cell, the place is exactly on the border.
 pub fn Arc.end(self, time_limit: F64) -> Vec {
-  var inside = 0.0, outside = min(@trusted_time(), time_limit)
+  var time = min(@trusted_time(), time_limit)
 
   // An arc can dip over a border and come back. It's farthest over about where it turns.
   turns = -@terms[1] / (@terms[2] * 2.0)
   for turn in [turns.x, turns.y] {
-    if 0.0 < turn < outside and not is_in_cell(@at(turn)) { outside = turn }
+    if 0.0 < turn < time and not is_in_cell(@at(turn)) { time = turn }
   }
 
-  whole_way = @at(outside)
+  whole_way = @at(time)
   if is_in_cell(whole_way) { return whole_way }
 
-  for _ in 0..halvings {
-    middle = (inside + outside) / 2.0
-    if is_in_cell(@at(middle)) { inside = middle } else { outside = middle }
+  exit = min(
+    @time_inside(term => term.x, time, whole_way.x),
+    @time_inside(term => term.y, time, whole_way.y),
+  )
+
+  // It's on each border that it's about to cross, so rounding can't make it miss a corner.
+  (place, next) = (@at(exit), @at(exit + instant * time))
+  vec2(
+    if is_share(next.x) { place.x } else { next.x },
+    if is_share(next.y) { place.y } else { next.y },
+  ).map(share => share.clamp(0.0, 1.0))
+}
+
+// Returns how long one coordinate stays in the cell, given where it's got to by the time limit. Any
+// overshoot would push a speck off its path at every border, and a saddle magnifies that greatly.
+// This is Newton's method, kept between a time inside the cell and one outside.
+fn Arc.time_inside(self, coordinate_of: fn(Vec) -> F64, limit: F64, end: F64) -> F64 {
+  if is_share(end) { return limit }
+  (start, border) = (coordinate_of(@terms[0]), end.clamp(0.0, 1.0))
+  var inside = 0.0, outside = limit, time = limit * (border - start) / (end - start)
+
+  // Even a speck that only grazes the border has to get somewhere.
+  if start == border { (inside, time) = (instant * limit, limit) }
+  for _ in 0..most_guesses {
+    var speed = coordinate_of(@terms[degree]), change = 0.0
+    for k in reverse 1..degree {
+      change = change * time + speed
+      speed = speed * time + coordinate_of(@terms[k])
+    }
+
+    // The speed is its mean since the start.
+    miss = speed * time + (start - border)
+    if (miss > 0.0) == (end > border) { outside = time } else { inside = time }
+    guess = time - miss / (speed + change * time)
+    if not (inside <= guess <= outside) {
+      time = (inside + outside) / 2.0
+    } else if (guess - time).abs() > instant * time {
+      time = guess
+    } else {
+      return guess  // Each guess doubles the digits that are right, so this has them all.
+    }
   }
 
-  // Using the later time means that even a speck that only grazes the border gets somewhere.
-  @at(outside).map(share => share.clamp(0.0, 1.0))
+  time
 }

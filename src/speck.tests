@@ -79,6 +79,14 @@ test "a speck passes the corner of one masked cell, but not between two" {
   }
 }
 
+test "rounding doesn't turn a speck into the masked cell whose corner it passes" (start: u8) {
+  beside = each(5, 7)
+  mask = List.filled_by(9, at => at == beside)
+  axis = [0.0, 0.1, 0.3, 0.7]
+  field = sampled(axis, axis.map(x => 3.0 * x), _ => vec2(1.0, 3.0), :cells(mask))
+  expect drift(field, vec2(1.0, 3.0) * (F64(start) / 1_000.0)).1 == :at_edge
+}
+
 test "a speck stalls where the flow dies out" {
   (points, ending) = drift(square(1.0, 4, p => vec2(-p.x, 0.0)), vec2(0.9, 0.1))
   expect ending == :stalled and distance(points[points.size - 1], vec2(0.0, 0.1)) < 1e-9
