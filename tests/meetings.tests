@@ -1,0 +1,62 @@
+// A line ends promptly where currents meet, and only there.
+
+import flowskeleton { Ending, Field, Line, Vec, analyze }
+import vectors { vec2 }
+import ./flows { sampled, square }
+
+fn on_grid(side: Size, flow: fn(Vec) -> Vec) -> Field {
+  axis = List.filled_by(side, at => F64(at))
+  sampled(axis, axis, flow)
+}
+
+// How a file might hold a sample.
+type Format = exact | single | places(Int)
+
+fn Format.saved(self, arrow: Vec) -> Vec {
+  match self {
+    :exact => arrow
+    :single => arrow.to_f32().to_f64()
+    :places(count) => arrow.map(part => (part * 10.0.powi(count)).round() / 10.0.powi(count))
+  }
+}
+
+fn endings_of(lines: [Line]) -> List<Ending> {
+  lines.flat_map(line => [line.upstream, line.downstream])
+}
+
+fn points_in(lines: [Line]) -> Int { lines.sum(line => line.points.size) }
+
+test "a plain wave has about the same lines when it's rounded" {
+  format = each(Format.exact, :single, :places(6))
+  field = on_grid(200, p => format.saved(vec2(0.8, 0.6) * (0.12 * p.x + 0.09 * p.y).sin()))
+  lines = analyze(field, 2.0).streamlines
+  expect 950 <= lines.size <= 1_200 and points_in(lines) < 1_000_000
+  expect not endings_of(lines).has(:step_limit)
+}
+
+test "lines stall where currents meet, though there's no stop" {
+  lines = analyze(on_grid(200, p => vec2(1e-7, (0.15 * p.y).sin())), 2.0).streamlines
+  expect points_in(lines) < 1_000_000
+  expect endings_of(lines).has(:stalled) and not endings_of(lines).has(:step_limit)
+}
+
+test "a dividing curve stalls there too" {
+  // The saddle at (0, 0) sends a curve toward each of x = -1 and x = 1.
+  field =
+    square(1.55, 32, p => vec2(p.x * (1.0 - p.x * p.x), -p.y * max(0.5 - p.x.abs(), 0.0) + 1e-7))
+  leaving = analyze(field, 1.0).separatrices.filter(line => line.upstream is :stop(_))
+  expect leaving.map(line => line.downstream) == [Ending.stalled, :stalled]
+  expect points_in(leaving) < 1_000
+}
+
+test "water that's merely slow has lines from edge to edge" {
+  // It's an even drift, or has a fast stream beside it, or comes out of one.
+  kind = each(0..3)
+  field = on_grid(if kind == 0 { 200 } else { 20 }, p => {
+    vec2(if [false, p.y > 9.0, p.x < 9.0][kind] { 1.0 } else { 1e-7 }, 0.0)
+  })
+
+  lines = analyze(field, 2.0).streamlines
+  expect lines.size >= (field.ys.size - 1) / 2
+  expect endings_of(lines).all(ending => ending is :edge)
+}
