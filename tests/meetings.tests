@@ -1,6 +1,8 @@
 // A line ends promptly where currents meet, and only there.
 
-import flowskeleton { Ending, Field, Line, Vec, analyze }
+import flowskeleton { Ending, Field, Line, Options, Vec, analyze }
+import math { tau }
+import random
 import vectors { vec2 }
 import ./flows { sampled, square }
 
@@ -32,6 +34,21 @@ test "a plain wave has about the same lines when it's rounded" {
   lines = analyze(field, 2.0).streamlines
   expect 950 <= lines.size <= 1_200 and points_in(lines) < 1_000_000
   expect not endings_of(lines).has(:step_limit)
+}
+
+test "rounding doesn't add much to the cost of any wave, at any speed" (seed: u32) {
+  var rng = random.new(seed)
+  (angle, phase, speed) = (rng.float() * tau, rng.float() * tau, 10.0.powi(rng.below(41) - 20))
+  across = vec2(angle.cos(), angle.sin())
+  wave = across * (0.2 + 0.3 * rng.float())
+  [exact, rounded] = [Format.exact, each(Format.single, :places(4 + rng.below(6)))].map(format => {
+    field = on_grid(24, p => format.saved(across * (wave.dot(p) + phase).sin()) * speed)
+    skeleton = analyze(field, 2.0, Options { max_steps: 10_000 })
+    skeleton.separatrices + skeleton.streamlines
+  }) else panic("there are two")
+
+  expect not endings_of(rounded).has(:step_limit)
+  expect points_in(rounded) < 5 * points_in(exact)
 }
 
 test "lines stall where currents meet, though there's no stop" {
