@@ -32,7 +32,8 @@ None.
 - At an obstacle's corner, the three open cells can each give a saddle an arm that runs the same way. The last in order of y and then of x gets no curve. At a seam, the last column or row counts as the lower one.
 - An arm has no curve if it leaves the open cells within its first stride. That's a hundredth of its saddle's reach, and at least a millionth of a cell.
 - An arm that agrees with several others is joined to the first that it comes to, unless that one's own curve is joined before it gets back this far.
-- A line has stalled only where the flow is under 1e-10 of its cell's fastest. One that's caught in a sliver of a cell, where currents meet from both sides, is given up after max_steps. A grid that's nothing but such a sliver may be left bare.
+- A line has stalled only where the flow is under 1e-10 of its cell's fastest, or where currents meet by the rule in README.md. One that's caught in a sliver of a cell, with fast water along it, is given up after max_steps. A grid that's nothing but such a sliver may be left bare.
+- The steps that a dividing curve creeps where currents meet count toward max_steps, so with few of those it's given up there. A speck that shows whether a curve is caught doesn't stall there at all.
 - A line never ends downstream at a source or an outward swirl, nor upstream at a sink or an inward one. Its last stretch to a stop is straight.
 - A streamline ends at a stop once it's within a hundredth of that stop's reach.
 - A lap that goes around another stop too, even a saddle, doesn't catch a curve, but a later lap may. If two stops would both catch a curve, it ends at the one whose reach it came within first.

@@ -63,11 +63,19 @@ A `Line` has its `points` in the order of the flow, and says why it ended `upstr
 | `stop(i)` | ends exactly at `stops[i]` |
 | `edge` | reached the edge of the grid, which a seam isn't |
 | `obstacle` | reached a masked cell |
-| `stalled` | is where the flow has all but died out |
+| `stalled` | is where the flow has all but died out, or where currents meet (see below) |
 | `crowded` | came too near to another line, or to its own last lap |
 | `closed` | came back to its first point |
 | `cycle` | had settled into a loop |
 | `step_limit` | was given up after `max_steps` |
+
+### Where currents meet
+Where water closes in on a line from the sides, rounding leaves a faint flow along that line, which a speck would creep along almost forever. So a line ends there as `stalled`.
+- Currents meet at a point if the water there closes in, and in the time that it takes to, a speck would move less than a thousandth of its cell's shorter side, and its velocity would change by less than a thousandth. That time is one over the rate at which an area of water shrinks. Upstream, the same goes for water that spreads out.
+- So slow water that isn't closing in gets its lines, and a speck that's slowing toward a stop goes on to it.
+- A streamline ends at once. A dividing curve may first creep for 10,000 steps in all, in case it gets through or comes to a stop. If it stalls, it's drawn only to where it came to that meeting.
+
+This rule has a limit: a real flow that's this faint counts too, so a connection along a meeting is lost if it takes more steps than that. And in a cell that's far thinner across the meeting than along it, a faster flow can still creep until it's given up.
 
 ### Grids that wrap around
 Give a global wind an `x_period`, and a periodic simulation a `y_period` too. This draws a wind as an SVG picture:
@@ -129,7 +137,7 @@ This has a limit: a thinned line follows the flow and keeps its spacing only to 
 
 ### When a curve ends at a stop other than a saddle
 - A dividing curve that comes within reach of such a stop ends there only if the stop catches it. A stop's reach goes at most halfway to the next stop.
-- It's caught if a speck that drifts on from there comes within a hundredth of that stop's reach, or goes right around that stop and no other. It has to do so before it gets ten times that reach away, and before it leaves the open cells or stalls. The same goes upstream.
+- It's caught if a speck that drifts on from there comes within a hundredth of that stop's reach, or goes right around that stop and no other. It has to do so before it gets ten times that reach away, and before it leaves the open cells or the flow dies out. The same goes upstream.
 - A curve that's caught is drawn straight to the stop from where it came within reach, with no extra laps.
 - A curve that isn't caught goes on, and ends for its own reason. It may be caught later, by that stop or another.
 - If a curve would be joined to a saddle before it's caught, it's joined to that saddle, by the rule below.
@@ -215,7 +223,8 @@ These are about a speck as the package moves and measures it. Its steps, the dir
 - That the arms are the real flow's, that the ends of a connection agree in that flow too, and that no clear connection is missing, against a Runge-Kutta model of the arms.
 - That an exact connection is found at any reach that's above the miss given for rounding. That's tried on mirror-image saddles, with r up to 3.
 - That a line ends at the edge or an obstacle only where the flow leads into no open cell, and that none passes between two masked cells that meet at a corner.
-- That a line which says `crowded`, `cycle` or `closed` was about to come within half a spacing of a line, or to finish a lap. A Runge-Kutta speck drifts on from its end to see. Also that the water is still where a line says `stalled`, and that a last stretch to a stop is within reach.
+- That a line which says `crowded`, `cycle` or `closed` was about to come within half a spacing of a line, or to finish a lap. A Runge-Kutta speck drifts on from its end to see. Also that the water is still, or currents meet, where a line says `stalled`, and that a last stretch to a stop is within reach.
+- That a wave costs about the same when its samples are rounded, to 32-bit floats or to four or more decimal places.
 - That it doesn't matter where a seam is. Random grids are analyzed again from another column and row. The checks of lines, arms, catching and spacing are also run on grids that wrap.
 - That a thinned line has few points, and comes quickly. On random fields, the lines have at most about a quarter more in all than the fewest that a plain search finds.
 - The spacing: a streamline keeps 0.43 of a spacing from the lines that were there first, or a third where it's joined to its own start. Moving water is within one and a half spacings of some line.

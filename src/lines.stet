@@ -21,7 +21,7 @@ pub type Ending =
   // On the border of a masked cell.
   | obstacle
 
-  // Where the flow has all but died out, as it does in a calm cell.
+  // Where the flow has all but died out, as it does in a calm cell or where currents meet.
   | stalled
 
   // A streamline came too near to another line, or to an earlier lap of its own.
@@ -181,6 +181,9 @@ pub data Plan {
 
   // How much of each stop's disc counts as arriving.
   disc_share: F64,
+
+  // How many steps a line may creep where currents meet, in case it gets somewhere.
+  patience: Int = 0,
 }
 
 // One step of a line. The count includes it, and the size is that of the cell that it's in.
@@ -253,11 +256,25 @@ pub inline fn follow(
   claim plan.way is :downstream or result.ending is not :closed
 
   var speck = start, passing: Int? = none
+
+  // The steps that it has crept in all, and the points that it had when it last began to.
+  var crept = 0, kept: Int? = none
   for taken in 0..plan.max_steps {
     invariant leads_to(field, points, speck) and points[0] == (old points)[0]
-    invariant points.size > taken
+    invariant points.size > taken and 0 <= crept <= taken
+    invariant kept is not some(size) or (old points).size <= size <= points.size
     invariant begins_with(points, old points)
       and identical(drifted(field, start, plan, taken), speck)
+
+    kept = if speck.is_where_currents_meet(field, plan.way) { kept else points.size } else { none }
+    if kept is some(size) {
+      if crept >= plan.patience {
+        points.truncate(size)
+        return Trail { points, ending: :stalled }
+      }
+
+      crept += 1
+    }
 
     proof either_side_will_do(field, speck.point, points[points.size - 1])
     next = match speck.step(field, plan.way, plan.longest_step) {

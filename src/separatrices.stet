@@ -21,6 +21,10 @@ import ./targets { Targets, a_disc_is_within_reach }
 // A curve starts as a straight line, for this share of the radius of its saddle's disc.
 const first_stride = 0.01
 
+// A curve may get through a place where currents meet, or along it to a stop, and its connection is
+// worth this many steps.
+const patience = 10_000
+
 // How a curve sets out from its saddle. The speck is at the saddle.
 type Arm { speck: Speck, direction: Vec }
 
@@ -41,7 +45,13 @@ spec fn Tracer.meets_all(self, arm: Int, met: [Int]) -> Bool {
 }
 
 pub fn Tracer.plan(self) -> Plan {
-  Plan { way: @way, longest_step: F64.infinity(), max_steps: @options.max_steps, disc_share: 1.0 }
+  Plan {
+    way: @way,
+    longest_step: F64.infinity(),
+    max_steps: @options.max_steps,
+    disc_share: 1.0,
+    patience,
+  }
 }
 
 // A line sets out from its arm's saddle. It ends at no saddle but its partner's, and at no other

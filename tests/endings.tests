@@ -3,8 +3,9 @@
 
 import flowskeleton { Ending, Field, Line, Options, Vec, analyze }
 import math { pi }
+import random
 import vectors { vec2 }
-import ./flows { Noise, current, distance, lanes, noise }
+import ./flows { Noise, current, distance, lanes, noise, square }
 import ./globes { Wraps, wrapped_current, wrapped_noise }
 import ./measures {
   all_lines, cells_at, cells_of, copy_near, distance_around, distance_to_line, distance_to_segment,
@@ -60,6 +61,30 @@ fn End.is_blocked(self, field: Field) -> Bool {
       or (flow.x > 0.0 and tip.x == field.xs[cell.column + 1])
       or (flow.y < 0.0 and tip.y == field.ys[cell.row])
       or (flow.y > 0.0 and tip.y == field.ys[cell.row + 1])
+  })
+}
+
+// The rule in README.md, in one of the cells that the end touches. A slope is the change in the
+// flow from one side of that cell to the other.
+fn End.is_where_currents_meet(self, field: Field) -> Bool {
+  cells_at(field, @tip()).any(((cell, tip)) => {
+    if not field.is_open(cell) { return false }
+    low = vec2(field.xs[cell.column], field.ys[cell.row])
+    high = vec2(field.xs[cell.column + 1], field.ys[cell.row + 1])
+    [flow, west, east, south, north] = [
+      tip,
+      vec2(low.x, tip.y),
+      vec2(high.x, tip.y),
+      vec2(tip.x, low.y),
+      vec2(tip.x, high.y),
+    ].map(point => field.velocity_at(point) else panic("the cell is open"))
+      else panic("there are five")
+    size = high - low
+    (per_x, per_y) = ((east - west) / size.x, (north - south) / size.y)
+    closing_time = -@sign / (per_x.x + per_y.y)
+    closing_time > 0.0
+      and flow.length() * closing_time < 0.001 * min(size.x, size.y)
+      and (per_x * flow.x + per_y * flow.y).length() * closing_time < 0.001 * flow.length()
   })
 }
 
@@ -168,7 +193,8 @@ fn expect_true_endings(field: Field, spacing: F64) -> List<Ending> {
         :edge => expect (field.x_period is none and [field.xs.first(), field.xs.last()].has(tip.x))
           or (field.y_period is none and [field.ys.first(), field.ys.last()].has(tip.y))
         :obstacle => expect cells_at(field, tip).any(((cell, _)) => not field.is_open(cell))
-        :stalled => expect field.velocity_at(tip) is some(flow) and flow.length() < 1e-8
+        :stalled => expect (field.velocity_at(tip) is some(flow) and flow.length() < 1e-8)
+          or end.is_where_currents_meet(field)
         :step_limit => expect line.points.size > max_steps
         :crowded => expect is_streamline and end.is_crowded(field, lines[..at], spacing)
         :closed => {
@@ -202,6 +228,14 @@ test "the reasons are true on a grid that wraps" (seed: u32, kind: Noise, wraps:
 
 test "the reasons are true in currents that go around the grid" (seed: u32, wraps: Wraps) {
   _ = expect_true_endings(wrapped_current(seed, wraps), 1.0)
+}
+
+test "the reasons are true where currents meet, with any faint flow between them" (seed: u32) {
+  var rng = random.new(seed)
+  (across, faint) = (vec2(rng.normal(), rng.normal()), 10.0.powi(-2 - rng.below(6)))
+  field =
+    square(2.0, 5, p => across * across.dot(p).sin() + vec2(rng.normal(), rng.normal()) * faint)
+  _ = expect_true_endings(field, 0.4)
 }
 
 test "a hairpin bend doesn't crowd its own line" {

@@ -1,6 +1,6 @@
 // Flows that are slow, degenerate or awkwardly placed.
 
-import flowskeleton { analyze, evenly }
+import flowskeleton { Ending, analyze, evenly }
 import vectors { vec2 }
 import ./flows { sampled, square }
 
@@ -52,8 +52,11 @@ test "a line that's caught in a sliver of a cell is given up, and doesn't say th
   }
 }
 
-test "a line that creeps along a channel is given up, and says so" {
-  field = square(1.0, 4, p => vec2(1e-8, 0.3 * p.x - p.y) + vec2(0.3 * p.x - p.y, 0.0) * 0.5)
-  lines = analyze(field, 0.5, flowskeleton.Options { max_steps: 1_000 }).streamlines
-  expect lines.any(line => line.downstream == :step_limit)
+test "a line that creeps along a channel stalls, or if it's faster is given up, and says which" {
+  (speed, ending, other) =
+    each((1e-8, Ending.stalled, Ending.step_limit), (1e-3, Ending.step_limit, Ending.stalled))
+  field = square(1.0, 4, p => vec2(speed, 0.3 * p.x - p.y) + vec2(0.3 * p.x - p.y, 0.0) * 0.5)
+  lines = analyze(field, 0.5, flowskeleton.Options { max_steps: 100 }).streamlines
+  expect lines.any(line => line.downstream == ending)
+  expect lines.all(line => line.downstream != other)
 }

@@ -66,6 +66,13 @@ test "a dividing curve stalls there too" {
   expect points_in(leaving) < 1_000
 }
 
+test "a dividing curve that soon gets along a meeting to a stop keeps its connection" {
+  // The currents meet along y = 0, which is one of the grid's own lines or lies between two.
+  field = square(1.5, each(31, 32), p => vec2(5e-4 * (0.5 - p.x * p.x), -p.y))
+  skeleton = analyze(field, 1.0, Options { tolerance: 1e-5 })
+  expect skeleton.connections.map(link => skeleton.stops[link.to].kind) == [:sink]
+}
+
 test "water that's merely slow has lines from edge to edge" {
   // It's an even drift, or has a fast stream beside it, or comes out of one.
   kind = each(0..3)
