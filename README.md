@@ -164,7 +164,17 @@ This rule has three limits.
 ### Speed
 A smooth grid of 2,000 by 2,000 with 500 lines across it takes about three seconds. Each saddle adds to that: pure noise on a grid of 500 by 500 takes about seven, however wide the spacing. A speck only creeps toward some undetermined stops, so a field with thousands of those can take a few times as long.
 
-A quarter-degree globe takes from one to ten seconds. With no edge to end it, a dividing curve may wind around a grid until it's given up. If both axes wrap, a steady drift with hardly any spreading does that to many curves. A thousand of those take minutes and gigabytes, so lower `max_steps` there.
+These quarter-degree globes were measured on one core of a machine where that smooth grid takes four seconds. The last two are in slow/eddies.stet.
+
+| Globe | Spacing | Points in the dividing curves | Time | Memory |
+|-|-|-|-|-|
+| A smooth wind, whose curves soon end at sinks | 0.5 | 0.3 million | 3.5 s | 0.3 GB |
+| Eddies in a drift, with 1,015 saddles | 1 | 19 million | 16 s | 0.45 GB |
+| Smaller eddies, with 2,576 saddles | 1 | 71 million | 60 s | 1.5 GB |
+
+The cost grows with the points in the dividing curves, at just under a second and about 20 MB for each million. A saddle has four curves, and a curve has at least one point for each cell that it crosses. Where the flow hardly spreads, nothing catches a curve, so most go around an eddy or the whole globe a few times before they end as a `cycle`. So more saddles, a finer grid and less spreading all add to it, and a wider spacing saves little.
+
+With no edge to end it, a dividing curve may wind around a grid until it's given up. If both axes wrap, a steady drift with hardly any spreading does that to many curves. A thousand of those take minutes and gigabytes, so lower `max_steps` there.
 
 Thinning a line of 100,000 points takes a few hundredths of a second. If the field has a mask, each new stroke also takes time for the cells that it crosses, so 50,000 strokes of 500 cells each take one or two tenths of a second.
 

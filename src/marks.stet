@@ -200,7 +200,41 @@ fn Marks.look_in(
   false
 }
 
-// Leaves marks along one line, or one half of it. The sign is -1 if it moves against the flow, and
+// A path is covered if points this far apart along each of its segments have a mark this near. Then
+// whatever keeps half a spacing from the marks keeps 0.43 of one from the path.
+const cover_interval = 0.25
+const cover_radius = 0.05
+
+// Marks a path wherever it isn't covered already. Separatrices run together lap after lap, so this
+// makes their marks grow with the area that they take up, and not with their length.
+pub fn Marks.cover(edit self, line: Int, path: [Vec]) {
+  var latest: Vec? = none
+  for end in 1..path.size {
+    (from, to) = (path[end - 1], path[end])
+    length = (to - from).length()
+    if length == 0.0 { continue }
+    count = (length / cover_interval).ceil().to_int_clamped(1)
+    for index in Int(latest is not none)..=count {
+      circle = Circle { center: from.mix(to, F64(index) / F64(count)), radius: cover_radius }
+      if latest is some(at) and circle.has(at) { continue }
+      latest = @mark_near(Gate { at: circle.center, heading: (to - from) / length }, line)
+    }
+  }
+}
+
+// Returns where there's a mark that covers a gate, after adding one there if there's none.
+fn Marks.mark_near(edit self, gate: Gate, line: Int) -> Vec {
+  var at = gate.at
+  is_marked = @any_within(gate.at, cover_radius, mark => {
+    at = mark.gate.at
+    true
+  })
+
+  if not is_marked { @add(Mark { gate, line, along: 0.0, turned: 0.0 }) }
+  at
+}
+
+// Leaves marks along one half of a streamline. The sign is -1 if it moves against the flow, and
 // then the marks still face downstream. The shift is the whole periods that its line has jumped
 // back.
 pub type Pen {

@@ -100,20 +100,16 @@ pub fn fill(
 }
 
 fn Layout.mark_separatrix(edit self, field: Field, line: Line) {
-  proved require @scale.suits(field) and line.points.size >= 1
+  proved require @scale.suits(field)
   proved require every point in line.points { is_in_open_cell(field, point) }
-  claim before Pen.draw_to(_, _, to) { is_in_range(to) }
-
-  proof points_are_in_range(@scale, field)
-  var pen = Pen(separatrix, @scale.to_marks(line.points[0]), 1.0)
-  for at, point in line.points {
-    to = @scale.to_marks(point)
-    if at > 0 and field.is_jump(line.points[at - 1], point) { pen.carry_near(to, @marks.wrap) }
-
-    pen.draw_to(edit @marks, to)
+  claim before Marks.cover(_, _, path) {
+    every point in path { is_in_range(point) }
   }
 
-  pen.lift(edit @marks)
+  proof points_are_in_range(@scale, field)
+  for piece in line.pieces(field) {
+    @marks.cover(separatrix, piece.map(point => @scale.to_marks(point)))
+  }
 }
 
 // Tries seeds all over a cell, at most half a spacing apart.
