@@ -1,7 +1,7 @@
 // What Field.new makes of a grid that has a period.
 
-import flowskeleton { Cell, Field, Options, Vec, analyze }
-import math { pi }
+import flowskeleton { Cell, Field, Options, Vec, analyze, evenly }
+import math { pi, tau }
 import vectors { vec2 }
 import ./flows { distance, sampled }
 import ./globes { belt, four }
@@ -26,6 +26,27 @@ test "it's the sum that has to be finite and above the last coordinate" {
   expect Field.new([-1e308, 0.0], two, eastward(4), x_period: 1.7e308) succeeds
 }
 
+test "a last column that rounds to just short of the seam is refused, and the rest has its saddle" {
+  (xs, ys) = (List.filled_by(76, at => F64(at) * (tau / 75.0)), evenly(-3.0, 3.0, 31))
+  expect xs[75] < tau
+  expect sampled(xs, ys, p => vec2(p.y, p.x.sin() - 0.3 * p.y), x_period: tau) fails :bad_period(:x)
+
+  field = sampled(xs[..75], ys, p => vec2(p.y, p.x.sin() - 0.3 * p.y), x_period: tau)
+  skeleton = analyze(field, 0.3)
+  expect skeleton.stops.map(stop => stop.kind) == [:saddle, :swirl(:clockwise, :inward)]
+  expect skeleton.separatrices.size == 4 and skeleton.connections.size == 2
+}
+
+test "the gap to the seam has to be a thousandth of the one before it" {
+  expect Field.new(four, two, eastward(8), x_period: 3.0005) fails :bad_period(:x)
+  expect Field.new(two, four, eastward(8), y_period: 3.0005) fails :bad_period(:y)
+  expect Field.new(four, four, eastward(16), x_period: 3.002, y_period: 3.002) succeeds
+
+  // It's the last gap that counts, and exactly a thousandth is enough.
+  expect Field.new([-1e6, 0.0, 1_000.0], two, eastward(6), x_period: 1_001_001.0) succeeds
+  expect Field.new([0.0, 1.0, 1_002.0], two, eastward(6), x_period: 1_003.0) fails :bad_period(:x)
+}
+
 test "the reason names the axis, and says to leave out a repeated sample" {
   _ = Field.new(two, four, eastward(8), y_period: 3.0) catch reason {
     expect "{reason}"
@@ -40,7 +61,7 @@ test "the reason names the axis, and says to leave out a repeated sample" {
 test "a bad period comes after reasons about coordinates, and before the others" {
   expect Field.new([0.0], two, eastward(2), x_period: -1.0) fails :too_few_samples(:x)
   expect Field.new(four, [1.0, 0.0], eastward(8), x_period: 3.0) fails :bad_coordinate(:y, 1)
-  expect Field.new(four, two, [], :cells([]), y_period: 1.0) fails :bad_period(:y)
+  expect Field.new(four, two, [], :cells([]), y_period: each(1.0, 1.0005)) fails :bad_period(:y)
 }
 
 test "a mask of cells has items for the new column and row" {
