@@ -99,11 +99,14 @@ spec fn is_good_axis(axis: [F64]) -> Bool {
   axis.size >= 2 and every at in 0..axis.size { not is_bad_coordinate(axis, at) }
 }
 
-// A seam has to be what any other coordinate is: a finite distance above those before it.
+// A seam has to be what any other coordinate is: a finite distance above those before it. And the
+// gap to it can't be under a thousandth of the gap between the last two coordinates.
 spec fn is_bad_period(axis: [F64], period: F64?) -> Bool {
-  axis.size >= 1
-    and period is some(length)
-    and not (axis[axis.size - 1] < axis[0] + length and (axis[0] + length - axis[0]).is_finite())
+  length = period else return false
+  last = axis.last() else return false
+  seam = axis[0] + length
+  not (last < seam and (seam - axis[0]).is_finite())
+    or (axis.size >= 2 and 1_000.0 * (seam - last) < last - axis[axis.size - 2])
 }
 
 // The sides of the cells are the caller's coordinates, and then the seam if there is one.

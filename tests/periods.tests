@@ -2,6 +2,7 @@
 
 import flowskeleton { Cell, Field, Options, Vec, analyze, evenly }
 import math { pi, tau }
+import random
 import vectors { vec2 }
 import ./flows { distance, sampled }
 import ./globes { belt, four }
@@ -35,6 +36,20 @@ test "a last column that rounds to just short of the seam is refused, and the re
   skeleton = analyze(field, 0.3)
   expect skeleton.stops.map(stop => stop.kind) == [:saddle, :swirl(:clockwise, :inward)]
   expect skeleton.separatrices.size == 4 and skeleton.connections.size == 2
+}
+
+test "a repeated last sample is refused however it was rounded, and the rest is accepted" (
+  seed: u32,
+) {
+  var rng = random.new(seed)
+  (count, period) = (2 + rng.below(300), 10.0.pow(20.0 * rng.float() - 10.0))
+  (first, is_single) = (-period * rng.float(), each(false, true))
+  axis = List
+    .filled_by(count + 1, at => first + F64(at) * (period / F64(count)))
+    .map(at => if is_single { F64(F32(at)) } else { at })
+  expect Field.new(axis, two, eastward(2 * count + 2), x_period: period) fails :bad_period(:x)
+  expect Field.new(two, axis, eastward(2 * count + 2), y_period: period) fails :bad_period(:y)
+  expect Field.new(axis[..count], two, eastward(2 * count), x_period: period) succeeds
 }
 
 test "the gap to the seam has to be a thousandth of the one before it" {
