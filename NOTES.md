@@ -13,7 +13,7 @@ None.
 7. A grid, a setting or a distance to thin by is refused just when it's bad, and the reason given is true. A good one always gets an answer. A grid with a fill value that the mask misses is bad, by the rule in README.md.
 8. Exactly two dividing curves leave each saddle and two arrive, or fewer beside a mask or the edge, and never more, at any reach.
 9. A connection between saddles is one that both of its ends agree on. Within the limits in README.md, two saddles are joined just when both ends agree in the blended flow, however fine the grid.
-10. It doesn't matter where a seam is. If the same samples and mask start at another column or row, the stops, kinds, calm cells, dividing curves and connections are the same, apart from order, rounding and whole periods.
+10. It doesn't matter where a seam is. If the same samples and mask start at another column or row, and the cell at the seam isn't refused as too thin, the stops, kinds, calm cells, dividing curves and connections are the same, apart from order, rounding and whole periods.
 11. No point of a line is farther than the distance from its thinned copy, apart from rounding.
 12. A thinned copy has as many pieces as the original, each with the same two ends.
 13. A program that uses the package as README.md shows can be released.

@@ -114,8 +114,9 @@ fn main() {
 ```
 
 What follows for x holds for y too.
-- The first column of samples comes again at the first x plus the period. That line and the first x are one place, the seam. It has to be finite and above the last x, or the grid is refused as `bad_period(axis)`. Only reasons about coordinates come before that one.
-- So there's one more column of cells, from the last x to the seam. It's numbered last, and a mask of cells has items for it. `field.xs` ends with the seam, so that it gives the sides of every cell.
+- The first column of samples comes again at the first x plus the period. That line and the first x are one place, the seam. It has to be finite, and above the last x by at least a thousandth of the gap between the last two, or the grid is refused as `bad_period(axis)`. Only reasons about coordinates come before that one.
+- So a last column that repeats the first is refused, even if rounding leaves it just short of the seam. That has a limit: a real cell that thin can't be the one at the seam, so start such a grid at another column or row.
+- There's one more column of cells, from the last x to the seam. It's numbered last, and a mask of cells has items for it. `field.xs` ends with the seam, so that it gives the sides of every cell.
 - Masks, fill values, rounding error, stops, reach and spacing all work across the seam, and `max_area` counts the whole period. `velocity_at` takes any finite x.
 - A stop's x is at least the first x, and below the seam. A line's points may be on the seam too.
 - Where a line crosses, it has a point on one side and then the same place on the other: a jump. It may also jump to end at its stop's listed coordinates, or at its own first point. One that runs exactly along the seam may be on either side.

@@ -9,6 +9,10 @@ import ./wrap { Wrap }
 // No smaller arrow is taken for a fill value, so a real flow may fade at any rate.
 const least_fill_value = 1e9
 
+// If the last gap is over this many times the gap to the seam, the last sample is taken to repeat
+// the first. The sliver of a cell between the two would hide the stops on the seam.
+const most_gap_ratio = 1_000.0
+
 // The rectangle from xs[column] to xs[column + 1], and from ys[row] to ys[row + 1].
 pub data Cell { column: Int, row: Int }
 
@@ -40,7 +44,8 @@ FieldError is Shown {
       :bad_coordinate(axis, at) =>
         "{axis.name} coordinate {at} isn't a finite distance above those before it"
       :bad_period(axis) =>
-        "the first {axis.name} plus the period has to be finite and above the last {axis.name}, "
+        "the first {axis.name} plus the period has to be finite and above the last {axis.name} "
+          + "by at least a thousandth of the gap before that, "
           + "so leave out a last sample that repeats the first"
       :wrong_arrow_count(needed) => "the grid needs {needed} arrows, one for each sample"
       :wrong_mask_size(needed) => "the mask needs {needed} items"
@@ -323,8 +328,9 @@ fn with_seam(axis: Axis, coordinates: [F64], period: F64?) -> List<F64> fails Fi
   claim if succeeds { (result[result.size - 1] - result[0]).is_finite() }
 
   length = period else return coordinates
-  seam = coordinates[0] + length
-  if not (coordinates[coordinates.size - 1] < seam) or not (seam - coordinates[0]).is_finite() {
+  (last, seam) = (coordinates[coordinates.size - 1], coordinates[0] + length)
+  if not (last < seam) or not (seam - coordinates[0]).is_finite() { fail :bad_period(axis) }
+  if most_gap_ratio * (seam - last) < last - coordinates[coordinates.size - 2] {
     fail :bad_period(axis)
   }
 

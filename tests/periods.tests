@@ -65,7 +65,8 @@ test "the gap to the seam has to be a thousandth of the one before it" {
 test "the reason names the axis, and says to leave out a repeated sample" {
   _ = Field.new(two, four, eastward(8), y_period: 3.0) catch reason {
     expect "{reason}"
-      == "the first y plus the period has to be finite and above the last y, "
+      == "the first y plus the period has to be finite and above the last y "
+        + "by at least a thousandth of the gap before that, "
         + "so leave out a last sample that repeats the first"
     return
   }
