@@ -72,7 +72,7 @@ A `Line` has its `points` in the order of the flow, and says why it ended `upstr
 ### Where currents meet
 Where water closes in on a line from the sides, rounding leaves a faint flow along that line, which a speck would creep along almost forever. So a line ends there as `stalled`.
 - Currents meet at a point if the water there closes in, and in the time that it takes to, a speck would move less than a thousandth of its cell's shorter side, and its velocity would change by less than a thousandth. That time is one over the rate at which an area of water shrinks. Upstream, the same goes for water that spreads out.
-- So slow water that isn't closing in gets its lines, and a speck that's slowing toward a stop goes on to it.
+- So slow water that isn't closing in gets its lines. Nor is it a meeting where a speck is simply slowing toward a stop, though it can be beside a stop that has next to no slope one way.
 - A streamline ends at once. A dividing curve may first creep for 10,000 steps in all, in case it gets through or comes to a stop. If it stalls, it's drawn only to where it came to that meeting.
 
 This rule has a limit: a real flow that's this faint counts too, so a connection along a meeting is lost if it takes more steps than that. And in a cell that's far thinner across the meeting than along it, a faster flow can still creep until it's given up.
@@ -161,6 +161,8 @@ This rule has three limits.
   | r = 3 | 0.03 | 0.3 | 3 |
 
 - **A curve can't get past a saddle that it runs all but exactly into.** If that saddle doesn't agree, the curve ends there as `stalled`, and has no connection to it or to any stop beyond. Rounding can't settle which side it would pass on.
+
+An arm also has to get to the other saddle before it ends for another reason, such as `max_steps` or currents that meet.
 
 ### Speed
 A smooth grid of 2,000 by 2,000 with 500 lines across it takes about three seconds. Each saddle adds to that: pure noise on a grid of 500 by 500 takes about seven, however wide the spacing. A speck only creeps toward some undetermined stops, so a field with thousands of those can take a few times as long.
