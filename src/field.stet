@@ -459,13 +459,20 @@ fn first_fill_value(used: [Vec], shape: Shape) -> Int? {
   claim if result is some(at) { 0 <= at < used.size and dwarfs_a_neighbor(used, shape, at) }
   claim every at in 0..(result else used.size) { not dwarfs_a_neighbor(used, shape, at) }
 
+  // An importer proves this function again, and the steps save it a long search.
   for at, arrow in used {
+    invariant every earlier in 0..at { not dwarfs_a_neighbor(used, shape, earlier) }
+
     size = arrow.max_abs_component()
     prove size == size_of(arrow)
     if size < least_fill_value { continue }
-    for near in shape.around(at) {
+    around = shape.around(at)
+    for index, near in around {
+      invariant every other in around[..index] { not dwarfs(arrow, used[other]) }
+
       beside = used[near].max_abs_component()
       prove beside == size_of(used[near])
+      prove dwarfs(arrow, used[near]) == (0.0 < beside <= rounding * size)
       if 0.0 < beside <= rounding * size { return at }
     }
   }

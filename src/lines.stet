@@ -4,7 +4,8 @@ import ./field { Field }
 import ./patch { Vec }
 import ./rules {
   a_cell_touches_its_points, could_end, either_side_will_do, ends_where_it_says, share_an_open_cell,
-  is_drawn, is_jump, is_same_place, is_sound, stays_in_open_cells, tips,
+  a_line_can_be_reversed, is_drawn, is_fair_segment, is_jump, is_same_place, is_sound,
+  stays_in_open_cells, tips,
 }
 import ./speck { Speck, Way, is_fair }
 import ./stops { Stop }
@@ -168,8 +169,20 @@ pub fn of_halves(
     and behind.is_sound(field, stops, ahead.points[0])
   claim if result.points.size >= 2 { is_sound(field, stops, result) }
 
+  // An importer proves this function again, and the steps save it a long search.
+  proof a_line_can_be_reversed(field, behind.points)
   var points = behind.points.reversed()
+  spec middle = points.size - 1
   points.extend(ahead.points[1..])
+  prove points[middle] == ahead.points[0]
+  prove every at in 1..=middle { is_fair_segment(field, points[at - 1], points[at]) }
+  prove every at in 1..ahead.points.size {
+    is_fair_segment(field, points[middle + at - 1], points[middle + at])
+  }
+
+  prove stays_in_open_cells(field, points)
+  prove identical(points[0], behind.points[behind.points.size - 1])
+  prove points[points.size - 1] == ahead.points[ahead.points.size - 1]
 
   Line { points, upstream: behind.ending, downstream: ahead.ending }
 }
