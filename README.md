@@ -228,7 +228,7 @@ These are about a speck as the package moves and measures it. Its steps, the dir
 - That the flow stops at each stop: each component is at most 1e-8 of its largest size in that cell, at a place that rounds to the stop's coordinates. It's proved that every reported stop has passed this check. A cell with a zero that fails it is listed as calm.
 
 ## What's only tested
-- That a program which imports the package can be proved, with no `must` line or with `must only panic explicitly`. test/importers.sh proves each example above as a project of its own, and slow/releases.sh releases them. A project's first proof takes a minute or two.
+- That a program which imports the package can be proved, with no `must` line or with `must only panic explicitly`. test/importers.sh proves each example above as a project of its own, and slow/releases.sh releases them. A project's first proof takes about a minute.
 - That every stop is found, that rounding doesn't split one into two near points, and that a cell is calm just when the flow stops along a curve of it. Random fields are compared with a plain search, and stops are planted on and around borders.
 - That the kinds match the textbook's test, by trace and determinant.
 - That lines follow the flow (against Runge-Kutta), and that each saddle gets all of its curves.
