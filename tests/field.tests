@@ -1,10 +1,9 @@
 import flowskeleton { Cell, Field, Vec, evenly }
 import math { pi }
 import vectors { vec2 }
+import ./flows { eastward }
 
 const three = [0.0, 1.0, 3.0]
-
-fn eastward(count: Size) -> List<Vec> { List.filled(count, vec2(1.0, 0.0)) }
 
 expect evenly(-1.0, 1.0, 5) == [-1.0, -0.5, 0.0, 0.5, 1.0]
 expect evenly(2.0, 9.0, 1) == [2.0]

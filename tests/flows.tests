@@ -27,6 +27,8 @@ pub fn square(half: F64, count: Size, flow: fn(Vec) -> Vec) -> Field {
   sampled(axis, axis, flow)
 }
 
+pub fn eastward(count: Size) -> List<Vec> { List.filled(count, vec2(1.0, 0.0)) }
+
 // Smooth noise has no coincidences. Whole arrows from -2 to 2 have every kind: stops on sides and
 // corners, double roots, calm cells, and flow exactly along a border.
 pub type Noise = smooth | whole

@@ -57,13 +57,23 @@ test "lines stall where currents meet, though there's no stop" {
   expect endings_of(lines).has(:stalled) and not endings_of(lines).has(:step_limit)
 }
 
-test "a dividing curve stalls there too" {
-  // The saddle at (0, 0) sends a curve toward each of x = -1 and x = 1.
-  field =
-    square(1.55, 32, p => vec2(p.x * (1.0 - p.x * p.x), -p.y * max(0.5 - p.x.abs(), 0.0) + 1e-7))
-  leaving = analyze(field, 1.0).separatrices.filter(line => line.upstream is :stop(_))
+// The saddle at (0, 0) sends a curve toward each of x = -1 and x = 1, where currents meet.
+fn saddle_between_meetings() -> Field {
+  square(1.55, 32, p => vec2(p.x * (1.0 - p.x * p.x), -p.y * max(0.5 - p.x.abs(), 0.0) + 1e-7))
+}
+
+test "a dividing curve stalls where currents meet" {
+  skeleton = analyze(saddle_between_meetings(), 1.0)
+  leaving = skeleton.separatrices.filter(line => line.upstream is :stop(_))
   expect leaving.map(line => line.downstream) == [Ending.stalled, :stalled]
   expect points_in(leaving) < 1_000
+}
+
+test "the steps that a dividing curve creeps count toward max_steps" {
+  skeleton = analyze(saddle_between_meetings(), 1.0, Options { max_steps: 5_000 })
+  expect skeleton.stops.map(stop => stop.kind) == [:saddle]
+  leaving = skeleton.separatrices.filter(line => line.upstream == :stop(0))
+  expect leaving.map(line => line.downstream) == [Ending.step_limit, :step_limit]
 }
 
 test "a dividing curve that soon gets along a meeting to a stop keeps its connection" {

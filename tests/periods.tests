@@ -4,12 +4,10 @@ import flowskeleton { Cell, Field, Options, Vec, analyze, evenly }
 import math { pi, tau }
 import random
 import vectors { vec2 }
-import ./flows { distance, sampled }
+import ./flows { distance, eastward, sampled }
 import ./globes { belt, four }
 
 const two = [0.0, 1.0]
-
-fn eastward(count: Size) -> List<Vec> { List.filled(count, vec2(1.0, 0.0)) }
 
 test "a period has to put the seam above the last coordinate" {
   field = Field.new(four, two, eastward(8), x_period: 3.5)
