@@ -14,7 +14,9 @@ import ./src/kinds
 import ./src/lines
 import ./src/options as settings
 import ./src/patch
+import ./src/refusals
 import ./src/rules
+import ./src/samples
 import ./src/separatrices
 import ./src/stops
 import ./src/streamlines
@@ -22,11 +24,11 @@ import ./src/targets { Targets }
 import ./src/thinning
 
 pub type Vec = patch.Vec
-pub type Axis = fields.Axis
+pub type Axis = refusals.Axis
 pub type Cell = fields.Cell
 pub type Field = fields.Field
-pub type FieldError = fields.FieldError
-pub type Mask = fields.Mask
+pub type FieldError = refusals.FieldError
+pub type Mask = samples.Mask
 pub type Options = settings.Options
 pub type SettingError = settings.SettingError
 pub type Stop = stops.Stop

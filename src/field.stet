@@ -1,17 +1,13 @@
-// A grid of arrows and its mask, checked once so that the rest of the package can rely on them.
+// A grid of arrows and its mask, and the geometry of its cells. It's checked once, as it's made, so
+// that the rest of the package can rely on it.
 
 import vectors { vec2 }
-import ./patch { Patch, Vec, rounding }
+import ./patch { Patch, Vec }
+import ./refusals { FieldError, Given, is_blocked, is_needed }
 import ./rules
+import ./samples { Mask, are_sides_of, is_read_as, rises }
 import ./shape { Shape }
 import ./wrap { Wrap }
-
-// No smaller arrow is taken for a fill value, so a real flow may fade at any rate.
-const least_fill_value = 1e9
-
-// If the last gap is over this many times the gap to the seam, the last sample is taken to repeat
-// the first. The sliver of a cell between the two would hide the stops on the seam.
-const most_gap_ratio = 1_000.0
 
 // The rectangle from xs[column] to xs[column + 1], and from ys[row] to ys[row + 1].
 pub data Cell { column: Int, row: Int }
@@ -20,39 +16,6 @@ internal fn Cell.with_neighbors(self) -> List<Cell> {
   require 0 <= @column < Int.max_value(), 0 <= @row < Int.max_value()
 
   List.filled_by(9, at => Cell { column: @column - 1 + at % 3, row: @row - 1 + at / 3 })
-}
-
-// Where the obstacles are. A list goes row by row, and true means blocked. It has an item for each
-// cell, or one for each sample, which then blocks every cell that the sample is a corner of.
-pub type Mask = clear | cells(List<Bool>) | samples(List<Bool>)
-
-pub type Axis = x | y
-
-pub type FieldError =
-  | too_few_samples(Axis)
-  | bad_coordinate(Axis, Int)
-  | bad_period(Axis)
-  | wrong_arrow_count(Int)
-  | wrong_mask_size(Int)
-  | arrow_not_finite(Int)
-  | fill_value(Int)
-
-FieldError is Shown {
-  fn text(self) -> Text {
-    match self {
-      :too_few_samples(axis) => "the grid needs at least two {axis.name} coordinates"
-      :bad_coordinate(axis, at) =>
-        "{axis.name} coordinate {at} isn't a finite distance above those before it"
-      :bad_period(axis) =>
-        "the first {axis.name} plus the period has to be finite and above the last {axis.name} "
-          + "by at least a thousandth of the gap before that, "
-          + "so leave out a last sample that repeats the first"
-      :wrong_arrow_count(needed) => "the grid needs {needed} arrows, one for each sample"
-      :wrong_mask_size(needed) => "the mask needs {needed} items"
-      :arrow_not_finite(at) => "arrow {at} isn't finite, and is a corner of an unmasked cell"
-      :fill_value(at) => "arrow {at} looks like a fill value, and should be masked"
-    }
-  }
 }
 
 // The coordinates are those of the cells' sides. On an axis that has a period they end with the
@@ -75,130 +38,6 @@ pub type Field {
   claim (@xs[@xs.size - 1] - @xs[0]).is_finite() and (@ys[@ys.size - 1] - @ys[0]).is_finite()
   claim every arrow in @arrows { arrow.is_finite() }
   claim @has_masked_cells == @masked.has(true)
-
-spec fn rises(axis: [F64]) -> Bool {
-  every later in 0..axis.size {
-    every at in 0..later { axis[at] < axis[later] }
-  }
-}
-
-// What a mask says about a cell.
-spec fn is_blocked(mask: Mask, shape: Shape, cell: Cell) -> Bool {
-  Cell { column, row } = cell
-  match mask {
-    :clear => false
-    :cells(blocked) => blocked.get(row * shape.columns() + column) == true
-    :samples(blocked) => blocked.get(shape.sample_at(column, row)) == true
-      or blocked.get(shape.sample_at(column + 1, row)) == true
-      or blocked.get(shape.sample_at(column, row + 1)) == true
-      or blocked.get(shape.sample_at(column + 1, row + 1)) == true
-  }
-}
-
-spec fn is_bad_coordinate(axis: [F64], at: Int) -> Bool {
-  0 <= at < axis.size
-    and ((at > 0 and not (axis[at - 1] < axis[at])) or not (axis[at] - axis[0]).is_finite())
-}
-
-spec fn is_good_axis(axis: [F64]) -> Bool {
-  axis.size >= 2 and every at in 0..axis.size { not is_bad_coordinate(axis, at) }
-}
-
-// A seam has to be what any other coordinate is: a finite distance above those before it. And the
-// gap to it can't be under a thousandth of the gap between the last two coordinates.
-spec fn is_bad_period(axis: [F64], period: F64?) -> Bool {
-  length = period else return false
-  last = axis.last() else return false
-  seam = axis[0] + length
-  not (last < seam and (seam - axis[0]).is_finite())
-    or (axis.size >= 2 and 1_000.0 * (seam - last) < last - axis[axis.size - 2])
-}
-
-// The sides of the cells are the caller's coordinates, and then the seam if there is one.
-spec fn are_sides_of(sides: [F64], axis: [F64], period: F64?) -> Bool {
-  length = period else return identical(sides, axis)
-  axis.size >= 1 and identical(sides, axis + [axis[0] + length])
-}
-
-spec fn fits(mask: Mask, shape: Shape, size: Int) -> Bool {
-  match mask {
-    :clear => true
-    :cells(_) => size == shape.columns() * shape.rows()
-    :samples(_) => size == shape.width * shape.height
-  }
-}
-
-spec fn has_right_size(mask: Mask, shape: Shape) -> Bool {
-  match mask {
-    :clear => true
-    :cells(blocked) | :samples(blocked) => fits(mask, shape, blocked.size)
-  }
-}
-
-// The arrow at this position is a corner of a cell that the mask leaves open.
-spec fn is_needed(mask: Mask, shape: Shape, at: Int) -> Bool {
-  any row in 0..shape.rows() {
-    any column in 0..shape.columns() {
-      not is_blocked(mask, shape, Cell { column, row }) and shape.is_corner(column, row, at)
-    }
-  }
-}
-
-// Each component of an arrow is read as it is, or as zero if it's tiny beside a neighbor's.
-spec fn is_read_as(arrows: [Vec], shape: Shape, at: Int, reading: Vec) -> Bool {
-  arrow = arrows.get(at) else return false
-  (identical(reading.x, arrow.x)
-      or (reading.x == 0.0 and any near, other in arrows {
-        shape.is_beside(at, near) and arrow.x.abs() <= 1e-10 * other.x.abs()
-      }))
-    and (identical(reading.y, arrow.y)
-      or (reading.y == 0.0 and any near, other in arrows {
-        shape.is_beside(at, near) and arrow.y.abs() <= 1e-10 * other.y.abs()
-      }))
-}
-
-// A huge arrow has one beside it that moves, but would pass for its rounding error. Open cells need
-// them both.
-spec fn is_fill_value(arrows: [Vec], mask: Mask, shape: Shape, at: Int) -> Bool {
-  0 <= at < arrows.size and is_needed(mask, shape, at) and any near, other in arrows {
-    shape.is_beside(at, near) and is_needed(mask, shape, near) and dwarfs(arrows[at], other)
-  }
-}
-
-spec fn dwarfs(large: Vec, small: Vec) -> Bool {
-  size_of(large) >= 1e9 and 0.0 < size_of(small) <= 1e-10 * size_of(large)
-}
-
-spec fn size_of(arrow: Vec) -> F64 { max(arrow.x.abs(), arrow.y.abs()) }
-
-// What the caller of Field.new gives.
-spec data Given { xs: [F64], ys: [F64], arrows: [Vec], mask: Mask, x_period: F64?, y_period: F64? }
-
-spec fn FieldError.is_true_of(self, given: Given, shape: Shape) -> Bool {
-  Given { xs, ys, arrows, mask, x_period, y_period } = given
-  match self {
-    :too_few_samples(axis) => (if axis is :x { xs.size } else { ys.size }) < 2
-    :bad_coordinate(axis, at) => is_bad_coordinate(if axis is :x { xs } else { ys }, at)
-    :bad_period(:x) => is_bad_period(xs, x_period)
-    :bad_period(:y) => is_bad_period(ys, y_period)
-    :wrong_arrow_count(needed) =>
-      arrows.size != xs.size * ys.size and needed == min(xs.size * ys.size, Int.max_value())
-    :wrong_mask_size(needed) => not has_right_size(mask, shape) and fits(mask, shape, needed)
-    :arrow_not_finite(at) =>
-      0 <= at < arrows.size and not arrows[at].is_finite() and is_needed(mask, shape, at)
-    :fill_value(at) => is_fill_value(arrows, mask, shape, at)
-  }
-}
-
-// Of two reasons that are both true, the one with the lower rank is given.
-spec fn FieldError.rank(self) -> Int {
-  match self {
-    :too_few_samples(_) | :bad_coordinate(_, _) => 0
-    :bad_period(_) => 1
-    :wrong_arrow_count(_) | :wrong_mask_size(_) | :arrow_not_finite(_) => 2
-    :fill_value(at) => 3 + at
-  }
-}
 
 // Makes a field from the flow at each crossing of xs and ys, which both have to rise. The arrow at
 // (xs[i], ys[j]) is arrows[j * xs.size + i]. One that only masked cells touch is never read, so it
@@ -258,10 +97,10 @@ pub fn Field.new(
     }
   }
 
-  check_axis(:x, xs)
-  check_axis(:y, ys)
-  x_sides = with_seam(:x, xs, x_period)
-  y_sides = with_seam(:y, ys, y_period)
+  samples.check_axis(:x, xs)
+  samples.check_axis(:y, ys)
+  x_sides = samples.with_seam(:x, xs, x_period)
+  y_sides = samples.with_seam(:y, ys, y_period)
   needed = xs.size.checked_mul(ys.size) else fail :wrong_arrow_count(Int.max_value())
   if arrows.size != needed { fail :wrong_arrow_count(needed) }
 
@@ -272,8 +111,8 @@ pub fn Field.new(
     wraps_y: y_period is not none,
   }
 
-  masked = masked_cells(mask, shape)
-  used = used_arrows(arrows, masked, shape)
+  masked = samples.masked_cells(mask, shape)
+  used = samples.used_arrows(arrows, masked, shape)
   prove every at in 0..arrows.size {
     if is_needed(mask, shape, at) { identical(used[at], arrows[at]) }
   }
@@ -286,9 +125,9 @@ pub fn Field.new(
     }
   }
 
-  if first_fill_value(used, shape) is some(at) { fail :fill_value(at) }
+  if samples.first_fill_value(used, shape) is some(at) { fail :fill_value(at) }
 
-  cleaned = without_rounding_error(used, shape)
+  cleaned = samples.without_rounding_error(used, shape)
   Field {
     xs: x_sides,
     ys: y_sides,
@@ -299,224 +138,6 @@ pub fn Field.new(
     masked,
     has_masked_cells: masked.has(true),
   }
-}
-
-fn check_axis(axis: Axis, coordinates: [F64]) fails FieldError {
-  claim succeeds == is_good_axis(coordinates)
-  claim if succeeds { coordinates.size >= 2 and rises(coordinates) }
-  claim if fails FieldError(reason) {
-    (reason == :too_few_samples(axis) and coordinates.size < 2)
-      or (reason is :bad_coordinate(named, at)
-        and named == axis
-        and is_bad_coordinate(coordinates, at))
-  }
-
-  if coordinates.size < 2 { fail :too_few_samples(axis) }
-  for at, coordinate in coordinates {
-    is_rising = at == 0 or coordinates[at - 1] < coordinate
-    if not is_rising or not (coordinate - coordinates[0]).is_finite() {
-      fail :bad_coordinate(axis, at)
-    }
-  }
-}
-
-fn with_seam(axis: Axis, coordinates: [F64], period: F64?) -> List<F64> fails FieldError {
-  proved require is_good_axis(coordinates) and rises(coordinates)
-  claim fails == is_bad_period(coordinates, period)
-  claim if fails FieldError(reason) { reason == :bad_period(axis) }
-  claim if succeeds { are_sides_of(result, coordinates, period) and rises(result) }
-  claim if succeeds { (result[result.size - 1] - result[0]).is_finite() }
-
-  length = period else return coordinates
-  (last, seam) = (coordinates[coordinates.size - 1], coordinates[0] + length)
-  if not (last < seam) or not (seam - coordinates[0]).is_finite() { fail :bad_period(axis) }
-  if most_gap_ratio * (seam - last) < last - coordinates[coordinates.size - 2] {
-    fail :bad_period(axis)
-  }
-
-  coordinates + [seam]
-}
-
-fn masked_cells(mask: Mask, shape: Shape) -> List<Bool> fails FieldError {
-  proved require shape.is_usable()
-  claim succeeds == has_right_size(mask, shape)
-  claim if fails FieldError(reason) {
-    reason is :wrong_mask_size(needed) and fits(mask, shape, needed)
-  }
-
-  claim if succeeds { result.size == shape.columns() * shape.rows() }
-  claim if succeeds {
-    every row in 0..shape.rows() {
-      every column in 0..shape.columns() {
-        result[row * shape.columns() + column] == is_blocked(mask, shape, Cell { column, row })
-      }
-    }
-  }
-
-  columns = shape.columns()
-  (count, samples) = (columns * shape.rows(), shape.width * shape.height)
-  match mask {
-    :clear => List.filled(count, false)
-    :cells(blocked) => {
-      if blocked.size != count { fail :wrong_mask_size(count) }
-      blocked
-    }
-    :samples(blocked) => {
-      if blocked.size != samples { fail :wrong_mask_size(samples) }
-      List.filled_by(
-        count,
-        cell => shape.corners(cell % columns, cell / columns).any(at => blocked[at]),
-      )
-    }
-  }
-}
-
-// Copies the arrows that open cells need, and leaves the others at zero.
-fn used_arrows(arrows: [Vec], masked: [Bool], shape: Shape) -> List<Vec> fails FieldError {
-  proved require shape.is_usable()
-  require arrows.size == shape.width * shape.height, masked.size == shape.columns() * shape.rows()
-  claim if succeeds { result.size == arrows.size }
-  claim if succeeds { is_partial_copy(arrows, result) }
-  claim if succeeds {
-    every at, arrow in result {
-      identical(arrow, vec2(0.0, 0.0)) or is_open_corner(masked, shape, at)
-    }
-  }
-
-  claim if succeeds {
-    every row in 0..shape.rows() {
-      every column in 0..shape.columns() {
-        masked[row * shape.columns() + column] or has_corners(arrows, result, shape, column, row)
-      }
-    }
-  }
-
-  claim if fails FieldError(reason) {
-    reason is :arrow_not_finite(at)
-      and 0 <= at < arrows.size
-      and not arrows[at].is_finite()
-      and is_open_corner(masked, shape, at)
-  }
-
-  columns = shape.columns()
-  var used = List.filled(arrows.size, vec2(0.0, 0.0))
-  for row in 0..shape.rows() {
-    for column in 0..columns {
-      invariant every j in 0..row {
-        every i in 0..columns {
-          masked[j * columns + i] or has_corners(arrows, used, shape, i, j)
-        }
-      }
-
-      invariant every i in 0..column {
-        masked[row * columns + i] or has_corners(arrows, used, shape, i, row)
-      }
-
-      if masked[row * columns + column] { continue }
-      [a, b, c, d] = shape.corners(column, row)
-      for at in [a, b, c, d] {
-        if not arrows[at].is_finite() { fail :arrow_not_finite(at) }
-        used[at] = arrows[at]
-      }
-    }
-  }
-
-  used
-}
-
-spec fn is_open_corner(masked: [Bool], shape: Shape, at: Int) -> Bool {
-  any row in 0..shape.rows() {
-    any column in 0..shape.columns() {
-      masked.get(row * shape.columns() + column) == false and shape.is_corner(column, row, at)
-    }
-  }
-}
-
-// Each arrow is finite, and is either the one that was given or zero.
-spec fn is_partial_copy(arrows: [Vec], used: [Vec]) -> Bool {
-  used.size == arrows.size and every at, arrow in used {
-    arrow.is_finite() and (identical(arrow, arrows[at]) or identical(arrow, vec2(0.0, 0.0)))
-  }
-}
-
-// The four arrows of a cell have been copied.
-spec fn has_corners(arrows: [Vec], used: [Vec], shape: Shape, column: Int, row: Int) -> Bool {
-  is_copied(arrows, used, shape.sample_at(column, row))
-    and is_copied(arrows, used, shape.sample_at(column + 1, row))
-    and is_copied(arrows, used, shape.sample_at(column, row + 1))
-    and is_copied(arrows, used, shape.sample_at(column + 1, row + 1))
-}
-
-spec fn is_copied(arrows: [Vec], used: [Vec], at: Int) -> Bool {
-  identical(used.get(at), arrows.get(at))
-}
-
-// Returns the first huge arrow that would have a moving neighbor taken for rounding error, and so
-// for calm water.
-fn first_fill_value(used: [Vec], shape: Shape) -> Int? {
-  require used.size == shape.width * shape.height
-  proved require shape.is_usable() and every arrow in used { arrow.is_finite() }
-  claim if result is some(at) { 0 <= at < used.size and dwarfs_a_neighbor(used, shape, at) }
-  claim every at in 0..(result else used.size) { not dwarfs_a_neighbor(used, shape, at) }
-
-  // An importer proves this function again, and the steps save it a long search.
-  for at, arrow in used {
-    invariant every earlier in 0..at { not dwarfs_a_neighbor(used, shape, earlier) }
-
-    size = arrow.max_abs_component()
-    prove size == size_of(arrow)
-    if size < least_fill_value { continue }
-    around = shape.around(at)
-    for index, near in around {
-      invariant every other in around[..index] { not dwarfs(arrow, used[other]) }
-
-      beside = used[near].max_abs_component()
-      prove beside == size_of(used[near])
-      prove dwarfs(arrow, used[near]) == (0.0 < beside <= rounding * size)
-      if 0.0 < beside <= rounding * size { return at }
-    }
-  }
-
-  none
-}
-
-spec fn dwarfs_a_neighbor(used: [Vec], shape: Shape, at: Int) -> Bool {
-  any near, other in used { shape.is_beside(at, near) and dwarfs(used[at], other) }
-}
-
-// Sets each component to zero if it's only rounding error beside its neighbors, as sin(pi) is.
-// Otherwise that error would decide whether a stop on the grid's edge is inside the grid.
-fn without_rounding_error(arrows: [Vec], shape: Shape) -> List<Vec> {
-  require arrows.size == shape.width * shape.height
-  proved require shape.is_usable()
-  claim result.size == arrows.size
-  claim every at, arrow in result { is_read_as(arrows, shape, at, arrow) }
-
-  var cleaned = copy arrows
-  for at, edit arrow in cleaned {
-    var largest = vec2(0.0, 0.0)
-    for near in shape.around(at) {
-      invariant are_sizes_beside(arrows, shape, at, largest)
-
-      largest = largest.max(arrows[near].abs())
-    }
-
-    if arrow.x.abs() <= rounding * largest.x { arrow.x = 0.0 }
-    if arrow.y.abs() <= rounding * largest.y { arrow.y = 0.0 }
-  }
-
-  cleaned
-}
-
-// Each size that's a number above zero is that of the same component of an arrow beside this
-// position.
-spec fn are_sizes_beside(arrows: [Vec], shape: Shape, at: Int, sizes: Vec) -> Bool {
-  (sizes.x == 0.0 or sizes.x.is_nan() or any near, other in arrows {
-    shape.is_beside(at, near) and identical(sizes.x, other.x.abs())
-  })
-    and (sizes.y == 0.0 or sizes.y.is_nan() or any near, other in arrows {
-      shape.is_beside(at, near) and identical(sizes.y, other.y.abs())
-    })
 }
 
 pub fn Field.has_cell(self, cell: Cell) -> Bool {
