@@ -1,13 +1,14 @@
 // A grid of arrows and its mask, and the geometry of its cells. It's checked once, as it's made, so
 // that the rest of the package can rely on it.
 
+part seams
+
 import vectors { vec2 }
 import ./patch { Patch, Vec }
 import ./refusals { FieldError, Given, is_blocked, is_needed }
 import ./rules
 import ./samples { Mask, are_sides_of, is_read_as, rises }
 import ./shape { Shape }
-import ./wrap { Wrap }
 
 // The rectangle from xs[column] to xs[column + 1], and from ys[row] to ys[row + 1].
 pub data Cell { column: Int, row: Int }
@@ -25,15 +26,17 @@ pub type Field {
   pub readonly ys: List<F64>,
   pub readonly x_period: F64?,
   pub readonly y_period: F64?,
-  shape: Shape,
+
+  // These count the samples along each axis. A seam has none of its own.
+  width: Size,
+  height: Size,
   arrows: List<Vec>,
   masked: List<Bool>,
   has_masked_cells: Bool,
 }
-  where xs.size >= 2 and ys.size >= 2 and shape.width >= 2 and shape.height >= 2,
-    xs.size == shape.columns() + 1 and ys.size == shape.rows() + 1,
-    shape.wraps_x == (x_period is not none) and shape.wraps_y == (y_period is not none),
-    arrows.size == shape.width * shape.height and masked.size == (xs.size - 1) * (ys.size - 1)
+  where width >= 2 and height >= 2,
+    xs.size == width + Int(x_period is not none) and ys.size == height + Int(y_period is not none),
+    arrows.size == width * height and masked.size == (xs.size - 1) * (ys.size - 1)
   claim rises(@xs) and rises(@ys)
   claim (@xs[@xs.size - 1] - @xs[0]).is_finite() and (@ys[@ys.size - 1] - @ys[0]).is_finite()
   claim every arrow in @arrows { arrow.is_finite() }
@@ -57,12 +60,7 @@ pub fn Field.new(
 
   // The field has the caller's grid, and its open cells are just those that the mask leaves.
   spec given = Given { xs, ys, arrows, mask, x_period, y_period }
-  spec grid = Shape {
-    width: xs.size,
-    height: ys.size,
-    wraps_x: x_period is not none,
-    wraps_y: y_period is not none,
-  }
+  spec grid = Shape { width: xs.size, height: ys.size, x_period, y_period }
 
   claim if succeeds {
     are_sides_of(result.xs, xs, x_period)
@@ -104,12 +102,7 @@ pub fn Field.new(
   needed = xs.size.checked_mul(ys.size) else fail :wrong_arrow_count(Int.max_value())
   if arrows.size != needed { fail :wrong_arrow_count(needed) }
 
-  shape = Shape {
-    width: xs.size,
-    height: ys.size,
-    wraps_x: x_period is not none,
-    wraps_y: y_period is not none,
-  }
+  shape = Shape { width: xs.size, height: ys.size, x_period, y_period }
 
   masked = samples.masked_cells(mask, shape)
   used = samples.used_arrows(arrows, masked, shape)
@@ -133,7 +126,8 @@ pub fn Field.new(
     ys: y_sides,
     x_period,
     y_period,
-    shape,
+    width: xs.size,
+    height: ys.size,
     arrows: cleaned,
     masked,
     has_masked_cells: masked.has(true),
@@ -165,89 +159,6 @@ pub fn Field.velocity_at(self, point: Vec) -> Vec? {
   within = @wrapped(point)
   cell = try @open_cells_at(within).first()
   @patch(cell).at(@place_in(cell, @on_side_of(cell, within)))
-}
-
-// Moves a point onto the grid by whole periods.
-internal fn Field.wrapped(self, point: Vec) -> Vec {
-  vec2(wrapped_along(@xs, @x_period, point.x), wrapped_along(@ys, @y_period, point.y))
-}
-
-fn wrapped_along(sides: [F64], period: F64?, coordinate: F64) -> F64 {
-  require sides.size >= 2
-
-  length = period else return coordinate
-  if sides[0] <= coordinate <= sides[sides.size - 1] { return coordinate }
-
-  // Subtracting first could overflow, and would lose the first coordinate beside a far one.
-  sides[0] + (coordinate.floor_mod(length) - sides[0].floor_mod(length)).floor_mod(length)
-}
-
-// The reverse of that, by one lap at most: returns where a point would be if the grid were laid out
-// again beyond a seam.
-internal fn Field.lapped(self, point: Vec, laps: Vec) -> Vec {
-  vec2(lapped_along(@xs, point.x, laps.x), lapped_along(@ys, point.y, laps.y))
-}
-
-// Only a coordinate that's on the seam ends up exactly on it, despite rounding.
-fn lapped_along(sides: [F64], coordinate: F64, laps: F64) -> F64 {
-  require sides.size >= 2
-
-  if laps == 0.0 { return coordinate }
-  (first, last) = (sides[0], sides[sides.size - 1])
-  (from, to) = if laps > 0.0 { (first, last) } else { (last, first) }
-  moved = to + (coordinate - from)
-  if moved == to and coordinate != from { to.nextafter(laps * F64.infinity()) } else { moved }
-}
-
-// Returns the cell itself, or if it's one beyond a seam, the cell that's really there.
-internal fn Field.wrapped_cell(self, cell: Cell) -> Cell {
-  Cell {
-    column: wrapped_index(cell.column, @xs.size - 1, @shape.wraps_x),
-    row: wrapped_index(cell.row, @ys.size - 1, @shape.wraps_y),
-  }
-}
-
-// Returns the laps that it takes to get to a cell that may be one beyond a seam.
-internal fn Field.laps_to(self, cell: Cell) -> Vec {
-  Cell { column, row } = @wrapped_cell(cell)
-  vec2(F64((cell.column - column).sign()), F64((cell.row - row).sign()))
-}
-
-fn wrapped_index(at: Int, count: Size, wraps: Bool) -> Int {
-  if not wraps { at } else if at == -1 { count - 1 } else if at == count { 0 } else { at }
-}
-
-// A place on a seam has coordinates on each side of the grid. This returns the lower ones.
-internal fn Field.on_first_side(self, point: Vec) -> Vec {
-  @on_side_of(Cell { column: 0, row: 0 }, point)
-}
-
-internal fn Field.is_same_place(self, a: Vec, b: Vec) -> Bool {
-  claim result == rules.is_same_place(self, a, b)
-
-  @on_first_side(a) == @on_first_side(b)
-}
-
-internal fn Field.is_jump(self, from: Vec, to: Vec) -> Bool {
-  from != to and @is_same_place(from, to)
-}
-
-// If a point is on a seam that runs along this cell, this returns it on the cell's own side.
-internal fn Field.on_side_of(self, cell: Cell, point: Vec) -> Vec {
-  claim identical(result, rules.seen_from(self, cell, point))
-
-  vec2(
-    if @shape.wraps_x { on_side(@xs, cell.column, point.x) } else { point.x },
-    if @shape.wraps_y { on_side(@ys, cell.row, point.y) } else { point.y },
-  )
-}
-
-fn on_side(sides: [F64], cell: Int, coordinate: F64) -> F64 {
-  require sides.size >= 2
-
-  (first, seam) = (sides[0], sides[sides.size - 1])
-  if cell == 0 and coordinate == seam { return first }
-  if cell == sides.size - 2 and coordinate == first { seam } else { coordinate }
 }
 
 // Returns the open cells that touch a point: up to two on a side, and up to four at a corner. They
@@ -303,16 +214,6 @@ pub fn Field.extent(self) -> Vec {
   vec2(@xs[@xs.size - 1], @ys[@ys.size - 1]) - @origin()
 }
 
-internal fn Field.wrap(self) -> Wrap {
-  extent = @extent()
-  Wrap {
-    periods: vec2(
-      if @shape.wraps_x { extent.x } else { 0.0 },
-      if @shape.wraps_y { extent.y } else { 0.0 },
-    ),
-  }
-}
-
 internal fn Field.cell_size(self, cell: Cell) -> Vec {
   require @has_cell(cell)
 
@@ -366,16 +267,20 @@ fn between(low: F64, high: F64, share: F64) -> F64 {
   if share >= 1.0 or coordinate > high { high } else if coordinate > low { coordinate } else { low }
 }
 
+fn Field.shape(self) -> Shape {
+  Shape { width: @width, height: @height, x_period: @x_period, y_period: @y_period }
+}
+
 // The arrow at a crossing of the grid, as the field reads it.
 internal spec fn Field.sample(self, column: Int, row: Int) -> Vec {
-  @arrows.get(@shape.sample_at(column, row)) else vec2(0.0, 0.0)
+  @arrows.get(@shape().sample_at(column, row)) else vec2(0.0, 0.0)
 }
 
 internal fn Field.patch(self, cell: Cell) -> Patch {
   require @has_cell(cell)
   claim result.is_finite()
 
-  [a, b, c, d] = @shape.corners(cell.column, cell.row)
+  [a, b, c, d] = @shape().corners(cell.column, cell.row)
   Patch {
     south_west: @arrows[a],
     south_east: @arrows[b],

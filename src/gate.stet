@@ -1,7 +1,7 @@
 // Notices when a line comes around again, by a gate that's set across it at an earlier point.
 
+import ./field { Wrap }
 import ./patch { Vec }
-import ./wrap { Wrap }
 
 // A lap has closed if it misses its start by less than this share of its length. That's how much a
 // swirl winds in when its spread is this share of its spin.

@@ -2,9 +2,9 @@
 // distance. Every position and length here is in spacings, from the grid's first corner.
 
 import vectors { vec2 }
+import ./field { Wrap }
 import ./gate { Gate }
 import ./patch { Vec }
-import ./wrap { Wrap }
 
 // The distance from one mark to the next along a line.
 const interval = 0.125
@@ -92,7 +92,7 @@ fn Marks.row_of(self, y: F64) -> Int { y.to_int_clamped(0, @rows - 1) }
 pub fn Marks.square_count(self) -> Size { @columns * @rows }
 
 fn Marks.add(edit self, mark: Mark) {
-  at = @wrap.onto_grid(mark.gate.at)
+  at = @wrap.within_a_lap(mark.gate.at)
   (column, row) = (@column_of(at.x), @row_of(at.y))
   var tile = row * @columns + column, square = Square.of_tile(column, row)
   for _ in 0..most_halvings {
@@ -125,29 +125,18 @@ pub fn Marks.any_within(self, near: Vec, radius: F64, test: fn(Mark) -> Bool) ->
   }
 
   // A circle that reaches over a seam is also searched from beyond the grid's other side.
-  (center, periods) = (@wrap.onto_grid(near), @wrap.periods)
-  across = vec2(past_seam(center.x, radius, periods.x), past_seam(center.y, radius, periods.y))
+  center = @wrap.within_a_lap(near)
+  across = @wrap.past_seams(center, radius)
   for j in 0..=Int(across.y != 0.0) {
     for i in 0..=Int(across.x != 0.0) {
       circle = Circle { center: center + across * vec2(F64(i), F64(j)), radius }
-      if @any_near(circle, mark => circle.has(@wrap.onto_grid(mark.gate.at)) and test(mark)) {
+      if @any_near(circle, mark => circle.has(@wrap.within_a_lap(mark.gate.at)) and test(mark)) {
         return true
       }
     }
   }
 
   false
-}
-
-// Along one axis, returns the move that takes a circle to the grid's other side, if it's on a seam.
-fn past_seam(center: F64, radius: F64, period: F64) -> F64 {
-  if min(center, period - center) >= radius {
-    0.0
-  } else if center < period / 2.0 {
-    period
-  } else {
-    -period
-  }
 }
 
 // Says whether any mark passes the test, in the tiles that a circle touches.

@@ -44,7 +44,7 @@ test "a search finds every mark in a crowd, even where thousands are at one poin
 }
 
 test "a pen that's carried over a seam draws on, and its marks are found on the other side" {
-  wrap = Wrap { periods: vec2(2.0, 0.0) }
+  wrap = Wrap { x_period: 2.0 }
   var marks = Marks(vec2(2.0, 2.0), wrap), pen = Pen(0, vec2(1.75, 1.0), 1.0)
   pen.carry_near(vec2(0.25, 1.0), wrap)
   pen.draw_to(edit marks, vec2(0.25, 1.0))
@@ -58,10 +58,11 @@ test "a search finds marks across the seams, however narrow the grid" (
   center: (u8, u8),
 ) {
   extent = vec2(each(0.3, 1.5, 5.1), 2.55)
-  periods = extent * vec2(each(0.0, 1.0), each(0.0, 1.0))
+  wrap = Wrap { x_period: each(none, extent.x), y_period: each(none, extent.y) }
+  periods = vec2(wrap.x_period else 0.0, wrap.y_period else 0.0)
   at = vec2(F64(spot.0), F64(spot.1)) / 255.0 * extent
   from = vec2(F64(center.0), F64(center.1)) / 255.0 * extent
-  var marks = Marks(extent, Wrap { periods }), pen = Pen(0, at, 1.0)
+  var marks = Marks(extent, wrap), pen = Pen(0, at, 1.0)
   pen.draw_to(edit marks, at.mix(extent / 2.0, 0.01))
 
   shifts = List.filled_by(9, index => vec2(F64(index % 3 - 1), F64(index / 3 - 1)) * periods)

@@ -1,11 +1,11 @@
-// Numbers the samples and cells of a grid, row by row. On an axis that wraps around, the first
+// Numbers the samples and cells of a grid, row by row. On an axis that has a period, the first
 // sample comes again after the last, so there's one more cell.
 
-pub data Shape { width: Size, height: Size, wraps_x: Bool, wraps_y: Bool }
+pub data Shape { width: Size, height: Size, x_period: F64?, y_period: F64? }
 
 // These two count cells, while the width and the height count samples.
-pub fn Shape.columns(self) -> Int { @width - 1 + Int(@wraps_x) }
-pub fn Shape.rows(self) -> Int { @height - 1 + Int(@wraps_y) }
+pub fn Shape.columns(self) -> Int { @width - 1 + Int(@x_period is not none) }
+pub fn Shape.rows(self) -> Int { @height - 1 + Int(@y_period is not none) }
 
 pub spec fn Shape.is_usable(self) -> Bool {
   @width >= 2 and @height >= 2 and @width * @height <= Int.max_value()
@@ -26,12 +26,12 @@ pub spec fn Shape.is_corner(self, column: Int, row: Int, at: Int) -> Bool {
 // Two samples are neighbors, diagonals included, or are the same.
 pub spec fn Shape.is_beside(self, a: Int, b: Int) -> Bool {
   @width > 0
-    and are_adjacent(a % @width, b % @width, @width, @wraps_x)
-    and are_adjacent(a / @width, b / @width, @height, @wraps_y)
+    and are_adjacent(a % @width, b % @width, @width, @x_period)
+    and are_adjacent(a / @width, b / @width, @height, @y_period)
 }
 
-spec fn are_adjacent(a: Int, b: Int, count: Int, wraps: Bool) -> Bool {
-  -1 <= a - b <= 1 or (wraps and (a - b == count - 1 or b - a == count - 1))
+spec fn are_adjacent(a: Int, b: Int, count: Int, period: F64?) -> Bool {
+  -1 <= a - b <= 1 or (period is not none and (a - b == count - 1 or b - a == count - 1))
 }
 
 // Returns the positions of a cell's samples: south-west, south-east, north-west and north-east.
@@ -54,8 +54,8 @@ pub fn Shape.around(self, at: Int) -> [Int; 9] {
   }
 
   (column, row) = (at % @width, at / @width)
-  (west, east) = either_side(column, @width, @wraps_x)
-  (south, north) = either_side(row, @height, @wraps_y)
+  (west, east) = either_side(column, @width, @x_period)
+  (south, north) = either_side(row, @height, @y_period)
   (below, level, above) = (south * @width, row * @width, north * @width)
   [
     below + west,
@@ -70,10 +70,10 @@ pub fn Shape.around(self, at: Int) -> [Int; 9] {
   ]
 }
 
-fn either_side(at: Int, count: Size, wraps: Bool) -> (Int, Int) {
+fn either_side(at: Int, count: Size, period: F64?) -> (Int, Int) {
   require 0 <= at < count
 
-  before = if at > 0 { at - 1 } else if wraps { count - 1 } else { at }
-  after = if at < count - 1 { at + 1 } else if wraps { 0 } else { at }
+  before = if at > 0 { at - 1 } else if period is not none { count - 1 } else { at }
+  after = if at < count - 1 { at + 1 } else if period is not none { 0 } else { at }
   (before, after)
 }

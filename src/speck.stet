@@ -229,9 +229,9 @@ pub fn Speck.step_toward(self, field: Field, point: Vec, laps: Vec) -> Step {
   proved require @is_afloat(field)
   claim is_fair(field, self, result)
 
-  crossed = @cross_border(field, field.lapped(point, laps - @laps) - @point)
+  crossed = @cross_border(field, field.unwrapped(point, laps - @laps) - @point)
   :moved(start) = crossed else return crossed
-  target = field.lapped(point, laps - start.laps)
+  target = field.unwrapped(point, laps - start.laps)
   goal = field.place_in(start.cell, target)
   if field.holds(start.cell, target) {
     return :moved(Speck { ..start, place: goal, point: target })

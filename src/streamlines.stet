@@ -3,7 +3,7 @@
 
 import math { pi }
 import vectors { vec2 }
-import ./field { Cell, Field }
+import ./field { Cell, Field, Wrap }
 import ./gate { Gate, closing_share }
 import ./lines { Line, Plan, Trail, Verdict }
 import ./marks { Mark, Marks, Pen, can_be_tiled, is_in_range }
@@ -15,7 +15,6 @@ import ./rules {
 import ./scale { Scale, cell_is_in_range, points_are_in_range }
 import ./speck { Speck, Way }
 import ./targets { Targets }
-import ./wrap { Wrap }
 
 // These are in spacings. A seed is set one spacing from a line, so its clearance is a little less.
 const seed_clearance = 0.99
@@ -71,7 +70,7 @@ pub fn fill(
   // An importer proves this function again, and the invariants save it a long search.
   extent = field.extent()
   scale = Scale(field, spacing)
-  marks = Marks(extent / scale.spacing, Wrap { periods: field.wrap().periods / scale.spacing })
+  marks = Marks(extent / scale.spacing, field.wrap().in_units_of(scale.spacing))
   var layout = Layout { scale, max_steps, room: 4 * marks.square_count(), marks }
   for line in separatrices {
     invariant layout.scale.suits(field) and layout.streamlines.is_empty()
@@ -83,7 +82,8 @@ pub fn fill(
   layout.spread(field, targets)
 
   // Lines end beside the first seed, and any odd gap is opposite it. Neither should be at a seam.
-  layout.grow_from(field, targets, field.origin() + extent / 2.0 - field.wrap().periods / 4.0)
+  quarter_lap = field.wrap().offset_of(vec2(0.25, 0.25))
+  layout.grow_from(field, targets, field.origin() + extent / 2.0 - quarter_lap)
 
   // Spreading sideways doesn't get past a wide obstacle, or into every pocket.
   for row in 0..field.ys.size - 1 {

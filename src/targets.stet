@@ -1,13 +1,12 @@
 // Decides when a line has arrived at a stop. A speck would take forever to get there, so each stop
 // has a small disc around it, and a line that comes into the disc can end at the stop.
 
-import ./field { Cell, Field }
+import ./field { Cell, Field, Wrap }
 import ./kinds { Kind }
 import ./patch { Vec }
 import ./rules { can_end_at, is_in_open_cell, is_within_reach, offset_between, touches }
 import ./speck { Speck, Way }
 import ./stops { Stop }
-import ./wrap { Wrap }
 
 // This far from a stop, in cells, the flow is well above rounding error.
 const clear_of_a_stop = 1e-6
@@ -94,7 +93,7 @@ pub fn Targets.new(field: Field, stops: [Stop], reach: F64) -> Targets {
       invariant are_below(nearby, stops.size)
 
       cell = field.wrapped_cell(beside)
-      center = field.lapped(field.on_side_of(home, disc.center), -field.laps_to(beside))
+      center = field.unwrapped(field.on_side_of(home, disc.center), -field.laps_to(beside))
       if field.is_open(cell) and disc.distance_to(field.nearest_in(cell, center)) <= 2.0 * reach {
         nearby.get_or_insert(cell, []).push_unique(index)
       }
@@ -156,7 +155,7 @@ fn Targets.offset_from(self, pivot: Pivot, speck: Speck) -> Vec {
   require 0 <= pivot.stop < @stops.size
 
   Disc { center, wrap, .. } = @discs[pivot.stop]
-  speck.point - center - (pivot.laps - speck.laps) * wrap.periods
+  speck.point - center - wrap.offset_of(pivot.laps - speck.laps)
 }
 
 // Says whether a speck has gone right around the grid from a pivot.
