@@ -3,13 +3,14 @@
 
 import ./catching { catches }
 import ./field { Field }
-import ./lines { Ending, Line, begins_with, drifted }
+import ./lines { Ending, Line }
 import ./options { Options }
 import ./patch { Vec }
 import ./rules { is_within_reach, seen_from }
 import ./separatrices { Tracer }
 import ./stops { Stop }
 import ./targets { Targets }
+import ./trails { begins_with, drifted }
 
 // A speck that sets out along the arm comes within reach of the other arm's saddle, along that arm.
 pub spec fn meets(tracer: Tracer, arm: Int, other: Int) -> Bool {

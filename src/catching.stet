@@ -4,10 +4,10 @@ import math { pi, tau }
 import vectors { vec2 }
 import ./cycles { CycleWatch }
 import ./field { Field, Wrap }
-import ./lines { Move }
 import ./options { Options }
 import ./speck { Speck, Way }
 import ./targets { Pivot, Targets }
+import ./trails { Move }
 
 // A speck is caught once it's this near, and lost once it's this far, in shares of a stop's reach.
 const caught_share = 0.01

@@ -2,8 +2,8 @@
 
 import ./field { Wrap }
 import ./gate { Gate, closing_share }
-import ./lines { Move, Verdict }
 import ./patch { Vec }
+import ./trails { Move, Verdict }
 
 // On a grid that wraps, a gate stands this share of a step behind the speck. A loop soon repeats
 // its steps exactly, so rounding would otherwise pick the step that gets to the gate, and moving

@@ -10,13 +10,14 @@ import ./catching
 import ./cycles { CycleWatch }
 import ./field { Field }
 import ./kinds
-import ./lines { Line, Plan, drifted, leads_to }
+import ./lines { Line }
 import ./options { Options }
 import ./pairing { Pairs, are_arms }
 import ./patch { Slopes, Vec }
 import ./rules { a_line_can_be_reversed, has_no_extra_curves, has_possible_endings, is_sound }
 import ./speck { Speck, Way }
 import ./targets { Targets, a_disc_is_within_reach }
+import ./trails { Plan, leads_to }
 
 // A curve starts as a straight line, for this share of the radius of its saddle's disc.
 const first_stride = 0.01
@@ -275,7 +276,7 @@ pub fn Tracer.set_out(self, arm: Int) -> Start? {
   if stop.kind is not :saddle { return none }
   Arm { speck, direction } = try arms_of(@field, stop.at, @way).get(arm % 2)
   var points: List<Vec> = [stop.at]
-  end = try lines.join(
+  end = try trails.join(
     @field,
     edit points,
     speck,
@@ -327,7 +328,7 @@ fn Tracer.trace(self, arm: Int, ends_along: fn(Int) -> Bool, until: Int?) -> (Cu
 
   // The step at which each stop last lost the speck. Its visits until then have been tried already.
   var lost_at = Map<Int, Int>()
-  trail = lines.follow(
+  trail = trails.follow(
     field,
     targets,
     points,

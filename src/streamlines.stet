@@ -5,7 +5,7 @@ import math { pi }
 import vectors { vec2 }
 import ./field { Cell, Field, Wrap }
 import ./gate { Gate, closing_share }
-import ./lines { Line, Plan, Trail, Verdict }
+import ./lines { Line }
 import ./marks { Mark, Marks, Pen, can_be_tiled, is_in_range }
 import ./patch { Vec }
 import ./rules {
@@ -15,6 +15,7 @@ import ./rules {
 import ./scale { Scale, cell_is_in_range, points_are_in_range }
 import ./speck { Speck, Way }
 import ./targets { Targets }
+import ./trails { Plan, Trail, Verdict }
 
 // These are in spacings. A seed is set one spacing from a line, so its clearance is a little less.
 const seed_clearance = 0.99
@@ -170,7 +171,7 @@ fn Layout.try_seed(edit self, field: Field, targets: Targets, seed: Vec) {
     Line { points: ahead.points, upstream: :closed, downstream: :closed }
   } else {
     behind = @trace_half(field, targets, start, :upstream)
-    lines.of_halves(behind, ahead, proof_only(field), proof_only(targets.stops))
+    trails.of_halves(behind, ahead, proof_only(field), proof_only(targets.stops))
   }
 
   // A line that's too short to leave a mark is only a dot, which later lines wouldn't keep clear
@@ -194,7 +195,7 @@ fn Layout.trace_half(edit self, field: Field, targets: Targets, start: Speck, wa
   plan = Plan { way, longest_step: longest_step * scale.spacing, max_steps: @max_steps, disc_share }
   proof points_are_in_range(scale, field)
   var pen = Pen(@streamlines.size, scale.to_marks(start.point), way.sign)
-  trail = lines.follow(
+  trail = trails.follow(
     field,
     targets,
     [start.point],
