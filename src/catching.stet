@@ -64,11 +64,13 @@ pub fn drift_on(
   stop: Int,
   start: Speck,
 ) -> Trial {
-  require 0 <= stop < targets.stops.size
-  proved require start.is_afloat(field)
+  require 0 <= stop < targets.stops.size, field.has_cell(start.cell)
   claim result.path.size >= 1 and identical(result.path[0], start)
-  claim if result.is_caught { shows_a_catch(field, targets, way, stop, result.path) }
-  claim if result.is_caught { catches(field, targets, way, stop, start) }
+  claim if start.is_afloat(field) and result.is_caught {
+    shows_a_catch(field, targets, way, stop, result.path)
+  }
+
+  claim if start.is_afloat(field) and result.is_caught { catches(field, targets, way, stop, start) }
 
   var path: List<Speck> = [start], lap_start = 0, turned = 0.0
 
@@ -78,8 +80,11 @@ pub fn drift_on(
   // These steps aren't drawn, so a caller who wants short lines doesn't lose a catch by it.
   for _ in 0..max(options.max_steps, Options {}.max_steps) {
     invariant 0 <= lap_start < path.size and identical(path[0], start)
-    invariant drifts_nearby(field, targets, way, stop, path)
-      and path[path.size - 1].is_afloat(field)
+    invariant field.has_cell(path[path.size - 1].cell)
+    invariant if start.is_afloat(field) {
+      drifts_nearby(field, targets, way, stop, path) and path[path.size - 1].is_afloat(field)
+    }
+
     invariant identical(turned, turn_of(targets, stop, path[lap_start..]))
 
     speck = path[path.size - 1]

@@ -7,6 +7,7 @@ import ./agreement {
   Ends, are_along, are_apart, is_along, is_caught, keep_to_their_arms, meets, sets_out_along,
 }
 import ./catching
+import ./creeping
 import ./cycles { CycleWatch }
 import ./field { Field }
 import ./kinds
@@ -21,10 +22,6 @@ import ./trails { Plan, leads_to }
 
 // A curve starts as a straight line, for this share of the radius of its saddle's disc.
 const first_stride = 0.01
-
-// A curve may get through a place where currents meet, or along it to a stop, and its connection is
-// worth this many steps.
-const patience = 10_000
 
 // How a curve sets out from its saddle. The speck is at the saddle.
 type Arm { speck: Speck, direction: Vec }
@@ -51,7 +48,7 @@ pub fn Tracer.plan(self) -> Plan {
     longest_step: F64.infinity(),
     max_steps: @options.max_steps,
     disc_share: 1.0,
-    patience,
+    creeping_steps: creeping.steps_for_a_connection,
   }
 }
 
@@ -338,12 +335,12 @@ fn Tracer.trace(self, arm: Int, ends_along: fn(Int) -> Bool, until: Int?) -> (Cu
       if until is some(last) and move.count > last { return :cycle }
       watch.judge(move, options.reach)
     },
-    (index, move, speck, water) => {
+    (index, move, speck) => {
       invariant if @is_set_up() { @meets_all(arm, curve.met) }
 
       if targets.stops[index].kind is not :saddle {
         if until is not none or move.count <= (lost_at.get(index) else 0) { return false }
-        trial = catching.drift_on(water, targets, options, way, index, speck)
+        trial = catching.drift_on(field, targets, options, way, index, speck)
         prove if @is_set_up() and trial.is_caught { is_caught(self, arm, index) } by {
           a_disc_is_within_reach(targets, field, options.reach, index, move.to)
         }

@@ -4,15 +4,11 @@
 import vectors { vec2 }
 import ./arc { Arc }
 import ./field { Cell, Field }
-import ./kinds
-import ./patch { Patch, Slopes, Vec, rounding }
+import ./patch { Patch, Vec, rounding }
 import ./rules { is_on_edge, is_same_place, lies_in, touches, touches_obstacle }
 
 // An arc's arithmetic would underflow at rates much below this.
 const least_rate = 1e-100
-
-// Currents meet where the water closes in so fast that all else is under this share of that.
-const creeping_share = 1e-3
 
 pub table Way | sign: F64 {
   downstream  | 1.0
@@ -132,8 +128,8 @@ fn Speck.cell_alongside(self, field: Field, heading: Vec) -> Cell {
 // Passes a speck on to the cell that's ahead of it. Its point doesn't change, except that it
 // jumps to the other side of a seam.
 fn Speck.cross_border(self, field: Field, heading: Vec) -> Step {
-  proved require @is_afloat(field)
-  claim is_fair(field, self, result)
+  require field.has_cell(@cell)
+  claim if @is_afloat(field) { is_fair(field, self, result) }
 
   var ahead = @cell_ahead(field, heading)
   if ahead == @cell { return :moved(self) }
@@ -178,33 +174,13 @@ fn Speck.is_in_still_water(self, field: Field) -> Bool {
   field.patch(@cell).at_unit_speed().at(@place).max_abs_component() <= rounding
 }
 
-// Says whether a speck has come to a line where currents meet, and only creeps along it. Its steps
-// would be tiny from here on. One that's slowing toward a stop, or is in water that's slow but
-// isn't closing in, hasn't.
-pub fn Speck.is_where_currents_meet(self, field: Field, way: Way) -> Bool {
-  require field.has_cell(@cell)
-
-  // Most specks are plainly too fast, since no water closes in at over four times its top speed.
-  patch = field.patch(@cell)
-  if patch.at(@place).max_abs_component()
-      > 4.0 * creeping_share * patch.largest().max_abs_component() {
-    return false
-  }
-
-  // Lengths here are in the cell's shorter side.
-  flow = patch.at_unit_speed().at(@place)
-  Slopes { per_x, per_y } = kinds.slopes_in(field, @cell, @place)
-  slowest = creeping_share * -(per_x.x + per_y.y) * way.sign
-  change = per_x * flow.x + per_y * flow.y
-  flow.length() < slowest and change.length() < slowest * flow.length()
-}
-
 // Moves a speck with the flow or against it, by about `longest` at most along each axis.
 pub fn Speck.step(self, field: Field, way: Way, longest: F64) -> Step {
-  proved require @is_afloat(field)
+  require field.has_cell(@cell)
   claim never panics
   claim terminates
-  claim is_fair(field, self, result)
+  claim if result is :moved(next) { field.has_cell(next.cell) }
+  claim if @is_afloat(field) { is_fair(field, self, result) }
 
   var rates = rates_in(field, @cell, way)
   if rates.at(@place).max_abs_component() <= rounding and @is_in_still_water(field) {

@@ -209,7 +209,7 @@ fn Layout.trace_half(edit self, field: Field, targets: Targets, start: Speck, wa
       if verdict is :go_on { pen.draw_to(edit @marks, to) }
       verdict
     },
-    (_, _, _, _) => true,
+    (_, _, _) => true,
   )
 
   prove is_in_open_cell(field, trail.points[trail.points.size - 1]) by {

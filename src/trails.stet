@@ -1,5 +1,6 @@
 // Follows a speck until there's a reason to end its line, and records that reason.
 
+import ./creeping { CreepWatch }
 import ./field { Field }
 import ./lines { Ending, Line }
 import ./patch { Vec }
@@ -74,7 +75,7 @@ pub data Plan {
   disc_share: F64,
 
   // How many steps a line may creep where currents meet, in case it gets somewhere.
-  patience: Int = 0,
+  creeping_steps: Int = 0,
 }
 
 // One step of a line. The count includes it, and the size is that of the cell that it's in.
@@ -129,8 +130,7 @@ pub spec fn drifted(field: Field, start: Speck, plan: Plan, steps: Int) -> Speck
 pub type Verdict = go_on | crowded | closed | cycle
 
 // Extends a line, whose last point is where the speck is, until it ends. Each time that it comes to
-// a stop, `ends_at` is given that stop, the move to it, and the speck with the field that it's
-// afloat in, and may let it pass.
+// a stop, `ends_at` is given that stop, the move to it and the speck, and may let it pass.
 pub inline fn follow(
   field: Field,
   targets: Targets,
@@ -138,7 +138,7 @@ pub inline fn follow(
   start: Speck,
   plan: Plan,
   judge: fn(Move) -> Verdict,
-  ends_at: fn(Int, Move, Speck, Field) -> Bool,
+  ends_at: fn(Int, Move, Speck) -> Bool,
 ) -> Trail {
   proved require leads_to(field, points, start) and points[0] == points[0]
   claim result.is_sound(field, targets.stops, (old points)[0])
@@ -146,25 +146,20 @@ pub inline fn follow(
   claim could_end(targets.stops, plan.max_steps, result.points.size, plan.way, result.ending)
   claim plan.way is :downstream or result.ending is not :closed
 
-  var speck = start, passing: Int? = none
+  var speck = start, creep = CreepWatch(plan.creeping_steps)
 
-  // The steps that it has crept in all, and the points that it had when it last began to.
-  var crept = 0, kept: Int? = none
+  // The stop that `ends_at` has let it pass, for as long as it's still closing in on that stop.
+  var passing: Int? = none
   for taken in 0..plan.max_steps {
     invariant leads_to(field, points, speck) and points[0] == (old points)[0]
-    invariant points.size > taken and 0 <= crept <= taken
-    invariant kept is not some(size) or (old points).size <= size <= points.size
+    invariant points.size > taken
+    invariant creep.size_at_meeting is not some(size) or (old points).size <= size <= points.size
     invariant begins_with(points, old points)
       and identical(drifted(field, start, plan, taken), speck)
 
-    kept = if speck.is_where_currents_meet(field, plan.way) { kept else points.size } else { none }
-    if kept is some(size) {
-      if crept >= plan.patience {
-        points.truncate(size)
-        return Trail { points, ending: :stalled }
-      }
-
-      crept += 1
+    if creep.stalls(field, speck, plan.way, points.size) is some(kept) {
+      points.truncate(kept)
+      return Trail { points, ending: :stalled }
     }
 
     proof either_side_will_do(field, speck.point, points[points.size - 1])
@@ -181,11 +176,9 @@ pub inline fn follow(
       :go_on => add_step(field, edit points, speck, next)
       :closed if plan.way is :downstream => {
         // One move can go most of the way around a grid, and the start is somewhere along it.
-        (first, middle) = (points[0], speck.point + (move.to - move.from) / 2.0)
-        end = join(field, edit points, speck, first, near: middle)
-          else return Trail { points, ending: :cycle }
-        jump_to(proof_only(field), edit points, proof_only(end), first)
-        return Trail { points, ending: :closed }
+        middle = speck.point + (move.to - move.from) / 2.0
+        is_joined = join_exactly(field, edit points, speck, points[0], near: middle)
+        return Trail { points, ending: if is_joined { :closed } else { :cycle } }
       }
 
       // Going upstream, the start already has the other half of the line running from it.
@@ -197,9 +190,8 @@ pub inline fn follow(
     if arrival != passing { passing = none }
     if passing is none and arrival is some(index) {
       unjoined = points.size
-      if join(field, edit points, next, targets.stops[index].at) is some(end) {
-        jump_to(proof_only(field), edit points, proof_only(end), targets.stops[index].at)
-        if ends_at(index, move, next, field) { return Trail { points, ending: :stop(index) } }
+      if join_exactly(field, edit points, next, targets.stops[index].at) {
+        if ends_at(index, move, next) { return Trail { points, ending: :stop(index) } }
         points.truncate(unjoined)
         passing = index
       }
@@ -209,6 +201,27 @@ pub inline fn follow(
   }
 
   Trail { points, ending: :step_limit }
+}
+
+// Joins a line to a point, as `join` does, and then jumps any seam to end at its very coordinates.
+fn join_exactly(
+  field: Field,
+  edit points: List<Vec>,
+  from: Speck,
+  target: Vec,
+  near: Vec? = none,
+) -> Bool {
+  proved require leads_to(field, points, from)
+  claim begins_with(points, old points)
+  claim if result {
+    stays_in_open_cells(field, points) and points[points.size - 1] == target
+  } else {
+    identical(points, old points)
+  }
+
+  end = join(field, edit points, from, target, near) else return false
+  jump_to(proof_only(field), edit points, proof_only(end), target)
+  true
 }
 
 // Extends a line straight to a point in the speck's cell or a neighboring one, and returns a speck

@@ -7,7 +7,7 @@ fn trail_from(field: Field, from: Vec, way: Way = :downstream, max_steps: Int = 
   targets = Targets(field, stops.locate(field, 0.01).stops, 0.1)
   start = Speck.at(field, from) else panic("the start is in an open cell")
   plan = Plan { way, longest_step: F64.infinity(), max_steps, disc_share: 1.0 }
-  follow(field, targets, [from], start, plan, _ => :go_on, (_, _, _, _) => true)
+  follow(field, targets, [from], start, plan, _ => :go_on, (_, _, _) => true)
 }
 
 test "a line ends exactly at a sink, even one that's just over a border" {
@@ -44,7 +44,7 @@ test "a line that can't be joined back to its start isn't called closed" {
     start,
     plan,
     move => if move.count < 10 { :go_on } else { :closed },
-    (_, _, _, _) => true,
+    (_, _, _) => true,
   )
 
   expect trail.ending == :cycle and trail.points.size == 10
