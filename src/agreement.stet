@@ -1,6 +1,7 @@
 // What it means for the dividing curves to keep to their arms, for a stop to catch one, and for
 // both ends to agree on a connection. This is only for claims.
 
+import ./arms { Arm }
 import ./catching { catches }
 import ./field { Field }
 import ./lines { Ending, Line }
@@ -12,8 +13,12 @@ import ./stops { Stop }
 import ./targets { Targets }
 import ./trails { begins_with, drifted }
 
+// Each stop owns two arms in a row. The claims say so apart from arms.stet, which they judge.
+pub spec fn first_arm(stop: Int) -> Arm { 2 * stop }
+pub spec fn owner(arm: Arm) -> Int { arm / 2 }
+
 // A speck that sets out along the arm comes within reach of the other arm's saddle, along that arm.
-pub spec fn meets(tracer: Tracer, arm: Int, other: Int) -> Bool {
+pub spec fn meets(tracer: Tracer, arm: Arm, other: Arm) -> Bool {
   opaque
 
   tracer.has_arm(arm)
@@ -24,16 +29,16 @@ pub spec fn meets(tracer: Tracer, arm: Int, other: Int) -> Bool {
         and drifted(tracer.field, start.speck, tracer.plan(), steps + 1) is some(to)
         and is_within_reach(
           tracer.field,
-          tracer.targets.stops[other / 2].at,
+          tracer.targets.stops[owner(other)].at,
           to.point,
           tracer.options.reach,
         )
-        and tracer.arm_met(other / 2, seen_from(tracer.field, to.cell, from.point)) == other
+        and tracer.arm_met(owner(other), seen_from(tracer.field, to.cell, from.point)) == other
     }
 }
 
 // A speck that sets out along the arm comes within reach of the stop, and is caught from there.
-pub spec fn is_caught(tracer: Tracer, arm: Int, stop: Int) -> Bool {
+pub spec fn is_caught(tracer: Tracer, arm: Arm, stop: Int) -> Bool {
   opaque
 
   tracer.has_arm(arm)
@@ -52,17 +57,17 @@ pub spec fn is_caught(tracer: Tracer, arm: Int, stop: Int) -> Bool {
 }
 
 // The points begin with the arm's first stride.
-pub spec fn sets_out_along(tracer: Tracer, arm: Int, points: [Vec]) -> Bool {
+pub spec fn sets_out_along(tracer: Tracer, arm: Arm, points: [Vec]) -> Bool {
   tracer.has_arm(arm) and tracer.set_out(arm) is some(start) and begins_with(points, start.points)
 }
 
 // The arms that a curve leaves by and arrives by.
-pub data Ends { leaving: Int?, arriving: Int? }
+pub data Ends { leaving: Arm?, arriving: Arm? }
 
 // An end of a curve has an arm just if it's at a saddle, and then it's one of that saddle's.
-spec fn is_arm_at(stops: [Stop], ending: Ending, arm: Int?) -> Bool {
+spec fn is_arm_at(stops: [Stop], ending: Ending, arm: Arm?) -> Bool {
   if ending is :stop(at) and stops.get(at) is some(stop) and stop.kind is :saddle {
-    arm is some(number) and number >= 0 and number / 2 == at
+    arm is some(number) and number >= 0 and owner(number) == at
   } else {
     arm is none
   }
@@ -122,8 +127,8 @@ pub spec fn both_agree(
 ) -> Bool {
   down = Tracer { field, targets, options, way: :downstream }
   up = Tracer { field, targets, options, way: :upstream }
-  any leaving in 2 * from..2 * from + 2 {
-    any arriving in 2 * to..2 * to + 2 {
+  any leaving in first_arm(from)..first_arm(from + 1) {
+    any arriving in first_arm(to)..first_arm(to + 1) {
       meets(down, leaving, arriving) and meets(up, arriving, leaving)
     }
   }
@@ -131,5 +136,5 @@ pub spec fn both_agree(
 
 // One of the saddle's arms that run this way is caught by the stop.
 pub spec fn is_caught_from(tracer: Tracer, saddle: Int, stop: Int) -> Bool {
-  any arm in 2 * saddle..2 * saddle + 2 { is_caught(tracer, arm, stop) }
+  any arm in first_arm(saddle)..first_arm(saddle + 1) { is_caught(tracer, arm, stop) }
 }

@@ -2,19 +2,19 @@
 // A curve only ends at a saddle if the arm that it arrives along comes back to it, and only ends
 // at another stop if that stop catches it.
 
-import vectors { vec2 }
 import ./agreement {
-  Ends, are_along, are_apart, is_along, is_caught, keep_to_their_arms, meets, sets_out_along,
+  Ends, are_along, are_apart, first_arm, is_along, is_caught, keep_to_their_arms, meets, owner,
+  sets_out_along,
 }
+import ./arms { Arm, Departure, arm_of, saddle_of, side_of }
 import ./catching
 import ./creeping
 import ./cycles { CycleWatch }
 import ./field { Field }
-import ./kinds
 import ./lines { Line }
 import ./options { Options }
 import ./pairing { Pairs, are_arms }
-import ./patch { Slopes, Vec }
+import ./patch { Vec }
 import ./rules { a_line_can_be_reversed, has_no_extra_curves, has_possible_endings, is_sound }
 import ./speck { Speck, Way }
 import ./targets { Targets, a_disc_is_within_reach }
@@ -23,22 +23,20 @@ import ./trails { Plan, leads_to }
 // A curve starts as a straight line, for this share of the radius of its saddle's disc.
 const first_stride = 0.01
 
-// How a curve sets out from its saddle. The speck is at the saddle.
-type Arm { speck: Speck, direction: Vec }
-
 // What came of following an arm. `met` has the arms along which it came within reach of a saddle,
-// in that order, and `partner` is the one that it ended along. An arm is known by its number among
-// those that run the same way: the stop at position i has 2i and 2i + 1, which may be missing.
-type Curve { line: Line? = none, met: List<Int> = [], partner: Int? = none }
+// in that order, and `partner` is the one that it ended along.
+type Curve { line: Line? = none, met: List<Arm> = [], partner: Arm? = none }
 
 // Follows the arms that run one way.
 pub data Tracer { field: read Field, targets: read Targets, options: Options, way: Way }
 
-pub spec fn Tracer.has_arm(self, arm: Int) -> Bool { 0 <= arm < 2 * @targets.stops.size }
+pub fn Tracer.arm_count(self) -> Int { arms.count_for(@targets.stops.size) }
+
+pub spec fn Tracer.has_arm(self, arm: Arm) -> Bool { 0 <= arm < first_arm(@targets.stops.size) }
 
 spec fn Tracer.is_set_up(self) -> Bool { @targets.suits(@field, @options.reach) }
 
-spec fn Tracer.meets_all(self, arm: Int, met: [Int]) -> Bool {
+spec fn Tracer.meets_all(self, arm: Arm, met: [Arm]) -> Bool {
   every other in met { meets(self, arm, other) }
 }
 
@@ -54,7 +52,7 @@ pub fn Tracer.plan(self) -> Plan {
 
 // A line sets out from its arm's saddle. It ends at no saddle but its partner's, and at no other
 // stop unless it's caught there.
-spec fn Tracer.is_line_of(self, arm: Int, partner: Int?, found: Line?) -> Bool {
+spec fn Tracer.is_line_of(self, arm: Arm, partner: Arm?, found: Line?) -> Bool {
   line = found else return true
   (near, far) = if @way is :downstream {
     (line.upstream, line.downstream)
@@ -64,7 +62,7 @@ spec fn Tracer.is_line_of(self, arm: Int, partner: Int?, found: Line?) -> Bool {
 
   is_sound(@field, @targets.stops, line)
     and has_possible_endings(@targets.stops, @options.max_steps, line)
-    and (near is :stop(saddle) and saddle == arm / 2 and @targets.stops[saddle].kind is :saddle)
+    and (near is :stop(saddle) and saddle == owner(arm) and @targets.stops[saddle].kind is :saddle)
     and sets_out_along(
       self,
       arm,
@@ -72,14 +70,14 @@ spec fn Tracer.is_line_of(self, arm: Int, partner: Int?, found: Line?) -> Bool {
     )
     and match far {
       :stop(end) if @targets.stops[end].kind is :saddle =>
-        partner is some(other) and other / 2 == end
+        partner is some(other) and owner(other) == end
       :stop(end) => not @is_set_up() or is_caught(self, arm, end)
       else => true
     }
 }
 
 spec fn Tracer.are_curves(self, curves: [Curve]) -> Bool {
-  curves.size == 2 * @targets.stops.size and every arm, curve in curves {
+  curves.size == @arm_count() and every arm, curve in curves {
     @is_line_of(arm, curve.partner, curve.line)
       and are_arms(curve.met, curves.size)
       and (not @is_set_up() or @meets_all(arm, curve.met))
@@ -89,11 +87,11 @@ spec fn Tracer.are_curves(self, curves: [Curve]) -> Bool {
 // How many of a stop's arriving arms have a curve, once this many arms of each way have been
 // listed.
 spec fn listed(pairs: Pairs, stop: Int, leaving: Int, arriving: Int) -> Int {
-  Int(is_listed(pairs, 2 * stop, leaving, arriving))
-    + Int(is_listed(pairs, 2 * stop + 1, leaving, arriving))
+  Int(is_listed(pairs, first_arm(stop), leaving, arriving))
+    + Int(is_listed(pairs, first_arm(stop) + 1, leaving, arriving))
 }
 
-spec fn is_listed(pairs: Pairs, arm: Int, leaving: Int, arriving: Int) -> Bool {
+spec fn is_listed(pairs: Pairs, arm: Arm, leaving: Int, arriving: Int) -> Bool {
   if pairs.of_arriving.get(arm) is some(some(partner)) { partner < leaving } else { arm < arriving }
 }
 
@@ -138,7 +136,7 @@ pub fn trace_all(field: Field, targets: Targets, options: Options) -> List<Line>
     invariant every at, stop in targets.stops {
       if stop.kind is :saddle {
         traced.count(line => line.upstream == :stop(at))
-            <= Int(2 * at < arm) + Int(2 * at + 1 < arm)
+            <= Int(first_arm(at) < arm) + Int(first_arm(at) + 1 < arm)
           and traced.count(line => line.downstream == :stop(at)) <= listed(pairs, at, arm, 0)
       }
     }
@@ -178,12 +176,12 @@ pub fn trace_all(field: Field, targets: Targets, options: Options) -> List<Line>
 fn Tracer.to_first_saddles(self) -> List<Curve> {
   claim @are_curves(result)
 
-  List.filled_by(2 * @targets.stops.size, arm => @follow(arm, _ => true))
+  List.filled_by(@arm_count(), arm => @follow(arm, _ => true))
 }
 
 // Follows a curve to its own end, unless the first arm that it met also met it first.
 fn Tracer.follow_on(self, edit curves: [Curve], opposite: [Curve]) {
-  proved require curves.size == 2 * @targets.stops.size and opposite.size == curves.size
+  proved require curves.size == @arm_count() and opposite.size == curves.size
   proved require every curve in curves { are_arms(curve.met, curves.size) }
   claim if @are_curves(old curves) { @are_curves(curves) }
 
@@ -195,8 +193,8 @@ fn Tracer.follow_on(self, edit curves: [Curve], opposite: [Curve]) {
 }
 
 // Returns an arm's line as far as its partner, or to its own end if it has none.
-fn Tracer.line_to(self, arm: Int, take curve: Curve, partner: Int?) -> Line? {
-  require 0 <= arm < 2 * @targets.stops.size
+fn Tracer.line_to(self, arm: Arm, take curve: Curve, partner: Arm?) -> Line? {
+  require 0 <= arm < @arm_count()
   claim if @is_line_of(arm, (old curve).partner, (old curve).line) {
     @is_line_of(arm, partner, result)
   }
@@ -205,79 +203,43 @@ fn Tracer.line_to(self, arm: Int, take curve: Curve, partner: Int?) -> Line? {
   @follow(arm, other => other == partner).line
 }
 
-// Returns a direction along which a saddle's flow goes straight out (downstream) or straight in.
-// It's an eigenvector, by whichever formula doesn't cancel, so a part that should be zero is.
-fn axis_of(slopes: Slopes, way: Way) -> Vec {
-  Slopes { per_x, per_y } = slopes
-  half = (per_x.x - per_y.y) / 2.0
-  root = (half * half + per_y.x * per_x.y).sqrt() * way.sign
-  axis = if half * root >= 0.0 { vec2(root + half, per_x.y) } else { vec2(per_y.x, root - half) }
-  axis / axis.max_abs_component()
-}
-
-// A saddle on a border has different slopes in each cell, and a cell only speaks for the directions
-// that point into it. Two cells both give one that runs along their border.
-fn arms_of(field: Field, saddle: Vec, way: Way) -> List<Arm> {
-  claim every arm in result { arm.speck.is_at(field, saddle) }
-  claim result.size <= 2
-  claim if result is [first, second] { first.direction != second.direction }
-
-  var arms = List<Arm>()
-  for cell in field.open_cells_at(saddle) {
-    speck = Speck.of_cell(field, cell, saddle)
-    axis = axis_of(kinds.slopes_in(field, cell, speck.place), way)
-    for direction in [axis, -axis] {
-      invariant every arm in arms { arm.speck.is_at(field, saddle) }
-
-      points_inward = speck.cell_ahead(field, direction) == cell
-      if points_inward and arms.all(arm => arm.direction != direction) {
-        arms.push(Arm { speck, direction })
-      }
-    }
-  }
-
-  // With a masked cell at its corner, a saddle's three open cells can each give one.
-  arms.truncate(2)
-  arms
-}
-
 // Returns the arm along which a curve comes to a saddle, from a point where it's closing in.
 // However skewed the saddle is, that's the arm that points toward the point.
-pub fn Tracer.arm_met(self, saddle: Int, from: Vec) -> Int? {
+pub fn Tracer.arm_met(self, saddle: Int, from: Vec) -> Arm? {
   require 0 <= saddle < @targets.stops.size
   claim never panics
   claim terminates
-  claim if result is some(arm) { arm >= 0 and arm / 2 == saddle }
+  claim if result is some(arm) { arm >= 0 and owner(arm) == saddle }
 
-  leads = arms_of(@field, @targets.stops[saddle].at, @way.opposite())
-    .map(arm => @targets.distance_along(saddle, arm.direction, from))
+  leads = arms.departures(@field, @targets.stops[saddle].at, @way.opposite())
+    .map(departure => @targets.distance_along(saddle, departure.direction, from))
   side = try leads.find_max_by(lead => lead)
-  if leads[side] > 0.0 { 2 * saddle + side } else { none }
+  if leads[side] > 0.0 { arm_of(saddle, side) } else { none }
 }
 
 // The first stride of an arm, and the speck at the end of it.
 pub data Start { points: List<Vec>, speck: Speck, direction: Vec }
 
 // There's no start if the arm is missing, or goes straight off the grid or into a masked cell.
-pub fn Tracer.set_out(self, arm: Int) -> Start? {
-  require 0 <= arm < 2 * @targets.stops.size
+pub fn Tracer.set_out(self, arm: Arm) -> Start? {
+  require 0 <= arm < @arm_count()
   claim never panics
   claim terminates
   claim if result is some(start) {
-    @targets.stops[arm / 2].kind is :saddle
+    @targets.stops[owner(arm)].kind is :saddle
       and leads_to(@field, start.points, start.speck)
-      and start.points[0] == @targets.stops[arm / 2].at
+      and start.points[0] == @targets.stops[owner(arm)].at
   }
 
-  stop = @targets.stops[arm / 2]
+  stop = @targets.stops[saddle_of(arm)]
   if stop.kind is not :saddle { return none }
-  Arm { speck, direction } = try arms_of(@field, stop.at, @way).get(arm % 2)
+  Departure { speck, direction } = try arms.departures(@field, stop.at, @way).get(side_of(arm))
   var points: List<Vec> = [stop.at]
   end = try trails.join(
     @field,
     edit points,
     speck,
-    @field.wrapped(@targets.toward_rim(arm / 2, direction, first_stride)),
+    @field.wrapped(@targets.toward_rim(saddle_of(arm), direction, first_stride)),
   )
   Start { points, speck: end, direction }
 }
@@ -285,18 +247,18 @@ pub fn Tracer.set_out(self, arm: Int) -> Start? {
 // So the same curve can't be listed under both of a saddle's numbers.
 pub proof fn arms_of_a_saddle_differ(tracer: Tracer, saddle: Int) {
   require 0 <= saddle < tracer.targets.stops.size
-  claim if tracer.set_out(2 * saddle) is some(first)
-      and tracer.set_out(2 * saddle + 1) is some(second) {
+  claim if tracer.set_out(first_arm(saddle)) is some(first)
+      and tracer.set_out(first_arm(saddle) + 1) is some(second) {
     first.direction != second.direction
   }
 }
 
 // Follows an arm, and passes each saddle unless it meets an arm there that `ends_along` accepts.
 // There's no line if the arm has no start, or can't leave the saddle.
-fn Tracer.follow(self, arm: Int, ends_along: fn(Int) -> Bool) -> Curve {
-  require 0 <= arm < 2 * @targets.stops.size
+fn Tracer.follow(self, arm: Arm, ends_along: fn(Arm) -> Bool) -> Curve {
+  require 0 <= arm < @arm_count()
   claim if @is_set_up() { @meets_all(arm, result.met) }
-  claim are_arms(result.met, 2 * @targets.stops.size)
+  claim are_arms(result.met, @arm_count())
   claim @is_line_of(arm, result.partner, result.line)
   claim if result.partner is some(other) { ends_along(other) }
 
@@ -310,15 +272,15 @@ fn Tracer.follow(self, arm: Int, ends_along: fn(Int) -> Bool) -> Curve {
 
 // If a curve's speck goes on to pass a saddle before it's caught, this also returns the step at
 // which it's caught. Given that step as `until`, it only looks for saddles, and is cut short there.
-fn Tracer.trace(self, arm: Int, ends_along: fn(Int) -> Bool, until: Int?) -> (Curve, Int?) {
-  require 0 <= arm < 2 * @targets.stops.size
+fn Tracer.trace(self, arm: Arm, ends_along: fn(Arm) -> Bool, until: Int?) -> (Curve, Int?) {
+  require 0 <= arm < @arm_count()
   claim if @is_set_up() { @meets_all(arm, result.0.met) }
-  claim are_arms(result.0.met, 2 * @targets.stops.size)
+  claim are_arms(result.0.met, @arm_count())
   claim @is_line_of(arm, result.0.partner, result.0.line)
   claim if result.0.partner is some(other) { ends_along(other) }
 
   Tracer { field, targets, options, way } = self
-  saddle = arm / 2
+  saddle = saddle_of(arm)
   Start { points, speck: start, direction } = @set_out(arm) else return (Curve {}, none)
   var watch = CycleWatch(start.point, direction, field.cell_size(start.cell), field.wrap())
   var curve = Curve {}, caught_at: Int? = none
