@@ -7,8 +7,8 @@ import ./src/lines { Line }
 import ./src/options { Options }
 import ./src/patch { Vec }
 import ./src/rules { share_an_open_cell, stays_in_open_cells }
-import ./src/separatrices { Tracer }
 import ./src/targets { Targets }
+import ./src/tracer { Tracer }
 
 // No part of a line's segment is inside a masked cell: both of its ends are on or beyond the same
 // side of that cell.

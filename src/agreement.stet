@@ -8,9 +8,9 @@ import ./lines { Ending, Line }
 import ./options { Options }
 import ./patch { Vec }
 import ./rules { is_within_reach, seen_from }
-import ./separatrices { Tracer }
 import ./stops { Stop }
 import ./targets { Targets }
+import ./tracer { Tracer }
 import ./trails { begins_with, drifted }
 
 // Each stop owns two arms in a row. The claims say so apart from arms.stet, which they judge.
