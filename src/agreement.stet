@@ -8,14 +8,20 @@ import ./lines { Ending, Line }
 import ./options { Options }
 import ./patch { Vec }
 import ./rules { is_within_reach, seen_from }
+import ./speck { Speck }
 import ./stops { Stop }
 import ./targets { Targets }
-import ./tracer { Tracer }
+import ./tracer { Start, Tracer }
 import ./trails { begins_with, drifted }
 
 // Each stop owns two arms in a row. The claims say so apart from arms.stet, which they judge.
 pub spec fn first_arm(stop: Int) -> Arm { 2 * stop }
 pub spec fn owner(arm: Arm) -> Int { arm / 2 }
+
+// Where a speck is this many steps after an arm's first stride, if it gets so far.
+pub spec fn speck_after(tracer: Tracer, start: Start, steps: Int) -> Speck? {
+  drifted(tracer.field, start.speck, tracer.way, F64.infinity(), steps)
+}
 
 // A speck that sets out along the arm comes within reach of the other arm's saddle, along that arm.
 pub spec fn meets(tracer: Tracer, arm: Arm, other: Arm) -> Bool {
@@ -25,8 +31,8 @@ pub spec fn meets(tracer: Tracer, arm: Arm, other: Arm) -> Bool {
     and tracer.has_arm(other)
     and tracer.set_out(arm) is some(start)
     and any steps in 0..tracer.options.max_steps {
-      drifted(tracer.field, start.speck, tracer.plan(), steps) is some(from)
-        and drifted(tracer.field, start.speck, tracer.plan(), steps + 1) is some(to)
+      speck_after(tracer, start, steps) is some(from)
+        and speck_after(tracer, start, steps + 1) is some(to)
         and is_within_reach(
           tracer.field,
           tracer.targets.stops[owner(other)].at,
@@ -45,7 +51,7 @@ pub spec fn is_caught(tracer: Tracer, arm: Arm, stop: Int) -> Bool {
     and 0 <= stop < tracer.targets.stops.size
     and tracer.set_out(arm) is some(start)
     and any steps in 0..tracer.options.max_steps {
-      drifted(tracer.field, start.speck, tracer.plan(), steps + 1) is some(speck)
+      speck_after(tracer, start, steps + 1) is some(speck)
         and is_within_reach(
           tracer.field,
           tracer.targets.stops[stop].at,

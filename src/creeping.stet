@@ -28,6 +28,8 @@ pub fn CreepWatch.new(steps_allowed: Int) -> CreepWatch { CreepWatch { steps_lef
 // returns how many of them it keeps.
 pub fn CreepWatch.stalls(edit self, field: Field, speck: Speck, way: Way, size: Int) -> Int? {
   require field.has_cell(speck.cell)
+  claim @size_at_meeting is none or @size_at_meeting == ((old self).size_at_meeting else size)
+  claim result is none or result == @size_at_meeting
 
   if not is_where_currents_meet(field, speck, way) {
     @size_at_meeting = none

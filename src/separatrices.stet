@@ -45,9 +45,9 @@ pub fn trace_all(field: Field, targets: Targets, options: Options) -> List<Line>
   // followed any farther.
   down = Tracer { field, targets, options, way: :downstream }
   up = Tracer { field, targets, options, way: :upstream }
-  var leaving = down.to_first_saddles(), arriving = up.to_first_saddles()
-  down.follow_on(edit leaving, arriving)
-  up.follow_on(edit arriving, leaving)
+  var leaving = down.curves_to_first_saddles(), arriving = up.curves_to_first_saddles()
+  down.extend_past_saddles(edit leaving, arriving)
+  up.extend_past_saddles(edit arriving, leaving)
   pairs = pairing.pair_up(leaving.map(curve => curve.met), arriving.map(curve => curve.met))
 
   prove every arm, partner in pairs.of_leaving {

@@ -79,10 +79,10 @@ pub data Plan {
 }
 
 // One step of a line. The count includes it, and the size is that of the cell that it's in.
-pub data Move { count: Int, from: Vec, to: Vec, cell_size: Vec }
+pub data Move { count: Size, from: Vec, to: Vec, cell_size: Vec }
 
 // A jump isn't a move, or the count would depend on where the seam is. A move starts after it.
-pub fn Move.of(field: Field, count: Int, speck: Speck, next: Speck) -> Move {
+pub fn Move.of(field: Field, count: Size, speck: Speck, next: Speck) -> Move {
   require field.has_cell(next.cell)
 
   from = field.on_side_of(next.cell, speck.point)
@@ -117,13 +117,13 @@ fn add_step(field: Field, edit points: List<Vec>, speck: Speck, next: Speck) {
 }
 
 // Where a speck is after this many steps, if it gets so far.
-pub spec fn drifted(field: Field, start: Speck, plan: Plan, steps: Int) -> Speck? {
+pub spec fn drifted(field: Field, start: Speck, way: Way, longest_step: F64, steps: Int) -> Speck? {
   decreases max(steps, 0)
 
   if steps <= 0 { return start }
-  speck = try drifted(field, start, plan, steps - 1)
+  speck = try drifted(field, start, way, longest_step, steps - 1)
   if not speck.is_afloat(field) { return none }
-  if speck.step(field, plan.way, plan.longest_step) is :moved(next) { next } else { none }
+  if speck.step(field, way, longest_step) is :moved(next) { next } else { none }
 }
 
 // What the caller of `follow` makes of a step. Only a step that gets `go_on` is added to the line.
@@ -155,7 +155,7 @@ pub inline fn follow(
     invariant points.size > taken
     invariant creep.size_at_meeting is not some(size) or (old points).size <= size <= points.size
     invariant begins_with(points, old points)
-      and identical(drifted(field, start, plan, taken), speck)
+      and identical(drifted(field, start, plan.way, plan.longest_step, taken), speck)
 
     if creep.stalls(field, speck, plan.way, points.size) is some(kept) {
       points.truncate(kept)
@@ -171,7 +171,7 @@ pub inline fn follow(
     }
 
     move = Move.of(field, taken + 1, speck, next)
-    prove identical(drifted(field, start, plan, taken + 1), next)
+    prove identical(drifted(field, start, plan.way, plan.longest_step, taken + 1), next)
     match judge(move) {
       :go_on => add_step(field, edit points, speck, next)
       :closed if plan.way is :downstream => {
