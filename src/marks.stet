@@ -1,32 +1,25 @@
 // Remembers where lines have been drawn, as marks along them, so that new lines can keep their
 // distance. Every position and length here is in spacings, from the grid's first corner.
+//
+// A mark is only a gate across its line. `cover` marks a dividing curve once it's finished, and a
+// Pen (pen.stet) marks a streamline as it's followed.
 
 import vectors { vec2 }
 import ./field { Wrap }
 import ./gate { Gate }
 import ./patch { Vec }
 
-// The distance from one mark to the next along a line.
-const interval = 0.125
-
-// A move that's shorter than this has no heading to speak of, and waits to be part of the next.
-const shortest_move = 1e-9
-
-// `along` is the distance from the line's start, which is negative on its upstream half. `turned`
-// is the angle from the line's heading at its start, counting whole turns. A line's marks don't
-// jump at a seam, but go on as if the grid were laid out again.
-pub data Mark { gate: Gate, line: Int, along: F64, turned: F64 }
-
-// Separatrices may run as close together as they like, so there's no limit to the marks in a square
-// spacing. A tile that has this many passes any more to its quarters, and a search skips those that
-// are too far off.
+// `cover` bounds the marks in a square spacing, but only to a few hundred, and every search near
+// them would read them all. So a tile that has this many passes any more to its quarters, and a
+// search skips those that are too far off. Without that, test/spacings.stet is up to a fifth
+// slower.
 const full_tile = 32
 
 // Marks at the very same point can't be parted, so a tile that's this many halvings down keeps all.
 const most_halvings = 24
 
 // A tile lists marks that are in its square. Its four quarters are in a row from that position.
-type Tile { marks: List<Int> = [], quarters: Int? = none }
+type Tile { marks: List<Size> = [], quarters: Int? = none }
 
 spec fn Tile.points_below(self, mark_count: Int, tile_count: Int) -> Bool {
   (every index in @marks { 0 <= index < mark_count })
@@ -35,7 +28,7 @@ spec fn Tile.points_below(self, mark_count: Int, tile_count: Int) -> Bool {
 
 // The marks are in the order they were made. The tiles begin with one for each square spacing.
 pub type Marks {
-  pub readonly all: List<Mark>,
+  pub readonly all: List<Gate>,
   pub readonly wrap: Wrap,
   tiles: List<Tile>,
   columns: Int,
@@ -91,8 +84,9 @@ fn Marks.row_of(self, y: F64) -> Int { y.to_int_clamped(0, @rows - 1) }
 
 pub fn Marks.square_count(self) -> Size { @columns * @rows }
 
-fn Marks.add(edit self, mark: Mark) {
-  at = @wrap.within_a_lap(mark.gate.at)
+// A mark may be beyond a seam, and is then found at the same place on the grid.
+pub fn Marks.add(edit self, mark: Gate) {
+  at = @wrap.within_a_lap(mark.at)
   (column, row) = (@column_of(at.x), @row_of(at.y))
   var tile = row * @columns + column, square = Square.of_tile(column, row)
   for _ in 0..most_halvings {
@@ -117,11 +111,12 @@ fn Marks.quarters_of(edit self, tile: Int) -> Int {
   added
 }
 
-// Says whether any mark within the radius passes the test.
-pub fn Marks.any_within(self, near: Vec, radius: F64, test: fn(Mark) -> Bool) -> Bool {
+// Says whether any mark within the radius passes the test, which is given its position in `all`
+// too.
+pub fn Marks.any_within(self, near: Vec, radius: F64, test: fn(Size, Gate) -> Bool) -> Bool {
   if not @wrap.has_seams() {
     circle = Circle { center: near, radius }
-    return @any_near(circle, mark => circle.has(mark.gate.at) and test(mark))
+    return @any_near(circle, (index, mark) => circle.has(mark.at) and test(index, mark))
   }
 
   // A circle that reaches over a seam is also searched from beyond the grid's other side.
@@ -130,9 +125,11 @@ pub fn Marks.any_within(self, near: Vec, radius: F64, test: fn(Mark) -> Bool) ->
   for j in 0..=Int(across.y != 0.0) {
     for i in 0..=Int(across.x != 0.0) {
       circle = Circle { center: center + across * vec2(F64(i), F64(j)), radius }
-      if @any_near(circle, mark => circle.has(@wrap.within_a_lap(mark.gate.at)) and test(mark)) {
-        return true
-      }
+      is_found = @any_near(circle, (index, mark) => {
+        circle.has(@wrap.within_a_lap(mark.at)) and test(index, mark)
+      })
+
+      if is_found { return true }
     }
   }
 
@@ -140,7 +137,7 @@ pub fn Marks.any_within(self, near: Vec, radius: F64, test: fn(Mark) -> Bool) ->
 }
 
 // Says whether any mark passes the test, in the tiles that a circle touches.
-fn Marks.any_near(self, circle: Circle, test: fn(Mark) -> Bool) -> Bool {
+fn Marks.any_near(self, circle: Circle, test: fn(Size, Gate) -> Bool) -> Bool {
   Circle { center, radius } = circle
   var waiting = List<(Int, Square)>()
   for row in @row_of(center.y - radius)..=@row_of(center.y + radius) {
@@ -171,7 +168,7 @@ fn Marks.look_in(
   tile: Int,
   square: Square,
   circle: Circle,
-  test: fn(Mark) -> Bool,
+  test: fn(Size, Gate) -> Bool,
   edit waiting: List<(Int, Square)>,
 ) -> Bool {
   require 0 <= tile < @tiles.size
@@ -179,7 +176,7 @@ fn Marks.look_in(
 
   if not circle.has(square.nearest_to(circle.center)) { return false }
   for index in @tiles[tile].marks {
-    if test(@all[index]) { return true }
+    if test(index, @all[index]) { return true }
   }
 
   if @tiles[tile].quarters is some(first) {
@@ -194,9 +191,9 @@ fn Marks.look_in(
 const cover_interval = 0.25
 const cover_radius = 0.05
 
-// Marks a path wherever it isn't covered already. Separatrices run together lap after lap, so this
-// makes their marks grow with the area that they take up, and not with their length.
-pub fn Marks.cover(edit self, line: Int, path: [Vec]) {
+// Marks a path wherever it isn't covered already. Dividing curves run together lap after lap, so
+// this makes their marks grow with the area that they take up, and not with their length.
+pub fn Marks.cover(edit self, path: [Vec]) {
   var latest: Vec? = none
   for end in 1..path.size {
     (from, to) = (path[end - 1], path[end])
@@ -206,82 +203,19 @@ pub fn Marks.cover(edit self, line: Int, path: [Vec]) {
     for index in Int(latest is not none)..=count {
       circle = Circle { center: from.mix(to, F64(index) / F64(count)), radius: cover_radius }
       if latest is some(at) and circle.has(at) { continue }
-      latest = @mark_near(Gate { at: circle.center, heading: (to - from) / length }, line)
+      latest = @mark_near(Gate { at: circle.center, heading: (to - from) / length })
     }
   }
 }
 
 // Returns where there's a mark that covers a gate, after adding one there if there's none.
-fn Marks.mark_near(edit self, gate: Gate, line: Int) -> Vec {
+fn Marks.mark_near(edit self, gate: Gate) -> Vec {
   var at = gate.at
-  is_marked = @any_within(gate.at, cover_radius, mark => {
-    at = mark.gate.at
+  is_marked = @any_within(gate.at, cover_radius, (_, mark) => {
+    at = mark.at
     true
   })
 
-  if not is_marked { @add(Mark { gate, line, along: 0.0, turned: 0.0 }) }
+  if not is_marked { @add(gate) }
   at
-}
-
-// Leaves marks along one half of a streamline. The sign is -1 if it moves against the flow, and
-// then the marks still face downstream. The shift is the whole periods that its line has jumped
-// back.
-pub type Pen {
-  line: Int,
-  sign: F64,
-  pub readonly tip: Mark,
-  until_mark: F64 = 0.0,
-  shift: Vec = vec2(0.0, 0.0),
-}
-
-pub fn Pen.new(line: Int, at: Vec, sign: F64) -> Pen {
-  Pen {
-    line,
-    sign,
-    tip: Mark { gate: Gate { at, heading: at * 0.0 }, line, along: 0.0, turned: 0.0 },
-  }
-}
-
-// Takes the pen over any seam that's between it and a point, without drawing.
-pub fn Pen.carry_near(edit self, point: Vec, wrap: Wrap) {
-  @shift += wrap.excess_in(@tip.gate.at - @unrolled(point))
-}
-
-// Returns where the pen would put a mark for a point of the grid.
-pub fn Pen.unrolled(self, point: Vec) -> Vec { point + @shift }
-
-pub fn Pen.draw_to(edit self, edit marks: Marks, point: Vec) {
-  to = @unrolled(point)
-  from = @tip.gate.at
-  length = (to - from).length()
-  if length < shortest_move { return }
-
-  direction = (to - from) / length
-  heading = direction * @sign
-  before = @tip.gate.heading
-  turned = if @tip.along == 0.0 {
-    0.0
-  } else {
-    @tip.turned + before.cross(heading).atan2(before.dot(heading))
-  }
-
-  count = ((length - @until_mark) / interval).ceil().to_int_clamped(0)
-  for index in 0..count {
-    distance = @until_mark + F64(index) * interval
-    gate = Gate { at: from + direction * distance, heading }
-    marks.add(Mark { gate, line: @line, along: @tip.along + distance * @sign, turned })
-  }
-
-  @until_mark += F64(count) * interval - length
-  @tip = Mark {
-    gate: Gate { at: to, heading },
-    line: @line,
-    along: @tip.along + length * @sign,
-    turned,
-  }
-}
-
-// Marks the very end of the line, if the pen has moved.
-pub fn Pen.lift(self, edit marks: Marks) {
-  if @tip.along != 0.0 { marks.add(@tip) }
 }

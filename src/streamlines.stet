@@ -6,8 +6,9 @@ import vectors { vec2 }
 import ./field { Cell, Field, Wrap }
 import ./gate { Gate, closing_share }
 import ./lines { Line }
-import ./marks { Mark, Marks, Pen, can_be_tiled, is_in_range }
+import ./marks { Marks, can_be_tiled, is_in_range }
 import ./patch { Vec }
+import ./pen { Pen }
 import ./rules {
   a_cell_touches_its_points, a_line_is_in_open_cells, could_end, either_side_will_do,
   has_possible_endings, is_in_open_cell, is_sound,
@@ -52,9 +53,6 @@ spec fn Layout.is_sound(self, field: Field, targets: Targets) -> Bool {
     is_sound(field, targets.stops, line) and has_possible_endings(targets.stops, @max_steps, line)
   }
 }
-
-// The marks of the separatrices have this for their line, and a streamline's have its position.
-const separatrix = -1
 
 pub fn fill(
   field: Field,
@@ -103,14 +101,12 @@ pub fn fill(
 fn Layout.mark_separatrix(edit self, field: Field, line: Line) {
   proved require @scale.suits(field)
   proved require every point in line.points { is_in_open_cell(field, point) }
-  claim before Marks.cover(_, _, path) {
+  claim before Marks.cover(_, path) {
     every point in path { is_in_range(point) }
   }
 
   proof points_are_in_range(@scale, field)
-  for piece in line.pieces(field) {
-    @marks.cover(separatrix, piece.map(point => @scale.to_marks(point)))
-  }
+  for piece in line.pieces(field) { @marks.cover(piece.map(point => @scale.to_marks(point))) }
 }
 
 // Tries seeds all over a cell, at most half a spacing apart.
@@ -146,7 +142,7 @@ fn Layout.spread(edit self, field: Field, targets: Targets) {
   while @seeded < @marks.all.size {
     decreases (@room, max(@marks.all.size - @seeded, 0))
 
-    Gate { at, heading } = @marks.all[@seeded].gate
+    Gate { at, heading } = @marks.all[@seeded]
     @seeded += 1
     side = vec2(-heading.y, heading.x)
     @try_seed(field, targets, field.wrapped(@scale.to_field(at + side)))
@@ -161,16 +157,18 @@ fn Layout.try_seed(edit self, field: Field, targets: Targets, seed: Vec) {
   claim if (old self).is_sound(field, targets) { @is_sound(field, targets) }
 
   if @room == 0 { return }
-  if @marks.any_within(@scale.to_marks(seed), seed_clearance, _ => true) { return }
+  if @marks.any_within(@scale.to_marks(seed), seed_clearance, (_, _) => true) { return }
   start = Speck.at(field, seed) else return
   if targets.is_at_a_stop(start, disc_share) { return }
 
   earlier_marks = @marks.all.size
-  ahead = @trace_half(field, targets, start, :downstream)
+  var pen = Pen(@marks, @scale.to_marks(start.point))
+  ahead = @trace_half(field, targets, edit pen, start, :downstream)
   line = if ahead.ending is :closed {
     Line { points: ahead.points, upstream: :closed, downstream: :closed }
   } else {
-    behind = @trace_half(field, targets, start, :upstream)
+    pen.turn_back()
+    behind = @trace_half(field, targets, edit pen, start, :upstream)
     trails.of_halves(behind, ahead, proof_only(field), proof_only(targets.stops))
   }
 
@@ -181,7 +179,14 @@ fn Layout.try_seed(edit self, field: Field, targets: Targets, seed: Vec) {
   if line.points.size >= 2 { @streamlines.push(line) }
 }
 
-fn Layout.trace_half(edit self, field: Field, targets: Targets, start: Speck, way: Way) -> Trail {
+fn Layout.trace_half(
+  edit self,
+  field: Field,
+  targets: Targets,
+  edit pen: Pen,
+  start: Speck,
+  way: Way,
+) -> Trail {
   proved require start.is_afloat(field) and @scale.suits(field)
 
   // The pen is never sent off to infinity, so the count of marks for a move always fits an Int.
@@ -194,7 +199,6 @@ fn Layout.trace_half(edit self, field: Field, targets: Targets, start: Speck, wa
   scale = @scale
   plan = Plan { way, longest_step: longest_step * scale.spacing, max_steps: @max_steps, disc_share }
   proof points_are_in_range(scale, field)
-  var pen = Pen(@streamlines.size, scale.to_marks(start.point), way.sign)
   trail = trails.follow(
     field,
     targets,
@@ -205,7 +209,7 @@ fn Layout.trace_half(edit self, field: Field, targets: Targets, start: Speck, wa
       prove is_in_open_cell(field, move.to)
       to = scale.to_marks(move.to)
       pen.carry_near(scale.to_marks(move.from), @marks.wrap)
-      verdict = judge(@marks, pen.tip, pen.unrolled(to), way)
+      verdict = judge(@marks, pen, pen.unrolled(to), way)
       if verdict is :go_on { pen.draw_to(edit @marks, to) }
       verdict
     },
@@ -226,42 +230,39 @@ fn Layout.trace_half(edit self, field: Field, targets: Targets, start: Speck, wa
   trail
 }
 
-// Decides whether a line may take a step from its tip. Any other line that's near crowds it. Its
-// own marks only do when it passes them again after a lap.
-fn judge(marks: Marks, tip: Mark, to: Vec, way: Way) -> Verdict {
-  wrap = marks.wrap
-  is_crowded = marks.any_within(to, line_clearance, mark => {
-    mark.line != tip.line
-      or (is_a_lap_behind(mark, tip, to, wrap) and passes(mark, tip, to, way, wrap))
+// Decides whether a line may take a step from its pen's tip. Any other line that's near crowds it.
+// Its own marks only do when it passes them again after a lap.
+fn judge(marks: Marks, pen: Pen, to: Vec, way: Way) -> Verdict {
+  (wrap, from) = (marks.wrap, pen.tip.at)
+  is_crowded = marks.any_within(to, line_clearance, (index, mark) => {
+    earlier = pen.progress_at(index) else return true
+    has_made_a_lap(pen.progress.turned - earlier.turned, to - mark.at, wrap)
+      and passes(facing(mark, way), from, to, wrap)
   })
 
   if not is_crowded { return :go_on }
-  closes = marks.any_within(to, line_clearance, mark => {
-    mark.line == tip.line
-      and mark.along == 0.0
-      and is_a_lap_behind(mark, tip, to, wrap)
-      and gate_of(mark, way).gap(tip.gate.at, to, vec2(1.0, 1.0), wrap) is some(gap)
-      and gap <= min(widest_closing_gap, closing_share * tip.along)
+  closes = marks.any_within(to, line_clearance, (index, mark) => {
+    pen.progress_at(index) is some(earlier)
+      and earlier.along == 0.0
+      and has_made_a_lap(pen.progress.turned - earlier.turned, to - mark.at, wrap)
+      and facing(mark, way).gap(from, to, vec2(1.0, 1.0), wrap) is some(gap)
+      and gap <= min(widest_closing_gap, closing_share * pen.progress.along)
   })
 
   if closes { :closed } else { :crowded }
 }
 
-fn is_a_lap_behind(mark: Mark, tip: Mark, to: Vec, wrap: Wrap) -> Bool {
-  (tip.turned - mark.turned).abs() >= lap_angle
-    or (wrap.has_seams() and wrap.is_around(to - mark.gate.at, lap_share))
+fn has_made_a_lap(turn: F64, trip: Vec, wrap: Wrap) -> Bool {
+  turn.abs() >= lap_angle or wrap.is_around(trip, lap_share)
 }
 
-fn passes(mark: Mark, tip: Mark, to: Vec, way: Way, wrap: Wrap) -> Bool {
-  gate = gate_of(mark, way)
-  if gate.gap(tip.gate.at, to, vec2(1.0, 1.0), wrap) is not none { return true }
+fn passes(gate: Gate, from: Vec, to: Vec, wrap: Wrap) -> Bool {
+  if gate.gap(from, to, vec2(1.0, 1.0), wrap) is not none { return true }
 
   // A line that winds steeply around a narrow grid is beyond the gate before it has made its lap.
   wrap.is_around(to - gate.at, lap_share)
     and wrap.shortest(to - gate.at).dot(gate.heading) >= 0.0
-    and (to - tip.gate.at).dot(gate.heading) > 0.0
+    and (to - from).dot(gate.heading) > 0.0
 }
 
-fn gate_of(mark: Mark, way: Way) -> Gate {
-  Gate { at: mark.gate.at, heading: mark.gate.heading * way.sign }
-}
+fn facing(mark: Gate, way: Way) -> Gate { Gate { ..mark, heading: mark.heading * way.sign } }

@@ -50,7 +50,7 @@ test "what keeps half a spacing from a curve's marks keeps 0.43 from it, and no 
   for _ in 0..200 {
     point = vec2(rng.float(), rng.float()) * 4.0 - 2.0
     gap = distance_to_line(point, line)
-    expect if marks.any_within(point + 2.0, line_clearance, _ => true) {
+    expect if marks.any_within(point + 2.0, line_clearance, (_, _) => true) {
       gap < 0.501
     } else {
       gap > 0.43
