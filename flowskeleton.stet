@@ -138,7 +138,9 @@ pub fn analyze(field: Field, spacing: F64, options: Options = Options {}) -> Ske
 
   // The connections are just the separatrices that have a stop at both ends.
   claim if succeeds {
-    every connection in result.connections { connections.is_along(result.separatrices, connection) }
+    every connection in result.connections {
+      connections.matches_its_curve(result.separatrices, connection)
+    }
   }
 
   claim if succeeds {

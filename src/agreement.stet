@@ -81,7 +81,7 @@ spec fn is_arm_at(stops: [Stop], ending: Ending, arm: Arm?) -> Bool {
 
 // The curve is along these arms. If it has two, each of them meets the other, and if it has one,
 // any stop at its far end catches it.
-pub spec fn is_along(down: Tracer, up: Tracer, line: Line, ends: Ends) -> Bool {
+pub spec fn is_along_arms(down: Tracer, up: Tracer, line: Line, ends: Ends) -> Bool {
   is_arm_at(down.targets.stops, line.upstream, ends.leaving)
     and is_arm_at(down.targets.stops, line.downstream, ends.arriving)
     and match (ends.leaving, ends.arriving) {
@@ -105,9 +105,9 @@ pub spec fn are_apart(all_ends: [Ends]) -> Bool {
   }
 }
 
-pub spec fn are_along(down: Tracer, up: Tracer, curves: [Line], all_ends: [Ends]) -> Bool {
+pub spec fn are_along_arms(down: Tracer, up: Tracer, curves: [Line], all_ends: [Ends]) -> Bool {
   all_ends.size == curves.size
-    and every at, line in curves { is_along(down, up, line, all_ends[at]) }
+    and every at, line in curves { is_along_arms(down, up, line, all_ends[at]) }
 }
 
 pub spec fn keep_to_their_arms(
@@ -119,7 +119,7 @@ pub spec fn keep_to_their_arms(
   down = Tracer { field, targets, options, way: :downstream }
   up = Tracer { field, targets, options, way: :upstream }
   any all_ends: List<Ends> {
-    are_along(down, up, curves, all_ends) and are_apart(all_ends)
+    are_along_arms(down, up, curves, all_ends) and are_apart(all_ends)
   }
 }
 

@@ -15,6 +15,19 @@ const most_guesses = 60
 // This share of an arc's time is too short to matter, but well above rounding error.
 const instant = 1e-8
 
+// A step may go this many cells at its first speed. That leaves room to spare, so that it doesn't
+// stop just short of a border.
+const most_cells = 1.25
+
+// These limit what a term of the series may add to a step, as a share of what the first term does.
+// The second keeps the speed within half of what it was, and its sideways part keeps the turn to a
+// tenth of a radian, so that a step can be drawn straight. The third does the same job where the
+// second happens to vanish, and the ninth makes sure that the series is falling off fast.
+const second_share = 0.25
+const sideways_share = 0.05
+const third_share = 0.04
+const ninth_share = 1e-8
+
 pub type Arc { terms: [Vec; degree + 1] }
 
 // Starts an arc at a place. The rates are in shares of the cell per unit of time.
@@ -40,18 +53,20 @@ fn Arc.at(self, time: F64) -> Vec {
   place
 }
 
-// Returns how long the series stays accurate and the path stays nearly straight. Each limit after
-// the first keeps some terms small beside the speed, and is infinite if they are zero.
+// Returns how long the series stays accurate and the path stays nearly straight. In a time t, term
+// k adds its size times t^k, and the first adds the speed times t. So the time at which it gets to
+// its share is the root of degree k - 1 below, which is infinite if the term is zero.
 fn Arc.trusted_time(self) -> F64 {
   speed = @terms[1].max_abs_component()
-  across_the_cell = 1.25 / speed  // With room to spare, so as not to stop just short of a border.
-  steady = 0.25 * speed / @terms[2].max_abs_component()
-  straight = 0.05 * @terms[1].length_squared() / @terms[1].cross(@terms[2]).abs()
+  across_the_cell = most_cells / speed
+  steady = second_share * speed / @terms[2].max_abs_component()
+  straight = sideways_share * @terms[1].length_squared() / @terms[1].cross(@terms[2]).abs()
   rough = min(across_the_cell, min(steady, straight))
-  smooth = min(rough, (0.04 * speed / @size_from(3, rough)).sqrt())
-  close = min(smooth, (1e-8 * speed / @size_from(9, smooth)).sqrt().sqrt().sqrt())
+  smooth = min(rough, (third_share * speed / @size_from(3, rough)).sqrt())
+  close = min(smooth, eighth_root(ninth_share * speed / @size_from(9, smooth)))
 
-  // In a narrow channel the terms fall off slowly, and so the last ones set the limit.
+  // In a narrow channel the terms fall off slowly, and so the last ones have to be kept down to
+  // rounding error. Their root is slow to take, so it's only taken if it sets the limit.
   leeway = rounding * speed / @size_from(degree - 1, close)
   if close.powi(degree - 2) <= leeway {
     close
@@ -59,6 +74,9 @@ fn Arc.trusted_time(self) -> F64 {
     min(close, leeway.pow(1.0 / F64(degree - 2)))
   }
 }
+
+// This is quicker than `pow`.
+fn eighth_root(number: F64) -> F64 { number.sqrt().sqrt().sqrt() }
 
 // Returns the size of a term, or of the next one if that counts for more within this time. One term
 // alone can be zero by symmetry, and would then say nothing about those that follow.
@@ -68,8 +86,8 @@ fn Arc.size_from(self, k: Int, time: F64) -> F64 {
   max(@terms[k].max_abs_component(), @terms[k + 1].max_abs_component() * time)
 }
 
-fn is_share(share: F64) -> Bool { 0.0 <= share <= 1.0 }
-fn is_in_cell(place: Vec) -> Bool { is_share(place.x) and is_share(place.y) }
+fn is_from_0_to_1(share: F64) -> Bool { 0.0 <= share <= 1.0 }
+fn is_in_cell(place: Vec) -> Bool { is_from_0_to_1(place.x) and is_from_0_to_1(place.y) }
 
 // Follows the arc for at most this long. If it leaves the cell, the place is exactly on the border.
 pub fn Arc.end(self, time_limit: F64) -> Vec {
@@ -92,8 +110,8 @@ pub fn Arc.end(self, time_limit: F64) -> Vec {
   // It's on each border that it's about to cross, so rounding can't make it miss a corner.
   (place, next) = (@at(exit), @at(exit + instant * time))
   vec2(
-    if is_share(next.x) { place.x } else { next.x },
-    if is_share(next.y) { place.y } else { next.y },
+    if is_from_0_to_1(next.x) { place.x } else { next.x },
+    if is_from_0_to_1(next.y) { place.y } else { next.y },
   ).map(share => share.clamp(0.0, 1.0))
 }
 
@@ -101,7 +119,7 @@ pub fn Arc.end(self, time_limit: F64) -> Vec {
 // overshoot would push a speck off its path at every border, and a saddle magnifies that greatly.
 // This is Newton's method, kept between a time inside the cell and one outside.
 fn Arc.time_inside(self, coordinate_of: fn(Vec) -> F64, limit: F64, end: F64) -> F64 {
-  if is_share(end) { return limit }
+  if is_from_0_to_1(end) { return limit }
   (start, border) = (coordinate_of(@terms[0]), end.clamp(0.0, 1.0))
   var inside = 0.0, outside = limit, time = limit * (border - start) / (end - start)
 

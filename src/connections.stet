@@ -6,14 +6,14 @@ import ./lines { Line }
 // list. Two stops may be joined more than once, and a saddle may be joined to itself.
 pub data Connection { from: Int, to: Int, separatrix: Int }
 
-pub spec fn is_along(separatrices: [Line], connection: Connection) -> Bool {
+pub spec fn matches_its_curve(separatrices: [Line], connection: Connection) -> Bool {
   0 <= connection.separatrix < separatrices.size
     and separatrices[connection.separatrix].upstream == :stop(connection.from)
     and separatrices[connection.separatrix].downstream == :stop(connection.to)
 }
 
 pub fn among(separatrices: [Line]) -> List<Connection> {
-  claim every connection in result { is_along(separatrices, connection) }
+  claim every connection in result { matches_its_curve(separatrices, connection) }
   claim every at, line in separatrices {
     if line.upstream is :stop(_) and line.downstream is :stop(_) {
       result.any(connection => connection.separatrix == at)

@@ -6,6 +6,9 @@ import ./borderline { slowed }
 
 pub type Vec = Vec2<F64>
 
+// Such a point equals itself, so a claim can compare it with `==`.
+pub spec fn has_no_nan(point: Vec) -> Bool { not point.x.is_nan() and not point.y.is_nan() }
+
 // A number this much smaller than those it was worked out from is taken to be rounding error. It's
 // well above one rounding, since the caller's samples have been through arithmetic of their own.
 pub const rounding = 1e-10

@@ -79,7 +79,7 @@ pub spec fn corners_of(field: Field, cell: Cell) -> Patch {
 }
 
 // A coordinate is this share of the way from low to high, as nearly as a float can be.
-spec fn is_share(low: F64, high: F64, share: F64, coordinate: F64) -> Bool {
+spec fn is_partway(low: F64, high: F64, share: F64, coordinate: F64) -> Bool {
   if share == 1.0 {
     coordinate == high
   } else {
@@ -89,8 +89,8 @@ spec fn is_share(low: F64, high: F64, share: F64, coordinate: F64) -> Bool {
 
 pub spec fn is_place(field: Field, cell: Cell, place: Vec, point: Vec) -> Bool {
   lies_in(field, cell, point)
-    and is_share(field.xs[cell.column], field.xs[cell.column + 1], place.x, point.x)
-    and is_share(field.ys[cell.row], field.ys[cell.row + 1], place.y, point.y)
+    and is_partway(field.xs[cell.column], field.xs[cell.column + 1], place.x, point.x)
+    and is_partway(field.ys[cell.row], field.ys[cell.row + 1], place.y, point.y)
 }
 
 // The point is in an open cell, and that cell's flow stops there.

@@ -2,7 +2,9 @@
 // A curve only ends at a saddle if the arm that it arrives along comes back to it, and only ends
 // at another stop if that stop catches it.
 
-import ./agreement { Ends, are_along, are_apart, first_arm, is_along, keep_to_their_arms, meets }
+import ./agreement {
+  Ends, are_along_arms, are_apart, first_arm, is_along_arms, keep_to_their_arms, meets,
+}
 import ./arms { Arm }
 import ./field { Field }
 import ./lines { Line }
@@ -59,7 +61,7 @@ pub fn trace_all(field: Field, targets: Targets, options: Options) -> List<Line>
   var traced = List<Line>()
   spec var all_ends = List<Ends>()
   for arm, curve in take leaving {
-    invariant if down.is_set_up() { are_along(down, up, traced, all_ends) }
+    invariant if down.is_set_up() { are_along_arms(down, up, traced, all_ends) }
     invariant are_apart(all_ends) and all_ends.size == traced.size
     invariant every ends in all_ends { were_listed(pairs, ends, arm, 0) }
     invariant every at, stop in targets.stops {
@@ -73,14 +75,14 @@ pub fn trace_all(field: Field, targets: Targets, options: Options) -> List<Line>
     line = down.line_to(arm, curve, pairs.of_leaving[arm]) else continue
     spec joins = line.downstream is :stop(at) and targets.stops[at].kind is :saddle
     spec ends = Ends { leaving: arm, arriving: if joins { pairs.of_leaving[arm] } else { none } }
-    prove if down.is_set_up() { is_along(down, up, line, ends) }
+    prove if down.is_set_up() { is_along_arms(down, up, line, ends) }
     spec all_ends = all_ends + [ends]
     traced.push(line)
   }
 
   // An arriving arm that has a partner is already listed, as the end of its partner's curve.
   for arm, curve in take arriving {
-    invariant if down.is_set_up() { are_along(down, up, traced, all_ends) }
+    invariant if down.is_set_up() { are_along_arms(down, up, traced, all_ends) }
     invariant are_apart(all_ends) and all_ends.size == traced.size
     invariant every ends in all_ends { were_listed(pairs, ends, pairs.of_leaving.size, arm) }
     invariant every at, stop in targets.stops {
@@ -94,7 +96,7 @@ pub fn trace_all(field: Field, targets: Targets, options: Options) -> List<Line>
     if pairs.of_arriving[arm] is not none { continue }
     line = up.line_to(arm, curve, none) else continue
     spec ends = Ends { leaving: none, arriving: arm }
-    prove if down.is_set_up() { is_along(down, up, line, ends) }
+    prove if down.is_set_up() { is_along_arms(down, up, line, ends) }
     spec all_ends = all_ends + [ends]
     traced.push(line)
   }

@@ -3,7 +3,7 @@
 import ./borderline { is_no_evasion, is_no_guess }
 import ./field { Cell, Field }
 import ./kinds { Kind }
-import ./patch { Vec }
+import ./patch { Vec, has_no_nan }
 import ./rules { flow_stops_at, is_reported, is_same_place, is_short_of_seams, touches }
 import ./zeros
 
@@ -35,7 +35,7 @@ pub fn locate(field: Field, tolerance: F64) -> Located {
   stops = kept.map(at => Stop { at, kind: kinds.kind_at(field, at, tolerance) })
   calm_cells = found.calm.keys()
   prove every cell: Cell { calm_cells.has(cell) == found.calm.has(cell) }
-  prove every point in lone { point == point }
+  prove every point in lone { has_no_nan(point) }
   prove every point in kept {
     every cell in calm_cells { not touches(field, cell, point) }
   }
@@ -147,14 +147,14 @@ fn each_once(points: [Vec]) -> List<Vec> {
     any given in points { identical(point, given) }
   }
 
-  claim if points.all(point => point == point) {
+  claim if points.all(point => has_no_nan(point)) {
     every point in points { result.has(point) }
   }
 
   var sorted = copy points, kept = List<Vec>()
   sorted.sort_with(comes_before)
   for at, point in sorted {
-    invariant if points.all(p => p == p) {
+    invariant if points.all(given => has_no_nan(given)) {
       every i in 0..at { kept.has(sorted[i]) }
     }
 

@@ -45,7 +45,7 @@ spec fn Disc.suits(self, field: Field, stop: Stop, reach: F64) -> Bool {
 
 // Each disc is around its own stop, and is no wider than the reach.
 pub spec fn Targets.suits(self, field: Field, reach: F64) -> Bool {
-  reach == reach and every index, disc in @discs { disc.suits(field, @stops[index], reach) }
+  not reach.is_nan() and every index, disc in @discs { disc.suits(field, @stops[index], reach) }
 }
 
 pub spec fn Targets.has_in_disc(self, index: Int, point: Vec, share: F64) -> Bool {
@@ -73,7 +73,7 @@ pub fn Targets.new(field: Field, stops: [Stop], reach: F64) -> Targets {
   claim never panics
   claim terminates
   claim identical(result.stops, stops)
-  claim if reach == reach { result.suits(field, reach) }
+  claim if not reach.is_nan() { result.suits(field, reach) }
 
   homes = stops.map(stop => field.open_cells_at(stop.at)[0])
 

@@ -15,10 +15,10 @@ ThinningError is Shown {
 // The positions rise from a line's first point to its last, and each stroke between them is fair.
 pub spec fn is_fair_choice(field: Field, points: [Vec], distance: F64, kept: [Int]) -> Bool {
   if points.size == 0 { return kept.size == 0 }
-  leads_to(field, points, distance, kept, points.size - 1)
+  is_fair_up_to(field, points, distance, kept, points.size - 1)
 }
 
-spec fn leads_to(field: Field, points: [Vec], distance: F64, kept: [Int], last: Int) -> Bool {
+spec fn is_fair_up_to(field: Field, points: [Vec], distance: F64, kept: [Int], last: Int) -> Bool {
   kept.size >= 1
     and kept[0] == 0
     and kept[kept.size - 1] == last
@@ -61,7 +61,7 @@ pub fn positions_to_keep(field: Field, points: [Vec], distance: F64) -> List<Int
 
   var kept: List<Int> = [0], from = 0, last = 0
   while from < points.size - 1 {
-    invariant leads_to(field, points, distance, kept, from)
+    invariant is_fair_up_to(field, points, distance, kept, from)
     invariant from == last or is_stretch(field, points, from, last)
     decreases points.size - from
 

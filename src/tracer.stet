@@ -9,7 +9,7 @@ import ./field { Field }
 import ./lines { Line }
 import ./options { Options }
 import ./pairing { are_arms }
-import ./patch { Vec }
+import ./patch { Vec, has_no_nan }
 import ./rules {
   a_line_can_be_reversed, could_end, has_possible_endings, is_sound, seen_from, stays_in_open_cells,
 }
@@ -223,7 +223,7 @@ inline fn Tracer.trail_from(
   max_steps: Int,
   ends_at: fn(Int, Move, Speck) -> Bool,
 ) -> Trail {
-  proved require leads_to(@field, start.points, start.speck) and start.points[0] == start.points[0]
+  proved require leads_to(@field, start.points, start.speck) and has_no_nan(start.points[0])
   claim result.is_sound(@field, @targets.stops, (old start).points[0])
   claim begins_with(result.points, (old start).points)
   claim could_end(@targets.stops, max_steps, result.points.size, @way, result.ending)

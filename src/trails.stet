@@ -3,7 +3,7 @@
 import ./creeping { CreepWatch }
 import ./field { Field }
 import ./lines { Ending, Line }
-import ./patch { Vec }
+import ./patch { Vec, has_no_nan }
 import ./rules {
   a_cell_touches_its_points, a_line_can_be_reversed, could_end, either_side_will_do,
   ends_where_it_says, is_fair_segment, is_same_place, is_sound, stays_in_open_cells,
@@ -140,7 +140,7 @@ pub inline fn follow(
   judge: fn(Move) -> Verdict,
   ends_at: fn(Int, Move, Speck) -> Bool,
 ) -> Trail {
-  proved require leads_to(field, points, start) and points[0] == points[0]
+  proved require leads_to(field, points, start) and has_no_nan(points[0])
   claim result.is_sound(field, targets.stops, (old points)[0])
   claim begins_with(result.points, old points)
   claim could_end(targets.stops, plan.max_steps, result.points.size, plan.way, result.ending)
