@@ -54,7 +54,7 @@ fn run(first: F64) -> Skeleton {
 }
 
 // Names each connection by the latitudes of its two stops.
-fn links_of(skeleton: Skeleton) -> List<(F64, F64)> {
+fn latitudes_joined(skeleton: Skeleton) -> List<(F64, F64)> {
   skeleton.connections
     .map(link => (skeleton.stops[link.from].at.y, skeleton.stops[link.to].at.y))
     .sorted_by(link => link)
@@ -67,5 +67,5 @@ fn check(holds: Bool, what: Str) {
 fn main() {
   (greenwich, date_line) = (run(0.0), run(-180.0))
   check(greenwich.connections.size > 100, "many connections")
-  check(links_of(greenwich) == links_of(date_line), "the same connections")
+  check(latitudes_joined(greenwich) == latitudes_joined(date_line), "the same connections")
 }

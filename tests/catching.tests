@@ -3,7 +3,7 @@
 import flowskeleton { Ending, Field, Options, Skeleton, Stop, Vec, analyze, evenly }
 import math { tau }
 import vectors { vec2 }
-import ./flows { Noise, current, distance, noise, square }
+import ./flows { Noise, current, distance, noise, square, two_wells }
 import ./globes { Wraps, wrapped_current, wrapped_noise }
 import ./measures {
   cells_at, cells_of, copy_near, distance_to_segment, drifted, periods_of, shifts_of, takes_in,
@@ -15,7 +15,7 @@ fn grid(side: Size, arrows: [(F64, F64)], sign: F64 = 1.0) -> Field {
   Field.new(axis, axis, arrows.map(((x, y)) => vec2(x, y) * sign))
 }
 
-fn links_of(skeleton: Skeleton) -> List<Text> {
+fn kinds_joined(skeleton: Skeleton) -> List<Text> {
   skeleton.connections.map(link => {
     "{skeleton.stops[link.from].kind} to {skeleton.stops[link.to].kind}"
   })
@@ -52,24 +52,20 @@ test "a curve that passes a swirl is caught by a sink" {
   north = [(-1.0, 5.0), (3.0, -2.0), (-3.0, 1.0)]
   skeleton = analyze(grid(3, south[..] + middle + north), 0.5)
   expect skeleton.separatrices.size == 4
-  expect links_of(skeleton) == ["saddle to sink", "saddle to sink"]
+  expect kinds_joined(skeleton) == ["saddle to sink", "saddle to sink"]
 }
 
 test "a loop is joined to its saddle before the eddy inside it can catch either end" {
   arrows = [(-5.0, 1.0), (1.0, 1.0), (3.0, 1.0), (1.0, -3.0)]
   skeleton = analyze(grid(2, arrows, each(1.0, -1.0)), 0.5)
-  expect skeleton.separatrices.size == 3 and links_of(skeleton) == ["saddle to saddle"]
-}
-
-fn two_wells(friction: F64) -> Field {
-  square(2.0, 41, p => vec2(p.y, p.x - p.x * p.x * p.x - friction * p.y))
+  expect skeleton.separatrices.size == 3 and kinds_joined(skeleton) == ["saddle to saddle"]
 }
 
 test "a curve that's caught is drawn only until it first comes within reach" {
   (friction, drift, size) = each((0.4, "inward", 319), (0.03, "undetermined", 3_918))
-  skeleton = analyze(two_wells(friction), 0.5)
+  skeleton = analyze(square(2.0, 41, p => two_wells(p, friction)), 0.5)
   expect skeleton.separatrices.size == 4
-  expect links_of(skeleton) == List.filled(2, "saddle to swirl(clockwise, {drift})")
+  expect kinds_joined(skeleton) == List.filled(2, "saddle to swirl(clockwise, {drift})")
   expect Set.of(skeleton.connections.map(link => link.to)).size == 2
   for link in skeleton.connections {
     (points, well) = (skeleton.separatrices[link.separatrix].points, skeleton.stops[link.to].at)
@@ -79,7 +75,7 @@ test "a curve that's caught is drawn only until it first comes within reach" {
 }
 
 test "the steps that show a curve to be caught don't count toward max_steps" {
-  field = two_wells(0.4)
+  field = square(2.0, 41, p => two_wells(p, 0.4))
   expect analyze(field, 0.5, Options { max_steps: 319 }).connections
     == analyze(field, 0.5).connections
 }

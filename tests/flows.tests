@@ -29,6 +29,12 @@ pub fn square(half: F64, count: Size, flow: fn(Vec) -> Vec) -> Field {
 
 pub fn eastward(count: Size) -> List<Vec> { List.filled(count, vec2(1.0, 0.0)) }
 
+// A marble that rolls between two wells, with position along x and speed along y. Its saddle is at
+// (0, 0), and with no friction that saddle's curves are a figure of eight.
+pub fn two_wells(point: Vec, friction: F64) -> Vec {
+  vec2(point.y, point.x - point.x * point.x * point.x - friction * point.y)
+}
+
 // Smooth noise has no coincidences. Whole arrows from -2 to 2 have every kind: stops on sides and
 // corners, double roots, calm cells, and flow exactly along a border.
 pub type Noise = smooth | whole

@@ -2,12 +2,12 @@
 
 import flowskeleton { Ending, Field, Line, Options, Vec, analyze, evenly }
 import vectors { vec2 }
-import ./flows { sampled, square }
+import ./flows { sampled, square, two_wells }
 
 test "a slow spiral ends as a cycle, and only keeps its connection at a smaller reach" {
   field = square(2.0, 41, p => {
     friction = 0.005 + 0.5 * (-30.0 * ((p.x.abs() - 1.0).powi(2) + p.y * p.y)).exp()
-    vec2(p.y, p.x - p.x * p.x * p.x - p.y * friction)
+    two_wells(p, friction)
   })
 
   skeleton = analyze(field, 0.2)

@@ -3,7 +3,7 @@
 
 import flowskeleton { Field, Line, Options, Vec, analyze, evenly }
 import vectors { vec2 }
-import ./flows { Noise, distance, noise, sampled }
+import ./flows { Noise, distance, noise, sampled, two_wells }
 import ./globes { Wraps, wrapped_noise }
 import ./measures {
   all_lines, cells_at, cells_of, copy_near, distance_around, is_jump, jumps_of, periods_of,
@@ -155,13 +155,8 @@ fn expect_no_bare_water(field: Field) {
 test "the skeleton doesn't depend on the units of length or speed" {
   (length, speed) = (each(1.0, 1e-200, 1e200), each(1.0, 1e-300, 1e300))
   axis = evenly(-2.0 * length, 2.0 * length, 12)
-  skeleton = analyze(
-    sampled(axis, axis, point => {
-      p = point / length
-      vec2(p.y, p.x - p.x * p.x * p.x - 0.4 * p.y) * speed
-    }),
-    0.5 * length,
-  )
+  skeleton =
+    analyze(sampled(axis, axis, point => two_wells(point / length, 0.4) * speed), 0.5 * length)
 
   expect skeleton.stops.size == 3 and skeleton.connections.size == 2
   expect skeleton.separatrices.size == 4 and skeleton.streamlines.size >= 2
