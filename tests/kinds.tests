@@ -84,3 +84,9 @@ test "a definite kind survives any small change to the slopes" (seed: u32) {
     :undetermined => expect determinant.abs() < 0.2 * largest * largest
   }
 }
+
+test "a stop where all of the slopes vanish is undetermined, and has no curves" {
+  skeleton = analyze(square(1.0, 11, p => vec2(p.x * p.x - p.y * p.y, -2.0 * p.x * p.y)), 0.2)
+  expect skeleton.stops.map(stop => stop.kind) == [:undetermined]
+  expect skeleton.separatrices.is_empty() and skeleton.streamlines.size > 5
+}

@@ -94,3 +94,24 @@ test "water that's merely slow has lines from edge to edge" {
   expect lines.size >= (field.ys.size - 1) / 2
   expect endings_of(lines).all(ending => ending is :edge)
 }
+
+test "a line that's caught in a sliver of a cell is given up, and doesn't say that it stalled" {
+  // Two currents meet at a seam, along which the water moves as fast as anywhere.
+  xs = [-1.0, 0.0, each(1e-6, 1e-12, 1e-20, 1e-200, 1e-320), 1.0]
+  field = sampled(xs, [0.0, 4.0], p => vec2(if p.x > 0.0 { -1.0 } else { 1.0 }, 1.0))
+  lines = analyze(field, 0.5, Options { max_steps: 300 }).streamlines
+  expect lines.any(line => line.downstream == :step_limit)
+  for line in lines {
+    expect line.upstream != :stalled and line.downstream != :stalled
+    for at in 1..line.points.size { expect line.points[at].y >= line.points[at - 1].y }
+  }
+}
+
+test "a line that creeps along a channel stalls, or if it's faster is given up, and says which" {
+  (speed, ending, other) =
+    each((1e-8, Ending.stalled, Ending.step_limit), (1e-3, Ending.step_limit, Ending.stalled))
+  field = square(1.0, 4, p => vec2(speed, 0.3 * p.x - p.y) + vec2(0.3 * p.x - p.y, 0.0) * 0.5)
+  lines = analyze(field, 0.5, Options { max_steps: 100 }).streamlines
+  expect lines.any(line => line.downstream == ending)
+  expect lines.all(line => line.downstream != other)
+}

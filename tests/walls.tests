@@ -2,7 +2,7 @@
 
 import flowskeleton { Field, Options, analyze, evenly }
 import vectors { vec2 }
-import ./flows { basin, sampled }
+import ./flows { basin, sampled, square }
 import ./measures { all_lines }
 
 test "a curve that closes in on a shore still gets to the sink there" {
@@ -32,4 +32,19 @@ test "a curve runs along the side of an obstacle, whichever side that is" {
     List.filled_by(400, at => at % 20 is 8..=11 and at / 20 == if side > 0.0 { 10 } else { 9 })
   skeleton = analyze(sampled(axis, axis, p => vec2(1.0 - p.x * p.x, p.x * p.y), :cells(block)), 1.0)
   expect skeleton.connections.map(link => (link.from, link.to)) == [(0, 1)]
+}
+
+test "a vortex between walls that hold the water still has one stop" {
+  skeleton = analyze(
+    square(1.0, 21, p => {
+      (across, up) = (1.0 - p.x * p.x, 1.0 - p.y * p.y)
+      vec2(-p.y * across, p.x * up) * (across * up)
+    }),
+    0.15,
+  )
+
+  expect skeleton.stops.map(stop => stop.kind) == [:swirl(:counterclockwise, :undetermined)]
+  expect skeleton.calm_cells.size == 76
+  expect skeleton.streamlines.count(line => line.downstream == :closed) >= 5
+  expect skeleton.streamlines.all(line => line.downstream != :step_limit)
 }

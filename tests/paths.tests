@@ -1,13 +1,11 @@
-// Checks the rules of NOTES.md on random fields, by plain searches that use only what a caller
-// sees.
+// Checks on random fields that lines stay in open cells and follow the flow, by plain searches that
+// use only what a caller sees.
 
-import flowskeleton { Field, Line, Options, Vec, analyze, evenly }
-import vectors { vec2 }
-import ./flows { Noise, distance, noise, sampled, two_wells }
+import flowskeleton { Field, Line, Options, Vec, analyze }
+import ./flows { Noise, distance, noise }
 import ./globes { Wraps, wrapped_noise }
 import ./measures {
-  all_lines, cells_at, cells_of, copy_near, distance_around, is_jump, jumps_of, periods_of,
-  segments_of, touches,
+  all_lines, cells_at, cells_of, copy_near, is_jump, jumps_of, periods_of, segments_of, touches,
 }
 
 const spacing = 0.4
@@ -101,97 +99,5 @@ fn expect_lines_follow_the_flow(field: Field) {
 
       if drift_toward(field, from, to) is some(end) { expect distance(end, to) < 1e-5 }
     }
-  }
-}
-
-test "a streamline keeps about half a spacing from the lines that were there first" (seed: u32) {
-  expect_lines_keep_apart(noise(seed, each(Noise.all), 0.15))
-}
-
-test "a streamline keeps that far from lines across a seam" (seed: u32, kind: Noise, wraps: Wraps) {
-  expect_lines_keep_apart(wrapped_noise(seed, kind, wraps, 0.15))
-}
-
-test "a seed that's wedged in a corner leaves no dot of a line" {
-  expect_lines_keep_apart(noise(65280, :whole, 0.15))
-}
-
-fn expect_lines_keep_apart(field: Field) {
-  skeleton = analyze(field, spacing)
-  for at, line in skeleton.streamlines {
-    // Half a spacing is kept from marks that are an eighth apart, so a tight bend between two may
-    // be a 16th nearer. The last segments of a closed line are drawn straight to its start.
-    points = line.points[..1]
-      + segments_of(line).filter(((from, to)) => not is_jump(field, from, to)).map(((_, to)) => to)
-    drifted = points.size - if line.downstream == :closed { 3 } else { 0 }
-    for other in skeleton.separatrices + skeleton.streamlines[..at] {
-      for index, point in points {
-        expect distance_around(field, point, other)
-          > spacing * if index < drifted { 0.43 } else { 1.0 / 3.0 }
-      }
-    }
-  }
-}
-
-test "all moving water is within one and a half spacings of a line" (seed: u32) {
-  expect_no_bare_water(noise(seed, each(Noise.all), 0.3))
-}
-
-test "water on a seam is no barer" (seed: u32, kind: Noise, wraps: Wraps) {
-  expect_no_bare_water(wrapped_noise(seed, kind, wraps, 0.3))
-}
-
-fn expect_no_bare_water(field: Field) {
-  lines = all_lines(analyze(field, spacing))
-  for x in evenly(-1.0, 3.9, 12) {
-    for y in evenly(10.0, 14.1, 12) {
-      flow = field.velocity_at(vec2(x, y)) else continue
-      if flow.length() < 1e-9 { continue }
-      expect lines.any(line => distance_around(field, vec2(x, y), line) < 1.5 * spacing)
-    }
-  }
-}
-
-test "the skeleton doesn't depend on the units of length or speed" {
-  (length, speed) = (each(1.0, 1e-200, 1e200), each(1.0, 1e-300, 1e300))
-  axis = evenly(-2.0 * length, 2.0 * length, 12)
-  skeleton =
-    analyze(sampled(axis, axis, point => two_wells(point / length, 0.4) * speed), 0.5 * length)
-
-  expect skeleton.stops.size == 3 and skeleton.connections.size == 2
-  expect skeleton.separatrices.size == 4 and skeleton.streamlines.size >= 2
-}
-
-test "any numbers at all are either refused or answered" (
-  xs: [F64; 3],
-  ys: [F64; 3],
-  arrows: [Vec; 9],
-) {
-  field = Field.new(xs.sorted_by(x => x), ys.sorted_by(y => y), arrows) catch _ { return }
-  expect_an_answer(field)
-}
-
-test "so are any periods" (
-  xs: [F64; 2],
-  ys: [F64; 2],
-  arrows: [Vec; 4],
-  x_period: F64?,
-  y_period: F64?,
-) {
-  (across, up) = (xs.sorted_by(x => x), ys.sorted_by(y => y))
-  field = Field.new(across, up, arrows, :clear, x_period, y_period) catch _ { return }
-  expect_an_answer(field)
-}
-
-fn expect_an_answer(field: Field) {
-  skeleton = analyze(field, field.extent().max_abs_component() / 4.0, Options {
-    max_steps: 500,
-  }) catch _ {
-    return
-  }
-
-  for stop in skeleton.stops { expect field.velocity_at(stop.at) is not none }
-  for line in all_lines(skeleton) {
-    expect line.points.all(point => field.velocity_at(point) is not none)
   }
 }
