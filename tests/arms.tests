@@ -151,7 +151,10 @@ test "two arms that each come first to the other are joined" (seed: u32) {
   expect_clear_connections(current(seed), each(0.1, 0.5))
 }
 
-test "all of that holds across a seam" (seed: u32, wraps: Wraps) {
+test "arms have one curve each, and are joined just when they agree, across a seam" (
+  seed: u32,
+  wraps: Wraps,
+) {
   (field, reach) = (wrapped_current(seed, wraps), each(0.1, 0.5))
   expect_one_curve_each(field, reach)
   expect_agreement(field, reach)

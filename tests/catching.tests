@@ -286,7 +286,7 @@ test "a curve that settles into a loop around two eddies isn't caught by either"
   expect expect_true_catches(current(750624005), 0.1).has(false)
 }
 
-test "those checks are tried on curves that are caught, and on curves that pass" {
+test "the check of catches is tried on curves that are caught, and on curves that pass" {
   fields = List.filled_by(20, seed => noise(u32(seed), :smooth, 0.1))
   seen = fields.flat_map(field => expect_true_catches(field, 0.5))
 

@@ -214,23 +214,23 @@ test "the reason that each line gives for ending is true" (seed: u32) {
   _ = expect_true_endings(noise(seed, each(Noise.all), 0.15), 0.4)
 }
 
-test "the reasons are true in currents, where many lines go around" (seed: u32) {
+test "each ending is true in currents, where many lines go around" (seed: u32) {
   _ = expect_true_endings(current(seed), 1.0)
 }
 
-test "the reasons are true where lines run along the grid's own lines" (seed: u32) {
+test "each ending is true where lines run along the grid's own lines" (seed: u32) {
   _ = expect_true_endings(lanes(seed), 0.4)
 }
 
-test "the reasons are true on a grid that wraps" (seed: u32, kind: Noise, wraps: Wraps) {
+test "each ending is true on a grid that wraps" (seed: u32, kind: Noise, wraps: Wraps) {
   _ = expect_true_endings(wrapped_noise(seed, kind, wraps, 0.15), 0.4)
 }
 
-test "the reasons are true in currents that go around the grid" (seed: u32, wraps: Wraps) {
+test "each ending is true in currents that go around the grid" (seed: u32, wraps: Wraps) {
   _ = expect_true_endings(wrapped_current(seed, wraps), 1.0)
 }
 
-test "the reasons are true where currents meet, with any faint flow between them" (seed: u32) {
+test "each ending is true where currents meet, with any faint flow between them" (seed: u32) {
   var rng = random.new(seed)
   (across, faint) = (vec2(rng.normal(), rng.normal()), 10.0.powi(-2 - rng.below(6)))
   field =
@@ -258,7 +258,7 @@ test "a dividing curve settles into a loop that's a small part of a cell" {
   expect expect_true_endings(lanes(3584514107), 0.4).has(:cycle)
 }
 
-test "those checks are tried on every kind of ending" {
+test "the check of endings is tried on every kind of ending" {
   seen = List.filled_by(8, at => u32(at)).flat_map(seed => {
     expect_true_endings(current(seed), 1.0) + expect_true_endings(noise(seed, :whole, 0.15), 0.4)
   })

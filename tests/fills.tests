@@ -24,7 +24,7 @@ test "a fill value in a steady wind is refused" {
   expect refusal_of(vec2(1.0, 0.2), fill) == middle_is_a_fill
 }
 
-test "that wind has no stop and no calm cell once the fill value is masked" {
+test "a steady wind has no stop and no calm cell once its fill value is masked" {
   mask = Mask.samples(List.filled_by(25, at => at == 12))
   skeleton = analyze(wind(vec2(1.0, 0.2), vec2(9.97e36, 9.97e36), mask), 0.5)
   expect skeleton.stops.is_empty() and skeleton.calm_cells.is_empty()
@@ -57,7 +57,7 @@ test "an arrow that isn't finite is the reason, even after a fill value" {
   expect Field.new(axis, axis, arrows) fails :arrow_not_finite(24)
 }
 
-test "a neighbor counts if it's above zero, and at most 1e-10 of the large arrow" {
+test "a huge arrow is a fill value if a neighbor is above zero, and at most 1e-10 of it" {
   large = vec2(0.0, -1e10)
   expect wind(vec2(-1.0, each(0.0, 1.0)), large) fails :fill_value(12)
   expect wind(vec2(0.0, 1e-320), large) fails :fill_value(12)

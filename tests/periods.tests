@@ -19,7 +19,7 @@ test "a period has to put the seam above the last coordinate" {
   expect Field.new(four, four, eastward(16), x_period: bad, y_period: bad) fails :bad_period(:x)
 }
 
-test "it's the sum that has to be finite and above the last coordinate" {
+test "the first coordinate plus the period has to be finite and above the last, once it's rounded" {
   expect Field.new([1e308, 1.1e308], two, eastward(4), x_period: 1e308) fails :bad_period(:x)
   expect Field.new([1e16, 1e16 + 2.0], two, eastward(4), x_period: 2.5) fails :bad_period(:x)
   expect Field.new([-1e308, 0.0], two, eastward(4), x_period: 1.7e308) succeeds
@@ -60,7 +60,7 @@ test "the gap to the seam has to be a thousandth of the one before it" {
   expect Field.new([0.0, 1.0, 1_002.0], two, eastward(6), x_period: 1_003.0) fails :bad_period(:x)
 }
 
-test "the reason names the axis, and says to leave out a repeated sample" {
+test "the refusal of a period names the axis, and says to leave out a repeated sample" {
   _ = Field.new(two, four, eastward(8), y_period: 3.0) catch reason {
     expect "{reason}"
       == "the first y plus the period has to be finite and above the last y "

@@ -125,7 +125,7 @@ test "level streamlines go around once and close" {
   }
 }
 
-test "wavy streamlines close too, wherever they start" {
+test "wavy streamlines go around the grid and close, wherever they start" {
   height = each(0.3, 2.0, 6.0)
   field = sampled(four, four, p => vec2(1.0, height * wave(p.x)), x_period: 4.0, y_period: 4.0)
   lines = analyze(field, each(0.5, 0.13)).streamlines

@@ -71,7 +71,7 @@ test "a loop around the grid doesn't pass for a jump" {
   expect thin.pieces(field) == [copy thin.points[..3]]
 }
 
-test "a loop from corner to corner of a torus doesn't either, and jumps in a row all stay" {
+test "a loop from corner to corner of a torus doesn't pass for a jump, and jumps in a row all stay" {
   line = line_of([(4.0, 0.0), (0.0, 0.0), (1.0, 1.0), (4.0, 4.0), (0.0, 4.0), (0.0, 0.0)])
   expect line.thinned(torus(), 9.0) == line
 }

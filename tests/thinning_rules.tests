@@ -115,7 +115,10 @@ test "thinned lines keep the rules across seams" (
   expect_fair_copies(wrapped_noise(seed, kind, wraps, 0.15), distance.size)
 }
 
-test "so does a scribble, with its repeats, turns and jumps" (seed: u32, distance: Distance) {
+test "a thinned scribble keeps the rules, with its repeats, turns and jumps" (
+  seed: u32,
+  distance: Distance,
+) {
   var rng = random.new(seed)
   mask = List.filled_by(16, _ => rng.chance(0.05))
   field = sampled(four, four, p => p, :cells(mask), x_period: 4.0, y_period: 4.0)
