@@ -3,6 +3,7 @@
 
 import flowskeleton { Field, evenly }
 import vectors { vec2 }
+import ../test/checks { check }
 
 // A drift to the east, and waves that don't spread. A larger n makes smaller eddies.
 fn globe(n: F64) -> Field {
@@ -18,10 +19,6 @@ fn globe(n: F64) -> Field {
   }))
 
   Field.new(longitudes, latitudes, arrows, x_period: 360.0)
-}
-
-fn check(holds: Bool, what: Str) {
-  if not holds { panic("expected {what}") }
 }
 
 fn run(n: F64, saddles: Int, swirls: Int, curves: Int, connections: Int) {

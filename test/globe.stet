@@ -4,6 +4,7 @@ import flowskeleton { Field, Skeleton, evenly }
 import math { tau }
 import random
 import vectors { vec2 }
+import ./checks { check }
 
 // A westerly wind with waves in it, which starts at this longitude.
 fn wind(first: F64) -> Field {
@@ -58,10 +59,6 @@ fn latitudes_joined(skeleton: Skeleton) -> List<(F64, F64)> {
   skeleton.connections
     .map(link => (skeleton.stops[link.from].at.y, skeleton.stops[link.to].at.y))
     .sorted_by(link => link)
-}
-
-fn check(holds: Bool, what: Str) {
-  if not holds { panic("expected {what}") }
 }
 
 fn main() {

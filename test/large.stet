@@ -4,6 +4,7 @@ import flowskeleton { Field, Skeleton, Vec, evenly }
 import math { pi }
 import random
 import vectors { vec2 }
+import ./checks { check }
 
 fn run(name: Str, samples: Size, spacing: F64, flow: fn(Vec) -> Vec) -> Skeleton {
   axis = evenly(0.0, 1.0, samples)
@@ -20,10 +21,6 @@ fn run(name: Str, samples: Size, spacing: F64, flow: fn(Vec) -> Vec) -> Skeleton
     "{name}: {skeleton.stops.size} stops, {lines.size} lines, {given_up} given up, {points} points, {took}"
   )
   skeleton
-}
-
-fn check(holds: Bool, what: Str) {
-  if not holds { panic("expected {what}") }
 }
 
 fn check_four_curves(skeleton: Skeleton) {

@@ -4,6 +4,7 @@ import flowskeleton { Field, Line, Vec, evenly }
 import math { tau }
 import random
 import vectors { vec2 }
+import ./checks { check }
 
 const count = 100_000
 
@@ -23,7 +24,7 @@ fn check_shape(field: Field, name: Str, shape: fn(F64) -> Vec) {
     thin = line.thinned(field, distance)
     took = Clock.monotonic() - started
     Log.line("{name} at {distance}: {thin.points.size} points, {took}")
-    if took >= 1s { panic("expected a line to take under a second") }
+    check(took < 1s, "a line to take under a second")
   }
 }
 

@@ -4,6 +4,7 @@
 import flowskeleton { Field, Options, evenly }
 import random
 import vectors { vec2 }
+import ./checks { check }
 
 const side = 200
 
@@ -26,5 +27,5 @@ fn main() {
   field = Field.new(axis, axis, arrows)
   (narrow, wide) = (time_for(field, 0.1), time_for(field, 0.5))
   Log.line("{wide} at a reach of 0.5, and {narrow} at 0.1")
-  if wide > narrow * 3 { panic("expected a wide reach to be quick") }
+  check(wide <= narrow * 3, "a wide reach to be quick")
 }

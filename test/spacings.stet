@@ -2,6 +2,7 @@
 
 import flowskeleton { Field, Vec, evenly }
 import vectors { vec2 }
+import ./checks { check }
 
 fn time_for(field: Field, spacing: F64) -> Duration {
   started = Clock.monotonic()
@@ -17,7 +18,7 @@ fn check_wide_spacings(name: Str, flow: fn(Vec) -> Vec) {
   for spacing in [30.0, 100.0, 250.0, 400.0, 700.0, 1e4] {
     wide = time_for(field, spacing)
     Log.line("{name}: {wide} at a spacing of {spacing}, and {fine} at a fine one")
-    if wide > fine * 4 { panic("expected a wide spacing to be quick") }
+    check(wide <= fine * 4, "a wide spacing to be quick")
   }
 }
 

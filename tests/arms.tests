@@ -4,8 +4,8 @@
 import flowskeleton { Field, Options, Stop, Vec, analyze }
 import math { tau }
 import vectors { vec2 }
-import ./flows { current, distance }
-import ./globes { Wraps, wrapped_current }
+import ./flows { Wraps, current, distance }
+import ./globes { wrapped_current }
 import ./measures { copy_near, drifted, periods_of, takes_in, unrolled }
 
 // The sign is 1 for an arm that leaves, and -1 for one that arrives.

@@ -3,8 +3,8 @@
 import flowskeleton { Ending, Field, Options, Skeleton, Stop, Vec, analyze, evenly }
 import math { tau }
 import vectors { vec2 }
-import ./flows { Noise, current, distance, noise, square, two_wells }
-import ./globes { Wraps, wrapped_current, wrapped_noise }
+import ./flows { Noise, Wraps, current, distance, noise, square, two_wells }
+import ./globes { wrapped_current }
 import ./measures {
   cells_at, cells_of, copy_near, distance_to_segment, drifted, periods_of, shifts_of, takes_in,
 }
@@ -256,7 +256,7 @@ test "a curve ends at a stop just when it's caught there, in noise that wraps ar
   seed: u32,
   wraps: Wraps,
 ) {
-  _ = expect_true_catches(wrapped_noise(seed, each(Noise.all), wraps, 0.1), each(0.1, 0.5))
+  _ = expect_true_catches(noise(seed, each(Noise.all), 0.1, wraps), each(0.1, 0.5))
 }
 
 test "a curve ends at a stop just when it's caught there, among eddies that wrap around" (

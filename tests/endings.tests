@@ -5,8 +5,8 @@ import flowskeleton { Ending, Field, Line, Options, Vec, analyze }
 import math { pi }
 import random
 import vectors { vec2 }
-import ./flows { Noise, current, distance, lanes, noise, square }
-import ./globes { Wraps, wrapped_current, wrapped_noise }
+import ./flows { Noise, Wraps, current, distance, lanes, noise, square }
+import ./globes { wrapped_current }
 import ./measures {
   all_lines, cells_at, cells_of, copy_near, distance_around, distance_to_line, distance_to_segment,
   drifted, periods_of, unrolled,
@@ -223,7 +223,7 @@ test "each ending is true where lines run along the grid's own lines" (seed: u32
 }
 
 test "each ending is true on a grid that wraps" (seed: u32, kind: Noise, wraps: Wraps) {
-  _ = expect_true_endings(wrapped_noise(seed, kind, wraps, 0.15), 0.4)
+  _ = expect_true_endings(noise(seed, kind, 0.15, wraps), 0.4)
 }
 
 test "each ending is true in currents that go around the grid" (seed: u32, wraps: Wraps) {

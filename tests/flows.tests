@@ -39,18 +39,32 @@ pub fn two_wells(point: Vec, friction: F64) -> Vec {
 // corners, double roots, calm cells, and flow exactly along a border.
 pub type Noise = smooth | whole
 
-// A field of 5 by 4 uneven cells with random arrows, and about this share of its cells masked.
-pub fn noise(seed: u32, kind: Noise, masked_share: F64) -> Field {
+pub table Wraps | along_x: Bool | along_y: Bool {
+  x             | true          | false
+  y             | false         | true
+  both          | true          | true
+}
+
+// A field of 5 by 4 uneven cells with random arrows, and about this share of its cells masked. If
+// it wraps, its last column and row of samples are left out, and each seam adds its own cells.
+// Tests pin some seeds, so keep the order in which this draws its numbers.
+pub fn noise(seed: u32, kind: Noise, masked_share: F64, wraps: Wraps? = none) -> Field {
+  (along_x, along_y) = (wraps?.along_x == true, wraps?.along_y == true)
+  (width, height) = if wraps is none { (6, 5) } else { (5, 4) }
+  xs = [-1.0, 0.1, 0.7, 2.0, 3.0, 3.9][..width]
+  ys = [10.0, 11.0, 11.7, 13.0, 14.1][..height]
+
   var rng = random.new(seed)
-  xs = [-1.0, 0.1, 0.7, 2.0, 3.0, 3.9]
-  ys = [10.0, 11.0, 11.7, 13.0, 14.1]
-  mask = List.filled_by(20, _ => rng.chance(masked_share))
-  arrows = List.filled_by(30, _ => match kind {
+  cells = (width - 1 + Int(along_x)) * (height - 1 + Int(along_y))
+  mask = List.filled_by(cells, _ => rng.chance(masked_share))
+  arrows = List.filled_by(width * height, _ => match kind {
     :smooth => vec2(rng.normal(), rng.normal())
     :whole => vec2(F64(rng.below(5) - 2), F64(rng.below(5) - 2))
   })
 
-  Field.new(xs, ys, arrows, :cells(mask))
+  x_period: F64? = if along_x { 4.9 } else { none }
+  y_period: F64? = if along_y { 4.1 } else { none }
+  Field.new(xs, ys, arrows, :cells(mask), x_period, y_period)
 }
 
 // Random arrows on 5 by 4 cells of size 1, a few of them masked. The water runs along the edge

@@ -4,7 +4,7 @@ import flowskeleton { Field, Mask }
 import math { tau }
 import random
 import vectors { vec2 }
-import ./flows { Noise, sampled }
+import ./flows { Wraps, sampled }
 
 pub const four = [0.0, 1.0, 2.0, 3.0]
 
@@ -28,33 +28,6 @@ pub fn belt(mask: Mask = :clear) -> Field {
 // A source, two saddles and a sink, on a grid that wraps both ways.
 pub fn torus() -> Field {
   sampled(four, four, p => vec2(wave(p.x), wave(p.y)), x_period: 4.0, y_period: 4.0)
-}
-
-pub table Wraps | along_x: Bool | along_y: Bool {
-  x             | true          | false
-  y             | false         | true
-  both          | true          | true
-}
-
-// Random arrows on 5 by 4 uneven samples, with about this share of the cells masked.
-pub fn wrapped_noise(seed: u32, kind: Noise, wraps: Wraps, masked_share: F64) -> Field {
-  var rng = random.new(seed)
-  cells = (4 + Int(wraps.along_x)) * (3 + Int(wraps.along_y))
-  mask = List.filled_by(cells, _ => rng.chance(masked_share))
-  arrows = List.filled_by(20, _ => match kind {
-    :smooth => vec2(rng.normal(), rng.normal())
-    :whole => vec2(F64(rng.below(5) - 2), F64(rng.below(5) - 2))
-  })
-
-  (xs, ys) = ([-1.0, 0.1, 0.7, 2.0, 3.0], [10.0, 11.0, 11.7, 13.0])
-  Field.new(
-    xs,
-    ys,
-    arrows,
-    :cells(mask),
-    if wraps.along_x { 4.9 } else { none },
-    if wraps.along_y { 4.1 } else { none },
-  )
 }
 
 // A steady drift and a few waves that hardly spread, which fit around 8 by 8 cells of size 1.

@@ -2,8 +2,7 @@
 // use only what a caller sees.
 
 import flowskeleton { Field, Line, Options, Vec, analyze }
-import ./flows { Noise, distance, noise }
-import ./globes { Wraps, wrapped_noise }
+import ./flows { Noise, Wraps, distance, noise }
 import ./measures {
   all_lines, cells_at, cells_of, copy_near, is_jump, jumps_of, periods_of, segments_of, touches,
 }
@@ -27,7 +26,7 @@ test "on a grid that wraps, each segment is a jump or is in a piece, in one open
   kind: Noise,
   wraps: Wraps,
 ) {
-  field = wrapped_noise(seed, kind, wraps, 0.25)
+  field = noise(seed, kind, 0.25, wraps)
   open = cells_of(field).filter(cell => field.is_open(cell))
   for line in all_lines(analyze(field, spacing, Options { max_steps: 2_000 })) {
     drawn = line.pieces(field).flat_map(points => segments_of(Line { ..line, points }))
@@ -71,7 +70,7 @@ test "away from the stops, each point of a line is where a speck drifts to from 
 }
 
 test "lines follow the flow through a seam" (seed: u32, kind: Noise, wraps: Wraps) {
-  expect_lines_follow_the_flow(wrapped_noise(seed, kind, wraps, 0.15))
+  expect_lines_follow_the_flow(noise(seed, kind, 0.15, wraps))
 }
 
 test "lines follow slow, narrow channels, and dip over borders" {

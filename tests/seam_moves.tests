@@ -3,8 +3,8 @@
 
 import flowskeleton { Cell, Ending, Field, Line, Options, Skeleton, Vec, analyze }
 import vectors { vec2 }
-import ./flows { Noise, distance }
-import ./globes { Wraps, wrapped_current, wrapped_noise }
+import ./flows { Noise, Wraps, distance, noise }
+import ./globes { wrapped_current }
 import ./measures { cells_of, copy_near, distance_to_line, periods_of, unrolled }
 
 // Returns the coordinates of the samples from this one on, with those before it a period later.
@@ -115,7 +115,7 @@ test "moving a seam doesn't change the structure of noise" (
   column: u8,
   row: u8,
 ) {
-  field = wrapped_noise(seed, each(Noise.all), wraps, 0.1)
+  field = noise(seed, each(Noise.all), 0.1, wraps)
   expect_same_structure(field, first_cell(field, column, row), each(0.1, 0.5), by_steps: false)
 }
 
@@ -131,6 +131,6 @@ test "moving a seam doesn't change the structure of a current" (
 
 test "moving a seam doesn't change the step at which a curve has settled into a loop" {
   (seed, row, reach) = each((u32(83), 1, 0.1), (u32(203), 2, 0.5))
-  field = wrapped_noise(seed, :smooth, :both, 0.1)
+  field = noise(seed, :smooth, 0.1, :both)
   expect_same_structure(field, Cell { column: 4, row }, reach, by_steps: true)
 }

@@ -3,8 +3,7 @@
 
 import flowskeleton { Field, analyze, evenly }
 import vectors { vec2 }
-import ./flows { Noise, noise }
-import ./globes { Wraps, wrapped_noise }
+import ./flows { Noise, Wraps, noise }
 import ./measures { all_lines, distance_around, is_jump, segments_of }
 
 const spacing = 0.4
@@ -18,7 +17,7 @@ test "a streamline keeps about half a spacing from lines across a seam" (
   kind: Noise,
   wraps: Wraps,
 ) {
-  expect_lines_keep_apart(wrapped_noise(seed, kind, wraps, 0.15))
+  expect_lines_keep_apart(noise(seed, kind, 0.15, wraps))
 }
 
 test "a seed that's wedged in a corner leaves no dot of a line" {
@@ -51,7 +50,7 @@ test "moving water is near a line on a grid that wraps, even at a seam" (
   kind: Noise,
   wraps: Wraps,
 ) {
-  expect_no_bare_water(wrapped_noise(seed, kind, wraps, 0.3))
+  expect_no_bare_water(noise(seed, kind, 0.3, wraps))
 }
 
 fn expect_no_bare_water(field: Field) {

@@ -3,8 +3,8 @@
 import flowskeleton { Cell, Field, Line, Options, Vec, analyze }
 import random
 import vectors { vec2 }
-import ./flows { Noise, current, lanes, noise, sampled }
-import ./globes { Wraps, four, wrapped_noise }
+import ./flows { Noise, Wraps, current, lanes, noise, sampled }
+import ./globes { four }
 import ./measures { all_lines, cells_of, distance_to_segment, periods_of }
 
 const rounding = 1e-12
@@ -112,7 +112,7 @@ test "thinned lines keep the rules across seams" (
   wraps: Wraps,
   distance: Distance,
 ) {
-  expect_fair_copies(wrapped_noise(seed, kind, wraps, 0.15), distance.size)
+  expect_fair_copies(noise(seed, kind, 0.15, wraps), distance.size)
 }
 
 test "a thinned scribble keeps the rules, with its repeats, turns and jumps" (
