@@ -23,10 +23,8 @@
 ### Stops
 - The border between a sink and an inward swirl isn't a borderline case: a sink that barely turns is still a sink. The same goes for sources.
 - A stop on a border keeps only what all of the open cells that touch it agree on, and is hidden only if they're all masked. A swirl has a drift only if the middle of its cell shows the same one.
-- Clockwise is as seen with y upward.
 
 ### Dividing curves
-- An undetermined stop gets no dividing curves, though curves may end at it.
 - The dividing curves don't depend on the spacing, and may run close together.
 - An arm has no curve if it leaves the open cells within its first stride. That's a hundredth of its saddle's reach, and at least a millionth of a cell.
 - At an obstacle's corner, the three open cells can each give a saddle an arm that runs the same way. The last in order of y and then of x gets no curve. At a seam, the last column or row counts as the lower one.
@@ -39,12 +37,11 @@
 - A line has stalled only where the flow is under 1e-10 of its cell's fastest, or where currents meet. A speck that shows whether a curve is caught doesn't stall where they meet.
 - A line that's held in a sliver of a cell, with fast water along it, is given up after max_steps. A grid that's nothing but such a sliver may be left bare.
 - The steps that a dividing curve creeps where currents meet count toward max_steps, and so do those that take it on to a saddle. The steps that show it to be caught don't, and nor does any line's jump. A line that crosses both seams where they meet has one jump.
-- A line has closed or settled into a loop when a lap misses its start by under 0.2% of its length. It also has to be within the reach for a dividing curve, or 5% of a spacing for a streamline. A dividing curve's lap and miss are both measured in cells.
+- A streamline has closed or settled into a loop when a lap misses its start by under 0.2% of its length, and by under 5% of a spacing. A dividing curve's lap and miss are both measured in cells.
 - A streamline may turn back close beside itself. It only crowds itself after three quarters of a turn, or three quarters of the way around a grid that wraps.
 - A line that runs exactly along the edge or the side of a masked cell goes on, and only ends there if the flow crosses it. One that comes within about 1e-8 of a cell of a corner goes through it, and so past a single masked cell there.
 
 ### Thinning
 - A new stroke may end on a masked cell's border, or run along it if the cells on its other side are all open. It doesn't graze a masked cell's corner at a slant, since rounding can't tell that from cutting it, and doesn't touch a place where two masked cells meet only at a corner.
-- A thinned line may pass on the other side of an obstacle that's within the distance.
 - A line that's made by hand keeps its points where it's in a masked cell, and any point that isn't finite. Off the grid it's thinned as if nothing were masked and nothing wrapped.
 - A piece whose points are all the same keeps them all, since any new stroke would join a place to itself.

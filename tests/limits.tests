@@ -1,4 +1,4 @@
-// The limits that README.md warns of, each with a flow that shows it.
+// Some of the limits that README.md warns of, each with a flow that shows it.
 
 import flowskeleton { Ending, Field, Line, Options, Vec, analyze, evenly }
 import vectors { vec2 }
