@@ -135,7 +135,7 @@ The rules that these mention are [given in full below](#the-rules-in-full), and 
 - **Some fill values aren't noticed.** Samples can't always settle what's a fill value, so a small one such as -9999 passes, and so does one with only zeros beside it. If a real flow is refused, scale it down.
 
 ### Connections
-If a connection matters to you, see whether it's still there at a smaller reach. But keep the reach above the miss that rounding causes (see below), and above about 1e-8, where a speck stalls before it's near enough to a sink to be caught.
+If a connection matters to you, see whether it's still there at a smaller reach. But keep the reach above the miss that rounding causes (see below), and above about 1e-8. Below that, a speck stalls before it's near enough to a sink to be caught.
 - **A slow spiral can end as `cycle`, and lose its connection.** A dividing curve counts as a loop once a lap misses its start by under 0.2% of its length, and by no more than the reach. A smaller reach lets it wind on to its stop.
 - **A thin cell shrinks the reach of a stop beside it.** The reach is measured in the least width and the least height among the stop's cell and its neighbors. So one extra column can take a connection away. A stop on a border goes by just one of its cells, so a grid and its mirror image can differ in this.
 - **Samples can't always settle whether a near miss is a connection.** Two curves that miss each other by less than the reach are joined even if the real flow doesn't join them, and a real connection is left out if sampling breaks it by more than that at either end.
@@ -148,7 +148,7 @@ If a connection matters to you, see whether it's still there at a smaller reach.
   | r = 3 | 0.03 | 0.3 | 3 |
 
 - **A curve can't get past a saddle that it runs all but exactly into.** If that saddle doesn't agree, the curve ends there as `stalled`, and has no connection to it or to any stop beyond. Rounding can't settle which side it would pass on.
-- **A curve has to get there before it ends for another reason,** such as `max_steps`. Where currents meet, a real flow that's faint enough is taken for rounding, so a connection along a meeting is lost if it takes over 10,000 steps.
+- **A connection is lost if its curve ends first for another reason,** such as `max_steps`. Where currents meet, a real flow that's faint enough is taken for rounding, so a connection along a meeting is lost if it takes over 10,000 steps.
 - **No speck is followed forever.** One that has gone around an eddy, or come very near an undetermined stop, counts as caught by that stop even if it would circle for good or leave later. One that settles into a loop around other stops, or is still drifting after 100,000 steps (or `max_steps`, if that's more), counts as not caught.
 
 ### Lines

@@ -24,9 +24,15 @@ pub type CreepWatch {
 
 pub fn CreepWatch.new(steps_allowed: Int) -> CreepWatch { CreepWatch { steps_left: steps_allowed } }
 
-// Is asked before each step of a line that has this many points. If the line stalls here, this
-// returns how many of them it keeps.
-pub fn CreepWatch.stalls(edit self, field: Field, speck: Speck, way: Way, size: Int) -> Int? {
+// Call this before each step of a line that has this many points. If the line stalls here, it
+// returns how many of them the line keeps.
+pub fn CreepWatch.size_if_stalled(
+  edit self,
+  field: Field,
+  speck: Speck,
+  way: Way,
+  size: Int,
+) -> Int? {
   require field.has_cell(speck.cell)
   claim @size_at_meeting is none or @size_at_meeting == ((old self).size_at_meeting else size)
   claim result is none or result == @size_at_meeting

@@ -157,7 +157,7 @@ pub inline fn follow(
     invariant begins_with(points, old points)
       and identical(drifted(field, start, plan.way, plan.longest_step, taken), speck)
 
-    if creep.stalls(field, speck, plan.way, points.size) is some(kept) {
+    if creep.size_if_stalled(field, speck, plan.way, points.size) is some(kept) {
       points.truncate(kept)
       return Trail { points, ending: :stalled }
     }
